@@ -8,11 +8,13 @@ import server/config
 import server/http
 import server/saved_state
 import ./access
+import ./keys
 import ./state { database }
 import ./stations
 
 fn add_routes(edit router: http.Router<Text>) {
   stations.add_routes(edit router)
+  keys.add_routes(edit router)
   router.health("/healthz", () => true)
 }
 
@@ -21,7 +23,11 @@ fn main() {
   host = settings.host("HOST") else "127.0.0.1"
   port = settings.port("PORT") else 8080
   technicians = config.tokens_from_env("TECHNICIANS")
-  http_config = http.Config { max_body: 65_536, staff_role: access.technician_role }
+  http_config = http.Config {
+    max_body: 65_536,
+    staff_role: access.technician_role,
+    logged_params: ["id"],
+  }
 
   // Check the settings first, since opening the data may upgrade it, and that can't be undone.
   http_config.validate(host)

@@ -1,22 +1,41 @@
 // The stored data, and the rules that every change to it has to pass.
+import error
 import server/saved_state { Tx }
 import server/store
-import ./access
+import ./access { Holder }
 
 pub data Station { registered_at: Moment }
 
+pub data Key { hash: Text, holder: Holder, issued_by: Text, issued_at: Moment }
+pub data KeyIndexes { hash: store.Index<Text> }
+
+KeyIndexes is store.Indexes<Text, Key> {
+  fn add_keys(edit self, _id: Text, key: Key) { @hash.add_unique(key.hash) }
+}
+
 pub type State {
-  pub stations: store.Table<Text, Station> = store.Table(),  // by code
+  pub stations: store.Table<Text, Station> = store.Table(),                      // by code
+  pub keys: store.Table<Text, Key, store.InMemory, KeyIndexes> = store.Table(),  // by id
 }
 
 pub State is store.Tables
 
 pub const database = saved_state.Database<State>.new()
 
+pub fn State.check_registered(self, station: Str) {
+  if not @stations.has(station) { fail error.not_found("there's no such station") }
+}
+
 pub State is saved_state.Stored {
+  // A key may be revoked while a request that used it is still running.
+  fn check_caller(self, user: saved_state.AppUser, _now: Moment) {
+    hash = user.key_hash else return
+    if @keys.find(it => it.hash, hash) is none { fail error.new(401, code: "key_revoked") }
+  }
+
   fn rules(before: State, after: State, edit tx: Tx) {
     // A new table won't compile until it's listed here.
-    State { stations } = after
+    State { stations, keys } = after
     is_technician = tx.role >= access.technician_role
 
     stations_stay = stations.all_changes(before.stations, (_, old_station, _) => {
@@ -24,5 +43,8 @@ pub State is saved_state.Stored {
     })
 
     tx.guard_rule("only a technician registers a station, and it stays", stations_stay)
+
+    keys_by_technician = keys.all_changes(before.keys, (_, _, _) => is_technician)
+    tx.guard_rule("only a technician issues or revokes a key", keys_by_technician)
   }
 }
