@@ -1,0 +1,24 @@
+// Points and stretches of time, in nanoseconds since 1970.
+import time { Timestamp }
+
+pub const second = 1_000_000_000
+
+// The years 1950 to 2199, which leave room in an Int for the distance between any two of them.
+pub const earliest = -631_152_000 * second
+pub const latest = 7_258_118_400 * second
+
+pub type Instant = Int where earliest <= it <= latest
+
+// Includes `start`, and doesn't include `end`.
+pub data Span { start: Int, end: Int } where start < end
+
+pub fn Span.length(self) -> Int { @end - @start }
+
+pub fn Span.overlaps(self, other: Span) -> Bool { @start < other.end and other.start < @end }
+
+pub fn instant_of(timestamp: Timestamp) -> Instant? {
+  (seconds, nanos) = timestamp.to_parts()
+  Instant.of(try Int.of(i128(seconds) * second + nanos))
+}
+
+pub fn timestamp_of(nanos: Int) -> Timestamp { Timestamp.from_nanos(nanos) }

@@ -1,0 +1,68 @@
+// When a record's samples were taken, and which of them belong to a span of time.
+//
+// A sample lasts from its own time until the next one is due. It belongs to the span that its
+// middle is in, so a cut falls on the nearest edge between two samples.
+import ./spans { Instant, Span }
+
+// Samples a second.
+pub type Rate = Decimal(9) where 0.000_001 <= it <= 1_000_000
+pub type SampleCount = Int where 1 <= it <= 1_000_000_000
+
+// A sample lasts this many nanoseconds, divided by its rate's units.
+const scale = 1_000_000_000_000_000_000
+
+pub data Timing { start: Instant, sample_count: SampleCount, rate: Rate }
+  where ends_in_range(start, sample_count, rate)
+
+pub fn ends_in_range(start: Instant, sample_count: SampleCount, rate: Rate) -> Bool {
+  i128(sample_count) * scale <= i128(spans.latest - start) * rate.units
+}
+
+// The time of the sample at `index`, rounded down to a nanosecond.
+pub fn Timing.time_of(self, index: Int) -> Instant {
+  require 0 <= index <= @sample_count
+  claim (result - @start) * @rate.units <= index * scale < (result - @start + 1) * @rate.units
+
+  @start + Int(i128(index) * scale / @rate.units)
+}
+
+pub fn Timing.span(self) -> Span { Span { start: @start, end: @time_of(@sample_count) } }
+
+// Drop the first `skip` samples, and use the next `keep`.
+pub data Trim { skip: Int, keep: Int }
+
+pub fn Timing.trim_to(self, span: Span) -> Trim {
+  claim result.skip >= 0 and result.keep >= 0 and result.skip + result.keep <= @sample_count
+  claim every index in 0..@sample_count {
+    (result.skip <= index < result.skip + result.keep)
+      == (not @is_before(index, span.start) and @is_before(index, span.end))
+  }
+
+  skip = @samples_before(span.start)
+  Trim { skip, keep: @samples_before(span.end) - skip }
+}
+
+// Whether a sample's middle is before `at`, in exact arithmetic.
+spec fn Timing.is_before(self, index: Int, at: Int) -> Bool {
+  (2 * index + 1) * scale < 2 * (at - @start) * @rate.units
+}
+
+fn Timing.samples_before(self, at: Int) -> Int {
+  if at <= @start { return 0 }
+  elapsed = (i128(at) - @start) * @rate.units
+  Int(min((elapsed + scale / 2 - 1) / scale, @sample_count))
+}
+
+// Cutting at the same time from either side neither loses a sample nor repeats one.
+pub proof fn trims_meet(timing: Timing, first: Span, next: Span) {
+  require first.end == next.start
+
+  claim timing.trim_to(first).skip + timing.trim_to(first).keep == timing.trim_to(next).skip
+}
+
+// A record that nothing cuts keeps every sample.
+pub proof fn uncut_record_is_whole(timing: Timing, span: Span) {
+  require span.start <= timing.start and timing.span().end <= span.end
+
+  claim timing.trim_to(span).skip == 0 and timing.trim_to(span).keep == timing.sample_count
+}
