@@ -1,6 +1,7 @@
 // Who may call the server. Technicians are named in a setting, and they issue keys to stations and
 // researchers.
 import codec
+import error
 import json { Json }
 import server/auth
 import server/config
@@ -38,4 +39,20 @@ pub fn sign_in(technicians: config.Tokens, request: http.SignInRequest) -> auth.
       :researcher(name) => :found("researcher:{name}", researcher_role)
     }
   })
+}
+
+// A station that's calling a route under its own code.
+pub check Uploader { pub caller: http.SignedIn<Text>, pub station: Code }
+
+pub data InStation { station: Code }
+
+pub Uploader is verbs.Caller<Text> {
+  checks = ["own station"]
+  fn admit(take by: http.SignedIn<Text>, given: InStation, edit _tx: verbs.NoDatabase) -> Uploader {
+    if by.id != station_id(given.station) {
+      fail error.forbidden("only a station's own key uploads its files", code: "wrong_station")
+    }
+
+    Uploader { caller: by, station: given.station }
+  }
 }

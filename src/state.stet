@@ -3,6 +3,7 @@ import error
 import server/saved_state { Tx }
 import server/store
 import ./access { Holder }
+import ./archive { Archive }
 
 pub data Station { registered_at: Moment }
 
@@ -16,6 +17,7 @@ KeyIndexes is store.Indexes<Text, Key> {
 pub type State {
   pub stations: store.Table<Text, Station> = store.Table(),                      // by code
   pub keys: store.Table<Text, Key, store.InMemory, KeyIndexes> = store.Table(),  // by id
+  pub archive: Archive = Archive(),
 }
 
 pub State is store.Tables
@@ -35,7 +37,7 @@ pub State is saved_state.Stored {
 
   fn rules(before: State, after: State, edit tx: Tx) {
     // A new table won't compile until it's listed here.
-    State { stations, keys } = after
+    State { stations, keys, archive } = after
     is_technician = tx.role >= access.technician_role
 
     stations_stay = stations.all_changes(before.stations, (_, old_station, _) => {
@@ -46,5 +48,14 @@ pub State is saved_state.Stored {
 
     keys_by_technician = keys.all_changes(before.keys, (_, _, _) => is_technician)
     tx.guard_rule("only a technician issues or revokes a key", keys_by_technician)
+
+    tx.guard_rule(
+      "what's archived is never changed or removed",
+      archive.keeps_all_of(before.archive),
+    )
+
+    own_data =
+      archive.differs_only_for(before.archive, code => access.station_id(code) == tx.user_id)
+    tx.guard_rule("only a station adds to its own data", own_data)
   }
 }

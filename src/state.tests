@@ -2,6 +2,9 @@
 // would notice if a rule were weakened.
 
 import ./access { ResearcherName }
+import ./codes { Code }
+import ./sources { Source, SourceRecord }
+import ./timing { Timing }
 
 type Caller { id: Text, role: Int }
 
@@ -15,11 +18,19 @@ fn key_for(name: ResearcherName) -> Key {
   Key { hash: name, holder: :researcher(name), issued_by: "tess", issued_at: Moment.epoch() }
 }
 
+fn add_file(edit state: State, code: Code, start: u8) {
+  timing = Timing { start, sample_count: 1, rate: 1 }
+  record = SourceRecord { channel: "HHZ", timing, payload: [1] }
+  source = Source { station: code, quality: :live, records: [record] }
+  state.archive.add(source, source.id(), Moment.epoch())
+}
+
 // Returns whether the rules let the caller make this edit to a State that has a row in each table.
 fn is_allowed(caller: Caller, make_edit: fn(edit State)) -> Bool {
   var before = State {}
   before.stations.put("WEL", registered)
   before.keys.put("old", key_for("rae"))
+  add_file(edit before, "WEL", 0)
 
   var after = copy before, tx = saved_state.fake_tx(caller.id, Moment.epoch(), caller.role)
   make_edit(edit after)
@@ -37,4 +48,14 @@ test "only a technician issues or revokes a key" {
   caller = each(technician, researcher, station)
   expect is_allowed(caller, state => state.keys.put("new", key_for("bo"))) == (caller == technician)
   expect is_allowed(caller, state => state.keys.remove("old")) == (caller == technician)
+}
+
+test "what's archived is never changed or removed" {
+  expect not is_allowed(each(technician, station), state => state.archive = Archive())
+}
+
+test "only a station adds to its own data" {
+  expect is_allowed(station, state => add_file(edit state, "WEL", 1))
+  expect not is_allowed(station, state => add_file(edit state, "AKL", 1))
+  expect not is_allowed(each(technician, researcher), state => add_file(edit state, "WEL", 1))
 }

@@ -1,0 +1,31 @@
+// A source is one file from a station: some records, and the quality that they share.
+import sha256
+import ./codes { Code }
+import ./timing { Timing }
+
+pub table Quality | grade: Int {
+  live            | 0
+  card            | 1
+  reviewed        | 2
+}
+
+pub const max_payload_bytes = 1 << 20
+pub type Payload = List<u8> where it.size <= max_payload_bytes
+
+pub data SourceRecord { channel: Code, timing: Timing, payload: Payload }
+pub data Source { station: Code, quality: Quality, records: List<SourceRecord> }
+
+pub type FileId = [u8; 32]
+
+// A file is known by a hash of what it says, so its id doesn't depend on when it arrived or on how
+// its JSON was laid out. Ids are stored, so this layout must never change.
+pub fn Source.id(self) -> FileId {
+  var hash = sha256.Sha256.new()
+  hash.add("{@station} {@quality.name}\n")
+  for SourceRecord { channel, timing, payload } in @records {
+    hash.add("{channel} {timing.start} {timing.sample_count} {timing.rate.units} {payload.size}\n")
+    hash.add(payload)
+  }
+
+  hash.digest()
+}

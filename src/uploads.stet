@@ -1,0 +1,70 @@
+// Takes in files from stations.
+import codec
+import error
+import json { Json }
+import time { Timestamp }
+import server/http { Request, Response }
+import server/verbs { Verbs }
+import ./access { Uploader }
+import ./codes { Code }
+import ./sources { Payload, Quality, Source, SourceRecord }
+import ./spans
+import ./state { database }
+import ./timing { Rate, SampleCount, Timing }
+
+// A file is saved in one change, which other writers wait for. So a card comes as several files.
+const max_file_bytes = 32 << 20
+const max_records_per_file = 10_000
+
+pub fn add_routes(edit router: http.Router<Text>) {
+  router.with(http.Options { max_body: max_file_bytes, cpu: 5s }, group => {
+    group.write("POST /stations/:station/files", upload)
+  })
+}
+
+data RecordJson {
+  channel: Code,
+  start: Timestamp,
+  sample_count: SampleCount,
+  rate: Rate,
+  payload: Payload,
+}
+
+type RecordsJson = List<RecordJson>
+  where 1 <= it.size <= max_records_per_file, "must have 1 to 10,000 records"
+
+data FileJson is Json { quality: Quality, records: RecordsJson }
+
+data Receipt is Json { id: Text, record_count: Int }
+
+fn timing_of(record: RecordJson) -> Timing? {
+  start = try spans.instant_of(record.start)
+  if not timing.ends_in_range(start, record.sample_count, record.rate) { return none }
+  Timing { start, sample_count: record.sample_count, rate: record.rate }
+}
+
+fn source_of(station: Code, take file: FileJson) -> Source {
+  var records = List<SourceRecord>()
+  for record in take file.records {
+    timed = timing_of(record) else fail error.with_field(
+      error.bad_request("must lie within the years 1950 to 2199", code: "out_of_range"),
+      "records[{records.size}]",
+    )
+
+    records.push(SourceRecord { channel: record.channel, timing: timed, payload: record.payload })
+  }
+
+  Source { station, quality: file.quality, records }
+}
+
+// A file that's sent again changes nothing, and gets 200 in place of 201.
+fn upload(uploader: Uploader, request: Request, file: FileJson) -> Response {
+  source = source_of(uploader.station, file)
+  id = request.compute(() => source.id())
+  receipt = Receipt { id: codec.hex(id), record_count: source.records.size }
+  database.write(request, uploader.caller, (state, tx) => {
+    if state.archive.has_file(source.station, id) { return http.json_of(200, receipt) }
+    state.archive.add(source, id, tx.now)
+    http.json_of(201, receipt)
+  })
+}
