@@ -14,6 +14,8 @@ pub data Span { start: Int, end: Int } where start < end
 
 pub fn Span.length(self) -> Int { @end - @start }
 
+pub fn Span.has(self, at: Int) -> Bool { @start <= at < @end }
+
 pub fn Span.overlaps(self, other: Span) -> Bool { @start < other.end and other.start < @end }
 
 pub fn instant_of(timestamp: Timestamp) -> Instant? {

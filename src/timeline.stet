@@ -1,0 +1,116 @@
+// Divides a window among the records that overlap it.
+import ./sources { FileId, Quality }
+import ./spans { Span }
+
+// What decides an overlap. All of it comes from what's in a record's own file, and none from when
+// that arrived or from the window. The file and the position only break ties.
+pub data Rank { quality: Quality, file: FileId, position: Int }
+
+pub fn Rank.is_above(self, other: Rank) -> Bool {
+  (@quality.grade, @file, @position) > (other.quality.grade, other.file, other.position)
+}
+
+pub data Candidate { span: Span, rank: Rank }
+
+// A record is named by its position among the candidates.
+pub type Cover = record(Size) | gap
+pub data Segment { span: Span, cover: Cover }
+
+// The segments follow each other with nothing between them, from the window's start to `end`.
+pub spec fn reach(segments: [Segment], start: Int, end: Int) -> Bool {
+  if segments.is_empty() { return start == end }
+  segments[0].span.start == start
+    and segments[segments.size - 1].span.end == end
+    and every i in 1..segments.size { segments[i - 1].span.end == segments[i].span.start }
+}
+
+pub spec fn is_right_at(candidates: [Candidate], cover: Cover, at: Int) -> Bool {
+  match cover {
+    :record(chosen) => chosen < candidates.size
+      and candidates[chosen].span.has(at)
+      and every other in candidates {
+        if other.span.has(at) { not other.rank.is_above(candidates[chosen].rank) }
+      }
+    :gap => every other in candidates { not other.span.has(at) }
+  }
+}
+
+pub spec fn are_right(candidates: [Candidate], segments: [Segment]) -> Bool {
+  every segment in segments {
+    every at in segment.span.start..segment.span.end { is_right_at(candidates, segment.cover, at) }
+  }
+}
+
+pub spec fn in_order(candidates: [Candidate]) -> Bool {
+  every j in 0..candidates.size {
+    every i in 0..j { candidates[i].span.start <= candidates[j].span.start }
+  }
+}
+
+// Sweeps the window once, keeping the candidates that have started in a heap with the best on top.
+pub fn divide(window: Span, candidates: [Candidate]) -> List<Segment> {
+  proved require in_order(candidates)
+  claim reach(result, window.start, window.end)
+  claim are_right(candidates, result)
+
+  var segments = List<Segment>(), started = Heap<Entry>(), next = 0, at = window.start
+  while at < window.end {
+    invariant window.start <= at <= window.end
+    invariant reach(segments, window.start, at) and are_right(candidates, segments)
+    invariant holds_started(started.items(), candidates, next, at)
+
+    while next < candidates.size and candidates[next].span.start <= at {
+      invariant holds_started(started.items(), candidates, next, at)
+
+      started.push(Entry { index: next, candidate: candidates[next] }, is_better)
+      next += 1
+    }
+
+    while started.peek() is some(best) and best.candidate.span.end <= at {
+      invariant holds_started(started.items(), candidates, next, at)
+
+      started.pop(is_better)
+    }
+
+    var end = window.end, cover = Cover.gap
+    if next < candidates.size { end = min(end, candidates[next].span.start) }
+    if started.peek() is some(best) {
+      end = min(end, best.candidate.span.end)
+      cover = :record(best.index)
+    }
+
+    proof heap_root_is_minimum(started.items(), is_better)
+    prove every moment in at..end { is_right_at(candidates, cover, moment) }
+    append(edit segments, Segment { span: Span { start: at, end }, cover })
+    at = end
+  }
+
+  segments
+}
+
+data Entry { index: Size, candidate: Candidate }
+
+fn is_better(a: Entry, b: Entry) -> Bool { a.candidate.rank.is_above(b.candidate.rank) }
+
+// The heap has only candidates before `next`, and all of those that haven't ended by `at`.
+spec fn holds_started(heap: [Entry], candidates: [Candidate], next: Int, at: Int) -> Bool {
+  0 <= next <= candidates.size
+    and is_heap(heap, is_better)
+    and (every entry in heap {
+      entry.index < next and entry.candidate == candidates[entry.index]
+    })
+    and every i in 0..next {
+      candidates[i].span.start <= at
+        and (candidates[i].span.end <= at or any entry in heap { entry.index == i })
+    }
+}
+
+// A worse record that starts under a better one mustn't split it.
+fn append(edit segments: List<Segment>, segment: Segment) {
+  if segments.last() is some(last) and last.cover == segment.cover {
+    span = Span { start: last.span.start, end: segment.span.end }
+    segments[segments.size - 1] = Segment { span, cover: segment.cover }
+  } else {
+    segments.push(segment)
+  }
+}

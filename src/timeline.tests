@@ -1,0 +1,53 @@
+fn candidate(start: Int, end: Int, quality: Quality, file: u8 = 0) -> Candidate {
+  Candidate { span: Span { start, end }, rank: Rank { quality, file: [file; 32], position: 0 } }
+}
+
+// Describes the window from 0 to 100.
+fn divided(candidates: [Candidate]) -> Text {
+  divide(Span { start: 0, end: 100 }, candidates)
+    .map(segment => "{segment.span.start}-{segment.span.end} {segment.cover}")
+    .join(", ")
+}
+
+test "a window with no records is one gap" { expect divided([]) == "0-100 gap" }
+
+test "records are cut at the window's edges, with gaps between them" {
+  expect divided([candidate(-50, 20, :live), candidate(30, 150, :live)])
+    == "0-20 record(0), 20-30 gap, 30-100 record(1)"
+}
+
+test "records that only touch the window aren't in it" {
+  expect divided([candidate(-50, 0, :card), candidate(100, 150, :card)]) == "0-100 gap"
+}
+
+test "a better record splits a worse one, and a worse one doesn't split a better" {
+  expect divided([candidate(0, 100, :live), candidate(40, 60, :card)])
+    == "0-40 record(0), 40-60 record(1), 60-100 record(0)"
+  expect divided([candidate(0, 100, :reviewed), candidate(40, 60, :card)]) == "0-100 record(0)"
+}
+
+test "a tie goes to the same file whichever is listed first" {
+  (low, high) = (candidate(0, 100, :card, file: 1), candidate(0, 100, :card, file: 2))
+  expect divided([low, high]) == "0-100 record(1)" and divided([high, low]) == "0-100 record(0)"
+}
+
+type Small = Int where 0 <= it <= 20
+data Drawn { start: Small, extra: Small, quality: Quality, file: u8 }
+
+test "each moment is in one segment, which has the best quality there" (drawn: List<Drawn>) {
+  candidates = drawn
+    .sorted_by(it => it.start)
+    .map(it => candidate(it.start, it.start + it.extra + 1, it.quality, it.file))
+  segments = divide(Span { start: 5, end: 30 }, candidates)
+  for i in 1..segments.size { expect segments[i - 1].cover != segments[i].cover }
+
+  for at in 5..30 {
+    [segment] = segments.filter(it => it.span.start <= at < it.span.end) else panic("not once")
+    best =
+      drawn.filter(it => it.start <= at <= it.start + it.extra).map(it => Int(it.quality)).max()
+    match segment.cover {
+      :record(chosen) => expect Int(candidates[chosen].rank.quality) == best
+      :gap => expect best is none
+    }
+  }
+}
