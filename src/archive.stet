@@ -1,14 +1,33 @@
 // The stored records. Only this module can edit the tables, and it only ever adds to them.
 import server/store
-import ./sources { FileId, Payload, Quality, Source }
+import ./sources { FileId, Payload, Quality, Source, SourceRecord }
+import ./spans { Span }
 import ./timing { Timing }
 
-// The station, the channel, the record's start, its file, and its position in that file.
-type RecordKey = (Text, Text, Int, FileId, Int)
+// A station and one of its channels.
+pub data Stream { station: Text, channel: Text }
 
 // All that choosing among records needs. It's kept apart from the payload, so that the payloads of
 // those that lose are never read.
-data Header { timing: Timing, quality: Quality, payload_size: Size }
+pub data Header { timing: Timing, quality: Quality, payload_size: Size }
+
+pub data Record { file: FileId, position: Int, header: Header }
+
+// The station, the channel, the record's length class, its start, its file, and its position there.
+type RecordKey = (Text, Text, Int, Int, FileId, Int)
+
+// A record that overlaps a window may start well before it. Records are grouped by the longest that
+// they can last, so a search knows how far back to look, and one very long record doesn't make it
+// look that far among all the short ones. These are in stored keys, so they must never change.
+const length_classes: List<Int> =
+  List.filled_by(16, i => 10.pow(i + 3)) + [spans.latest - spans.earliest]
+
+fn key_of(stream: Stream, record: Record) -> RecordKey {
+  span = record.header.timing.span()
+  class = length_classes.first_where(longest => span.length() <= longest)
+    else panic("the last class fits any record")
+  (stream.station, stream.channel, class, span.start, record.file, record.position)
+}
 
 data StoredFile { received_at: Moment }
 
@@ -28,16 +47,33 @@ pub fn Archive.has_file(self, station: Str, file: FileId) -> Bool { @files.has((
 // `file` is the source's id, which takes too long to work out while other writers wait.
 pub fn Archive.add(edit self, source: Source, file: FileId, now: Moment) {
   @files.insert((source.station, file), StoredFile { received_at: now })
-  for position, record in source.records {
-    key: RecordKey = (source.station, record.channel, record.timing.start, file, position)
-    @headers.insert(key, Header {
-      timing: record.timing,
-      quality: source.quality,
-      payload_size: record.payload.size,
-    })
-
-    @payloads.insert(key, record.payload)
+  for position, SourceRecord { channel, timing, payload } in source.records {
+    header = Header { timing, quality: source.quality, payload_size: payload.size }
+    key = key_of(Stream { station: source.station, channel }, Record { file, position, header })
+    @headers.insert(key, header)
+    @payloads.insert(key, payload)
   }
+}
+
+// Returns the records that overlap the window, in no particular order.
+pub fn Archive.search(self, stream: Stream, window: Span) -> List<Record> {
+  var found = List<Record>()
+  for class in length_classes {
+    rows = @headers.all()
+      .from((stream.station, stream.channel, class, window.start - class))
+      .before((stream.station, stream.channel, class, window.end))
+    for row in rows {
+      (_, _, _, _, file, position) = row.key()
+      header = row.value()
+      if header.timing.span().overlaps(window) { found.push(Record { file, position, header }) }
+    }
+  }
+
+  found
+}
+
+pub fn Archive.payload(self, stream: Stream, record: Record) -> Payload {
+  @payloads.get(key_of(stream, record)) else panic("a header is saved with its payload")
 }
 
 // Whether every row of `before` is still here, and unchanged.

@@ -13,11 +13,13 @@ import ./keys
 import ./state { database }
 import ./stations
 import ./uploads
+import ./windows
 
 fn add_routes(edit router: http.Router<Text>) {
   stations.add_routes(edit router)
   keys.add_routes(edit router)
   uploads.add_routes(edit router)
+  windows.add_routes(edit router)
   router.health("/healthz", () => true)
 }
 

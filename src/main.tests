@@ -51,6 +51,24 @@ fn upload(station: TestClient, body: Str) -> Reply {
   station.post("/stations/{station.name}/files", body)
 }
 
+fn window_path(start: Str, end: Str) -> Text {
+  "/stations/WEL/channels/HHZ/window?start={at(start)}&end={at(end)}"
+}
+
+// Describes each segment in a line, with its record's payload standing for the record.
+fn segments_of(reply: Reply) -> List<Text> {
+  List.filled_by(reply.int_at("segments.size"), i => {
+    (start, end) = (reply.text_at("segments.{i}.start"), reply.text_at("segments.{i}.end"))
+    span = "{start}-{end}".replace("2026-01-01T00:00:", "").replace("Z", "")
+    if reply.text_at("segments.{i}.type") == "gap" { return "{span} gap" }
+
+    encoded = reply.text_at("records.{reply.int_at("segments.{i}.record")}.payload")
+    payload = codec.from_base64(encoded) else panic("a payload is base64")
+    (skip, keep) = (reply.int_at("segments.{i}.skip"), reply.int_at("segments.{i}.keep"))
+    "{span} {payload.utf8_lossy()} skip {skip} keep {keep}"
+  })
+}
+
 test "a technician registers a station once, and it survives a crash" with scenarios {
   with_server(() => {
     expect anonymous().post("/stations", `{"code":"WEL"}`).status() == 401
@@ -93,6 +111,7 @@ test "each route lets in only those whose job it is" with scenarios {
       ("POST", "/keys", `{"holder":{"station":"WEL"}}`, [401, 401, 403, 403, 201]),
       ("GET", "/keys", "", [401, 401, 403, 403, 200]),
       ("DELETE", "/keys/none", "", [401, 401, 403, 403, 404]),
+      ("GET", window_path("00", "01"), "", [401, 401, 403, 200, 200]),
       (
         "POST",
         "/stations/WEL/files",
@@ -162,5 +181,58 @@ test "a file with a bad record is refused, and the reply names the record" with 
 
     expect upload(wel, file("live", [])).status() == 400
     expect upload(wel, file("best", [good])).status() == 400
+  })
+}
+
+test "a card wins where it overlaps live data, whichever arrives first" with scenarios {
+  with_server(() => {
+    wel = new_station("WEL")
+    var files = [
+      file("live", [record("00", 100, "live-1"), record("15", 50, "live-2")]),
+      file("card", [record("03", 40, "card")]),
+    ]
+
+    if each(false, true) { files.reverse() }
+    for body in files { expect upload(wel, body).status() == 201 }
+
+    reply = new_researcher("rae").get(window_path("01", "30"))
+    expect reply.int_at("records.size") == 3
+    expect segments_of(reply) == [
+      "01-03 live-1 skip 10 keep 20",
+      "03-07 card skip 0 keep 40",
+      "07-10 live-1 skip 70 keep 30",
+      "10-15 gap",
+      "15-20 live-2 skip 0 keep 50",
+      "20-30 gap",
+    ]
+  })
+}
+
+test "a record comes back as it was sent, and only for its own channel" with scenarios {
+  with_server(() => {
+    every_byte = codec.base64(List.filled_by(256, i => u8(i)))
+    sent = record("00.000000001", 10, "a").replace("YQ==", every_byte)
+    other_channel = record("00", 50, "b").replace("HHZ", "HHZ2")
+    id = upload(new_station("WEL"), file("card", [other_channel, sent])).text_at("id")
+    expect upload(new_station("WEL2"), file("reviewed", [record("00", 50, "c")])).status() == 201
+
+    expect technician().get(window_path("00", "05")).json_at("records")
+      == `[{"file":"ID","position":1,"quality":"card","start":"2026-01-01T00:00:00.000000001Z",`.replace(
+        "ID",
+        id,
+      ) + `"sample_count":10,"rate":10.000000000,"payload":"BYTES"}]`.replace("BYTES", every_byte)
+  })
+}
+
+test "a window needs a registered station, and a start before its end" with scenarios {
+  with_server(() => {
+    expect technician().get(window_path("00", "01")).status() == 404
+    _ = new_station("WEL")
+    expect segments_of(technician().get(window_path("00", "01"))) == ["00-01 gap"]
+    for path in [window_path("01", "01"), window_path("02", "01"), window_path("00", "xx")] {
+      expect technician().get(path).status() == 400
+    }
+
+    expect technician().get(window_path("00", "01").replace("2026", "2200")).status() == 400
   })
 }

@@ -1,4 +1,5 @@
 // Points and stretches of time, in nanoseconds since 1970.
+import error
 import time { Timestamp }
 
 pub const second = 1_000_000_000
@@ -24,3 +25,15 @@ pub fn instant_of(timestamp: Timestamp) -> Instant? {
 }
 
 pub fn timestamp_of(nanos: Int) -> Timestamp { Timestamp.from_nanos(nanos) }
+
+// Reads the `start` and `end` of a request.
+pub fn requested(start: Timestamp, end: Timestamp) -> Span {
+  out_of_range = error.bad_request("must be within the years 1950 to 2199", code: "out_of_range")
+  first = instant_of(start) else fail error.with_field(out_of_range, "start")
+  last = instant_of(end) else fail error.with_field(out_of_range, "end")
+  if last <= first {
+    fail error.with_field(error.bad_request("must be after start"), "end")
+  }
+
+  Span { start: first, end: last }
+}

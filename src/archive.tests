@@ -1,0 +1,26 @@
+import ./timing { Rate }
+
+const stream = Stream { station: "WEL", channel: "HHZ" }
+
+fn archive_of(timings: [Timing]) -> Archive {
+  records = timings.map(timing => SourceRecord { channel: "HHZ", timing, payload: [] })
+  source = Source { station: "WEL", quality: :live, records }
+  var archive = Archive()
+  archive.add(source, source.id(), Moment.epoch())
+  archive
+}
+
+fn positions_in(archive: Archive, start: Int, end: Int) -> List<Int> {
+  archive.search(stream, Span { start, end }).map(record => record.position).sorted()
+}
+
+test "a record of any length is found by its first and last nanosecond, and not beside them" {
+  (sample_count, rate): (Int, Rate) =
+    each((1, 1_000_000), (100, 100), (101, 100), (999, 100), (86_400, 1), (7_000, 0.000_001))
+
+  timing = Timing { start: 0, sample_count, rate }
+  (archive, end) = (archive_of([timing]), timing.span().end)
+  expect positions_in(archive, 0, 1) == [0] and positions_in(archive, end - 1, end) == [0]
+  expect positions_in(archive, spans.earliest, 0).is_empty()
+  expect positions_in(archive, end, spans.latest).is_empty()
+}
