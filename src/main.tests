@@ -51,6 +51,10 @@ fn upload(station: TestClient, body: Str) -> Reply {
   station.post("/stations/{station.name}/files", body)
 }
 
+fn flag(start: Str, end: Str) -> Text {
+  json.object().put("start", at(start)).put("end", at(end)).put("reason", "no GPS lock").finish()
+}
+
 fn window_path(start: Str, end: Str) -> Text {
   "/stations/WEL/channels/HHZ/window?start={at(start)}&end={at(end)}"
 }
@@ -111,6 +115,9 @@ test "each route lets in only those whose job it is" with scenarios {
       ("POST", "/keys", `{"holder":{"station":"WEL"}}`, [401, 401, 403, 403, 201]),
       ("GET", "/keys", "", [401, 401, 403, 403, 200]),
       ("DELETE", "/keys/none", "", [401, 401, 403, 403, 404]),
+      ("POST", "/stations/WEL/clock-flags", flag("00", "01"), [401, 401, 403, 403, 201]),
+      ("GET", "/stations/WEL/clock-flags", "", [401, 401, 403, 200, 200]),
+      ("DELETE", "/stations/WEL/clock-flags/none", "", [401, 401, 403, 403, 404]),
       ("GET", window_path("00", "01"), "", [401, 401, 403, 200, 200]),
       (
         "POST",
@@ -234,5 +241,23 @@ test "a window needs a registered station, and a start before its end" with scen
     }
 
     expect technician().get(window_path("00", "01").replace("2026", "2200")).status() == 400
+  })
+}
+
+test "a flag is listed under its station until it's withdrawn" with scenarios {
+  with_server(() => {
+    expect technician().post("/stations/WEL/clock-flags", flag("00", "01")).status() == 404
+    (_, _) = (new_station("WEL"), new_station("AKL"))
+    expect technician().post("/stations/WEL/clock-flags", flag("01", "01")).status() == 400
+
+    added = technician().post("/stations/WEL/clock-flags", flag("00", "01"))
+    expect added.status() == 201 and added.text_at("flagged_by") == "tess"
+    expect technician().get("/stations/WEL/clock-flags").json_at("items.0") == added.body
+    expect technician().get("/stations/AKL/clock-flags").int_at("items.size") == 0
+
+    id = added.text_at("id")
+    expect technician().delete("/stations/AKL/clock-flags/{id}").status() == 404
+    expect technician().delete("/stations/WEL/clock-flags/{id}").status() == 204
+    expect technician().get("/stations/WEL/clock-flags").int_at("items.size") == 0
   })
 }

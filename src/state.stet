@@ -4,6 +4,7 @@ import server/saved_state { Tx }
 import server/store
 import ./access { Holder }
 import ./archive { Archive }
+import ./clock_flags { Flag }
 
 pub data Station { registered_at: Moment }
 
@@ -15,8 +16,9 @@ KeyIndexes is store.Indexes<Text, Key> {
 }
 
 pub type State {
-  pub stations: store.Table<Text, Station> = store.Table(),                      // by code
+  pub stations: store.Table<Text, Station> = store.Table(),  // by code
   pub keys: store.Table<Text, Key, store.InMemory, KeyIndexes> = store.Table(),  // by id
+  pub flags: store.Table<(Text, Text), Flag> = store.Table(),  // by station and id
   pub archive: Archive = Archive(),
 }
 
@@ -37,7 +39,7 @@ pub State is saved_state.Stored {
 
   fn rules(before: State, after: State, edit tx: Tx) {
     // A new table won't compile until it's listed here.
-    State { stations, keys, archive } = after
+    State { stations, keys, flags, archive } = after
     is_technician = tx.role >= access.technician_role
 
     stations_stay = stations.all_changes(before.stations, (_, old_station, _) => {
@@ -48,6 +50,15 @@ pub State is saved_state.Stored {
 
     keys_by_technician = keys.all_changes(before.keys, (_, _, _) => is_technician)
     tx.guard_rule("only a technician issues or revokes a key", keys_by_technician)
+
+    flags_by_technician = flags.all_changes(before.flags, (_, _, _) => is_technician)
+    tx.guard_rule("only a technician flags a clock or withdraws a flag", flags_by_technician)
+
+    few_flags = flags.all_changes(before.flags, ((station, _), _, _) => {
+      flags.count_under(station) <= clock_flags.max_per_station
+    })
+
+    tx.guard_rule("a station's flags are limited", few_flags, message: "It has too many flags.")
 
     tx.guard_rule(
       "what's archived is never changed or removed",

@@ -4,6 +4,7 @@
 import ./access { ResearcherName }
 import ./codes { Code }
 import ./sources { Source, SourceRecord }
+import ./spans { Span }
 import ./timing { Timing }
 
 type Caller { id: Text, role: Int }
@@ -18,6 +19,12 @@ fn key_for(name: ResearcherName) -> Key {
   Key { hash: name, holder: :researcher(name), issued_by: "tess", issued_at: Moment.epoch() }
 }
 
+fn add_flag(edit state: State, id: Str) {
+  period = Span { start: 0, end: 1 }
+  flag = Flag { period, reason: "drift", flagged_by: "tess", flagged_at: Moment.epoch() }
+  state.flags.put(("WEL", id), flag)
+}
+
 fn add_file(edit state: State, code: Code, start: u8) {
   timing = Timing { start, sample_count: 1, rate: 1 }
   record = SourceRecord { channel: "HHZ", timing, payload: [1] }
@@ -30,6 +37,7 @@ fn is_allowed(caller: Caller, make_edit: fn(edit State)) -> Bool {
   var before = State {}
   before.stations.put("WEL", registered)
   before.keys.put("old", key_for("rae"))
+  add_flag(edit before, "old")
   add_file(edit before, "WEL", 0)
 
   var after = copy before, tx = saved_state.fake_tx(caller.id, Moment.epoch(), caller.role)
@@ -48,6 +56,17 @@ test "only a technician issues or revokes a key" {
   caller = each(technician, researcher, station)
   expect is_allowed(caller, state => state.keys.put("new", key_for("bo"))) == (caller == technician)
   expect is_allowed(caller, state => state.keys.remove("old")) == (caller == technician)
+}
+
+test "only a technician flags a clock or withdraws a flag" {
+  caller = each(technician, researcher, station)
+  expect is_allowed(caller, state => add_flag(edit state, "new")) == (caller == technician)
+  expect is_allowed(caller, state => state.flags.remove(("WEL", "old"))) == (caller == technician)
+}
+
+test "a station has at most 10,000 flags" {
+  expect is_allowed(technician, state => for i in 1..10_000 { add_flag(edit state, "{i}") })
+  expect not is_allowed(technician, state => for i in 1..10_001 { add_flag(edit state, "{i}") })
 }
 
 test "what's archived is never changed or removed" {
