@@ -13,6 +13,8 @@ pub data Header { timing: Timing, quality: Quality, payload_size: Size }
 
 pub data Record { file: FileId, position: Int, header: Header }
 
+pub fn Record.span(self) -> Span { @header.timing.span() }
+
 // The station, the channel, the record's length class, its start, its file, and its position there.
 type RecordKey = (Text, Text, Int, Int, FileId, Int)
 
@@ -23,7 +25,7 @@ const length_classes: List<Int> =
   List.filled_by(16, i => 10.pow(i + 3)) + [spans.latest - spans.earliest]
 
 fn key_of(stream: Stream, record: Record) -> RecordKey {
-  span = record.header.timing.span()
+  span = record.span()
   class = length_classes.first_where(longest => span.length() <= longest)
     else panic("the last class fits any record")
   (stream.station, stream.channel, class, span.start, record.file, record.position)

@@ -64,7 +64,9 @@ fn segments_of(reply: Reply) -> List<Text> {
   List.filled_by(reply.int_at("segments.size"), i => {
     (start, end) = (reply.text_at("segments.{i}.start"), reply.text_at("segments.{i}.end"))
     span = "{start}-{end}".replace("2026-01-01T00:00:", "").replace("Z", "")
-    if reply.text_at("segments.{i}.type") == "gap" { return "{span} gap" }
+    if reply.text_at("segments.{i}.type") == "gap" {
+      return "{span} {reply.text_at("segments.{i}.reason")}"
+    }
 
     encoded = reply.text_at("records.{reply.int_at("segments.{i}.record")}.payload")
     payload = codec.from_base64(encoded) else panic("a payload is base64")
@@ -208,9 +210,9 @@ test "a card wins where it overlaps live data, whichever arrives first" with sce
       "01-03 live-1 skip 10 keep 20",
       "03-07 card skip 0 keep 40",
       "07-10 live-1 skip 70 keep 30",
-      "10-15 gap",
+      "10-15 no_data",
       "15-20 live-2 skip 0 keep 50",
-      "20-30 gap",
+      "20-30 no_data",
     ]
   })
 }
@@ -227,7 +229,11 @@ test "a record comes back as it was sent, and only for its own channel" with sce
       == `[{"file":"ID","position":1,"quality":"card","start":"2026-01-01T00:00:00.000000001Z",`.replace(
         "ID",
         id,
-      ) + `"sample_count":10,"rate":10.000000000,"payload":"BYTES"}]`.replace("BYTES", every_byte)
+      )
+        + `"sample_count":10,"rate":10.000000000,"is_flagged":false,"payload":"BYTES"}]`.replace(
+          "BYTES",
+          every_byte,
+        )
   })
 }
 
@@ -235,7 +241,7 @@ test "a window needs a registered station, and a start before its end" with scen
   with_server(() => {
     expect technician().get(window_path("00", "01")).status() == 404
     _ = new_station("WEL")
-    expect segments_of(technician().get(window_path("00", "01"))) == ["00-01 gap"]
+    expect segments_of(technician().get(window_path("00", "01"))) == ["00-01 no_data"]
     for path in [window_path("01", "01"), window_path("02", "01"), window_path("00", "xx")] {
       expect technician().get(path).status() == 400
     }
@@ -259,5 +265,53 @@ test "a flag is listed under its station until it's withdrawn" with scenarios {
     expect technician().delete("/stations/AKL/clock-flags/{id}").status() == 404
     expect technician().delete("/stations/WEL/clock-flags/{id}").status() == 204
     expect technician().get("/stations/WEL/clock-flags").int_at("items.size") == 0
+  })
+}
+
+test "a flagged record is served only on request, and a worse one stands in for it" with scenarios {
+  with_server(() => {
+    wel = new_station("WEL")
+    added = technician().post("/stations/WEL/clock-flags", flag("01", "02"))
+    expect upload(wel, file("card", [record("00", 100, "bad"), record("10", 10, "ok")])).status()
+      == 201
+    expect upload(wel, file("live", [record("06", 20, "live")])).status() == 201
+
+    // The flag is outside this window, but the record that it touches isn't.
+    path = window_path("04", "12")
+    for query in ["", "&include_flagged=false"] {
+      reply = technician().get("{path}{query}")
+      expect reply.json_at("clock_flags.0") == added.body
+        and not reply.contains(codec.base64("bad"))
+      expect segments_of(reply) == [
+        "04-06 clock_fault",
+        "06-08 live skip 0 keep 20",
+        "08-10 clock_fault",
+        "10-11 ok skip 0 keep 10",
+        "11-12 no_data",
+      ]
+    }
+
+    asked = technician().get("{path}&include_flagged=true")
+    whole: List<Text> = ["04-10 bad skip 40 keep 60", "10-11 ok skip 0 keep 10", "11-12 no_data"]
+    expect segments_of(asked) == whole
+    expect asked.json_at("records.0.is_flagged") == "true"
+    expect asked.json_at("records.1.is_flagged") == "false"
+
+    expect technician().delete("/stations/WEL/clock-flags/{added.text_at("id")}").status() == 204
+    expect segments_of(technician().get(path)) == whole
+  })
+}
+
+test "a flag covers neither a record that only touches it, nor another station" with scenarios {
+  with_server(() => {
+    (wel, _) = (new_station("WEL"), new_station("AKL"))
+    expect upload(wel, file("live", [record("00", 10, "a"), record("02", 10, "b")])).status() == 201
+    expect technician().post("/stations/WEL/clock-flags", flag("01", "02")).status() == 201
+    expect technician().post("/stations/AKL/clock-flags", flag("00", "03")).status() == 201
+
+    reply = technician().get(window_path("00", "03"))
+    expect segments_of(reply)
+      == ["00-01 a skip 0 keep 10", "01-02 no_data", "02-03 b skip 0 keep 10"]
+    expect reply.int_at("clock_flags.size") == 1
   })
 }

@@ -19,6 +19,11 @@ pub fn Span.has(self, at: Int) -> Bool { @start <= at < @end }
 
 pub fn Span.overlaps(self, other: Span) -> Bool { @start < other.end and other.start < @end }
 
+// The shortest span that holds both.
+pub fn Span.hull(self, other: Span) -> Span {
+  Span { start: min(@start, other.start), end: max(@end, other.end) }
+}
+
 pub fn instant_of(timestamp: Timestamp) -> Instant? {
   (seconds, nanos) = timestamp.to_parts()
   Instant.of(try Int.of(i128(seconds) * second + nanos))

@@ -10,10 +10,13 @@ pub fn Rank.is_above(self, other: Rank) -> Bool {
   (@quality.grade, @file, @position) > (other.quality.grade, other.file, other.position)
 }
 
-pub data Candidate { span: Span, rank: Rank }
+// A withheld record is never chosen. It only says why a gap is there.
+pub data Candidate { span: Span, rank: Rank, is_withheld: Bool }
+
+pub type GapReason = no_data | clock_fault
 
 // A record is named by its position among the candidates.
-pub type Cover = record(Size) | gap
+pub type Cover = record(Size) | gap(GapReason)
 pub data Segment { span: Span, cover: Cover }
 
 // The segments follow each other with nothing between them, from the window's start to `end`.
@@ -28,10 +31,15 @@ pub spec fn is_right_at(candidates: [Candidate], cover: Cover, at: Int) -> Bool 
   match cover {
     :record(chosen) => chosen < candidates.size
       and candidates[chosen].span.has(at)
+      and not candidates[chosen].is_withheld
       and every other in candidates {
-        if other.span.has(at) { not other.rank.is_above(candidates[chosen].rank) }
+        if other.span.has(at) {
+          other.is_withheld or not other.rank.is_above(candidates[chosen].rank)
+        }
       }
-    :gap => every other in candidates { not other.span.has(at) }
+    :gap(:no_data) => every other in candidates { not other.span.has(at) }
+    :gap(:clock_fault) => (any other in candidates { other.span.has(at) })
+      and every other in candidates { other.is_withheld or not other.span.has(at) }
   }
 }
 
@@ -72,11 +80,11 @@ pub fn divide(window: Span, candidates: [Candidate]) -> List<Segment> {
       started.pop(is_better)
     }
 
-    var end = window.end, cover = Cover.gap
+    var end = window.end, cover = Cover.gap(:no_data)
     if next < candidates.size { end = min(end, candidates[next].span.start) }
     if started.peek() is some(best) {
       end = min(end, best.candidate.span.end)
-      cover = :record(best.index)
+      cover = if best.candidate.is_withheld { :gap(:clock_fault) } else { :record(best.index) }
     }
 
     proof heap_root_is_minimum(started.items(), is_better)
@@ -90,7 +98,10 @@ pub fn divide(window: Span, candidates: [Candidate]) -> List<Segment> {
 
 data Entry { index: Size, candidate: Candidate }
 
-fn is_better(a: Entry, b: Entry) -> Bool { a.candidate.rank.is_above(b.candidate.rank) }
+fn is_better(a: Entry, b: Entry) -> Bool {
+  if a.candidate.is_withheld != b.candidate.is_withheld { return b.candidate.is_withheld }
+  a.candidate.rank.is_above(b.candidate.rank)
+}
 
 // The heap has only candidates before `next`, and all of those that haven't ended by `at`.
 spec fn holds_started(heap: [Entry], candidates: [Candidate], next: Int, at: Int) -> Bool {

@@ -1,5 +1,13 @@
 fn candidate(start: Int, end: Int, quality: Quality, file: u8 = 0) -> Candidate {
-  Candidate { span: Span { start, end }, rank: Rank { quality, file: [file; 32], position: 0 } }
+  Candidate {
+    span: Span { start, end },
+    rank: Rank { quality, file: [file; 32], position: 0 },
+    is_withheld: false,
+  }
+}
+
+fn withheld(start: Int, end: Int) -> Candidate {
+  Candidate { ..candidate(start, end, :reviewed), is_withheld: true }
 }
 
 // Describes the window from 0 to 100.
@@ -9,15 +17,15 @@ fn divided(candidates: [Candidate]) -> Text {
     .join(", ")
 }
 
-test "a window with no records is one gap" { expect divided([]) == "0-100 gap" }
+test "a window with no records is one gap" { expect divided([]) == "0-100 gap(no_data)" }
 
 test "records are cut at the window's edges, with gaps between them" {
   expect divided([candidate(-50, 20, :live), candidate(30, 150, :live)])
-    == "0-20 record(0), 20-30 gap, 30-100 record(1)"
+    == "0-20 record(0), 20-30 gap(no_data), 30-100 record(1)"
 }
 
 test "records that only touch the window aren't in it" {
-  expect divided([candidate(-50, 0, :card), candidate(100, 150, :card)]) == "0-100 gap"
+  expect divided([candidate(-50, 0, :card), candidate(100, 150, :card)]) == "0-100 gap(no_data)"
 }
 
 test "a better record splits a worse one, and a worse one doesn't split a better" {
@@ -29,6 +37,11 @@ test "a better record splits a worse one, and a worse one doesn't split a better
 test "a tie goes to the same file whichever is listed first" {
   (low, high) = (candidate(0, 100, :card, file: 1), candidate(0, 100, :card, file: 2))
   expect divided([low, high]) == "0-100 record(1)" and divided([high, low]) == "0-100 record(0)"
+}
+
+test "withheld records leave one gap, which a worse record fills" {
+  expect divided([withheld(10, 40), withheld(30, 100), candidate(70, 100, :live)])
+    == "0-10 gap(no_data), 10-70 gap(clock_fault), 70-100 record(2)"
 }
 
 type Small = Int where 0 <= it <= 20
@@ -47,7 +60,7 @@ test "each moment is in one segment, which has the best quality there" (drawn: L
       drawn.filter(it => it.start <= at <= it.start + it.extra).map(it => Int(it.quality)).max()
     match segment.cover {
       :record(chosen) => expect Int(candidates[chosen].rank.quality) == best
-      :gap => expect best is none
+      :gap(_) => expect best is none
     }
   }
 }

@@ -6,23 +6,26 @@ import server/http { Request, Response }
 import server/verbs { Verbs }
 import ./access { Reader }
 import ./archive { Archive, Record, Stream }
+import ./clock_flags { Flag, FlagJson }
 import ./codes { Code }
-import ./selection { Selection }
+import ./selection { ClockPolicy }
 import ./sources { Payload, Quality }
 import ./spans { Span, timestamp_of }
 import ./state { database, State }
+import ./timeline { GapReason }
 import ./timing { Rate }
 
 pub fn add_routes(edit router: http.Router<Text>) {
   router.read("GET /stations/:station/channels/:channel/window", show)
 }
 
-data Wanted is http.Query { start: Timestamp, end: Timestamp }
+data Wanted is http.Query { start: Timestamp, end: Timestamp, include_flagged: Bool = false }
 
 data WindowJson is Json {
   start: Timestamp,
   end: Timestamp,
   segments: List<SegmentJson>,
+  clock_flags: List<FlagJson>,
   records: List<RecordJson>,
 }
 
@@ -31,7 +34,7 @@ SegmentJson is Json { tag = :member("type") }
 
 // `record` is a position in the reply's `records`, since several segments may use one record.
 data SamplesJson { start: Timestamp, end: Timestamp, record: Int, skip: Int, keep: Int }
-data GapJson { start: Timestamp, end: Timestamp }
+data GapJson { start: Timestamp, end: Timestamp, reason: GapReason }
 
 data RecordJson {
   file: Text,
@@ -40,6 +43,7 @@ data RecordJson {
   start: Timestamp,
   sample_count: Int,
   rate: Rate,
+  is_flagged: Bool,
   payload: Payload,
 }
 
@@ -47,19 +51,25 @@ fn show(_: Reader, request: Request, station: Code, channel: Code, wanted: Wante
   window = spans.requested(wanted.start, wanted.end)
   database.read(request, state => {
     state.check_registered(station)
-    http.json_of(200, window_json(state, Stream { station, channel }, window))
+    http.json_of(
+      200,
+      window_json(state, Stream { station, channel }, window, wanted.include_flagged),
+    )
   })
 }
 
-fn window_json(state: State, stream: Stream, window: Span) -> WindowJson {
-  chosen = selection.select(window, state.archive.search(stream, window))
+fn window_json(state: State, stream: Stream, window: Span, include_flagged: Bool) -> WindowJson {
+  found = state.archive.search(stream, window)
+  flags = flags_near(state, stream.station, window, found)
+  policy = ClockPolicy { periods: flags.map(((_, flag)) => flag.period), include_flagged }
+  chosen = selection.select(window, found, policy)
 
   // Where each record of the selection is in the reply.
   var positions = Map<Int, Int>(), segments = List<SegmentJson>()
   for segment in chosen.segments {
     (start, end) = (timestamp_of(segment.span.start), timestamp_of(segment.span.end))
     segments.push(match segment.cover {
-      :gap => :gap(GapJson { start, end })
+      :gap(reason) => :gap(GapJson { start, end, reason })
       :record(index) => {
         trim = chosen.records[index].header.timing.trim_to(segment.span)
         record = positions.get_or_insert(index, positions.size)
@@ -72,11 +82,33 @@ fn window_json(state: State, stream: Stream, window: Span) -> WindowJson {
     start: timestamp_of(window.start),
     end: timestamp_of(window.end),
     segments,
-    records: positions.map((index, _) => record_json(state.archive, stream, chosen.records[index])),
+    clock_flags: flags.map(((id, flag)) => clock_flags.flag_json(id, flag)),
+    records: positions.map(
+      (index, _) => record_json(state.archive, stream, chosen.records[index], policy)
+    ),
   }
 }
 
-fn record_json(archive: Archive, stream: Stream, record: Record) -> RecordJson {
+// The flags that touch the window or any of its records, which may reach outside it, by start.
+fn flags_near(state: State, station: Str, window: Span, records: [Record]) -> List<(Text, Flag)> {
+  var extent = window
+  for record in records { extent = extent.hull(record.span()) }
+
+  var near = List<(Text, Flag)>()
+  for row in state.flags.all().under(station) {
+    flag = row.value()
+    if flag.period.overlaps(extent) { near.push((row.key().1, flag)) }
+  }
+
+  near.sorted_by(((_, flag)) => flag.period.start)
+}
+
+fn record_json(
+  archive: Archive,
+  stream: Stream,
+  record: Record,
+  policy: ClockPolicy,
+) -> RecordJson {
   timing = record.header.timing
   RecordJson {
     file: codec.hex(record.file),
@@ -85,6 +117,7 @@ fn record_json(archive: Archive, stream: Stream, record: Record) -> RecordJson {
     start: timestamp_of(timing.start),
     sample_count: timing.sample_count,
     rate: timing.rate,
+    is_flagged: policy.is_flagged(record),
     payload: archive.payload(stream, record),
   }
 }
