@@ -1,5 +1,6 @@
 // The stored records. Only this module can edit the tables, and it only ever adds to them.
 import server/store
+import ./runs
 import ./sources { FileId, Payload, Quality, Source, SourceRecord }
 import ./spans { Span }
 import ./timing { Timing }
@@ -9,7 +10,7 @@ pub data Stream { station: Text, channel: Text }
 
 // All that choosing among records needs. It's kept apart from the payload, so that the payloads of
 // those that lose are never read.
-pub data Header { timing: Timing, quality: Quality, payload_size: Size }
+pub data Header { timing: Timing, quality: Quality, run_length: Int, payload_size: Size }
 
 pub data Record { file: FileId, position: Int, header: Header }
 
@@ -49,8 +50,10 @@ pub fn Archive.has_file(self, station: Str, file: FileId) -> Bool { @files.has((
 // `file` is the source's id, which takes too long to work out while other writers wait.
 pub fn Archive.add(edit self, source: Source, file: FileId, now: Moment) {
   @files.insert((source.station, file), StoredFile { received_at: now })
+  run_lengths = runs.lengths_in_file(source.records)
   for position, SourceRecord { channel, timing, payload } in source.records {
-    header = Header { timing, quality: source.quality, payload_size: payload.size }
+    run_length = run_lengths[position]
+    header = Header { timing, quality: source.quality, run_length, payload_size: payload.size }
     key = key_of(Stream { station: source.station, channel }, Record { file, position, header })
     @headers.insert(key, header)
     @payloads.insert(key, payload)

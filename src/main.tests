@@ -315,3 +315,17 @@ test "a flag covers neither a record that only touches it, nor another station" 
     expect reply.int_at("clock_flags.size") == 1
   })
 }
+
+test "at equal quality the longer run wins, even where the window shows little of it"
+    with scenarios {
+  with_server(() => {
+    wel = new_station("WEL")
+    short = "short-{each(0..4)}"  // The file's hash varies with this, and mustn't decide.
+    expect upload(wel, file("live", [record("02", 20, short)])).status() == 201
+    long = [record("00", 10, "a"), record("01", 10, "b"), record("02", 10, "c")]
+    expect upload(wel, file("live", long)).status() == 201
+
+    expect segments_of(technician().get(window_path("02", "04")))
+      == ["02-03 c skip 0 keep 10", "03-04 {short} skip 10 keep 10"]
+  })
+}

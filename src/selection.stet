@@ -25,7 +25,7 @@ fn candidate_of(record: Record, policy: ClockPolicy) -> Candidate {
   Record { file, position, header } = record
   Candidate {
     span: record.span(),
-    rank: Rank { quality: header.quality, file, position },
+    rank: Rank { quality: header.quality, run_length: header.run_length, file, position },
     is_withheld: not policy.include_flagged and policy.is_flagged(record),
   }
 }

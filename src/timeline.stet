@@ -4,10 +4,11 @@ import ./spans { Span }
 
 // What decides an overlap. All of it comes from what's in a record's own file, and none from when
 // that arrived or from the window. The file and the position only break ties.
-pub data Rank { quality: Quality, file: FileId, position: Int }
+pub data Rank { quality: Quality, run_length: Int, file: FileId, position: Int }
 
 pub fn Rank.is_above(self, other: Rank) -> Bool {
-  (@quality.grade, @file, @position) > (other.quality.grade, other.file, other.position)
+  (@quality.grade, @run_length, @file, @position)
+    > (other.quality.grade, other.run_length, other.file, other.position)
 }
 
 // A withheld record is never chosen. It only says why a gap is there.

@@ -1,7 +1,7 @@
 fn candidate(start: Int, end: Int, quality: Quality, file: u8 = 0) -> Candidate {
   Candidate {
     span: Span { start, end },
-    rank: Rank { quality, file: [file; 32], position: 0 },
+    rank: Rank { quality, run_length: 100, file: [file; 32], position: 0 },
     is_withheld: false,
   }
 }

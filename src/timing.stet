@@ -28,6 +28,9 @@ pub fn Timing.time_of(self, index: Int) -> Instant {
 
 pub fn Timing.span(self) -> Span { Span { start: @start, end: @time_of(@sample_count) } }
 
+// Half a sample's length. Time stamps that differ by less than this mean the same sample.
+pub fn Timing.slack(self) -> Int { scale / 2 / @rate.units }
+
 // Drop the first `skip` samples, and use the next `keep`.
 pub data Trim { skip: Int, keep: Int }
 
