@@ -60,17 +60,21 @@ pub fn Archive.add(edit self, source: Source, file: FileId, now: Moment) {
   }
 }
 
-// Returns the records that overlap the window, in no particular order.
+// Returns the records that overlap the window or come within half a sample of it, in no particular
+// order.
 pub fn Archive.search(self, stream: Stream, window: Span) -> List<Record> {
   var found = List<Record>()
   for class in length_classes {
+    slack = min(class / 2 + 1, timing.max_slack)
     rows = @headers.all()
-      .from((stream.station, stream.channel, class, window.start - class))
-      .before((stream.station, stream.channel, class, window.end))
+      .from((stream.station, stream.channel, class, window.start - class - slack))
+      .before((stream.station, stream.channel, class, window.end + slack))
     for row in rows {
       (_, _, _, _, file, position) = row.key()
       header = row.value()
-      if header.timing.span().overlaps(window) { found.push(Record { file, position, header }) }
+      if header.timing.span_with_slack().overlaps(window) {
+        found.push(Record { file, position, header })
+      }
     }
   }
 

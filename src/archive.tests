@@ -14,13 +14,24 @@ fn positions_in(archive: Archive, start: Int, end: Int) -> List<Int> {
   archive.search(stream, Span { start, end }).map(record => record.position).sorted()
 }
 
-test "a record of any length is found by its first and last nanosecond, and not beside them" {
-  (sample_count, rate): (Int, Rate) =
-    each((1, 1_000_000), (100, 100), (101, 100), (999, 100), (86_400, 1), (7_000, 0.000_001))
+test "a record of any length is found within half a sample of its ends, and no further" {
+  (sample_count, rate): (Int, Rate) = each(
+    (1, 1_000_000),
+    (100, 100),
+    (101, 100),
+    (999, 100),
+    (86_400, 1),
+    (1, 0.000_001),
+    (1, 1),
+    (1, 3),
+    (7_000, 0.000_001),
+  )
 
   timing = Timing { start: 0, sample_count, rate }
-  (archive, end) = (archive_of([timing]), timing.span().end)
-  expect positions_in(archive, 0, 1) == [0] and positions_in(archive, end - 1, end) == [0]
-  expect positions_in(archive, spans.earliest, 0).is_empty()
+  archive = archive_of([timing])
+  Span { start, end } = timing.span_with_slack()
+  expect positions_in(archive, start, start + 1) == [0]
+  expect positions_in(archive, end - 1, end) == [0]
+  expect positions_in(archive, spans.earliest, start).is_empty()
   expect positions_in(archive, end, spans.latest).is_empty()
 }

@@ -329,3 +329,27 @@ test "at equal quality the longer run wins, even where the window shows little o
       == ["02-03 c skip 0 keep 10", "03-04 {short} skip 10 keep 10"]
   })
 }
+
+test "jitter between files makes no gap, lets in no worse source and costs no sample"
+    with scenarios {
+  with_server(() => {
+    wel = new_station("WEL")
+    if each(false, true) {
+      expect upload(wel, file("live", [record("00", 30, "live")])).status() == 201
+    }
+
+    expect upload(wel, file("card", [record("00", 10, "a")])).status() == 201
+    expect upload(wel, file("card", [record("01.02", 10, "late")])).status() == 201
+    expect upload(wel, file("reviewed", [record("01.99", 11, "early")])).status() == 201
+
+    expect segments_of(technician().get(window_path("00", "03"))) == [
+      "00-01.02 a skip 0 keep 10",
+      "01.02-01.99 late skip 0 keep 10",
+      "01.99-03 early skip 0 keep 10",
+    ]
+
+    // Neither record overlaps this window, but it's still inside their run.
+    expect segments_of(technician().get(window_path("01.005", "01.015")))
+      == ["01.005-01.015 a skip 10 keep 0"]
+  })
+}

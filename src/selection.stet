@@ -1,5 +1,6 @@
 // Chooses which records serve a window.
 import ./archive { Record }
+import ./runs { Starts }
 import ./spans { Span }
 import ./timeline { Candidate, Rank, Segment }
 
@@ -12,19 +13,29 @@ pub fn ClockPolicy.is_flagged(self, record: Record) -> Bool {
   @periods.any(period => period.overlaps(span))
 }
 
-// A segment names a record by its position in `records`.
-pub data Selection { records: List<Record>, segments: List<Segment> }
+pub data Selection {
+  records: List<Record>,
+  segments: List<Segment>,  // These name a record by its position in `records`.
+  extent: Span,             // The window, and the whole of each record that covers some of it.
+}
 
 pub fn select(window: Span, take records: List<Record>, policy: ClockPolicy) -> Selection {
   records.sort_by_int(record => record.header.timing.start)
-  segments = timeline.divide(window, records.map(record => candidate_of(record, policy)))
-  Selection { records, segments }
+  starts = Starts(records.map(record => record.header))
+  candidates = records.map(record => candidate_of(record, starts, policy))
+
+  var extent = window
+  for candidate in candidates {
+    if candidate.span.overlaps(window) { extent = extent.hull(candidate.span) }
+  }
+
+  Selection { records, segments: timeline.divide(window, candidates), extent }
 }
 
-fn candidate_of(record: Record, policy: ClockPolicy) -> Candidate {
+fn candidate_of(record: Record, starts: Starts, policy: ClockPolicy) -> Candidate {
   Record { file, position, header } = record
   Candidate {
-    span: record.span(),
+    span: starts.covered_by(header),
     rank: Rank { quality: header.quality, run_length: header.run_length, file, position },
     is_withheld: not policy.include_flagged and policy.is_flagged(record),
   }

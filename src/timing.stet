@@ -11,6 +11,9 @@ pub type SampleCount = Int where 1 <= it <= 1_000_000_000
 // A sample lasts this many nanoseconds, divided by its rate's units.
 const scale = 1_000_000_000_000_000_000
 
+// The slack at the lowest rate.
+pub const max_slack = 500_000 * spans.second
+
 pub data Timing { start: Instant, sample_count: SampleCount, rate: Rate }
   where ends_in_range(start, sample_count, rate)
 
@@ -29,7 +32,18 @@ pub fn Timing.time_of(self, index: Int) -> Instant {
 pub fn Timing.span(self) -> Span { Span { start: @start, end: @time_of(@sample_count) } }
 
 // Half a sample's length. Time stamps that differ by less than this mean the same sample.
-pub fn Timing.slack(self) -> Int { scale / 2 / @rate.units }
+pub fn Timing.slack(self) -> Int {
+  claim 0 < result <= max_slack and 2 * result * @rate.units <= scale
+
+  scale / 2 / @rate.units
+}
+
+// The span, with the slack on each side. The record can't affect what's served outside this.
+pub fn Timing.span_with_slack(self) -> Span {
+  Span { start: @start - @slack(), end: @span().end + @slack() }
+}
+
+pub fn Timing.is_continued_at(self, start: Int) -> Bool { (start - @span().end).abs() < @slack() }
 
 // Drop the first `skip` samples, and use the next `keep`.
 pub data Trim { skip: Int, keep: Int }
@@ -68,4 +82,13 @@ pub proof fn uncut_record_is_whole(timing: Timing, span: Span) {
   require span.start <= timing.start and timing.span().end <= span.end
 
   claim timing.trim_to(span).skip == 0 and timing.trim_to(span).keep == timing.sample_count
+}
+
+// Where one record continues another, a cut at the end of the first or at the start of the second
+// takes no sample from either.
+pub proof fn jitter_costs_no_sample(first: Timing, next: Timing, at: Int) {
+  require first.rate == next.rate and first.is_continued_at(next.start)
+  require at == first.span().end or at == next.start
+
+  claim first.samples_before(at) == first.sample_count and next.samples_before(at) == 0
 }

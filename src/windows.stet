@@ -82,14 +82,16 @@ fn window_json(state: State, stream: Stream, window: Span, include_flagged: Bool
     start: timestamp_of(window.start),
     end: timestamp_of(window.end),
     segments,
-    clock_flags: flags.map(((id, flag)) => clock_flags.flag_json(id, flag)),
+    clock_flags: flags
+      .filter(((_, flag)) => flag.period.overlaps(chosen.extent))
+      .map(((id, flag)) => clock_flags.flag_json(id, flag)),
     records: positions.map(
       (index, _) => record_json(state.archive, stream, chosen.records[index], policy)
     ),
   }
 }
 
-// The flags that touch the window or any of its records, which may reach outside it, by start.
+// The flags that could touch the window or any of these records, in order of their starts.
 fn flags_near(state: State, station: Str, window: Span, records: [Record]) -> List<(Text, Flag)> {
   var extent = window
   for record in records { extent = extent.hull(record.span()) }
