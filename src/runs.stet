@@ -5,7 +5,8 @@
 import ./archive { Header }
 import ./sources { Quality, SourceRecord }
 import ./spans { Span }
-import ./timing { Timing }
+import ./timeline { Segment }
+import ./timing { Rate, Timing, Trim }
 
 // For each record of a file, how long the run that it's part of lasts. The file's records may be in
 // any order, and one that repeats or overlaps others of its channel and rate is in their run.
@@ -65,4 +66,41 @@ fn Starts.first_continuing(self, timing: Timing, quality: Quality) -> Int? {
   (rate, grade, start) = try @sorted.get(@sorted.partition_point(key => key <= too_early))
   is_alike = rate == timing.rate.units and grade == quality.grade
   if is_alike and timing.is_continued_at(start) { start } else { none }
+}
+
+// Served samples that follow each other at one rate, with none missing. `span` goes from the first
+// sample until the one after the last is due, and `segments` has the positions of those they're in.
+pub data Run { span: Span, rate: Rate, sample_count: Int, segments: List<Int> }
+
+// Joins what's left of the chosen records after trimming. A segment that keeps no sample is in no
+// run, and doesn't end one.
+pub fn join(segments: [Segment], timings: [Timing]) -> List<Run> {
+  var joined = List<Run>(), is_after_gap = false
+  for position, segment in segments {
+    :record(index) = segment.cover else {
+      is_after_gap = true
+      continue
+    }
+
+    timing = timings[index]
+    Trim { skip, keep } = timing.trim_to(segment.span)
+    if keep == 0 { continue }
+    kept = Span { start: timing.time_of(skip), end: timing.time_of(skip + keep) }
+
+    is_continuation = not is_after_gap
+      and joined.last() is some(last)
+      and last.rate == timing.rate
+      and (kept.start - last.span.end).abs() < timing.slack()
+    if not is_continuation {
+      joined.push(Run { span: kept, rate: timing.rate, sample_count: 0, segments: [] })
+    }
+
+    edit run = joined[joined.size - 1]
+    run.span = run.span.hull(kept)
+    run.sample_count += keep
+    run.segments.push(position)
+    is_after_gap = false
+  }
+
+  joined
 }

@@ -1,5 +1,5 @@
 import ./codes { Code }
-import ./timing { Rate }
+import ./timeline { Cover }
 
 const ms = 1_000_000
 
@@ -53,4 +53,37 @@ test "a record covers the hole before one that continues it, and no other" {
 test "a successor of the same quality is preferred, and then the best" {
   expect covered_until([header_at(97, :card), header_at(104, each(Quality.all))]) == 100
   expect covered_until([header_at(101, :live), header_at(103, :reviewed)]) == 103
+}
+
+fn segment(start_ms: Int, end_ms: Int, cover: Cover) -> Segment {
+  Segment { span: Span { start: start_ms * ms, end: end_ms * ms }, cover }
+}
+
+fn joined(segments: [Segment], timings: [Timing]) -> Text {
+  join(segments, timings)
+    .map(
+      run => "{run.span.start / ms}-{run.span.end / ms} has {run.sample_count} in {run.segments}"
+    )
+    .join(", ")
+}
+
+test "trimmed records join where their samples line up" {
+  segments = [segment(18, 52, :record(0)), segment(52, 200, :record(1))]
+  expect joined(segments, [timing_at(0), timing_at(52)]) == "20-152 has 13 in [0, 1]"
+}
+
+test "a change of rate starts a run, and so do samples that are half a step out" {
+  segments = [segment(0, 100, :record(0)), segment(100, 195, :record(1))]
+  expect joined(segments, [timing_at(0), timing_at(100, rate: 200)])
+    == "0-100 has 10 in [0], 100-150 has 10 in [1]"
+  expect joined(segments, [timing_at(0), timing_at(95)])
+    == "0-100 has 10 in [0], 95-195 has 10 in [1]"
+}
+
+test "a gap ends a run, and a segment with no samples doesn't" {
+  timings = [timing_at(0), timing_at(102), timing_at(100, rate: 1)]
+  (first, last) = (segment(0, 100, :record(0)), segment(102, 202, :record(1)))
+  expect joined([first, segment(100, 102, :record(2)), last], timings) == "0-202 has 20 in [0, 2]"
+  expect joined([first, segment(100, 102, :gap(:clock_fault)), last], timings)
+    == "0-100 has 10 in [0], 102-202 has 10 in [2]"
 }

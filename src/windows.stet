@@ -8,6 +8,7 @@ import ./access { Reader }
 import ./archive { Archive, Record, Stream }
 import ./clock_flags { Flag, FlagJson }
 import ./codes { Code }
+import ./runs { Run }
 import ./selection { ClockPolicy }
 import ./sources { Payload, Quality }
 import ./spans { Span, timestamp_of }
@@ -25,6 +26,7 @@ data WindowJson is Json {
   start: Timestamp,
   end: Timestamp,
   segments: List<SegmentJson>,
+  runs: List<RunJson>,
   clock_flags: List<FlagJson>,
   records: List<RecordJson>,
 }
@@ -35,6 +37,14 @@ SegmentJson is Json { tag = :member("type") }
 // `record` is a position in the reply's `records`, since several segments may use one record.
 data SamplesJson { start: Timestamp, end: Timestamp, record: Int, skip: Int, keep: Int }
 data GapJson { start: Timestamp, end: Timestamp, reason: GapReason }
+
+data RunJson {
+  start: Timestamp,
+  end: Timestamp,
+  rate: Rate,
+  sample_count: Int,
+  segments: List<Int>,
+}
 
 data RecordJson {
   file: Text,
@@ -78,10 +88,12 @@ fn window_json(state: State, stream: Stream, window: Span, include_flagged: Bool
     })
   }
 
+  joined = runs.join(chosen.segments, chosen.records.map(record => record.header.timing))
   WindowJson {
     start: timestamp_of(window.start),
     end: timestamp_of(window.end),
     segments,
+    runs: joined.map(run => run_json(run)),
     clock_flags: flags
       .filter(((_, flag)) => flag.period.overlaps(chosen.extent))
       .map(((id, flag)) => clock_flags.flag_json(id, flag)),
@@ -103,6 +115,17 @@ fn flags_near(state: State, station: Str, window: Span, records: [Record]) -> Li
   }
 
   near.sorted_by(((_, flag)) => flag.period.start)
+}
+
+fn run_json(run: Run) -> RunJson {
+  Run { span, rate, sample_count, segments } = run
+  RunJson {
+    start: timestamp_of(span.start),
+    end: timestamp_of(span.end),
+    rate,
+    sample_count,
+    segments,
+  }
 }
 
 fn record_json(
