@@ -3,6 +3,7 @@ import server/store
 import ./runs
 import ./sources { FileId, Payload, Quality, Source, SourceRecord }
 import ./spans { Span }
+import ./timeline { Rank }
 import ./timing { Timing }
 
 // A station and one of its channels.
@@ -15,6 +16,15 @@ pub data Header { timing: Timing, quality: Quality, run_length: Int, payload_siz
 pub data Record { file: FileId, position: Int, header: Header }
 
 pub fn Record.span(self) -> Span { @header.timing.span() }
+
+pub fn Record.rank(self) -> Rank {
+  Rank {
+    quality: @header.quality,
+    run_length: @header.run_length,
+    file: @file,
+    position: @position,
+  }
+}
 
 // The station, the channel, the record's length class, its start, its file, and its position there.
 type RecordKey = (Text, Text, Int, Int, FileId, Int)
@@ -60,25 +70,38 @@ pub fn Archive.add(edit self, source: Source, file: FileId, now: Moment) {
   }
 }
 
-// Returns the records that overlap the window or come within half a sample of it, in no particular
-// order.
-pub fn Archive.search(self, stream: Stream, window: Span) -> List<Record> {
-  var found = List<Record>()
+// `records` has all that can affect `span`, in no particular order, and may have later ones too.
+pub data Found { span: Span, records: List<Record> }
+
+// Finds the records that overlap the window, or come within half a sample of it. If more than about
+// `max_records` start inside it, this stops early, and returns a shorter span with the same start.
+pub fn Archive.search(self, stream: Stream, window: Span, max_records: Int) -> Found {
+  // Of the records that have the same times and quality, only the best can ever be served. Keeping
+  // just that one saves memory where a stuck clock has stamped days of records alike.
+  var best = Map<(Timing, Quality), Record>(), span = window
   for class in length_classes {
     slack = min(class / 2 + 1, timing.max_slack)
     rows = @headers.all()
-      .from((stream.station, stream.channel, class, window.start - class - slack))
-      .before((stream.station, stream.channel, class, window.end + slack))
+      .under((stream.station, stream.channel, class))
+      .from((stream.station, stream.channel, class, span.start - class - slack))
+
+    var started_inside = 0
     for row in rows {
-      (_, _, _, _, file, position) = row.key()
-      header = row.value()
-      if header.timing.span_with_slack().overlaps(window) {
-        found.push(Record { file, position, header })
+      (_, _, _, start, file, position) = row.key()
+      if span.start < start < span.end {
+        started_inside += 1
+        if started_inside >= max_records { span = Span { start: span.start, end: start } }
       }
+
+      if start >= span.end + slack { break }
+      record = Record { file, position, header: row.value() }
+      if not record.header.timing.span_with_slack().overlaps(span) { continue }
+      edit rival = best.get_or_insert((record.header.timing, record.header.quality), record)
+      if record.rank().is_above(rival.rank()) { rival = record }
     }
   }
 
-  found
+  Found { span, records: best.values() }
 }
 
 pub fn Archive.payload(self, stream: Stream, record: Record) -> Payload {

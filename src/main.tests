@@ -205,6 +205,7 @@ test "a card wins where it overlaps live data, whichever arrives first" with sce
     for body in files { expect upload(wel, body).status() == 201 }
 
     reply = new_researcher("rae").get(window_path("01", "30"))
+    expect reply.json_at("next") == "null" and reply.text_at("end") == at("30")
     expect reply.int_at("records.size") == 3 and reply.int_at("runs.size") == 2
     expect reply.json_at("runs.0")
       == `{"start":"2026-01-01T00:00:01Z","end":"2026-01-01T00:00:10Z","rate":10.000000000,`

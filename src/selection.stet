@@ -2,7 +2,7 @@
 import ./archive { Record }
 import ./runs { Starts }
 import ./spans { Span }
-import ./timeline { Candidate, Rank, Segment }
+import ./timeline { Candidate, Segment }
 
 // When the station's clock was wrong, and whether the researcher wants those records anyway.
 pub data ClockPolicy { periods: List<Span>, include_flagged: Bool }
@@ -33,10 +33,9 @@ pub fn select(window: Span, take records: List<Record>, policy: ClockPolicy) -> 
 }
 
 fn candidate_of(record: Record, starts: Starts, policy: ClockPolicy) -> Candidate {
-  Record { file, position, header } = record
   Candidate {
-    span: starts.covered_by(header),
-    rank: Rank { quality: header.quality, run_length: header.run_length, file, position },
+    span: starts.covered_by(record.header),
+    rank: record.rank(),
     is_withheld: not policy.include_flagged and policy.is_flagged(record),
   }
 }

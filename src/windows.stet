@@ -8,6 +8,7 @@ import ./access { Reader }
 import ./archive { Archive, Record, Stream }
 import ./clock_flags { Flag, FlagJson }
 import ./codes { Code }
+import ./retrieval { WindowPage }
 import ./runs { Run }
 import ./selection { ClockPolicy }
 import ./sources { Payload, Quality }
@@ -22,14 +23,19 @@ pub fn add_routes(edit router: http.Router<Text>) {
 
 data Wanted is http.Query { start: Timestamp, end: Timestamp, include_flagged: Bool = false }
 
-data WindowJson is Json {
+// If the window is too large for one reply, `end` is early, and `next` is the start to ask for
+// next.
+data WindowJson {
   start: Timestamp,
   end: Timestamp,
+  next: Timestamp?,
   segments: List<SegmentJson>,
   runs: List<RunJson>,
   clock_flags: List<FlagJson>,
   records: List<RecordJson>,
 }
+
+WindowJson is Json { writes_null = true }
 
 type SegmentJson = samples(SamplesJson) | gap(GapJson)
 SegmentJson is Json { tag = :member("type") }
@@ -59,20 +65,16 @@ data RecordJson {
 
 fn show(_: Reader, request: Request, station: Code, channel: Code, wanted: Wanted) -> Response {
   window = spans.requested(wanted.start, wanted.end)
+  stream = Stream { station, channel }
   database.read(request, state => {
     state.check_registered(station)
-    http.json_of(
-      200,
-      window_json(state, Stream { station, channel }, window, wanted.include_flagged),
-    )
+    page = retrieval.first_page(state, stream, window, wanted.include_flagged)
+    http.json_of(200, window_json(state.archive, stream, window, page))
   })
 }
 
-fn window_json(state: State, stream: Stream, window: Span, include_flagged: Bool) -> WindowJson {
-  found = state.archive.search(stream, window)
-  flags = flags_near(state, stream.station, window, found)
-  policy = ClockPolicy { periods: flags.map(((_, flag)) => flag.period), include_flagged }
-  chosen = selection.select(window, found, policy)
+fn window_json(archive: Archive, stream: Stream, window: Span, page: WindowPage) -> WindowJson {
+  chosen = page.selection
 
   // Where each record of the selection is in the reply.
   var positions = Map<Int, Int>(), segments = List<SegmentJson>()
@@ -90,31 +92,16 @@ fn window_json(state: State, stream: Stream, window: Span, include_flagged: Bool
 
   joined = runs.join(chosen.segments, chosen.records.map(record => record.header.timing))
   WindowJson {
-    start: timestamp_of(window.start),
-    end: timestamp_of(window.end),
+    start: timestamp_of(page.span.start),
+    end: timestamp_of(page.span.end),
+    next: if page.span.end < window.end { timestamp_of(page.span.end) } else { none },
     segments,
     runs: joined.map(run => run_json(run)),
-    clock_flags: flags
-      .filter(((_, flag)) => flag.period.overlaps(chosen.extent))
-      .map(((id, flag)) => clock_flags.flag_json(id, flag)),
+    clock_flags: page.flags.map(((id, flag)) => clock_flags.flag_json(id, flag)),
     records: positions.map(
-      (index, _) => record_json(state.archive, stream, chosen.records[index], policy)
+      (index, _) => record_json(archive, stream, chosen.records[index], page.policy)
     ),
   }
-}
-
-// The flags that could touch the window or any of these records, in order of their starts.
-fn flags_near(state: State, station: Str, window: Span, records: [Record]) -> List<(Text, Flag)> {
-  var extent = window
-  for record in records { extent = extent.hull(record.span()) }
-
-  var near = List<(Text, Flag)>()
-  for row in state.flags.all().under(station) {
-    flag = row.value()
-    if flag.period.overlaps(extent) { near.push((row.key().1, flag)) }
-  }
-
-  near.sorted_by(((_, flag)) => flag.period.start)
 }
 
 fn run_json(run: Run) -> RunJson {

@@ -1,0 +1,67 @@
+// Reads a window from the stored data, a page at a time.
+//
+// What covers a moment doesn't depend on the window that it's asked for in. So a page is simply a
+// shorter window, and the next one starts where it ends.
+import ./archive { Stream }
+import ./clock_flags { Flag }
+import ./selection { ClockPolicy, Selection }
+import ./spans { Span }
+import ./state { State }
+
+// Roughly how many records a page looks at, and how many bytes of payloads it may have.
+pub data PageLimits { records: Int = 10_000, payload_bytes: Int = 16 << 20 }
+
+pub data WindowPage {
+  span: Span,  // The start of the window, or all of it.
+  selection: Selection,
+  policy: ClockPolicy,
+  flags: List<(Text, Flag)>,  // Those that touch the page or its records, with their ids.
+}
+
+pub fn first_page(
+  state: State,
+  stream: Stream,
+  window: Span,
+  include_flagged: Bool,
+  limits: PageLimits = PageLimits {},
+) -> WindowPage {
+  found = state.archive.search(stream, window, limits.records)
+  var reach = found.span
+  for record in found.records { reach = reach.hull(record.span()) }
+  flags = flags_touching(state, stream.station, reach)
+  policy = ClockPolicy { periods: flags.map(((_, flag)) => flag.period), include_flagged }
+
+  var span = found.span, chosen = selection.select(span, found.records, policy)
+  if first_over_budget(chosen, limits.payload_bytes) is some(end) {
+    span = Span { start: span.start, end }
+    chosen = selection.select(span, found.records, policy)
+  }
+
+  shown_flags = flags.filter(((_, flag)) => flag.period.overlaps(chosen.extent))
+  WindowPage { span, selection: chosen, policy, flags: shown_flags }
+}
+
+// In order of their starts.
+fn flags_touching(state: State, station: Str, span: Span) -> List<(Text, Flag)> {
+  var touching = List<(Text, Flag)>()
+  for row in state.flags.all().under(station) {
+    flag = row.value()
+    if flag.period.overlaps(span) { touching.push((row.key().1, flag)) }
+  }
+
+  touching.sorted_by(((_, flag)) => flag.period.start)
+}
+
+// The start of the first segment whose record doesn't fit. The first record always does.
+fn first_over_budget(chosen: Selection, max_bytes: Int) -> Int? {
+  var counted = Set<Int>(), bytes = 0
+  for segment in chosen.segments {
+    :record(index) = segment.cover else continue
+    if counted.has(index) { continue }
+    bytes += chosen.records[index].header.payload_size
+    if bytes > max_bytes and not counted.is_empty() { return segment.span.start }
+    counted.add(index)
+  }
+
+  none
+}
