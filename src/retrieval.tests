@@ -1,5 +1,7 @@
+import codec
 import ./sources { Quality, Source, SourceRecord }
 import ./spans { second }
+import ./timeline { Segment }
 import ./timing { Timing }
 
 const stream = Stream { station: "WEL", channel: "HHZ" }
@@ -52,4 +54,127 @@ test "the records of a stuck clock don't pile up in a page" {
   add_file(edit state, :live, List.filled(500, Timing { start: 0, sample_count: 5, rate: 1 }))
   page = first_page(state, stream, Span { start: 0, end: second }, false)
   expect page.selection.records.map(record => record.position) == [499]
+}
+
+// The rest compare generated archives with what the spec asks for. Their numbers are small, so that
+// records and flags often overlap, touch and tie.
+type Second = Int where 0 <= it <= 24
+type Length = Int where 1 <= it <= 12
+type Limit = Int where 1 <= it <= 8
+type Tenths = Int where -6 <= it <= 6
+
+data DrawnSpan { start: Second, length: Length }
+data DrawnRecord { span: DrawnSpan, jitter: Tenths, is_fast: Bool }
+data DrawnFile { quality: Quality, records: List<DrawnRecord> }
+
+fn DrawnSpan.has(self, at: Int) -> Bool { @start <= at < @start + @length }
+
+fn DrawnSpan.span(self) -> Span {
+  Span { start: @start * second, end: (@start + @length) * second }
+}
+
+fn state_with(files: [DrawnFile], flags: [DrawnSpan], has_jitter: Bool) -> State {
+  var state = State {}
+  for file in files {
+    timings = file.records.map(record => Timing {
+      start: record.span.start * second + if has_jitter { record.jitter * second / 10 } else { 0 },
+      sample_count: record.span.length * if record.is_fast { 3 } else { 1 },
+      rate: if record.is_fast { 3 } else { 1 },
+    })
+
+    add_file(edit state, file.quality, timings)
+  }
+
+  for i, drawn in flags {
+    flag = Flag { period: drawn.span(), reason: "-", flagged_by: "", flagged_at: Moment.epoch() }
+    state.flags.put(("WEL", "{i}"), flag)
+  }
+
+  state
+}
+
+// What the spec says covers one second: the best quality that may be served, or why there's none.
+fn model(files: [DrawnFile], flags: [DrawnSpan], include_flagged: Bool, at: Int) -> Text {
+  var reason = "no_data"
+  for quality in [Quality.reviewed, Quality.card, Quality.live] {
+    for file in files {
+      for record in file.records {
+        if file.quality != quality or not record.span.has(at) { continue }
+        is_flagged =
+          flags.any(flag => List.filled_by(40, i => i).any(i => flag.has(i) and record.span.has(i)))
+        if include_flagged or not is_flagged { return quality.name }
+        reason = "clock_fault"
+      }
+    }
+  }
+
+  reason
+}
+
+test "each second is covered once, as the spec says" (
+  files: List<DrawnFile>,
+  flags: List<DrawnSpan>,
+  window: DrawnSpan,
+  include_flagged: Bool,
+  limit: Limit,
+) {
+  state = state_with(files, flags.first_items(2), has_jitter: false)
+  limits = PageLimits { records: limit, payload_bytes: 2 * limit }
+  var covers = List<Text>()
+  for page in all_pages(state, window.span(), include_flagged, limits) {
+    for segment in page.selection.segments {
+      cover = match segment.cover {
+        :record(index) => page.selection.records[index].header.quality.name
+        :gap(reason) => reason.name
+      }
+
+      covers.grow_by(segment.span.length() / second, cover)
+    }
+  }
+
+  expect covers == List.filled_by(window.length, i => {
+    model(files, flags.first_items(2), include_flagged, window.start + i)
+  })
+}
+
+// What a researcher has after trimming: each sample, and each tenth of a second of gap.
+fn served(pages: [WindowPage]) -> List<Text> {
+  var items = List<Text>()
+  for page in pages {
+    for Segment { span, cover } in page.selection.segments {
+      match cover {
+        :record(index) => {
+          record = page.selection.records[index]
+          trim = record.header.timing.trim_to(span)
+          name = "{codec.hex(record.file)} {record.position}"
+          for i in 0..trim.keep { items.push("{name} {trim.skip + i}") }
+        }
+        :gap(reason) => for at in span.start..span.end by second / 10 {
+          items.push("{at} {reason}")
+        }
+      }
+    }
+  }
+
+  items
+}
+
+test "what's served depends on neither the files' order nor where the window is split" (
+  files: List<DrawnFile>,
+  flags: List<DrawnSpan>,
+  split: Second,
+  offset: Tenths,
+  limit: Limit,
+) {
+  (start, end) = (-1 * second, 40 * second)
+  state = state_with(files, flags.first_items(1), has_jitter: true)
+  whole = served([first_page(state, stream, Span { start, end }, false)])
+  expect Set.of(whole).size == whole.size
+
+  reversed = state_with(files.reversed(), flags.first_items(1), has_jitter: true)
+  middle = split * second + offset * second / 10
+  limits = PageLimits { records: limit, payload_bytes: 3 * limit }
+  expect whole
+    == served(all_pages(reversed, Span { start, end: middle }, false, limits))
+      + served(all_pages(reversed, Span { start: middle, end }, false, limits))
 }
