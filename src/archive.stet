@@ -1,4 +1,4 @@
-// The stored records. Only this module can edit the tables, and it only ever adds to them.
+// The stored records. Only this module can edit the tables, and it never removes anything.
 import server/store
 import ./runs
 import ./sources { FileId, Payload, Quality, Source, SourceRecord }
@@ -44,11 +44,16 @@ fn key_of(stream: Stream, record: Record) -> RecordKey {
 
 data StoredFile { received_at: Moment }
 
+// A summary of a channel's records, which counts every copy.
+pub data Channel { extent: Span, record_count: Int }
+
 pub type Archive {
   // by station and id
   files: store.Table<(Text, FileId), StoredFile, store.OnDisk> = store.Table(),
   headers: store.Table<RecordKey, Header, store.OnDisk> = store.Table(),
   payloads: store.Table<RecordKey, Payload, store.OnDisk> = store.Table(),
+  // by station and code
+  pub readonly channels: store.Table<(Text, Text), Channel, store.OnDisk> = store.Table(),
 }
 
 pub Archive is store.Tables
@@ -68,6 +73,26 @@ pub fn Archive.add(edit self, source: Source, file: FileId, now: Moment) {
     @headers.insert(key, header)
     @payloads.insert(key, payload)
   }
+
+  for code, added in channels_in(source) {
+    key = (source.station, code)
+    @channels.put(key, added.merged_with(@channels.get(key)))
+  }
+}
+
+fn channels_in(source: Source) -> Map<Text, Channel> {
+  var channels = Map<Text, Channel>()
+  for record in source.records {
+    added = Channel { extent: record.timing.span(), record_count: 1 }
+    channels[record.channel] = added.merged_with(channels.get(record.channel))
+  }
+
+  channels
+}
+
+fn Channel.merged_with(self, known: Channel?) -> Channel {
+  other = known else return self
+  Channel { extent: @extent.hull(other.extent), record_count: @record_count + other.record_count }
 }
 
 // `records` has all that can affect `span`, in no particular order, and may have later ones too.
@@ -108,9 +133,9 @@ pub fn Archive.payload(self, stream: Stream, record: Record) -> Payload {
   @payloads.get(key_of(stream, record)) else panic("a header is saved with its payload")
 }
 
-// Whether every row of `before` is still here, and unchanged.
+// Whether every file and record of `before` is still here, and unchanged.
 pub fn Archive.keeps_all_of(self, before: Archive) -> Bool {
-  Archive { files, headers, payloads } = self
+  Archive { files, headers, payloads, channels: _ } = self
   files.all_old_rows(before.files, _ => false)
     and headers.all_old_rows(before.headers, _ => false)
     and payloads.all_old_rows(before.payloads, _ => false)
@@ -118,8 +143,9 @@ pub fn Archive.keeps_all_of(self, before: Archive) -> Bool {
 
 // Whether every row that differs from `before` belongs to a station that `may_edit` accepts.
 pub fn Archive.differs_only_for(self, before: Archive, may_edit: fn(Str) -> Bool) -> Bool {
-  Archive { files, headers, payloads } = self
+  Archive { files, headers, payloads, channels } = self
   files.all_changes(before.files, (key, _, _) => may_edit(key.0))
     and headers.all_changes(before.headers, (key, _, _) => may_edit(key.0))
     and payloads.all_changes(before.payloads, (key, _, _) => may_edit(key.0))
+    and channels.all_changes(before.channels, (key, _, _) => may_edit(key.0))
 }

@@ -114,6 +114,7 @@ test "each route lets in only those whose job it is" with scenarios {
     routes: List<(Text, Text, Text, [Int; 5])> = [
       ("POST", "/stations", `{"code":"AKL"}`, [401, 401, 403, 403, 201]),
       ("GET", "/stations", "", [401, 401, 403, 200, 200]),
+      ("GET", "/stations/WEL/channels", "", [401, 401, 403, 200, 200]),
       ("POST", "/keys", `{"holder":{"station":"WEL"}}`, [401, 401, 403, 403, 201]),
       ("GET", "/keys", "", [401, 401, 403, 403, 200]),
       ("DELETE", "/keys/none", "", [401, 401, 403, 403, 404]),
@@ -355,5 +356,21 @@ test "jitter between files makes no gap, lets in no worse source and costs no sa
     // Neither record overlaps this window, but it's still inside their run.
     expect segments_of(technician().get(window_path("01.005", "01.015")))
       == ["01.005-01.015 a skip 10 keep 0"]
+  })
+}
+
+test "a station's channels are listed with the time that they reach over" with scenarios {
+  with_server(() => {
+    expect technician().get("/stations/WEL/channels").status() == 404
+    wel = new_station("WEL")
+    north = record("30", 10, "n").replace("HHZ", "HHN")
+    expect upload(wel, file("live", [record("05", 10, "a"), north, record("08", 10, "b")])).status()
+      == 201
+    expect upload(wel, file("card", [record("02", 10, "c")])).status() == 201
+
+    first = technician().get("/stations/WEL/channels?limit=1")
+    expect first.int_at("items.size") == 1 and first.text_at("items.0.code") == "HHN"
+    expect technician().get("/stations/WEL/channels?from={first.text_at("next")}").json_at("items")
+      == `[{"code":"HHZ","start":"2026-01-01T00:00:02Z","end":"2026-01-01T00:00:09Z","record_count":3}]`
   })
 }
