@@ -48,6 +48,7 @@ data StoredFile { received_at: Moment }
 pub data Channel { extent: Span, record_count: Int }
 
 pub type Archive {
+  usage: store.Table<Text, Int> = store.Table(),  // in bytes, by station
   // by station and id
   files: store.Table<(Text, FileId), StoredFile, store.OnDisk> = store.Table(),
   headers: store.Table<RecordKey, Header, store.OnDisk> = store.Table(),
@@ -62,9 +63,12 @@ pub fn Archive.new() -> Archive { Archive {} }
 
 pub fn Archive.has_file(self, station: Str, file: FileId) -> Bool { @files.has((station, file)) }
 
+pub fn Archive.bytes_used(self, station: Str) -> Int { @usage.get(station) else 0 }
+
 // `file` is the source's id, which takes too long to work out while other writers wait.
 pub fn Archive.add(edit self, source: Source, file: FileId, now: Moment) {
   @files.insert((source.station, file), StoredFile { received_at: now })
+  @usage.put(source.station, @bytes_used(source.station) + source.stored_bytes())
   run_lengths = runs.lengths_in_file(source.records)
   for position, SourceRecord { channel, timing, payload } in source.records {
     run_length = run_lengths[position]
@@ -135,7 +139,7 @@ pub fn Archive.payload(self, stream: Stream, record: Record) -> Payload {
 
 // Whether every file and record of `before` is still here, and unchanged.
 pub fn Archive.keeps_all_of(self, before: Archive) -> Bool {
-  Archive { files, headers, payloads, channels: _ } = self
+  Archive { usage: _, files, headers, payloads, channels: _ } = self
   files.all_old_rows(before.files, _ => false)
     and headers.all_old_rows(before.headers, _ => false)
     and payloads.all_old_rows(before.payloads, _ => false)
@@ -143,8 +147,9 @@ pub fn Archive.keeps_all_of(self, before: Archive) -> Bool {
 
 // Whether every row that differs from `before` belongs to a station that `may_edit` accepts.
 pub fn Archive.differs_only_for(self, before: Archive, may_edit: fn(Str) -> Bool) -> Bool {
-  Archive { files, headers, payloads, channels } = self
-  files.all_changes(before.files, (key, _, _) => may_edit(key.0))
+  Archive { usage, files, headers, payloads, channels } = self
+  usage.all_changes(before.usage, (station, _, _) => may_edit(station))
+    and files.all_changes(before.files, (key, _, _) => may_edit(key.0))
     and headers.all_changes(before.headers, (key, _, _) => may_edit(key.0))
     and payloads.all_changes(before.payloads, (key, _, _) => may_edit(key.0))
     and channels.all_changes(before.channels, (key, _, _) => may_edit(key.0))

@@ -30,6 +30,7 @@ fn main() {
   host = settings.host("HOST") else "127.0.0.1"
   port = settings.port("PORT") else 8080
   technicians = config.tokens_from_env("TECHNICIANS")
+  quota = uploads.Quota.from_settings()
   http_config = http.Config {
     max_body: 65_536,
     staff_role: access.technician_role,
@@ -38,7 +39,7 @@ fn main() {
 
   // Check the settings first, since opening the data may upgrade it, and that can't be undone.
   http_config.validate(host)
-  with saved_state.Store = saved_state_disk.open(database) {
+  with saved_state.Store = saved_state_disk.open(database), settings.Given = settings.give(quota) {
     cores.each(config.core_count(port), _ => {
       http.serve(
         host,

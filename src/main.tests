@@ -374,3 +374,20 @@ test "a station's channels are listed with the time that they reach over" with s
       == `[{"code":"HHZ","start":"2026-01-01T00:00:02Z","end":"2026-01-01T00:00:09Z","record_count":3}]`
   })
 }
+
+test "uploads at the same time can't take a station past its quota" with scenarios {
+  scenarios.run(
+    main,
+    settings: ["TECHNICIANS=tess:{technician_token}", "STATION_QUOTA=514"],
+    () => {
+      (wel, akl) = (new_station("WEL"), new_station("AKL"))
+      bodies = List.filled_by(3, i => file("live", [record("0{i}", 10, "a")]))  // 257 bytes each
+      statuses = simulate(only: [], () => tasks.map_index(3, i => upload(wel, bodies[i]).status()))
+      expect statuses.sorted() == [201, 201, 409]
+
+      // A file that's already stored takes no more room, and other stations have their own.
+      expect bodies.map(body => upload(wel, body).status()).sorted() == [200, 200, 409]
+      expect upload(akl, bodies[0]).status() == 201
+    },
+  )
+}

@@ -15,6 +15,12 @@ pub type Payload = List<u8> where it.size <= max_payload_bytes
 pub data SourceRecord { channel: Code, timing: Timing, payload: Payload }
 pub data Source { station: Code, quality: Quality, records: List<SourceRecord> }
 
+// About what the rest of a record takes in the store.
+const overhead_bytes = 256
+
+// What a file counts toward its station's quota.
+pub fn Source.stored_bytes(self) -> Int { @records.sum(it => it.payload.size + overhead_bytes) }
+
 pub type FileId = [u8; 32]
 
 // A file is known by a hash of what it says, so its id doesn't depend on when it arrived or on how

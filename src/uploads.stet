@@ -2,6 +2,7 @@
 import codec
 import error
 import json { Json }
+import settings
 import time { Timestamp }
 import server/http { Request, Response }
 import server/verbs { Verbs }
@@ -15,6 +16,13 @@ import ./timing { Rate, SampleCount, Timing }
 // A file is saved in one change, which other writers wait for. So a card comes as several files.
 const max_file_bytes = 32 << 20
 const max_records_per_file = 10_000
+
+// How much each station may store, so that one that's broken or stolen can't fill the disk.
+pub data Quota { bytes: Int }
+
+pub fn Quota.from_settings() -> Quota {
+  Quota { bytes: settings.size("STATION_QUOTA", :decimal, min: 1, unit: 1) else 1_000_000_000_000 }
+}
 
 pub fn add_routes(edit router: http.Router<Text>) {
   router.with(http.Options { max_body: max_file_bytes, cpu: 5s }, group => {
@@ -62,8 +70,13 @@ fn upload(uploader: Uploader, request: Request, file: FileJson) -> Response {
   source = source_of(uploader.station, file)
   id = request.compute(() => source.id())
   receipt = Receipt { id: codec.hex(id), record_count: source.records.size }
+  quota = settings.Given<Quota>.get().bytes
   database.write(request, uploader.caller, (state, tx) => {
     if state.archive.has_file(source.station, id) { return http.json_of(200, receipt) }
+    if source.stored_bytes() > quota - state.archive.bytes_used(source.station) {
+      fail error.conflict("the station has used up its quota of storage", code: "over_quota")
+    }
+
     state.archive.add(source, id, tx.now)
     http.json_of(201, receipt)
   })
