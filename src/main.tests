@@ -2,7 +2,9 @@
 import codec
 import json
 import tasks
-import server/scenarios { Reply, TestClient, anonymous, as_user, kill, start }
+import server/access_test { Customer }
+import server/request_search
+import server/scenarios { Reply, TestClient, anonymous, as_user, kill, start, wait }
 
 const technician_token = "a-technicians-long-token"
 
@@ -390,4 +392,82 @@ test "uploads at the same time can't take a station past its quota" with scenari
       expect upload(akl, bodies[0]).status() == 201
     },
   )
+}
+
+// The second of two records tells whether a file was saved in part.
+fn two_records(i: Int) -> Text {
+  file("live", [record("{i}0", 10, "first-{i}"), record("{i}1", 10, "second-{i}")])
+}
+
+// This runs many times, each with a different crash, power loss, full disk or failed sync.
+test "whatever fails, a file is kept whole or not at all, and kept if it was acknowledged"
+    with scenarios {
+  set_time_limit(5m)
+  with_server(() => {
+    wel = new_station("WEL")
+    replies = simulate(() => tasks.map_index(2, i => upload(wel, two_records(i))))
+
+    for i, reply in replies {
+      path = window_path("{i}0", "{i}2")
+      whole = ["{i}0-{i}1 first-{i} skip 0 keep 10", "{i}1-{i}2 second-{i} skip 0 keep 10"]
+      is_kept = segments_of(technician().get(path)) == whole
+      if not is_kept {
+        expect reply.end is not :status(201)
+        expect segments_of(technician().get(path)) == ["{i}0-{i}2 no_data"]
+      }
+
+      expect upload(wel, two_records(i)).status() == if is_kept { 200 } else { 201 }
+      expect segments_of(technician().get(path)) == whole
+    }
+
+    expect technician().get("/stations/WEL/channels").int_at("items.0.record_count") == 4
+  })
+}
+
+test "a window that's read during an upload and a flag shows each whole or not at all"
+    with scenarios {
+  with_server(() => {
+    wel = new_station("WEL")
+    replies = simulate(only: [], () => tasks.map_index(3, i => match i {
+      0 => upload(wel, two_records(0))
+      1 => technician().post("/stations/WEL/clock-flags", flag("00", "01"))
+      else => technician().get(window_path("00", "02"))
+    }))
+
+    seen = segments_of(replies[2])
+    is_flagged = replies[2].int_at("clock_flags.size") == 1
+    first = if is_flagged { "00-01 clock_fault" } else { "00-01 first-0 skip 0 keep 10" }
+    expect seen == ["00-02 no_data"] or seen == [first, "01-02 second-0 skip 0 keep 10"]
+  })
+}
+
+test "an upload that's still arriving when its key is revoked isn't stored" with scenarios {
+  with_server(() => {
+    _ = new_station("WEL")
+    issued = issue_key("station", "WEL")
+    slow = with_key("WEL", issued.text_at("key")).with_slow_body(10s)
+    statuses = tasks.map_index(2, i => {
+      if i == 0 { return upload(slow, two_records(0)).status() }
+      wait(5s)
+      technician().delete("/keys/{issued.text_at("id")}").status()
+    })
+
+    expect statuses == [401, 204]
+    expect segments_of(technician().get(window_path("00", "02"))) == ["00-02 no_data"]
+  })
+}
+
+// Takes each route through a request that works, for the search to vary.
+fn set_up_station(name: Str) -> Customer {
+  code = name.upper_ascii()
+  (station, researcher) = (new_station(code), new_researcher(name))
+  _ = upload(station, two_records(0))
+  _ = technician().post("/stations/{code}/clock-flags", flag("00", "01"))
+  _ = researcher.get(window_path("00", "02").replace("WEL", code))
+  Customer { people: [technician(), researcher, station] }
+}
+
+test "no sequence of requests breaks a rule or panics" (seed: request_search.Seed) with scenarios {
+  set_time_limit(5m)
+  request_search.run(with_server, seed, set_up_station)
 }
