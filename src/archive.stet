@@ -105,6 +105,8 @@ pub data Found { span: Span, records: List<Record> }
 // Finds the records that overlap the window, or come within half a sample of it. If more than about
 // `max_records` start inside it, this stops early, and returns a shorter span with the same start.
 pub fn Archive.search(self, stream: Stream, window: Span, max_records: Int) -> Found {
+  claim result.span.start == window.start and result.span.end <= window.end
+
   // Of the records that have the same times and quality, only the best can ever be served. Keeping
   // just that one saves memory where a stuck clock has stamped days of records alike.
   var best = Map<(Timing, Quality), Record>(), span = window

@@ -45,6 +45,9 @@ pub fn Starts.new(headers: [Header]) -> Starts {
 // The time that a record covers. That's its own span, and any hole between it and the record that
 // continues it, which is too short to be missing a sample.
 pub fn Starts.covered_by(self, header: Header) -> Span {
+  claim result.start == header.timing.start
+  claim 0 <= result.end - header.timing.span().end < header.timing.slack()
+
   span = header.timing.span()
   next = @successor_of(header) else return span
   Span { start: span.start, end: max(span.end, next) }

@@ -126,3 +126,34 @@ fn append(edit segments: List<Segment>, segment: Segment) {
     segments.push(segment)
   }
 }
+
+// Every moment of a window is in exactly one segment, and no segment has any other moment.
+pub proof fn covers_once(segments: [Segment], start: Int, end: Int, at: Int) {
+  require reach(segments, start, end)
+
+  claim start <= end
+  claim segments.count(segment => segment.span.has(at)) == if start <= at < end { 1 } else { 0 }
+
+  if segments.last() is some(last) {
+    covers_once(segments[..segments.size - 1], start, last.span.start, at)
+  }
+}
+
+// The same candidates in any order give a moment the same record, or the same kind of gap. A rank
+// names its record, since it has the file and the position.
+pub proof fn order_is_ignored(
+  some_order: [Candidate],
+  cover: Cover,
+  other_order: [Candidate],
+  other_cover: Cover,
+  at: Int,
+) {
+  require is_permutation(some_order, other_order)
+  require is_right_at(some_order, cover, at) and is_right_at(other_order, other_cover, at)
+
+  claim match cover {
+    :record(chosen) =>
+      other_cover is :record(other) and some_order[chosen].rank == other_order[other].rank
+    :gap(_) => other_cover == cover
+  }
+}
