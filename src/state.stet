@@ -60,10 +60,9 @@ pub State is saved_state.Stored {
 
     tx.guard_rule("a station's flags are limited", few_flags, message: "It has too many flags.")
 
-    tx.guard_rule(
-      "what's archived is never changed or removed",
-      archive.keeps_all_of(before.archive),
-    )
+    archive_stays = archive.keeps_all_of(before.archive)
+    kept_archive = tx.keeps_rule("what's archived is never changed or removed", archive_stays)
+    proved require kept_archive
 
     own_data =
       archive.differs_only_for(before.archive, code => access.station_id(code) == tx.user_id)
