@@ -1,0 +1,122 @@
+#!/usr/bin/env python3
+"""Runs the largest file and a window of several pages through the built server, across a kill."""
+import base64
+import datetime
+import hashlib
+import json
+import os
+import subprocess
+import time
+import urllib.error
+import urllib.request
+
+TECHNICIAN = "a-technicians-long-token"
+DAY = datetime.datetime(2026, 1, 1, tzinfo=datetime.timezone.utc)
+RECORDS = 10_000  # the most in a file
+RECORD_SECONDS = 4
+CARD_PAYLOAD = 2_400  # which brings a full file close to 32 MiB
+
+
+def start_server():
+    server = subprocess.Popen(
+        [os.environ["PROGRAM"]],
+        env={**os.environ, "TECHNICIANS": f"tess:{TECHNICIAN}"},
+        stdout=subprocess.PIPE,
+    )
+    assert server.stdout.readline(), "the server didn't start"
+    return server
+
+
+def call(key, path, body=None, status=200):
+    data = None if body is None else json.dumps(body, separators=(",", ":")).encode()
+    headers = {"authorization": f"Bearer {key}", "content-type": "application/json"}
+    request = urllib.request.Request(os.environ["URL"] + path, data, headers)
+    began = time.monotonic()
+    try:
+        reply = urllib.request.urlopen(request, timeout=120)
+    except urllib.error.HTTPError as refusal:
+        reply = refusal
+    text = reply.read()
+    print(f"{path[:40]}: {len(data or '')} bytes in, {len(text)} out, {time.monotonic() - began:.2f} s")
+    assert reply.status == status, (reply.status, text[:300])
+    return json.loads(text)
+
+
+def at(seconds):
+    return (DAY + datetime.timedelta(seconds=seconds)).strftime("%Y-%m-%dT%H:%M:%SZ")
+
+
+def record(quality, seconds, size, channel="HHZ"):
+    payload = hashlib.shake_128(f"{quality} {seconds}".encode()).digest(size)
+    return {
+        "channel": channel,
+        "start": at(seconds),
+        "sample_count": 100 * RECORD_SECONDS,
+        "rate": 100,
+        "payload": base64.b64encode(payload).decode(),
+    }
+
+
+def upload(key, quality, records, status=201):
+    call(key, "/stations/WEL/files", {"quality": quality, "records": records}, status)
+
+
+def pages(channel, start, end):
+    while start is not None:
+        page = call(TECHNICIAN, f"/stations/WEL/channels/{channel}/window?start={start}&end={end}")
+        assert page["start"] == start
+        yield page
+        start = page["next"]
+
+
+def upload_files():
+    """Returns the records that should be served on each channel, in order."""
+    call(TECHNICIAN, "/stations", {"code": "WEL"}, 201)
+    key = call(TECHNICIAN, "/keys", {"holder": {"station": "WEL"}}, 201)["key"]
+
+    # The card has the second half of the live data's time, and as much again after it.
+    live = [record("live", i * RECORD_SECONDS, 512) for i in range(RECORDS)]
+    card = [record("card", (RECORDS // 2 + i) * RECORD_SECONDS, CARD_PAYLOAD) for i in range(RECORDS)]
+    large = [record("card", i * RECORD_SECONDS, 1 << 20, "BIG") for i in range(23)]
+    upload(key, "card", card)
+    upload(key, "live", live)
+    upload(key, "card", large)
+
+    upload(key, "live", live + live[:1], status=400)
+    upload(key, "live", [record("live", 0, (1 << 20) + 1)], status=400)
+    return {"HHZ": live[: RECORDS // 2] + card, "BIG": large}
+
+
+def check_all_of_time(channel, expected):
+    start, end = "1950-01-01T00:00:00Z", "2200-01-01T00:00:00Z"
+    reached, served, gaps, page_count = start, [], [], 0
+    for page in pages(channel, start, end):
+        page_count += 1
+        for segment in page["segments"]:
+            assert segment["start"] == reached
+            reached = segment["end"]
+            if segment["type"] == "gap":
+                gaps.append((segment["start"], segment["end"]))
+            else:
+                assert (segment["skip"], segment["keep"]) == (0, 100 * RECORD_SECONDS)
+                served.append(page["records"][segment["record"]]["payload"])
+
+    assert reached == end and page_count > 1
+    assert gaps == [(start, at(0)), (at(len(expected) * RECORD_SECONDS), end)]
+    assert served == [each["payload"] for each in expected]
+
+
+server = start_server()
+try:
+    expected_by_channel = upload_files()
+    server.kill()
+    server.wait()
+
+    server = start_server()
+    for name, records in expected_by_channel.items():
+        check_all_of_time(name, records)
+
+    server.terminate()
+    assert server.wait(30) == 0, "the server didn't stop cleanly"
+finally:
+    server.kill()
