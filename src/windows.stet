@@ -18,7 +18,11 @@ import ./timeline { GapReason }
 import ./timing { Rate }
 
 pub fn add_routes(edit router: http.Router<Text>) {
-  router.read("GET /stations/:station/channels/:channel/window", show)
+  // A page can't end inside one instant, and a stuck clock may have stamped a million records with
+  // it. Reading those takes more than the usual CPU time, which a busy server would refuse.
+  router.with(http.Options { slow: :finish }, group => {
+    group.read("GET /stations/:station/channels/:channel/window", show)
+  })
 }
 
 data Wanted is http.Query { start: Timestamp, end: Timestamp, include_flagged: Bool = false }
