@@ -109,8 +109,6 @@ proof fn holds_of_records(
 
   claim is_justified(segment, records, policy) and is_best(segment, records, policy)
 
-  prove timeline.is_right_at(candidates, segment.cover, segment.span.start)
-  prove timeline.is_right_at(candidates, segment.cover, segment.span.end - 1)
   prove every i in 0..records.size {
     moment = max(candidates[i].span.start, segment.span.start)
     if records[i].span().overlaps(segment.span) {

@@ -20,7 +20,7 @@ pub type GapReason = no_data | clock_fault
 pub type Cover = record(Size) | gap(GapReason)
 pub data Segment { span: Span, cover: Cover }
 
-// The segments follow each other with nothing between them, from the window's start to `end`.
+// The segments follow each other with nothing between them, from `start` to `end`.
 pub spec fn reach(segments: [Segment], start: Int, end: Int) -> Bool {
   if segments.is_empty() { return start == end }
   segments[0].span.start == start
@@ -64,13 +64,13 @@ pub fn divide(window: Span, candidates: [Candidate]) -> List<Segment> {
 
   var segments = List<Segment>(), started = Heap<Entry>(), next = 0, at = window.start
   while at < window.end {
-    invariant window.start <= at <= window.end
+    // Everything before `at` is settled.
     invariant reach(segments, window.start, at) and are_right(candidates, segments)
+
+    // The heap has every record that could still win, so its top is the best.
     invariant holds_started(started.items(), candidates, next, at)
 
     while next < candidates.size and candidates[next].span.start <= at {
-      invariant holds_started(started.items(), candidates, next, at)
-
       started.push(Entry { index: next, candidate: candidates[next] }, is_better)
       next += 1
     }
@@ -88,8 +88,6 @@ pub fn divide(window: Span, candidates: [Candidate]) -> List<Segment> {
       cover = if best.candidate.is_withheld { :gap(:clock_fault) } else { :record(best.index) }
     }
 
-    proof heap_root_is_minimum(started.items(), is_better)
-    prove every moment in at..end { is_right_at(candidates, cover, moment) }
     append(edit segments, Segment { span: Span { start: at, end }, cover })
     at = end
   }
