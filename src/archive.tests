@@ -35,3 +35,18 @@ test "a record of any length is found within half a sample of its ends, and no f
   expect positions_in(archive, spans.earliest, start).is_empty()
   expect positions_in(archive, end, spans.latest).is_empty()
 }
+
+test "a change to one header or one payload is noticed" {
+  before = archive_of([Timing { start: 0, sample_count: 1, rate: 1 }])
+  key = before.headers.all().keys()[0]
+  var after = copy before
+  expect after.keeps_all_of(before)
+
+  match each(0..3) {
+    0 => after.payloads.put(key, [1])
+    1 => after.payloads.remove(key)
+    else => _ = after.headers.update(key, header => { header.quality = :card })
+  }
+
+  expect not after.keeps_all_of(before)
+}

@@ -28,6 +28,11 @@ pub fn first_page(
 ) -> WindowPage {
   claim result.span.start == window.start and result.span.end <= window.end
   claim timeline.reach(result.selection.segments, result.span.start, result.span.end)
+  claim result.policy.include_flagged == include_flagged
+  claim every segment in result.selection.segments {
+    selection.is_justified(segment, result.selection.records, result.policy)
+      and selection.is_best(segment, result.selection.records, result.policy)
+  }
 
   // Unless it was asked for, no record is served that any of the station's stored flags touches.
   claim every segment in result.selection.segments {
