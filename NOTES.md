@@ -6,6 +6,8 @@
 - **Which of two sources of equal quality is better?** The one with the longer continuous run, so that a window has few seams.
 - **Is a record flagged if only part of it is in a flagged period?** Yes, all of it, since it has only one time stamp.
 - **Who may read?** The spec doesn't say that the data is public, so researchers need a key.
+- **Can a file be taken back?** No. The spec has no deletion, so a wrong file can only be outranked or flagged.
+- **How exactly is a moment "covered once" after trimming?** To the nanosecond by the segments, and to within half a sample by the samples that they keep.
 
 ## Rules that must always hold
 1. Every moment of the window that I get is covered once or reported as a gap.
@@ -15,3 +17,19 @@
 5. I never get a record with a flagged clock unless I ask for those.
 6. Trimming neither loses nor repeats a sample where one window ends and the next begins.
 7. Only a station adds to its own data, and only technicians flag clocks or let anyone in.
+
+## Other rules that a user would notice
+- A station's or a channel's code has 1 to 32 of A-Z, 0-9, `.`, `-` and `_`, and starts with a letter or a digit.
+- Records, windows and flags lie within the years 1950 to 2199. Times are kept to the nanosecond, and finer digits are dropped.
+- There are no leap seconds: 23:59:60 is read as the next day's first second.
+- A rate is from 0.000001 to 1,000,000, with up to nine decimal places. One with more is refused, and isn't rounded.
+- A record has 1 to 1,000,000,000 samples, and a payload of up to 1 MiB, which may be empty.
+- One bad record refuses its whole file, with 400.
+- The same records in another order, or with another quality, are another file.
+- A file that would take its station past its quota gets 409. Each record counts as its payload and 256 bytes.
+- A flag covers all of its station's channels and sources, including files that arrive later. Its period is in the records' own time stamps, and has to have an end.
+- With `include_flagged=true`, a flagged record competes by its quality like any other.
+- A station has up to 10,000 flags, and a flag's reason has 1 to 500 bytes.
+- A window on a station that isn't registered gets 404. One on a channel that has no data is a single gap.
+- Each page of a window shows the data as it is when that page is asked for, and a run ends with its page.
+- A station's key only uploads, and can't read.
