@@ -1,9 +1,9 @@
 // The stored records. Only this module can edit the tables, and it never removes anything.
 import server/store
+import ./ranks { Rank }
 import ./runs
 import ./sources { FileId, Payload, Quality, Source, SourceRecord }
 import ./spans { Span }
-import ./timeline { Rank }
 import ./timing { Timing }
 
 // A station and one of its channels.

@@ -361,6 +361,28 @@ test "jitter between files makes no gap, lets in no worse source and costs no sa
   })
 }
 
+// A file with one record of one sample a second.
+fn slow_file(quality: Str, start: Str, sample_count: Int, payload: Str) -> Text {
+  file(quality, [record(start, sample_count, payload).replace(`"rate":10`, `"rate":1`)])
+}
+
+test "a record that's outranked or withheld doesn't open a hole where two others meet"
+    with scenarios {
+  with_server(() => {
+    wel = new_station("WEL")
+    expect upload(wel, slow_file("card", "00", 10, "card")).status() == 201
+    expect upload(wel, slow_file("live", "00.8", 30, "live")).status() == 201
+    expect technician().post("/stations/WEL/clock-flags", flag("45", "46")).status() == 201
+    unserved =
+      each(slow_file("live", "10.4", 10, "short"), slow_file("card", "10.4", 40, "flagged"))
+    expect upload(wel, unserved).status() == 201
+
+    reply = technician().get(window_path("00", "25"))
+    expect segments_of(reply) == ["00-10 card skip 0 keep 10", "10-25 live skip 9 keep 15"]
+    expect reply.int_at("runs.size") == 1 and reply.int_at("runs.0.sample_count") == 25
+  })
+}
+
 test "a station's channels are listed with the time that they reach over" with scenarios {
   with_server(() => {
     expect technician().get("/stations/WEL/channels").status() == 404

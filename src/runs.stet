@@ -2,8 +2,7 @@
 //
 // Time stamps are never exact, so one record continues another of the same rate if it starts less
 // than half a sample from where the other ends.
-import ./archive { Header }
-import ./sources { Quality, SourceRecord }
+import ./sources { SourceRecord }
 import ./spans { Span }
 import ./timeline { Segment }
 import ./timing { Rate, Timing, Trim }
@@ -32,43 +31,6 @@ pub fn lengths_in_file(records: [SourceRecord]) -> List<Int> {
   }
 
   lengths
-}
-
-// Where records start, for finding the one that continues another, whichever file it came in.
-pub type Starts { sorted: List<(Int, Int, Int)> }  // The rate, the grade and the start.
-
-pub fn Starts.new(headers: [Header]) -> Starts {
-  keys = headers.map(it => (it.timing.rate.units, it.quality.grade, Int(it.timing.start)))
-  Starts { sorted: keys.sorted() }
-}
-
-// The time that a record covers. That's its own span, and any hole between it and the record that
-// continues it, which is too short to be missing a sample.
-pub fn Starts.covered_by(self, header: Header) -> Span {
-  claim result.start == header.timing.start
-  claim 0 <= result.end - header.timing.span().end < header.timing.slack()
-
-  span = header.timing.span()
-  next = @successor_of(header) else return span
-  Span { start: span.start, end: max(span.end, next) }
-}
-
-// A successor of the record's own quality comes first, so that another source can't move a seam
-// inside this one. After that, it's the best.
-fn Starts.successor_of(self, header: Header) -> Int? {
-  if @first_continuing(header.timing, header.quality) is some(start) { return start }
-  for quality in reverse Quality.all {
-    if @first_continuing(header.timing, quality) is some(start) { return start }
-  }
-
-  none
-}
-
-fn Starts.first_continuing(self, timing: Timing, quality: Quality) -> Int? {
-  too_early = (timing.rate.units, quality.grade, timing.span().end - timing.slack())
-  (rate, grade, start) = try @sorted.get(@sorted.partition_point(key => key <= too_early))
-  is_alike = rate == timing.rate.units and grade == quality.grade
-  if is_alike and timing.is_continued_at(start) { start } else { none }
 }
 
 // Served samples that follow each other at one rate, with none missing. `span` goes from the first

@@ -34,27 +34,6 @@ test "a run has one channel and one rate" {
   expect lengths_ms([in_file(0), in_file(100, rate: 50)]) == [100, 200]
 }
 
-fn header_at(start_ms: Int, quality: Quality, rate: Rate = 100) -> Header {
-  Header { timing: timing_at(start_ms, rate), quality, run_length: 1, payload_size: 0 }
-}
-
-// When a card record from 0 to 100 ms stops covering, given these others.
-fn covered_until(others: List<Header>) -> Int {
-  first = header_at(0, :card)
-  Starts(others + [first]).covered_by(first).end / ms
-}
-
-test "a record covers the hole before one that continues it, and no other" {
-  expect covered_until([header_at(104, each(Quality.all))]) == 104
-  expect covered_until([header_at(each(50, 95, 96, 100, 105), :card)]) == 100
-  expect covered_until([]) == 100 and covered_until([header_at(104, :card, rate: 50)]) == 100
-}
-
-test "a successor of the same quality is preferred, and then the best" {
-  expect covered_until([header_at(97, :card), header_at(104, each(Quality.all))]) == 100
-  expect covered_until([header_at(101, :live), header_at(103, :reviewed)]) == 103
-}
-
 fn segment(start_ms: Int, end_ms: Int, cover: Cover) -> Segment {
   Segment { span: Span { start: start_ms * ms, end: end_ms * ms }, cover }
 }

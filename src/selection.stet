@@ -1,6 +1,7 @@
 // Chooses which records serve a window.
 import ./archive { Record }
-import ./runs { Starts }
+import ./jitter { Contender }
+import ./ranks { Standing }
 import ./spans { Span }
 import ./timeline { Candidate, Segment }
 
@@ -11,6 +12,12 @@ pub data ClockPolicy { periods: List<Span>, include_flagged: Bool }
 pub fn ClockPolicy.is_flagged(self, record: Record) -> Bool {
   span = record.span()
   @periods.any(period => period.overlaps(span))
+}
+
+fn ClockPolicy.standing_of(self, record: Record) -> Standing {
+  claim result.rank == record.rank() and result.is_withheld != may_serve(self, record)
+
+  Standing { rank: record.rank(), is_withheld: not @include_flagged and @is_flagged(record) }
 }
 
 pub data Selection {
@@ -53,18 +60,16 @@ pub spec fn is_best(segment: Segment, records: [Record], policy: ClockPolicy) ->
 }
 
 pub fn select(window: Span, take records: List<Record>, policy: ClockPolicy) -> Selection {
-  claim is_permutation(result.records, old records)
+  claim result.records == old records
   claim timeline.reach(result.segments, window.start, window.end)
   claim every segment in result.segments { is_justified(segment, result.records, policy) }
   claim every segment in result.segments { is_best(segment, result.records, policy) }
 
-  records.sort_by_int(record => record.header.timing.start)
-  starts = Starts(records.map(record => record.header))
-  candidates = records.map(record => candidate_of(record, starts, policy))
+  candidates = candidates_of(records, policy)
 
   var extent = window
   for candidate in candidates {
-    if candidate.span.overlaps(window) { extent = extent.hull(candidate.span) }
+    if candidate.span.overlaps(window) { extent = extent.hull(records[candidate.record].span()) }
   }
 
   segments = timeline.divide(window, candidates)
@@ -77,21 +82,42 @@ pub fn select(window: Span, take records: List<Record>, policy: ClockPolicy) -> 
   Selection { records, segments, extent }
 }
 
-fn candidate_of(record: Record, starts: Starts, policy: ClockPolicy) -> Candidate {
-  claim stands_for(result, record, policy)
+// Each record's bid for its own time, and its best bid for a hole after that, in order of time.
+fn candidates_of(records: [Record], policy: ClockPolicy) -> List<Candidate> {
+  claim timeline.in_order(result) and stand_for(result, records, policy)
 
-  Candidate {
-    span: starts.covered_by(record.header),
-    rank: record.rank(),
-    is_withheld: not policy.include_flagged and policy.is_flagged(record),
-  }
+  contenders = records.map(record => {
+    Contender { timing: record.header.timing, standing: policy.standing_of(record) }
+  })
+
+  jitter.stretches(contenders).map(stretch => {
+    standing = contenders[stretch.record].standing
+    bid = match stretch.next {
+      some(next) => standing.bid_for_hole(contenders[next].standing)
+      none => standing.bid()
+    }
+
+    Candidate { record: stretch.record, span: stretch.span, bid }
+  })
 }
 
-spec fn stands_for(candidate: Candidate, record: Record, policy: ClockPolicy) -> Bool {
-  candidate.span.start == record.span().start
-    and 0 <= candidate.span.end - record.span().end < record.header.timing.slack()
-    and candidate.rank.quality == record.header.quality
-    and candidate.is_withheld != may_serve(policy, record)
+spec fn stand_for(candidates: [Candidate], records: [Record], policy: ClockPolicy) -> Bool {
+  (every candidate in candidates { is_bid_of(candidate, records, policy) })
+    and every record in records { has_own_bid(candidates, record, policy) }
+}
+
+spec fn is_bid_of(candidate: Candidate, records: [Record], policy: ClockPolicy) -> Bool {
+  record = records.get(candidate.record) else return false
+  record.span().start <= candidate.span.start
+    and candidate.span.end < record.span().end + record.header.timing.slack()
+    and candidate.bid.bidder == policy.standing_of(record)
+    and not candidate.bid.strength.is_above(candidate.bid.bidder)
+}
+
+spec fn has_own_bid(candidates: [Candidate], record: Record, policy: ClockPolicy) -> Bool {
+  any candidate in candidates {
+    candidate.span == record.span() and candidate.bid == policy.standing_of(record).bid()
+  }
 }
 
 // Carries what `divide` says of each moment's candidates over to whole segments and their records.
@@ -101,18 +127,20 @@ proof fn holds_of_records(
   records: [Record],
   policy: ClockPolicy,
 ) {
-  require candidates.size == records.size
-  require every i in 0..records.size { stands_for(candidates[i], records[i], policy) }
+  require stand_for(candidates, records, policy)
   require every at in segment.span.start..segment.span.end {
     timeline.is_right_at(candidates, segment.cover, at)
   }
 
   claim is_justified(segment, records, policy) and is_best(segment, records, policy)
 
-  prove every i in 0..records.size {
-    moment = max(candidates[i].span.start, segment.span.start)
-    if records[i].span().overlaps(segment.span) {
-      candidates[i].span.has(moment) and timeline.is_right_at(candidates, segment.cover, moment)
+  prove every record in records {
+    moment = max(record.span().start, segment.span.start)
+    if record.span().overlaps(segment.span) {
+      record.span().has(moment) and timeline.is_right_at(candidates, segment.cover, moment)
     }
   }
+
+  prove timeline.is_right_at(candidates, segment.cover, segment.span.start)
+  prove timeline.is_right_at(candidates, segment.cover, segment.span.end - 1)
 }

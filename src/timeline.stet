@@ -1,22 +1,12 @@
 // Divides a window among the records that overlap it.
-import ./sources { FileId, Quality }
+import ./ranks { Bid }
 import ./spans { Span }
 
-// What decides an overlap. All of it comes from what's in a record's own file, and none from when
-// that arrived or from the window. The file and the position only break ties.
-pub data Rank { quality: Quality, run_length: Int, file: FileId, position: Int }
-
-pub fn Rank.is_above(self, other: Rank) -> Bool {
-  (@quality.grade, @run_length, @file, @position)
-    > (other.quality.grade, other.run_length, other.file, other.position)
-}
-
-// A withheld record is never chosen. It only says why a gap is there.
-pub data Candidate { span: Span, rank: Rank, is_withheld: Bool }
+// One record's bid for a stretch of time. The record is named by its position in the caller's list.
+pub data Candidate { record: Size, span: Span, bid: Bid }
 
 pub type GapReason = no_data | clock_fault
 
-// A record is named by its position among the candidates.
 pub type Cover = record(Size) | gap(GapReason)
 pub data Segment { span: Span, cover: Cover }
 
@@ -30,17 +20,15 @@ pub spec fn reach(segments: [Segment], start: Int, end: Int) -> Bool {
 
 pub spec fn is_right_at(candidates: [Candidate], cover: Cover, at: Int) -> Bool {
   match cover {
-    :record(chosen) => chosen < candidates.size
-      and candidates[chosen].span.has(at)
-      and not candidates[chosen].is_withheld
-      and every other in candidates {
-        if other.span.has(at) {
-          other.is_withheld or not other.rank.is_above(candidates[chosen].rank)
-        }
-      }
+    :record(chosen) => any best in candidates {
+      best.record == chosen
+        and best.span.has(at)
+        and not best.bid.bidder.is_withheld
+        and every other in candidates { not (other.span.has(at) and other.bid.is_above(best.bid)) }
+    }
     :gap(:no_data) => every other in candidates { not other.span.has(at) }
     :gap(:clock_fault) => (any other in candidates { other.span.has(at) })
-      and every other in candidates { other.is_withheld or not other.span.has(at) }
+      and every other in candidates { other.bid.bidder.is_withheld or not other.span.has(at) }
   }
 }
 
@@ -62,7 +50,7 @@ pub fn divide(window: Span, candidates: [Candidate]) -> List<Segment> {
   claim reach(result, window.start, window.end)
   claim are_right(candidates, result)
 
-  var segments = List<Segment>(), started = Heap<Entry>(), next = 0, at = window.start
+  var segments = List<Segment>(), started = Heap<Size>(), next = 0, at = window.start
   while at < window.end {
     // Everything before `at` is settled.
     invariant reach(segments, window.start, at) and are_right(candidates, segments)
@@ -71,21 +59,22 @@ pub fn divide(window: Span, candidates: [Candidate]) -> List<Segment> {
     invariant holds_started(started.items(), candidates, next, at)
 
     while next < candidates.size and candidates[next].span.start <= at {
-      started.push(Entry { index: next, candidate: candidates[next] }, is_better)
+      started.push(next, (a, b) => is_better(candidates, a, b))
       next += 1
     }
 
-    while started.peek() is some(best) and best.candidate.span.end <= at {
+    while started.peek() is some(best) and candidates[best].span.end <= at {
       invariant holds_started(started.items(), candidates, next, at)
 
-      started.pop(is_better)
+      started.pop((a, b) => is_better(candidates, a, b))
     }
 
     var end = window.end, cover = Cover.gap(:no_data)
     if next < candidates.size { end = min(end, candidates[next].span.start) }
     if started.peek() is some(best) {
-      end = min(end, best.candidate.span.end)
-      cover = if best.candidate.is_withheld { :gap(:clock_fault) } else { :record(best.index) }
+      end = min(end, candidates[best].span.end)
+      is_withheld = candidates[best].bid.bidder.is_withheld
+      cover = if is_withheld { :gap(:clock_fault) } else { :record(candidates[best].record) }
     }
 
     append(edit segments, Segment { span: Span { start: at, end }, cover })
@@ -95,23 +84,18 @@ pub fn divide(window: Span, candidates: [Candidate]) -> List<Segment> {
   segments
 }
 
-data Entry { index: Size, candidate: Candidate }
-
-fn is_better(a: Entry, b: Entry) -> Bool {
-  if a.candidate.is_withheld != b.candidate.is_withheld { return b.candidate.is_withheld }
-  a.candidate.rank.is_above(b.candidate.rank)
+fn is_better(candidates: [Candidate], a: Size, b: Size) -> Bool {
+  candidates[a].bid.is_above(candidates[b].bid)
 }
 
 // The heap has only candidates before `next`, and all of those that haven't ended by `at`.
-spec fn holds_started(heap: [Entry], candidates: [Candidate], next: Int, at: Int) -> Bool {
+spec fn holds_started(heap: [Size], candidates: [Candidate], next: Int, at: Int) -> Bool {
   0 <= next <= candidates.size
-    and is_heap(heap, is_better)
-    and (every entry in heap {
-      entry.index < next and entry.candidate == candidates[entry.index]
-    })
+    and (every index in heap { index < next })
+    and is_heap(heap, (a, b) => is_better(candidates, a, b))
     and every i in 0..next {
       candidates[i].span.start <= at
-        and (candidates[i].span.end <= at or any entry in heap { entry.index == i })
+        and (candidates[i].span.end <= at or any index in heap { index == i })
     }
 }
 
@@ -147,11 +131,13 @@ pub proof fn order_is_ignored(
   at: Int,
 ) {
   require is_permutation(some_order, other_order)
+  require every a in some_order {
+    every b in some_order {
+      a.bid.bidder.rank != b.bid.bidder.rank or a.record == b.record
+    }
+  }
+
   require is_right_at(some_order, cover, at) and is_right_at(other_order, other_cover, at)
 
-  claim match cover {
-    :record(chosen) =>
-      other_cover is :record(other) and some_order[chosen].rank == other_order[other].rank
-    :gap(_) => other_cover == cover
-  }
+  claim other_cover == cover
 }

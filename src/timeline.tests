@@ -1,18 +1,29 @@
-fn candidate(start: Int, end: Int, quality: Quality, file: u8 = 0) -> Candidate {
-  Candidate {
-    span: Span { start, end },
-    rank: Rank { quality, run_length: 100, file: [file; 32], position: 0 },
-    is_withheld: false,
-  }
+import ./ranks { Rank, Standing }
+import ./sources { Quality }
+
+fn candidate(
+  start: Int,
+  end: Int,
+  quality: Quality,
+  file: u8 = 0,
+  is_withheld: Bool = false,
+) -> Candidate {
+  rank = Rank { quality, run_length: 100, file: [file; 32], position: 0 }
+  Candidate { record: 0, span: Span { start, end }, bid: Standing { rank, is_withheld }.bid() }
 }
 
 fn withheld(start: Int, end: Int) -> Candidate {
-  Candidate { ..candidate(start, end, :reviewed), is_withheld: true }
+  candidate(start, end, :reviewed, is_withheld: true)
+}
+
+// Makes each candidate a record of its own.
+fn numbered(candidates: [Candidate]) -> List<Candidate> {
+  List.filled_by(candidates.size, record => Candidate { ..candidates[record], record })
 }
 
 // Describes the window from 0 to 100.
 fn divided(candidates: [Candidate]) -> Text {
-  divide(Span { start: 0, end: 100 }, candidates)
+  divide(Span { start: 0, end: 100 }, numbered(candidates))
     .map(segment => "{segment.span.start}-{segment.span.end} {segment.cover}")
     .join(", ")
 }
@@ -51,7 +62,7 @@ test "each moment is in one segment, which has the best quality there" (drawn: L
   candidates = drawn
     .sorted_by(it => it.start)
     .map(it => candidate(it.start, it.start + it.extra + 1, it.quality, it.file))
-  segments = divide(Span { start: 5, end: 30 }, candidates)
+  segments = divide(Span { start: 5, end: 30 }, numbered(candidates))
   for i in 1..segments.size { expect segments[i - 1].cover != segments[i].cover }
 
   for at in 5..30 {
@@ -59,7 +70,7 @@ test "each moment is in one segment, which has the best quality there" (drawn: L
     best =
       drawn.filter(it => it.start <= at <= it.start + it.extra).map(it => Int(it.quality)).max()
     match segment.cover {
-      :record(chosen) => expect Int(candidates[chosen].rank.quality) == best
+      :record(chosen) => expect Int(candidates[chosen].bid.bidder.rank.quality) == best
       :gap(_) => expect best is none
     }
   }

@@ -43,7 +43,12 @@ pub fn Timing.span_with_slack(self) -> Span {
   Span { start: @start - @slack(), end: @span().end + @slack() }
 }
 
-pub fn Timing.is_continued_at(self, start: Int) -> Bool { (start - @span().end).abs() < @slack() }
+fn Timing.is_continued_at(self, start: Int) -> Bool { (start - @span().end).abs() < @slack() }
+
+// Whether `next` continues this record, after a hole that's too short to be missing a sample.
+pub spec fn Timing.has_hole_before(self, next: Timing) -> Bool {
+  @rate == next.rate and @span().end < next.start < @span().end + @slack()
+}
 
 // Drop the first `skip` samples, and use the next `keep`.
 pub data Trim { skip: Int, keep: Int }
