@@ -78,7 +78,8 @@ run of its own file wins, and then the file's hash and the position in it decide
 Segments' times are exact, but samples can't be split. So a cut falls on the nearest edge between
 two samples, and a segment that's shorter than a sample may have a `keep` of 0. A hole of less than
 half a sample between two records of one rate is jitter, and the first record's segment covers it.
-A third record is served in that hole only if it beats one of the two.
+The hole counts as the worse of the two, so a third record that beats either is served there, and
+if either is withheld, so is the hole.
 
 ## What's proved, and what isn't
 Proved, for any records and flags:

@@ -1,10 +1,12 @@
 // These tests run the real server on a simulated network, disk and clock.
 import codec
 import json
+import random
 import tasks
 import server/access_test { Customer }
 import server/request_search
 import server/scenarios { Reply, TestClient, anonymous, as_user, kill, start, wait }
+import ./model { Fault, File, Model, Question, time_at }
 
 const technician_token = "a-technicians-long-token"
 
@@ -383,6 +385,18 @@ test "a record that's outranked or withheld doesn't open a hole where two others
   })
 }
 
+test "jitter before a withheld record is withheld too, and its flag is shown" with scenarios {
+  with_server(() => {
+    records = [record("00", 10, "a"), record("01.01", 10, "b"), record("01.04", 10, "c")]
+    expect upload(new_station("WEL"), file("live", records)).status() == 201
+    expect technician().post("/stations/WEL/clock-flags", flag("02", "03")).status() == 201
+
+    expect segments_of(technician().get(window_path("00", "02")))
+      == ["00-01 a skip 0 keep 10", "01-02 clock_fault"]
+    expect technician().get(window_path("01", "01.005")).int_at("clock_flags.size") == 1
+  })
+}
+
 test "a station's channels are listed with the time that they reach over" with scenarios {
   with_server(() => {
     expect technician().get("/stations/WEL/channels").status() == 404
@@ -476,6 +490,64 @@ test "an upload that's still arriving when its key is revoked isn't stored" with
 
     expect statuses == [401, 204]
     expect segments_of(technician().get(window_path("00", "02"))) == ["00-02 no_data"]
+  })
+}
+
+fn upload_drawn(station: TestClient, drawn: File) -> Reply {
+  records = drawn.records.map(sent => {
+    json.object()
+      .put("channel", sent.channel)
+      .put("start", time_at(sent.start))
+      .put("sample_count", sent.count)
+      .put("rate", sent.rate())
+      .put("payload", codec.base64(sent.payload))
+      .finish()
+  })
+
+  upload(station, file(drawn.quality(), records))
+}
+
+fn flag_drawn(fault: Fault) -> Reply {
+  period = json.object().put("start", time_at(fault.start)).put("end", time_at(fault.end))
+  technician().post("/stations/WEL/clock-flags", period.put("reason", "drift").finish())
+}
+
+fn path_of(asked: Question) -> Text {
+  "/stations/WEL/channels/HHZ/window?start={time_at(asked.start)}&end={time_at(asked.end)}"
+    + if asked.include_flagged { "&include_flagged=true" } else { "" }
+}
+
+test "the server agrees with the plain model after each upload, flag, withdrawal and crash" (
+  seed: u64,
+) with scenarios {
+  set_time_limit(5m)
+  with_server(() => {
+    (wel, rae) = (new_station("WEL"), new_researcher("rae"))
+    var rng = random.new(seed), plain = Model {}
+    for _ in 0..12 {
+      match rng.below(10) {
+        0..=5 => {
+          drawn = plain.draw_file(edit rng)
+          is_new = not plain.files.any(known => File { ..known, id: "" } == drawn)
+          reply = upload_drawn(wel, drawn)
+          expect reply.status() == if is_new { 201 } else { 200 }
+          if is_new { plain.files.push(File { ..drawn, id: reply.text_at("id") }) }
+        }
+        6 | 7 => {
+          drawn = model.draw_fault(edit rng)
+          plain.faults.push(Fault { ..drawn, id: flag_drawn(drawn).text_at("id") })
+        }
+        8 => if plain.faults.pop() is some(fault) {
+          expect technician().delete("/stations/WEL/clock-flags/{fault.id}").status() == 204
+        }
+        else => {
+          kill()
+          start([])
+        }
+      }
+
+      plain.check(plain.draw_question(edit rng), asked => rae.get(path_of(asked)).body)
+    }
   })
 }
 

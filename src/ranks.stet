@@ -29,7 +29,6 @@ pub fn Standing.bid_for_hole(self, next: Standing) -> Bid {
 }
 
 pub fn Bid.is_above(self, other: Bid) -> Bool {
-  if @bidder.is_withheld != other.bidder.is_withheld { return other.bidder.is_withheld }
   if @strength != other.strength { return @strength.is_above(other.strength) }
   if @is_for_hole != other.is_for_hole { return other.is_for_hole }
   @bidder.is_above(other.bidder)

@@ -1,6 +1,6 @@
 // Chooses which records serve a window.
 import ./archive { Record }
-import ./jitter { Contender }
+import ./jitter { Contender, Stretch }
 import ./ranks { Standing }
 import ./spans { Span }
 import ./timeline { Candidate, Segment }
@@ -65,13 +65,7 @@ pub fn select(window: Span, take records: List<Record>, policy: ClockPolicy) -> 
   claim every segment in result.segments { is_justified(segment, result.records, policy) }
   claim every segment in result.segments { is_best(segment, result.records, policy) }
 
-  candidates = candidates_of(records, policy)
-
-  var extent = window
-  for candidate in candidates {
-    if candidate.span.overlaps(window) { extent = extent.hull(records[candidate.record].span()) }
-  }
-
+  (candidates, extent) = candidates_of(window, records, policy)
   segments = timeline.divide(window, candidates)
   prove every segment in segments {
     is_justified(segment, records, policy) and is_best(segment, records, policy)
@@ -82,23 +76,43 @@ pub fn select(window: Span, take records: List<Record>, policy: ClockPolicy) -> 
   Selection { records, segments, extent }
 }
 
-// Each record's bid for its own time, and its best bid for a hole after that, in order of time.
-fn candidates_of(records: [Record], policy: ClockPolicy) -> List<Candidate> {
-  claim timeline.in_order(result) and stand_for(result, records, policy)
+// Returns the records' bids in order of time, and the selection's extent.
+fn candidates_of(window: Span, records: [Record], policy: ClockPolicy) -> (List<Candidate>, Span) {
+  claim timeline.in_order(result.0) and stand_for(result.0, records, policy)
 
   contenders = records.map(record => {
     Contender { timing: record.header.timing, standing: policy.standing_of(record) }
   })
 
-  jitter.stretches(contenders).map(stretch => {
-    standing = contenders[stretch.record].standing
-    bid = match stretch.next {
-      some(next) => standing.bid_for_hole(contenders[next].standing)
-      none => standing.bid()
+  stretches = jitter.stretches(contenders)
+  (stretches.map(it => candidate_of(it, contenders)), extent_of(window, stretches, records))
+}
+
+fn candidate_of(stretch: Stretch, contenders: [Contender]) -> Candidate {
+  standing = contenders[stretch.record].standing
+  bid = match stretch.next {
+    some(next) => standing.bid_for_hole(contenders[next].standing)
+    none => standing.bid()
+  }
+
+  Candidate { record: stretch.record, span: stretch.span, bid }
+}
+
+// The record after a hole counts too, since its flag may be why the hole is withheld.
+fn extent_of(window: Span, stretches: [Stretch], records: [Record]) -> Span {
+  var extent = window
+  for Stretch { span, record, next } in stretches {
+    if not span.overlaps(window) { continue }
+    reach = if next is some(after) {
+      records[record].span().hull(records[after].span())
+    } else {
+      span
     }
 
-    Candidate { record: stretch.record, span: stretch.span, bid }
-  })
+    extent = extent.hull(reach)
+  }
+
+  extent
 }
 
 spec fn stand_for(candidates: [Candidate], records: [Record], policy: ClockPolicy) -> Bool {
@@ -112,6 +126,11 @@ spec fn is_bid_of(candidate: Candidate, records: [Record], policy: ClockPolicy) 
     and candidate.span.end < record.span().end + record.header.timing.slack()
     and candidate.bid.bidder == policy.standing_of(record)
     and not candidate.bid.strength.is_above(candidate.bid.bidder)
+    and any weaker in records {
+      candidate.bid.strength == policy.standing_of(weaker)
+        and weaker.header.timing.span_with_slack().start <= candidate.span.start
+        and candidate.span.end <= weaker.header.timing.span_with_slack().end
+    }
 }
 
 spec fn has_own_bid(candidates: [Candidate], record: Record, policy: ClockPolicy) -> Bool {

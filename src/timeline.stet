@@ -23,12 +23,12 @@ pub spec fn is_right_at(candidates: [Candidate], cover: Cover, at: Int) -> Bool 
     :record(chosen) => any best in candidates {
       best.record == chosen
         and best.span.has(at)
-        and not best.bid.bidder.is_withheld
+        and not best.bid.strength.is_withheld
         and every other in candidates { not (other.span.has(at) and other.bid.is_above(best.bid)) }
     }
     :gap(:no_data) => every other in candidates { not other.span.has(at) }
     :gap(:clock_fault) => (any other in candidates { other.span.has(at) })
-      and every other in candidates { other.bid.bidder.is_withheld or not other.span.has(at) }
+      and every other in candidates { other.bid.strength.is_withheld or not other.span.has(at) }
   }
 }
 
@@ -73,7 +73,7 @@ pub fn divide(window: Span, candidates: [Candidate]) -> List<Segment> {
     if next < candidates.size { end = min(end, candidates[next].span.start) }
     if started.peek() is some(best) {
       end = min(end, candidates[best].span.end)
-      is_withheld = candidates[best].bid.bidder.is_withheld
+      is_withheld = candidates[best].bid.strength.is_withheld
       cover = if is_withheld { :gap(:clock_fault) } else { :record(candidates[best].record) }
     }
 

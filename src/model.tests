@@ -1,0 +1,287 @@
+// A slow, plain version of a window's reply, written from README.md. It decides each tenth of a
+// second by itself, and calls none of the server's code.
+import json { Json }
+import random { Rng }
+import time { Timestamp }
+import ./timing { Rate }
+
+// All times here are counted in ticks since 1970.
+pub const tick = 100_000_000
+
+pub fn time_at(ticks: Int) -> Timestamp { Timestamp.from_nanos(ticks * tick) }
+
+const qualities: List<Text> = ["live", "card", "reviewed"]
+
+// `step` is the ticks from one sample to the next, and is even.
+pub data Sent { channel: Text, start: Int, count: Int, step: Int, payload: List<u8> }
+pub data File { id: Text = "", grade: Int, records: List<Sent> }
+pub data Fault { id: Text = "", start: Int, end: Int }
+pub data Question { start: Int, end: Int, include_flagged: Bool }
+
+// One station's data.
+pub data Model { files: List<File> = [], faults: List<Fault> = [] }
+
+pub fn File.quality(self) -> Text { qualities[@grade] }
+
+pub fn Sent.rate(self) -> Rate {
+  json.try_decode<Rate>("{10.0 / F64(@step)}") else panic("a step gives an exact rate")
+}
+
+fn Sent.end(self) -> Int { @start + @count * @step }
+
+fn Fault.touches(self, start: Int, end: Int) -> Bool { max(@start, start) < min(@end, end) }
+
+// A reply, as a client reads it.
+pub data Answer {
+  start: Timestamp,
+  end: Timestamp,
+  next: Timestamp?,
+  segments: List<Part>,
+  runs: List<Joined>,
+  clock_flags: List<ShownFault>,
+  records: List<Served>,
+}
+
+pub Answer is Json
+
+pub data Part {
+  start: Timestamp,
+  end: Timestamp,
+  reason: Text? = none,
+  record: Int? = none,
+  skip: Int? = none,
+  keep: Int? = none,
+}
+
+pub data Joined {
+  start: Timestamp,
+  end: Timestamp,
+  rate: Rate,
+  sample_count: Int,
+  segments: List<Int>,
+}
+
+pub data ShownFault { id: Text, start: Timestamp, end: Timestamp }
+
+pub data Served {
+  file: Text,
+  position: Int,
+  quality: Text,
+  start: Timestamp,
+  sample_count: Int,
+  rate: Rate,
+  is_flagged: Bool,
+  payload: List<u8>,
+}
+
+// Whether it may be served, its quality, its run's length, its file and its position.
+type Merit = (Bool, Int, Int, Text, Int)
+
+data Known { sent: Sent, merit: Merit, served: Served }
+
+// Grows a record's time by each one like it that comes within half a sample, until none is left.
+fn run_length(file: File, record: Sent) -> Int {
+  alike =
+    file.records.filter(other => other.channel == record.channel and other.step == record.step)
+  var start = record.start, end = record.end()
+  for _ in alike {
+    for other in alike {
+      if 2 * max(other.start - end, start - other.end()) < record.step {
+        (start, end) = (min(start, other.start), max(end, other.end()))
+      }
+    }
+  }
+
+  end - start
+}
+
+fn Model.known(self, include_flagged: Bool) -> List<Known> {
+  var known = List<Known>()
+  for file in @files {
+    for position, sent in file.records {
+      if sent.channel != "HHZ" { continue }
+      is_flagged = @faults.any(fault => fault.touches(sent.start, sent.end()))
+      merit: Merit =
+        (include_flagged or not is_flagged, file.grade, run_length(file, sent), file.id, position)
+      served = Served {
+        file: file.id,
+        position,
+        quality: file.quality(),
+        start: time_at(sent.start),
+        sample_count: sent.count,
+        rate: sent.rate(),
+        is_flagged,
+        payload: sent.payload,
+      }
+
+      known.push(Known { sent, merit, served })
+    }
+  }
+
+  known
+}
+
+fn successors(known: [Known], first: Sent) -> List<Known> {
+  known.filter(next => {
+    next.sent.step == first.step and 0 < 2 * (next.sent.start - first.end()) < first.step
+  })
+}
+
+// The position in `known` of the record that has a tick, or why none does.
+type Holder = record(Int) | gap(Text)
+
+fn holder_at(known: [Known], at: Int) -> Holder {
+  // Each has its strength, whether it has samples there, its own merit and its position.
+  var offers = List<(Merit, Bool, Merit, Int)>()
+  for index, Known { sent, merit, .. } in known {
+    if sent.start <= at < sent.end() { offers.push((merit, true, merit, index)) }
+    if not (sent.end() <= at < sent.end() + sent.step) { continue }
+    for next in successors(known, sent) {
+      weaker = if merit < next.merit { merit } else { next.merit }
+      if at < next.sent.start { offers.push((weaker, false, merit, index)) }
+    }
+  }
+
+  (strength, _, _, index) = offers.max() else return :gap("no_data")
+  if strength.0 { :record(index) } else { :gap("clock_fault") }
+}
+
+// A sample that's kept, and how many gaps come before it.
+data Sample { at: Int, sent: Sent, part: Int, gaps_before: Int }
+
+fn runs_of(samples: [Sample]) -> List<Joined> {
+  var runs = List<Joined>()
+  for i, Sample { at, sent, part, gaps_before } in samples {
+    is_next = samples.get(i - 1) is some(last)
+      and last.gaps_before == gaps_before
+      and last.sent.step == sent.step
+      and 2 * (at - last.at - sent.step).abs() < sent.step
+    (start, end) = (time_at(at), time_at(at + sent.step))
+    if not is_next {
+      runs.push(Joined { start, end, rate: sent.rate(), sample_count: 0, segments: [] })
+    }
+
+    edit run = runs[runs.size - 1]
+    run.end = end
+    run.sample_count += 1
+    run.segments.push_unique(part)
+  }
+
+  runs
+}
+
+fn Model.faults_shown(self, known: [Known], start: Int, end: Int) -> List<ShownFault> {
+  var reaches: List<(Int, Int)> = [(start, end)]
+  for Known { sent, .. } in known {
+    if sent.start < end and start < sent.end() { reaches.push((sent.start, sent.end())) }
+    after_hole = successors(known, sent)
+    next = after_hole.max_by(it => it.merit)?.sent else continue
+    if sent.end() < end and start < next.start { reaches.push((sent.start, next.end())) }
+  }
+
+  @faults
+    .filter(fault => reaches.any(((from, to)) => fault.touches(from, to)))
+    .sorted_by(fault => (fault.start, fault.id))
+    .map(fault => ShownFault { id: fault.id, start: time_at(fault.start), end: time_at(fault.end) })
+}
+
+// The reply for the channel HHZ, if its page ends at `end`. Where that is, is up to the server.
+fn Model.answer(self, asked: Question, end: Int) -> Answer {
+  known = @known(asked.include_flagged)
+  ticks =
+    List.filled_by(end - asked.start, i => (asked.start + i, holder_at(known, asked.start + i)))
+
+  var segments = List<Part>(), records = List<Served>(), samples = List<Sample>()
+  for alike in ticks.chunks_by(((_, holder)) => holder) {
+    (from, to) = (alike[0].0, alike[0].0 + alike.size)
+    part = Part { start: time_at(from), end: time_at(to) }
+    match alike[0].1 {
+      :gap(reason) => segments.push(Part { ..part, reason })
+      :record(index) => {
+        Known { sent, served, .. } = known[index]
+        times = List.filled_by(sent.count, i => sent.start + i * sent.step)
+        kept = times.filter(at => from <= at + sent.step / 2 < to)
+        gaps_before = segments.count(it => it.reason is not none)
+        for at in kept {
+          samples.push(Sample { at, sent, part: segments.size, gaps_before })
+        }
+
+        records.push_unique(served)
+        skip = times.count(at => at + sent.step / 2 < from)
+        segments.push(Part { ..part, record: records.find(served), skip, keep: kept.size })
+      }
+    }
+  }
+
+  Answer {
+    start: time_at(asked.start),
+    end: time_at(end),
+    next: if end == asked.end { none } else { time_at(end) },
+    segments,
+    runs: runs_of(samples),
+    clock_flags: @faults_shown(known, asked.start, end),
+    records,
+  }
+}
+
+// Follows a window through its pages, and expects each to be the model's. `ask` returns a page's
+// JSON.
+pub fn Model.check(self, window: Question, ask: fn(Question) -> Text) {
+  var asked = window
+  while asked.start < asked.end {
+    got = json.decode<Answer>(ask(asked))
+    (seconds, nanos) = got.end.to_parts()
+    end = seconds * 10 + nanos / tick
+    expect asked.start < end <= asked.end
+    expect got == @answer(asked, end)
+    asked.start = end
+  }
+}
+
+// Most records start within a sample of where another ends, or have another's times, so that there
+// are many seams and ties. They lie on both sides of 1970, and in three of the archive's classes.
+pub fn Model.draw_file(self, edit rng: Rng) -> File {
+  var earlier = @files.flat_map(file => file.records), records = List<Sent>()
+  for _ in 0..rng.between(1, 4) {
+    var sent = Sent {
+      channel: if rng.chance(0.1) { "HHN" } else { "HHZ" },
+      start: rng.between(-60, 60),
+      count: rng.between(1, 7),
+      step: [2, 4, 10, 10, 10, 20][rng.below(6)],
+      payload: rng.bytes(rng.below(4)),
+    }
+
+    if rng.choice(earlier) is some(other) {
+      match rng.below(8) {
+        0 => sent = Sent { ..other, payload: sent.payload }
+        1 => sent.start = other.end() + rng.between(-3, 3)
+        2..=5 => {
+          sent.start = other.end() + rng.between(-other.step / 2, other.step / 2 + 1)
+          sent.step = other.step
+        }
+        else => {}
+      }
+    }
+
+    earlier.push(sent)
+    records.push(sent)
+  }
+
+  rng.shuffle(edit records)
+  File { grade: [0, 0, 1, 1, 2][rng.below(5)], records }
+}
+
+pub fn draw_fault(edit rng: Rng) -> Fault {
+  start = rng.between(-80, 160)
+  Fault { start, end: start + rng.between(1, 20) }
+}
+
+// Half of the windows are short and near a record's end, where one that's outside can matter.
+pub fn Model.draw_question(self, edit rng: Rng) -> Question {
+  var start = rng.between(-80, 60), length = rng.between(1, 200)
+  if rng.chance(0.5) and rng.choice(@files.flat_map(file => file.records)) is some(record) {
+    (start, length) = (record.end() + rng.between(-3, 5), rng.between(1, 5))
+  }
+
+  Question { start, end: start + length, include_flagged: rng.chance(0.3) }
+}
