@@ -1,4 +1,6 @@
 // The stored records. Only this module can edit the tables, and it never removes anything.
+part search
+
 import server/store
 import ./ranks { Rank }
 import ./runs
@@ -35,11 +37,18 @@ type RecordKey = (Text, Text, Int, Int, FileId, Int)
 const length_classes: List<Int> =
   List.filled_by(16, i => 10.pow(i + 3)) + [spans.latest - spans.earliest]
 
-fn key_of(stream: Stream, record: Record) -> RecordKey {
-  span = record.span()
-  class = length_classes.first_where(longest => span.length() <= longest)
+fn class_of(timing: Timing) -> Int {
+  claim never panics
+  claim length_classes.has(result) and timing.span().length() <= result
+
+  length = timing.span().length()
+  length_classes.first_where(longest => length <= longest)
     else panic("the last class fits any record")
-  (stream.station, stream.channel, class, span.start, record.file, record.position)
+}
+
+fn key_of(stream: Stream, record: Record) -> RecordKey {
+  timing = record.header.timing
+  (stream.station, stream.channel, class_of(timing), timing.start, record.file, record.position)
 }
 
 data StoredFile { received_at: Moment }
@@ -61,12 +70,27 @@ pub Archive is store.Tables
 
 pub fn Archive.new() -> Archive { Archive {} }
 
+pub spec fn Archive.holds(self, stream: Stream, record: Record) -> Bool {
+  @headers.row(key_of(stream, record)) == record.header
+}
+
+// Each header is under the key that it should have.
+pub spec fn Archive.is_valid(self) -> Bool {
+  every key: RecordKey {
+    if @headers.row(key) is some(header) {
+      key.2 == class_of(header.timing) and key.3 == header.timing.start
+    }
+  }
+}
+
 pub fn Archive.has_file(self, station: Str, file: FileId) -> Bool { @files.has((station, file)) }
 
 pub fn Archive.bytes_used(self, station: Str) -> Int { @usage.get(station) else 0 }
 
 // `file` is the source's id, which takes too long to work out while other writers wait.
 pub fn Archive.add(edit self, source: Source, file: FileId, now: Moment) {
+  claim if (old self).is_valid() { @is_valid() }
+
   @files.insert((source.station, file), StoredFile { received_at: now })
   @usage.put(source.station, @bytes_used(source.station) + source.stored_bytes())
   run_lengths = runs.lengths_in_file(source.records)
@@ -97,42 +121,6 @@ fn channels_in(source: Source) -> Map<Text, Channel> {
 fn Channel.merged_with(self, known: Channel?) -> Channel {
   other = known else return self
   Channel { extent: @extent.hull(other.extent), record_count: @record_count + other.record_count }
-}
-
-// `records` has all that can affect `span`, in no particular order, and may have later ones too.
-pub data Found { span: Span, records: List<Record> }
-
-// Finds the records that overlap the window, or come within half a sample of it. If more than about
-// `max_records` start inside it, this stops early, and returns a shorter span with the same start.
-pub fn Archive.search(self, stream: Stream, window: Span, max_records: Int) -> Found {
-  claim result.span.start == window.start and result.span.end <= window.end
-
-  // Of the records that have the same times and quality, only the best can ever be served. Keeping
-  // just that one saves memory where a stuck clock has stamped days of records alike.
-  var best = Map<(Timing, Quality), Record>(), span = window
-  for class in length_classes {
-    slack = min(class / 2 + 1, timing.max_slack)
-    rows = @headers.all()
-      .under((stream.station, stream.channel, class))
-      .from((stream.station, stream.channel, class, span.start - class - slack))
-
-    var started_inside = 0
-    for row in rows {
-      (_, _, _, start, file, position) = row.key()
-      if span.start < start < span.end {
-        started_inside += 1
-        if started_inside >= max_records { span = Span { start: span.start, end: start } }
-      }
-
-      if start >= span.end + slack { break }
-      record = Record { file, position, header: row.value() }
-      if not record.header.timing.span_with_slack().overlaps(span) { continue }
-      edit rival = best.get_or_insert((record.header.timing, record.header.quality), record)
-      if record.rank().is_above(rival.rank()) { rival = record }
-    }
-  }
-
-  Found { span, records: best.values() }
 }
 
 pub fn Archive.payload(self, stream: Stream, record: Record) -> Payload {

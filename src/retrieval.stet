@@ -29,6 +29,13 @@ pub fn first_page(
   claim result.span.start == window.start and result.span.end <= window.end
   claim timeline.reach(result.selection.segments, result.span.start, result.span.end)
   claim result.policy.include_flagged == include_flagged
+
+  // The choice is made among the stored records, and none that could matter is missed.
+  claim state.archive.is_searched(stream, result.span, result.selection.records)
+  claim if state.archive.is_valid() {
+    every record in result.selection.records { state.archive.holds(stream, record) }
+  }
+
   claim every segment in result.selection.segments {
     selection.is_justified(segment, result.selection.records, result.policy)
       and selection.is_best(segment, result.selection.records, result.policy)

@@ -67,5 +67,12 @@ pub State is saved_state.Stored {
     own_data =
       archive.differs_only_for(before.archive, code => access.station_id(code) == tx.user_id)
     tx.guard_rule("only a station adds to its own data", own_data)
+
+    // The search relies on this. Only tests skip it, as package.stet makes sure.
+    if not tx.skips_proof {
+      proved require if before.archive.is_valid() { archive.is_valid() }
+    }
   }
 }
+
+pub proof fn new_archive_is_valid() { claim State {}.archive.is_valid() }

@@ -1,0 +1,174 @@
+// Finds the stored records that can affect a window.
+part of archive
+
+// `records` has all that can affect `span`, in no particular order, and may have later ones too.
+pub data Found { span: Span, records: List<Record> }
+
+// Of the records that have the same times and quality, only the best can ever be served.
+pub spec fn Record.stands_in_for(self, other: Record) -> Bool {
+  @header.timing == other.header.timing
+    and @header.quality == other.header.quality
+    and not other.rank().is_above(@rank())
+}
+
+// `records` has each stored record that comes within half a sample of the span, or a better copy.
+pub spec fn Archive.is_searched(self, stream: Stream, span: Span, records: [Record]) -> Bool {
+  every stored: Record {
+    if @holds(stream, stored) and stored.header.timing.span_with_slack().overlaps(span) {
+      any record in records { record.stands_in_for(stored) }
+    }
+  }
+}
+
+// Finds the records that overlap the window, or come within half a sample of it. If more than about
+// `max_records` start inside it, this stops early, and returns a shorter span with the same start.
+pub fn Archive.search(self, stream: Stream, window: Span, max_records: Int) -> Found {
+  claim result.span.start == window.start and result.span.end <= window.end
+  claim @is_searched(stream, result.span, result.records)
+  claim if @is_valid() {
+    every record in result.records { @holds(stream, record) }
+  }
+
+  var copies = BestCopies {}, span = window
+  for done, class in length_classes {
+    invariant span.start == window.start and span.end <= window.end
+    invariant if @is_valid() {
+      every _, record in copies.best { @holds(stream, record) }
+    }
+
+    invariant every i in 0..done { @has_searched(stream, length_classes[i], span, copies) }
+
+    span = @search_class(stream, class, span, max_records, edit copies)
+  }
+
+  Found { span, records: copies.best.values() }
+}
+
+// Keeping only the best copy saves memory where a stuck clock has stamped days of records alike.
+type BestCopies { best: Map<(Timing, Quality), Record> = Map() }
+  claim every key, record in @best { key == (record.header.timing, record.header.quality) }
+
+spec fn BestCopies.has(self, record: Record) -> Bool {
+  @best.get((record.header.timing, record.header.quality)) is some(kept)
+    and kept.stands_in_for(record)
+}
+
+fn BestCopies.add(edit self, record: Record) {
+  claim @has(record)
+  claim every other: Record {
+    if (old self).has(other) { @has(other) }
+  }
+
+  claim every key, kept in @best { kept == record or (old @best).get(key) == kept }
+
+  edit rival = @best.get_or_insert((record.header.timing, record.header.quality), record)
+  if record.rank().is_above(rival.rank()) { rival = record }
+}
+
+spec fn Archive.is_wanted(self, stream: Stream, class: Int, span: Span, record: Record) -> Bool {
+  @holds(stream, record)
+    and class_of(record.header.timing) == class
+    and record.header.timing.span_with_slack().overlaps(span)
+}
+
+spec fn Archive.has_searched(
+  self,
+  stream: Stream,
+  class: Int,
+  span: Span,
+  copies: BestCopies,
+) -> Bool {
+  every stored: Record {
+    if @is_wanted(stream, class, span, stored) { copies.has(stored) }
+  }
+}
+
+spec fn Archive.holds_all(self, stream: Stream, copies: BestCopies) -> Bool {
+  every _, record in copies.best { @holds(stream, record) }
+}
+
+// Searches one length class, and returns the start of the window that it got through.
+fn Archive.search_class(
+  self,
+  stream: Stream,
+  class: Int,
+  window: Span,
+  max_records: Int,
+  edit copies: BestCopies,
+) -> Span {
+  claim result.start == window.start and result.end <= window.end
+  claim @has_searched(stream, class, result, copies)
+  claim every record: Record {
+    if (old copies).has(record) { copies.has(record) }
+  }
+
+  claim if @is_valid() and @holds_all(stream, old copies) { @holds_all(stream, copies) }
+
+  slack = min(class / 2 + 1, timing.max_slack)
+  too_early = window.start - class - slack
+  rows = @headers.all()
+    .under((stream.station, stream.channel, class))
+    .from(keys_at(stream, class, too_early))
+
+  prove every stored: Record {
+    if @is_wanted(stream, class, window, stored) {
+      stored.header.timing.slack() <= slack and rows.rows_left().has(key_of(stream, stored))
+    }
+  } by {
+    prove stored.header.timing.slack() <= slack
+    later_key_follows(stream, class, too_early, key_of(stream, stored))
+  }
+
+  var span = window, started_inside = 0
+  for row in rows {
+    invariant span.start == window.start and span.end <= window.end
+    invariant every record: Record {
+      if (old copies).has(record) { copies.has(record) }
+    }
+
+    invariant if @is_valid() and @holds_all(stream, old copies) { @holds_all(stream, copies) }
+    invariant every stored: Record {
+      if @is_wanted(stream, class, span, stored) {
+        copies.has(stored) or _rest.rows_left().has(key_of(stream, stored))
+      }
+    }
+
+    key = row.key()
+    (_, _, _, start, file, position) = key
+    prove key.0 == stream.station and key.1 == stream.channel and key.2 == class
+    if span.start < start < span.end {
+      started_inside += 1
+      if started_inside >= max_records { span = Span { start: span.start, end: start } }
+    }
+
+    if start >= span.end + slack {
+      prove @has_searched(stream, class, span, copies)
+      break
+    }
+
+    record = Record { file, position, header: row.value() }
+    prove @headers.row(key) == record.header
+    prove if @is_valid() { @holds(stream, record) }
+    if record.header.timing.span_with_slack().overlaps(span) { copies.add(record) }
+  }
+
+  span
+}
+
+fn keys_at(stream: Stream, class: Int, start: Int) -> store.Prefix<RecordKey> {
+  (stream.station, stream.channel, class, start)
+}
+
+// A walk from `start` reaches the keys that start later. The prover sees that by way of a whole
+// key.
+proof fn later_key_follows(stream: Stream, class: Int, start: Int, key: RecordKey) {
+  require key.0 == stream.station and key.1 == stream.channel and key.2 == class
+  require Int.min_value() <= start < key.3
+
+  claim not keys_at(stream, class, start).follows(key)
+
+  at_start: RecordKey = (key.0, key.1, key.2, start, key.4, key.5)
+  prove keys_at(stream, class, start).covers(at_start)
+  prove not keys_at(stream, class, start).follows(at_start)
+  prove not keys_at(stream, class, start).covers(key)
+}
