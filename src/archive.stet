@@ -74,11 +74,17 @@ pub spec fn Archive.holds(self, stream: Stream, record: Record) -> Bool {
   @headers.row(key_of(stream, record)) == record.header
 }
 
-// Each header is under the key that it should have.
+pub spec fn Archive.payload_of(self, stream: Stream, record: Record) -> Payload? {
+  @payloads.row(key_of(stream, record))
+}
+
+// Each header is under the key that it should have, and has a payload.
 pub spec fn Archive.is_valid(self) -> Bool {
   every key: RecordKey {
     if @headers.row(key) is some(header) {
-      key.2 == class_of(header.timing) and key.3 == header.timing.start
+      key.2 == class_of(header.timing)
+        and key.3 == header.timing.start
+        and @payloads.row(key) is not none
     }
   }
 }
@@ -87,14 +93,43 @@ pub fn Archive.has_file(self, station: Str, file: FileId) -> Bool { @files.has((
 
 pub fn Archive.bytes_used(self, station: Str) -> Int { @usage.get(station) else 0 }
 
+// Whether this is one of the file's records. Nothing outside the file has a say in how it's ranked.
+pub spec fn is_from(
+  source: Source,
+  file: FileId,
+  run_lengths: [Int],
+  stream: Stream,
+  record: Record,
+) -> Bool {
+  sent = source.records.get(record.position) else return false
+  stream == Stream { station: source.station, channel: sent.channel }
+    and record.file == file
+    and record.header.timing == sent.timing
+    and record.header.quality == source.quality
+    and record.header.payload_size == sent.payload.size
+    and run_lengths.get(record.position) == record.header.run_length
+}
+
 // `file` is the source's id, which takes too long to work out while other writers wait.
 pub fn Archive.add(edit self, source: Source, file: FileId, now: Moment) {
   claim if (old self).is_valid() { @is_valid() }
+
+  // It gains just the file's records, each with the payload that was sent.
+  claim @has_gained(
+    old self,
+    source,
+    file,
+    runs.lengths_in_file(source.records),
+    source.records.size,
+  )
 
   @files.insert((source.station, file), StoredFile { received_at: now })
   @usage.put(source.station, @bytes_used(source.station) + source.stored_bytes())
   run_lengths = runs.lengths_in_file(source.records)
   for position, SourceRecord { channel, timing, payload } in source.records {
+    invariant if (old self).is_valid() { @is_valid() }
+    invariant @has_gained(old self, source, file, run_lengths, position)
+
     run_length = run_lengths[position]
     header = Header { timing, quality: source.quality, run_length, payload_size: payload.size }
     key = key_of(Stream { station: source.station, channel }, Record { file, position, header })
@@ -106,6 +141,51 @@ pub fn Archive.add(edit self, source: Source, file: FileId, now: Moment) {
     key = (source.station, code)
     @channels.put(key, added.merged_with(@channels.get(key)))
   }
+}
+
+// Whether it holds just what `before` did, and the file's first `count` records.
+spec fn Archive.has_gained(
+  self,
+  before: Archive,
+  source: Source,
+  file: FileId,
+  run_lengths: [Int],
+  count: Int,
+) -> Bool {
+  every stream: Stream {
+    every record: Record {
+      if record.position < count and is_from(source, file, run_lengths, stream, record) {
+        @holds(stream, record)
+          and @payload_of(stream, record) == source.records[record.position].payload
+      } else {
+        @holds(stream, record) == before.holds(stream, record)
+      }
+    }
+  }
+}
+
+// Two files leave the same records, with the same ranks, whichever of them arrives first.
+pub fn arrival_is_ignored(
+  edit forward: Archive,
+  edit backward: Archive,
+  one: Source,
+  other: Source,
+  times: [Moment; 4],
+) -> ProofOnly<Bool> {
+  claim if identical(old forward, old backward) { result }
+
+  (one_id, other_id) = (one.id(), other.id())
+  forward.add(one, one_id, times[0])
+  forward.add(other, other_id, times[1])
+  backward.add(other, other_id, times[2])
+  backward.add(one, one_id, times[3])
+  proof_only(
+    every stream: Stream {
+      every record: Record {
+        forward.holds(stream, record) == backward.holds(stream, record)
+      }
+    }
+  )
 }
 
 fn channels_in(source: Source) -> Map<Text, Channel> {
@@ -124,6 +204,8 @@ fn Channel.merged_with(self, known: Channel?) -> Channel {
 }
 
 pub fn Archive.payload(self, stream: Stream, record: Record) -> Payload {
+  claim @payload_of(stream, record) == result
+
   @payloads.get(key_of(stream, record)) else panic("a header is saved with its payload")
 }
 

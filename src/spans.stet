@@ -24,6 +24,11 @@ pub fn Span.hull(self, other: Span) -> Span {
   Span { start: min(@start, other.start), end: max(@end, other.end) }
 }
 
+pub spec fn nanos_of(timestamp: Timestamp) -> Int {
+  (seconds, nanos) = timestamp.to_parts()
+  seconds * 1_000_000_000 + nanos
+}
+
 pub fn instant_of(timestamp: Timestamp) -> Instant? {
   (seconds, nanos) = timestamp.to_parts()
   Instant.of(try Int.of(i128(seconds) * second + nanos))
@@ -33,6 +38,11 @@ pub fn timestamp_of(nanos: Int) -> Timestamp { Timestamp.from_nanos(nanos) }
 
 // Reads the `start` and `end` of a request.
 pub fn requested(start: Timestamp, end: Timestamp) -> Span {
+  claim succeeds == (earliest <= nanos_of(start) < nanos_of(end) <= latest)
+  claim if succeeds {
+    result.start == nanos_of(start) and result.end == nanos_of(end)
+  }
+
   out_of_range = error.bad_request("must be within the years 1950 to 2199", code: "out_of_range")
   first = instant_of(start) else fail error.with_field(out_of_range, "start")
   last = instant_of(end) else fail error.with_field(out_of_range, "end")

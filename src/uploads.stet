@@ -51,7 +51,28 @@ fn timing_of(record: RecordJson) -> Timing? {
   Timing { start, sample_count: record.sample_count, rate: record.rate }
 }
 
+spec fn is_as_sent(record: SourceRecord, sent: RecordJson) -> Bool {
+  record.channel == sent.channel
+    and record.payload == sent.payload
+    and record.timing.start == spans.nanos_of(sent.start)
+    and record.timing.sample_count == sent.sample_count
+    and record.timing.rate == sent.rate
+}
+
 fn source_of(station: Code, take file: FileJson) -> Source {
+  // What's stored is what was sent, in the same order.
+  claim if succeeds {
+    result.station == station
+      and result.quality == old file.quality
+      and result.records.size == old file.records.size
+      and every i, sent in old file.records { is_as_sent(result.records[i], sent) }
+  }
+
+  // A file is refused here only if a record is outside the years that are allowed.
+  claim if fails {
+    any sent in old file.records { timing_of(sent) is none }
+  }
+
   var records = List<SourceRecord>()
   for record in take file.records {
     timed = timing_of(record) else fail error.with_field(
