@@ -1,9 +1,11 @@
 // Chooses which records serve a window.
+part proofs/selection
+
 import ./archive { Record }
 import ./jitter { Contender, Stretch }
-import ./ranks { Standing }
+import ./ranks { Bid, Standing }
 import ./spans { Span }
-import ./timeline { Candidate, Segment }
+import ./timeline { Candidate, Cover, Segment }
 
 // When the station's clock was wrong, and whether the researcher wants those records anyway.
 pub data ClockPolicy { periods: List<Span>, include_flagged: Bool }
@@ -59,18 +61,74 @@ pub spec fn is_best(segment: Segment, records: [Record], policy: ClockPolicy) ->
   }
 }
 
+// What `record` bids for a moment, if anything, when it's taken with `next`.
+spec fn bid_at(record: Record, next: Record, policy: ClockPolicy, at: Int) -> Bid? {
+  standing = policy.standing_of(record)
+  if record.span().has(at) { return standing.bid() }
+  is_in_hole = record.header.timing.has_hole_before(next.header.timing)
+    and record.span().end <= at < next.span().start
+  if is_in_hole { standing.bid_for_hole(policy.standing_of(next)) } else { none }
+}
+
+spec fn is_unbeaten(best: Bid, records: [Record], policy: ClockPolicy, at: Int) -> Bool {
+  every record in records {
+    every next in records {
+      if bid_at(record, next, policy, at) is some(bid) { not bid.is_above(best) }
+    }
+  }
+}
+
+// The whole rule, with ties and jitter: a moment goes to the highest bid of any pair of records.
+pub spec fn is_chosen_at(records: [Record], policy: ClockPolicy, cover: Cover, at: Int) -> Bool {
+  match cover {
+    :record(chosen) => chosen < records.size and any next in records {
+      bid_at(records[chosen], next, policy, at) is some(best)
+        and not best.strength.is_withheld
+        and is_unbeaten(best, records, policy, at)
+    }
+    :gap(:no_data) => every record in records {
+      every next in records { bid_at(record, next, policy, at) is none }
+    }
+    :gap(:clock_fault) => (any record in records {
+      any next in records { bid_at(record, next, policy, at) is not none }
+    })
+      and every record in records {
+        every next in records {
+          if bid_at(record, next, policy, at) is some(bid) { bid.strength.is_withheld }
+        }
+      }
+  }
+}
+
+pub spec fn are_chosen(segments: [Segment], records: [Record], policy: ClockPolicy) -> Bool {
+  every segment in segments {
+    every at in segment.span.start..segment.span.end {
+      is_chosen_at(records, policy, segment.cover, at)
+    }
+  }
+}
+
 pub fn select(window: Span, take records: List<Record>, policy: ClockPolicy) -> Selection {
   claim result.records == old records
   claim timeline.reach(result.segments, window.start, window.end)
   claim every segment in result.segments { is_justified(segment, result.records, policy) }
   claim every segment in result.segments { is_best(segment, result.records, policy) }
+  claim are_chosen(result.segments, result.records, policy)
 
   (candidates, extent) = candidates_of(window, records, policy)
   segments = timeline.divide(window, candidates)
   prove every segment in segments {
+    every at in segment.span.start..segment.span.end {
+      is_chosen_at(records, policy, segment.cover, at)
+    }
+  } by {
+    holds_of_records(candidates, records, policy, segment.cover, at)
+  }
+
+  prove every segment in segments {
     is_justified(segment, records, policy) and is_best(segment, records, policy)
   } by {
-    holds_of_records(segment, candidates, records, policy)
+    holds_of_segment(segment, records, policy)
   }
 
   Selection { records, segments, extent }
@@ -85,7 +143,9 @@ fn candidates_of(window: Span, records: [Record], policy: ClockPolicy) -> (List<
   })
 
   stretches = jitter.stretches(contenders)
-  (stretches.map(it => candidate_of(it, contenders)), extent_of(window, stretches, records))
+  candidates = stretches.map(it => candidate_of(it, contenders))
+  proof stretches_stand_for(stretches, contenders, candidates, records, policy)
+  (candidates, extent_of(window, stretches, records))
 }
 
 fn candidate_of(stretch: Stretch, contenders: [Contender]) -> Candidate {
@@ -113,53 +173,4 @@ fn extent_of(window: Span, stretches: [Stretch], records: [Record]) -> Span {
   }
 
   extent
-}
-
-spec fn stand_for(candidates: [Candidate], records: [Record], policy: ClockPolicy) -> Bool {
-  (every candidate in candidates { is_bid_of(candidate, records, policy) })
-    and every record in records { has_own_bid(candidates, record, policy) }
-}
-
-spec fn is_bid_of(candidate: Candidate, records: [Record], policy: ClockPolicy) -> Bool {
-  record = records.get(candidate.record) else return false
-  record.span().start <= candidate.span.start
-    and candidate.span.end < record.span().end + record.header.timing.slack()
-    and candidate.bid.bidder == policy.standing_of(record)
-    and not candidate.bid.strength.is_above(candidate.bid.bidder)
-    and any weaker in records {
-      candidate.bid.strength == policy.standing_of(weaker)
-        and weaker.header.timing.span_with_slack().start <= candidate.span.start
-        and candidate.span.end <= weaker.header.timing.span_with_slack().end
-    }
-}
-
-spec fn has_own_bid(candidates: [Candidate], record: Record, policy: ClockPolicy) -> Bool {
-  any candidate in candidates {
-    candidate.span == record.span() and candidate.bid == policy.standing_of(record).bid()
-  }
-}
-
-// Carries what `divide` says of each moment's candidates over to whole segments and their records.
-proof fn holds_of_records(
-  segment: Segment,
-  candidates: [Candidate],
-  records: [Record],
-  policy: ClockPolicy,
-) {
-  require stand_for(candidates, records, policy)
-  require every at in segment.span.start..segment.span.end {
-    timeline.is_right_at(candidates, segment.cover, at)
-  }
-
-  claim is_justified(segment, records, policy) and is_best(segment, records, policy)
-
-  prove every record in records {
-    moment = max(record.span().start, segment.span.start)
-    if record.span().overlaps(segment.span) {
-      record.span().has(moment) and timeline.is_right_at(candidates, segment.cover, moment)
-    }
-  }
-
-  prove timeline.is_right_at(candidates, segment.cover, segment.span.start)
-  prove timeline.is_right_at(candidates, segment.cover, segment.span.end - 1)
 }

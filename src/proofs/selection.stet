@@ -1,0 +1,201 @@
+// Carries what `divide` says of its candidates over to the records that they came from.
+part of selection
+
+spec fn stand_for(candidates: [Candidate], records: [Record], policy: ClockPolicy) -> Bool {
+  (every candidate in candidates { is_bid_of(candidate, records, policy) })
+    and every record in records {
+      has_bid(candidates, record.span().start, record.span().end, policy.standing_of(record).bid())
+        and every next in records { has_bid_for_hole(candidates, record, next, policy) }
+    }
+}
+
+spec fn is_bid_of(candidate: Candidate, records: [Record], policy: ClockPolicy) -> Bool {
+  candidate.record < records.size and any next in records {
+    every at in candidate.span.start..candidate.span.end {
+      bid_at(records[candidate.record], next, policy, at) == candidate.bid
+    }
+  }
+}
+
+// Each moment from `start` to `end` has a candidate that bids at least this much.
+spec fn has_bid(candidates: [Candidate], start: Int, end: Int, bid: Bid) -> Bool {
+  every at in start..end { has_bid_at(candidates, at, bid) }
+}
+
+spec fn has_bid_at(candidates: [Candidate], at: Int, bid: Bid) -> Bool {
+  any candidate in candidates {
+    candidate.span.start <= at < candidate.span.end and not bid.is_above(candidate.bid)
+  }
+}
+
+spec fn has_bid_for_hole(
+  candidates: [Candidate],
+  record: Record,
+  next: Record,
+  policy: ClockPolicy,
+) -> Bool {
+  bid = policy.standing_of(record).bid_for_hole(policy.standing_of(next))
+  not record.header.timing.has_hole_before(next.header.timing)
+    or has_bid(candidates, record.span().end, next.span().start, bid)
+}
+
+spec fn are_made_from(
+  stretches: [Stretch],
+  contenders: [Contender],
+  candidates: [Candidate],
+  records: [Record],
+  policy: ClockPolicy,
+) -> Bool {
+  contenders.size == records.size
+    and candidates.size == stretches.size
+    and (every i, record in records {
+      contenders[i].timing == record.header.timing
+        and contenders[i].standing == policy.standing_of(record)
+    })
+    and (every i, stretch in stretches {
+      jitter.is_stretch_of(contenders, stretch)
+        and candidates[i] == candidate_of(stretch, contenders)
+    })
+    and every i in 0..records.size { jitter.has_stretches_of(contenders, stretches, i) }
+}
+
+proof fn stretches_stand_for(
+  stretches: [Stretch],
+  contenders: [Contender],
+  candidates: [Candidate],
+  records: [Record],
+  policy: ClockPolicy,
+) {
+  require are_made_from(stretches, contenders, candidates, records, policy)
+
+  claim stand_for(candidates, records, policy)
+
+  prove every i, candidate in candidates { is_bid_of(candidate, records, policy) } by {
+    next = records[stretches[i].next else stretches[i].record]
+    prove every at in candidate.span.start..candidate.span.end {
+      bid_at(records[candidate.record], next, policy, at) == candidate.bid
+    }
+  }
+
+  prove every i, record in records {
+    has_bid(candidates, record.span().start, record.span().end, policy.standing_of(record).bid())
+  } by {
+    prove jitter.has_stretches_of(contenders, stretches, i)
+    prove any candidate in candidates {
+      candidate.span == record.span() and candidate.bid == policy.standing_of(record).bid()
+    }
+  }
+
+  prove every i, record in records {
+    every j, next in records { has_bid_for_hole(candidates, record, next, policy) }
+  } by {
+    prove jitter.has_stretches_of(contenders, stretches, i)
+    if record.header.timing.has_hole_before(next.header.timing) {
+      k = stretches.find_where(
+        it => it.record == i and jitter.is_best_successor(contenders, record.header.timing, it.next)
+      ) else never
+      best = records[stretches[k].next else never]
+      prove not contenders[j].standing.is_above(policy.standing_of(best))
+      best_successor_is_enough(candidates, k, record, next, best, policy)
+    }
+  }
+}
+
+// Before the best successor starts, the bid for its hole is at least as high as that for a worse
+// one's. After that, its own bid is.
+proof fn best_successor_is_enough(
+  candidates: [Candidate],
+  hole: Size,
+  record: Record,
+  next: Record,
+  best: Record,
+  policy: ClockPolicy,
+) {
+  require not policy.standing_of(next).is_above(policy.standing_of(best))
+  require record.header.timing.has_hole_before(best.header.timing)
+  require hole < candidates.size
+  require candidates[hole].span.start == record.span().end
+    and candidates[hole].span.end == best.span().start
+  require candidates[hole].bid == policy.standing_of(record).bid_for_hole(policy.standing_of(best))
+  require has_bid(candidates, best.span().start, best.span().end, policy.standing_of(best).bid())
+
+  claim has_bid_for_hole(candidates, record, next, policy)
+
+  bid = policy.standing_of(record).bid_for_hole(policy.standing_of(next))
+  prove not bid.is_above(candidates[hole].bid) and not bid.is_above(policy.standing_of(best).bid())
+  prove best.span().end >= best.span().start + record.header.timing.slack()
+}
+
+proof fn no_bid_is_missed(
+  candidates: [Candidate],
+  record: Record,
+  next: Record,
+  policy: ClockPolicy,
+  at: Int,
+) {
+  require Int.min_value() <= at <= Int.max_value()
+  require has_bid(
+    candidates,
+    record.span().start,
+    record.span().end,
+    policy.standing_of(record).bid(),
+  )
+  require has_bid_for_hole(candidates, record, next, policy)
+
+  claim if bid_at(record, next, policy, at) is some(bid) { has_bid_at(candidates, at, bid) }
+}
+
+proof fn holds_of_records(
+  candidates: [Candidate],
+  records: [Record],
+  policy: ClockPolicy,
+  cover: Cover,
+  at: Int,
+) {
+  require Int.min_value() <= at <= Int.max_value()
+  require stand_for(candidates, records, policy) and timeline.is_right_at(candidates, cover, at)
+
+  claim is_chosen_at(records, policy, cover, at)
+
+  prove every record in records {
+    every next in records {
+      if bid_at(record, next, policy, at) is some(bid) { has_bid_at(candidates, at, bid) }
+    }
+  } by {
+    no_bid_is_missed(candidates, record, next, policy, at)
+  }
+
+  prove every best in candidates {
+    if every other in candidates { not (other.span.has(at) and other.bid.is_above(best.bid)) } {
+      is_unbeaten(best.bid, records, policy, at)
+    }
+  }
+
+  prove every candidate in candidates {
+    if candidate.span.has(at) {
+      any next in records {
+        bid_at(records[candidate.record], next, policy, at) == candidate.bid
+      }
+    }
+  }
+}
+
+// The rule for each moment gives what a researcher is promised of a whole segment.
+proof fn holds_of_segment(segment: Segment, records: [Record], policy: ClockPolicy) {
+  require every at in segment.span.start..segment.span.end {
+    is_chosen_at(records, policy, segment.cover, at)
+  }
+
+  claim is_justified(segment, records, policy) and is_best(segment, records, policy)
+
+  prove every record in records {
+    moment = max(record.span().start, segment.span.start)
+    if record.span().overlaps(segment.span) {
+      bid_at(record, record, policy, moment) == policy.standing_of(record).bid()
+        and is_chosen_at(records, policy, segment.cover, moment)
+    }
+  }
+
+  prove is_chosen_at(records, policy, segment.cover, segment.span.start)
+  prove is_chosen_at(records, policy, segment.cover, segment.span.end - 1)
+}
