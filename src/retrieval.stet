@@ -7,7 +7,7 @@ import ./clock_flags { Flag }
 import ./selection { ClockPolicy, Selection }
 import ./spans { Span }
 import ./state { State }
-import ./timeline
+import ./timeline { Segment }
 
 // Roughly how many records a page looks at, and how many bytes of payloads it may have.
 pub data PageLimits { records: Int = 10_000, payload_bytes: Int = 16 << 20 }
@@ -17,6 +17,24 @@ pub data WindowPage {
   selection: Selection,
   policy: ClockPolicy,
   flags: List<(Text, Flag)>,  // Those that touch the page or its records, with their ids.
+}
+
+// Whether one of the station's stored flags touches the record.
+pub spec fn has_flag(state: State, stream: Stream, record: Record) -> Bool {
+  any id: Text {
+    state.flags.row((stream.station, id)) is some(flag)
+      and flag.period.start < record.span().end
+      and record.span().start < flag.period.end
+  }
+}
+
+// The page was chosen among the stored records, by the stored flags, and nothing was missed.
+pub spec fn WindowPage.is_drawn_from(self, state: State, stream: Stream) -> Bool {
+  state.archive.is_searched(stream, @span, @selection.records)
+    and every record in @selection.records {
+      state.archive.holds(stream, record)
+        and @policy.is_flagged(record) == has_flag(state, stream, record)
+    }
 }
 
 pub fn first_page(
@@ -29,13 +47,8 @@ pub fn first_page(
   claim result.span.start == window.start and result.span.end <= window.end
   claim timeline.reach(result.selection.segments, result.span.start, result.span.end)
   claim result.policy.include_flagged == include_flagged
-
-  // The choice is made among the stored records, and none that could matter is missed.
-  claim state.archive.is_searched(stream, result.span, result.selection.records)
-  claim if state.archive.is_valid() {
-    every record in result.selection.records { state.archive.holds(stream, record) }
-  }
-
+  claim if state.archive.is_valid() { result.is_drawn_from(state, stream) }
+  claim selection.are_chosen(result.selection.segments, result.selection.records, result.policy)
   claim every segment in result.selection.segments {
     selection.is_justified(segment, result.selection.records, result.policy)
       and selection.is_best(segment, result.selection.records, result.policy)
@@ -74,9 +87,16 @@ fn flags_touching(state: State, station: Str, span: Span) -> List<(Text, Flag)> 
     }
   }
 
+  claim every (id, listed) in result { state.flags.row((station, id)) == listed }
+
   var touching = List<(Text, Flag)>()
   rows = state.flags.all().under(station).to_list()
+  prove every (key, flag) in rows { key.0 == station and state.flags.row(key) == flag }
   for done, ((_, id), flag) in rows {
+    invariant every (listed_id, listed) in touching {
+      state.flags.row((station, listed_id)) == listed
+    }
+
     invariant every i in 0..done {
       if rows[i].1.period.overlaps(span) {
         any (_, listed) in touching { listed.period == rows[i].1.period }
@@ -118,4 +138,66 @@ fn first_over_budget(chosen: Selection, max_bytes: Int) -> Int? {
   }
 
   none
+}
+
+// Two archives that hold the same records, and flag the same ones, cover a moment alike. It doesn't
+// matter which window or page the moment is in, or which copies each search dropped.
+pub proof fn pages_agree(
+  stream: Stream,
+  state: State,
+  page: WindowPage,
+  segment: Segment,
+  other_state: State,
+  other_page: WindowPage,
+  other_segment: Segment,
+  at: Int,
+) {
+  require every record: Record {
+    state.archive.holds(stream, record) == other_state.archive.holds(stream, record)
+      and has_flag(state, stream, record) == has_flag(other_state, stream, record)
+  }
+
+  require page.policy.include_flagged == other_page.policy.include_flagged
+  require page.is_drawn_from(state, stream) and page.has_at(segment, at)
+  require other_page.is_drawn_from(other_state, stream) and other_page.has_at(other_segment, at)
+
+  claim selection.is_same_cover(
+    segment.cover, page.selection.records, other_segment.cover, other_page.selection.records,
+  )
+
+  pages_match(stream, state, page, other_state, other_page, at)
+  pages_match(stream, other_state, other_page, state, page, at)
+  selection.choice_is_unique(
+    page.selection.records, page.policy, segment.cover, other_page.selection.records,
+    other_page.policy, other_segment.cover, at,
+  )
+}
+
+spec fn WindowPage.has_at(self, segment: Segment, at: Int) -> Bool {
+  @span.has(at)
+    and segment.span.has(at)
+    and @selection.segments.has(segment)
+    and selection.are_chosen(@selection.segments, @selection.records, @policy)
+}
+
+proof fn pages_match(
+  stream: Stream,
+  state: State,
+  page: WindowPage,
+  other_state: State,
+  other_page: WindowPage,
+  at: Int,
+) {
+  require every record: Record {
+    state.archive.holds(stream, record) == other_state.archive.holds(stream, record)
+      and has_flag(state, stream, record) == has_flag(other_state, stream, record)
+  }
+
+  require page.span.start <= at < page.span.end
+    and page.policy.include_flagged == other_page.policy.include_flagged
+  require page.is_drawn_from(state, stream) and other_page.is_drawn_from(other_state, stream)
+
+  claim selection.match_at(
+    page.selection.records, page.policy, other_page.selection.records, other_page.policy, at,
+  )
 }

@@ -174,3 +174,56 @@ fn extent_of(window: Span, stretches: [Stretch], records: [Record]) -> Span {
 
   extent
 }
+
+// Each of `others` that's near the moment has a copy in `records` that's at least as good.
+pub spec fn match_at(
+  records: [Record],
+  policy: ClockPolicy,
+  others: [Record],
+  other_policy: ClockPolicy,
+  at: Int,
+) -> Bool {
+  every other in others {
+    if other.header.timing.span_with_slack().has(at) {
+      any record in records {
+        record.stands_in_for(other) and may_serve(policy, record) == may_serve(other_policy, other)
+      }
+    }
+  }
+}
+
+// The same kind of gap, or the same record. A rank names its record, by its file and position.
+pub spec fn is_same_cover(
+  cover: Cover,
+  records: [Record],
+  other_cover: Cover,
+  others: [Record],
+) -> Bool {
+  :record(chosen) = cover else return other_cover == cover
+  other_cover is :record(other)
+    and chosen < records.size
+    and other < others.size
+    and records[chosen].rank() == others[other].rank()
+}
+
+// The order of the records, their worse copies and those that are far away make no difference.
+pub proof fn choice_is_unique(
+  records: [Record],
+  policy: ClockPolicy,
+  cover: Cover,
+  others: [Record],
+  other_policy: ClockPolicy,
+  other_cover: Cover,
+  at: Int,
+) {
+  require match_at(records, policy, others, other_policy, at)
+  require match_at(others, other_policy, records, policy, at)
+  require is_chosen_at(records, policy, cover, at)
+  require is_chosen_at(others, other_policy, other_cover, at)
+
+  claim is_same_cover(cover, records, other_cover, others)
+
+  bids_are_matched(records, policy, others, other_policy, at)
+  bids_are_matched(others, other_policy, records, policy, at)
+  highest_bids_agree(records, policy, cover, others, other_policy, other_cover, at)
+}

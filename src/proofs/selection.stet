@@ -199,3 +199,113 @@ proof fn holds_of_segment(segment: Segment, records: [Record], policy: ClockPoli
   prove is_chosen_at(records, policy, segment.cover, segment.span.start)
   prove is_chosen_at(records, policy, segment.cover, segment.span.end - 1)
 }
+
+spec fn bids_at_least(records: [Record], policy: ClockPolicy, at: Int, least: Bid) -> Bool {
+  any record in records {
+    any next in records {
+      bid_at(record, next, policy, at) is some(bid) and not least.is_above(bid)
+    }
+  }
+}
+
+spec fn match_bids(
+  records: [Record],
+  policy: ClockPolicy,
+  others: [Record],
+  other_policy: ClockPolicy,
+  at: Int,
+) -> Bool {
+  every other in others {
+    every next in others {
+      if bid_at(other, next, other_policy, at) is some(bid) {
+        bids_at_least(records, policy, at, bid)
+      }
+    }
+  }
+}
+
+proof fn bids_are_matched(
+  records: [Record],
+  policy: ClockPolicy,
+  others: [Record],
+  other_policy: ClockPolicy,
+  at: Int,
+) {
+  require Int.min_value() <= at <= Int.max_value()
+  require match_at(records, policy, others, other_policy, at)
+
+  claim match_bids(records, policy, others, other_policy, at)
+
+  prove every other in others {
+    every next in others {
+      if bid_at(other, next, other_policy, at) is some(bid) {
+        bids_at_least(records, policy, at, bid)
+      }
+    }
+  } by {
+    bid = bid_at(other, next, other_policy, at) else never
+    last = if other.span().has(at) { other } else { next }
+    prove other.header.timing.span_with_slack().has(at)
+      and last.header.timing.span_with_slack().has(at)
+    first_copy = records.first_where(
+      it => it.stands_in_for(other) and may_serve(policy, it) == may_serve(other_policy, other)
+    ) else never
+    last_copy = records.first_where(
+      it => it.stands_in_for(last) and may_serve(policy, it) == may_serve(other_policy, last)
+    ) else never
+    prove not other_policy.standing_of(other).is_above(policy.standing_of(first_copy))
+    prove not other_policy.standing_of(last).is_above(policy.standing_of(last_copy))
+    prove bid_at(first_copy, last_copy, policy, at) is some(matched) and not bid.is_above(matched)
+  }
+}
+
+proof fn highest_bids_agree(
+  records: [Record],
+  policy: ClockPolicy,
+  cover: Cover,
+  others: [Record],
+  other_policy: ClockPolicy,
+  other_cover: Cover,
+  at: Int,
+) {
+  require Int.min_value() <= at <= Int.max_value()
+  require match_bids(records, policy, others, other_policy, at)
+  require match_bids(others, other_policy, records, policy, at)
+  require is_chosen_at(records, policy, cover, at)
+  require is_chosen_at(others, other_policy, other_cover, at)
+
+  claim is_same_cover(cover, records, other_cover, others)
+
+  if cover is :record(chosen) and other_cover is :record(other) {
+    best = winning_bid(records, policy, chosen, at) else never
+    other_best = winning_bid(others, other_policy, other, at) else never
+    prove bids_at_least(records, policy, at, other_best)
+      and bids_at_least(others, other_policy, at, best)
+    unbeaten_is_highest(records, policy, at, best, other_best)
+    unbeaten_is_highest(others, other_policy, at, other_best, best)
+    prove best.bidder == other_best.bidder
+  }
+}
+
+proof fn unbeaten_is_highest(
+  records: [Record],
+  policy: ClockPolicy,
+  at: Int,
+  best: Bid,
+  least: Bid,
+) {
+  require Int.min_value() <= at <= Int.max_value()
+  require is_unbeaten(best, records, policy, at) and bids_at_least(records, policy, at, least)
+
+  claim not least.is_above(best)
+}
+
+spec fn winning_bid(records: [Record], policy: ClockPolicy, chosen: Size, at: Int) -> Bid? {
+  claim if result is some(best) { is_unbeaten(best, records, policy, at) }
+
+  record = try records.get(chosen)
+  next = try records.first_where(
+    it => bid_at(record, it, policy, at) is some(best) and is_unbeaten(best, records, policy, at)
+  )
+  bid_at(record, next, policy, at)
+}
