@@ -78,15 +78,36 @@ pub spec fn Archive.payload_of(self, stream: Stream, record: Record) -> Payload?
   @payloads.row(key_of(stream, record))
 }
 
-// Each header is under the key that it should have, and has a payload.
-pub spec fn Archive.is_valid(self) -> Bool {
+pub spec fn Archive.is_valid(self) -> Bool { @has_right_keys() and @has_no_namesakes() }
+
+// Each header is under the key that it should have, and has a payload and a file.
+spec fn Archive.has_right_keys(self) -> Bool {
   every key: RecordKey {
     if @headers.row(key) is some(header) {
       key.2 == class_of(header.timing)
         and key.3 == header.timing.start
         and @payloads.row(key) is not none
+        and @files.row((key.0, key.4)) is not none
     }
   }
+}
+
+// A station, a file and a position name one record.
+spec fn Archive.has_no_namesakes(self) -> Bool {
+  every key: RecordKey {
+    every other: RecordKey {
+      if @headers.row(key) is not none and @headers.row(other) is not none {
+        key == other or (key.0, key.4, key.5) != (other.0, other.4, other.5)
+      }
+    }
+  }
+}
+
+// No two stored records tie.
+pub proof fn ranks_differ(archive: Archive, stream: Stream, one: Record, other: Record) {
+  require archive.is_valid() and archive.holds(stream, one) and archive.holds(stream, other)
+
+  claim one == other or one.rank() != other.rank()
 }
 
 pub fn Archive.has_file(self, station: Str, file: FileId) -> Bool { @files.has((station, file)) }
@@ -128,6 +149,12 @@ pub fn Archive.add(edit self, source: Source, file: FileId, now: Moment) {
   run_lengths = runs.lengths_in_file(source.records)
   for position, SourceRecord { channel, timing, payload } in source.records {
     invariant if (old self).is_valid() { @is_valid() }
+    invariant every key: RecordKey {
+      if (old self).is_valid() and @headers.row(key) is not none {
+        key.0 != source.station or key.4 != file or key.5 < position
+      }
+    }
+
     invariant @has_gained(old self, source, file, run_lengths, position)
 
     run_length = run_lengths[position]

@@ -30,7 +30,9 @@ pub spec fn has_flag(state: State, stream: Stream, record: Record) -> Bool {
 
 // The page was chosen among the stored records, by the stored flags, and nothing was missed.
 pub spec fn WindowPage.is_drawn_from(self, state: State, stream: Stream) -> Bool {
-  state.archive.is_searched(stream, @span, @selection.records)
+  timeline.reach(@selection.segments, @span.start, @span.end)
+    and selection.are_chosen(@selection.segments, @selection.records, @policy)
+    and state.archive.is_searched(stream, @span, @selection.records)
     and every record in @selection.records {
       state.archive.holds(stream, record)
         and @policy.is_flagged(record) == has_flag(state, stream, record)
@@ -48,7 +50,6 @@ pub fn first_page(
   claim timeline.reach(result.selection.segments, result.span.start, result.span.end)
   claim result.policy.include_flagged == include_flagged
   claim if state.archive.is_valid() { result.is_drawn_from(state, stream) }
-  claim selection.are_chosen(result.selection.segments, result.selection.records, result.policy)
   claim every segment in result.selection.segments {
     selection.is_justified(segment, result.selection.records, result.policy)
       and selection.is_best(segment, result.selection.records, result.policy)
@@ -140,6 +141,32 @@ fn first_over_budget(chosen: Selection, max_bytes: Int) -> Int? {
   none
 }
 
+// Where one segment of a page meets the next, their samples are at most half a sample out.
+pub proof fn seams_are_tight(state: State, stream: Stream, page: WindowPage) {
+  require state.archive.is_valid() and page.is_drawn_from(state, stream)
+
+  claim every i in 1..page.selection.segments.size {
+    selection.is_tight(
+      page.selection.segments[i - 1],
+      page.selection.segments[i],
+      page.selection.records,
+    )
+  }
+
+  Selection { records, segments, .. } = page.selection
+  prove every one in records {
+    every other in records { one == other or one.rank() != other.rank() }
+  } by {
+    archive.ranks_differ(state.archive, stream, one, other)
+  }
+
+  prove every i in 1..segments.size {
+    selection.is_tight(segments[i - 1], segments[i], records)
+  } by {
+    selection.seam_is_tight(segments[i - 1], segments[i], records, page.policy)
+  }
+}
+
 // Two archives that hold the same records, and flag the same ones, cover a moment alike. It doesn't
 // matter which window or page the moment is in, or which copies each search dropped.
 pub proof fn pages_agree(
@@ -174,10 +201,7 @@ pub proof fn pages_agree(
 }
 
 spec fn WindowPage.has_at(self, segment: Segment, at: Int) -> Bool {
-  @span.has(at)
-    and segment.span.has(at)
-    and @selection.segments.has(segment)
-    and selection.are_chosen(@selection.segments, @selection.records, @policy)
+  @span.has(at) and segment.span.has(at) and @selection.segments.has(segment)
 }
 
 proof fn pages_match(

@@ -6,6 +6,7 @@ import ./jitter { Contender, Stretch }
 import ./ranks { Bid, Standing }
 import ./spans { Span }
 import ./timeline { Candidate, Cover, Segment }
+import ./timing
 
 // When the station's clock was wrong, and whether the researcher wants those records anyway.
 pub data ClockPolicy { periods: List<Span>, include_flagged: Bool }
@@ -173,6 +174,34 @@ fn extent_of(window: Span, stretches: [Stretch], records: [Record]) -> Span {
   }
 
   extent
+}
+
+// Where two records meet, the samples that they keep leave a hole or an overlap of at most half of
+// the longer sample, give or take a nanosecond.
+pub spec fn is_tight(left: Segment, right: Segment, records: [Record]) -> Bool {
+  (:record(first), :record(second)) = (left.cover, right.cover) else return true
+  before = records.get(first)?.header.timing else return false
+  after = records.get(second)?.header.timing else return false
+  (after.kept_from(right.span) - before.kept_until(left.span)).abs()
+    <= max(before.slack(), after.slack()) + 1
+}
+
+pub proof fn seam_is_tight(left: Segment, right: Segment, records: [Record], policy: ClockPolicy) {
+  require left.span.end == right.span.start and are_chosen([left, right], records, policy)
+  require every one in records {
+    every other in records { one == other or one.rank() != other.rank() }
+  }
+
+  claim is_tight(left, right, records)
+
+  holds_of_segment(left, records, policy)
+  holds_of_segment(right, records, policy)
+  if left.cover is :record(first) and right.cover is :record(second) {
+    one_side_is_uncut(records, policy, first, second, right.span.start)
+    timing.cuts_are_near(records[first].header.timing, left.span)
+    timing.cuts_are_near(records[second].header.timing, right.span)
+    timing.trims_meet(records[first].header.timing, left.span, right.span)
+  }
 }
 
 // Each of `others` that's near the moment has a copy in `records` that's at least as good.

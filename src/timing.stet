@@ -75,6 +75,36 @@ fn Timing.samples_before(self, at: Int) -> Int {
   Int(min((elapsed + scale / 2 - 1) / scale, @sample_count))
 }
 
+// When the first sample that's kept was taken, and when the one after the last is due.
+pub spec fn Timing.kept_from(self, span: Span) -> Int { @time_of(@trim_to(span).skip) }
+
+pub spec fn Timing.kept_until(self, span: Span) -> Int {
+  @time_of(@trim_to(span).skip + @trim_to(span).keep)
+}
+
+// Kept samples start and end within half a sample of their span, give or take a nanosecond, and
+// exactly with it where the record isn't cut.
+pub proof fn cuts_are_near(timing: Timing, span: Span) {
+  require timing.start <= span.start and span.end < timing.span().end + timing.slack()
+
+  claim (timing.kept_from(span) - span.start).abs() <= timing.slack() + 1
+  claim (timing.kept_until(span) - span.end).abs() <= timing.slack() + 1
+  claim if span.start == timing.start { timing.kept_from(span) == span.start }
+  claim if span.end == timing.span().end { timing.kept_until(span) == span.end }
+
+  cut_is_near(timing, span.start)
+  cut_is_near(timing, span.end)
+}
+
+proof fn cut_is_near(timing: Timing, at: Int) {
+  require timing.start <= at < timing.span().end + timing.slack()
+
+  claim (timing.time_of(timing.samples_before(at)) - at).abs() <= timing.slack() + 1
+  claim if at == timing.start or at == timing.span().end {
+    timing.time_of(timing.samples_before(at)) == at
+  }
+}
+
 // Cutting at the same time from either side neither loses a sample nor repeats one.
 pub proof fn trims_meet(timing: Timing, first: Span, next: Span) {
   require first.end == next.start

@@ -1,5 +1,5 @@
 import random
-import ./model { Fault, File, Model, tick }
+import ./model { Fault, File, Model, Sent, tick }
 import ./retrieval { PageLimits }
 import ./sources { Source, SourceRecord }
 import ./timing { Timing }
@@ -65,4 +65,99 @@ test "a reply is the plain model's, with jitter and ties, in any order and in an
       })
     }
   }
+}
+
+// The rest don't use the model's rule for jitter. They look for the harm that a wrong rule would
+// do.
+
+// The reply for all of the time that these files can reach.
+fn reply_for(files: [File]) -> WindowJson {
+  var state = State {}
+  for file in files {
+    source = source_of("WEL", file)
+    if state.archive.has_file("WEL", source.id()) { continue }
+    state.archive.add(source, source.id(), Moment.epoch())
+  }
+
+  window = span_of(-10_000, 10_000)
+  window_json(state.archive, stream, window, retrieval.first_page(state, stream, window, false))
+}
+
+fn ticks_of(time: Timestamp) -> Int { (spans.instant_of(time) else panic("it's in range")) / tick }
+
+data Kept { file: Text, at: Int, step: Int, segment: Int }
+
+// Trims the records as a client would.
+fn kept_samples(reply: WindowJson) -> List<Kept> {
+  var kept = List<Kept>()
+  for segment, each in reply.segments {
+    :samples(SamplesJson { record, skip, keep, .. }) = each else continue
+    RecordJson { file, start, rate, .. } = reply.records[record]
+    step = 10_000_000_000 / rate.units
+    for i in skip..skip + keep {
+      kept.push(Kept { file, at: ticks_of(start) + i * step, step, segment })
+    }
+  }
+
+  kept
+}
+
+fn gaps(reply: WindowJson) -> List<(Int, Int)> {
+  reply.segments.filter_map(segment => {
+    :gap(gap) = segment else return none
+    (ticks_of(gap.start), ticks_of(gap.end))
+  })
+}
+
+fn draw_files(seed: u64) -> List<File> {
+  var rng = random.new(seed), plain = Model {}
+  for _ in 0..6 { plain.files.push(plain.draw_file(edit rng)) }
+  plain.files
+}
+
+test "kept samples are at most half a sample out for each seam between them" (seed: u64) {
+  reply = reply_for(draw_files(seed))
+  kept = kept_samples(reply)
+  for i in 1..kept.size {
+    (last, next) = (kept[i - 1], kept[i])
+    passed = reply.segments[last.segment..=next.segment]
+    rates = passed.filter_map(segment => {
+      :samples(samples) = segment else return none
+      reply.records[samples.record].rate.units
+    })
+
+    if rates.size < passed.size { continue }  // The reply has a gap between them.
+    longest_step = 10_000_000_000 / (rates.min() else panic("a sample has a segment"))
+    expect 2 * (next.at - last.at - last.step).abs() <= (next.segment - last.segment) * longest_step
+  }
+}
+
+test "another file never opens a gap" (seed: u64) {
+  files = draw_files(seed)
+  earlier = gaps(reply_for(files[..5]))
+  for (start, end) in gaps(reply_for(files)) {
+    expect earlier.any(((from, to)) => from <= start and end <= to)
+  }
+}
+
+// A file with one record of one sample a second.
+fn slow_file(grade: Int, start: Int, count: Int) -> File {
+  File { grade, records: [Sent { channel: "HHZ", start, count, step: 10, payload: [] }] }
+}
+
+test "at one rate, a file that's in no segment changes no sample" {
+  for phase in 0..10 {
+    two: List<File> = [slow_file(1, 0, 10), slow_file(0, phase, 30)]
+    expected = kept_samples(reply_for(two))
+    for start in 94..=106 {
+      expect kept_samples(reply_for(two + [slow_file(0, start, 10)])) == expected
+    }
+  }
+}
+
+// NOTES.md asks the owner about this.
+test "two seams around a segment with no samples add up, and the runs show the hole" {
+  reply = reply_for([slow_file(2, 0, 10), slow_file(1, 4, 10), slow_file(0, 8, 20)])
+  expect reply.runs.map(run => (ticks_of(run.start), ticks_of(run.end))) == [(0, 100), (108, 208)]
+  expect reply.segments[2] is :samples(SamplesJson { keep: 0, .. }) and gaps(reply).size == 2
 }

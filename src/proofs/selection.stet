@@ -309,3 +309,44 @@ spec fn winning_bid(records: [Record], policy: ClockPolicy, chosen: Size, at: In
   )
   bid_at(record, next, policy, at)
 }
+
+// The winner changes only where the old one's samples end, or the new one's start.
+proof fn one_side_is_uncut(
+  records: [Record],
+  policy: ClockPolicy,
+  first: Size,
+  second: Size,
+  at: Int,
+) {
+  require Int.min_value() < at <= Int.max_value()
+  require is_chosen_at(records, policy, :record(first), at - 1)
+  require is_chosen_at(records, policy, :record(second), at)
+
+  claim records[first].span().end == at
+    or records[second].span().start == at
+    or records[first].rank() == records[second].rank()
+
+  (left, right) = (records[first], records[second])
+  after_left = partner_of(records, policy, left, at - 1) else never
+  after_right = partner_of(records, policy, right, at) else never
+  left_bid = bid_at(left, after_left, policy, at - 1) else never
+  right_bid = bid_at(right, after_right, policy, at) else never
+  prove is_unbeaten(left_bid, records, policy, at - 1)
+    and is_unbeaten(right_bid, records, policy, at)
+  prove if bid_at(right, after_right, policy, at - 1) is some(bid) { not bid.is_above(left_bid) }
+  prove if bid_at(left, after_left, policy, at) is some(bid) { not bid.is_above(right_bid) }
+  prove if bid_at(after_left, after_left, policy, at) is some(bid) { not bid.is_above(right_bid) }
+  if right.span().start != at {
+    earlier = bid_at(right, after_right, policy, at - 1) else never
+    prove not right_bid.is_above(earlier)
+    prove not right_bid.is_above(left_bid)
+  }
+}
+
+// The record that `winner` makes its unbeaten bid with.
+spec fn partner_of(records: [Record], policy: ClockPolicy, winner: Record, at: Int) -> Record? {
+  records.first_where(
+    next => bid_at(winner, next, policy, at) is some(best)
+      and is_unbeaten(best, records, policy, at)
+  )
+}
