@@ -9,6 +9,9 @@ pub table Quality | grade: Int {
   reviewed        | 2
 }
 
+// The claims about the best source compare grades.
+claim Quality.live.grade < Quality.card.grade < Quality.reviewed.grade
+
 pub const max_payload_bytes = 1 << 20
 pub type Payload = List<u8> where it.size <= max_payload_bytes
 

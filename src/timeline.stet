@@ -121,6 +121,17 @@ pub proof fn covers_once(segments: [Segment], start: Int, end: Int, at: Int) {
   }
 }
 
+pub proof fn stay_inside(segments: [Segment], start: Int, end: Int) {
+  require reach(segments, start, end)
+
+  claim start <= end
+  claim every segment in segments { start <= segment.span.start and segment.span.end <= end }
+
+  if segments.last() is some(last) {
+    stay_inside(segments[..segments.size - 1], start, last.span.start)
+  }
+}
+
 // The same candidates in any order give a moment the same record, or the same kind of gap. A rank
 // names its record, since it has the file and the position.
 pub proof fn order_is_ignored(

@@ -1,4 +1,6 @@
 // Serves the records for a window of time, with instructions for trimming them.
+part reply_rules, proofs/windows
+
 import codec
 import json { Json }
 import time { Timestamp }
@@ -8,13 +10,13 @@ import ./access { Reader }
 import ./archive { Archive, Record, Stream }
 import ./clock_flags { Flag, FlagJson }
 import ./codes { Code }
-import ./retrieval { WindowPage }
+import ./retrieval { PageLimits, WindowPage }
 import ./runs { Run }
-import ./selection { ClockPolicy }
+import ./selection { ClockPolicy, Selection }
 import ./sources { Payload, Quality }
-import ./spans { Span, timestamp_of }
+import ./spans { Span, nanos_of, timestamp_of }
 import ./state { database, State }
-import ./timeline { GapReason }
+import ./timeline { GapReason, Segment }
 import ./timing { Rate }
 
 pub fn add_routes(edit router: http.Router<Text>) {
@@ -68,32 +70,55 @@ data RecordJson {
 }
 
 fn show(_: Reader, request: Request, station: Code, channel: Code, wanted: Wanted) -> Response {
-  window = spans.requested(wanted.start, wanted.end)
   stream = Stream { station, channel }
-  database.read(request, state => {
-    state.check_registered(station)
-    page = retrieval.first_page(state, stream, window, wanted.include_flagged)
-    http.json_of(200, window_json(state.archive, stream, window, page))
-  })
+  database.read(request, state => http.json_of(200, answer(state, stream, wanted)))
+}
+
+fn answer(
+  state: State,
+  stream: Stream,
+  wanted: Wanted,
+  limits: PageLimits = PageLimits {},
+) -> WindowJson {
+  // Every proper window on a registered station is answered.
+  claim succeeds
+    == (state.stations.row(stream.station) is not none
+      and spans.earliest <= nanos_of(wanted.start) < nanos_of(wanted.end) <= spans.latest)
+
+  // The segments go from the window's start to its end, or else to `next`, which is further on.
+  claim if succeeds { result.covers(nanos_of(wanted.start), nanos_of(wanted.end)) }
+
+  // Each record is a stored one with its own payload, and has no flag unless that was asked for.
+  claim if succeeds and state.archive.is_valid() {
+    every shown in result.records { shown.may_be_sent(state, stream, wanted.include_flagged) }
+  }
+
+  // No stored record that may be served is passed over, and a gap has the right reason.
+  claim if succeeds and state.archive.is_valid() {
+    every segment in result.segments {
+      is_best_stored(segment, result.records, state, stream, wanted.include_flagged)
+    }
+  }
+
+  // It says just what a page says, so what's proved of pages holds of it.
+  claim if succeeds and state.archive.is_valid() {
+    result.tells_a_page(state, stream, wanted.include_flagged)
+  }
+
+  window = spans.requested(wanted.start, wanted.end)
+  state.check_registered(stream.station)
+  page = retrieval.first_page(state, stream, window, wanted.include_flagged, limits)
+  reply = window_json(state.archive, stream, window, page)
+  proof carries_over(page, reply, state, stream)
+  reply
 }
 
 fn window_json(archive: Archive, stream: Stream, window: Span, page: WindowPage) -> WindowJson {
+  claim result.tells(page, archive, stream)
+  claim result.next == if page.span.end < window.end { some(result.end) } else { none }
+
   chosen = page.selection
-
-  // Where each record of the selection is in the reply.
-  var positions = Map<Int, Int>(), segments = List<SegmentJson>()
-  for segment in chosen.segments {
-    (start, end) = (timestamp_of(segment.span.start), timestamp_of(segment.span.end))
-    segments.push(match segment.cover {
-      :gap(reason) => :gap(GapJson { start, end, reason })
-      :record(index) => {
-        trim = chosen.records[index].header.timing.trim_to(segment.span)
-        record = positions.get_or_insert(index, positions.size)
-        :samples(SamplesJson { start, end, record, skip: trim.skip, keep: trim.keep })
-      }
-    })
-  }
-
+  (segments, used) = segments_json(chosen)
   joined = runs.join(chosen.segments, chosen.records.map(record => record.header.timing))
   WindowJson {
     start: timestamp_of(page.span.start),
@@ -102,10 +127,32 @@ fn window_json(archive: Archive, stream: Stream, window: Span, page: WindowPage)
     segments,
     runs: joined.map(run => run_json(run)),
     clock_flags: page.flags.map(((id, flag)) => clock_flags.flag_json(id, flag)),
-    records: positions.map(
-      (index, _) => record_json(archive, stream, chosen.records[index], page.policy)
-    ),
+    records: used.map(index => record_json(archive, stream, chosen.records[index], page.policy)),
   }
+}
+
+// Also returns the records that the reply has to list, by their positions in the selection.
+fn segments_json(chosen: Selection) -> (List<SegmentJson>, List<Size>) {
+  claim result.0.size == chosen.segments.size and are_numbered(result.0, result.1, chosen)
+
+  var segments = List<SegmentJson>(), used = List<Size>(), positions = Map<Size, Int>()
+  for done, segment in chosen.segments {
+    invariant segments.size == done and are_numbered(segments, used, chosen)
+    invariant every index, position in positions { used.get(position) == index }
+
+    (start, end) = (timestamp_of(segment.span.start), timestamp_of(segment.span.end))
+    segments.push(match segment.cover {
+      :gap(reason) => :gap(GapJson { start, end, reason })
+      :record(index) => {
+        trim = chosen.records[index].header.timing.trim_to(segment.span)
+        record = positions.get_or_insert(index, used.size)
+        if record == used.size { used.push(index) }
+        :samples(SamplesJson { start, end, record, skip: trim.skip, keep: trim.keep })
+      }
+    })
+  }
+
+  (segments, used)
 }
 
 fn run_json(run: Run) -> RunJson {
@@ -125,6 +172,8 @@ fn record_json(
   record: Record,
   policy: ClockPolicy,
 ) -> RecordJson {
+  claim result.shows(record, archive, stream) and result.is_flagged == policy.is_flagged(record)
+
   timing = record.header.timing
   RecordJson {
     file: codec.hex(record.file),

@@ -1,7 +1,7 @@
 import random
-import ./model { Fault, File, Model, Sent, tick }
-import ./retrieval { PageLimits }
+import ./model { Fault, File, Model, Sent, tick, time_at }
 import ./sources { Source, SourceRecord }
+import ./state { Station }
 import ./timing { Timing }
 
 const stream = Stream { station: "WEL", channel: "HHZ" }
@@ -37,6 +37,7 @@ fn draw_archive(edit rng: random.Rng) -> (Model, State) {
     sent.push(source)
   }
 
+  state.stations.put("WEL", Station { registered_at: Moment.epoch() })
   rng.shuffle(edit sent)
   for source in sent {
     state.archive.add(source, source.id(), Moment.from_ms(rng.below(1_000)))
@@ -59,9 +60,9 @@ test "a reply is the plain model's, with jitter and ties, in any order and in an
     for _ in 0..4 {
       limits = PageLimits { records: rng.between(1, 12), payload_bytes: rng.between(1, 20) }
       plain.check(plain.draw_question(edit rng), asked => {
-        window = span_of(asked.start, asked.end)
-        page = retrieval.first_page(state, stream, window, asked.include_flagged, limits)
-        json.encode(window_json(state.archive, stream, window, page))
+        (start, end) = (time_at(asked.start), time_at(asked.end))
+        wanted = Wanted { start, end, include_flagged: asked.include_flagged }
+        json.encode(answer(state, stream, wanted, limits) catch _ { panic("it was refused") })
       })
     }
   }

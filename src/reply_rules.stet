@@ -1,0 +1,161 @@
+// The terms that the claims about a window's reply are written in.
+part of windows
+
+spec fn SegmentJson.start(self) -> Int {
+  nanos_of(match self {
+    :samples(samples) => samples.start
+    :gap(gap) => gap.start
+  })
+}
+
+spec fn SegmentJson.end(self) -> Int {
+  nanos_of(match self {
+    :samples(samples) => samples.end
+    :gap(gap) => gap.end
+  })
+}
+
+spec fn WindowJson.has_no_hole(self) -> Bool {
+  not @segments.is_empty()
+    and @segments[0].start() == nanos_of(@start)
+    and @segments[@segments.size - 1].end() == nanos_of(@end)
+    and (every segment in @segments { segment.start() < segment.end() })
+    and every i in 1..@segments.size { @segments[i - 1].end() == @segments[i].start() }
+}
+
+spec fn WindowJson.covers(self, start: Int, end: Int) -> Bool {
+  @has_no_hole() and nanos_of(@start) == start and match @next {
+    none => nanos_of(@end) == end
+    some(next) => next == @end and start < nanos_of(next) < end
+  }
+}
+
+spec fn RecordJson.shows(self, record: Record, archive: Archive, stream: Stream) -> Bool {
+  codec.hex_decoded(@file) is some(file)
+    and file == record.file[..]
+    and @position == record.position
+    and @quality == record.header.quality
+    and nanos_of(@start) == record.header.timing.start
+    and @sample_count == record.header.timing.sample_count
+    and @rate == record.header.timing.rate
+    and archive.payload_of(stream, record) == @payload
+}
+
+spec fn RecordJson.is_copy_of(self, stored: Record, state: State, stream: Stream) -> Bool {
+  state.archive.holds(stream, stored)
+    and @shows(stored, state.archive, stream)
+    and @is_flagged == retrieval.has_flag(state, stream, stored)
+}
+
+spec fn RecordJson.may_be_sent(self, state: State, stream: Stream, include_flagged: Bool) -> Bool {
+  (include_flagged or not @is_flagged) and any stored: Record { @is_copy_of(stored, state, stream) }
+}
+
+spec fn is_best_stored(
+  segment: SegmentJson,
+  records: [RecordJson],
+  state: State,
+  stream: Stream,
+  include_flagged: Bool,
+) -> Bool {
+  beats_all = every stored: Record {
+    if state.archive.holds(stream, stored)
+        and stored.span().start < segment.end()
+        and segment.start() < stored.span().end {
+      is_withheld = not include_flagged and retrieval.has_flag(state, stream, stored)
+      match segment {
+        :samples(samples) => records.get(samples.record) is some(shown)
+          and (is_withheld or shown.quality.grade >= stored.header.quality.grade)
+        :gap(gap) => is_withheld and gap.reason == :clock_fault
+      }
+    }
+  }
+
+  is_fault = segment is :gap(gap) and gap.reason == :clock_fault
+  beats_all
+    and (not is_fault or every at in segment.start()..segment.end() {
+      not include_flagged and is_near_flagged(state, stream, at)
+    })
+}
+
+spec fn is_near_flagged(state: State, stream: Stream, at: Int) -> Bool {
+  any stored: Record {
+    reach = stored.header.timing.span_with_slack()
+    state.archive.holds(stream, stored)
+      and reach.start <= at < reach.end
+      and retrieval.has_flag(state, stream, stored)
+  }
+}
+
+// The same times, and the same reason or the trim of the record that was chosen.
+spec fn SegmentJson.matches(self, segment: Segment, records: [Record]) -> Bool {
+  @start() == segment.span.start and @end() == segment.span.end and match self {
+    :gap(gap) => segment.cover == :gap(gap.reason)
+    :samples(samples) => segment.cover is :record(index)
+      and records.get(index) is some(record)
+      and samples.skip == record.header.timing.trim_to(segment.span).skip
+      and samples.keep == record.header.timing.trim_to(segment.span).keep
+  }
+}
+
+spec fn RecordJson.is_chosen_for(
+  self,
+  segment: Segment,
+  page: WindowPage,
+  archive: Archive,
+  stream: Stream,
+) -> Bool {
+  segment.cover is :record(index)
+    and page.selection.records.get(index) is some(record)
+    and @shows(record, archive, stream)
+    and @is_flagged == page.policy.is_flagged(record)
+}
+
+spec fn SegmentJson.tells(
+  self,
+  records: [RecordJson],
+  segment: Segment,
+  page: WindowPage,
+  archive: Archive,
+  stream: Stream,
+) -> Bool {
+  @matches(segment, page.selection.records)
+    and if self is :samples(samples) {
+      records.get(samples.record) is some(shown)
+        and shown.is_chosen_for(segment, page, archive, stream)
+    } else {
+      true
+    }
+}
+
+// It has the page's segments, each naming the record that was chosen, and no other records.
+spec fn WindowJson.tells(self, page: WindowPage, archive: Archive, stream: Stream) -> Bool {
+  chosen = page.selection.segments
+  nanos_of(@start) == page.span.start
+    and nanos_of(@end) == page.span.end
+    and @segments.size == chosen.size
+    and (every i, segment in @segments {
+      segment.tells(@records, chosen[i], page, archive, stream)
+    })
+    and every shown in @records {
+      any segment in chosen { shown.is_chosen_for(segment, page, archive, stream) }
+    }
+}
+
+spec fn WindowJson.tells_a_page(self, state: State, stream: Stream, include_flagged: Bool) -> Bool {
+  any page: WindowPage { @is_made_from(page, state, stream, include_flagged) }
+}
+
+spec fn WindowJson.is_made_from(
+  self,
+  page: WindowPage,
+  state: State,
+  stream: Stream,
+  include_flagged: Bool,
+) -> Bool {
+  opaque
+
+  page.is_drawn_from(state, stream)
+    and page.policy.include_flagged == include_flagged
+    and @tells(page, state.archive, stream)
+}
