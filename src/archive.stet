@@ -74,6 +74,10 @@ pub spec fn Archive.holds(self, stream: Stream, record: Record) -> Bool {
   @headers.row(key_of(stream, record)) == record.header
 }
 
+pub spec fn Archive.holds_file(self, station: Text, file: FileId) -> Bool {
+  @files.row((station, file)) is not none
+}
+
 pub spec fn Archive.payload_of(self, stream: Stream, record: Record) -> Payload? {
   @payloads.row(key_of(stream, record))
 }
@@ -171,7 +175,7 @@ pub fn Archive.add(edit self, source: Source, file: FileId, now: Moment) {
 }
 
 // Whether it holds just what `before` did, and the file's first `count` records.
-spec fn Archive.has_gained(
+pub spec fn Archive.has_gained(
   self,
   before: Archive,
   source: Source,

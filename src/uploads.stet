@@ -7,8 +7,10 @@ import time { Timestamp }
 import server/http { Request, Response }
 import server/verbs { Verbs }
 import ./access { Uploader }
+import ./archive { Archive }
 import ./codes { Code }
-import ./sources { Payload, Quality, Source, SourceRecord }
+import ./runs
+import ./sources { FileId, Payload, Quality, Source, SourceRecord }
 import ./spans
 import ./state { database }
 import ./timing { Rate, SampleCount, Timing }
@@ -51,6 +53,12 @@ fn timing_of(record: RecordJson) -> Timing? {
   Timing { start, sample_count: record.sample_count, rate: record.rate }
 }
 
+spec fn is_in_range(sent: RecordJson) -> Bool {
+  start = spans.nanos_of(sent.start)
+  start >= spans.earliest
+    and sent.sample_count * spans.second * 1_000_000_000 <= (spans.latest - start) * sent.rate.units
+}
+
 spec fn is_as_sent(record: SourceRecord, sent: RecordJson) -> Bool {
   record.channel == sent.channel
     and record.payload == sent.payload
@@ -69,9 +77,7 @@ fn source_of(station: Code, take file: FileJson) -> Source {
   }
 
   // A file is refused here only if a record is outside the years that are allowed.
-  claim if fails {
-    any sent in old file.records { timing_of(sent) is none }
-  }
+  claim succeeds == every sent in old file.records { is_in_range(sent) }
 
   var records = List<SourceRecord>()
   for record in take file.records {
@@ -93,12 +99,35 @@ fn upload(uploader: Uploader, request: Request, file: FileJson) -> Response {
   receipt = Receipt { id: codec.hex(id), record_count: source.records.size }
   quota = settings.Given<Quota>.get().bytes
   database.write(request, uploader.caller, (state, tx) => {
-    if state.archive.has_file(source.station, id) { return http.json_of(200, receipt) }
-    if source.stored_bytes() > quota - state.archive.bytes_used(source.station) {
-      fail error.conflict("the station has used up its quota of storage", code: "over_quota")
-    }
-
-    state.archive.add(source, id, tx.now)
-    http.json_of(201, receipt)
+    is_new = store(edit state.archive, source, id, quota, tx.now)
+    http.json_of(if is_new { 201 } else { 200 }, receipt)
   })
+}
+
+// Returns false if the archive already has the file.
+fn store(edit stored: Archive, source: Source, id: FileId, quota: Int, now: Moment) -> Bool {
+  // A new file is kept whole if it fits in the quota, and nothing changes otherwise.
+  claim fails
+    == (not (old stored).holds_file(source.station, id)
+      and (old stored).bytes_used(source.station) + source.stored_bytes() > quota)
+  claim if succeeds { result != (old stored).holds_file(source.station, id) }
+  claim if succeeds and result {
+    stored.has_gained(
+      old stored,
+      source,
+      id,
+      runs.lengths_in_file(source.records),
+      source.records.size,
+    )
+  } else {
+    identical(stored, old stored)
+  }
+
+  if stored.has_file(source.station, id) { return false }
+  if source.stored_bytes() > quota - stored.bytes_used(source.station) {
+    fail error.conflict("the station has used up its quota of storage", code: "over_quota")
+  }
+
+  stored.add(source, id, now)
+  true
 }
