@@ -6,6 +6,7 @@ import tasks
 import server/access_test { Customer }
 import server/request_search
 import server/scenarios { Reply, TestClient, anonymous, as_user, kill, start, wait }
+import server/two_worlds
 import ./model { Fault, File, Model, Question, time_at }
 
 const technician_token = "a-technicians-long-token"
@@ -145,6 +146,23 @@ test "each route lets in only those whose job it is" with scenarios {
         expect caller.call(method, path, body).status() == statuses[at]
       }
     }
+  })
+}
+
+test "neither a stranger nor another station can tell what a station has stored" with scenarios {
+  set_time_limit(5m)
+  two_worlds.run(with_server, worlds => {
+    (wel, akl, rae) = (new_station("WEL"), new_station("AKL"), new_researcher("rae"))
+    body = file("live", [record("00", 10, "a")])
+    _ = worlds.secretly(owner: rae, outsiders: [akl, anonymous()], () => {
+      expect technician().post("/stations/WEL/clock-flags", flag("05", "06")).status() == 201
+      upload(wel, body)
+    })
+
+    // Sending the same file mustn't show that it's already there.
+    expect akl.post("/stations/WEL/files", body).status() == 403
+    expect upload(akl, body).status() == 201
+    worlds.also_get([window_path("00", "10")])
   })
 }
 
