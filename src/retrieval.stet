@@ -66,6 +66,13 @@ pub fn first_page(
     }
   }
 
+  // Every stored flag that touches the page is listed.
+  claim every id: Text {
+    if state.flags.row((stream.station, id)) is some(flag) and flag.period.overlaps(result.span) {
+      any (_, listed) in result.flags { listed.period == flag.period }
+    }
+  }
+
   found = state.archive.search(stream, window, limits.records)
   flags = flags_touching(state, stream.station, reach_of(found.span, found.records))
   policy = ClockPolicy { periods: flags.map(((_, flag)) => flag.period), include_flagged }
@@ -118,6 +125,7 @@ fn flags_touching(state: State, station: Str, span: Span) -> List<(Text, Flag)> 
 
 // The span, widened to hold the whole of each record.
 fn reach_of(span: Span, records: [Record]) -> Span {
+  claim result.start <= span.start and span.end <= result.end
   claim every record in records {
     result.start <= record.span().start and record.span().end <= result.end
   }

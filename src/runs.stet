@@ -37,11 +37,38 @@ pub fn lengths_in_file(records: [SourceRecord]) -> List<Int> {
 // sample until the one after the last is due, and `segments` has the positions of those they're in.
 pub data Run { span: Span, rate: Rate, sample_count: Int, segments: List<Int> }
 
+// The span and the record's timing of the segment at this position, unless it's a gap.
+spec fn part_at(segments: [Segment], timings: [Timing], position: Int) -> (Span, Timing)? {
+  segment = try segments.get(position)
+  :record(index) = segment.cover else return none
+  (segment.span, try timings.get(index))
+}
+
+spec fn continues(segments: [Segment], timings: [Timing], first: Int, next: Int) -> Bool {
+  (span, timing) = part_at(segments, timings, first) else return false
+  (next_span, next_timing) = part_at(segments, timings, next) else return false
+  timing.rate == next_timing.rate
+    and (next_timing.kept_from(next_span) - timing.kept_until(span)).abs() < timing.slack()
+}
+
+// Each segment's samples start less than half a sample from where those before them end.
+spec fn Run.is_unbroken(self, segments: [Segment], timings: [Timing]) -> Bool {
+  last = @segments.last() else return false
+  (span, timing) = part_at(segments, timings, last) else return false
+  @rate == timing.rate and @span.end == timing.kept_until(span) and every i in 1..@segments.size {
+    continues(segments, timings, @segments[i - 1], @segments[i])
+  }
+}
+
 // Joins what's left of the chosen records after trimming. A segment that keeps no sample is in no
 // run, and doesn't end one.
 pub fn join(segments: [Segment], timings: [Timing]) -> List<Run> {
+  claim every run in result { run.is_unbroken(segments, timings) }
+
   var joined = List<Run>(), is_after_gap = false
   for position, segment in segments {
+    invariant every earlier in joined { earlier.is_unbroken(segments, timings) }
+
     :record(index) = segment.cover else {
       is_after_gap = true
       continue
@@ -52,6 +79,7 @@ pub fn join(segments: [Segment], timings: [Timing]) -> List<Run> {
     if keep == 0 { continue }
     kept = Span { start: timing.time_of(skip), end: timing.time_of(skip + keep) }
 
+    prove kept.end - kept.start >= timing.slack()
     is_continuation = not is_after_gap
       and joined.last() is some(last)
       and last.rate == timing.rate

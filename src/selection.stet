@@ -111,6 +111,7 @@ pub spec fn are_chosen(segments: [Segment], records: [Record], policy: ClockPoli
 
 pub fn select(window: Span, take records: List<Record>, policy: ClockPolicy) -> Selection {
   claim result.records == old records
+  claim result.extent.start <= window.start and window.end <= result.extent.end
   claim timeline.reach(result.segments, window.start, window.end)
   claim every segment in result.segments { is_justified(segment, result.records, policy) }
   claim every segment in result.segments { is_best(segment, result.records, policy) }
@@ -138,6 +139,7 @@ pub fn select(window: Span, take records: List<Record>, policy: ClockPolicy) -> 
 // Returns the records' bids in order of time, and the selection's extent.
 fn candidates_of(window: Span, records: [Record], policy: ClockPolicy) -> (List<Candidate>, Span) {
   claim timeline.in_order(result.0) and stand_for(result.0, records, policy)
+  claim result.1.start <= window.start and window.end <= result.1.end
 
   contenders = records.map(record => {
     Contender { timing: record.header.timing, standing: policy.standing_of(record) }
