@@ -84,7 +84,10 @@ fn best_successors(contenders: [Contender]) -> List<Size?> {
     while next < starts.size and (starts[next].rate, starts[next].at) < (end.rate, too_late) {
       invariant holds_started(started.items(), contenders, starts, next, end)
 
-      started.push(next, (a, b) => is_better(contenders, starts[a], starts[b]))
+      if end.is_before(starts[next]) {
+        started.push(next, (a, b) => is_better(contenders, starts[a], starts[b]))
+      }
+
       next += 1
     }
 

@@ -80,7 +80,7 @@ pub fn first_page(
   var span = found.span, chosen = selection.select(span, found.records, policy)
   if first_over_budget(chosen, limits.payload_bytes) is some(end) {
     span = Span { start: span.start, end }
-    chosen = selection.select(span, found.records, policy)
+    chosen = selection.select(span, chosen.records, policy)
   }
 
   shown_flags = flags.filter(((_, flag)) => flag.period.overlaps(chosen.extent))
