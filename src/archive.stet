@@ -152,7 +152,6 @@ pub fn Archive.add(edit self, source: Source, file: FileId, now: Moment) {
   @usage.put(source.station, @bytes_used(source.station) + source.stored_bytes())
   run_lengths = runs.lengths_in_file(source.records)
   for position, SourceRecord { channel, timing, payload } in source.records {
-    invariant if (old self).is_valid() { @is_valid() }
     invariant every key: RecordKey {
       if (old self).is_valid() and @headers.row(key) is not none {
         key.0 != source.station or key.4 != file or key.5 < position

@@ -45,9 +45,6 @@ pub fn stretches(contenders: [Contender]) -> List<Stretch> {
 
   var found = List<Stretch>()
   for record, successor in best_successors(contenders) {
-    invariant every stretch in found { is_stretch_of(contenders, stretch) }
-    invariant every done in 0..record { has_stretches_of(contenders, found, done) }
-
     span = contenders[record].timing.span()
     found.push(Stretch { span, record, next: none })
 
@@ -69,19 +66,13 @@ fn best_successors(contenders: [Contender]) -> List<Size?> {
   (starts, ends) = (edges(contenders, :start), edges(contenders, :end))
   var successors = List<Size?>.filled(contenders.size, none), started = Heap<Size>(), next = 0
   for done, end in ends {
-    invariant successors.size == contenders.size
     invariant every i in 0..done {
       is_best_successor(contenders, contenders[ends[i].index].timing, successors[ends[i].index])
     }
 
-    invariant if done == 0 {
-      next == 0 and started.is_empty()
-    } else {
-      holds_started(started.items(), contenders, starts, next, ends[done - 1])
-    }
-
     too_late = end.at + contenders[end.index].timing.slack()
     while next < starts.size and (starts[next].rate, starts[next].at) < (end.rate, too_late) {
+      // The heap has every record that could continue this one, so its top is the best.
       invariant holds_started(started.items(), contenders, starts, next, end)
 
       if end.is_before(starts[next]) {
@@ -160,7 +151,6 @@ fn edges(contenders: [Contender], side: Side) -> List<Edge> {
 
   var found =
     List.filled_by(contenders.size, index => edge_of(contenders[index].timing, side, index))
-  prove every i in 0..contenders.size { found[i].index == i }
   found.sort_with((a, b) => a.is_before(b))
   found
 }

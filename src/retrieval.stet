@@ -79,6 +79,8 @@ pub fn first_page(
 
   var span = found.span, chosen = selection.select(span, found.records, policy)
   if first_over_budget(chosen, limits.payload_bytes) is some(end) {
+    // The page only gets shorter, since it ends where one of its segments started.
+    proof timeline.stay_inside(chosen.segments, span.start, span.end)
     span = Span { start: span.start, end }
     chosen = selection.select(span, chosen.records, policy)
   }
@@ -137,6 +139,10 @@ fn reach_of(span: Span, records: [Record]) -> Span {
 
 // The start of the first segment whose record doesn't fit. The first record always does.
 fn first_over_budget(chosen: Selection, max_bytes: Int) -> Int? {
+  claim if result is some(start) {
+    any segment in chosen.segments { segment.span.start == start }
+  }
+
   var counted = Set<Int>(), bytes = 0
   for segment in chosen.segments {
     :record(index) = segment.cover else continue
@@ -162,6 +168,8 @@ pub proof fn seams_are_tight(state: State, stream: Stream, page: WindowPage) {
   }
 
   Selection { records, segments, .. } = page.selection
+
+  // Records that tied could take turns anywhere, and both be cut.
   prove every one in records {
     every other in records { one == other or one.rank() != other.rank() }
   } by {

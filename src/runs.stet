@@ -67,8 +67,6 @@ pub fn join(segments: [Segment], timings: [Timing]) -> List<Run> {
 
   var joined = List<Run>(), is_after_gap = false
   for position, segment in segments {
-    invariant every earlier in joined { earlier.is_unbroken(segments, timings) }
-
     :record(index) = segment.cover else {
       is_after_gap = true
       continue

@@ -31,11 +31,6 @@ pub fn Archive.search(self, stream: Stream, window: Span, max_records: Int) -> F
 
   var copies = BestCopies {}, span = window
   for done, class in length_classes {
-    invariant span.start == window.start and span.end <= window.end
-    invariant if @is_valid() {
-      every _, record in copies.best { @holds(stream, record) }
-    }
-
     invariant every i in 0..done { @has_searched(stream, length_classes[i], span, copies) }
 
     span = @search_class(stream, class, span, max_records, edit copies)

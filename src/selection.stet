@@ -26,7 +26,7 @@ fn ClockPolicy.standing_of(self, record: Record) -> Standing {
 pub data Selection {
   records: List<Record>,
   segments: List<Segment>,  // These name a record by its position in `records`.
-  extent: Span,             // The window, and the whole of each record that covers some of it.
+  extent: Span,             // The window, and the whole of each record that reaches into it.
 }
 
 pub spec fn may_serve(policy: ClockPolicy, record: Record) -> Bool {
@@ -202,7 +202,6 @@ pub proof fn seam_is_tight(left: Segment, right: Segment, records: [Record], pol
     one_side_is_uncut(records, policy, first, second, right.span.start)
     timing.cuts_are_near(records[first].header.timing, left.span)
     timing.cuts_are_near(records[second].header.timing, right.span)
-    timing.trims_meet(records[first].header.timing, left.span, right.span)
   }
 }
 
@@ -254,7 +253,8 @@ pub proof fn choice_is_unique(
 
   claim is_same_cover(cover, records, other_cover, others)
 
-  bids_are_matched(records, policy, others, other_policy, at)
+  // Each list can match any bid of the other's, so their highest are equal.
   bids_are_matched(others, other_policy, records, policy, at)
+  bids_are_matched(records, policy, others, other_policy, at)
   highest_bids_agree(records, policy, cover, others, other_policy, other_cover, at)
 }

@@ -92,6 +92,7 @@ pub proof fn cuts_are_near(timing: Timing, span: Span) {
   claim if span.start == timing.start { timing.kept_from(span) == span.start }
   claim if span.end == timing.span().end { timing.kept_until(span) == span.end }
 
+  // Each end of the span is a cut.
   cut_is_near(timing, span.start)
   cut_is_near(timing, span.end)
 }

@@ -81,9 +81,6 @@ proof fn stretches_stand_for(
     has_bid(candidates, record.span().start, record.span().end, policy.standing_of(record).bid())
   } by {
     prove jitter.has_stretches_of(contenders, stretches, i)
-    prove any candidate in candidates {
-      candidate.span == record.span() and candidate.bid == policy.standing_of(record).bid()
-    }
   }
 
   prove every i, record in records {

@@ -35,7 +35,6 @@ proof fn carries_over(page: WindowPage, reply: WindowJson, state: State, stream:
   }
 
   if page.is_drawn_from(state, stream) {
-    page_exists(reply, page, state, stream)
     records_are_stored(reply, page, state, stream)
     prove every i, segment in reply.segments {
       is_best_stored(segment, reply.records, state, stream, page.policy.include_flagged)
@@ -72,7 +71,6 @@ proof fn segment_is_best(
   claim is_best_stored(told, records, state, stream, page.policy.include_flagged)
 
   timeline.stay_inside(page.selection.segments, page.span.start, page.span.end)
-  prove page.span.start <= segment.span.start and segment.span.end <= page.span.end
   prove every stored: Record {
     if state.archive.holds(stream, stored) and stored.span().overlaps(segment.span) {
       any found in page.selection.records {
@@ -81,10 +79,4 @@ proof fn segment_is_best(
       }
     }
   }
-}
-
-proof fn page_exists(reply: WindowJson, page: WindowPage, state: State, stream: Stream) {
-  require reply.is_made_from(page, state, stream, page.policy.include_flagged)
-
-  claim reply.tells_a_page(state, stream, page.policy.include_flagged)
 }
