@@ -68,7 +68,8 @@ and the `field` at fault if there is one.
   `reason` `no_data`, or `clock_fault` if only withheld records are there.
 - `records` has each chosen record once, whole, with its `file`, `position`, `quality` and `is_flagged`.
 - `runs` joins the kept samples into stretches at one rate with none missing, across files and sources.
-- `clock_flags` has the flags that touch the window, or a record that reaches into it.
+- `clock_flags` has the flags that touch the window, or a record that reaches into it. The records
+  on both sides of jitter reach across it.
 - **If `next` isn't null, the reply has only the first part of the window.** Ask again with that as
   `start`. A reply has about 10,000 records or 16 MiB of payloads at most.
 
@@ -76,31 +77,63 @@ and the `field` at fault if there is one.
 run of its own file wins, and then the file's hash and the position in it decide.
 
 Segments' times are exact, but samples can't be split. So a cut falls on the nearest edge between
-two samples, and a segment that's shorter than a sample may have a `keep` of 0. A hole of less than
-half a sample between two records of one rate is jitter, and the first record's segment covers it.
-The hole counts as the worse of the two, so a third record that beats either is served there, and
-if either is withheld, so is the hole.
+two samples, and a segment that's shorter than a sample may have a `keep` of 0. Where two segments
+meet, their samples can leave a hole or an overlap of up to half a sample. Those add up across
+segments with a `keep` of 0, so use `runs`, and not the lack of a gap, to tell that data is continuous.
+
+A hole of less than half a sample between two records of one rate is jitter, and the first record's
+segment covers it. The hole counts as the worse of the two, so a third record that beats either is
+served there, and if either is withheld, so is the hole.
 
 ## What's proved, and what isn't
-Proved, for any records and flags:
-- A page starts where its window does, and each of its moments is in exactly one segment.
-- A segment's record lasts through it, apart from less than half a sample at its end.
-- Among the records that were found, one that may be served is never passed over for a gap or for a
-  lower quality, and a gap has the right reason.
-- Choosing among the same ranked records in any order gives each moment the same one.
-- Unless they're asked for, no record is chosen that one of its station's stored flags touches.
+Proved of the reply to a window, against everything that's stored:
+- A proper window on a registered station is never refused.
+- The segments go from the window's start with no hole or overlap. `next` is null only if they reach
+  its end, and is otherwise where they stop, which is later than the start.
+- A stored record that may be served is never passed over for a gap or for a lower quality. A
+  `no_data` gap has no stored record in it, and each moment of a `clock_fault` gap is within half a
+  sample of a withheld one.
+- A segment's `record`, `skip` and `keep` are those of the record that was chosen. That record lasts
+  through the segment, apart from less than half a sample at its end.
+- Each record is a stored one of that channel, with its own payload. `is_flagged` says whether one of
+  its station's flags touches it, and no such record is there unless it was asked for.
+
+Proved of the pages that replies are made from:
 - Trimming keeps exactly the samples whose middles are in the segment. So two cuts that meet in a
   record neither lose nor repeat a sample, and nor does a cut for jitter.
-- No route changes or removes an archived record or payload. This takes the store's word for its tables.
+- Where two segments of a page meet, their samples leave a hole or an overlap of at most half of the
+  longer sample, plus a nanosecond. That's for each seam, and nothing bounds a row of them that keep
+  no sample.
+- Two archives with the same records and flags give a moment the same record or the same kind of gap,
+  in any window or page. That includes ties, jitter and the copies that a search drops.
+- A run has one rate, and no hole or overlap of half a sample or more.
+- The period of each flag that touches a page is listed.
 
-Checked on every change to the data, and tested: only a station adds to its own data, and only
-technicians change stations, keys and flags.
+Proved of uploads:
+- A new file whose records are in range is accepted if it fits in the quota. The archive gains just
+  its records, with the times and payloads that were sent. Any other file changes nothing.
+- Storing two files in either order leaves the same records, with the same ranks.
+- No route changes or removes an archived record or payload.
 
-Only tested:
-- The order of the three qualities, and that no flag but the station's own withholds a record.
-- Finding a window's records in the archive, measuring and joining runs, and writing the reply.
-- That the whole result is the same for any order of uploads and any split into pages. Generated
-  archives are compared with each other, and with a plain model.
-- That a payload comes back byte for byte, and that a file is kept whole or not at all through
-  simulated crashes, power failures and full disks.
-- Who may read, and the quotas.
+Where the proofs stop:
+- They take the store's word for its tables, and say nothing of a request that panics or runs out of
+  memory or time.
+- They start from a request that has been parsed, and end before the reply is written as JSON. The two
+  handlers that pass these along are only tested.
+- Most rely on each record being stored once, under its own key. That's proved of a new archive and of
+  every route, but nothing checks it of the files that a server starts from.
+
+Checked on every change to the data, and tested: only a station adds to its own data, only
+technicians change stations, keys and flags, and a station's flags are limited.
+
+Only tested, by comparing whole replies with the plain model in src/model.tests. Its archives have
+jitter and ties, and are uploaded in any order and read in any pages:
+- Which record wins at equal quality, including how runs are measured, and which gets jitter.
+- That `runs` has every kept sample, in as few runs as it can, and that `clock_flags` has just the
+  right flags.
+- That a payload comes back byte for byte over HTTP.
+
+Only tested, in other ways:
+- That a file is kept whole or not at all through simulated crashes, power failures and full disks.
+- Who may read, and that no reply tells a stranger or another station what's stored.
+- That different files get different ids, the size of a page, and what counts toward a quota.
