@@ -403,6 +403,21 @@ test "a record that's outranked or withheld doesn't open a hole where two others
   })
 }
 
+test "time that trimming leaves without a sample is a gap" with scenarios {
+  with_server(() => {
+    // Each record is stamped 0.04 s after the last, and outranks it before its first sample's
+    // middle.
+    creeping = List.filled_by(500, i => {
+      record("{(i / 25).zero_pad(2)}.{(i % 25 * 4).zero_pad(2)}", 10, "{i}")
+    })
+
+    expect upload(new_station("WEL"), file("card", creeping)).status() == 201
+    expect segments_of(technician().get(window_path("01", "19"))) == ["01-19 no_samples"]
+    expect segments_of(technician().get(window_path("00", "20.96")))
+      == ["00-19.96 no_samples", "19.96-20.96 499 skip 0 keep 10"]
+  })
+}
+
 test "jitter before a withheld record is withheld too, and its flag is shown" with scenarios {
   with_server(() => {
     records = [record("00", 10, "a"), record("01.01", 10, "b"), record("01.04", 10, "c")]
