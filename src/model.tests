@@ -271,6 +271,20 @@ pub fn Model.draw_file(self, edit rng: Rng) -> File {
   File { grade: [0, 0, 1, 1, 2][rng.below(5)], records }
 }
 
+// A bad clock's records, each of which starts just after the last and overlaps most of it.
+pub fn draw_creeping_file(edit rng: Rng) -> File {
+  var start = rng.between(-60, 60), records = List<Sent>()
+  for _ in 0..rng.between(2, 14) {
+    start += rng.between(0, 7)
+    (count, step) = (rng.between(1, 4), if rng.chance(0.1) { 20 } else { 10 })
+    records.push(Sent { channel: "HHZ", start, count, step, payload: rng.bytes(1) })
+  }
+
+  // At equal rank the last one listed wins, so this decides which end of each record is left.
+  if rng.chance(0.5) { records.reverse() }
+  File { grade: rng.below(3), records }
+}
+
 pub fn draw_fault(edit rng: Rng) -> Fault {
   start = rng.between(-80, 160)
   Fault { start, end: start + rng.between(1, 20) }

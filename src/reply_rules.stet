@@ -30,6 +30,42 @@ spec fn WindowJson.covers(self, start: Int, end: Int) -> Bool {
   }
 }
 
+spec fn WindowJson.hides_no_hole(self) -> Bool {
+  every last in 0..@segments.size {
+    every first in 0..last {
+      if @are_neighbors(first, last) { @is_hole_small(first, last) }
+    }
+  }
+}
+
+// Nothing between the two keeps a sample, and each either keeps one or is at a gap or an edge.
+spec fn WindowJson.are_neighbors(self, first: Int, last: Int) -> Bool {
+  (every i in first + 1..last { @keep_at(i) == 0 })
+    and (@keep_at(first) != 0 or @keep_at(first - 1) is none)
+    and (@keep_at(last) != 0 or @keep_at(last + 1) is none)
+}
+
+spec fn WindowJson.keep_at(self, position: Int) -> Int? {
+  :samples(samples) = try @segments.get(position) else return none
+  samples.keep
+}
+
+// As a client would work it out, it's at most half of the longer sample, plus a nanosecond.
+spec fn WindowJson.is_hole_small(self, first: Int, last: Int) -> Bool {
+  (some(:samples(left)), some(:samples(right))) =
+    (@segments.get(first), @segments.get(last)) else return true
+  before = @records.get(left.record) else return false
+  after = @records.get(right.record) else return false
+  after.time_of(right.skip) - before.time_of(left.skip + left.keep)
+    <= max(before.half_sample(), after.half_sample()) + 1
+}
+
+spec fn RecordJson.time_of(self, index: Int) -> Int {
+  nanos_of(@start) + index * 1_000_000_000_000_000_000 / @rate.units
+}
+
+spec fn RecordJson.half_sample(self) -> Int { 500_000_000_000_000_000 / @rate.units }
+
 spec fn RecordJson.shows(self, record: Record, archive: Archive, stream: Stream) -> Bool {
   codec.hex_decoded(@file) is some(file)
     and file == record.file[..]

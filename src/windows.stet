@@ -100,6 +100,9 @@ fn answer(
     }
   }
 
+  // After trimming, samples are never missing for more than half of one, unless a gap says so.
+  claim if succeeds and state.archive.is_valid() { result.hides_no_hole() }
+
   // It says just what a page says, so what's proved of pages holds of it.
   claim if succeeds and state.archive.is_valid() {
     result.tells_a_page(state, stream, wanted.include_flagged)

@@ -133,6 +133,23 @@ test "kept samples are at most half a sample out for each seam between them" (se
   }
 }
 
+test "after trimming, each moment is within half a sample of a kept one, or in a gap" (seed: u64) {
+  var rng = random.new(seed), plain = Model {}
+  for _ in 0..rng.below(3) { plain.files.push(plain.draw_file(edit rng)) }
+  for _ in 0..rng.between(1, 3) { plain.files.push(model.draw_creeping_file(edit rng)) }
+
+  reply = reply_for(plain.files)
+  kept = kept_samples(reply)
+  half =
+    (plain.files.flat_map(file => file.records.map(it => it.step)).max() else panic("none")) / 2
+  for segment in reply.segments {
+    :samples(SamplesJson { start, end, .. }) = segment else continue
+    for at in ticks_of(start)..ticks_of(end) {
+      expect kept.any(sample => sample.at - half <= at < sample.at + sample.step + half)
+    }
+  }
+}
+
 test "another file never opens a gap" (seed: u64) {
   files = draw_files(seed)
   earlier = gaps(reply_for(files[..5]))
