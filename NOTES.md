@@ -8,7 +8,7 @@
 - **Who may read?** The spec doesn't say that the data is public, so researchers need a key.
 - **Can a file be taken back?** No. The spec has no deletion, so a wrong file can only be outranked or flagged.
 - **How exactly is a moment "covered once" after trimming?** To the nanosecond by the segments, and to within half a sample by the samples that each keeps.
-- **Should a better source win a stretch in which it has no sample?** It does, since a better source always wins. But the seams on its two sides then add up. At rate 1, take a reviewed record that ends at 10 s, a card's that ends at 10.4 s, and a live one with samples at 9.8 s and 10.8 s. The card keeps none, so the samples have a hole from 10 s to 10.8 s, and a longer row of such records leaves a longer one. `runs` shows the hole, but it isn't a gap.
+- **Should a better source win a stretch in which it has no sample?** It does, since a better source always wins, and a hole of over half a sample that this leaves is a `no_samples` gap. So a card whose stamps creep forward by less than half a sample for each record makes a gap even over good live data, until a reviewed copy is sent. The alternative is to let the worse source fill it.
 
 ## Rules that must always hold
 1. Every moment of the window that I get is covered once or reported as a gap.
@@ -18,7 +18,7 @@
 5. I never get a record with a flagged clock unless I ask for those.
 6. Trimming neither loses nor repeats a sample where one window ends and the next begins.
 7. Only a station adds to its own data, and only technicians flag clocks or let anyone in.
-8. Where two segments meet, their samples leave a hole or an overlap of at most half a sample.
+8. Where two segments meet, their samples leave a hole or an overlap of at most half a sample. Any wider hole is a gap.
 
 ## Other rules that a user would notice
 - A station's or a channel's code has 1 to 32 of A-Z, 0-9, `.`, `-` and `_`, and starts with a letter or a digit.

@@ -65,7 +65,8 @@ and the `field` at fault if there is one.
 ### A window
 - `segments` go from `start` to `end`, with no hole or overlap. A `samples` segment names a position
   in `records`: drop that record's first `skip` samples, and use the next `keep`. A `gap` has the
-  `reason` `no_data`, or `clock_fault` if only withheld records are there.
+  `reason` `no_data`, `clock_fault` if only withheld records are there, or `no_samples` if records
+  overlap there in such a way that trimming leaves no sample of them.
 - `records` has each chosen record once, whole, with its `file`, `position`, `quality` and `is_flagged`.
 - `runs` joins the kept samples into stretches at one rate with none missing, across files and sources.
 - `clock_flags` has the flags that touch the window, or a record that reaches into it. The records
@@ -78,8 +79,9 @@ run of its own file wins, and then the file's hash and the position in it decide
 
 Segments' times are exact, but samples can't be split. So a cut falls on the nearest edge between
 two samples, and a segment that's shorter than a sample may have a `keep` of 0. Where two segments
-meet, their samples can leave a hole or an overlap of up to half a sample. Those add up across
-segments with a `keep` of 0, so use `runs`, and not the lack of a gap, to tell that data is continuous.
+meet, their samples can leave a hole or an overlap of up to half a sample. A row of segments that keep
+nothing is a `no_samples` gap if it leaves a wider hole than that. Each reply measures its own holes,
+so a window or a page that has only a sliver of one may show a `keep` of 0 there instead.
 
 A hole of less than half a sample between two records of one rate is jitter, and the first record's
 segment covers it. The hole counts as the worse of the two, so a third record that beats either is
@@ -90,9 +92,12 @@ Proved of the reply to a window, against everything that's stored:
 - A proper window on a registered station is never refused.
 - The segments go from the window's start with no hole or overlap. `next` is null only if they reach
   its end, and is otherwise where they stop, which is later than the start.
-- A stored record that may be served is never passed over for a gap or for a lower quality. A
-  `no_data` gap has no stored record in it, and each moment of a `clock_fault` gap is within half a
-  sample of a withheld one.
+- A stored record that may be served is never passed over for a lower quality, or for a `no_data` or
+  `clock_fault` gap. A `no_data` gap has no stored record in it, and each moment of a `clock_fault`
+  gap is within half a sample of a withheld one.
+- Unless a gap is between them, one kept sample and the next leave a hole of at most half of the longer
+  one, plus a nanosecond. The same limit holds for segments that keep nothing beside a gap or an end of
+  the reply, measured from where their samples would have been.
 - A segment's `record`, `skip` and `keep` are those of the record that was chosen. That record lasts
   through the segment, apart from less than half a sample at its end.
 - Each record is a stored one of that channel, with its own payload. `is_flagged` says whether one of
@@ -102,10 +107,10 @@ Proved of the pages that replies are made from:
 - Trimming keeps exactly the samples whose middles are in the segment. So two cuts that meet in a
   record neither lose nor repeat a sample, and nor does a cut for jitter.
 - Where two segments of a page meet, their samples leave a hole or an overlap of at most half of the
-  longer sample, plus a nanosecond. That's for each seam, and nothing bounds a row of them that keep
-  no sample.
-- Two archives with the same records and flags give a moment the same record or the same kind of gap,
-  in any window or page. That includes ties, jitter and the copies that a search drops.
+  longer sample, plus a nanosecond.
+- Two archives with the same records and flags choose the same record or the same kind of gap for a
+  moment, in any window or page. That includes ties, jitter and the copies that a search drops.
+- A `no_samples` gap then replaces only segments that keep no sample.
 - A run has one rate, and no hole or overlap of half a sample or more.
 - The period of each flag that touches a page is listed.
 
@@ -129,6 +134,7 @@ technicians change stations, keys and flags, and a station's flags are limited.
 Only tested, by comparing whole replies with the plain model in src/model.tests. Its archives have
 jitter and ties, and are uploaded in any order and read in any pages:
 - Which record wins at equal quality, including how runs are measured, and which gets jitter.
+- That a `no_samples` gap is reported only where over half a sample is missing.
 - That `runs` has every kept sample, in as few runs as it can, and that `clock_flags` has just the
   right flags.
 - That a payload comes back byte for byte over HTTP.

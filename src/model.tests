@@ -146,6 +146,42 @@ fn holder_at(known: [Known], at: Int) -> Holder {
   if strength.0 { :record(index) } else { :gap("clock_fault") }
 }
 
+// The ticks from `from` to `to`, which all have one holder.
+data Held { from: Int, to: Int, holder: Holder }
+
+fn Sent.samples_before(self, at: Int) -> Int {
+  List.filled_by(@count, i => @start + i * @step + @step / 2).count(middle => middle < at)
+}
+
+fn Held.sent(self, known: [Known]) -> Sent? {
+  if @holder is :record(index) { known[index].sent } else { none }
+}
+
+fn Held.is_bare(self, known: [Known]) -> Bool {
+  @sent(known) is some(sent) and sent.samples_before(@from) == sent.samples_before(@to)
+}
+
+// Whether the stretch at this position keeps no sample, and is where over half of one is missing.
+fn is_in_hole(held: [Held], known: [Known], position: Int) -> Bool {
+  if not held[position].is_bare(known) { return false }
+  var left = position, right = position
+  while held[left].is_bare(known) and held.get(left - 1)?.holder is some(:record(_)) { left -= 1 }
+  while held[right].is_bare(known) and held.get(right + 1)?.holder is some(:record(_)) {
+    right += 1
+  }
+
+  (some(before), some(after)) =
+    (held[left].sent(known), held[right].sent(known)) else panic("neither is a gap")
+  ended = before.start + before.samples_before(held[left].to) * before.step
+  resumed = after.start + after.samples_before(held[right].from) * after.step
+  2 * (resumed - ended) > max(before.step, after.step)
+}
+
+// Joins neighbors that have the same holder.
+fn joined(held: [Held]) -> List<Held> {
+  held.chunks_by(it => it.holder).map(alike => Held { ..alike[0], to: alike[alike.size - 1].to })
+}
+
 // A sample that's kept, and how many gaps come before it.
 data Sample { at: Int, sent: Sent, part: Int, gaps_before: Int }
 
@@ -188,14 +224,26 @@ fn Model.faults_shown(self, known: [Known], start: Int, end: Int) -> List<ShownF
 // The reply for the channel HHZ, if its page ends at `end`. Where that is, is up to the server.
 fn Model.answer(self, asked: Question, end: Int) -> Answer {
   known = @known(asked.include_flagged)
-  ticks =
-    List.filled_by(end - asked.start, i => (asked.start + i, holder_at(known, asked.start + i)))
+  chosen = joined(List.filled_by(end - asked.start, i => {
+    Held {
+      from: asked.start + i,
+      to: asked.start + i + 1,
+      holder: holder_at(known, asked.start + i),
+    }
+  }))
+
+  trimmed = joined(List.filled_by(chosen.size, i => {
+    if is_in_hole(chosen, known, i) {
+      Held { ..chosen[i], holder: :gap("no_samples") }
+    } else {
+      chosen[i]
+    }
+  }))
 
   var segments = List<Part>(), records = List<Served>(), samples = List<Sample>()
-  for alike in ticks.chunks_by(((_, holder)) => holder) {
-    (from, to) = (alike[0].0, alike[0].0 + alike.size)
+  for Held { from, to, holder } in trimmed {
     part = Part { start: time_at(from), end: time_at(to) }
-    match alike[0].1 {
+    match holder {
       :gap(reason) => segments.push(Part { ..part, reason })
       :record(index) => {
         Known { sent, served, .. } = known[index]
@@ -207,7 +255,7 @@ fn Model.answer(self, asked: Question, end: Int) -> Answer {
         }
 
         records.push_unique(served)
-        skip = times.count(at => at + sent.step / 2 < from)
+        skip = sent.samples_before(from)
         segments.push(Part { ..part, record: records.find(served), skip, keep: kept.size })
       }
     }

@@ -102,7 +102,7 @@ spec fn is_best_stored(
       match segment {
         :samples(samples) => records.get(samples.record) is some(shown)
           and (is_withheld or shown.quality.grade >= stored.header.quality.grade)
-        :gap(gap) => is_withheld and gap.reason == :clock_fault
+        :gap(gap) => gap.reason == :no_samples or (is_withheld and gap.reason == :clock_fault)
       }
     }
   }
@@ -166,7 +166,7 @@ spec fn SegmentJson.tells(
 
 // It has the page's segments, each naming the record that was chosen, and no other records.
 spec fn WindowJson.tells(self, page: WindowPage, archive: Archive, stream: Stream) -> Bool {
-  chosen = page.selection.segments
+  chosen = page.segments
   nanos_of(@start) == page.span.start
     and nanos_of(@end) == page.span.end
     and @segments.size == chosen.size
@@ -192,6 +192,7 @@ spec fn WindowJson.is_made_from(
   opaque
 
   page.is_drawn_from(state, stream)
+    and page.reports_holes()
     and page.policy.include_flagged == include_flagged
     and @tells(page, state.archive, stream)
 }

@@ -4,6 +4,7 @@
 // shorter window, and the next one starts where it ends.
 import ./archive { Record, Stream }
 import ./clock_flags { Flag }
+import ./holes
 import ./selection { ClockPolicy, Selection }
 import ./spans { Span }
 import ./state { State }
@@ -15,6 +16,7 @@ pub data PageLimits { records: Int = 10_000, payload_bytes: Int = 16 << 20 }
 pub data WindowPage {
   span: Span,  // The start of the window, or all of it.
   selection: Selection,
+  segments: List<Segment>,  // The selection's, with gaps for the holes that trimming leaves.
   policy: ClockPolicy,
   flags: List<(Text, Flag)>,  // Those that touch the page or its records, with their ids.
 }
@@ -39,6 +41,13 @@ pub spec fn WindowPage.is_drawn_from(self, state: State, stream: Stream) -> Bool
     }
 }
 
+// Its segments are the selection's, apart from the holes that are now gaps.
+pub spec fn WindowPage.reports_holes(self) -> Bool {
+  timeline.reach(@segments, @span.start, @span.end)
+    and holes.has_same_samples(@segments, @selection.segments, @selection.records)
+    and holes.hides_none(@segments, @selection.records)
+}
+
 pub fn first_page(
   state: State,
   stream: Stream,
@@ -48,7 +57,7 @@ pub fn first_page(
 ) -> WindowPage {
   claim result.span.start == window.start and result.span.end <= window.end
   claim timeline.reach(result.selection.segments, result.span.start, result.span.end)
-  claim result.policy.include_flagged == include_flagged
+  claim result.policy.include_flagged == include_flagged and result.reports_holes()
   claim if state.archive.is_valid() { result.is_drawn_from(state, stream) }
   claim every segment in result.selection.segments {
     selection.is_justified(segment, result.selection.records, result.policy)
@@ -86,7 +95,8 @@ pub fn first_page(
   }
 
   shown_flags = flags.filter(((_, flag)) => flag.period.overlaps(chosen.extent))
-  WindowPage { span, selection: chosen, policy, flags: shown_flags }
+  segments = holes.report(chosen.segments, chosen.records)
+  WindowPage { span, selection: chosen, segments, policy, flags: shown_flags }
 }
 
 // In order of their starts.
@@ -157,17 +167,13 @@ fn first_over_budget(chosen: Selection, max_bytes: Int) -> Int? {
 
 // Where one segment of a page meets the next, their samples are at most half a sample out.
 pub proof fn seams_are_tight(state: State, stream: Stream, page: WindowPage) {
-  require state.archive.is_valid() and page.is_drawn_from(state, stream)
+  require state.archive.is_valid() and page.is_drawn_from(state, stream) and page.reports_holes()
 
-  claim every i in 1..page.selection.segments.size {
-    selection.is_tight(
-      page.selection.segments[i - 1],
-      page.selection.segments[i],
-      page.selection.records,
-    )
+  claim every i in 1..page.segments.size {
+    selection.is_tight(page.segments[i - 1], page.segments[i], page.selection.records)
   }
 
-  Selection { records, segments, .. } = page.selection
+  (segments, records) = (page.segments, page.selection.records)
 
   // Records that tied could take turns anywhere, and both be cut.
   prove every one in records {
@@ -179,7 +185,9 @@ pub proof fn seams_are_tight(state: State, stream: Stream, page: WindowPage) {
   prove every i in 1..segments.size {
     selection.is_tight(segments[i - 1], segments[i], records)
   } by {
-    selection.seam_is_tight(segments[i - 1], segments[i], records, page.policy)
+    if segments[i - 1].cover is :record(_) and segments[i].cover is :record(_) {
+      selection.seam_is_tight(segments[i - 1], segments[i], records, page.policy)
+    }
   }
 }
 

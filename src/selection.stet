@@ -48,6 +48,7 @@ pub spec fn is_justified(segment: Segment, records: [Record], policy: ClockPolic
         record.header.timing.span_with_slack().has(at) and not may_serve(policy, record)
       }
     }
+    :gap(:no_samples) => false
   }
 }
 
@@ -98,6 +99,7 @@ pub spec fn is_chosen_at(records: [Record], policy: ClockPolicy, cover: Cover, a
           if bid_at(record, next, policy, at) is some(bid) { bid.strength.is_withheld }
         }
       }
+    :gap(:no_samples) => false
   }
 }
 

@@ -5,7 +5,8 @@ import ./spans { Span }
 // One record's bid for a stretch of time. The record is named by its position in the caller's list.
 pub data Candidate { record: Size, span: Span, bid: Bid }
 
-pub type GapReason = no_data | clock_fault
+// `no_samples` is found after trimming, in holes.stet.
+pub type GapReason = no_data | clock_fault | no_samples
 
 pub type Cover = record(Size) | gap(GapReason)
 pub data Segment { span: Span, cover: Cover }
@@ -29,6 +30,7 @@ pub spec fn is_right_at(candidates: [Candidate], cover: Cover, at: Int) -> Bool 
     :gap(:no_data) => every other in candidates { not other.span.has(at) }
     :gap(:clock_fault) => (any other in candidates { other.span.has(at) })
       and every other in candidates { other.bid.strength.is_withheld or not other.span.has(at) }
+    :gap(:no_samples) => false
   }
 }
 

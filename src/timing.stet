@@ -76,9 +76,9 @@ fn Timing.samples_before(self, at: Int) -> Int {
 }
 
 // When the first sample that's kept was taken, and when the one after the last is due.
-pub spec fn Timing.kept_from(self, span: Span) -> Int { @time_of(@trim_to(span).skip) }
+pub fn Timing.kept_from(self, span: Span) -> Int { @time_of(@trim_to(span).skip) }
 
-pub spec fn Timing.kept_until(self, span: Span) -> Int {
+pub fn Timing.kept_until(self, span: Span) -> Int {
   @time_of(@trim_to(span).skip + @trim_to(span).keep)
 }
 

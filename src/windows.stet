@@ -10,9 +10,10 @@ import ./access { Reader }
 import ./archive { Archive, Record, Stream }
 import ./clock_flags { Flag, FlagJson }
 import ./codes { Code }
+import ./holes
 import ./retrieval { PageLimits, WindowPage }
 import ./runs { Run }
-import ./selection { ClockPolicy, Selection }
+import ./selection { ClockPolicy }
 import ./sources { Payload, Quality }
 import ./spans { Span, nanos_of, timestamp_of }
 import ./state { database, State }
@@ -93,7 +94,8 @@ fn answer(
     every shown in result.records { shown.may_be_sent(state, stream, wanted.include_flagged) }
   }
 
-  // No stored record that may be served is passed over, and a gap has the right reason.
+  // No stored record that may be served is passed over, and a gap has the right reason. What a
+  // `no_samples` gap stands for is said of its page.
   claim if succeeds and state.archive.is_valid() {
     every segment in result.segments {
       is_best_stored(segment, result.records, state, stream, wanted.include_flagged)
@@ -121,8 +123,8 @@ fn window_json(archive: Archive, stream: Stream, window: Span, page: WindowPage)
   claim result.next == if page.span.end < window.end { some(result.end) } else { none }
 
   chosen = page.selection
-  (segments, used) = segments_json(chosen)
-  joined = runs.join(chosen.segments, chosen.records.map(record => record.header.timing))
+  (segments, used) = segments_json(page)
+  joined = runs.join(page.segments, chosen.records.map(record => record.header.timing))
   WindowJson {
     start: timestamp_of(page.span.start),
     end: timestamp_of(page.span.end),
@@ -135,19 +137,19 @@ fn window_json(archive: Archive, stream: Stream, window: Span, page: WindowPage)
 }
 
 // Also returns the records that the reply has to list, by their positions in the selection.
-fn segments_json(chosen: Selection) -> (List<SegmentJson>, List<Size>) {
-  claim result.0.size == chosen.segments.size and are_numbered(result.0, result.1, chosen)
+fn segments_json(page: WindowPage) -> (List<SegmentJson>, List<Size>) {
+  claim result.0.size == page.segments.size and are_numbered(result.0, result.1, page)
 
   var segments = List<SegmentJson>(), used = List<Size>(), positions = Map<Size, Int>()
-  for done, segment in chosen.segments {
-    invariant segments.size == done and are_numbered(segments, used, chosen)
+  for done, segment in page.segments {
+    invariant segments.size == done and are_numbered(segments, used, page)
     invariant every index, position in positions { used.get(position) == index }
 
     (start, end) = (timestamp_of(segment.span.start), timestamp_of(segment.span.end))
     segments.push(match segment.cover {
       :gap(reason) => :gap(GapJson { start, end, reason })
       :record(index) => {
-        trim = chosen.records[index].header.timing.trim_to(segment.span)
+        trim = page.selection.records[index].header.timing.trim_to(segment.span)
         record = positions.get_or_insert(index, used.size)
         if record == used.size { used.push(index) }
         :samples(SamplesJson { start, end, record, skip: trim.skip, keep: trim.keep })

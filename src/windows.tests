@@ -30,7 +30,12 @@ fn draw_archive(edit rng: random.Rng) -> (Model, State) {
   var plain = Model {}, state = State {}
   var sent: List<Source> = [source_of("WEL2", plain.draw_file(edit rng))]
   for _ in 0..rng.between(1, 7) {
-    file = plain.draw_file(edit rng)
+    file = if rng.chance(0.15) {
+      model.draw_creeping_file(edit rng)
+    } else {
+      plain.draw_file(edit rng)
+    }
+
     source = source_of("WEL", file)
     if sent.has(source) { continue }
     plain.files.push(File { ..file, id: codec.hex(source.id()) })
@@ -103,10 +108,10 @@ fn kept_samples(reply: WindowJson) -> List<Kept> {
   kept
 }
 
-fn gaps(reply: WindowJson) -> List<(Int, Int)> {
+fn gaps(reply: WindowJson, reason: GapReason) -> List<(Int, Int)> {
   reply.segments.filter_map(segment => {
     :gap(gap) = segment else return none
-    (ticks_of(gap.start), ticks_of(gap.end))
+    if gap.reason == reason { (ticks_of(gap.start), ticks_of(gap.end)) } else { none }
   })
 }
 
@@ -150,10 +155,10 @@ test "after trimming, each moment is within half a sample of a kept one, or in a
   }
 }
 
-test "another file never opens a gap" (seed: u64) {
+test "another file never opens a gap in the data" (seed: u64) {
   files = draw_files(seed)
-  earlier = gaps(reply_for(files[..5]))
-  for (start, end) in gaps(reply_for(files)) {
+  earlier = gaps(reply_for(files[..5]), :no_data)
+  for (start, end) in gaps(reply_for(files), :no_data) {
     expect earlier.any(((from, to)) => from <= start and end <= to)
   }
 }
@@ -173,9 +178,8 @@ test "at one rate, a file that's in no segment changes no sample" {
   }
 }
 
-// NOTES.md asks the owner about this.
-test "two seams around a segment with no samples add up, and the runs show the hole" {
+test "two seams around a segment with no samples add up to a gap" {
   reply = reply_for([slow_file(2, 0, 10), slow_file(1, 4, 10), slow_file(0, 8, 20)])
   expect reply.runs.map(run => (ticks_of(run.start), ticks_of(run.end))) == [(0, 100), (108, 208)]
-  expect reply.segments[2] is :samples(SamplesJson { keep: 0, .. }) and gaps(reply).size == 2
+  expect gaps(reply, :no_samples) == [(100, 104)] and gaps(reply, :no_data).size == 2
 }

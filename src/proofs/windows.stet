@@ -2,28 +2,29 @@
 part of windows
 
 // The segments so far name their records by position in `used`, which has no others.
-spec fn are_numbered(segments: [SegmentJson], used: [Size], chosen: Selection) -> Bool {
-  segments.size <= chosen.segments.size
-    and (every i, segment in segments { segment.matches(chosen.segments[i], chosen.records) })
+spec fn are_numbered(segments: [SegmentJson], used: [Size], page: WindowPage) -> Bool {
+  segments.size <= page.segments.size
+    and (every i, segment in segments { segment.matches(page.segments[i], page.selection.records) })
     and (every i, segment in segments {
       if segment is :samples(samples) {
-        used.get(samples.record) is some(index) and chosen.segments[i].cover == :record(index)
+        used.get(samples.record) is some(index) and page.segments[i].cover == :record(index)
       }
     })
     and every index in used {
-      any segment in chosen.segments { segment.cover == :record(index) }
+      any segment in page.segments { segment.cover == :record(index) }
     }
 }
 
 proof fn carries_over(page: WindowPage, reply: WindowJson, state: State, stream: Stream) {
   require reply.tells(page, state.archive, stream)
-  require timeline.reach(page.selection.segments, page.span.start, page.span.end)
+  require page.reports_holes()
   require every segment in page.selection.segments {
     selection.is_justified(segment, page.selection.records, page.policy)
       and selection.is_best(segment, page.selection.records, page.policy)
   }
 
   claim reply.has_no_hole()
+  claim if state.archive.is_valid() and page.is_drawn_from(state, stream) { reply.hides_no_hole() }
   claim if page.is_drawn_from(state, stream) {
     reply.tells_a_page(state, stream, page.policy.include_flagged)
       and (every shown in reply.records {
@@ -39,13 +40,52 @@ proof fn carries_over(page: WindowPage, reply: WindowJson, state: State, stream:
     prove every i, segment in reply.segments {
       is_best_stored(segment, reply.records, state, stream, page.policy.include_flagged)
     } by {
-      segment_is_best(segment, reply.records, page.selection.segments[i], page, state, stream)
+      if page.segments[i].cover != :gap(:no_samples) {
+        segment_is_best(segment, reply.records, page.segments[i], page, state, stream)
+      }
     }
+
+    if state.archive.is_valid() { no_hole_is_hidden(reply, page, state, stream) }
   }
 }
 
+proof fn no_hole_is_hidden(reply: WindowJson, page: WindowPage, state: State, stream: Stream) {
+  require state.archive.is_valid() and page.is_drawn_from(state, stream) and page.reports_holes()
+  require reply.tells(page, state.archive, stream)
+
+  claim reply.hides_no_hole()
+
+  (segments, records) = (page.segments, page.selection.records)
+  retrieval.seams_are_tight(state, stream, page)
+  prove every i in -1..segments.size + 1 { reply.keep_at(i) == holes.keep_at(segments, records, i) }
+  prove every last in 0..segments.size {
+    every first in 0..last {
+      if reply.are_neighbors(first, last) { reply.is_hole_small(first, last) }
+    }
+  } by {
+    prove holes.are_neighbors(segments, records, first, last)
+    prove holes.is_hole_small(segments[first], segments[last], records)
+    hole_is_as_told(reply, page, state.archive, stream, first, last)
+  }
+}
+
+proof fn hole_is_as_told(
+  reply: WindowJson,
+  page: WindowPage,
+  archive: Archive,
+  stream: Stream,
+  first: Int,
+  last: Int,
+) {
+  require 0 <= first < last < page.segments.size and reply.tells(page, archive, stream)
+  require holes.is_hole_small(page.segments[first], page.segments[last], page.selection.records)
+
+  claim reply.is_hole_small(first, last)
+}
+
 proof fn records_are_stored(reply: WindowJson, page: WindowPage, state: State, stream: Stream) {
-  require page.is_drawn_from(state, stream) and reply.tells(page, state.archive, stream)
+  require page.is_drawn_from(state, stream) and page.reports_holes()
+  require reply.tells(page, state.archive, stream)
   require every segment in page.selection.segments {
     selection.is_justified(segment, page.selection.records, page.policy)
   }
