@@ -1,5 +1,5 @@
 #!/usr/bin/env python3
-"""Runs the largest file and a window of several pages through the built server, across a kill."""
+"""Runs the largest file, a window of several pages and a stuck clock through the built server."""
 import base64
 import datetime
 import hashlib
@@ -15,6 +15,7 @@ DAY = datetime.datetime(2026, 1, 1, tzinfo=datetime.timezone.utc)
 RECORDS = 10_000  # the most in a file
 RECORD_SECONDS = 4
 CARD_PAYLOAD = 2_400  # which brings a full file close to 32 MiB
+STUCK_RECORDS = 800_000  # more than fit in one request's memory
 
 
 def start_server():
@@ -43,7 +44,8 @@ def call(key, path, body=None, status=200):
 
 
 def at(seconds):
-    return (DAY + datetime.timedelta(seconds=seconds)).strftime("%Y-%m-%dT%H:%M:%SZ")
+    moment = DAY + datetime.timedelta(seconds=seconds)
+    return moment.strftime("%Y-%m-%dT%H:%M:%S.%fZ").replace(".000000", "")
 
 
 def record(quality, seconds, size, channel="HHZ"):
@@ -69,11 +71,8 @@ def pages(channel, start, end):
         start = page["next"]
 
 
-def upload_files():
+def upload_files(key):
     """Returns the records that should be served on each channel, in order."""
-    call(TECHNICIAN, "/stations", {"code": "WEL"}, 201)
-    key = call(TECHNICIAN, "/keys", {"holder": {"station": "WEL"}}, 201)["key"]
-
     # The card has the second half of the live data's time, and as much again after it.
     live = [record("live", i * RECORD_SECONDS, 512) for i in range(RECORDS)]
     card = [record("card", (RECORDS // 2 + i) * RECORD_SECONDS, CARD_PAYLOAD) for i in range(RECORDS)]
@@ -106,15 +105,37 @@ def check_all_of_time(channel, expected):
     assert served == [each["payload"] for each in expected]
 
 
+def check_stuck_clock(key):
+    """A clock whose seconds are stuck stamps five weeks of records within one of them."""
+    for first in range(0, STUCK_RECORDS, RECORDS):
+        stamps = [i / STUCK_RECORDS for i in range(first, first + RECORDS)]
+        upload(key, "card", [record("card", stamp, 0, "STUCK") for stamp in stamps])
+
+    corrected = record("reviewed", 0, 16, "STUCK")
+    upload(key, "reviewed", [corrected])
+    [page] = pages("STUCK", at(2), at(3))
+    assert [(each["skip"], each["keep"]) for each in page["segments"]] == [(200, 100)]
+    assert [each["payload"] for each in page["records"]] == [corrected["payload"]]
+
+    # All of the card's records end inside this window.
+    page = next(pages("STUCK", at(2), at(60)))
+    assert page["records"][0]["payload"] == corrected["payload"]
+    assert (page["segments"][0]["skip"], page["segments"][0]["keep"]) == (200, 200)
+
+
 server = start_server()
 try:
-    expected_by_channel = upload_files()
+    call(TECHNICIAN, "/stations", {"code": "WEL"}, 201)
+    station_key = call(TECHNICIAN, "/keys", {"holder": {"station": "WEL"}}, 201)["key"]
+    expected_by_channel = upload_files(station_key)
     server.kill()
     server.wait()
 
     server = start_server()
     for name, records in expected_by_channel.items():
         check_all_of_time(name, records)
+
+    check_stuck_clock(station_key)
 
     server.terminate()
     assert server.wait(30) == 0, "the server didn't stop cleanly"
