@@ -1,4 +1,5 @@
 import codec
+import random
 import ./sources { Quality, Source, SourceRecord }
 import ./spans { second }
 import ./timeline { Segment }
@@ -54,6 +55,41 @@ test "the records of a stuck clock don't pile up in a page" {
   add_file(edit state, :live, List.filled(500, Timing { start: 0, sample_count: 5, rate: 1 }))
   page = first_page(state, stream, Span { start: 0, end: second }, false)
   expect page.selection.records.map(record => record.position) == [499]
+}
+
+// These have one length class, and no two of their edges are within a sample of each other.
+fn draw_crowd(edit rng: random.Rng, count: Int) -> List<Timing> {
+  var ends = List.filled_by(count, i => 2_000 + i)
+  match rng.below(3) {
+    0 => {}              // Each is a little later than the last.
+    1 => ends.reverse()  // Each is inside the last.
+    else => rng.shuffle(edit ends)
+  }
+
+  List.filled_by(count, i => Timing {
+    start: i * second,
+    sample_count: (ends[i] - i) * 10,
+    rate: 10,
+  })
+}
+
+test "a page holds few records, however many overlap it" (seed: u64, limit: Limit) {
+  var rng = random.new(seed), state = State {}
+  count = rng.between(1, 300)
+  for timings in draw_crowd(edit rng, count).chunks(rng.between(1, 100)) {
+    add_file(edit state, Quality.all[rng.below(3)], timings)
+  }
+
+  // Each window starts among the records' starts or among their ends.
+  for start in [rng.below(count), 2_000 + rng.below(count)] {
+    period = Span { start: (start + 5) * second, end: (start + 6) * second }
+    flag = Flag { period, reason: "-", flagged_by: "", flagged_at: Moment.epoch() }
+    if rng.chance(0.5) { state.flags.put(("WEL", "{start}"), flag) }
+
+    window = Span { start: start * second, end: (start + rng.between(1, 3_000)) * second }
+    page = first_page(state, stream, window, rng.chance(0.5), PageLimits { records: limit })
+    expect page.selection.records.size <= 4 * limit + 20
+  }
 }
 
 // The rest compare generated archives with what the spec asks for. Their numbers are small, so that
