@@ -9,6 +9,7 @@
 - **Can a file be taken back?** No. The spec has no deletion, so a wrong file can only be outranked or flagged.
 - **How exactly is a moment "covered once" after trimming?** To the nanosecond by the segments, and to within half a sample by the samples that each keeps.
 - **Should a better source win a stretch in which it has no sample?** It does, since a better source always wins, and a hole of over half a sample that this leaves is a `no_samples` gap. So a card whose stamps creep forward by less than half a sample for each record makes a gap even over good live data, until a reviewed copy is sent. The alternative is to let the worse source fill it.
+- **Should a pile of records at one moment be refused?** It's stored. But a page holds every record that starts or ends within half a sample of its edges, apart from exact copies of their times. So about 700,000 of those, such as stamps a nanosecond apart, make a window get 507 if it reaches or borders that moment, for good. Only that station's channel suffers. The alternatives are a limit on uploads, or letting a technician take a file back.
 
 ## Rules that must always hold
 1. Every moment of the window that I get is covered once or reported as a gap.

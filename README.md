@@ -109,7 +109,7 @@ Proved of the pages that replies are made from:
 - Where two segments of a page meet, their samples leave a hole or an overlap of at most half of the
   longer sample, plus a nanosecond.
 - Two archives with the same records and flags choose the same record or the same kind of gap for a
-  moment, in any window or page. That includes ties, jitter and the copies that a search drops.
+  moment, in any window or page. That includes ties, jitter and the records that a search drops.
 - A `no_samples` gap then replaces only segments that keep no sample.
 - A run has one rate, and no hole or overlap of half a sample or more.
 - The period of each flag that touches a page is listed.
@@ -143,3 +143,4 @@ Only tested, in other ways:
 - That a file is kept whole or not at all through simulated crashes, power failures and full disks.
 - Who may read, and that no reply tells a stranger or another station what's stored.
 - That different files get different ids, the size of a page, and what counts toward a quota.
+- That a page fits in memory however many records overlap it. NOTES.md has the case that doesn't.

@@ -1,5 +1,5 @@
 // The stored records. Only this module can edit the tables, and it never removes anything.
-part search
+part search, crowds
 
 import server/store
 import ./ranks { Rank }
@@ -18,6 +18,11 @@ pub data Header { timing: Timing, quality: Quality, run_length: Int, payload_siz
 pub data Record { file: FileId, position: Int, header: Header }
 
 pub fn Record.span(self) -> Span { @header.timing.span() }
+
+pub fn Record.is_touched_by(self, periods: [Span]) -> Bool {
+  span = @span()
+  periods.any(period => period.overlaps(span))
+}
 
 pub fn Record.rank(self) -> Rank {
   Rank {

@@ -11,7 +11,9 @@ fn archive_of(timings: [Timing]) -> Archive {
 }
 
 fn positions_in(archive: Archive, start: Int, end: Int) -> List<Int> {
-  archive.search(stream, Span { start, end }, 100).records.map(record => record.position).sorted()
+  archive.search(stream, Span { start, end }, [], 100).records
+    .map(record => record.position)
+    .sorted()
 }
 
 test "a record of any length is found within half a sample of its ends, and no further" {

@@ -34,11 +34,24 @@ pub spec fn has_flag(state: State, stream: Stream, record: Record) -> Bool {
 pub spec fn WindowPage.is_drawn_from(self, state: State, stream: Stream) -> Bool {
   timeline.reach(@selection.segments, @span.start, @span.end)
     and selection.are_chosen(@selection.segments, @selection.records, @policy)
-    and state.archive.is_searched(stream, @span, @selection.records)
+    and @misses_nothing(state, stream)
     and every record in @selection.records {
       state.archive.holds(stream, record)
         and @policy.is_flagged(record) == has_flag(state, stream, record)
     }
+}
+
+// It has each stored record that comes within half a sample of it, or a better one to stand for it.
+spec fn WindowPage.misses_nothing(self, state: State, stream: Stream) -> Bool {
+  every stored: Record {
+    if state.archive.holds(stream, stored)
+        and stored.header.timing.span_with_slack().overlaps(@span) {
+      any record in @selection.records {
+        (record.stands_in_for(stored) or record.outranks_through(stored, @span))
+          and has_flag(state, stream, record) == has_flag(state, stream, stored)
+      }
+    }
+  }
 }
 
 // Its segments are the selection's, apart from the holes that are now gaps.
@@ -82,9 +95,16 @@ pub fn first_page(
     }
   }
 
-  found = state.archive.search(stream, window, limits.records)
-  flags = flags_touching(state, stream.station, reach_of(found.span, found.records))
-  policy = ClockPolicy { periods: flags.map(((_, flag)) => flag.period), include_flagged }
+  flags = flags_of(state, stream.station)
+  flagged = flags.map(((_, flag)) => flag.period)
+  found = state.archive.search(stream, window, flagged, limits.records)
+  reach = reach_of(found.span, found.records)
+  policy = ClockPolicy { periods: flagged.filter(it => it.overlaps(reach)), include_flagged }
+  prove every record: Record {
+    record.is_touched_by(flagged) == has_flag(state, stream, record)
+  }
+
+  prove every record in found.records { policy.is_flagged(record) == record.is_touched_by(flagged) }
 
   var span = found.span, chosen = selection.select(span, found.records, policy)
   if first_over_budget(chosen, limits.payload_bytes) is some(end) {
@@ -94,45 +114,32 @@ pub fn first_page(
     chosen = selection.select(span, chosen.records, policy)
   }
 
-  shown_flags = flags.filter(((_, flag)) => flag.period.overlaps(chosen.extent))
+  shown_flags = flags
+    .filter(((_, flag)) => flag.period.overlaps(chosen.extent))
+    .sorted_by(((_, flag)) => flag.period.start)
   segments = holes.report(chosen.segments, chosen.records)
   WindowPage { span, selection: chosen, segments, policy, flags: shown_flags }
 }
 
-// In order of their starts.
-fn flags_touching(state: State, station: Str, span: Span) -> List<(Text, Flag)> {
+// With their ids.
+fn flags_of(state: State, station: Str) -> List<(Text, Flag)> {
   claim every id: Text {
-    if state.flags.row((station, id)) is some(flag) and flag.period.overlaps(span) {
+    if state.flags.row((station, id)) is some(flag) {
       any (_, listed) in result { listed.period == flag.period }
     }
   }
 
   claim every (id, listed) in result { state.flags.row((station, id)) == listed }
 
-  var touching = List<(Text, Flag)>()
   rows = state.flags.all().under(station).to_list()
   prove every (key, flag) in rows { key.0 == station and state.flags.row(key) == flag }
-  for done, ((_, id), flag) in rows {
-    invariant every (listed_id, listed) in touching {
-      state.flags.row((station, listed_id)) == listed
-    }
-
-    invariant every i in 0..done {
-      if rows[i].1.period.overlaps(span) {
-        any (_, listed) in touching { listed.period == rows[i].1.period }
-      }
-    }
-
-    if flag.period.overlaps(span) { touching.push((id, flag)) }
-  }
-
   prove every id: Text {
     if state.flags.row((station, id)) is some(flag) {
       any (_, stored) in rows { stored == flag }
     }
   }
 
-  touching.sorted_by(((_, flag)) => flag.period.start)
+  rows.map((((_, id), flag)) => (id, flag))
 }
 
 // The span, widened to hold the whole of each record.

@@ -11,29 +11,49 @@ pub spec fn Record.stands_in_for(self, other: Record) -> Bool {
     and not other.rank().is_above(@rank())
 }
 
-// `records` has each stored record that comes within half a sample of the span, or a better copy.
-pub spec fn Archive.is_searched(self, stream: Stream, span: Span, records: [Record]) -> Bool {
+spec fn Record.replaces(self, other: Record, span: Span, flagged: [Span]) -> Bool {
+  @stands_in_for(other)
+    or (@outranks_through(other, span) and @is_touched_by(flagged) == other.is_touched_by(flagged))
+}
+
+// `records` has each stored record that comes within half a sample of the span, or a better one.
+pub spec fn Archive.is_searched(
+  self,
+  stream: Stream,
+  span: Span,
+  flagged: [Span],
+  records: [Record],
+) -> Bool {
   every stored: Record {
     if @holds(stream, stored) and stored.header.timing.span_with_slack().overlaps(span) {
-      any record in records { record.stands_in_for(stored) }
+      any record in records { record.replaces(stored, span, flagged) }
     }
   }
 }
 
 // Finds the records that overlap the window, or come within half a sample of it. If more than about
-// `max_records` start inside it, this stops early, and returns a shorter span with the same start.
-pub fn Archive.search(self, stream: Stream, window: Span, max_records: Int) -> Found {
+// `max_records` start or end inside it, this returns a shorter span with the same start. `flagged`
+// has all of the periods when the station's clock was wrong.
+pub fn Archive.search(
+  self,
+  stream: Stream,
+  window: Span,
+  flagged: [Span],
+  max_records: Int,
+) -> Found {
   claim result.span.start == window.start and result.span.end <= window.end
-  claim @is_searched(stream, result.span, result.records)
+  claim @is_searched(stream, result.span, flagged, result.records)
   claim if @is_valid() {
     every record in result.records { @holds(stream, record) }
   }
 
   var copies = BestCopies {}, span = window
   for done, class in length_classes {
-    invariant every i in 0..done { @has_searched(stream, length_classes[i], span, copies) }
+    invariant every i in 0..done {
+      @has_searched(stream, length_classes[i], span, flagged, copies)
+    }
 
-    span = @search_class(stream, class, span, max_records, edit copies)
+    span = @search_class(stream, class, span, flagged, max_records, edit copies)
   }
 
   Found { span, records: copies.best.values() }
@@ -46,6 +66,12 @@ type BestCopies { best: Map<(Timing, Quality), Record> = Map() }
 spec fn BestCopies.has(self, record: Record) -> Bool {
   @best.get((record.header.timing, record.header.quality)) is some(kept)
     and kept.stands_in_for(record)
+}
+
+// Whether the record is here, or one that replaces it, unless it's too far from the span to matter.
+spec fn BestCopies.accounts_for(self, record: Record, span: Span, flagged: [Span]) -> Bool {
+  not record.header.timing.span_with_slack().overlaps(span)
+    or any _, kept in @best { kept.replaces(record, span, flagged) }
 }
 
 fn BestCopies.add(edit self, record: Record) {
@@ -71,10 +97,11 @@ spec fn Archive.has_searched(
   stream: Stream,
   class: Int,
   span: Span,
+  flagged: [Span],
   copies: BestCopies,
 ) -> Bool {
   every stored: Record {
-    if @is_wanted(stream, class, span, stored) { copies.has(stored) }
+    if @is_wanted(stream, class, span, stored) { copies.accounts_for(stored, span, flagged) }
   }
 }
 
@@ -88,13 +115,16 @@ fn Archive.search_class(
   stream: Stream,
   class: Int,
   window: Span,
+  flagged: [Span],
   max_records: Int,
   edit copies: BestCopies,
 ) -> Span {
   claim result.start == window.start and result.end <= window.end
-  claim @has_searched(stream, class, result, copies)
+  claim @has_searched(stream, class, result, flagged, copies)
   claim every record: Record {
-    if (old copies).has(record) { copies.has(record) }
+    if (old copies).accounts_for(record, window, flagged) {
+      copies.accounts_for(record, result, flagged)
+    }
   }
 
   claim if @is_valid() and @holds_all(stream, old copies) { @holds_all(stream, copies) }
@@ -114,17 +144,19 @@ fn Archive.search_class(
     later_key_follows(stream, class, too_early, key_of(stream, stored))
   }
 
-  var span = window, started_inside = 0
+  var span = window, started_inside = 0, room = 2 * max_records
   for row in rows {
     invariant span.start == window.start and span.end <= window.end
     invariant every record: Record {
-      if (old copies).has(record) { copies.has(record) }
+      if (old copies).accounts_for(record, window, flagged) {
+        copies.accounts_for(record, span, flagged)
+      }
     }
 
     invariant if @is_valid() and @holds_all(stream, old copies) { @holds_all(stream, copies) }
     invariant every stored: Record {
       if @is_wanted(stream, class, span, stored) {
-        copies.has(stored) or _rest.rows_left().has(key_of(stream, stored))
+        copies.accounts_for(stored, span, flagged) or _rest.rows_left().has(key_of(stream, stored))
       }
     }
 
@@ -137,7 +169,7 @@ fn Archive.search_class(
     }
 
     if start >= span.end + slack {
-      prove @has_searched(stream, class, span, copies)
+      prove @has_searched(stream, class, span, flagged, copies)
       break
     }
 
@@ -145,6 +177,10 @@ fn Archive.search_class(
     prove @headers.row(key) == record.header
     prove if @is_valid() { @holds(stream, record) }
     if record.header.timing.span_with_slack().overlaps(span) { copies.add(record) }
+    if copies.best.size > room {
+      span = copies.thin(span, flagged, max_records)
+      room = 2 * max(max_records, copies.best.size)
+    }
   }
 
   span

@@ -12,10 +12,7 @@ import ./timing
 pub data ClockPolicy { periods: List<Span>, include_flagged: Bool }
 
 // A record has one time stamp, so a flag on any part of it casts doubt on all of it.
-pub fn ClockPolicy.is_flagged(self, record: Record) -> Bool {
-  span = record.span()
-  @periods.any(period => period.overlaps(span))
-}
+pub fn ClockPolicy.is_flagged(self, record: Record) -> Bool { record.is_touched_by(@periods) }
 
 fn ClockPolicy.standing_of(self, record: Record) -> Standing {
   claim result.rank == record.rank() and result.is_withheld != may_serve(self, record)
@@ -207,7 +204,13 @@ pub proof fn seam_is_tight(left: Segment, right: Segment, records: [Record], pol
   }
 }
 
-// Each of `others` that's near the moment has a copy in `records` that's at least as good.
+// Whether it's at least as good, and has either the same times or samples at that moment as well.
+spec fn is_as_good_at(record: Record, other: Record, at: Int) -> Bool {
+  (record.header.timing == other.header.timing or (record.span().has(at) and other.span().has(at)))
+    and not other.rank().is_above(record.rank())
+}
+
+// Each of `others` that's near the moment is matched by one of `records`.
 pub spec fn match_at(
   records: [Record],
   policy: ClockPolicy,
@@ -218,7 +221,8 @@ pub spec fn match_at(
   every other in others {
     if other.header.timing.span_with_slack().has(at) {
       any record in records {
-        record.stands_in_for(other) and may_serve(policy, record) == may_serve(other_policy, other)
+        is_as_good_at(record, other, at)
+          and may_serve(policy, record) == may_serve(other_policy, other)
       }
     }
   }

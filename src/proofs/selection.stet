@@ -245,10 +245,10 @@ proof fn bids_are_matched(
     prove other.header.timing.span_with_slack().has(at)
       and last.header.timing.span_with_slack().has(at)
     first_copy = records.first_where(
-      it => it.stands_in_for(other) and may_serve(policy, it) == may_serve(other_policy, other)
+      it => is_as_good_at(it, other, at) and may_serve(policy, it) == may_serve(other_policy, other)
     ) else never
     last_copy = records.first_where(
-      it => it.stands_in_for(last) and may_serve(policy, it) == may_serve(other_policy, last)
+      it => is_as_good_at(it, last, at) and may_serve(policy, it) == may_serve(other_policy, last)
     ) else never
     prove not other_policy.standing_of(other).is_above(policy.standing_of(first_copy))
     prove not other_policy.standing_of(last).is_above(policy.standing_of(last_copy))

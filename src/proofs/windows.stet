@@ -114,7 +114,7 @@ proof fn segment_is_best(
   prove every stored: Record {
     if state.archive.holds(stream, stored) and stored.span().overlaps(segment.span) {
       any found in page.selection.records {
-        found.stands_in_for(stored)
+        (found.stands_in_for(stored) or found.outranks_through(stored, page.span))
           and page.policy.is_flagged(found) == retrieval.has_flag(state, stream, stored)
       }
     }

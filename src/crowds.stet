@@ -1,0 +1,105 @@
+// Thins out the records that a bad clock has piled up, so that a page of them fits in memory.
+part of archive
+
+// It also starts early enough that no jitter beside it can reach the span.
+fn Record.lasts_through(self, span: Span) -> Bool {
+  @span().start + @header.timing.slack() <= span.start and span.end <= @span().end
+}
+
+// Of the records that last through a span, only the best can be served there, or else the best
+// that has no flag. The caller compares their flags.
+pub spec fn Record.outranks_through(self, other: Record, span: Span) -> Bool {
+  @lasts_through(span) and other.lasts_through(span) and not other.rank().is_above(@rank())
+}
+
+// Shortens the window until at most `max_records` end inside it, and drops the records that make no
+// difference to what's left. Returns that span.
+fn BestCopies.thin(edit self, window: Span, flagged: [Span], max_records: Int) -> Span {
+  claim result.start == window.start and result.end <= window.end
+  claim every key, kept in @best { (old @best).get(key) == kept }
+  claim every record: Record {
+    if (old self).accounts_for(record, window, flagged) { @accounts_for(record, result, flagged) }
+  }
+
+  records = @best.values()
+  ends = records.map(it => it.span().end).filter(end => window.start < end < window.end).sorted()
+  span = Span { start: window.start, end: ends.get(max_records) else window.end }
+
+  needed = leaders(records.filter(it => it.lasts_through(span)), flagged)
+  @best.retain((_, record) => {
+    if record.lasts_through(span) { return needed.has(record) }
+    record.header.timing.span_with_slack().overlaps(span)
+  })
+
+  prove every _, dropped in old @best { @accounts_for(dropped, span, flagged) } by {
+    prove records.has(dropped)
+    if dropped.lasts_through(span) {
+      leader = needed.first_where(
+        it => it.is_touched_by(flagged) == dropped.is_touched_by(flagged)
+          and not dropped.rank().is_above(it.rank())
+      ) else never
+      prove leader.lasts_through(span) and records.has(leader)
+      prove @best.get((leader.header.timing, leader.header.quality)) == leader
+      prove leader.replaces(dropped, span, flagged)
+    }
+  }
+
+  prove every record: Record {
+    if (old self).accounts_for(record, window, flagged) { @accounts_for(record, span, flagged) }
+  } by {
+    if record.header.timing.span_with_slack().overlaps(span) {
+      middle = records.first_where(it => it.replaces(record, window, flagged)) else never
+      prove @accounts_for(middle, span, flagged)
+      last = @best.values().first_where(it => it.replaces(middle, span, flagged)) else never
+      replacing_carries_on(last, middle, record, span, window, flagged)
+    }
+  }
+
+  span
+}
+
+proof fn replacing_carries_on(
+  last: Record,
+  middle: Record,
+  first: Record,
+  span: Span,
+  window: Span,
+  flagged: [Span],
+) {
+  require span.start == window.start and span.end <= window.end
+  require last.replaces(middle, span, flagged) and middle.replaces(first, window, flagged)
+
+  claim last.replaces(first, span, flagged)
+}
+
+// The best record with a flag and the best without. The first to start and the last to end stay
+// too, since they decide which flags a page lists.
+fn leaders(records: [Record], flagged: [Span]) -> List<Record> {
+  claim every leader in result { records.has(leader) }
+  claim every record in records {
+    any leader in result {
+      leader.is_touched_by(flagged) == record.is_touched_by(flagged)
+        and not record.rank().is_above(leader.rank())
+    }
+  }
+
+  var best = Map<Bool, Record>()
+  for done, record in records {
+    invariant every is_flagged, leader in best {
+      records.has(leader) and leader.is_touched_by(flagged) == is_flagged
+    }
+
+    invariant every i in 0..done {
+      best.get(records[i].is_touched_by(flagged)) is some(leader)
+        and not records[i].rank().is_above(leader.rank())
+    }
+
+    edit rival = best.get_or_insert(record.is_touched_by(flagged), record)
+    if record.rank().is_above(rival.rank()) { rival = record }
+  }
+
+  var found = best.values()
+  if records.min_by(it => it.span().start) is some(first) { found.push(first) }
+  if records.max_by(it => it.span().end) is some(last) { found.push(last) }
+  found
+}
