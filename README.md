@@ -68,7 +68,9 @@ and the `field` at fault if there is one.
   `reason` `no_data`, `clock_fault` if only withheld records are there, or `no_samples` if records
   overlap there in such a way that trimming leaves no sample of them.
 - `records` has each chosen record once, whole, with its `file`, `position`, `quality` and `is_flagged`.
-- `runs` joins the kept samples into stretches at one rate with none missing, across files and sources.
+- `runs` joins the kept samples into stretches at one rate, across files and sources, where each record
+  continues the last to within half a sample. That can add up, so time a sample from its own record's
+  `start`, and not from its run's.
 - `clock_flags` has the flags that touch the window, or a record that reaches into it. The records
   on both sides of jitter reach across it.
 - **If `next` isn't null, the reply has only the first part of the window.** Ask again with that as
@@ -111,7 +113,7 @@ Proved of the pages that replies are made from:
 - Two archives with the same records and flags choose the same record or the same kind of gap for a
   moment, in any window or page. That includes ties, jitter and the records that a search drops.
 - A `no_samples` gap then replaces only segments that keep no sample.
-- A run has one rate, and no hole or overlap of half a sample or more.
+- A run has one rate, and no hole or overlap of half a sample or more at any one seam.
 - The period of each flag that touches a page is listed.
 
 Proved of uploads:
@@ -135,8 +137,8 @@ Only tested, by comparing whole replies with the plain model in src/model.tests.
 jitter and ties, and are uploaded in any order and read in any pages:
 - Which record wins at equal quality, including how runs are measured, and which gets jitter.
 - That a `no_samples` gap is reported only where over half a sample is missing.
-- That `runs` has every kept sample, in as few runs as it can, and that `clock_flags` has just the
-  right flags.
+- That a reply's `runs` and `clock_flags` are its page's. That `runs` has every kept sample, with the
+  right times and counts, in as few runs as it can, and that `clock_flags` has just the right flags.
 - That a payload comes back byte for byte over HTTP.
 
 Only tested, in other ways:

@@ -183,3 +183,33 @@ test "two seams around a segment with no samples add up to a gap" {
   expect reply.runs.map(run => (ticks_of(run.start), ticks_of(run.end))) == [(0, 100), (108, 208)]
   expect gaps(reply, :no_samples) == [(100, 104)] and gaps(reply, :no_data).size == 2
 }
+
+// NOTES.md asks the owner about these two.
+test "jitter that always goes one way adds up within a run" {
+  // Either way, that's 85 s at one sample a second.
+  (spacing, sample_count) = each((14, 61), (6, 141))
+  records = List.filled_by(sample_count, i => Sent {
+    channel: "HHZ",
+    start: i * spacing,
+    count: 1,
+    step: 10,
+    payload: [],
+  })
+
+  [run] = reply_for([File { grade: 1, records }]).runs else panic("it's one run")
+  expect run.sample_count == sample_count and (ticks_of(run.start), ticks_of(run.end)) == (0, 850)
+}
+
+test "a record that a clock stamped twice in one file loses to the later one, unreported" {
+  records = [0, 100, 100, 200].map(start => Sent {
+    channel: "HHZ",
+    start,
+    count: 10,
+    step: 10,
+    payload: [],
+  })
+
+  reply = reply_for([File { grade: 1, records }])
+  expect reply.records.map(record => record.position) == [0, 2, 3]
+  expect reply.runs.size == 1 and reply.segments.size == 5
+}
