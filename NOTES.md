@@ -22,7 +22,7 @@
 5. I never get a record with a flagged clock unless I ask for those.
 6. Trimming neither loses nor repeats a sample where one window ends and the next begins.
 7. Only a station adds to its own data, and only technicians flag clocks or let anyone in.
-8. Where two segments meet, their samples leave a hole or an overlap of at most half a sample. Any wider hole is a gap.
+8. Where two segments meet, their samples leave a hole or an overlap of at most half a sample. Any wider hole in a reply is a gap.
 
 ## Other rules that a user would notice
 - A station's or a channel's code has 1 to 32 of A-Z, 0-9, `.`, `-` and `_`, and starts with a letter or a digit.

@@ -1,7 +1,7 @@
 // Thins out the records that a bad clock has piled up, so that a page of them fits in memory.
 part of archive
 
-// It also starts early enough that no jitter beside it can reach the span.
+// Whether it covers the whole span, and starts so early that no jitter before it reaches that far.
 fn Record.lasts_through(self, span: Span) -> Bool {
   @span().start + @header.timing.slack() <= span.start and span.end <= @span().end
 }
@@ -31,8 +31,8 @@ fn BestCopies.thin(edit self, window: Span, flagged: [Span], max_records: Int) -
     record.header.timing.span_with_slack().overlaps(span)
   })
 
+  // A record that lasts through the span is replaced by a leader, and those are all still here.
   prove every _, dropped in old @best { @accounts_for(dropped, span, flagged) } by {
-    prove records.has(dropped)
     if dropped.lasts_through(span) {
       leader = needed.first_where(
         it => it.is_touched_by(flagged) == dropped.is_touched_by(flagged)
@@ -44,32 +44,7 @@ fn BestCopies.thin(edit self, window: Span, flagged: [Span], max_records: Int) -
     }
   }
 
-  prove every record: Record {
-    if (old self).accounts_for(record, window, flagged) { @accounts_for(record, span, flagged) }
-  } by {
-    if record.header.timing.span_with_slack().overlaps(span) {
-      middle = records.first_where(it => it.replaces(record, window, flagged)) else never
-      prove @accounts_for(middle, span, flagged)
-      last = @best.values().first_where(it => it.replaces(middle, span, flagged)) else never
-      replacing_carries_on(last, middle, record, span, window, flagged)
-    }
-  }
-
   span
-}
-
-proof fn replacing_carries_on(
-  last: Record,
-  middle: Record,
-  first: Record,
-  span: Span,
-  window: Span,
-  flagged: [Span],
-) {
-  require span.start == window.start and span.end <= window.end
-  require last.replaces(middle, span, flagged) and middle.replaces(first, window, flagged)
-
-  claim last.replaces(first, span, flagged)
 }
 
 // The best record with a flag and the best without. The first to start and the last to end stay

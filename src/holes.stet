@@ -16,6 +16,8 @@ pub fn report(segments: [Segment], records: [Record]) -> List<Segment> {
   }
 
   var shown = List<Segment>(), from = 0
+
+  // Each round takes one row, which may be empty, and the segment that ends it.
   while from < segments.size {
     invariant 0 <= from <= segments.size + 1
     invariant has_same_samples(shown, segments[..min(from, segments.size)], records)

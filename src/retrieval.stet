@@ -98,6 +98,8 @@ pub fn first_page(
   flags = flags_of(state, stream.station)
   flagged = flags.map(((_, flag)) => flag.period)
   found = state.archive.search(stream, window, flagged, limits.records)
+
+  // Each record is compared with each of the policy's periods, so it gets only those nearby.
   reach = reach_of(found.span, found.records)
   policy = ClockPolicy { periods: flagged.filter(it => it.overlaps(reach)), include_flagged }
   prove every record: Record {
@@ -121,7 +123,7 @@ pub fn first_page(
   WindowPage { span, selection: chosen, segments, policy, flags: shown_flags }
 }
 
-// With their ids.
+// All of the station's flags, with their ids.
 fn flags_of(state: State, station: Str) -> List<(Text, Flag)> {
   claim every id: Text {
     if state.flags.row((station, id)) is some(flag) {
@@ -133,11 +135,6 @@ fn flags_of(state: State, station: Str) -> List<(Text, Flag)> {
 
   rows = state.flags.all().under(station).to_list()
   prove every (key, flag) in rows { key.0 == station and state.flags.row(key) == flag }
-  prove every id: Text {
-    if state.flags.row((station, id)) is some(flag) {
-      any (_, stored) in rows { stored == flag }
-    }
-  }
 
   rows.map((((_, id), flag)) => (id, flag))
 }
@@ -186,6 +183,7 @@ pub proof fn seams_are_tight(state: State, stream: Stream, page: WindowPage) {
   prove every one in records {
     every other in records { one == other or one.rank() != other.rank() }
   } by {
+    // A rank has the file and the position, which name one stored record.
     archive.ranks_differ(state.archive, stream, one, other)
   }
 

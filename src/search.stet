@@ -177,6 +177,8 @@ fn Archive.search_class(
     prove @headers.row(key) == record.header
     prove if @is_valid() { @holds(stream, record) }
     if record.header.timing.span_with_slack().overlaps(span) { copies.add(record) }
+
+    // Thinning may free nothing, so it waits until there are twice as many.
     if copies.best.size > room {
       span = copies.thin(span, flagged, max_records)
       room = 2 * max(max_records, copies.best.size)

@@ -64,7 +64,6 @@ proof fn no_hole_is_hidden(reply: WindowJson, page: WindowPage, state: State, st
     }
   } by {
     prove holes.are_neighbors(segments, records, first, last)
-    prove holes.is_hole_small(segments[first], segments[last], records)
     hole_is_as_told(reply, page, state.archive, stream, first, last)
   }
 }
