@@ -1,6 +1,7 @@
 import random
 import ./model { Fault, File, Model, Sent, tick, time_at }
 import ./sources { Source, SourceRecord }
+import ./spans { second }
 import ./state { Station }
 import ./timing { Timing }
 
@@ -184,22 +185,7 @@ test "two seams around a segment with no samples add up to a gap" {
   expect gaps(reply, :no_samples) == [(100, 104)] and gaps(reply, :no_data).size == 2
 }
 
-// NOTES.md asks the owner about these two.
-test "jitter that always goes one way adds up within a run" {
-  // Either way, that's 85 s at one sample a second.
-  (spacing, sample_count) = each((14, 61), (6, 141))
-  records = List.filled_by(sample_count, i => Sent {
-    channel: "HHZ",
-    start: i * spacing,
-    count: 1,
-    step: 10,
-    payload: [],
-  })
-
-  [run] = reply_for([File { grade: 1, records }]).runs else panic("it's one run")
-  expect run.sample_count == sample_count and (ticks_of(run.start), ticks_of(run.end)) == (0, 850)
-}
-
+// NOTES.md asks the owner about this.
 test "a record that a clock stamped twice in one file loses to the later one, unreported" {
   records = [0, 100, 100, 200].map(start => Sent {
     channel: "HHZ",
@@ -212,4 +198,65 @@ test "a record that a clock stamped twice in one file loses to the later one, un
   reply = reply_for([File { grade: 1, records }])
   expect reply.records.map(record => record.position) == [0, 2, 3]
   expect reply.runs.size == 1 and reply.segments.size == 5
+}
+
+// The rest are examples of bad clocks. Their times are seconds after the start of 2026.
+type Seconds = Decimal(9)
+
+const new_year = 1_767_225_600 * second
+
+fn moment(seconds: Seconds) -> Timestamp { timestamp_of(new_year + seconds.units) }
+
+// Records at 100 samples a second, each with a payload of its own.
+fn records_at(starts: [Seconds], sample_count: Int) -> List<SourceRecord> {
+  List.filled_by(starts.size, i => SourceRecord {
+    channel: "HHZ",
+    timing: Timing { start: new_year + starts[i].units, sample_count, rate: 100 },
+    payload: "{i}".into_bytes(),
+  })
+}
+
+fn add_file(edit state: State, quality: Quality, records: [SourceRecord]) {
+  source = Source { station: "WEL", quality, records }
+  state.archive.add(source, source.id(), Moment.epoch())
+}
+
+fn state_with(quality: Quality, records: [SourceRecord]) -> State {
+  var state = State {}
+  state.stations.put("WEL", Station { registered_at: Moment.epoch() })
+  add_file(edit state, quality, records)
+  state
+}
+
+fn ask(state: State, start: Seconds = 0, end: Seconds = 86_400) -> WindowJson {
+  answer(state, stream, Wanted { start: moment(start), end: moment(end) })
+}
+
+// Each run's start and its count of samples.
+fn runs_of(reply: WindowJson) -> List<(Timestamp, Int)> {
+  reply.runs.map(run => (run.start, run.sample_count))
+}
+
+test "a clock that drifts starts a new run at each half sample" {
+  set_time_limit(120s)
+  (spacing, second_start): (Seconds, Seconds) = each((4.00004, 500.005), (3.99996, 499.995))
+  reply = ask(state_with(:card, records_at(List.filled_by(9_000, i => spacing * i), 400)))
+  expect reply.runs.map(run => run.sample_count) == List.filled(72, 50_000)
+  expect reply.runs[1].start == moment(second_start)
+  expect reply.segments.find_where(it => it is :gap(_)) == 9_000
+}
+
+test "jitter that doesn't add up leaves one run" {
+  (whole, jitter): (Seconds, Seconds) = (1, 0.004)
+  starts = List.filled_by(1_000, i => whole * i + jitter * (i % 2))
+  reply = ask(state_with(:card, records_at(starts, 100)))
+  expect runs_of(reply) == [(moment(0), 100_000)]
+}
+
+test "drift adds up across files, from the first sample in the window" {
+  var state = state_with(:live, records_at([0], 100))
+  add_file(edit state, :card, records_at([1.003], 100))
+  add_file(edit state, :reviewed, records_at([2.006], 100))
+  expect runs_of(ask(state)) == [(moment(0), 200), (moment(2.006), 100)]
+  expect runs_of(ask(state, 1.003, 3.006)) == [(moment(1.003), 200)]
 }
