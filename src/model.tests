@@ -333,6 +333,19 @@ pub fn draw_creeping_file(edit rng: Rng) -> File {
   File { grade: rng.below(3), records }
 }
 
+// A bad clock's records, each of which continues the last, with jitter that may lean one way.
+pub fn draw_drifting_file(edit rng: Rng) -> File {
+  var start = rng.between(-60, 60), records = List<Sent>()
+  (step, lean) = (if rng.chance(0.3) { 20 } else { 10 }, rng.between(-2, 2))
+  for _ in 0..rng.between(2, 14) {
+    sent = Sent { channel: "HHZ", start, count: rng.between(1, 3), step, payload: rng.bytes(1) }
+    start = sent.end() + lean + rng.between(-2, 2)
+    records.push(sent)
+  }
+
+  File { grade: rng.below(3), records }
+}
+
 pub fn draw_fault(edit rng: Rng) -> Fault {
   start = rng.between(-80, 160)
   Fault { start, end: start + rng.between(1, 20) }

@@ -66,6 +66,39 @@ spec fn RecordJson.time_of(self, index: Int) -> Int {
 
 spec fn RecordJson.half_sample(self) -> Int { 500_000_000_000_000_000 / @rate.units }
 
+spec fn WindowJson.has_true_runs(self) -> Bool {
+  (every position in 0..@segments.size {
+    (@keep_at(position) else 0) == 0 or any run in @runs { run.segments.has(position) }
+  })
+    and every run in @runs {
+      run.sample_count == @samples_in(run.segments) and every i, position in run.segments {
+        @is_on_time(position, run, @samples_in(run.segments[..i]))
+      }
+    }
+}
+
+spec fn WindowJson.samples_in(self, positions: [Int]) -> Int {
+  positions.sum(position => @keep_at(position) else 0)
+}
+
+// Whether the run has the right times for a segment's samples, which follow `before` others in it.
+spec fn WindowJson.is_on_time(self, position: Int, run: RunJson, before: Int) -> Bool {
+  some(:samples(samples)) = @segments.get(position) else return false
+  record = @records.get(samples.record) else return false
+  record.rate == run.rate and every i in 0..samples.keep {
+    by_record = scaled_time(record.start, record.rate, samples.skip + i)
+    by_run = scaled_time(run.start, run.rate, before + i)
+    2 * (by_record - by_run).abs() < one_sample
+  }
+}
+
+// A sample's time in nanoseconds, multiplied by its rate's units so that nothing is rounded.
+spec fn scaled_time(start: Timestamp, rate: Rate, index: Int) -> Int {
+  nanos_of(start) * rate.units + index * one_sample
+}
+
+const one_sample = 1_000_000_000_000_000_000
+
 spec fn RecordJson.shows(self, record: Record, archive: Archive, stream: Stream) -> Bool {
   codec.hex_decoded(@file) is some(file)
     and file == record.file[..]

@@ -105,6 +105,9 @@ fn answer(
   // After trimming, samples are never missing for more than half of one, unless a gap says so.
   claim if succeeds and state.archive.is_valid() { result.hides_no_hole() }
 
+  // Each kept sample is in a run, which puts it less than half a sample from where its record does.
+  claim if succeeds { result.has_true_runs() }
+
   // It says just what a page says, so what's proved of pages holds of it.
   claim if succeeds and state.archive.is_valid() {
     result.tells_a_page(state, stream, wanted.include_flagged)

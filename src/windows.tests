@@ -156,6 +156,21 @@ test "after trimming, each moment is within half a sample of a kept one, or in a
   }
 }
 
+test "a run's start and rate put each sample within half a sample of its own time" (seed: u64) {
+  var rng = random.new(seed), plain = Model {}
+  for _ in 0..rng.between(1, 3) { plain.files.push(model.draw_drifting_file(edit rng)) }
+  for _ in 0..rng.below(3) { plain.files.push(plain.draw_file(edit rng)) }
+
+  reply = reply_for(plain.files)
+  by_runs = reply.runs.flat_map(run => {
+    List.filled_by(run.sample_count, i => ticks_of(run.start) + i * 10_000_000_000 / run.rate.units)
+  })
+
+  kept = kept_samples(reply)
+  expect by_runs.size == kept.size
+  for i, sample in kept { expect 2 * (by_runs[i] - sample.at).abs() < sample.step }
+}
+
 test "another file never opens a gap in the data" (seed: u64) {
   files = draw_files(seed)
   earlier = gaps(reply_for(files[..5]), :no_data)
