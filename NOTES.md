@@ -9,7 +9,6 @@
 - **Can a file be taken back?** No. The spec has no deletion, so a wrong file can only be outranked or flagged.
 - **How exactly is a moment "covered once" after trimming?** To the nanosecond by the segments, and to within half a sample by the samples that each keeps.
 - **Should a better source win a stretch in which it has no sample?** It does, since a better source always wins, and a hole of over half a sample that this leaves is a `no_samples` gap. So a card whose stamps creep forward by less than half a sample for each record makes a gap even over good live data, until a reviewed copy is sent. The alternative is to let the worse source fill it.
-- **Should a run end when its jitter adds up?** It doesn't, since each record is compared only with the one before it. So stamps that drift one way make a single run with too few or too many samples for its length, such as 61 or 141 in 85 s at rate 1. The alternative is a new run at each half sample of drift.
 - **Should the server find timing faults by itself?** It reports only what technicians flag. If a clock steps back and stamps two records of one file alike, the later one is served, and the reply doesn't mention the other. The alternative is to list overlaps within a file as suspected faults.
 - **Should a technician's keys end when the technician is removed?** They don't, so that stations keep uploading. `GET /keys` shows who issued each. The alternative is to end just the researchers' keys.
 - **Should a pile of records at one moment be refused?** It's stored. But a page holds every record that starts or ends within half a sample of its edges, apart from exact copies of their times. So about 700,000 of those, such as stamps a nanosecond apart, make a window get 507 if it reaches or borders that moment, for good. Only that station's channel suffers. The alternatives are a limit on uploads, or letting a technician take a file back.
@@ -23,6 +22,7 @@
 6. Trimming neither loses nor repeats a sample where one window ends and the next begins.
 7. Only a station adds to its own data, and only technicians flag clocks or let anyone in.
 8. Where two segments meet, their samples leave a hole or an overlap of at most half a sample. Any wider hole in a reply is a gap.
+9. If I time any sample of a run in my reply from that run's `start` and `rate`, I'm within half a sample of the time that its own record gives it, apart from rounding to the nanosecond.
 
 ## Other rules that a user would notice
 - A station's or a channel's code has 1 to 32 of A-Z, 0-9, `.`, `-` and `_`, and starts with a letter or a digit.

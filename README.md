@@ -68,9 +68,10 @@ and the `field` at fault if there is one.
   `reason` `no_data`, `clock_fault` if only withheld records are there, or `no_samples` if records
   overlap there in such a way that trimming leaves no sample of them.
 - `records` has each chosen record once, whole, with its `file`, `position`, `quality` and `is_flagged`.
-- `runs` joins the kept samples into stretches at one rate, across files and sources, where each record
-  continues the last to within half a sample. That can add up, so time a sample from its own record's
-  `start`, and not from its run's.
+- `runs` joins the kept samples into stretches at one rate, across files and sources. A segment joins
+  the run before it if its first kept sample is less than half a sample from where the last segment's
+  end, and from where the run's `start` and `rate` put it. Otherwise it starts a new run, with no gap.
+  So you can time a run's samples from its `start`, and a clock that drifts gives several runs.
 - `clock_flags` has the flags that touch the window, or a record that reaches into it. The records
   on both sides of jitter reach across it.
 - **If `next` isn't null, the reply has only the first part of the window.** Ask again with that as
@@ -100,6 +101,8 @@ Proved of the reply to a window, against everything that's stored:
 - Unless a gap is between them, one kept sample and the next leave a hole of at most half of the longer
   one, plus a nanosecond. The same limit holds for segments that keep nothing beside a gap or an end of
   the reply, measured from where their samples would have been.
+- Each kept sample is in a run, whose `start` and `rate` put it less than half a sample from the time
+  that its own record gives it. A run's `sample_count` is the total that its segments keep.
 - A segment's `record`, `skip` and `keep` are those of the record that was chosen. That record lasts
   through the segment, apart from less than half a sample at its end.
 - Each record is a stored one of that channel, with its own payload. `is_flagged` says whether one of
@@ -137,8 +140,9 @@ Only tested, by comparing whole replies with the plain model in src/model.tests.
 jitter and ties, and are uploaded in any order and read in any pages:
 - Which record wins at equal quality, including how runs are measured, and which gets jitter.
 - That a `no_samples` gap is reported only where over half a sample is missing.
-- That a reply's `runs` and `clock_flags` are its page's. That `runs` has every kept sample, with the
-  right times and counts, in as few runs as it can, and that `clock_flags` has just the right flags.
+- That a reply's `runs` and `clock_flags` are its page's. That the runs are in order, have no segment
+  twice, end at the right times and are split only by the rules above, and that `clock_flags` has just
+  the right flags.
 - That a payload comes back byte for byte over HTTP.
 
 Only tested, in other ways:

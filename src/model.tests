@@ -186,17 +186,20 @@ fn joined(held: [Held]) -> List<Held> {
 data Sample { at: Int, sent: Sent, part: Int, gaps_before: Int }
 
 fn runs_of(samples: [Sample]) -> List<Joined> {
-  var runs = List<Joined>()
+  var runs = List<Joined>(), due = 0  // where the last run puts its next sample
   for i, Sample { at, sent, part, gaps_before } in samples {
     is_next = samples.get(i - 1) is some(last)
       and last.gaps_before == gaps_before
       and last.sent.step == sent.step
       and 2 * (at - last.at - sent.step).abs() < sent.step
+      and 2 * (at - due).abs() < sent.step
     (start, end) = (time_at(at), time_at(at + sent.step))
     if not is_next {
       runs.push(Joined { start, end, rate: sent.rate(), sample_count: 0, segments: [] })
+      due = at
     }
 
+    due += sent.step
     edit run = runs[runs.size - 1]
     run.end = end
     run.sample_count += 1

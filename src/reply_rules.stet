@@ -69,12 +69,13 @@ spec fn RecordJson.half_sample(self) -> Int { 500_000_000_000_000_000 / @rate.un
 spec fn WindowJson.has_true_runs(self) -> Bool {
   (every position in 0..@segments.size {
     (@keep_at(position) else 0) == 0 or any run in @runs { run.segments.has(position) }
-  })
-    and every run in @runs {
-      run.sample_count == @samples_in(run.segments) and every i, position in run.segments {
-        @is_on_time(position, run, @samples_in(run.segments[..i]))
-      }
-    }
+  }) and every run in @runs { @is_true_run(run) }
+}
+
+spec fn WindowJson.is_true_run(self, run: RunJson) -> Bool {
+  run.sample_count == @samples_in(run.segments) and every i, position in run.segments {
+    @is_on_time(position, run, @samples_in(run.segments[..i]))
+  }
 }
 
 spec fn WindowJson.samples_in(self, positions: [Int]) -> Int {

@@ -38,7 +38,7 @@ pub fn lengths_in_file(records: [SourceRecord]) -> List<Int> {
 pub data Run { span: Span, rate: Rate, sample_count: Int, segments: List<Int> }
 
 // The span and the record's timing of the segment at this position, unless it's a gap.
-spec fn part_at(segments: [Segment], timings: [Timing], position: Int) -> (Span, Timing)? {
+pub spec fn part_at(segments: [Segment], timings: [Timing], position: Int) -> (Span, Timing)? {
   segment = try segments.get(position)
   :record(index) = segment.cover else return none
   (segment.span, try timings.get(index))
@@ -60,10 +60,34 @@ spec fn Run.is_unbroken(self, segments: [Segment], timings: [Timing]) -> Bool {
   }
 }
 
+pub spec fn keep_at(segments: [Segment], timings: [Timing], position: Int) -> Int {
+  (span, timing) = part_at(segments, timings, position) else return 0
+  timing.trim_to(span).keep
+}
+
+pub spec fn samples_in(segments: [Segment], timings: [Timing], positions: [Int]) -> Int {
+  positions.sum(position => keep_at(segments, timings, position))
+}
+
+// Each segment's samples start less than half a sample from where the run puts them.
+pub spec fn Run.keeps_time(self, segments: [Segment], timings: [Timing]) -> Bool {
+  @sample_count == samples_in(segments, timings, @segments) and every i, position in @segments {
+    before = samples_in(segments, timings, @segments[..i])
+    part_at(segments, timings, position) is some((span, timing))
+      and timing.rate == @rate
+      and 0 <= before <= @sample_count
+      and timing.is_on_time(timing.trim_to(span).skip, @span.start, before)
+  }
+}
+
 // Joins what's left of the chosen records after trimming. A segment that keeps no sample is in no
-// run, and doesn't end one.
+// run, and doesn't end one. A run ends once its jitter adds up to half a sample.
 pub fn join(segments: [Segment], timings: [Timing]) -> List<Run> {
   claim every run in result { run.is_unbroken(segments, timings) }
+  claim every run in result { run.keeps_time(segments, timings) }
+  claim every position in 0..segments.size {
+    keep_at(segments, timings, position) == 0 or any run in result { run.segments.has(position) }
+  }
 
   var joined = List<Run>(), is_after_gap = false
   for position, segment in segments {
@@ -82,12 +106,13 @@ pub fn join(segments: [Segment], timings: [Timing]) -> List<Run> {
       and joined.last() is some(last)
       and last.rate == timing.rate
       and (kept.start - last.span.end).abs() < timing.slack()
+      and timing.is_on_time(skip, last.span.start, last.sample_count)
     if not is_continuation {
       joined.push(Run { span: kept, rate: timing.rate, sample_count: 0, segments: [] })
     }
 
     edit run = joined[joined.size - 1]
-    run.span = run.span.hull(kept)
+    run.span = Span { start: run.span.start, end: kept.end }
     run.sample_count += keep
     run.segments.push(position)
     is_after_gap = false

@@ -45,6 +45,13 @@ pub fn Timing.span_with_slack(self) -> Span {
 
 fn Timing.is_continued_at(self, start: Int) -> Bool { (start - @span().end).abs() < @slack() }
 
+// Whether the sample at `index` is less than half a sample from where a run puts it, if the run has
+// `count` others before it. Nothing is rounded.
+pub fn Timing.is_on_time(self, index: Int, run_start: Int, count: Int) -> Bool {
+  lateness = (i128(@start) - run_start) * @rate.units + (i128(index) - count) * scale
+  2 * lateness.abs() < scale
+}
+
 // Whether `next` continues this record, after a hole that's too short to be missing a sample.
 pub spec fn Timing.has_hole_before(self, next: Timing) -> Bool {
   @rate == next.rate and @span().end < next.start < @span().end + @slack()

@@ -39,3 +39,10 @@ test "a record has to end by the year 2200" {
   expect not ends_in_range(spans.latest - spans.second, 101, 100)
   expect not ends_in_range(spans.earliest, 1_000_000_000, 0.000_001)
 }
+
+test "a sample is on time until it's half a sample out, even where that's no whole nanosecond" {
+  // Half a sample is 166,666,666.67 ns, and the run puts its fourth at 1 s.
+  (lateness, sign) = (each(166_666_666, 166_666_667), each(-1, 1))
+  thirds = Timing { start: spans.second + sign * lateness, sample_count: 1, rate: 3 }
+  expect thirds.is_on_time(0, run_start: 0, count: 3) == (lateness == 166_666_666)
+}

@@ -18,7 +18,7 @@ import ./sources { Payload, Quality }
 import ./spans { Span, nanos_of, timestamp_of }
 import ./state { database, State }
 import ./timeline { GapReason, Segment }
-import ./timing { Rate }
+import ./timing { Rate, Timing }
 
 pub fn add_routes(edit router: http.Router<Text>) {
   // A page can't end inside one instant, and a stuck clock may have stamped a million records with
@@ -123,12 +123,14 @@ fn answer(
 
 fn window_json(archive: Archive, stream: Stream, window: Span, page: WindowPage) -> WindowJson {
   claim result.tells(page, archive, stream)
+  claim result.has_true_runs()
   claim result.next == if page.span.end < window.end { some(result.end) } else { none }
 
   chosen = page.selection
   (segments, used) = segments_json(page)
-  joined = runs.join(page.segments, chosen.records.map(record => record.header.timing))
-  WindowJson {
+  timings = chosen.records.map(record => record.header.timing)
+  joined = runs.join(page.segments, timings)
+  reply = WindowJson {
     start: timestamp_of(page.span.start),
     end: timestamp_of(page.span.end),
     next: if page.span.end < window.end { timestamp_of(page.span.end) } else { none },
@@ -137,6 +139,9 @@ fn window_json(archive: Archive, stream: Stream, window: Span, page: WindowPage)
     clock_flags: page.flags.map(((id, flag)) => clock_flags.flag_json(id, flag)),
     records: used.map(index => record_json(archive, stream, chosen.records[index], page.policy)),
   }
+
+  proof runs_carry_over(reply, page.segments, timings, joined)
+  reply
 }
 
 // Also returns the records that the reply has to list, by their positions in the selection.

@@ -33,6 +33,8 @@ fn draw_archive(edit rng: random.Rng) -> (Model, State) {
   for _ in 0..rng.between(1, 7) {
     file = if rng.chance(0.15) {
       model.draw_creeping_file(edit rng)
+    } else if rng.chance(0.15) {
+      model.draw_drifting_file(edit rng)
     } else {
       plain.draw_file(edit rng)
     }
@@ -198,6 +200,22 @@ test "two seams around a segment with no samples add up to a gap" {
   reply = reply_for([slow_file(2, 0, 10), slow_file(1, 4, 10), slow_file(0, 8, 20)])
   expect reply.runs.map(run => (ticks_of(run.start), ticks_of(run.end))) == [(0, 100), (108, 208)]
   expect gaps(reply, :no_samples) == [(100, 104)] and gaps(reply, :no_data).size == 2
+}
+
+test "jitter that always goes one way ends a run, and opens no gap" {
+  // Either way, that's 85 s at one sample a second.
+  (spacing, sample_count) = each((14, 61), (6, 141))
+  records = List.filled_by(sample_count, i => Sent {
+    channel: "HHZ",
+    start: i * spacing,
+    count: 1,
+    step: 10,
+    payload: [],
+  })
+
+  reply = reply_for([File { grade: 1, records }])
+  expect reply.runs.map(run => run.sample_count) == List.filled(sample_count / 2, 2) + [1]
+  expect reply.segments.count(it => it is :gap(_)) == 2
 }
 
 // NOTES.md asks the owner about this.

@@ -119,3 +119,74 @@ proof fn segment_is_best(
     }
   }
 }
+
+// The reply has these segments, trimmed by these timings.
+spec fn WindowJson.has_trims(self, segments: [Segment], timings: [Timing]) -> Bool {
+  @segments.size == segments.size and every position, segment in @segments {
+    match segment {
+      :gap(_) => segments[position].cover is :gap(_)
+      :samples(samples) => runs.part_at(segments, timings, position) is some((span, timing))
+        and samples.skip == timing.trim_to(span).skip
+        and samples.keep == timing.trim_to(span).keep
+        and @records.get(samples.record) is some(shown)
+        and nanos_of(shown.start) == timing.start
+        and shown.rate == timing.rate
+    }
+  }
+}
+
+proof fn runs_carry_over(reply: WindowJson, segments: [Segment], timings: [Timing], joined: [Run]) {
+  require reply.has_trims(segments, timings) and reply.runs.size == joined.size
+  require every i, run in joined {
+    reply.runs[i].shows(run) and run.keeps_time(segments, timings)
+  }
+
+  require every position in 0..segments.size {
+    runs.keep_at(segments, timings, position) == 0
+      or any run in joined { run.segments.has(position) }
+  }
+
+  claim reply.has_true_runs()
+
+  prove every i, shown in reply.runs { reply.is_true_run(shown) } by {
+    run_is_true(reply, segments, timings, joined[i], shown)
+  }
+}
+
+spec fn RunJson.shows(self, run: Run) -> Bool {
+  nanos_of(@start) == run.span.start
+    and @rate == run.rate
+    and @sample_count == run.sample_count
+    and @segments == run.segments
+}
+
+proof fn run_is_true(
+  reply: WindowJson,
+  segments: [Segment],
+  timings: [Timing],
+  run: Run,
+  shown: RunJson,
+) {
+  require reply.has_trims(segments, timings)
+    and shown.shows(run)
+    and run.keeps_time(segments, timings)
+
+  claim reply.is_true_run(shown)
+
+  counts_agree(reply, segments, timings, run.segments)
+  prove every i, position in run.segments {
+    reply.is_on_time(position, shown, reply.samples_in(run.segments[..i]))
+  } by {
+    counts_agree(reply, segments, timings, run.segments[..i])
+  }
+}
+
+proof fn counts_agree(reply: WindowJson, segments: [Segment], timings: [Timing], positions: [Int]) {
+  require reply.has_trims(segments, timings)
+
+  claim reply.samples_in(positions) == runs.samples_in(segments, timings, positions)
+
+  prove every position in positions {
+    (reply.keep_at(position) else 0) == runs.keep_at(segments, timings, position)
+  }
+}
