@@ -430,6 +430,24 @@ test "jitter before a withheld record is withheld too, and its flag is shown" wi
   })
 }
 
+test "a record that a clock stamped like another of its file says so, and has its own run"
+    with scenarios {
+  with_server(() => {
+    records = [("00", "a"), ("10", "b"), ("10", "c"), ("20", "d")].map(((stamp, payload)) => {
+      record(stamp, 1_000, payload).replace(`"rate":10`, `"rate":100`)
+    })
+
+    expect upload(new_station("WEL"), file("card", records)).status() == 201
+    reply = technician().get(window_path("00", "30"))
+    expect reply.int_at("records.size") == 3 and reply.int_at("runs.size") == 3
+    for i, position in [0, 2, 3] {
+      expect reply.int_at("records.{i}.position") == position
+      expect reply.json_at("records.{i}.overlaps_own_file") == "{position == 2}"
+      expect reply.int_at("runs.{i}.sample_count") == 1_000
+    }
+  })
+}
+
 test "a station's channels are listed with the time that they reach over" with scenarios {
   with_server(() => {
     expect technician().get("/stations/WEL/channels").status() == 404

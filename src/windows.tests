@@ -218,21 +218,6 @@ test "jitter that always goes one way ends a run, and opens no gap" {
   expect reply.segments.count(it => it is :gap(_)) == 2
 }
 
-// NOTES.md asks the owner about this.
-test "a record that a clock stamped twice in one file loses to the later one, unreported" {
-  records = [0, 100, 100, 200].map(start => Sent {
-    channel: "HHZ",
-    start,
-    count: 10,
-    step: 10,
-    payload: [],
-  })
-
-  reply = reply_for([File { grade: 1, records }])
-  expect reply.records.map(record => record.position) == [0, 2, 3]
-  expect reply.runs.size == 1 and reply.segments.size == 5
-}
-
 // The rest are examples of bad clocks. Their times are seconds after the start of 2026.
 type Seconds = Decimal(9)
 
