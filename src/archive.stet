@@ -87,6 +87,17 @@ pub spec fn Archive.payload_of(self, stream: Stream, record: Record) -> Payload?
   @payloads.row(key_of(stream, record))
 }
 
+// Whether another record of its file and channel overlaps it, and isn't an exact repeat.
+pub spec fn Archive.overlaps_own_file(self, stream: Stream, record: Record) -> Bool {
+  any other: Record {
+    @holds(stream, other)
+      and other.file == record.file
+      and record.header.timing.shares_half_a_sample(other.header.timing)
+      and (other.header.timing != record.header.timing
+        or @payload_of(stream, other) != @payload_of(stream, record))
+  }
+}
+
 pub spec fn Archive.is_valid(self) -> Bool { @has_right_keys() and @has_no_namesakes() }
 
 // Each header is under the key that it should have, and has a payload and a file.

@@ -257,10 +257,8 @@ test "a record comes back as it was sent, and only for its own channel" with sce
         "ID",
         id,
       )
-        + `"sample_count":10,"rate":10.000000000,"is_flagged":false,"payload":"BYTES"}]`.replace(
-          "BYTES",
-          every_byte,
-        )
+        + `"sample_count":10,"rate":10.000000000,"is_flagged":false,"overlaps_own_file":false,`
+        + `"payload":"BYTES"}]`.replace("BYTES", every_byte)
   })
 }
 

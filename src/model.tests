@@ -71,6 +71,7 @@ pub data Served {
   sample_count: Int,
   rate: Rate,
   is_flagged: Bool,
+  overlaps_own_file: Bool,
   payload: List<u8>,
 }
 
@@ -95,6 +96,13 @@ fn run_length(file: File, record: Sent) -> Int {
   end - start
 }
 
+fn overlaps_own_file(file: File, record: Sent) -> Bool {
+  file.records.any(other => {
+    overlap = min(record.end(), other.end()) - max(record.start, other.start)
+    other.channel == record.channel and other != record and 2 * overlap >= record.step
+  })
+}
+
 fn Model.known(self, include_flagged: Bool) -> List<Known> {
   var known = List<Known>()
   for file in @files {
@@ -111,6 +119,7 @@ fn Model.known(self, include_flagged: Bool) -> List<Known> {
         sample_count: sent.count,
         rate: sent.rate(),
         is_flagged,
+        overlaps_own_file: overlaps_own_file(file, sent),
         payload: sent.payload,
       }
 
@@ -183,16 +192,17 @@ fn joined(held: [Held]) -> List<Held> {
 }
 
 // A sample that's kept, and how many gaps come before it.
-data Sample { at: Int, sent: Sent, part: Int, gaps_before: Int }
+data Sample { at: Int, sent: Sent, served: Served, part: Int, gaps_before: Int }
 
 fn runs_of(samples: [Sample]) -> List<Joined> {
   var runs = List<Joined>(), due = 0  // where the last run puts its next sample
-  for i, Sample { at, sent, part, gaps_before } in samples {
+  for i, Sample { at, sent, served, part, gaps_before } in samples {
     is_next = samples.get(i - 1) is some(last)
       and last.gaps_before == gaps_before
       and last.sent.step == sent.step
       and 2 * (at - last.at - sent.step).abs() < sent.step
       and 2 * (at - due).abs() < sent.step
+      and (last.served == served or not (last.served.overlaps_own_file or served.overlaps_own_file))
     (start, end) = (time_at(at), time_at(at + sent.step))
     if not is_next {
       runs.push(Joined { start, end, rate: sent.rate(), sample_count: 0, segments: [] })
@@ -254,7 +264,7 @@ fn Model.answer(self, asked: Question, end: Int) -> Answer {
         kept = times.filter(at => from <= at + sent.step / 2 < to)
         gaps_before = segments.count(it => it.reason is not none)
         for at in kept {
-          samples.push(Sample { at, sent, part: segments.size, gaps_before })
+          samples.push(Sample { at, sent, served, part: segments.size, gaps_before })
         }
 
         records.push_unique(served)

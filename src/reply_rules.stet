@@ -121,6 +121,27 @@ spec fn RecordJson.may_be_sent(self, state: State, stream: Stream, include_flagg
   (include_flagged or not @is_flagged) and any stored: Record { @is_copy_of(stored, state, stream) }
 }
 
+spec fn RecordJson.has_true_mark(self, archive: Archive, stream: Stream) -> Bool {
+  any stored: Record {
+    archive.holds(stream, stored)
+      and @shows(stored, archive, stream)
+      and @overlaps_own_file == archive.overlaps_own_file(stream, stored)
+  }
+}
+
+spec fn WindowJson.keeps_marked_apart(self, run: RunJson) -> Bool {
+  every position in run.segments {
+    if @record_at(position) is some(index) and @records.get(index)?.overlaps_own_file == true {
+      every other in run.segments { @record_at(other) == index }
+    }
+  }
+}
+
+spec fn WindowJson.record_at(self, position: Int) -> Int? {
+  :samples(samples) = try @segments.get(position) else return none
+  samples.record
+}
+
 spec fn is_best_stored(
   segment: SegmentJson,
   records: [RecordJson],

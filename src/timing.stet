@@ -57,6 +57,19 @@ pub spec fn Timing.has_hole_before(self, next: Timing) -> Bool {
   @rate == next.rate and @span().end < next.start < @span().end + @slack()
 }
 
+// Whether the two overlap by at least half of one of this record's samples. Times are multiplied by
+// both rates' units, so that nothing is rounded.
+pub spec fn Timing.shares_half_a_sample(self, other: Timing) -> Bool {
+  (sample, other_sample) = (scale * other.rate.units, scale * @rate.units)
+  nanosecond = @rate.units * other.rate.units
+  end = min(
+    @start * nanosecond + @sample_count * sample,
+    other.start * nanosecond + other.sample_count * other_sample,
+  )
+
+  2 * (end - max(@start, other.start) * nanosecond) >= sample
+}
+
 // Drop the first `skip` samples, and use the next `keep`.
 pub data Trim { skip: Int, keep: Int }
 

@@ -67,6 +67,7 @@ data RecordJson {
   sample_count: Int,
   rate: Rate,
   is_flagged: Bool,
+  overlaps_own_file: Bool,
   payload: Payload,
 }
 
@@ -107,6 +108,16 @@ fn answer(
 
   // Each kept sample is in a run, which puts it less than half a sample from where its record does.
   claim if succeeds { result.has_true_runs() }
+
+  // A record is marked just when a different one of its file overlaps it, wherever that one is.
+  claim if succeeds and state.archive.is_valid() {
+    every shown in result.records { shown.has_true_mark(state.archive, stream) }
+  }
+
+  // A marked record shares a run with no other.
+  claim if succeeds {
+    every run in result.runs { result.keeps_marked_apart(run) }
+  }
 
   // It says just what a page says, so what's proved of pages holds of it.
   claim if succeeds and state.archive.is_valid() {
@@ -196,6 +207,7 @@ fn record_json(
     sample_count: timing.sample_count,
     rate: timing.rate,
     is_flagged: policy.is_flagged(record),
+    overlaps_own_file: false,
     payload: archive.payload(stream, record),
   }
 }

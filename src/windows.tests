@@ -255,6 +255,11 @@ fn runs_of(reply: WindowJson) -> List<(Timestamp, Int)> {
   reply.runs.map(run => (run.start, run.sample_count))
 }
 
+// Each record's position in its file, and whether it's marked.
+fn marks_of(reply: WindowJson) -> List<(Int, Bool)> {
+  reply.records.map(record => (record.position, record.overlaps_own_file))
+}
+
 test "a clock that drifts starts a new run at each half sample" {
   set_time_limit(120s)
   (spacing, second_start): (Seconds, Seconds) = each((4.00004, 500.005), (3.99996, 499.995))
@@ -262,6 +267,7 @@ test "a clock that drifts starts a new run at each half sample" {
   expect reply.runs.map(run => run.sample_count) == List.filled(72, 50_000)
   expect reply.runs[1].start == moment(second_start)
   expect reply.segments.find_where(it => it is :gap(_)) == 9_000
+  expect not reply.records.any(it => it.overlaps_own_file)
 }
 
 test "jitter that doesn't add up leaves one run" {
@@ -269,6 +275,7 @@ test "jitter that doesn't add up leaves one run" {
   starts = List.filled_by(1_000, i => whole * i + jitter * (i % 2))
   reply = ask(state_with(:card, records_at(starts, 100)))
   expect runs_of(reply) == [(moment(0), 100_000)]
+  expect not reply.records.any(it => it.overlaps_own_file)
 }
 
 test "drift adds up across files, from the first sample in the window" {
@@ -277,4 +284,53 @@ test "drift adds up across files, from the first sample in the window" {
   add_file(edit state, :reviewed, records_at([2.006], 100))
   expect runs_of(ask(state)) == [(moment(0), 200), (moment(2.006), 100)]
   expect runs_of(ask(state, 1.003, 3.006)) == [(moment(1.003), 200)]
+}
+
+test "an exact repeat isn't marked, and doesn't end a run" {
+  var records = records_at([0, 10, 10, 20], 1_000)
+  records[2].payload = records[1].payload
+  reply = ask(state_with(:card, records))
+  expect marks_of(reply) == [(0, false), (2, false), (3, false)]
+  expect runs_of(reply) == [(moment(0), 3_000)] and reply.segments.size == 4
+}
+
+test "a step back is marked, even if the other record is outside the window or withheld" {
+  var state = state_with(:card, records_at([0, 10, 15], 1_000))
+  expect marks_of(ask(state)) == [(0, false), (1, true), (2, true)]
+  expect runs_of(ask(state)) == [(moment(0), 1_000), (moment(10), 500), (moment(15), 1_000)]
+  expect ask(state).runs.map(run => run.end) == [moment(10), moment(15), moment(25)]
+  expect marks_of(ask(state, 11, 12)) == [(1, true)]
+
+  add_flag(edit state, "WEL", Fault { start: ticks_of(moment(24)), end: ticks_of(moment(25)) })
+  flagged = ask(state, 0, 25)
+  expect marks_of(flagged) == [(0, false), (1, true)]
+  expect flagged.segments[1..] == [
+    :samples(SamplesJson { start: moment(10), end: moment(20), record: 1, skip: 0, keep: 1_000 }),
+    :gap(GapJson { start: moment(20), end: moment(25), reason: :clock_fault }),
+  ]
+}
+
+test "an overlap of half a sample is marked, and a shorter one is jitter" {
+  expect marks_of(ask(state_with(:card, records_at([0, 9.995], 1_000)))) == [(0, true), (1, true)]
+
+  jittered = ask(state_with(:card, records_at([0, 9.995_000_001], 1_000)))
+  expect marks_of(jittered) == [(0, false), (1, false)]
+  expect runs_of(jittered) == [(moment(0), 2_000)]
+}
+
+test "an overlap with another file or another channel isn't marked" {
+  var records = records_at([0, 5], 1_000)
+  var two_files = state_with(:card, records[..1])
+  add_file(edit two_files, :card, records[1..])
+  expect marks_of(ask(two_files)) == [(0, false), (0, false)]
+
+  moved = each(0, 1)
+  records[moved].channel = "HHN"
+  expect marks_of(ask(state_with(:card, records))) == [(1 - moved, false)]
+}
+
+test "each record measures an overlap in its own samples" {
+  var records = records_at([0, 9.9], 1_000)
+  records[0].timing = Timing { start: new_year, sample_count: 10, rate: 1 }
+  expect marks_of(ask(state_with(:card, records))) == [(0, false), (1, true)]
 }
