@@ -70,6 +70,31 @@ pub spec fn Timing.shares_half_a_sample(self, other: Timing) -> Bool {
   2 * (end - max(@start, other.start) * nanosecond) >= sample
 }
 
+pub fn Timing.is_overlapped_by(self, other: Timing) -> Bool {
+  claim result == @shares_half_a_sample(other)
+
+  from = max(@start, other.start)
+  @lasts_half_a_sample(from, @rate) and other.lasts_half_a_sample(from, @rate)
+}
+
+// Whether it goes on after `from` for at least half of a sample at `rate`.
+fn Timing.lasts_half_a_sample(self, from: Int, rate: Rate) -> Bool {
+  claim result
+    == (2 * (@sample_count * scale - (from - @start) * @rate.units) * rate.units >= scale * @rate.units)
+  claim if result { from < @span().end }
+
+  // This divides by `rate`, since the product wouldn't fit.
+  left = i128(@sample_count) * scale - (i128(from) - @start) * @rate.units
+  left > (i128(scale / 2) * @rate.units - 1) / rate.units
+}
+
+pub proof fn spans_overlap(timing: Timing, other: Timing) {
+  claim if timing.shares_half_a_sample(other) { timing.span().overlaps(other.span()) }
+
+  // The code's own test compares each end with the later start.
+  prove timing.is_overlapped_by(other) == timing.shares_half_a_sample(other)
+}
+
 // Drop the first `skip` samples, and use the next `keep`.
 pub data Trim { skip: Int, keep: Int }
 
