@@ -9,7 +9,6 @@
 - **Can a file be taken back?** No. The spec has no deletion, so a wrong file can only be outranked or flagged.
 - **How exactly is a moment "covered once" after trimming?** To the nanosecond by the segments, and to within half a sample by the samples that each keeps.
 - **Should a better source win a stretch in which it has no sample?** It does, since a better source always wins, and a hole of over half a sample that this leaves is a `no_samples` gap. So a card whose stamps creep forward by less than half a sample for each record makes a gap even over good live data, until a reviewed copy is sent. The alternative is to let the worse source fill it.
-- **Should the server find timing faults by itself?** It reports only what technicians flag. If a clock steps back and stamps two records of one file alike, the later one is served, and the reply doesn't mention the other. The alternative is to list overlaps within a file as suspected faults.
 - **Should a technician's keys end when the technician is removed?** They don't, so that stations keep uploading. `GET /keys` shows who issued each. The alternative is to end just the researchers' keys.
 - **Should a pile of records at one moment be refused?** It's stored. But a page holds every record that starts or ends within half a sample of its edges, apart from exact copies of their times. So about 700,000 of those, such as stamps a nanosecond apart, make a window get 507 if it reaches or borders that moment, for good. Only that station's channel suffers. The alternatives are a limit on uploads, or letting a technician take a file back.
 
@@ -23,6 +22,7 @@
 7. Only a station adds to its own data, and only technicians flag clocks or let anyone in.
 8. Where two segments meet, their samples leave a hole or an overlap of at most half a sample. Any wider hole in a reply is a gap.
 9. If I time any sample of a run in my reply from that run's `start` and `rate`, I'm within half a sample of the time that its own record gives it, apart from rounding to the nanosecond.
+10. I'm always told when a record that I get overlaps a different one of its own file and channel by half of one of its samples or more, whatever window I ask for.
 
 ## Other rules that a user would notice
 - A station's or a channel's code has 1 to 32 of A-Z, 0-9, `.`, `-` and `_`, and starts with a letter or a digit.
@@ -38,4 +38,6 @@
 - A station has up to 10,000 flags, and a flag's reason has 1 to 500 bytes.
 - A window on a station that isn't registered gets 404. One on a channel that has no data is a single gap.
 - Each page of a window shows the data as it is when that page is asked for, and a run ends with its page.
+- Drift and overlaps are measured exactly, even at a rate whose samples don't last a whole number of nanoseconds.
+- A record that overlaps its own file ends no run where it keeps no sample.
 - A station's key only uploads, and can't read.

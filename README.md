@@ -68,10 +68,15 @@ and the `field` at fault if there is one.
   `reason` `no_data`, `clock_fault` if only withheld records are there, or `no_samples` if records
   overlap there in such a way that trimming leaves no sample of them.
 - `records` has each chosen record once, whole, with its `file`, `position`, `quality` and `is_flagged`.
+- A record's `overlaps_own_file` warns of a clock that stepped back. The record is *marked* in this way
+  if another of its file and channel, at any rate, overlaps it by at least half of one of its own
+  samples. That one counts even if it's outranked, withheld or outside the window, but not if it's an
+  exact repeat, with the same start, sample count, rate and payload. A mark withholds nothing.
 - `runs` joins the kept samples into stretches at one rate, across files and sources. A segment joins
   the run before it if its first kept sample is less than half a sample from where the last segment's
   end, and from where the run's `start` and `rate` put it. Otherwise it starts a new run, with no gap.
   So you can time a run's samples from its `start`, and a clock that drifts gives several runs.
+  A marked record shares a run with no other record.
 - `clock_flags` has the flags that touch the window, or a record that reaches into it. The records
   on both sides of jitter reach across it.
 - **If `next` isn't null, the reply has only the first part of the window.** Ask again with that as
@@ -107,6 +112,8 @@ Proved of the reply to a window, against everything that's stored:
   through the segment, apart from less than half a sample at its end.
 - Each record is a stored one of that channel, with its own payload. `is_flagged` says whether one of
   its station's flags touches it, and no such record is there unless it was asked for.
+- A record is marked just when a different stored record of its file and channel overlaps it by half
+  of one of its samples or more, and then it shares a run with no other.
 
 Proved of the pages that replies are made from:
 - Trimming keeps exactly the samples whose middles are in the segment. So two cuts that meet in a
@@ -123,15 +130,16 @@ Proved of uploads:
 - A new file whose records are in range is accepted if it fits in the quota. The archive gains just
   its records, with the times and payloads that were sent. Any other file changes nothing.
 - Storing two files in either order leaves the same records, with the same ranks.
-- No route changes or removes an archived record or payload.
+- No route changes or removes an archived record, payload or mark.
 
 Where the proofs stop:
 - They take the store's word for its tables, and say nothing of a request that panics or runs out of
   memory or time.
 - They start from a request that has been parsed, and end before the reply is written as JSON. The two
   handlers that pass these along are only tested.
-- Most rely on each record being stored once, under its own key. That's proved of a new archive and of
-  every route, but nothing checks it of the files that a server starts from.
+- Most rely on each record being stored once, under its own key, and the one about marks relies on the
+  stored marks being right. Both are proved of a new archive and of every route, but nothing checks
+  them of the files that a server starts from.
 
 Checked on every change to the data, and tested: only a station adds to its own data, only
 technicians change stations, keys and flags, and a station's flags are limited.

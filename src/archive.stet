@@ -1,7 +1,8 @@
 // The stored records. Only this module can edit the tables, and it never removes anything.
-part search, crowds
+part search, crowds, proofs/archive
 
 import server/store
+import ./overlaps
 import ./ranks { Rank }
 import ./runs
 import ./sources { FileId, Payload, Quality, Source, SourceRecord }
@@ -67,6 +68,8 @@ pub type Archive {
   files: store.Table<(Text, FileId), StoredFile, store.OnDisk> = store.Table(),
   headers: store.Table<RecordKey, Header, store.OnDisk> = store.Table(),
   payloads: store.Table<RecordKey, Payload, store.OnDisk> = store.Table(),
+  // the records that overlap their own file
+  marks: store.Table<RecordKey, (), store.OnDisk> = store.Table(),
   // by station and code
   pub readonly channels: store.Table<(Text, Text), Channel, store.OnDisk> = store.Table(),
 }
@@ -96,6 +99,22 @@ pub spec fn Archive.overlaps_own_file(self, stream: Stream, record: Record) -> B
       and (other.header.timing != record.header.timing
         or @payload_of(stream, other) != @payload_of(stream, record))
   }
+}
+
+pub spec fn Archive.holds_mark(self, stream: Stream, record: Record) -> Bool {
+  @marks.row(key_of(stream, record)) is not none
+}
+
+// Just the stored records that overlap their own file are marked.
+pub spec fn Archive.has_right_marks(self) -> Bool {
+  (every key: RecordKey { @marks.row(key) is none or @headers.row(key) is not none })
+    and every stream: Stream {
+      every record: Record {
+        if @holds(stream, record) {
+          @holds_mark(stream, record) == @overlaps_own_file(stream, record)
+        }
+      }
+    }
 }
 
 pub spec fn Archive.is_valid(self) -> Bool { @has_right_keys() and @has_no_namesakes() }
@@ -154,6 +173,7 @@ pub spec fn is_from(
 // `file` is the source's id, which takes too long to work out while other writers wait.
 pub fn Archive.add(edit self, source: Source, file: FileId, now: Moment) {
   claim if (old self).is_valid() { @is_valid() }
+  claim if (old self).is_valid() and (old self).has_right_marks() { @has_right_marks() }
 
   // It gains just the file's records, each with the payload that was sent.
   claim @has_gained(
@@ -167,6 +187,7 @@ pub fn Archive.add(edit self, source: Source, file: FileId, now: Moment) {
   @files.insert((source.station, file), StoredFile { received_at: now })
   @usage.put(source.station, @bytes_used(source.station) + source.stored_bytes())
   run_lengths = runs.lengths_in_file(source.records)
+  overlapped = overlaps.in_file(source.records)
   for position, SourceRecord { channel, timing, payload } in source.records {
     invariant every key: RecordKey {
       if (old self).is_valid() and @headers.row(key) is not none {
@@ -175,17 +196,26 @@ pub fn Archive.add(edit self, source: Source, file: FileId, now: Moment) {
     }
 
     invariant @has_gained(old self, source, file, run_lengths, position)
+    invariant @has_same_other_files(old self, source.station, file)
+    invariant if (old self).is_valid() and (old self).has_right_marks() {
+      @has_marks_of(source.station, file, overlapped)
+    }
 
     run_length = run_lengths[position]
     header = Header { timing, quality: source.quality, run_length, payload_size: payload.size }
     key = key_of(Stream { station: source.station, channel }, Record { file, position, header })
     @headers.insert(key, header)
     @payloads.insert(key, payload)
+    if overlapped[position] { @marks.insert(key, ()) }
   }
 
   for code, added in channels_in(source) {
     key = (source.station, code)
     @channels.put(key, added.merged_with(@channels.get(key)))
+  }
+
+  prove if (old self).is_valid() and (old self).has_right_marks() { @has_right_marks() } by {
+    marks_stay_right(old self, self, source, file, run_lengths, overlapped)
   }
 }
 
@@ -255,20 +285,28 @@ pub fn Archive.payload(self, stream: Stream, record: Record) -> Payload {
   @payloads.get(key_of(stream, record)) else panic("a header is saved with its payload")
 }
 
+pub fn Archive.is_marked(self, stream: Stream, record: Record) -> Bool {
+  claim result == @holds_mark(stream, record)
+
+  @marks.has(key_of(stream, record))
+}
+
 // Whether every file and record of `before` is still here, and unchanged.
 pub fn Archive.keeps_all_of(self, before: Archive) -> Bool {
-  Archive { usage: _, files, headers, payloads, channels: _ } = self
+  Archive { usage: _, files, headers, payloads, marks, channels: _ } = self
   files.all_old_rows(before.files, _ => false)
     and headers.all_old_rows(before.headers, _ => false)
     and payloads.all_old_rows(before.payloads, _ => false)
+    and marks.all_old_rows(before.marks, _ => false)
 }
 
 // Whether every row that differs from `before` belongs to a station that `may_edit` accepts.
 pub fn Archive.differs_only_for(self, before: Archive, may_edit: fn(Str) -> Bool) -> Bool {
-  Archive { usage, files, headers, payloads, channels } = self
+  Archive { usage, files, headers, payloads, marks, channels } = self
   usage.all_changes(before.usage, (station, _, _) => may_edit(station))
     and files.all_changes(before.files, (key, _, _) => may_edit(key.0))
     and headers.all_changes(before.headers, (key, _, _) => may_edit(key.0))
     and payloads.all_changes(before.payloads, (key, _, _) => may_edit(key.0))
+    and marks.all_changes(before.marks, (key, _, _) => may_edit(key.0))
     and channels.all_changes(before.channels, (key, _, _) => may_edit(key.0))
 }

@@ -109,6 +109,7 @@ spec fn RecordJson.shows(self, record: Record, archive: Archive, stream: Stream)
     and @sample_count == record.header.timing.sample_count
     and @rate == record.header.timing.rate
     and archive.payload_of(stream, record) == @payload
+    and archive.holds_mark(stream, record) == @overlaps_own_file
 }
 
 spec fn RecordJson.is_copy_of(self, stored: Record, state: State, stream: Stream) -> Bool {

@@ -80,19 +80,45 @@ pub spec fn Run.keeps_time(self, segments: [Segment], timings: [Timing]) -> Bool
   }
 }
 
+pub spec fn record_at(segments: [Segment], position: Int) -> Size? {
+  if segments.get(position)?.cover is some(:record(index)) { index } else { none }
+}
+
+pub spec fn Run.keeps_apart(self, segments: [Segment], marked: Set<Size>) -> Bool {
+  every position in @segments {
+    if record_at(segments, position) is some(index) and marked.has(index) {
+      every other in @segments { record_at(segments, other) == index }
+    }
+  }
+}
+
 // Joins what's left of the chosen records after trimming. A segment that keeps no sample is in no
-// run, and doesn't end one. A run ends once its jitter adds up to half a sample.
-pub fn join(segments: [Segment], timings: [Timing]) -> List<Run> {
+// run, and doesn't end one. A run ends once its jitter adds up to half a sample, and a record
+// that's `marked` shares one with no other.
+pub fn join(segments: [Segment], timings: [Timing], marked: Set<Size>) -> List<Run> {
   claim every run in result { run.is_unbroken(segments, timings) }
   claim every run in result { run.keeps_time(segments, timings) }
+  claim every run in result { run.keeps_apart(segments, marked) }
   claim every position in 0..segments.size {
     keep_at(segments, timings, position) == 0 or any run in result { run.segments.has(position) }
   }
 
-  var joined = List<Run>(), is_after_gap = false
+  var joined = List<Run>()
+  var previous: Size? = none  // The record of the last kept sample, unless a gap has followed it.
   for position, segment in segments {
+    invariant every done in 0..position {
+      keep_at(segments, timings, done) == 0 or any run in joined { run.segments.has(done) }
+    }
+
+    invariant every run in joined { run.keeps_apart(segments, marked) }
+    invariant if previous is not none {
+      joined.last() is some(last)
+        and last.segments.last() is some(end)
+        and record_at(segments, end) == previous
+    }
+
     :record(index) = segment.cover else {
-      is_after_gap = true
+      previous = none
       continue
     }
 
@@ -102,7 +128,8 @@ pub fn join(segments: [Segment], timings: [Timing]) -> List<Run> {
     kept = Span { start: timing.time_of(skip), end: timing.time_of(skip + keep) }
 
     prove kept.end - kept.start >= timing.slack()
-    is_continuation = not is_after_gap
+    is_continuation = previous is some(before)
+      and (before == index or not (marked.has(before) or marked.has(index)))
       and joined.last() is some(last)
       and last.rate == timing.rate
       and (kept.start - last.span.end).abs() < timing.slack()
@@ -115,7 +142,7 @@ pub fn join(segments: [Segment], timings: [Timing]) -> List<Run> {
     run.span = Span { start: run.span.start, end: kept.end }
     run.sample_count += keep
     run.segments.push(position)
-    is_after_gap = false
+    previous = index
   }
 
   joined

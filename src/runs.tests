@@ -38,8 +38,8 @@ fn segment(start_ms: Int, end_ms: Int, cover: Cover) -> Segment {
   Segment { span: Span { start: start_ms * ms, end: end_ms * ms }, cover }
 }
 
-fn joined(segments: [Segment], timings: [Timing]) -> Text {
-  join(segments, timings)
+fn joined(segments: [Segment], timings: [Timing], marked: [Size] = []) -> Text {
+  join(segments, timings, Set.of(marked))
     .map(
       run => "{run.span.start / ms}-{run.span.end / ms} has {run.sample_count} in {run.segments}"
     )
@@ -65,4 +65,17 @@ test "a gap ends a run, and a segment with no samples doesn't" {
   expect joined([first, segment(100, 102, :record(2)), last], timings) == "0-202 has 20 in [0, 2]"
   expect joined([first, segment(100, 102, :gap(:clock_fault)), last], timings)
     == "0-100 has 10 in [0], 102-202 has 10 in [2]"
+}
+
+test "a marked record joins only itself, and ends no run where it keeps no sample" {
+  timings = [timing_at(0), timing_at(100), timing_at(50, rate: 1)]
+  segments = [
+    segment(0, 50, :record(0)),
+    segment(50, 52, :record(2)),
+    segment(52, 100, :record(0)),
+    segment(100, 200, :record(1)),
+  ]
+
+  expect joined(segments, timings, [each(0, 1)]) == "0-100 has 10 in [0, 2], 100-200 has 10 in [3]"
+  expect joined(segments, timings, [2]) == "0-200 has 20 in [0, 2, 3]"
 }

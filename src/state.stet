@@ -68,11 +68,17 @@ pub State is saved_state.Stored {
       archive.differs_only_for(before.archive, code => access.station_id(code) == tx.user_id)
     tx.guard_rule("only a station adds to its own data", own_data)
 
-    // The search relies on this. Only tests skip it, as package.stet makes sure.
+    // Replies rely on these. Only tests skip them, as package.stet makes sure.
     if not tx.skips_proof {
       proved require if before.archive.is_valid() { archive.is_valid() }
+      proved require if before.archive.is_valid() and before.archive.has_right_marks() {
+        archive.has_right_marks()
+      }
     }
   }
 }
 
-pub proof fn new_archive_is_valid() { claim State {}.archive.is_valid() }
+pub proof fn new_archive_is_valid() {
+  claim State {}.archive.is_valid()
+  claim State {}.archive.has_right_marks()
+}

@@ -80,7 +80,8 @@ pub fn Timing.is_overlapped_by(self, other: Timing) -> Bool {
 // Whether it goes on after `from` for at least half of a sample at `rate`.
 fn Timing.lasts_half_a_sample(self, from: Int, rate: Rate) -> Bool {
   claim result
-    == (2 * (@sample_count * scale - (from - @start) * @rate.units) * rate.units >= scale * @rate.units)
+    == (2 * (@sample_count * scale - (from - @start) * @rate.units) * rate.units
+      >= scale * @rate.units)
   claim if result { from < @span().end }
 
   // This divides by `rate`, since the product wouldn't fit.

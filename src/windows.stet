@@ -110,7 +110,7 @@ fn answer(
   claim if succeeds { result.has_true_runs() }
 
   // A record is marked just when a different one of its file overlaps it, wherever that one is.
-  claim if succeeds and state.archive.is_valid() {
+  claim if succeeds and state.archive.is_valid() and state.archive.has_right_marks() {
     every shown in result.records { shown.has_true_mark(state.archive, stream) }
   }
 
@@ -134,13 +134,15 @@ fn answer(
 
 fn window_json(archive: Archive, stream: Stream, window: Span, page: WindowPage) -> WindowJson {
   claim result.tells(page, archive, stream)
-  claim result.has_true_runs()
+  claim result.has_true_runs() and every run in result.runs { result.keeps_marked_apart(run) }
   claim result.next == if page.span.end < window.end { some(result.end) } else { none }
 
   chosen = page.selection
   (segments, used) = segments_json(page)
+  records = used.map(index => record_json(archive, stream, chosen.records[index], page.policy))
+  marked = marked_among(used, records)
   timings = chosen.records.map(record => record.header.timing)
-  joined = runs.join(page.segments, timings)
+  joined = runs.join(page.segments, timings, marked)
   reply = WindowJson {
     start: timestamp_of(page.span.start),
     end: timestamp_of(page.span.end),
@@ -148,21 +150,24 @@ fn window_json(archive: Archive, stream: Stream, window: Span, page: WindowPage)
     segments,
     runs: joined.map(run => run_json(run)),
     clock_flags: page.flags.map(((id, flag)) => clock_flags.flag_json(id, flag)),
-    records: used.map(index => record_json(archive, stream, chosen.records[index], page.policy)),
+    records,
   }
 
   proof runs_carry_over(reply, page.segments, timings, joined)
+  proof marked_stay_apart(reply, page, used, marked, joined)
   reply
 }
 
 // Also returns the records that the reply has to list, by their positions in the selection.
 fn segments_json(page: WindowPage) -> (List<SegmentJson>, List<Size>) {
   claim result.0.size == page.segments.size and are_numbered(result.0, result.1, page)
+  claim has_no_repeats(result.1)
 
   var segments = List<SegmentJson>(), used = List<Size>(), positions = Map<Size, Int>()
   for done, segment in page.segments {
     invariant segments.size == done and are_numbered(segments, used, page)
     invariant every index, position in positions { used.get(position) == index }
+    invariant every position, index in used { positions.get(index) == position }
 
     (start, end) = (timestamp_of(segment.span.start), timestamp_of(segment.span.end))
     segments.push(match segment.cover {
@@ -177,6 +182,21 @@ fn segments_json(page: WindowPage) -> (List<SegmentJson>, List<Size>) {
   }
 
   (segments, used)
+}
+
+// The marked records' positions in the selection.
+fn marked_among(used: [Size], records: [RecordJson]) -> Set<Size> {
+  require used.size == records.size
+  claim every i, shown in records {
+    if shown.overlaps_own_file { result.has(used[i]) }
+  }
+
+  var marked = Set<Size>()
+  for i, shown in records {
+    if shown.overlaps_own_file { marked.add(used[i]) }
+  }
+
+  marked
 }
 
 fn run_json(run: Run) -> RunJson {
@@ -207,7 +227,7 @@ fn record_json(
     sample_count: timing.sample_count,
     rate: timing.rate,
     is_flagged: policy.is_flagged(record),
-    overlaps_own_file: false,
+    overlaps_own_file: archive.is_marked(stream, record),
     payload: archive.payload(stream, record),
   }
 }

@@ -190,3 +190,31 @@ proof fn counts_agree(reply: WindowJson, segments: [Segment], timings: [Timing],
     (reply.keep_at(position) else 0) == runs.keep_at(segments, timings, position)
   }
 }
+
+spec fn has_no_repeats(used: [Size]) -> Bool {
+  every j in 0..used.size {
+    every i in 0..j { used[i] != used[j] }
+  }
+}
+
+proof fn marked_stay_apart(
+  reply: WindowJson,
+  page: WindowPage,
+  used: [Size],
+  marked: Set<Size>,
+  joined: [Run],
+) {
+  require reply.segments.size == page.segments.size and are_numbered(reply.segments, used, page)
+  require has_no_repeats(used)
+    and reply.records.size == used.size
+    and reply.runs.size == joined.size
+  require every i, shown in reply.records {
+    if shown.overlaps_own_file { marked.has(used[i]) }
+  }
+
+  require every i, run in joined {
+    reply.runs[i].shows(run) and run.keeps_apart(page.segments, marked)
+  }
+
+  claim every run in reply.runs { reply.keeps_marked_apart(run) }
+}
