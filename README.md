@@ -42,6 +42,12 @@ After this flag, the card's record is withheld, and the live one serves until it
 
     curl $api/stations/WEL/clock-flags -H "$tess" --json '{"start": "2026-01-01T00:00:11Z", "end": "2026-01-01T01:00:00Z", "reason": "no GPS lock"}'
 
+### Starting on data from before `overlaps_own_file`
+The first start works out that field for the stored files before it listens. That takes about 6 s for
+each million records, and longer for a channel with tens of millions. If it's interrupted, it begins
+again at the next start. If the disk is full or a table is damaged, the server doesn't start. Take a
+backup first, since the earlier release refuses the data afterward.
+
 ## Routes
 Send a key or a technician's token as a bearer token. Technicians may also do what researchers may.
 
@@ -142,7 +148,8 @@ Where the proofs stop:
   them of the files that a server starts from.
 
 Checked on every change to the data, and tested: only a station adds to its own data, only
-technicians change stations, keys and flags, and a station's flags are limited.
+technicians change stations, keys and flags, and a station's flags are limited. The one exception is
+that the first start may add marks for any station.
 
 Only tested, by comparing whole replies with the plain model in src/model.tests. Its archives have
 jitter and ties, and are uploaded in any order and read in any pages:
@@ -155,6 +162,7 @@ jitter and ties, and are uploaded in any order and read in any pages:
 
 Only tested, in other ways:
 - That a file is kept whole or not at all through simulated crashes, power failures and full disks.
+- That files stored before there were marks get the same ones as new files, even if that start crashes.
 - Who may read, and that no reply tells a stranger or another station what's stored.
 - That different files get different ids, the size of a page, and what counts toward a quota.
 - That a page fits in memory however many records overlap it. NOTES.md has the case that doesn't.

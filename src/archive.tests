@@ -1,3 +1,4 @@
+import random
 import ./timing { Rate }
 
 const stream = Stream { station: "WEL", channel: "HHZ" }
@@ -51,4 +52,64 @@ test "a change to one header or one payload is noticed" {
   }
 
   expect not after.keeps_all_of(before)
+}
+
+test "a mark can't be taken away, and nor can the upgrade" {
+  var before = archive_of([1, 2].map(sample_count => Timing { start: 0, sample_count, rate: 1 }))
+  before.finish_upgrade()
+  var after = copy before
+  if each(false, true) {
+    after.marks.remove(before.marks.all().keys()[0])
+  } else {
+    after.is_upgraded = false
+  }
+
+  expect not after.keeps_all_of(before)
+}
+
+test "only the upgrade adds marks for any station" {
+  var before = archive_of([Timing { start: 0, sample_count: 1, rate: 1 }])
+  if each(false, true) { before.finish_upgrade() }
+  var after = copy before
+  after.marks.put(before.headers.all().keys()[0], ())
+  expect after.differs_only_for(before, code => code == "WEL")
+  expect after.differs_only_for(before, code => code == "AKL") != before.is_upgraded
+}
+
+// These are in several length classes, and often have the same times or payloads.
+fn draw_record(edit rng: random.Rng) -> SourceRecord {
+  SourceRecord {
+    channel: if rng.chance(0.8) { "HHZ" } else { "HHZ2" },
+    timing: Timing {
+      start: rng.below(4) * spans.second,
+      sample_count: if rng.chance(0.8) { 1 } else { 12 },
+      rate: if rng.chance(0.8) { 1 } else { 10 },
+    },
+    payload: if rng.chance(0.7) { [] } else { [1] },
+  }
+}
+
+test "old files get the marks that new ones do, in any number of shares" (seed: u64) {
+  var rng = random.new(seed), fresh = Archive()
+  for _ in 0..8 {
+    records = List.filled_by(rng.between(1, 6), _ => draw_record(edit rng))
+    source = Source { station: "WEL", quality: :live, records }
+    if not fresh.has_file("WEL", source.id()) { fresh.add(source, source.id(), Moment.epoch()) }
+  }
+
+  // An upgrade that was cut short leaves some of the marks.
+  var upgraded = copy fresh
+  for key in fresh.marks.all().keys() {
+    if rng.chance(0.8) { upgraded.marks.remove(key) }
+  }
+
+  count = rng.between(1, 4)
+  for (station, channel) in fresh.channels.all().keys() {
+    for index in 0..count {
+      found = upgraded.find_overlaps(Stream { station, channel }, Share { index, count })
+      upgraded.mark(Stream { station, channel }, found)
+    }
+  }
+
+  expect upgraded.marks.all().keys() == fresh.marks.all().keys()
 }

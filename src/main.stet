@@ -13,6 +13,7 @@ import ./clock_flags
 import ./keys
 import ./state { database }
 import ./stations
+import ./upgrade
 import ./uploads
 import ./windows
 
@@ -40,6 +41,7 @@ fn main() {
   // Check the settings first, since opening the data may upgrade it, and that can't be undone.
   http_config.validate(host)
   with saved_state.Store = saved_state_disk.open(database), settings.Given = settings.give(quota) {
+    upgrade.mark_old_files()
     cores.each(config.core_count(port), _ => {
       http.serve(
         host,

@@ -428,14 +428,18 @@ test "jitter before a withheld record is withheld too, and its flag is shown" wi
   })
 }
 
+// A card's file with these stamps and payloads, whose records have 1,000 samples in ten seconds.
+fn fast_card(records: [(Str, Str)]) -> Text {
+  file("card", records.map(((stamp, payload)) => {
+    record(stamp, 1_000, payload).replace(`"rate":10`, `"rate":100`)
+  }))
+}
+
 test "a record that a clock stamped like another of its file says so, and has its own run"
     with scenarios {
   with_server(() => {
-    records = [("00", "a"), ("10", "b"), ("10", "c"), ("20", "d")].map(((stamp, payload)) => {
-      record(stamp, 1_000, payload).replace(`"rate":10`, `"rate":100`)
-    })
-
-    expect upload(new_station("WEL"), file("card", records)).status() == 201
+    body = fast_card([("00", "a"), ("10", "b"), ("10", "c"), ("20", "d")])
+    expect upload(new_station("WEL"), body).status() == 201
     reply = technician().get(window_path("00", "30"))
     expect reply.int_at("records.size") == 3 and reply.int_at("runs.size") == 3
     for i, position in [0, 2, 3] {
@@ -443,6 +447,38 @@ test "a record that a clock stamped like another of its file says so, and has it
       expect reply.json_at("records.{i}.overlaps_own_file") == "{position == 2}"
       expect reply.int_at("runs.{i}.sample_count") == 1_000
     }
+  })
+}
+
+// What the last release without marks saved, once WEL had uploaded the next test's file.
+const old_data = embed "../testdata/before-marks/"
+
+test "a file that was stored before there were marks gets them, whatever fails on the way"
+    with scenarios {
+  set_time_limit(5m)
+  paths = old_data.map(((name, _)) => "old/{name}")
+  files = List.filled_by(paths.size, i => (paths[i][..], old_data[i].1[..]))
+  scenarios.run(main, settings: ["TECHNICIANS=tess:{technician_token}"], files: files, () => {
+    // The scene begins on an empty folder, since `simulate` doesn't wait for a first start.
+    kill()
+    simulate(() => start(["DATA=old"]))
+    wel = with_key("WEL", issue_key("station", "WEL").text_at("key"))
+    whole = technician().get(window_path("00", "25"))
+    expect [0, 1, 2].map(i => whole.json_at("records.{i}.overlaps_own_file"))
+      == ["false", "true", "true"]
+    expect [0, 1, 2].map(i => whole.int_at("runs.{i}.sample_count")) == [1_000, 500, 1_000]
+    expect technician().get(window_path("11", "12")).json_at("records")
+      == "[{whole.json_at("records.1")}]"
+
+    again = upload(wel, fast_card([("00", "a"), ("10", "b"), ("15", "c")]))
+    expect again.status() == 200 and again.text_at("id") == whole.text_at("records.0.file")
+
+    kill()
+    start([])
+    expect technician().post("/stations/WEL/clock-flags", flag("24", "25")).status() == 201
+    flagged = technician().get(window_path("10", "25"))
+    expect segments_of(flagged) == ["10-20 b skip 0 keep 1000", "20-25 clock_fault"]
+    expect flagged.json_at("records.0") == whole.json_at("records.1")
   })
 }
 

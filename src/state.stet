@@ -71,7 +71,9 @@ pub State is saved_state.Stored {
     // Replies rely on these. Only tests skip them, as package.stet makes sure.
     if not tx.skips_proof {
       proved require if before.archive.is_valid() { archive.is_valid() }
-      proved require if before.archive.is_valid() and before.archive.has_right_marks() {
+      proved require if before.archive.is_upgraded
+          and before.archive.is_valid()
+          and before.archive.has_right_marks() {
         archive.has_right_marks()
       }
     }

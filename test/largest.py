@@ -91,6 +91,7 @@ def check_all_of_time(channel, expected):
     reached, served, gaps, page_count = start, [], [], 0
     for page in pages(channel, start, end):
         page_count += 1
+        assert not any(each["overlaps_own_file"] for each in page["records"])
         for segment in page["segments"]:
             assert segment["start"] == reached
             reached = segment["end"]
@@ -122,6 +123,22 @@ def check_stuck_clock(key):
     assert page["records"][0]["payload"] == corrected["payload"]
     assert (page["segments"][0]["skip"], page["segments"][0]["keep"]) == (200, 200)
 
+    [page] = pages("STUCK", at(4.996), at(60))
+    assert page["records"] and all(each["overlaps_own_file"] for each in page["records"])
+
+
+def check_full_files_that_overlap(key):
+    """These would hold up other writers for too long if each pair of records were compared."""
+    repeated = record("card", 0, CARD_PAYLOAD, "SAME")
+    upload(key, "card", [repeated] * RECORDS)
+    [page] = pages("SAME", at(0), at(60))
+    assert [each["overlaps_own_file"] for each in page["records"]] == [False]
+
+    short = [record("card", i * RECORD_SECONDS, 0, "UNDER") for i in range(RECORDS - 1)]
+    upload(key, "card", [{**short[0], "sample_count": 1_000_000_000}] + short)
+    [page] = pages("UNDER", short[-1]["start"], at(RECORDS * RECORD_SECONDS))
+    assert [each["overlaps_own_file"] for each in page["records"]] == [True, True]
+
 
 server = start_server()
 try:
@@ -136,6 +153,7 @@ try:
         check_all_of_time(name, records)
 
     check_stuck_clock(station_key)
+    check_full_files_that_overlap(station_key)
 
     server.terminate()
     assert server.wait(30) == 0, "the server didn't stop cleanly"
