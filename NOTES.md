@@ -8,9 +8,6 @@
 - **Who may read?** The spec doesn't say that the data is public, so researchers need a key.
 - **Can a file be taken back?** No. The spec has no deletion, so a wrong file can only be outranked or flagged.
 - **How exactly is a moment "covered once" after trimming?** To the nanosecond by the segments, and to within half a sample by the samples that each keeps.
-- **Should a better source win a stretch in which it has no sample?** It does, since a better source always wins, and a hole of over half a sample that this leaves is a `no_samples` gap. So a card whose stamps creep forward by less than half a sample for each record makes a gap even over good live data, until a reviewed copy is sent. The alternative is to let the worse source fill it.
-- **Should a technician's keys end when the technician is removed?** They don't, so that stations keep uploading. `GET /keys` shows who issued each. The alternative is to end just the researchers' keys.
-- **Should a pile of records at one moment be refused?** It's stored. But a page holds every record that starts or ends within half a sample of its edges, apart from exact copies of their times. So about 700,000 of those, such as stamps a nanosecond apart, make a window get 507 if it reaches or borders that moment, for good. Only that station's channel suffers. The alternatives are a limit on uploads, or letting a technician take a file back.
 
 ## Rules that must always hold
 1. Every moment of the window that I get is covered once or reported as a gap.
@@ -41,3 +38,6 @@
 - Drift and overlaps are measured exactly, even at a rate whose samples don't last a whole number of nanoseconds.
 - A record that overlaps its own file ends no run where it keeps no sample.
 - A station's key only uploads, and can't read.
+- A better source wins even where it keeps no sample, and a hole of over half a sample that this leaves is a `no_samples` gap, even over good data from a worse source.
+- Keys outlast the technician who issued them.
+- An upload has no limit on records piled within half a sample of one moment. README.md gives the size of pile at which a window there gets 507.

@@ -68,6 +68,9 @@ and a payload is base64. A file has up to 10,000 records and 32 MiB, so send a c
 files. A list has `items` and `next`, which you pass as `?from=`. An error has `error`, `message`,
 and the `field` at fault if there is one.
 
+Keys outlast the technician who issued them. **When you remove a technician, go through `GET /keys`,**
+which shows each key's `issued_by`, and revoke those that should end.
+
 ### A window
 - `segments` go from `start` to `end`, with no hole or overlap. A `samples` segment names a position
   in `records`: drop that record's first `skip` samples, and use the next `keep`. A `gap` has the
@@ -100,6 +103,11 @@ so a window or a page that has only a sliver of one may show a `keep` of 0 there
 A hole of less than half a sample between two records of one rate is jitter, and the first record's
 segment covers it. The hole counts as the worse of the two, so a third record that beats either is
 served there, and if either is withheld, so is the hole.
+
+A page has to hold every record that starts or ends within half a sample of its edges, apart from
+exact copies of their times. Uploads don't limit such a pile, and **at about 700,000 records, a window
+that reaches or borders that moment gets 507,** for good. About 420,000 are enough if they end there and
+another record continues them after jitter. Only that station's channel is affected.
 
 ## What's proved, and what isn't
 Proved of the reply to a window, against everything that's stored:
@@ -165,4 +173,4 @@ Only tested, in other ways:
 - That files stored before there were marks get the same ones as new files, even if that start crashes.
 - Who may read, and that no reply tells a stranger or another station what's stored.
 - That different files get different ids, the size of a page, and what counts toward a quota.
-- That a page fits in memory however many records overlap it. NOTES.md has the case that doesn't.
+- That a page fits in memory however many records overlap it, apart from the piles above.
