@@ -198,6 +198,8 @@ pub fn Archive.add(edit self, source: Source, file: FileId, now: Moment) {
     }
 
     invariant @has_gained(old self, source, file, run_lengths, position)
+
+    // Other files are left alone, and this one's records have their marks as they're added.
     invariant @has_same_other_files(old self, source.station, file)
     invariant if (old self).is_valid() and (old self).has_right_marks() {
       @has_marks_of(source.station, file, overlapped)

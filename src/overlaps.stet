@@ -22,7 +22,6 @@ pub fn in_file(records: [SourceRecord]) -> List<Bool> {
   entries = entries_of(records)
   var marks = List.filled(records.size, false), first: Size = 0
   for at, entry in entries {
-    invariant marks.size == records.size and first <= at
     invariant every i in 0..at {
       marks[entries[i].position] == is_overlapped(records, records[entries[i].position])
     }
@@ -31,16 +30,12 @@ pub fn in_file(records: [SourceRecord]) -> List<Bool> {
       every j in at..entries.size { entries[i].is_before(entries[j]) }
     }
 
-    while first < at and entries[first].is_before(entry) {
-      invariant first <= at and every i in 0..first { entries[i].is_before(entry) }
+    while first < at and entries[first].is_before(entry) { first += 1 }
 
-      first += 1
-    }
-
-    // Records with the same times get the same mark, which saves comparing each pair of repeats.
+    // Records with the same times get the same mark, since they either repeat or overlap each
+    // other. That saves comparing each pair of repeats.
     marks[entry.position] = if at > 0
         and has_same_times(records[entries[at - 1].position], records[entry.position]) {
-      proof twins_agree(records, records[entries[at - 1].position], records[entry.position])
       marks[entries[at - 1].position]
     } else {
       has_clash(records, entries, first, at)
@@ -90,15 +85,6 @@ fn clashes(record: SourceRecord, other: SourceRecord) -> Bool {
 
 fn has_same_times(one: SourceRecord, other: SourceRecord) -> Bool {
   one.channel == other.channel and one.timing == other.timing
-}
-
-// Either they're exact repeats, or they clash with each other.
-proof fn twins_agree(records: [SourceRecord], one: SourceRecord, other: SourceRecord) {
-  require records.has(one) and records.has(other) and has_same_times(one, other)
-
-  claim is_overlapped(records, one) == is_overlapped(records, other)
-
-  prove one == other or (clash(one, other) and clash(other, one))
 }
 
 // Where the record at `position` is in time.

@@ -165,6 +165,7 @@ fn segments_json(page: WindowPage) -> (List<SegmentJson>, List<Size>) {
 
   var segments = List<SegmentJson>(), used = List<Size>(), positions = Map<Size, Int>()
   for done, segment in page.segments {
+    // The segments so far name their records in `used`, and `positions` is its inverse.
     invariant segments.size == done and are_numbered(segments, used, page)
     invariant every index, position in positions { used.get(position) == index }
     invariant every position, index in used { positions.get(index) == position }

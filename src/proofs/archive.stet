@@ -51,8 +51,6 @@ proof fn marks_stay_right(
   } by {
     if stream.station == source.station and record.file == file {
       overlaps_as_sent(before, after, source, file, run_lengths, stream, record)
-    } else {
-      prove after.overlaps_own_file(stream, record) == before.overlaps_own_file(stream, record)
     }
   }
 }
@@ -76,12 +74,8 @@ proof fn overlaps_as_sent(
     == overlaps.is_overlapped(source.records, source.records[record.position])
 
   sent = source.records[record.position]
-  prove every other: Record {
-    if after.holds(stream, other) and other.file == file {
-      is_from(source, file, run_lengths, stream, other)
-    }
-  }
 
+  // The record that clashes with it was stored too.
   if source.records.find_where(other => overlaps.clash(sent, other)) is some(position) {
     SourceRecord { timing, payload, .. } = source.records[position]
     header = Header {

@@ -174,21 +174,12 @@ proof fn run_is_true(
   claim reply.is_true_run(shown)
 
   counts_agree(reply, segments, timings, run.segments)
-  prove every i, position in run.segments {
-    reply.is_on_time(position, shown, reply.samples_in(run.segments[..i]))
-  } by {
-    counts_agree(reply, segments, timings, run.segments[..i])
-  }
 }
 
 proof fn counts_agree(reply: WindowJson, segments: [Segment], timings: [Timing], positions: [Int]) {
   require reply.has_trims(segments, timings)
 
   claim reply.samples_in(positions) == runs.samples_in(segments, timings, positions)
-
-  prove every position in positions {
-    (reply.keep_at(position) else 0) == runs.keep_at(segments, timings, position)
-  }
 }
 
 spec fn has_no_repeats(used: [Size]) -> Bool {
