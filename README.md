@@ -82,7 +82,7 @@ which shows each key's `issued_by`, and revoke those that should end.
   samples. That one counts even if it's outranked, withheld or outside the window, but not if it's an
   exact repeat, with the same start, sample count, rate and payload. A mark withholds nothing.
 - `runs` joins the kept samples into stretches at one rate, across files and sources. A segment joins
-  the run before it if its first kept sample is less than half a sample from where the last segment's
+  the run before it if its first kept sample is less than half a sample from where the run's samples
   end, and from where the run's `start` and `rate` put it. Otherwise it starts a new run, with no gap.
   So you can time a run's samples from its `start`, and a clock that drifts gives several runs.
   A marked record shares a run with no other record.
