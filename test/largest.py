@@ -45,7 +45,7 @@ def call(key, path, body=None, status=200):
 
 def at(seconds):
     moment = DAY + datetime.timedelta(seconds=seconds)
-    return moment.strftime("%Y-%m-%dT%H:%M:%S.%fZ").replace(".000000", "")
+    return moment.strftime("%Y-%m-%dT%H:%M:%S.%f").rstrip("0").rstrip(".") + "Z"
 
 
 def record(quality, seconds, size, channel="HHZ"):
