@@ -178,6 +178,13 @@ fn Archive.search_class(
     prove if @is_valid() { @holds(stream, record) }
     if record.header.timing.span_with_slack().overlaps(span) { copies.add(record) }
 
+    // A better copy replaces whatever the one that it pushed out did.
+    prove every earlier: Record {
+      if (old copies).accounts_for(earlier, window, flagged) {
+        copies.accounts_for(earlier, span, flagged)
+      }
+    }
+
     // Thinning may free nothing, so it waits until there are twice as many.
     if copies.best.size > room {
       span = copies.thin(span, flagged, max_records)
