@@ -6,24 +6,29 @@
 - **Which of two sources of equal quality is better?** The one with the longer continuous run, so that a window has few seams.
 - **Is a record flagged if only part of it is in a flagged period?** Yes, all of it, since it has only one time stamp.
 - **Who may read?** The spec doesn't say that the data is public, so researchers need a key.
-- **Can a file be taken back?** No. The spec has no deletion, so a wrong file can only be outranked or flagged.
+- **Can a file be taken back?** No. The spec has no deletion, so a wrong file can only be outranked, flagged or moved by a correction.
 - **How exactly is a moment "covered once" after trimming?** To the nanosecond by the segments, and to within half a sample by the samples that each keeps.
+- **Which flags does a window list for a record that moved?** Those that touch it where it's stamped, beside those that touch the page. One that touches it only at its corrected time, outside the page, has no bearing on it and isn't listed.
+- **May `end_offset` be null?** No. The ticket gives 400 for anything but a number, so it has to be left out to get its default.
 
 ## Rules that must always hold
 1. Every moment of the window that I get is covered once or reported as a gap.
 2. I never get a worse source where a better one could be served.
-3. What I get doesn't depend on the order that the files arrived in.
+3. What I get depends only on the files, flags and corrections that stand now, and not on their order or on any that were withdrawn.
 4. A payload comes back exactly as it was uploaded, and an upload that was acknowledged is never lost or changed.
 5. I never get a record with a flagged clock unless I ask for those.
 6. Trimming neither loses nor repeats a sample where one window ends and the next begins.
-7. Only a station adds to its own data, and only technicians flag clocks or let anyone in.
+7. Only a station adds to its own data, and only technicians flag or correct clocks, or let anyone in.
 8. Where two segments meet, their samples leave a hole or an overlap of at most half a sample. Any wider hole in a reply is a gap.
 9. If I time any sample of a run in my reply from that run's `start` and `rate`, I'm within half a sample of the time that its own record gives it, apart from rounding to the nanosecond.
-10. I'm always told when a record that I get overlaps a different one of its own file and channel by half of one of its samples or more, whatever window I ask for.
+10. I'm always told when a record that I get overlaps a different one of its own file and channel by half of one of its samples or more, going by their stamps, whatever window I ask for.
+11. Every record that I get is at its stamp, moved by just the correction that applies to it, and I'm told which.
+12. All that a window promises holds at the corrected times. I never miss a record because its stamp is outside my window or page.
+13. No two corrections of a station have periods that overlap.
 
 ## Other rules that a user would notice
 - A station's or a channel's code has 1 to 32 of A-Z, 0-9, `.`, `-` and `_`, and starts with a letter or a digit.
-- Records, windows and flags lie within the years 1950 to 2199. Times are kept to the nanosecond, and finer digits are dropped.
+- Records, windows and the periods of flags and corrections lie within the years 1950 to 2199. Times are kept to the nanosecond, and finer digits are dropped.
 - There are no leap seconds: 23:59:60 is read as the next day's first second.
 - A rate is from 0.000001 to 1,000,000, with up to nine decimal places. One with more is refused, and isn't rounded.
 - A record has 1 to 1,000,000,000 samples, and a payload of up to 1 MiB, which may be empty.
@@ -33,6 +38,12 @@
 - A flag covers all of its station's channels and sources, including files that arrive later. Its period is in the records' own time stamps, and has to have an end.
 - With `include_flagged=true`, a flagged record competes by its quality like any other.
 - A station has up to 10,000 flags, and a flag's reason has 1 to 500 bytes.
+- A station has up to 10,000 corrections, and a correction's reason has 1 to 500 bytes. They're listed in the order that they were made.
+- An offset has up to nine decimal places, and is at most 1,000,000,000 s either way. A correction's two differ by at most a thousandth of its period. Anything else gets 400, which comes before the 409 for an overlap.
+- A correction applies to the `live` and `card` records that are stamped in its period, unless it would take any part of one outside the years 1950 to 2199. It applies, and is named, even where its offset is 0.
+- A record moves once and whole, by the offset at its stamp, rounded to the earlier nanosecond.
+- Flags, `overlaps_own_file`, the length of a file's runs, a file's id and the list of channels go by stamps.
+- With `corrected=false`, every `correction` is null and `clock_corrections` is empty.
 - A window on a station that isn't registered gets 404. One on a channel that has no data is a single gap.
 - Each page of a window shows the data as it is when that page is asked for, and a run ends with its page.
 - Drift and overlaps are measured exactly, even at a rate whose samples don't last a whole number of nanoseconds.
