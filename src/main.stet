@@ -9,6 +9,7 @@ import server/http
 import server/saved_state
 import server/saved_state_disk
 import ./access
+import ./clock_corrections
 import ./clock_flags
 import ./keys
 import ./state { database }
@@ -23,6 +24,7 @@ fn add_routes(edit router: http.Router<Text>) {
   uploads.add_routes(edit router)
   windows.add_routes(edit router)
   clock_flags.add_routes(edit router)
+  clock_corrections.add_routes(edit router)
   router.health("/healthz", () => true)
 }
 

@@ -60,6 +60,17 @@ fn flag(start: Str, end: Str) -> Text {
   json.object().put("start", at(start)).put("end", at(end)).put("reason", "no GPS lock").finish()
 }
 
+const corrections_path = "/stations/WEL/clock-corrections"
+
+// `offsets` is written into the JSON as it is.
+fn correction(start: Str, end: Str, offsets: Str) -> Text {
+  "\{\"start\":\"{start}\",\"end\":\"{end}\",{offsets},\"reason\":\"no GPS lock\"}"
+}
+
+fn correct(start: Str, end: Str, offset: Int) -> Reply {
+  technician().post(corrections_path, correction(at(start), at(end), "\"offset\":{offset}"))
+}
+
 fn window_path(start: Str, end: Str) -> Text {
   "/stations/WEL/channels/HHZ/window?start={at(start)}&end={at(end)}"
 }
@@ -126,6 +137,14 @@ test "each route lets in only those whose job it is" with scenarios {
       ("POST", "/stations/WEL/clock-flags", flag("00", "01"), [401, 401, 403, 403, 201]),
       ("GET", "/stations/WEL/clock-flags", "", [401, 401, 403, 200, 200]),
       ("DELETE", "/stations/WEL/clock-flags/none", "", [401, 401, 403, 403, 404]),
+      (
+        "POST",
+        corrections_path,
+        correction(at("00"), at("01"), `"offset":1`),
+        [401, 401, 403, 403, 201],
+      ),
+      ("GET", corrections_path, "", [401, 401, 403, 200, 200]),
+      ("DELETE", "{corrections_path}/none", "", [401, 401, 403, 403, 404]),
       ("GET", window_path("00", "01"), "", [401, 401, 403, 200, 200]),
       (
         "POST",
@@ -156,6 +175,7 @@ test "neither a stranger nor another station can tell what a station has stored"
     body = file("live", [record("00", 10, "a")])
     _ = worlds.secretly(owner: rae, outsiders: [akl, anonymous()], () => {
       expect technician().post("/stations/WEL/clock-flags", flag("05", "06")).status() == 201
+      expect correct("00", "01", 2).status() == 201
       upload(wel, body)
     })
 
@@ -290,6 +310,87 @@ test "a flag is listed under its station until it's withdrawn" with scenarios {
     expect technician().delete("/stations/AKL/clock-flags/{id}").status() == 404
     expect technician().delete("/stations/WEL/clock-flags/{id}").status() == 204
     expect technician().get("/stations/WEL/clock-flags").int_at("items.size") == 0
+  })
+}
+
+test "a correction is listed under its station until it's withdrawn" with scenarios {
+  with_server(() => {
+    expect correct("00", "01", 1).status() == 404
+      and technician().get(corrections_path).status() == 404
+    (_, _) = (new_station("WEL"), new_station("AKL"))
+
+    (added, later) = (correct("12", "32", -2), correct("00", "12", 0))
+    expect added.status() == 201 and added.text_at("corrected_at").starts_with("2027-")
+    expect ["start", "end", "reason", "corrected_by"].map(field => added.text_at(field))
+      == [at("12"), at("32"), "no GPS lock", "tess"]
+    expect added.json_at("offset") == "-2.000000000"
+      and added.json_at("end_offset") == "-2.000000000"
+
+    first = technician().get("{corrections_path}?limit=1")
+    expect first.json_at("items") == "[{added.body}]"
+    expect technician().get("{corrections_path}?from={first.text_at("next")}").json_at("items")
+      == "[{later.body}]"
+
+    elsewhere = corrections_path.replace("WEL", "AKL")
+    expect technician().get(elsewhere).int_at("items.size") == 0
+    expect technician().post(elsewhere, correction(at("12"), at("32"), `"offset":1`)).status()
+      == 201
+
+    id = added.text_at("id")
+    expect technician().delete("{elsewhere}/{id}").status() == 404
+    expect technician().delete("{corrections_path}/{id}").status() == 204
+    expect technician().get(corrections_path).json_at("items") == "[{later.body}]"
+    expect correct("12", "32", -3).status() == 201
+  })
+}
+
+test "a correction needs offsets within the limits, and a period of its own" with scenarios {
+  with_server(() => {
+    _ = new_station("WEL")
+    cases: List<(Str, Str, Str, Int, Str?)> = [
+      ("00:00", "01:40", `"offset":0,"end_offset":0.100000001`, 400, "end_offset"),
+      ("00:00", "01:40", `"offset":0,"end_offset":-0.100000001`, 400, "end_offset"),
+      ("00:00", "01:40", `"offset":0,"end_offset":0.1`, 201, none),
+      ("01:39", "03:20", `"offset":0`, 409, none),
+      ("01:40", "03:20", `"offset":0`, 201, none),
+      ("00:10", "00:20", `"offset":0`, 409, none),
+      ("05:00", "06:40", `"offset":1000000001`, 400, "offset"),
+      ("05:00", "06:40", `"offset":0.0000000001`, 400, "offset"),
+      ("05:00", "06:40", `"offset":1e-10`, 400, "offset"),
+      ("05:00", "06:40", `"offset":-1e9,"end_offset":-1000000000.000000001`, 400, "end_offset"),
+      ("05:00", "06:40", `"offset":-1e9,"end_offset":1e9`, 400, "end_offset"),
+      ("05:00", "06:40", `"offset":1,"end_offset":null`, 400, "end_offset"),
+      ("05:00", "06:40", `"end_offset":0`, 400, "offset"),
+      ("05:00", "05:00", `"offset":0`, 400, "end"),
+      ("05:00", "06:40", `"offset":"1"`, 400, "offset"),
+    ]
+
+    for (from, to, offsets, status, field) in cases {
+      body = correction("2026-01-01T00:{from}Z", "2026-01-01T00:{to}Z", offsets)
+      reply = technician().post(corrections_path, body)
+      expect reply.status() == status
+      if field is some(name) { expect reply.text_at("field") == name }
+    }
+
+    expect new_researcher("rae").get(corrections_path).int_at("items.size") == 2
+    largest = correction(
+      "2027-01-01T00:00:00Z",
+      "2200-01-01T00:00:00Z",
+      each(`"offset":1e9`, `"offset":-1e9`),
+    )
+    expect technician().post(corrections_path, largest.replace("2200", "2201")).status() == 400
+    expect technician().post(corrections_path, largest.replace("no GPS lock", "")).status() == 400
+    expect technician().post(corrections_path, largest).status() == 201
+  })
+}
+
+test "of two corrections that overlap and are made at once, only one stands" with scenarios {
+  with_server(() => {
+    _ = new_station("WEL")
+    statuses =
+      simulate(only: [], () => tasks.map_index(2, i => correct("0{i}", "1{i}", i).status()))
+    expect statuses.sorted() == [201, 409]
+    expect technician().get(corrections_path).int_at("items.size") == 1
   })
 }
 
@@ -642,6 +743,8 @@ fn set_up_station(name: Str) -> Customer {
   (station, researcher) = (new_station(code), new_researcher(name))
   _ = upload(station, two_records(0))
   _ = technician().post("/stations/{code}/clock-flags", flag("00", "01"))
+  drift = correction(at("01"), at("02"), `"offset":0.5,"end_offset":0.501`)
+  _ = technician().post("/stations/{code}/clock-corrections", drift)
   _ = researcher.get(window_path("00", "02").replace("WEL", code))
   Customer { people: [technician(), researcher, station] }
 }

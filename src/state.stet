@@ -4,6 +4,7 @@ import server/saved_state { Tx }
 import server/store
 import ./access { Holder }
 import ./archive { Archive }
+import ./clock_corrections { Correction }
 import ./clock_flags { Flag }
 
 pub data Station { registered_at: Moment }
@@ -19,6 +20,7 @@ pub type State {
   pub stations: store.Table<Text, Station> = store.Table(),  // by code
   pub keys: store.Table<Text, Key, store.InMemory, KeyIndexes> = store.Table(),  // by id
   pub flags: store.Table<(Text, Text), Flag> = store.Table(),  // by station and id
+  pub corrections: store.Table<(Text, Text), Correction> = store.Table(),  // by station and id
   pub archive: Archive = Archive(),
 }
 
@@ -39,7 +41,7 @@ pub State is saved_state.Stored {
 
   fn rules(before: State, after: State, edit tx: Tx) {
     // A new table won't compile until it's listed here.
-    State { stations, keys, flags, archive } = after
+    State { stations, keys, flags, corrections, archive } = after
     is_technician = tx.role >= access.technician_role
 
     stations_stay = stations.all_changes(before.stations, (_, old_station, _) => {
@@ -60,6 +62,20 @@ pub State is saved_state.Stored {
 
     tx.guard_rule("a station's flags are limited", few_flags, message: "It has too many flags.")
 
+    corrected_by_technician =
+      corrections.all_changes(before.corrections, (_, _, _) => is_technician)
+    tx.guard_rule("only a technician makes or withdraws a correction", corrected_by_technician)
+
+    few_corrections = corrections.all_changes(before.corrections, ((station, _), _, _) => {
+      corrections.count_under(station) <= clock_corrections.max_per_station
+    })
+
+    tx.guard_rule(
+      "a station's corrections are limited",
+      few_corrections,
+      message: "It has too many corrections.",
+    )
+
     archive_stays = archive.keeps_all_of(before.archive)
     kept_archive = tx.keeps_rule("what's archived is never changed or removed", archive_stays)
     proved require kept_archive
@@ -71,6 +87,7 @@ pub State is saved_state.Stored {
     // Replies rely on these. Only tests skip them, as package.stet makes sure.
     if not tx.skips_proof {
       proved require if before.archive.is_valid() { archive.is_valid() }
+      proved require if clock_corrections.are_apart(before) { clock_corrections.are_apart(after) }
       proved require if before.archive.is_upgraded
           and before.archive.is_valid()
           and before.archive.has_right_marks() {
@@ -84,3 +101,5 @@ pub proof fn new_archive_is_valid() {
   claim State {}.archive.is_valid()
   claim State {}.archive.has_right_marks()
 }
+
+pub proof fn new_corrections_are_apart() { claim clock_corrections.are_apart(State {}) }

@@ -3,6 +3,7 @@
 
 import ./access { ResearcherName }
 import ./codes { Code }
+import ./offsets { OffsetLine }
 import ./sources { Source, SourceRecord }
 import ./spans { Span }
 import ./timing { Timing }
@@ -25,6 +26,18 @@ fn add_flag(edit state: State, id: Str) {
   state.flags.put(("WEL", id), flag)
 }
 
+fn add_correction(edit state: State, start: Int) {
+  line = OffsetLine { period: Span { start, end: start + 1 }, offset: 1, end_offset: 1 }
+  correction = Correction {
+    line,
+    reason: "late",
+    corrected_by: "tess",
+    corrected_at: Moment.epoch(),
+  }
+
+  state.corrections.put(("WEL", "{start}"), correction)
+}
+
 fn add_file(edit state: State, code: Code, start: u8) {
   timing = Timing { start, sample_count: 1, rate: 1 }
   record = SourceRecord { channel: "HHZ", timing, payload: [1] }
@@ -38,6 +51,7 @@ fn is_allowed(caller: Caller, make_edit: fn(edit State)) -> Bool {
   before.stations.put("WEL", registered)
   before.keys.put("old", key_for("rae"))
   add_flag(edit before, "old")
+  add_correction(edit before, 0)
   add_file(edit before, "WEL", 0)
 
   var after = copy before, tx = saved_state.fake_tx(caller.id, Moment.epoch(), caller.role)
@@ -67,6 +81,18 @@ test "only a technician flags a clock or withdraws a flag" {
 test "a station has at most 10,000 flags" {
   expect is_allowed(technician, state => for i in 1..10_000 { add_flag(edit state, "{i}") })
   expect not is_allowed(technician, state => for i in 1..10_001 { add_flag(edit state, "{i}") })
+}
+
+test "only a technician makes or withdraws a correction" {
+  caller = each(technician, researcher, station)
+  expect is_allowed(caller, state => add_correction(edit state, 1)) == (caller == technician)
+  expect is_allowed(caller, state => state.corrections.remove(("WEL", "0")))
+    == (caller == technician)
+}
+
+test "a station has at most 10,000 corrections" {
+  expect is_allowed(technician, state => for i in 1..10_000 { add_correction(edit state, i) })
+  expect not is_allowed(technician, state => for i in 1..10_001 { add_correction(edit state, i) })
 }
 
 test "what's archived is never changed or removed" {
