@@ -15,3 +15,33 @@ pub data OffsetLine { period: Span, offset: Offset, end_offset: Offset }
 pub fn is_gentle(period: Span, offset: Offset, end_offset: Offset) -> Bool {
   1_000 * (i128(end_offset.units) - offset.units).abs() <= i128(period.end) - period.start
 }
+
+// A stamp plus the line's offset there, rounded to the earlier nanosecond.
+pub spec fn OffsetLine.true_time(self, stamp: Int) -> Int {
+  opaque
+
+  weighted = @offset.units * (@period.end - stamp) + @end_offset.units * (stamp - @period.start)
+  stamp + weighted.floor_div(@period.end - @period.start)
+}
+
+pub fn OffsetLine.correct(self, stamp: Int) -> Int {
+  require @period.start <= stamp <= @period.end
+  claim result == @true_time(stamp)
+
+  drift = i128(@end_offset.units - @offset.units) * (stamp - @period.start)
+  stamp + @offset.units + Int(drift.floor_div(@period.length()))
+}
+
+// The first of the period's stamps that's corrected to `time` or later, or else the period's end.
+// A gentle line never puts a later stamp before an earlier one, so this splits the period in two.
+pub fn OffsetLine.first_stamp_from(self, time: Int) -> Int {
+  claim @period.start <= result <= @period.end
+  claim every stamp in @period.start..@period.end {
+    (result <= stamp) == (time <= @true_time(stamp))
+  }
+
+  (start, end) = (@period.start + @offset.units, @period.end + @end_offset.units)
+  if time <= start { return @period.start }
+  if time >= end { return @period.end }
+  @period.end - Int(i128(end - time) * @period.length() / (end - start))
+}
