@@ -6,7 +6,7 @@ import ./overlaps
 import ./ranks { Rank }
 import ./runs
 import ./sources { FileId, Payload, Quality, Source, SourceRecord }
-import ./spans { Span }
+import ./spans { Instant, Span }
 import ./timing { Timing }
 
 // A station and one of its channels.
@@ -20,11 +20,6 @@ pub data Record { file: FileId, position: Int, header: Header }
 
 pub fn Record.span(self) -> Span { @header.timing.span() }
 
-pub fn Record.is_touched_by(self, periods: [Span]) -> Bool {
-  span = @span()
-  periods.any(period => period.overlaps(span))
-}
-
 pub fn Record.rank(self) -> Rank {
   Rank {
     quality: @header.quality,
@@ -32,6 +27,24 @@ pub fn Record.rank(self) -> Rank {
     file: @file,
     position: @position,
   }
+}
+
+// A stored record at its corrected start.
+pub data Placed { stored: Record, start: Instant }
+  where timing.ends_in_range(start, stored.header.timing.sample_count, stored.header.timing.rate)
+
+pub fn Placed.stamp(self) -> Instant { @stored.header.timing.start }
+
+pub fn Placed.timing(self) -> Timing { Timing { ..@stored.header.timing, start: @start } }
+
+pub fn Placed.span(self) -> Span { @timing().span() }
+
+pub fn Placed.rank(self) -> Rank { @stored.rank() }
+
+// Flags go by stamps, wherever the record has moved.
+pub fn Placed.is_touched_by(self, periods: [Span]) -> Bool {
+  span = @stored.span()
+  periods.any(period => period.overlaps(span))
 }
 
 // The station, the channel, the record's length class, its start, its file, and its position there.

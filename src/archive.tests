@@ -13,7 +13,7 @@ fn archive_of(timings: [Timing]) -> Archive {
 
 fn positions_in(archive: Archive, start: Int, end: Int) -> List<Int> {
   archive.search(stream, Span { start, end }, [], 100).records
-    .map(record => record.position)
+    .map(record => record.stored.position)
     .sorted()
 }
 

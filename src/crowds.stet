@@ -2,13 +2,13 @@
 part of archive
 
 // Whether it covers the whole span, and starts so early that no jitter before it reaches that far.
-fn Record.lasts_through(self, span: Span) -> Bool {
-  @span().start + @header.timing.slack() <= span.start and span.end <= @span().end
+fn Placed.lasts_through(self, span: Span) -> Bool {
+  @span().start + @timing().slack() <= span.start and span.end <= @span().end
 }
 
 // Of the records that last through a span, only the best can be served there, or else the best
 // that has no flag. The caller compares their flags.
-pub spec fn Record.outranks_through(self, other: Record, span: Span) -> Bool {
+pub spec fn Placed.outranks_through(self, other: Placed, span: Span) -> Bool {
   @lasts_through(span) and other.lasts_through(span) and not other.rank().is_above(@rank())
 }
 
@@ -17,7 +17,7 @@ pub spec fn Record.outranks_through(self, other: Record, span: Span) -> Bool {
 fn BestCopies.thin(edit self, window: Span, flagged: [Span], max_records: Int) -> Span {
   claim result.start == window.start and result.end <= window.end
   claim every key, kept in @best { (old @best).get(key) == kept }
-  claim every record: Record {
+  claim every record: Placed {
     if (old self).accounts_for(record, window, flagged) { @accounts_for(record, result, flagged) }
   }
 
@@ -28,7 +28,7 @@ fn BestCopies.thin(edit self, window: Span, flagged: [Span], max_records: Int) -
   needed = leaders(records.filter(it => it.lasts_through(span)), flagged)
   @best.retain((_, record) => {
     if record.lasts_through(span) { return needed.has(record) }
-    record.header.timing.span_with_slack().overlaps(span)
+    record.timing().span_with_slack().overlaps(span)
   })
 
   // A record that lasts through the span is replaced by a leader, and those are all still here.
@@ -39,7 +39,7 @@ fn BestCopies.thin(edit self, window: Span, flagged: [Span], max_records: Int) -
           and not dropped.rank().is_above(it.rank())
       ) else never
       prove leader.lasts_through(span) and records.has(leader)
-      prove @best.get((leader.header.timing, leader.header.quality)) == leader
+      prove @best.get(leader.copy_key()) == leader
       prove leader.replaces(dropped, span, flagged)
     }
   }
@@ -49,7 +49,7 @@ fn BestCopies.thin(edit self, window: Span, flagged: [Span], max_records: Int) -
 
 // The best record with a flag and the best without. The first to start and the last to end stay
 // too, since they decide which flags a page lists.
-fn leaders(records: [Record], flagged: [Span]) -> List<Record> {
+fn leaders(records: [Placed], flagged: [Span]) -> List<Placed> {
   claim every leader in result { records.has(leader) }
   claim every record in records {
     any leader in result {
@@ -58,7 +58,7 @@ fn leaders(records: [Record], flagged: [Span]) -> List<Record> {
     }
   }
 
-  var best = Map<Bool, Record>()
+  var best = Map<Bool, Placed>()
   for done, record in records {
     invariant every is_flagged, leader in best {
       records.has(leader) and leader.is_touched_by(flagged) == is_flagged

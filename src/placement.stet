@@ -1,23 +1,10 @@
 // Where a station's corrections put each of its records. Nothing that's stored ever moves, so this
 // is worked out as a window is read.
-import ./archive { Header, Record }
+import ./archive { Header, Placed, Record }
 import ./clock_corrections { Correction }
 import ./offsets { OffsetLine }
-import ./ranks { Rank }
-import ./spans { Instant, Span }
+import ./spans { Instant }
 import ./timing { Timing }
-
-// A stored record at its corrected start.
-pub data Placed { stored: Record, start: Instant }
-  where timing.ends_in_range(start, stored.header.timing.sample_count, stored.header.timing.rate)
-
-pub fn Placed.stamp(self) -> Instant { @stored.header.timing.start }
-
-pub fn Placed.timing(self) -> Timing { Timing { ..@stored.header.timing, start: @start } }
-
-pub fn Placed.span(self) -> Span { @timing().span() }
-
-pub fn Placed.rank(self) -> Rank { @stored.rank() }
 
 // Whether a correction with this line applies to a record.
 pub spec fn applies(line: OffsetLine, header: Header) -> Bool {

@@ -1,6 +1,6 @@
 import ./offsets { Offset }
 import ./sources { Quality }
-import ./spans { earliest, latest, second }
+import ./spans { Span, earliest, latest, second }
 
 // Each correction's id is its offset.
 fn corrections_of(periods: [(Int, Int, Offset)]) -> Corrections {

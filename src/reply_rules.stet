@@ -100,33 +100,33 @@ spec fn scaled_time(start: Timestamp, rate: Rate, index: Int) -> Int {
 
 const one_sample = 1_000_000_000_000_000_000
 
-spec fn RecordJson.shows(self, record: Record, archive: Archive, stream: Stream) -> Bool {
+spec fn RecordJson.shows(self, record: Placed, archive: Archive, stream: Stream) -> Bool {
   codec.hex_decoded(@file) is some(file)
-    and file == record.file[..]
-    and @position == record.position
-    and @quality == record.header.quality
-    and nanos_of(@start) == record.header.timing.start
-    and @sample_count == record.header.timing.sample_count
-    and @rate == record.header.timing.rate
-    and archive.payload_of(stream, record) == @payload
-    and archive.holds_mark(stream, record) == @overlaps_own_file
+    and file == record.stored.file[..]
+    and @position == record.stored.position
+    and @quality == record.stored.header.quality
+    and nanos_of(@start) == record.timing().start
+    and @sample_count == record.timing().sample_count
+    and @rate == record.timing().rate
+    and archive.payload_of(stream, record.stored) == @payload
+    and archive.holds_mark(stream, record.stored) == @overlaps_own_file
 }
 
-spec fn RecordJson.is_copy_of(self, stored: Record, state: State, stream: Stream) -> Bool {
-  state.archive.holds(stream, stored)
-    and @shows(stored, state.archive, stream)
-    and @is_flagged == retrieval.has_flag(state, stream, stored)
+spec fn RecordJson.is_copy_of(self, placed: Placed, state: State, stream: Stream) -> Bool {
+  state.archive.offers(stream, placed)
+    and @shows(placed, state.archive, stream)
+    and @is_flagged == retrieval.has_flag(state, stream, placed)
 }
 
 spec fn RecordJson.may_be_sent(self, state: State, stream: Stream, include_flagged: Bool) -> Bool {
-  (include_flagged or not @is_flagged) and any stored: Record { @is_copy_of(stored, state, stream) }
+  (include_flagged or not @is_flagged) and any placed: Placed { @is_copy_of(placed, state, stream) }
 }
 
 spec fn RecordJson.has_true_mark(self, archive: Archive, stream: Stream) -> Bool {
-  any stored: Record {
-    archive.holds(stream, stored)
-      and @shows(stored, archive, stream)
-      and @overlaps_own_file == archive.overlaps_own_file(stream, stored)
+  any placed: Placed {
+    archive.holds(stream, placed.stored)
+      and @shows(placed, archive, stream)
+      and @overlaps_own_file == archive.overlaps_own_file(stream, placed.stored)
   }
 }
 
@@ -150,14 +150,14 @@ spec fn is_best_stored(
   stream: Stream,
   include_flagged: Bool,
 ) -> Bool {
-  beats_all = every stored: Record {
-    if state.archive.holds(stream, stored)
-        and stored.span().start < segment.end()
-        and segment.start() < stored.span().end {
-      is_withheld = not include_flagged and retrieval.has_flag(state, stream, stored)
+  beats_all = every placed: Placed {
+    if state.archive.offers(stream, placed)
+        and placed.span().start < segment.end()
+        and segment.start() < placed.span().end {
+      is_withheld = not include_flagged and retrieval.has_flag(state, stream, placed)
       match segment {
         :samples(samples) => records.get(samples.record) is some(shown)
-          and (is_withheld or shown.quality.grade >= stored.header.quality.grade)
+          and (is_withheld or shown.quality.grade >= placed.stored.header.quality.grade)
         :gap(gap) => gap.reason == :no_samples or (is_withheld and gap.reason == :clock_fault)
       }
     }
@@ -171,22 +171,22 @@ spec fn is_best_stored(
 }
 
 spec fn is_near_flagged(state: State, stream: Stream, at: Int) -> Bool {
-  any stored: Record {
-    reach = stored.header.timing.span_with_slack()
-    state.archive.holds(stream, stored)
+  any placed: Placed {
+    reach = placed.timing().span_with_slack()
+    state.archive.offers(stream, placed)
       and reach.start <= at < reach.end
-      and retrieval.has_flag(state, stream, stored)
+      and retrieval.has_flag(state, stream, placed)
   }
 }
 
 // The same times, and the same reason or the trim of the record that was chosen.
-spec fn SegmentJson.matches(self, segment: Segment, records: [Record]) -> Bool {
+spec fn SegmentJson.matches(self, segment: Segment, records: [Placed]) -> Bool {
   @start() == segment.span.start and @end() == segment.span.end and match self {
     :gap(gap) => segment.cover == :gap(gap.reason)
     :samples(samples) => segment.cover is :record(index)
       and records.get(index) is some(record)
-      and samples.skip == record.header.timing.trim_to(segment.span).skip
-      and samples.keep == record.header.timing.trim_to(segment.span).keep
+      and samples.skip == record.timing().trim_to(segment.span).skip
+      and samples.keep == record.timing().trim_to(segment.span).keep
   }
 }
 

@@ -2,7 +2,7 @@
 //
 // What covers a moment doesn't depend on the window that it's asked for in. So a page is simply a
 // shorter window, and the next one starts where it ends.
-import ./archive { Record, Stream }
+import ./archive { Placed, Stream }
 import ./clock_flags { Flag }
 import ./holes
 import ./selection { ClockPolicy, Selection }
@@ -21,12 +21,12 @@ pub data WindowPage {
   flags: List<(Text, Flag)>,  // Those that touch the page or its records, with their ids.
 }
 
-// Whether one of the station's stored flags touches the record.
-pub spec fn has_flag(state: State, stream: Stream, record: Record) -> Bool {
+// Whether one of the station's stored flags touches the record, where it's stamped.
+pub spec fn has_flag(state: State, stream: Stream, record: Placed) -> Bool {
   any id: Text {
     state.flags.row((stream.station, id)) is some(flag)
-      and flag.period.start < record.span().end
-      and record.span().start < flag.period.end
+      and flag.period.start < record.stored.span().end
+      and record.stored.span().start < flag.period.end
   }
 }
 
@@ -36,19 +36,18 @@ pub spec fn WindowPage.is_drawn_from(self, state: State, stream: Stream) -> Bool
     and selection.are_chosen(@selection.segments, @selection.records, @policy)
     and @misses_nothing(state, stream)
     and every record in @selection.records {
-      state.archive.holds(stream, record)
+      state.archive.offers(stream, record)
         and @policy.is_flagged(record) == has_flag(state, stream, record)
     }
 }
 
 // It has each stored record that comes within half a sample of it, or a better one to stand for it.
 spec fn WindowPage.misses_nothing(self, state: State, stream: Stream) -> Bool {
-  every stored: Record {
-    if state.archive.holds(stream, stored)
-        and stored.header.timing.span_with_slack().overlaps(@span) {
+  every placed: Placed {
+    if state.archive.offers(stream, placed) and placed.timing().span_with_slack().overlaps(@span) {
       any record in @selection.records {
-        (record.stands_in_for(stored) or record.outranks_through(stored, @span))
-          and has_flag(state, stream, record) == has_flag(state, stream, stored)
+        (record.stands_in_for(placed) or record.outranks_through(placed, @span))
+          and has_flag(state, stream, record) == has_flag(state, stream, placed)
       }
     }
   }
@@ -82,7 +81,7 @@ pub fn first_page(
     if segment.cover is :record(chosen) and not include_flagged {
       every id: Text {
         if state.flags.row((stream.station, id)) is some(flag) {
-          not flag.period.overlaps(result.selection.records[chosen].span())
+          not flag.period.overlaps(result.selection.records[chosen].stored.span())
         }
       }
     }
@@ -102,7 +101,7 @@ pub fn first_page(
   // Each record is compared with each of the policy's periods, so it gets only those nearby.
   reach = reach_of(found.span, found.records)
   policy = ClockPolicy { periods: flagged.filter(it => it.overlaps(reach)), include_flagged }
-  prove every record: Record {
+  prove every record: Placed {
     record.is_touched_by(flagged) == has_flag(state, stream, record)
   }
 
@@ -139,15 +138,15 @@ fn flags_of(state: State, station: Str) -> List<(Text, Flag)> {
   rows.map((((_, id), flag)) => (id, flag))
 }
 
-// The span, widened to hold the whole of each record.
-fn reach_of(span: Span, records: [Record]) -> Span {
+// The span, widened to hold the whole of each record where it's stamped.
+fn reach_of(span: Span, records: [Placed]) -> Span {
   claim result.start <= span.start and span.end <= result.end
   claim every record in records {
-    result.start <= record.span().start and record.span().end <= result.end
+    result.start <= record.stored.span().start and record.stored.span().end <= result.end
   }
 
   var reach = span
-  for record in records { reach = reach.hull(record.span()) }
+  for record in records { reach = reach.hull(record.stored.span()) }
   reach
 }
 
@@ -161,7 +160,7 @@ fn first_over_budget(chosen: Selection, max_bytes: Int) -> Int? {
   for segment in chosen.segments {
     :record(index) = segment.cover else continue
     if counted.has(index) { continue }
-    bytes += chosen.records[index].header.payload_size
+    bytes += chosen.records[index].stored.header.payload_size
     if bytes > max_bytes and not counted.is_empty() { return segment.span.start }
     counted.add(index)
   }
@@ -184,7 +183,7 @@ pub proof fn seams_are_tight(state: State, stream: Stream, page: WindowPage) {
     every other in records { one == other or one.rank() != other.rank() }
   } by {
     // A rank has the file and the position, which name one stored record.
-    archive.ranks_differ(state.archive, stream, one, other)
+    archive.ranks_differ(state.archive, stream, one.stored, other.stored)
   }
 
   prove every i in 1..segments.size {
@@ -208,8 +207,8 @@ pub proof fn pages_agree(
   other_segment: Segment,
   at: Int,
 ) {
-  require every record: Record {
-    state.archive.holds(stream, record) == other_state.archive.holds(stream, record)
+  require every record: Placed {
+    state.archive.offers(stream, record) == other_state.archive.offers(stream, record)
       and has_flag(state, stream, record) == has_flag(other_state, stream, record)
   }
 
@@ -241,8 +240,8 @@ proof fn pages_match(
   other_page: WindowPage,
   at: Int,
 ) {
-  require every record: Record {
-    state.archive.holds(stream, record) == other_state.archive.holds(stream, record)
+  require every record: Placed {
+    state.archive.offers(stream, record) == other_state.archive.offers(stream, record)
       and has_flag(state, stream, record) == has_flag(other_state, stream, record)
   }
 

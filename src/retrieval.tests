@@ -54,7 +54,7 @@ test "the records of a stuck clock don't pile up in a page" {
   var state = State {}
   add_file(edit state, :live, List.filled(500, Timing { start: 0, sample_count: 5, rate: 1 }))
   page = first_page(state, stream, Span { start: 0, end: second }, false)
-  expect page.selection.records.map(record => record.position) == [499]
+  expect page.selection.records.map(record => record.stored.position) == [499]
 }
 
 // These have one length class, and no two of their edges are within a sample of each other.
@@ -160,7 +160,7 @@ test "each second is covered once, as the spec says" (
   for page in all_pages(state, window.span(), include_flagged, limits) {
     for segment in page.selection.segments {
       cover = match segment.cover {
-        :record(index) => page.selection.records[index].header.quality.name
+        :record(index) => page.selection.records[index].stored.header.quality.name
         :gap(reason) => reason.name
       }
 
@@ -181,8 +181,8 @@ fn served(pages: [WindowPage]) -> List<Text> {
       match cover {
         :record(index) => {
           record = page.selection.records[index]
-          trim = record.header.timing.trim_to(span)
-          name = "{codec.hex(record.file)} {record.position}"
+          trim = record.timing().trim_to(span)
+          name = "{codec.hex(record.stored.file)} {record.stored.position}"
           for i in 0..trim.keep { items.push("{name} {trim.skip + i}") }
         }
         :gap(reason) => for at in span.start..span.end by second / 10 {

@@ -2,18 +2,23 @@
 part of archive
 
 // `records` has all that can affect `span`, in no particular order, and may have later ones too.
-pub data Found { span: Span, records: List<Record> }
+pub data Found { span: Span, records: List<Placed> }
 
-// Of the records that have the same times and quality, only the best can ever be served.
-pub spec fn Record.stands_in_for(self, other: Record) -> Bool {
-  @header.timing == other.header.timing
-    and @header.quality == other.header.quality
+// Of the records that have the same stamp, times and quality, only the best can ever be served.
+pub spec fn Placed.stands_in_for(self, other: Placed) -> Bool {
+  @timing() == other.timing()
+    and @stamp() == other.stamp()
+    and @stored.header.quality == other.stored.header.quality
     and not other.rank().is_above(@rank())
 }
 
-spec fn Record.replaces(self, other: Record, span: Span, flagged: [Span]) -> Bool {
+spec fn Placed.replaces(self, other: Placed, span: Span, flagged: [Span]) -> Bool {
   @stands_in_for(other)
     or (@outranks_through(other, span) and @is_touched_by(flagged) == other.is_touched_by(flagged))
+}
+
+pub spec fn Archive.offers(self, stream: Stream, record: Placed) -> Bool {
+  @holds(stream, record.stored) and record.start == record.stamp()
 }
 
 // `records` has each stored record that comes within half a sample of the span, or a better one.
@@ -22,11 +27,11 @@ pub spec fn Archive.is_searched(
   stream: Stream,
   span: Span,
   flagged: [Span],
-  records: [Record],
+  records: [Placed],
 ) -> Bool {
-  every stored: Record {
-    if @holds(stream, stored) and stored.header.timing.span_with_slack().overlaps(span) {
-      any record in records { record.replaces(stored, span, flagged) }
+  every placed: Placed {
+    if @offers(stream, placed) and placed.timing().span_with_slack().overlaps(span) {
+      any record in records { record.replaces(placed, span, flagged) }
     }
   }
 }
@@ -44,7 +49,7 @@ pub fn Archive.search(
   claim result.span.start == window.start and result.span.end <= window.end
   claim @is_searched(stream, result.span, flagged, result.records)
   claim if @is_valid() {
-    every record in result.records { @holds(stream, record) }
+    every record in result.records { @offers(stream, record) }
   }
 
   var copies = BestCopies {}, span = window
@@ -59,37 +64,41 @@ pub fn Archive.search(
   Found { span, records: copies.best.values() }
 }
 
-// Keeping only the best copy saves memory where a stuck clock has stamped days of records alike.
-type BestCopies { best: Map<(Timing, Quality), Record> = Map() }
-  claim every key, record in @best { key == (record.header.timing, record.header.quality) }
+// Records that are corrected to one time from different stamps may have different flags.
+type CopyKey = (Timing, Quality, Int)
 
-spec fn BestCopies.has(self, record: Record) -> Bool {
-  @best.get((record.header.timing, record.header.quality)) is some(kept)
-    and kept.stands_in_for(record)
+fn Placed.copy_key(self) -> CopyKey { (@stored.header.timing, @stored.header.quality, @start) }
+
+// Keeping only the best copy saves memory where a stuck clock has stamped days of records alike.
+type BestCopies { best: Map<CopyKey, Placed> = Map() }
+  claim every key, record in @best { key == record.copy_key() }
+
+spec fn BestCopies.has(self, record: Placed) -> Bool {
+  @best.get(record.copy_key()) is some(kept) and kept.stands_in_for(record)
 }
 
 // Whether the record is here, or one that replaces it, unless it's too far from the span to matter.
-spec fn BestCopies.accounts_for(self, record: Record, span: Span, flagged: [Span]) -> Bool {
-  not record.header.timing.span_with_slack().overlaps(span)
+spec fn BestCopies.accounts_for(self, record: Placed, span: Span, flagged: [Span]) -> Bool {
+  not record.timing().span_with_slack().overlaps(span)
     or any _, kept in @best { kept.replaces(record, span, flagged) }
 }
 
-fn BestCopies.add(edit self, record: Record) {
+fn BestCopies.add(edit self, record: Placed) {
   claim @has(record)
-  claim every other: Record {
+  claim every other: Placed {
     if (old self).has(other) { @has(other) }
   }
 
   claim every key, kept in @best { kept == record or (old @best).get(key) == kept }
 
-  edit rival = @best.get_or_insert((record.header.timing, record.header.quality), record)
+  edit rival = @best.get_or_insert(record.copy_key(), record)
   if record.rank().is_above(rival.rank()) { rival = record }
 }
 
-spec fn Archive.is_wanted(self, stream: Stream, class: Int, span: Span, record: Record) -> Bool {
-  @holds(stream, record)
-    and class_of(record.header.timing) == class
-    and record.header.timing.span_with_slack().overlaps(span)
+spec fn Archive.is_wanted(self, stream: Stream, class: Int, span: Span, record: Placed) -> Bool {
+  @offers(stream, record)
+    and class_of(record.timing()) == class
+    and record.timing().span_with_slack().overlaps(span)
 }
 
 spec fn Archive.has_searched(
@@ -100,13 +109,13 @@ spec fn Archive.has_searched(
   flagged: [Span],
   copies: BestCopies,
 ) -> Bool {
-  every stored: Record {
-    if @is_wanted(stream, class, span, stored) { copies.accounts_for(stored, span, flagged) }
+  every placed: Placed {
+    if @is_wanted(stream, class, span, placed) { copies.accounts_for(placed, span, flagged) }
   }
 }
 
 spec fn Archive.holds_all(self, stream: Stream, copies: BestCopies) -> Bool {
-  every _, record in copies.best { @holds(stream, record) }
+  every _, record in copies.best { @offers(stream, record) }
 }
 
 // Searches one length class, and returns the start of the window that it got through.
@@ -121,7 +130,7 @@ fn Archive.search_class(
 ) -> Span {
   claim result.start == window.start and result.end <= window.end
   claim @has_searched(stream, class, result, flagged, copies)
-  claim every record: Record {
+  claim every record: Placed {
     if (old copies).accounts_for(record, window, flagged) {
       copies.accounts_for(record, result, flagged)
     }
@@ -135,28 +144,29 @@ fn Archive.search_class(
     .under((stream.station, stream.channel, class))
     .from(keys_at(stream, class, too_early))
 
-  prove every stored: Record {
-    if @is_wanted(stream, class, window, stored) {
-      stored.header.timing.slack() <= slack and rows.rows_left().has(key_of(stream, stored))
+  prove every placed: Placed {
+    if @is_wanted(stream, class, window, placed) {
+      placed.timing().slack() <= slack and rows.rows_left().has(key_of(stream, placed.stored))
     }
   } by {
-    prove stored.header.timing.slack() <= slack
-    later_key_follows(stream, class, too_early, key_of(stream, stored))
+    prove placed.timing().slack() <= slack
+    later_key_follows(stream, class, too_early, key_of(stream, placed.stored))
   }
 
   var span = window, started_inside = 0, room = 2 * max_records
   for row in rows {
     invariant span.start == window.start and span.end <= window.end
-    invariant every record: Record {
+    invariant every record: Placed {
       if (old copies).accounts_for(record, window, flagged) {
         copies.accounts_for(record, span, flagged)
       }
     }
 
     invariant if @is_valid() and @holds_all(stream, old copies) { @holds_all(stream, copies) }
-    invariant every stored: Record {
-      if @is_wanted(stream, class, span, stored) {
-        copies.accounts_for(stored, span, flagged) or _rest.rows_left().has(key_of(stream, stored))
+    invariant every placed: Placed {
+      if @is_wanted(stream, class, span, placed) {
+        copies.accounts_for(placed, span, flagged)
+          or _rest.rows_left().has(key_of(stream, placed.stored))
       }
     }
 
@@ -173,13 +183,13 @@ fn Archive.search_class(
       break
     }
 
-    record = Record { file, position, header: row.value() }
-    prove @headers.row(key) == record.header
-    prove if @is_valid() { @holds(stream, record) }
-    if record.header.timing.span_with_slack().overlaps(span) { copies.add(record) }
+    record = Placed { stored: Record { file, position, header: row.value() }, start }
+    prove @headers.row(key) == record.stored.header
+    prove if @is_valid() { @offers(stream, record) }
+    if record.timing().span_with_slack().overlaps(span) { copies.add(record) }
 
     // A better copy replaces whatever the one that it pushed out did.
-    prove every earlier: Record {
+    prove every earlier: Placed {
       if (old copies).accounts_for(earlier, window, flagged) {
         copies.accounts_for(earlier, span, flagged)
       }

@@ -1,7 +1,7 @@
 // Chooses which records serve a window.
 part proofs/selection
 
-import ./archive { Record }
+import ./archive { Placed }
 import ./jitter { Contender, Stretch }
 import ./ranks { Bid, Standing }
 import ./spans { Span }
@@ -12,37 +12,37 @@ import ./timing
 pub data ClockPolicy { periods: List<Span>, include_flagged: Bool }
 
 // A record has one time stamp, so a flag on any part of it casts doubt on all of it.
-pub fn ClockPolicy.is_flagged(self, record: Record) -> Bool { record.is_touched_by(@periods) }
+pub fn ClockPolicy.is_flagged(self, record: Placed) -> Bool { record.is_touched_by(@periods) }
 
-fn ClockPolicy.standing_of(self, record: Record) -> Standing {
+fn ClockPolicy.standing_of(self, record: Placed) -> Standing {
   claim result.rank == record.rank() and result.is_withheld != may_serve(self, record)
 
   Standing { rank: record.rank(), is_withheld: not @include_flagged and @is_flagged(record) }
 }
 
 pub data Selection {
-  records: List<Record>,
+  records: List<Placed>,
   segments: List<Segment>,  // These name a record by its position in `records`.
   extent: Span,             // The window, and the whole of each record that reaches into it.
 }
 
-pub spec fn may_serve(policy: ClockPolicy, record: Record) -> Bool {
+pub spec fn may_serve(policy: ClockPolicy, record: Placed) -> Bool {
   policy.include_flagged or every period in policy.periods {
-    period.end <= record.span().start or record.span().end <= period.start
+    period.end <= record.stored.span().start or record.stored.span().end <= period.start
   }
 }
 
 // A segment's record may be served and lasts through it, and a gap has the right reason.
-pub spec fn is_justified(segment: Segment, records: [Record], policy: ClockPolicy) -> Bool {
+pub spec fn is_justified(segment: Segment, records: [Placed], policy: ClockPolicy) -> Bool {
   match segment.cover {
     :record(chosen) => chosen < records.size
       and may_serve(policy, records[chosen])
       and records[chosen].span().start <= segment.span.start
-      and segment.span.end < records[chosen].span().end + records[chosen].header.timing.slack()
+      and segment.span.end < records[chosen].span().end + records[chosen].timing().slack()
     :gap(:no_data) => every record in records { not record.span().overlaps(segment.span) }
     :gap(:clock_fault) => every at in segment.span.start..segment.span.end {
       any record in records {
-        record.header.timing.span_with_slack().has(at) and not may_serve(policy, record)
+        record.timing().span_with_slack().has(at) and not may_serve(policy, record)
       }
     }
     :gap(:no_samples) => false
@@ -50,26 +50,26 @@ pub spec fn is_justified(segment: Segment, records: [Record], policy: ClockPolic
 }
 
 // No record that may be served is passed over for a gap, or for a worse source.
-pub spec fn is_best(segment: Segment, records: [Record], policy: ClockPolicy) -> Bool {
+pub spec fn is_best(segment: Segment, records: [Placed], policy: ClockPolicy) -> Bool {
   every record in records {
     if record.span().overlaps(segment.span) and may_serve(policy, record) {
       segment.cover is :record(chosen)
         and chosen < records.size
-        and records[chosen].header.quality.grade >= record.header.quality.grade
+        and records[chosen].stored.header.quality.grade >= record.stored.header.quality.grade
     }
   }
 }
 
 // What `record` bids for a moment, if anything, when it's taken with `next`.
-spec fn bid_at(record: Record, next: Record, policy: ClockPolicy, at: Int) -> Bid? {
+spec fn bid_at(record: Placed, next: Placed, policy: ClockPolicy, at: Int) -> Bid? {
   standing = policy.standing_of(record)
   if record.span().has(at) { return standing.bid() }
-  is_in_hole = record.header.timing.has_hole_before(next.header.timing)
-    and record.span().end <= at < next.span().start
+  is_in_hole =
+    record.timing().has_hole_before(next.timing()) and record.span().end <= at < next.span().start
   if is_in_hole { standing.bid_for_hole(policy.standing_of(next)) } else { none }
 }
 
-spec fn is_unbeaten(best: Bid, records: [Record], policy: ClockPolicy, at: Int) -> Bool {
+spec fn is_unbeaten(best: Bid, records: [Placed], policy: ClockPolicy, at: Int) -> Bool {
   every record in records {
     every next in records {
       if bid_at(record, next, policy, at) is some(bid) { not bid.is_above(best) }
@@ -78,7 +78,7 @@ spec fn is_unbeaten(best: Bid, records: [Record], policy: ClockPolicy, at: Int) 
 }
 
 // The whole rule, with ties and jitter: a moment goes to the highest bid of any pair of records.
-pub spec fn is_chosen_at(records: [Record], policy: ClockPolicy, cover: Cover, at: Int) -> Bool {
+pub spec fn is_chosen_at(records: [Placed], policy: ClockPolicy, cover: Cover, at: Int) -> Bool {
   match cover {
     :record(chosen) => chosen < records.size and any next in records {
       bid_at(records[chosen], next, policy, at) is some(best)
@@ -100,7 +100,7 @@ pub spec fn is_chosen_at(records: [Record], policy: ClockPolicy, cover: Cover, a
   }
 }
 
-pub spec fn are_chosen(segments: [Segment], records: [Record], policy: ClockPolicy) -> Bool {
+pub spec fn are_chosen(segments: [Segment], records: [Placed], policy: ClockPolicy) -> Bool {
   every segment in segments {
     every at in segment.span.start..segment.span.end {
       is_chosen_at(records, policy, segment.cover, at)
@@ -108,7 +108,7 @@ pub spec fn are_chosen(segments: [Segment], records: [Record], policy: ClockPoli
   }
 }
 
-pub fn select(window: Span, take records: List<Record>, policy: ClockPolicy) -> Selection {
+pub fn select(window: Span, take records: List<Placed>, policy: ClockPolicy) -> Selection {
   claim result.records == old records
   claim result.extent.start <= window.start and window.end <= result.extent.end
   claim timeline.reach(result.segments, window.start, window.end)
@@ -136,12 +136,12 @@ pub fn select(window: Span, take records: List<Record>, policy: ClockPolicy) -> 
 }
 
 // Returns the records' bids in order of time, and the selection's extent.
-fn candidates_of(window: Span, records: [Record], policy: ClockPolicy) -> (List<Candidate>, Span) {
+fn candidates_of(window: Span, records: [Placed], policy: ClockPolicy) -> (List<Candidate>, Span) {
   claim timeline.in_order(result.0) and stand_for(result.0, records, policy)
   claim result.1.start <= window.start and window.end <= result.1.end
 
   contenders = records.map(record => {
-    Contender { timing: record.header.timing, standing: policy.standing_of(record) }
+    Contender { timing: record.timing(), standing: policy.standing_of(record) }
   })
 
   stretches = jitter.stretches(contenders)
@@ -161,7 +161,7 @@ fn candidate_of(stretch: Stretch, contenders: [Contender]) -> Candidate {
 }
 
 // The record after a hole counts too, since its flag may be why the hole is withheld.
-fn extent_of(window: Span, stretches: [Stretch], records: [Record]) -> Span {
+fn extent_of(window: Span, stretches: [Stretch], records: [Placed]) -> Span {
   var extent = window
   for Stretch { span, record, next } in stretches {
     if not span.overlaps(window) { continue }
@@ -179,15 +179,15 @@ fn extent_of(window: Span, stretches: [Stretch], records: [Record]) -> Span {
 
 // Where two records meet, the samples that they keep leave a hole or an overlap of at most half of
 // the longer sample, give or take a nanosecond.
-pub spec fn is_tight(left: Segment, right: Segment, records: [Record]) -> Bool {
+pub spec fn is_tight(left: Segment, right: Segment, records: [Placed]) -> Bool {
   (:record(first), :record(second)) = (left.cover, right.cover) else return true
-  before = records.get(first)?.header.timing else return false
-  after = records.get(second)?.header.timing else return false
+  before = records.get(first)?.timing() else return false
+  after = records.get(second)?.timing() else return false
   (after.kept_from(right.span) - before.kept_until(left.span)).abs()
     <= max(before.slack(), after.slack()) + 1
 }
 
-pub proof fn seam_is_tight(left: Segment, right: Segment, records: [Record], policy: ClockPolicy) {
+pub proof fn seam_is_tight(left: Segment, right: Segment, records: [Placed], policy: ClockPolicy) {
   require left.span.end == right.span.start and are_chosen([left, right], records, policy)
   require every one in records {
     every other in records { one == other or one.rank() != other.rank() }
@@ -199,27 +199,27 @@ pub proof fn seam_is_tight(left: Segment, right: Segment, records: [Record], pol
   holds_of_segment(right, records, policy)
   if left.cover is :record(first) and right.cover is :record(second) {
     one_side_is_uncut(records, policy, first, second, right.span.start)
-    timing.cuts_are_near(records[first].header.timing, left.span)
-    timing.cuts_are_near(records[second].header.timing, right.span)
+    timing.cuts_are_near(records[first].timing(), left.span)
+    timing.cuts_are_near(records[second].timing(), right.span)
   }
 }
 
 // Whether it's at least as good, and has either the same times or samples at that moment as well.
-spec fn is_as_good_at(record: Record, other: Record, at: Int) -> Bool {
-  (record.header.timing == other.header.timing or (record.span().has(at) and other.span().has(at)))
+spec fn is_as_good_at(record: Placed, other: Placed, at: Int) -> Bool {
+  (record.timing() == other.timing() or (record.span().has(at) and other.span().has(at)))
     and not other.rank().is_above(record.rank())
 }
 
 // Each of `others` that's near the moment is matched by one of `records`.
 pub spec fn match_at(
-  records: [Record],
+  records: [Placed],
   policy: ClockPolicy,
-  others: [Record],
+  others: [Placed],
   other_policy: ClockPolicy,
   at: Int,
 ) -> Bool {
   every other in others {
-    if other.header.timing.span_with_slack().has(at) {
+    if other.timing().span_with_slack().has(at) {
       any record in records {
         is_as_good_at(record, other, at)
           and may_serve(policy, record) == may_serve(other_policy, other)
@@ -231,9 +231,9 @@ pub spec fn match_at(
 // The same kind of gap, or the same record. A rank names its record, by its file and position.
 pub spec fn is_same_cover(
   cover: Cover,
-  records: [Record],
+  records: [Placed],
   other_cover: Cover,
-  others: [Record],
+  others: [Placed],
 ) -> Bool {
   :record(chosen) = cover else return other_cover == cover
   other_cover is :record(other)
@@ -244,10 +244,10 @@ pub spec fn is_same_cover(
 
 // The order of the records, their worse copies and those that are far away make no difference.
 pub proof fn choice_is_unique(
-  records: [Record],
+  records: [Placed],
   policy: ClockPolicy,
   cover: Cover,
-  others: [Record],
+  others: [Placed],
   other_policy: ClockPolicy,
   other_cover: Cover,
   at: Int,

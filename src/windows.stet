@@ -7,7 +7,7 @@ import time { Timestamp }
 import server/http { Request, Response }
 import server/verbs { Verbs }
 import ./access { Reader }
-import ./archive { Archive, Record, Stream }
+import ./archive { Archive, Placed, Stream }
 import ./clock_flags { Flag, FlagJson }
 import ./codes { Code }
 import ./holes
@@ -141,7 +141,7 @@ fn window_json(archive: Archive, stream: Stream, window: Span, page: WindowPage)
   (segments, used) = segments_json(page)
   records = used.map(index => record_json(archive, stream, chosen.records[index], page.policy))
   marked = marked_among(used, records)
-  timings = chosen.records.map(record => record.header.timing)
+  timings = chosen.records.map(record => record.timing())
   joined = runs.join(page.segments, timings, marked)
   reply = WindowJson {
     start: timestamp_of(page.span.start),
@@ -174,7 +174,7 @@ fn segments_json(page: WindowPage) -> (List<SegmentJson>, List<Size>) {
     segments.push(match segment.cover {
       :gap(reason) => :gap(GapJson { start, end, reason })
       :record(index) => {
-        trim = page.selection.records[index].header.timing.trim_to(segment.span)
+        trim = page.selection.records[index].timing().trim_to(segment.span)
         record = positions.get_or_insert(index, used.size)
         if record == used.size { used.push(index) }
         :samples(SamplesJson { start, end, record, skip: trim.skip, keep: trim.keep })
@@ -214,21 +214,21 @@ fn run_json(run: Run) -> RunJson {
 fn record_json(
   archive: Archive,
   stream: Stream,
-  record: Record,
+  record: Placed,
   policy: ClockPolicy,
 ) -> RecordJson {
   claim result.shows(record, archive, stream) and result.is_flagged == policy.is_flagged(record)
 
-  timing = record.header.timing
+  timing = record.timing()
   RecordJson {
-    file: codec.hex(record.file),
-    position: record.position,
-    quality: record.header.quality,
+    file: codec.hex(record.stored.file),
+    position: record.stored.position,
+    quality: record.stored.header.quality,
     start: timestamp_of(timing.start),
     sample_count: timing.sample_count,
     rate: timing.rate,
     is_flagged: policy.is_flagged(record),
-    overlaps_own_file: archive.is_marked(stream, record),
-    payload: archive.payload(stream, record),
+    overlaps_own_file: archive.is_marked(stream, record.stored),
+    payload: archive.payload(stream, record.stored),
   }
 }

@@ -1,7 +1,7 @@
 // Carries what `divide` says of its candidates over to the records that they came from.
 part of selection
 
-spec fn stand_for(candidates: [Candidate], records: [Record], policy: ClockPolicy) -> Bool {
+spec fn stand_for(candidates: [Candidate], records: [Placed], policy: ClockPolicy) -> Bool {
   (every candidate in candidates { is_bid_of(candidate, records, policy) })
     and every record in records {
       has_bid(candidates, record.span().start, record.span().end, policy.standing_of(record).bid())
@@ -9,7 +9,7 @@ spec fn stand_for(candidates: [Candidate], records: [Record], policy: ClockPolic
     }
 }
 
-spec fn is_bid_of(candidate: Candidate, records: [Record], policy: ClockPolicy) -> Bool {
+spec fn is_bid_of(candidate: Candidate, records: [Placed], policy: ClockPolicy) -> Bool {
   candidate.record < records.size and any next in records {
     every at in candidate.span.start..candidate.span.end {
       bid_at(records[candidate.record], next, policy, at) == candidate.bid
@@ -30,12 +30,12 @@ spec fn has_bid_at(candidates: [Candidate], at: Int, bid: Bid) -> Bool {
 
 spec fn has_bid_for_hole(
   candidates: [Candidate],
-  record: Record,
-  next: Record,
+  record: Placed,
+  next: Placed,
   policy: ClockPolicy,
 ) -> Bool {
   bid = policy.standing_of(record).bid_for_hole(policy.standing_of(next))
-  not record.header.timing.has_hole_before(next.header.timing)
+  not record.timing().has_hole_before(next.timing())
     or has_bid(candidates, record.span().end, next.span().start, bid)
 }
 
@@ -43,13 +43,13 @@ spec fn are_made_from(
   stretches: [Stretch],
   contenders: [Contender],
   candidates: [Candidate],
-  records: [Record],
+  records: [Placed],
   policy: ClockPolicy,
 ) -> Bool {
   contenders.size == records.size
     and candidates.size == stretches.size
     and (every i, record in records {
-      contenders[i].timing == record.header.timing
+      contenders[i].timing == record.timing()
         and contenders[i].standing == policy.standing_of(record)
     })
     and (every i, stretch in stretches {
@@ -63,7 +63,7 @@ proof fn stretches_stand_for(
   stretches: [Stretch],
   contenders: [Contender],
   candidates: [Candidate],
-  records: [Record],
+  records: [Placed],
   policy: ClockPolicy,
 ) {
   require are_made_from(stretches, contenders, candidates, records, policy)
@@ -87,9 +87,9 @@ proof fn stretches_stand_for(
     every j, next in records { has_bid_for_hole(candidates, record, next, policy) }
   } by {
     prove jitter.has_stretches_of(contenders, stretches, i)
-    if record.header.timing.has_hole_before(next.header.timing) {
+    if record.timing().has_hole_before(next.timing()) {
       k = stretches.find_where(
-        it => it.record == i and jitter.is_best_successor(contenders, record.header.timing, it.next)
+        it => it.record == i and jitter.is_best_successor(contenders, record.timing(), it.next)
       ) else never
       best = records[stretches[k].next else never]
       prove not contenders[j].standing.is_above(policy.standing_of(best))
@@ -103,13 +103,13 @@ proof fn stretches_stand_for(
 proof fn best_successor_is_enough(
   candidates: [Candidate],
   hole: Size,
-  record: Record,
-  next: Record,
-  best: Record,
+  record: Placed,
+  next: Placed,
+  best: Placed,
   policy: ClockPolicy,
 ) {
   require not policy.standing_of(next).is_above(policy.standing_of(best))
-  require record.header.timing.has_hole_before(best.header.timing)
+  require record.timing().has_hole_before(best.timing())
   require hole < candidates.size
   require candidates[hole].span.start == record.span().end
     and candidates[hole].span.end == best.span().start
@@ -120,13 +120,13 @@ proof fn best_successor_is_enough(
 
   bid = policy.standing_of(record).bid_for_hole(policy.standing_of(next))
   prove not bid.is_above(candidates[hole].bid) and not bid.is_above(policy.standing_of(best).bid())
-  prove best.span().end >= best.span().start + record.header.timing.slack()
+  prove best.span().end >= best.span().start + record.timing().slack()
 }
 
 proof fn no_bid_is_missed(
   candidates: [Candidate],
-  record: Record,
-  next: Record,
+  record: Placed,
+  next: Placed,
   policy: ClockPolicy,
   at: Int,
 ) {
@@ -144,7 +144,7 @@ proof fn no_bid_is_missed(
 
 proof fn holds_of_records(
   candidates: [Candidate],
-  records: [Record],
+  records: [Placed],
   policy: ClockPolicy,
   cover: Cover,
   at: Int,
@@ -178,7 +178,7 @@ proof fn holds_of_records(
 }
 
 // The rule for each moment gives what a researcher is promised of a whole segment.
-proof fn holds_of_segment(segment: Segment, records: [Record], policy: ClockPolicy) {
+proof fn holds_of_segment(segment: Segment, records: [Placed], policy: ClockPolicy) {
   require every at in segment.span.start..segment.span.end {
     is_chosen_at(records, policy, segment.cover, at)
   }
@@ -197,7 +197,7 @@ proof fn holds_of_segment(segment: Segment, records: [Record], policy: ClockPoli
   prove is_chosen_at(records, policy, segment.cover, segment.span.end - 1)
 }
 
-spec fn bids_at_least(records: [Record], policy: ClockPolicy, at: Int, least: Bid) -> Bool {
+spec fn bids_at_least(records: [Placed], policy: ClockPolicy, at: Int, least: Bid) -> Bool {
   any record in records {
     any next in records {
       bid_at(record, next, policy, at) is some(bid) and not least.is_above(bid)
@@ -206,9 +206,9 @@ spec fn bids_at_least(records: [Record], policy: ClockPolicy, at: Int, least: Bi
 }
 
 spec fn match_bids(
-  records: [Record],
+  records: [Placed],
   policy: ClockPolicy,
-  others: [Record],
+  others: [Placed],
   other_policy: ClockPolicy,
   at: Int,
 ) -> Bool {
@@ -222,9 +222,9 @@ spec fn match_bids(
 }
 
 proof fn bids_are_matched(
-  records: [Record],
+  records: [Placed],
   policy: ClockPolicy,
-  others: [Record],
+  others: [Placed],
   other_policy: ClockPolicy,
   at: Int,
 ) {
@@ -242,8 +242,7 @@ proof fn bids_are_matched(
   } by {
     bid = bid_at(other, next, other_policy, at) else never
     last = if other.span().has(at) { other } else { next }
-    prove other.header.timing.span_with_slack().has(at)
-      and last.header.timing.span_with_slack().has(at)
+    prove other.timing().span_with_slack().has(at) and last.timing().span_with_slack().has(at)
     first_copy = records.first_where(
       it => is_as_good_at(it, other, at) and may_serve(policy, it) == may_serve(other_policy, other)
     ) else never
@@ -257,10 +256,10 @@ proof fn bids_are_matched(
 }
 
 proof fn highest_bids_agree(
-  records: [Record],
+  records: [Placed],
   policy: ClockPolicy,
   cover: Cover,
-  others: [Record],
+  others: [Placed],
   other_policy: ClockPolicy,
   other_cover: Cover,
   at: Int,
@@ -285,7 +284,7 @@ proof fn highest_bids_agree(
 }
 
 proof fn unbeaten_is_highest(
-  records: [Record],
+  records: [Placed],
   policy: ClockPolicy,
   at: Int,
   best: Bid,
@@ -297,7 +296,7 @@ proof fn unbeaten_is_highest(
   claim not least.is_above(best)
 }
 
-spec fn winning_bid(records: [Record], policy: ClockPolicy, chosen: Size, at: Int) -> Bid? {
+spec fn winning_bid(records: [Placed], policy: ClockPolicy, chosen: Size, at: Int) -> Bid? {
   claim if result is some(best) { is_unbeaten(best, records, policy, at) }
 
   record = try records.get(chosen)
@@ -309,7 +308,7 @@ spec fn winning_bid(records: [Record], policy: ClockPolicy, chosen: Size, at: In
 
 // The winner changes only where the old one's samples end, or the new one's start.
 proof fn one_side_is_uncut(
-  records: [Record],
+  records: [Placed],
   policy: ClockPolicy,
   first: Size,
   second: Size,
@@ -341,7 +340,7 @@ proof fn one_side_is_uncut(
 }
 
 // The record that `winner` makes its unbeaten bid with.
-spec fn partner_of(records: [Record], policy: ClockPolicy, winner: Record, at: Int) -> Record? {
+spec fn partner_of(records: [Placed], policy: ClockPolicy, winner: Placed, at: Int) -> Placed? {
   records.first_where(
     next => bid_at(winner, next, policy, at) is some(best)
       and is_unbeaten(best, records, policy, at)

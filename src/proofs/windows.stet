@@ -110,11 +110,11 @@ proof fn segment_is_best(
   claim is_best_stored(told, records, state, stream, page.policy.include_flagged)
 
   timeline.stay_inside(page.selection.segments, page.span.start, page.span.end)
-  prove every stored: Record {
-    if state.archive.holds(stream, stored) and stored.span().overlaps(segment.span) {
+  prove every placed: Placed {
+    if state.archive.offers(stream, placed) and placed.span().overlaps(segment.span) {
       any found in page.selection.records {
-        (found.stands_in_for(stored) or found.outranks_through(stored, page.span))
-          and page.policy.is_flagged(found) == retrieval.has_flag(state, stream, stored)
+        (found.stands_in_for(placed) or found.outranks_through(placed, page.span))
+          and page.policy.is_flagged(found) == retrieval.has_flag(state, stream, placed)
       }
     }
   }
