@@ -1,8 +1,10 @@
 // The stored records. Only this module can edit the tables, and it never removes anything.
-part search, crowds, old_files, proofs/archive
+part search, lanes, crowds, old_files, proofs/archive
 
 import server/store
+import ./offsets { OffsetLine }
 import ./overlaps
+import ./placement { Corrections }
 import ./ranks { Rank }
 import ./runs
 import ./sources { FileId, Payload, Quality, Source, SourceRecord }
@@ -34,6 +36,8 @@ pub data Placed { stored: Record, start: Instant }
   where timing.ends_in_range(start, stored.header.timing.sample_count, stored.header.timing.rate)
 
 pub fn Placed.stamp(self) -> Instant { @stored.header.timing.start }
+
+pub fn Placed.has_moved(self) -> Bool { @start != @stamp() }
 
 pub fn Placed.timing(self) -> Timing { Timing { ..@stored.header.timing, start: @start } }
 

@@ -1,4 +1,7 @@
 import random
+import ./clock_corrections { Correction }
+import ./offsets { Offset }
+import ./spans { second }
 import ./timing { Rate }
 
 const stream = Stream { station: "WEL", channel: "HHZ" }
@@ -11,8 +14,17 @@ fn archive_of(timings: [Timing]) -> Archive {
   archive
 }
 
-fn positions_in(archive: Archive, start: Int, end: Int) -> List<Int> {
-  archive.search(stream, Span { start, end }, [], 100).records
+fn corrections_of(lines: [OffsetLine]) -> Corrections {
+  Corrections(lines.map(line => {
+    (
+      "{line.period.start}",
+      Correction { line, reason: "-", corrected_by: "", corrected_at: Moment.epoch() },
+    )
+  }))
+}
+
+fn positions_in(archive: Archive, start: Int, end: Int, lines: [OffsetLine] = []) -> List<Int> {
+  archive.search(stream, corrections_of(lines), Span { start, end }, [], 100).records
     .map(record => record.stored.position)
     .sorted()
 }
@@ -37,6 +49,62 @@ test "a record of any length is found within half a sample of its ends, and no f
   expect positions_in(archive, end - 1, end) == [0]
   expect positions_in(archive, spans.earliest, start).is_empty()
   expect positions_in(archive, end, spans.latest).is_empty()
+}
+
+test "a moved record is found within half a sample of its new ends, and no further" (seed: u64) {
+  var rng = random.new(seed)
+  rates: [Rate; 5] = [1_000_000, 100, 3, 1, 0.000_001]
+  stamped = Timing {
+    start: 2_000_000_000 * second + rng.below(second),
+    sample_count: [1, 100, 101, 999][rng.below(4)],
+    rate: rates[rng.below(5)],
+  }
+
+  (before, after) = (rng.below(10.pow(rng.below(19))), 1 + rng.below(10.pow(rng.below(19))))
+  period = Span { start: stamped.start - before, end: stamped.start + after }
+  offset = rng.between(-99, 99) * rng.below(10.pow(rng.below(17)))
+  drift = period.length() / 1_000 * rng.between(-3, 3) / 3
+  line = OffsetLine {
+    period,
+    offset: Offset.units(offset),
+    end_offset: Offset.units(offset + drift),
+  }
+
+  moved_by = offset + Int((i128(drift) * before).floor_div(before + after))
+  Span { start, end } = Timing { ..stamped, start: stamped.start + moved_by }.span_with_slack()
+  archive = archive_of([stamped])
+  expect positions_in(archive, start, start + 1, [line]) == [0]
+  expect positions_in(archive, end - 1, end, [line]) == [0]
+  expect positions_in(archive, spans.earliest, start, [line]).is_empty()
+  expect positions_in(archive, end, spans.latest, [line]).is_empty()
+}
+
+// One record a second from 1970 on, each of which lasts that long.
+fn archive_of_seconds(count: Int) -> Archive {
+  archive_of(List.filled_by(count, i => Timing { start: i * second, sample_count: 1, rate: 1 }))
+}
+
+fn step(start: Int, end: Int, offset: Offset) -> OffsetLine {
+  OffsetLine {
+    period: Span { start: start * second, end: end * second },
+    offset,
+    end_offset: offset,
+  }
+}
+
+test "a page has one share of records, however many corrections bring them" {
+  corrections = corrections_of([step(0, 3, 6), step(6, 9, -6)])
+  found =
+    archive_of_seconds(9).search(stream, corrections, Span { start: 0, end: 60 * second }, [], 5)
+  expect found.span.end == 5 * second
+}
+
+test "a page ends early only after a great many records that have moved out of it" {
+  (archive, corrections) = (archive_of_seconds(250), corrections_of([step(0, 250, 5_000)]))
+  (max_records, end) = each((2, 200), (3, 1_000))
+  found =
+    archive.search(stream, corrections, Span { start: 0, end: 1_000 * second }, [], max_records)
+  expect found.span.end == end * second and found.records.is_empty()
 }
 
 test "a change to one header or one payload is noticed" {

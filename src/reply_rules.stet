@@ -113,7 +113,7 @@ spec fn RecordJson.shows(self, record: Placed, archive: Archive, stream: Stream)
 }
 
 spec fn RecordJson.is_copy_of(self, placed: Placed, state: State, stream: Stream) -> Bool {
-  state.archive.offers(stream, placed)
+  retrieval.is_placed(state, stream, placed)
     and @shows(placed, state.archive, stream)
     and @is_flagged == retrieval.has_flag(state, stream, placed)
 }
@@ -151,7 +151,7 @@ spec fn is_best_stored(
   include_flagged: Bool,
 ) -> Bool {
   beats_all = every placed: Placed {
-    if state.archive.offers(stream, placed)
+    if retrieval.is_placed(state, stream, placed)
         and placed.span().start < segment.end()
         and segment.start() < placed.span().end {
       is_withheld = not include_flagged and retrieval.has_flag(state, stream, placed)
@@ -173,7 +173,7 @@ spec fn is_best_stored(
 spec fn is_near_flagged(state: State, stream: Stream, at: Int) -> Bool {
   any placed: Placed {
     reach = placed.timing().span_with_slack()
-    state.archive.offers(stream, placed)
+    retrieval.is_placed(state, stream, placed)
       and reach.start <= at < reach.end
       and retrieval.has_flag(state, stream, placed)
   }

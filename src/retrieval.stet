@@ -5,6 +5,7 @@
 import ./archive { Placed, Stream }
 import ./clock_flags { Flag }
 import ./holes
+import ./placement { Corrections }
 import ./selection { ClockPolicy, Selection }
 import ./spans { Span }
 import ./state { State }
@@ -30,13 +31,17 @@ pub spec fn has_flag(state: State, stream: Stream, record: Placed) -> Bool {
   }
 }
 
+pub spec fn is_placed(state: State, stream: Stream, record: Placed) -> Bool {
+  state.archive.holds(stream, record.stored) and record.start == record.stamp()
+}
+
 // The page was chosen among the stored records, by the stored flags, and nothing was missed.
 pub spec fn WindowPage.is_drawn_from(self, state: State, stream: Stream) -> Bool {
   timeline.reach(@selection.segments, @span.start, @span.end)
     and selection.are_chosen(@selection.segments, @selection.records, @policy)
     and @misses_nothing(state, stream)
     and every record in @selection.records {
-      state.archive.offers(stream, record)
+      is_placed(state, stream, record)
         and @policy.is_flagged(record) == has_flag(state, stream, record)
     }
 }
@@ -44,7 +49,7 @@ pub spec fn WindowPage.is_drawn_from(self, state: State, stream: Stream) -> Bool
 // It has each stored record that comes within half a sample of it, or a better one to stand for it.
 spec fn WindowPage.misses_nothing(self, state: State, stream: Stream) -> Bool {
   every placed: Placed {
-    if state.archive.offers(stream, placed) and placed.timing().span_with_slack().overlaps(@span) {
+    if is_placed(state, stream, placed) and placed.timing().span_with_slack().overlaps(@span) {
       any record in @selection.records {
         (record.stands_in_for(placed) or record.outranks_through(placed, @span))
           and has_flag(state, stream, record) == has_flag(state, stream, placed)
@@ -96,7 +101,7 @@ pub fn first_page(
 
   flags = flags_of(state, stream.station)
   flagged = flags.map(((_, flag)) => flag.period)
-  found = state.archive.search(stream, window, flagged, limits.records)
+  found = state.archive.search(stream, Corrections([]), window, flagged, limits.records)
 
   // Each record is compared with each of the policy's periods, so it gets only those nearby.
   reach = reach_of(found.span, found.records)
@@ -208,7 +213,7 @@ pub proof fn pages_agree(
   at: Int,
 ) {
   require every record: Placed {
-    state.archive.offers(stream, record) == other_state.archive.offers(stream, record)
+    is_placed(state, stream, record) == is_placed(other_state, stream, record)
       and has_flag(state, stream, record) == has_flag(other_state, stream, record)
   }
 
@@ -241,7 +246,7 @@ proof fn pages_match(
   at: Int,
 ) {
   require every record: Placed {
-    state.archive.offers(stream, record) == other_state.archive.offers(stream, record)
+    is_placed(state, stream, record) == is_placed(other_state, stream, record)
       and has_flag(state, stream, record) == has_flag(other_state, stream, record)
   }
 

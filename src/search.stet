@@ -17,52 +17,75 @@ spec fn Placed.replaces(self, other: Placed, span: Span, flagged: [Span]) -> Boo
     or (@outranks_through(other, span) and @is_touched_by(flagged) == other.is_touched_by(flagged))
 }
 
-pub spec fn Archive.offers(self, stream: Stream, record: Placed) -> Bool {
-  @holds(stream, record.stored) and record.start == record.stamp()
+// The record is stored, and is where the corrections put it.
+pub spec fn Archive.offers(self, stream: Stream, corrections: Corrections, record: Placed) -> Bool {
+  @holds(stream, record.stored) and corrections.explain(record)
+}
+
+spec fn Archive.is_wanted(
+  self,
+  stream: Stream,
+  corrections: Corrections,
+  span: Span,
+  record: Placed,
+) -> Bool {
+  @offers(stream, corrections, record) and record.timing().span_with_slack().overlaps(span)
 }
 
 // `records` has each stored record that comes within half a sample of the span, or a better one.
 pub spec fn Archive.is_searched(
   self,
   stream: Stream,
+  corrections: Corrections,
   span: Span,
   flagged: [Span],
   records: [Placed],
 ) -> Bool {
   every placed: Placed {
-    if @offers(stream, placed) and placed.timing().span_with_slack().overlaps(span) {
+    if @is_wanted(stream, corrections, span, placed) {
       any record in records { record.replaces(placed, span, flagged) }
     }
   }
 }
 
-// Finds the records that overlap the window, or come within half a sample of it. If more than about
-// `max_records` start or end inside it, this returns a shorter span with the same start. `flagged`
-// has all of the periods when the station's clock was wrong.
+// Finds the records that overlap the window once they're corrected, or come within half a sample of
+// it. If more than about `max_records` start or end inside it, this returns a shorter span with the
+// same start. `flagged` has all of the periods when the station's clock was wrong.
 pub fn Archive.search(
   self,
   stream: Stream,
+  corrections: Corrections,
   window: Span,
   flagged: [Span],
   max_records: Int,
 ) -> Found {
   claim result.span.start == window.start and result.span.end <= window.end
-  claim @is_searched(stream, result.span, flagged, result.records)
+  claim @is_searched(stream, corrections, result.span, flagged, result.records)
   claim if @is_valid() {
-    every record in result.records { @offers(stream, record) }
+    every record in result.records { @offers(stream, corrections, record) }
   }
 
+  query = Query { stream, corrections, flagged, max_records }
   var copies = BestCopies {}, span = window
   for done, class in length_classes {
-    invariant every i in 0..done {
-      @has_searched(stream, length_classes[i], span, flagged, copies)
-    }
+    invariant every i in 0..done { @has_searched(query, length_classes[i], span, copies) }
 
-    span = @search_class(stream, class, span, flagged, max_records, edit copies)
+    span = @search_class(query, class, span, edit copies)
   }
 
-  Found { span, records: copies.best.values() }
+  // Each lane has counted only its own records.
+  records = copies.best.values()
+  if records.any(it => it.has_moved()) {
+    starts =
+      records.map(it => Int(it.start)).filter(start => span.start < start < span.end).sorted()
+    span = Span { start: span.start, end: starts.get(max_records - 1) else span.end }
+  }
+
+  Found { span, records }
 }
+
+// What stays the same throughout a search.
+data Query { stream: read Stream, corrections: read Corrections, flagged: [Span], max_records: Int }
 
 // Records that are corrected to one time from different stamps may have different flags.
 type CopyKey = (Timing, Quality, Int)
@@ -95,65 +118,103 @@ fn BestCopies.add(edit self, record: Placed) {
   if record.rank().is_above(rival.rank()) { rival = record }
 }
 
-spec fn Archive.is_wanted(self, stream: Stream, class: Int, span: Span, record: Placed) -> Bool {
-  @offers(stream, record)
-    and class_of(record.timing()) == class
-    and record.timing().span_with_slack().overlaps(span)
-}
-
 spec fn Archive.has_searched(
   self,
-  stream: Stream,
+  query: Query,
   class: Int,
   span: Span,
-  flagged: [Span],
   copies: BestCopies,
 ) -> Bool {
   every placed: Placed {
-    if @is_wanted(stream, class, span, placed) { copies.accounts_for(placed, span, flagged) }
+    if @offers(query.stream, query.corrections, placed)
+        and class_of(placed.stored.header.timing) == class {
+      copies.accounts_for(placed, span, query.flagged)
+    }
   }
 }
 
-spec fn Archive.holds_all(self, stream: Stream, copies: BestCopies) -> Bool {
-  every _, record in copies.best { @offers(stream, record) }
+spec fn Archive.has_walked(self, query: Query, lane: Lane, span: Span, copies: BestCopies) -> Bool {
+  every placed: Placed {
+    if @offers(query.stream, query.corrections, placed) and lane.has(placed) {
+      copies.accounts_for(placed, span, query.flagged)
+    }
+  }
+}
+
+spec fn Archive.offers_all(self, query: Query, copies: BestCopies) -> Bool {
+  every _, record in copies.best { @offers(query.stream, query.corrections, record) }
 }
 
 // Searches one length class, and returns the start of the window that it got through.
 fn Archive.search_class(
   self,
-  stream: Stream,
+  query: Query,
   class: Int,
   window: Span,
-  flagged: [Span],
-  max_records: Int,
   edit copies: BestCopies,
 ) -> Span {
   claim result.start == window.start and result.end <= window.end
-  claim @has_searched(stream, class, result, flagged, copies)
+  claim @has_searched(query, class, result, copies)
   claim every record: Placed {
-    if (old copies).accounts_for(record, window, flagged) {
-      copies.accounts_for(record, result, flagged)
+    if (old copies).accounts_for(record, window, query.flagged) {
+      copies.accounts_for(record, result, query.flagged)
     }
   }
 
-  claim if @is_valid() and @holds_all(stream, old copies) { @holds_all(stream, copies) }
+  claim if @is_valid() and @offers_all(query, old copies) { @offers_all(query, copies) }
 
-  slack = min(class / 2 + 1, timing.max_slack)
-  too_early = window.start - class - slack
+  lanes = @lanes_near(query.stream, query.corrections, class, window)
+  var span = window, room = 2 * query.max_records
+  for done, lane in lanes {
+    invariant every i in 0..done { @has_walked(query, lanes[i], span, copies) }
+
+    span = @walk(query, lane, span, edit copies, edit room)
+  }
+
+  span
+}
+
+// For each record that a page may hold, how many it may pass over because they aren't in the lane.
+// Otherwise one request might have to read years of records that have moved out of its window.
+const passes_per_record = 100
+
+// Searches one lane, and returns the start of the window that it got through. `room` is how many
+// copies there may be before they're thinned.
+fn Archive.walk(
+  self,
+  query: Query,
+  lane: Lane,
+  window: Span,
+  edit copies: BestCopies,
+  edit room: Int,
+) -> Span {
+  claim result.start == window.start and result.end <= window.end
+  claim @has_walked(query, lane, result, copies)
+  claim every record: Placed {
+    if (old copies).accounts_for(record, window, query.flagged) {
+      copies.accounts_for(record, result, query.flagged)
+    }
+  }
+
+  claim if @is_valid() and @offers_all(query, old copies) { @offers_all(query, copies) }
+
+  Query { stream, corrections, flagged, max_records } = query
+  stamps = lane.stamps_near(window) else return window
   rows = @headers.all()
-    .under((stream.station, stream.channel, class))
-    .from(keys_at(stream, class, too_early))
+    .under((stream.station, stream.channel, lane.class))
+    .from(keys_at(stream, lane.class, stamps.start))
 
   prove every placed: Placed {
-    if @is_wanted(stream, class, window, placed) {
-      placed.timing().slack() <= slack and rows.rows_left().has(key_of(stream, placed.stored))
+    if @is_wanted(stream, corrections, window, placed) and lane.has(placed) {
+      placed.timing().slack() <= lane.slack()
+        and rows.rows_left().has(key_of(stream, placed.stored))
     }
   } by {
-    prove placed.timing().slack() <= slack
-    later_key_follows(stream, class, too_early, key_of(stream, placed.stored))
+    prove placed.timing().slack() <= lane.slack()
+    later_key_follows(stream, lane.class, stamps.start, key_of(stream, placed.stored))
   }
 
-  var span = window, started_inside = 0, room = 2 * max_records
+  var span = window, started_inside = 0, passed_over = 0
   for row in rows {
     invariant span.start == window.start and span.end <= window.end
     invariant every record: Placed {
@@ -162,31 +223,37 @@ fn Archive.search_class(
       }
     }
 
-    invariant if @is_valid() and @holds_all(stream, old copies) { @holds_all(stream, copies) }
+    invariant if @is_valid() and @offers_all(query, old copies) { @offers_all(query, copies) }
     invariant every placed: Placed {
-      if @is_wanted(stream, class, span, placed) {
+      if @is_wanted(stream, corrections, span, placed) and lane.has(placed) {
         copies.accounts_for(placed, span, flagged)
           or _rest.rows_left().has(key_of(stream, placed.stored))
       }
     }
 
     key = row.key()
-    (_, _, _, start, file, position) = key
-    prove key.0 == stream.station and key.1 == stream.channel and key.2 == class
+    (_, _, _, stamp, file, position) = key
+    prove key.0 == stream.station and key.1 == stream.channel and key.2 == lane.class
+    if stamp >= stamps.end { break }
+
+    start = lane.start_of(stamp)
+    record = corrections.place(Record { file, position, header: row.value() })
+    is_in_lane = record.start == start
     if span.start < start < span.end {
-      started_inside += 1
-      if started_inside >= max_records { span = Span { start: span.start, end: start } }
+      if is_in_lane { started_inside += 1 } else { passed_over += 1 }
+      if started_inside >= max_records or passed_over >= passes_per_record * max_records {
+        span = Span { start: span.start, end: start }
+      }
     }
 
-    if start >= span.end + slack {
-      prove @has_searched(stream, class, span, flagged, copies)
+    if start >= span.end + lane.slack() {
+      prove @has_walked(query, lane, span, copies)
       break
     }
 
-    record = Placed { stored: Record { file, position, header: row.value() }, start }
     prove @headers.row(key) == record.stored.header
-    prove if @is_valid() { @offers(stream, record) }
-    if record.timing().span_with_slack().overlaps(span) { copies.add(record) }
+    prove if @is_valid() { @offers(stream, corrections, record) }
+    if is_in_lane and record.timing().span_with_slack().overlaps(span) { copies.add(record) }
 
     // A better copy replaces whatever the one that it pushed out did.
     prove every earlier: Placed {
@@ -209,16 +276,16 @@ fn keys_at(stream: Stream, class: Int, start: Int) -> store.Prefix<RecordKey> {
   (stream.station, stream.channel, class, start)
 }
 
-// A walk from `start` reaches the keys that start later. The prover sees that by way of a whole
-// key.
+// A walk from `start` reaches the keys that start then or later. The prover sees that by way of a
+// whole key.
 proof fn later_key_follows(stream: Stream, class: Int, start: Int, key: RecordKey) {
   require key.0 == stream.station and key.1 == stream.channel and key.2 == class
-  require Int.min_value() <= start < key.3
+  require Int.min_value() <= start <= key.3
 
   claim not keys_at(stream, class, start).follows(key)
 
   at_start: RecordKey = (key.0, key.1, key.2, start, key.4, key.5)
   prove keys_at(stream, class, start).covers(at_start)
   prove not keys_at(stream, class, start).follows(at_start)
-  prove not keys_at(stream, class, start).covers(key)
+  prove start == key.3 or not keys_at(stream, class, start).covers(key)
 }

@@ -111,7 +111,7 @@ proof fn segment_is_best(
 
   timeline.stay_inside(page.selection.segments, page.span.start, page.span.end)
   prove every placed: Placed {
-    if state.archive.offers(stream, placed) and placed.span().overlaps(segment.span) {
+    if retrieval.is_placed(state, stream, placed) and placed.span().overlaps(segment.span) {
       any found in page.selection.records {
         (found.stands_in_for(placed) or found.outranks_through(placed, page.span))
           and page.policy.is_flagged(found) == retrieval.has_flag(state, stream, placed)
