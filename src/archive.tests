@@ -107,6 +107,32 @@ test "a page ends early only after a great many records that have moved out of i
   expect found.span.end == end * second and found.records.is_empty()
 }
 
+test "a crowd's witnesses are stamped wherever it is, and none of them could be spared" (
+  seed: u64,
+) {
+  var rng = random.new(seed)
+  crowd = List.filled_by(rng.between(1, 12), position => {
+    stamped = Timing {
+      start: rng.between(1, 20) * second,
+      sample_count: rng.between(1, 8),
+      rate: 1,
+    }
+
+    header = Header { timing: stamped, quality: :card, run_length: 0, payload_size: 0 }
+    Placed { stored: Record { file: [0; 32], position, header }, start: 0 }
+  })
+
+  witnesses = flag_witnesses(crowd).keys()
+  expect stamped_seconds(witnesses) == stamped_seconds(crowd)
+  for spared in witnesses {
+    expect stamped_seconds(witnesses.filter(it => it != spared)) != stamped_seconds(crowd)
+  }
+}
+
+fn stamped_seconds(records: [Placed]) -> List<Bool> {
+  List.filled_by(30, i => records.any(it => it.stored.span().has(i * second)))
+}
+
 test "a change to one header or one payload is noticed" {
   before = archive_of([Timing { start: 0, sample_count: 1, rate: 1 }])
   key = before.headers.all().keys()[0]

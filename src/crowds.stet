@@ -25,9 +25,10 @@ fn BestCopies.thin(edit self, window: Span, flagged: [Span], max_records: Int) -
   ends = records.map(it => it.span().end).filter(end => window.start < end < window.end).sorted()
   span = Span { start: window.start, end: ends.get(max_records) else window.end }
 
-  needed = leaders(records.filter(it => it.lasts_through(span)), flagged)
+  lasting = records.filter(it => it.lasts_through(span))
+  (needed, witnesses) = (leaders(lasting, flagged), flag_witnesses(lasting))
   @best.retain((_, record) => {
-    if record.lasts_through(span) { return needed.has(record) }
+    if record.lasts_through(span) { return needed.has(record) or witnesses.has(record) }
     record.timing().span_with_slack().overlaps(span)
   })
 
@@ -77,4 +78,26 @@ fn leaders(records: [Placed], flagged: [Span]) -> List<Placed> {
   if records.min_by(it => it.span().start) is some(first) { found.push(first) }
   if records.max_by(it => it.span().end) is some(last) { found.push(last) }
   found
+}
+
+// Records that have moved may be stamped far apart, so the first and the last aren't enough to
+// decide which flags a page lists. This gives the fewest that are stamped over all of the same
+// time.
+fn flag_witnesses(records: [Placed]) -> Set<Placed> {
+  if not records.any(it => it.has_moved()) { return Set() }
+
+  var kept = List<Placed>()
+  for record in records.sorted_by(it => (it.stamp(), -it.stored.span().end)) {
+    span = record.stored.span()
+    if kept.last() is some(last) and span.end <= last.stored.span().end { continue }
+
+    // The last one adds nothing if its two neighbors meet.
+    if kept.get(kept.size - 2) is some(earlier) and span.start <= earlier.stored.span().end {
+      kept.pop()
+    }
+
+    kept.push(record)
+  }
+
+  Set.of(kept)
 }

@@ -121,7 +121,7 @@ pub fn first_page(
   }
 
   shown_flags = flags
-    .filter(((_, flag)) => flag.period.overlaps(chosen.extent))
+    .filter(((_, flag)) => flag.period.overlaps(reach) and chosen.extent.overlaps(flag.period))
     .sorted_by(((_, flag)) => flag.period.start)
   segments = holes.report(chosen.segments, chosen.records)
   WindowPage { span, selection: chosen, segments, policy, flags: shown_flags }

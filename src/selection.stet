@@ -23,7 +23,20 @@ fn ClockPolicy.standing_of(self, record: Placed) -> Standing {
 pub data Selection {
   records: List<Placed>,
   segments: List<Segment>,  // These name a record by its position in `records`.
-  extent: Span,             // The window, and the whole of each record that reaches into it.
+  extent: Extent,
+}
+
+// The window, and the whole of each record that reaches into it, where that's stamped. A record
+// that has moved may be stamped far away, so those are kept apart from the rest.
+pub data Extent { unmoved: Span, moved: List<Span> }
+
+pub fn Extent.overlaps(self, period: Span) -> Bool {
+  period.overlaps(@unmoved) or @moved.any(span => period.overlaps(span))
+}
+
+fn Extent.add(edit self, record: Placed) {
+  span = record.stored.span()
+  if record.has_moved() { @moved.push(span) } else { @unmoved = @unmoved.hull(span) }
 }
 
 pub spec fn may_serve(policy: ClockPolicy, record: Placed) -> Bool {
@@ -110,7 +123,7 @@ pub spec fn are_chosen(segments: [Segment], records: [Placed], policy: ClockPoli
 
 pub fn select(window: Span, take records: List<Placed>, policy: ClockPolicy) -> Selection {
   claim result.records == old records
-  claim result.extent.start <= window.start and window.end <= result.extent.end
+  claim result.extent.unmoved.start <= window.start and window.end <= result.extent.unmoved.end
   claim timeline.reach(result.segments, window.start, window.end)
   claim every segment in result.segments { is_justified(segment, result.records, policy) }
   claim every segment in result.segments { is_best(segment, result.records, policy) }
@@ -136,9 +149,13 @@ pub fn select(window: Span, take records: List<Placed>, policy: ClockPolicy) -> 
 }
 
 // Returns the records' bids in order of time, and the selection's extent.
-fn candidates_of(window: Span, records: [Placed], policy: ClockPolicy) -> (List<Candidate>, Span) {
+fn candidates_of(
+  window: Span,
+  records: [Placed],
+  policy: ClockPolicy,
+) -> (List<Candidate>, Extent) {
   claim timeline.in_order(result.0) and stand_for(result.0, records, policy)
-  claim result.1.start <= window.start and window.end <= result.1.end
+  claim result.1.unmoved.start <= window.start and window.end <= result.1.unmoved.end
 
   contenders = records.map(record => {
     Contender { timing: record.timing(), standing: policy.standing_of(record) }
@@ -161,17 +178,12 @@ fn candidate_of(stretch: Stretch, contenders: [Contender]) -> Candidate {
 }
 
 // The record after a hole counts too, since its flag may be why the hole is withheld.
-fn extent_of(window: Span, stretches: [Stretch], records: [Placed]) -> Span {
-  var extent = window
+fn extent_of(window: Span, stretches: [Stretch], records: [Placed]) -> Extent {
+  var extent = Extent { unmoved: window, moved: [] }
   for Stretch { span, record, next } in stretches {
     if not span.overlaps(window) { continue }
-    reach = if next is some(after) {
-      records[record].span().hull(records[after].span())
-    } else {
-      span
-    }
-
-    extent = extent.hull(reach)
+    extent.add(records[record])
+    if next is some(after) { extent.add(records[after]) }
   }
 
   extent
