@@ -102,7 +102,7 @@ fn is_taken(state: State, station: Str, period: Span) -> Bool {
 }
 
 // All of the station's corrections, with their ids.
-fn all_of(state: State, station: Str) -> List<(Text, Correction)> {
+pub fn all_of(state: State, station: Str) -> List<(Text, Correction)> {
   claim every id: Text {
     if state.corrections.row((station, id)) is some(correction) {
       any (listed_id, listed) in result { listed_id == id and listed == correction }

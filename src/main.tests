@@ -7,7 +7,7 @@ import server/access_test { Customer }
 import server/request_search
 import server/scenarios { Reply, TestClient, anonymous, as_user, kill, start, wait }
 import server/two_worlds
-import ./model { Fault, File, Model, Question, time_at }
+import ./model { Fault, File, Model, Question, Shift, time_at }
 
 const technician_token = "a-technicians-long-token"
 
@@ -277,6 +277,7 @@ test "a record comes back as it was sent, and only for its own channel" with sce
         "ID",
         id,
       )
+        + `"stamped_start":"2026-01-01T00:00:00.000000001Z","correction":null,`
         + `"sample_count":10,"rate":10.000000000,"is_flagged":false,"overlaps_own_file":false,`
         + `"payload":"BYTES"}]`.replace("BYTES", every_byte)
   })
@@ -698,9 +699,16 @@ fn flag_drawn(fault: Fault) -> Reply {
   technician().post("/stations/WEL/clock-flags", period.put("reason", "drift").finish())
 }
 
+fn correct_drawn(shift: Shift) -> Reply {
+  offset = "\"offset\":{F64(shift.offset) / 10.0}"
+  technician()
+    .post(corrections_path, correction("{time_at(shift.start)}", "{time_at(shift.end)}", offset))
+}
+
 fn path_of(asked: Question) -> Text {
   "/stations/WEL/channels/HHZ/window?start={time_at(asked.start)}&end={time_at(asked.end)}"
-    + if asked.include_flagged { "&include_flagged=true" } else { "" }
+    + (if asked.include_flagged { "&include_flagged=true" } else { "" })
+    + if asked.corrected { "" } else { "&corrected=false" }
 }
 
 test "the server agrees with the plain model after each upload, flag, withdrawal and crash" (
@@ -710,8 +718,8 @@ test "the server agrees with the plain model after each upload, flag, withdrawal
   with_server(() => {
     (wel, rae) = (new_station("WEL"), new_researcher("rae"))
     var rng = random.new(seed), plain = Model {}
-    for _ in 0..12 {
-      match rng.below(10) {
+    for _ in 0..17 {
+      match rng.below(14) {
         0..=5 => {
           drawn = plain.draw_file(edit rng)
           is_new = not plain.files.any(known => File { ..known, id: "" } == drawn)
@@ -725,6 +733,19 @@ test "the server agrees with the plain model after each upload, flag, withdrawal
         }
         8 => if plain.faults.pop() is some(fault) {
           expect technician().delete("/stations/WEL/clock-flags/{fault.id}").status() == 204
+        }
+        9..=11 => {
+          drawn = plain.draw_shift(edit rng)
+          is_free = not plain.shifts.any(other => other.touches(drawn.start, drawn.end))
+          reply = correct_drawn(drawn)
+          expect reply.status() == if is_free { 201 } else { 409 }
+          if is_free {
+            plain.shifts.push(Shift { ..drawn, id: reply.text_at("id") })
+          }
+        }
+        12 => if not plain.shifts.is_empty() {
+          shift = plain.shifts.remove(rng.below(plain.shifts.size))
+          expect technician().delete("{corrections_path}/{shift.id}").status() == 204
         }
         else => {
           kill()

@@ -16,10 +16,13 @@ const qualities: List<Text> = ["live", "card", "reviewed"]
 pub data Sent { channel: Text, start: Int, count: Int, step: Int, payload: List<u8> }
 pub data File { id: Text = "", grade: Int, records: List<Sent> }
 pub data Fault { id: Text = "", start: Int, end: Int }
-pub data Question { start: Int, end: Int, include_flagged: Bool }
+pub data Question { start: Int, end: Int, include_flagged: Bool, corrected: Bool }
+
+// A correction. It has no drift, which would take records off the ticks.
+pub data Shift { id: Text = "", start: Int, end: Int, offset: Int }
 
 // One station's data.
-pub data Model { files: List<File> = [], faults: List<Fault> = [] }
+pub data Model { files: List<File> = [], faults: List<Fault> = [], shifts: List<Shift> = [] }
 
 pub fn File.quality(self) -> Text { qualities[@grade] }
 
@@ -31,6 +34,8 @@ fn Sent.end(self) -> Int { @start + @count * @step }
 
 fn Fault.touches(self, start: Int, end: Int) -> Bool { max(@start, start) < min(@end, end) }
 
+pub fn Shift.touches(self, start: Int, end: Int) -> Bool { max(@start, start) < min(@end, end) }
+
 // A reply, as a client reads it.
 pub data Answer {
   start: Timestamp,
@@ -39,6 +44,7 @@ pub data Answer {
   segments: List<Part>,
   runs: List<Joined>,
   clock_flags: List<ShownFault>,
+  clock_corrections: List<ShownShift>,
   records: List<Served>,
 }
 
@@ -63,11 +69,15 @@ pub data Joined {
 
 pub data ShownFault { id: Text, start: Timestamp, end: Timestamp }
 
+pub data ShownShift { id: Text, start: Timestamp, end: Timestamp, offset: F64 }
+
 pub data Served {
   file: Text,
   position: Int,
   quality: Text,
   start: Timestamp,
+  stamped_start: Timestamp,
+  correction: Text?,
   sample_count: Int,
   rate: Rate,
   is_flagged: Bool,
@@ -78,7 +88,8 @@ pub data Served {
 // Whether it may be served, its quality, its run's length, its file and its position.
 type Merit = (Bool, Int, Int, Text, Int)
 
-data Known { sent: Sent, merit: Merit, served: Served }
+// `sent` is at its corrected time, and `stamped` is as it was uploaded.
+data Known { sent: Sent, stamped: Sent, merit: Merit, served: Served }
 
 // Grows a record's time by each one like it that comes within half a sample, until none is left.
 fn run_length(file: File, record: Sent) -> Int {
@@ -103,27 +114,41 @@ fn overlaps_own_file(file: File, record: Sent) -> Bool {
   })
 }
 
+fn Model.shift_of(self, file: File, stamped: Sent) -> Shift? {
+  if file.quality() == "reviewed" { return none }
+  @shifts.first_where(shift => shift.start <= stamped.start < shift.end)
+}
+
 fn Model.known(self, include_flagged: Bool) -> List<Known> {
   var known = List<Known>()
   for file in @files {
-    for position, sent in file.records {
-      if sent.channel != "HHZ" { continue }
-      is_flagged = @faults.any(fault => fault.touches(sent.start, sent.end()))
-      merit: Merit =
-        (include_flagged or not is_flagged, file.grade, run_length(file, sent), file.id, position)
+    for position, stamped in file.records {
+      if stamped.channel != "HHZ" { continue }
+      shift = @shift_of(file, stamped)
+      sent = Sent { ..stamped, start: stamped.start + (shift?.offset else 0) }
+      is_flagged = @faults.any(fault => fault.touches(stamped.start, stamped.end()))
+      merit: Merit = (
+        include_flagged or not is_flagged,
+        file.grade,
+        run_length(file, stamped),
+        file.id,
+        position,
+      )
       served = Served {
         file: file.id,
         position,
         quality: file.quality(),
         start: time_at(sent.start),
+        stamped_start: time_at(stamped.start),
+        correction: shift?.id,
         sample_count: sent.count,
         rate: sent.rate(),
         is_flagged,
-        overlaps_own_file: overlaps_own_file(file, sent),
+        overlaps_own_file: overlaps_own_file(file, stamped),
         payload: sent.payload,
       }
 
-      known.push(Known { sent, merit, served })
+      known.push(Known { sent, stamped, merit, served })
     }
   }
 
@@ -219,19 +244,41 @@ fn runs_of(samples: [Sample]) -> List<Joined> {
   runs
 }
 
+// Where a flag touches a record that reaches the time from `start` to `end`. That's where it's
+// stamped, and across any jitter if it hasn't moved.
+fn Known.reach(self, start: Int, end: Int) -> (Int, Int) {
+  if @sent != @stamped { return (@stamped.start, @stamped.end()) }
+  (min(@sent.start, end), max(@sent.end(), start))
+}
+
 fn Model.faults_shown(self, known: [Known], start: Int, end: Int) -> List<ShownFault> {
   var reaches: List<(Int, Int)> = [(start, end)]
-  for Known { sent, .. } in known {
-    if sent.start < end and start < sent.end() { reaches.push((sent.start, sent.end())) }
+  for first in known {
+    sent = first.sent
+    if sent.start < end and start < sent.end() { reaches.push(first.reach(start, end)) }
     after_hole = successors(known, sent)
-    next = after_hole.max_by(it => it.merit)?.sent else continue
-    if sent.end() < end and start < next.start { reaches.push((sent.start, next.end())) }
+    next = after_hole.max_by(it => it.merit) else continue
+    if sent.end() < end and start < next.sent.start {
+      reaches.extend([first.reach(start, end), next.reach(start, end)])
+    }
   }
 
   @faults
     .filter(fault => reaches.any(((from, to)) => fault.touches(from, to)))
     .sorted_by(fault => (fault.start, fault.id))
     .map(fault => ShownFault { id: fault.id, start: time_at(fault.start), end: time_at(fault.end) })
+}
+
+fn Model.shifts_shown(self, records: [Served], start: Int, end: Int) -> List<ShownShift> {
+  @shifts
+    .filter(shift => shift.touches(start, end) or records.any(it => it.correction == shift.id))
+    .sorted_by(shift => shift.start)
+    .map(it => ShownShift {
+      id: it.id,
+      start: time_at(it.start),
+      end: time_at(it.end),
+      offset: F64(it.offset) / 10.0,
+    })
 }
 
 // The reply for the channel HHZ, if its page ends at `end`. Where that is, is up to the server.
@@ -281,6 +328,7 @@ fn Model.answer(self, asked: Question, end: Int) -> Answer {
     segments,
     runs: runs_of(samples),
     clock_flags: @faults_shown(known, asked.start, end),
+    clock_corrections: @shifts_shown(records, asked.start, end),
     records,
   }
 }
@@ -288,13 +336,14 @@ fn Model.answer(self, asked: Question, end: Int) -> Answer {
 // Follows a window through its pages, and expects each to be the model's. `ask` returns a page's
 // JSON.
 pub fn Model.check(self, window: Question, ask: fn(Question) -> Text) {
+  seen = Model { ..self, shifts: @shifts.filter(_ => window.corrected) }
   var asked = window
   while asked.start < asked.end {
     got = json.decode<Answer>(ask(asked))
     (seconds, nanos) = got.end.to_parts()
     end = seconds * 10 + nanos / tick
     expect asked.start < end <= asked.end
-    expect got == @answer(asked, end)
+    expect got == seen.answer(asked, end)
     asked.start = end
   }
 }
@@ -364,12 +413,36 @@ pub fn draw_fault(edit rng: Rng) -> Fault {
   Fault { start, end: start + rng.between(1, 20) }
 }
 
+// Most corrections put a record on top of another, or within a sample of where one ends. The period
+// may overlap another's.
+pub fn Model.draw_shift(self, edit rng: Rng) -> Shift {
+  var stamp = rng.between(-80, 160), offset = rng.between(-100, 100)
+  known = @known(true)
+  if rng.choice(known) is some(moved) and rng.choice(known) is some(other) {
+    stamp = moved.stamped.start
+    match rng.below(5) {
+      0 => offset = other.sent.start - stamp
+      1 | 2 => offset = other.sent.end() - stamp + rng.between(-3, 5)
+      3 => offset = rng.between(-3, 3)
+      else => {}
+    }
+  }
+
+  start = stamp - rng.below(3) * rng.below(10)
+  Shift { start, end: max(start + 1, stamp + rng.below(3) * rng.below(20) + rng.below(2)), offset }
+}
+
 // Half of the windows are short and near a record's end, where one that's outside can matter.
 pub fn Model.draw_question(self, edit rng: Rng) -> Question {
   var start = rng.between(-80, 60), length = rng.between(1, 200)
-  if rng.chance(0.5) and rng.choice(@files.flat_map(file => file.records)) is some(record) {
+  if rng.chance(0.5) and rng.choice(@known(true).map(it => it.sent)) is some(record) {
     (start, length) = (record.end() + rng.between(-3, 5), rng.between(1, 5))
   }
 
-  Question { start, end: start + length, include_flagged: rng.chance(0.3) }
+  Question {
+    start,
+    end: start + length,
+    include_flagged: rng.chance(0.3),
+    corrected: rng.chance(0.8),
+  }
 }

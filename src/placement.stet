@@ -54,6 +54,8 @@ pub fn Corrections.new(take all: List<(Text, Correction)>) -> Corrections {
 
 // Whether the record is at its stamp, moved by just the correction that applies to it.
 pub spec fn Corrections.explain(self, record: Placed) -> Bool {
+  opaque
+
   (every (_, correction) in @all {
     if applies(correction.line, record.stored.header) {
       record.start == correction.line.true_time(record.stamp())
@@ -81,13 +83,17 @@ pub fn Corrections.place(self, stored: Record) -> Placed {
   Placed { stored, start: @find(stored.header)?.1 else stored.header.timing.start }
 }
 
-// The id of the correction that applies to a record.
-pub fn Corrections.id_for(self, stored: Record) -> Text? {
-  claim every (id, correction) in @all {
-    if applies(correction.line, stored.header) { result == id }
-  }
+// Whether `id` is that of the correction that applies to the record, or none if none does.
+pub spec fn Corrections.name(self, id: Text?, stored: Record) -> Bool {
+  opaque
 
-  claim result is none or any (_, correction) in @all { applies(correction.line, stored.header) }
+  (every (listed_id, correction) in @all {
+    if applies(correction.line, stored.header) { id == listed_id }
+  }) and (id is none or any (_, correction) in @all { applies(correction.line, stored.header) })
+}
+
+pub fn Corrections.id_for(self, stored: Record) -> Text? {
+  claim @name(result, stored)
 
   (i, _) = try @find(stored.header)
   @all[i].0

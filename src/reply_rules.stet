@@ -105,21 +105,36 @@ spec fn RecordJson.shows(self, record: Placed, archive: Archive, stream: Stream)
     and file == record.stored.file[..]
     and @position == record.stored.position
     and @quality == record.stored.header.quality
-    and nanos_of(@start) == record.timing().start
+    and nanos_of(@start) == record.start
+    and nanos_of(@stamped_start) == record.stored.header.timing.start
     and @sample_count == record.timing().sample_count
     and @rate == record.timing().rate
     and archive.payload_of(stream, record.stored) == @payload
     and archive.holds_mark(stream, record.stored) == @overlaps_own_file
 }
 
-spec fn RecordJson.is_copy_of(self, placed: Placed, state: State, stream: Stream) -> Bool {
-  retrieval.is_placed(state, stream, placed)
+spec fn RecordJson.is_copy_of(
+  self,
+  placed: Placed,
+  state: State,
+  stream: Stream,
+  corrected: Bool,
+) -> Bool {
+  retrieval.is_placed(state, stream, corrected, placed)
     and @shows(placed, state.archive, stream)
+    and retrieval.names_correction(state, stream, corrected, @correction, placed.stored)
     and @is_flagged == retrieval.has_flag(state, stream, placed)
 }
 
-spec fn RecordJson.may_be_sent(self, state: State, stream: Stream, include_flagged: Bool) -> Bool {
-  (include_flagged or not @is_flagged) and any placed: Placed { @is_copy_of(placed, state, stream) }
+spec fn RecordJson.may_be_sent(
+  self,
+  state: State,
+  stream: Stream,
+  include_flagged: Bool,
+  corrected: Bool,
+) -> Bool {
+  (include_flagged or not @is_flagged)
+    and any placed: Placed { @is_copy_of(placed, state, stream, corrected) }
 }
 
 spec fn RecordJson.has_true_mark(self, archive: Archive, stream: Stream) -> Bool {
@@ -149,9 +164,10 @@ spec fn is_best_stored(
   state: State,
   stream: Stream,
   include_flagged: Bool,
+  corrected: Bool,
 ) -> Bool {
   beats_all = every placed: Placed {
-    if retrieval.is_placed(state, stream, placed)
+    if retrieval.is_placed(state, stream, corrected, placed)
         and placed.span().start < segment.end()
         and segment.start() < placed.span().end {
       is_withheld = not include_flagged and retrieval.has_flag(state, stream, placed)
@@ -166,14 +182,14 @@ spec fn is_best_stored(
   is_fault = segment is :gap(gap) and gap.reason == :clock_fault
   beats_all
     and (not is_fault or every at in segment.start()..segment.end() {
-      not include_flagged and is_near_flagged(state, stream, at)
+      not include_flagged and is_near_flagged(state, stream, corrected, at)
     })
 }
 
-spec fn is_near_flagged(state: State, stream: Stream, at: Int) -> Bool {
+spec fn is_near_flagged(state: State, stream: Stream, corrected: Bool, at: Int) -> Bool {
   any placed: Placed {
     reach = placed.timing().span_with_slack()
-    retrieval.is_placed(state, stream, placed)
+    retrieval.is_placed(state, stream, corrected, placed)
       and reach.start <= at < reach.end
       and retrieval.has_flag(state, stream, placed)
   }
@@ -201,6 +217,7 @@ spec fn RecordJson.is_chosen_for(
     and page.selection.records.get(index) is some(record)
     and @shows(record, archive, stream)
     and @is_flagged == page.policy.is_flagged(record)
+    and page.corrections.name(@correction, record.stored)
 }
 
 spec fn SegmentJson.tells(
@@ -234,8 +251,16 @@ spec fn WindowJson.tells(self, page: WindowPage, archive: Archive, stream: Strea
     }
 }
 
-spec fn WindowJson.tells_a_page(self, state: State, stream: Stream, include_flagged: Bool) -> Bool {
-  any page: WindowPage { @is_made_from(page, state, stream, include_flagged) }
+spec fn WindowJson.tells_a_page(
+  self,
+  state: State,
+  stream: Stream,
+  include_flagged: Bool,
+  corrected: Bool,
+) -> Bool {
+  any page: WindowPage {
+    @is_made_from(page, state, stream, include_flagged, corrected)
+  }
 }
 
 spec fn WindowJson.is_made_from(
@@ -244,11 +269,13 @@ spec fn WindowJson.is_made_from(
   state: State,
   stream: Stream,
   include_flagged: Bool,
+  corrected: Bool,
 ) -> Bool {
   opaque
 
   page.is_drawn_from(state, stream)
     and page.reports_holes()
     and page.policy.include_flagged == include_flagged
+    and page.corrected == corrected
     and @tells(page, state.archive, stream)
 }

@@ -2,9 +2,11 @@
 //
 // What covers a moment doesn't depend on the window that it's asked for in. So a page is simply a
 // shorter window, and the next one starts where it ends.
-import ./archive { Placed, Stream }
+import ./archive { Placed, Record, Stream }
+import ./clock_corrections
 import ./clock_flags { Flag }
 import ./holes
+import ./offsets { OffsetLine }
 import ./placement { Corrections }
 import ./selection { ClockPolicy, Selection }
 import ./spans { Span }
@@ -20,6 +22,8 @@ pub data WindowPage {
   segments: List<Segment>,  // The selection's, with gaps for the holes that trimming leaves.
   policy: ClockPolicy,
   flags: List<(Text, Flag)>,  // Those that touch the page or its records, with their ids.
+  corrected: Bool,
+  corrections: Corrections,  // All of the station's, or none unless `corrected` is true.
 }
 
 // Whether one of the station's stored flags touches the record, where it's stamped.
@@ -31,17 +35,83 @@ pub spec fn has_flag(state: State, stream: Stream, record: Placed) -> Bool {
   }
 }
 
-pub spec fn is_placed(state: State, stream: Stream, record: Placed) -> Bool {
-  state.archive.holds(stream, record.stored) and record.start == record.stamp()
+// The line of the station's correction with this id, if it applies to the record. Unless
+// `corrected` is true, none does.
+pub spec fn line_for(
+  state: State,
+  stream: Stream,
+  corrected: Bool,
+  id: Text,
+  stored: Record,
+) -> OffsetLine? {
+  correction = try state.corrections.row((stream.station, id))
+  if corrected and placement.applies(correction.line, stored.header) {
+    correction.line
+  } else {
+    none
+  }
 }
 
-// The page was chosen among the stored records, by the stored flags, and nothing was missed.
+// The record is stored, and is at its stamp, moved by just the correction that applies to it.
+pub spec fn is_placed(state: State, stream: Stream, corrected: Bool, record: Placed) -> Bool {
+  state.archive.holds(stream, record.stored) and has_right_start(state, stream, corrected, record)
+}
+
+spec fn has_right_start(state: State, stream: Stream, corrected: Bool, record: Placed) -> Bool {
+  opaque
+
+  (every id: Text {
+    if line_for(state, stream, corrected, id, record.stored) is some(line) {
+      record.start == line.true_time(record.stamp())
+    }
+  })
+    and (record.start == record.stamp() or any id: Text {
+      line_for(state, stream, corrected, id, record.stored) is not none
+    })
+}
+
+// Whether `told` is the id of the correction that applies to the record, or none if none does.
+pub spec fn names_correction(
+  state: State,
+  stream: Stream,
+  corrected: Bool,
+  told: Text?,
+  stored: Record,
+) -> Bool {
+  opaque
+
+  every id: Text {
+    (told == id) == (line_for(state, stream, corrected, id, stored) is not none)
+  }
+}
+
+// These are all of the station's corrections, or none of them unless `corrected` is true.
+pub spec fn are_in_force(
+  corrections: Corrections,
+  state: State,
+  stream: Stream,
+  corrected: Bool,
+) -> Bool {
+  opaque
+
+  (every (id, listed) in corrections.all {
+    corrected and state.corrections.row((stream.station, id)) == listed
+  })
+    and every id: Text {
+      if corrected and state.corrections.row((stream.station, id)) is some(correction) {
+        any (listed_id, listed) in corrections.all { listed_id == id and listed == correction }
+      }
+    }
+}
+
+// The page was chosen among the stored records, by the stored flags and corrections, and nothing
+// was missed.
 pub spec fn WindowPage.is_drawn_from(self, state: State, stream: Stream) -> Bool {
   timeline.reach(@selection.segments, @span.start, @span.end)
     and selection.are_chosen(@selection.segments, @selection.records, @policy)
     and @misses_nothing(state, stream)
     and every record in @selection.records {
-      is_placed(state, stream, record)
+      is_placed(state, stream, @corrected, record)
         and @policy.is_flagged(record) == has_flag(state, stream, record)
     }
 }
@@ -49,7 +119,8 @@ pub spec fn WindowPage.is_drawn_from(self, state: State, stream: Stream) -> Bool
 // It has each stored record that comes within half a sample of it, or a better one to stand for it.
 spec fn WindowPage.misses_nothing(self, state: State, stream: Stream) -> Bool {
   every placed: Placed {
-    if is_placed(state, stream, placed) and placed.timing().span_with_slack().overlaps(@span) {
+    if is_placed(state, stream, @corrected, placed)
+        and placed.timing().span_with_slack().overlaps(@span) {
       any record in @selection.records {
         (record.stands_in_for(placed) or record.outranks_through(placed, @span))
           and has_flag(state, stream, record) == has_flag(state, stream, placed)
@@ -71,10 +142,12 @@ pub fn first_page(
   window: Span,
   include_flagged: Bool,
   limits: PageLimits = PageLimits {},
+  corrected: Bool = true,
 ) -> WindowPage {
   claim result.span.start == window.start and result.span.end <= window.end
   claim timeline.reach(result.selection.segments, result.span.start, result.span.end)
   claim result.policy.include_flagged == include_flagged and result.reports_holes()
+  claim result.corrected == corrected and are_in_force(result.corrections, state, stream, corrected)
   claim if state.archive.is_valid() { result.is_drawn_from(state, stream) }
   claim every segment in result.selection.segments {
     selection.is_justified(segment, result.selection.records, result.policy)
@@ -101,7 +174,8 @@ pub fn first_page(
 
   flags = flags_of(state, stream.station)
   flagged = flags.map(((_, flag)) => flag.period)
-  found = state.archive.search(stream, Corrections([]), window, flagged, limits.records)
+  corrections = corrections_of(state, stream, corrected)
+  found = state.archive.search(stream, corrections, window, flagged, limits.records)
 
   // Each record is compared with each of the policy's periods, so it gets only those nearby.
   reach = reach_of(found.span, found.records)
@@ -124,7 +198,24 @@ pub fn first_page(
     .filter(((_, flag)) => flag.period.overlaps(reach) and chosen.extent.overlaps(flag.period))
     .sorted_by(((_, flag)) => flag.period.start)
   segments = holes.report(chosen.segments, chosen.records)
-  WindowPage { span, selection: chosen, segments, policy, flags: shown_flags }
+  WindowPage {
+    span,
+    selection: chosen,
+    segments,
+    policy,
+    flags: shown_flags,
+    corrected,
+    corrections,
+  }
+}
+
+fn corrections_of(state: State, stream: Stream, corrected: Bool) -> Corrections {
+  claim are_in_force(result, state, stream, corrected)
+  claim every record: Placed {
+    result.explain(record) == has_right_start(state, stream, corrected, record)
+  }
+
+  Corrections(if corrected { clock_corrections.all_of(state, stream.station) } else { [] })
 }
 
 // All of the station's flags, with their ids.
@@ -200,8 +291,8 @@ pub proof fn seams_are_tight(state: State, stream: Stream, page: WindowPage) {
   }
 }
 
-// Two archives that hold the same records, and flag the same ones, cover a moment alike. It doesn't
-// matter which window or page the moment is in, or which copies each search dropped.
+// Two archives that place the same records alike, and flag the same ones, cover a moment alike. It
+// doesn't matter which window or page the moment is in, or which copies each search dropped.
 pub proof fn pages_agree(
   stream: Stream,
   state: State,
@@ -213,7 +304,8 @@ pub proof fn pages_agree(
   at: Int,
 ) {
   require every record: Placed {
-    is_placed(state, stream, record) == is_placed(other_state, stream, record)
+    is_placed(state, stream, page.corrected, record)
+        == is_placed(other_state, stream, other_page.corrected, record)
       and has_flag(state, stream, record) == has_flag(other_state, stream, record)
   }
 
@@ -246,7 +338,8 @@ proof fn pages_match(
   at: Int,
 ) {
   require every record: Placed {
-    is_placed(state, stream, record) == is_placed(other_state, stream, record)
+    is_placed(state, stream, page.corrected, record)
+        == is_placed(other_state, stream, other_page.corrected, record)
       and has_flag(state, stream, record) == has_flag(other_state, stream, record)
   }
 

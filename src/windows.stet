@@ -8,12 +8,13 @@ import server/http { Request, Response }
 import server/verbs { Verbs }
 import ./access { Reader }
 import ./archive { Archive, Placed, Stream }
+import ./clock_corrections { CorrectionJson }
 import ./clock_flags { Flag, FlagJson }
 import ./codes { Code }
 import ./holes
 import ./retrieval { PageLimits, WindowPage }
 import ./runs { Run }
-import ./selection { ClockPolicy }
+import ./selection
 import ./sources { Payload, Quality }
 import ./spans { Span, nanos_of, timestamp_of }
 import ./state { database, State }
@@ -28,7 +29,12 @@ pub fn add_routes(edit router: http.Router<Text>) {
   })
 }
 
-data Wanted is http.Query { start: Timestamp, end: Timestamp, include_flagged: Bool = false }
+data Wanted is http.Query {
+  start: Timestamp,
+  end: Timestamp,
+  include_flagged: Bool = false,
+  corrected: Bool = true,
+}
 
 // If the window is too large for one reply, `end` is early, and `next` is the start to ask for
 // next.
@@ -39,6 +45,7 @@ data WindowJson {
   segments: List<SegmentJson>,
   runs: List<RunJson>,
   clock_flags: List<FlagJson>,
+  clock_corrections: List<CorrectionJson>,
   records: List<RecordJson>,
 }
 
@@ -64,12 +71,16 @@ data RecordJson {
   position: Int,
   quality: Quality,
   start: Timestamp,
+  stamped_start: Timestamp,
+  correction: Text?,
   sample_count: Int,
   rate: Rate,
   is_flagged: Bool,
   overlaps_own_file: Bool,
   payload: Payload,
 }
+
+RecordJson is Json { writes_null = true }
 
 fn show(_: Reader, request: Request, station: Code, channel: Code, wanted: Wanted) -> Response {
   stream = Stream { station, channel }
@@ -91,15 +102,20 @@ fn answer(
   claim if succeeds { result.covers(nanos_of(wanted.start), nanos_of(wanted.end)) }
 
   // Each record is a stored one with its own payload, and has no flag unless that was asked for.
+  // It's at its stamp, moved by just the correction that applies to it, and it names that one.
   claim if succeeds and state.archive.is_valid() {
-    every shown in result.records { shown.may_be_sent(state, stream, wanted.include_flagged) }
+    every shown in result.records {
+      shown.may_be_sent(state, stream, wanted.include_flagged, wanted.corrected)
+    }
   }
 
-  // No stored record that may be served is passed over, and a gap has the right reason. What a
-  // `no_samples` gap stands for is said of its page.
+  // No stored record that may be served is passed over at its corrected time, and a gap has the
+  // right reason. What a `no_samples` gap stands for is said of its page.
   claim if succeeds and state.archive.is_valid() {
     every segment in result.segments {
-      is_best_stored(segment, result.records, state, stream, wanted.include_flagged)
+      is_best_stored(
+        segment, result.records, state, stream, wanted.include_flagged, wanted.corrected,
+      )
     }
   }
 
@@ -121,12 +137,13 @@ fn answer(
 
   // It says just what a page says, so what's proved of pages holds of it.
   claim if succeeds and state.archive.is_valid() {
-    result.tells_a_page(state, stream, wanted.include_flagged)
+    result.tells_a_page(state, stream, wanted.include_flagged, wanted.corrected)
   }
 
   window = spans.requested(wanted.start, wanted.end)
   state.check_registered(stream.station)
-  page = retrieval.first_page(state, stream, window, wanted.include_flagged, limits)
+  page =
+    retrieval.first_page(state, stream, window, wanted.include_flagged, limits, wanted.corrected)
   reply = window_json(state.archive, stream, window, page)
   proof carries_over(page, reply, state, stream)
   reply
@@ -139,7 +156,7 @@ fn window_json(archive: Archive, stream: Stream, window: Span, page: WindowPage)
 
   chosen = page.selection
   (segments, used) = segments_json(page)
-  records = used.map(index => record_json(archive, stream, chosen.records[index], page.policy))
+  records = used.map(index => record_json(archive, stream, chosen.records[index], page))
   marked = marked_among(used, records)
   timings = chosen.records.map(record => record.timing())
   joined = runs.join(page.segments, timings, marked)
@@ -150,6 +167,7 @@ fn window_json(archive: Archive, stream: Stream, window: Span, page: WindowPage)
     segments,
     runs: joined.map(run => run_json(run)),
     clock_flags: page.flags.map(((id, flag)) => clock_flags.flag_json(id, flag)),
+    clock_corrections: corrections_json(page, records),
     records,
   }
 
@@ -200,6 +218,14 @@ fn marked_among(used: [Size], records: [RecordJson]) -> Set<Size> {
   marked
 }
 
+// The corrections whose periods touch the page, or that apply to one of its records.
+fn corrections_json(page: WindowPage, records: [RecordJson]) -> List<CorrectionJson> {
+  applied = Set.of(records.filter_map(record => record.correction))
+  page.corrections.all
+    .filter(((id, correction)) => correction.line.period.overlaps(page.span) or applied.has(id))
+    .map(((id, correction)) => clock_corrections.correction_json(id, correction))
+}
+
 fn run_json(run: Run) -> RunJson {
   Run { span, rate, sample_count, segments } = run
   RunJson {
@@ -211,13 +237,10 @@ fn run_json(run: Run) -> RunJson {
   }
 }
 
-fn record_json(
-  archive: Archive,
-  stream: Stream,
-  record: Placed,
-  policy: ClockPolicy,
-) -> RecordJson {
-  claim result.shows(record, archive, stream) and result.is_flagged == policy.is_flagged(record)
+fn record_json(archive: Archive, stream: Stream, record: Placed, page: WindowPage) -> RecordJson {
+  claim result.shows(record, archive, stream)
+    and result.is_flagged == page.policy.is_flagged(record)
+  claim page.corrections.name(result.correction, record.stored)
 
   timing = record.timing()
   RecordJson {
@@ -225,9 +248,11 @@ fn record_json(
     position: record.stored.position,
     quality: record.stored.header.quality,
     start: timestamp_of(timing.start),
+    stamped_start: timestamp_of(record.stamp()),
+    correction: page.corrections.id_for(record.stored),
     sample_count: timing.sample_count,
     rate: timing.rate,
-    is_flagged: policy.is_flagged(record),
+    is_flagged: page.policy.is_flagged(record),
     overlaps_own_file: archive.is_marked(stream, record.stored),
     payload: archive.payload(stream, record.stored),
   }

@@ -1,5 +1,7 @@
 import random
-import ./model { Fault, File, Model, Sent, tick, time_at }
+import ./clock_corrections { Correction }
+import ./offsets { Offset, OffsetLine }
+import ./model { Fault, File, Model, Sent, Shift, tick, time_at }
 import ./sources { Source, SourceRecord }
 import ./spans { second }
 import ./state { Station }
@@ -24,6 +26,17 @@ fn add_flag(edit state: State, station: Str, fault: Fault) {
   period = span_of(fault.start, fault.end)
   flag = Flag { period, reason: "-", flagged_by: "", flagged_at: Moment.epoch() }
   state.flags.put((station, fault.id), flag)
+}
+
+fn add_line(edit state: State, station: Str, id: Str, line: OffsetLine) {
+  correction = Correction { line, reason: "-", corrected_by: "", corrected_at: Moment.epoch() }
+  state.corrections.put((station, id), correction)
+}
+
+fn add_shift(edit state: State, station: Str, shift: Shift) {
+  offset = Offset.units(shift.offset * tick)
+  line = OffsetLine { period: span_of(shift.start, shift.end), offset, end_offset: offset }
+  add_line(edit state, station, shift.id, line)
 }
 
 // Returns a model of WEL, and a state that got its files in any order, among another station's.
@@ -55,6 +68,15 @@ fn draw_archive(edit rng: random.Rng) -> (Model, State) {
     List.filled_by(rng.below(4), i => Fault { ..model.draw_fault(edit rng), id: "{i}" })
   for fault in plain.faults { add_flag(edit state, "WEL", fault) }
   add_flag(edit state, "WEL2", model.draw_fault(edit rng))
+
+  add_shift(edit state, "WEL2", plain.draw_shift(edit rng))
+  for i in 0..rng.below(6) {
+    shift = Shift { ..plain.draw_shift(edit rng), id: "{i}" }
+    if plain.shifts.any(other => other.touches(shift.start, shift.end)) { continue }
+    add_shift(edit state, "WEL", shift)
+    plain.shifts.push(shift)
+  }
+
   (plain, state)
 }
 
@@ -65,11 +87,17 @@ test "a reply is the plain model's, with jitter and ties, in any order and in an
   var rng = random.new(seed)
   for _ in 0..5 {
     (plain, state) = draw_archive(edit rng)
-    for _ in 0..4 {
+    for _ in 0..8 {
       limits = PageLimits { records: rng.between(1, 12), payload_bytes: rng.between(1, 20) }
       plain.check(plain.draw_question(edit rng), asked => {
         (start, end) = (time_at(asked.start), time_at(asked.end))
-        wanted = Wanted { start, end, include_flagged: asked.include_flagged }
+        wanted = Wanted {
+          start,
+          end,
+          include_flagged: asked.include_flagged,
+          corrected: asked.corrected,
+        }
+
         json.encode(answer(state, stream, wanted, limits) catch _ { panic("it was refused") })
       })
     }

@@ -18,6 +18,7 @@ spec fn are_numbered(segments: [SegmentJson], used: [Size], page: WindowPage) ->
 proof fn carries_over(page: WindowPage, reply: WindowJson, state: State, stream: Stream) {
   require reply.tells(page, state.archive, stream)
   require page.reports_holes()
+  require retrieval.are_in_force(page.corrections, state, stream, page.corrected)
   require every segment in page.selection.segments {
     selection.is_justified(segment, page.selection.records, page.policy)
       and selection.is_best(segment, page.selection.records, page.policy)
@@ -26,19 +27,23 @@ proof fn carries_over(page: WindowPage, reply: WindowJson, state: State, stream:
   claim reply.has_no_hole()
   claim if state.archive.is_valid() and page.is_drawn_from(state, stream) { reply.hides_no_hole() }
   claim if page.is_drawn_from(state, stream) {
-    reply.tells_a_page(state, stream, page.policy.include_flagged)
+    reply.tells_a_page(state, stream, page.policy.include_flagged, page.corrected)
       and (every shown in reply.records {
-        shown.may_be_sent(state, stream, page.policy.include_flagged)
+        shown.may_be_sent(state, stream, page.policy.include_flagged, page.corrected)
       })
       and every segment in reply.segments {
-        is_best_stored(segment, reply.records, state, stream, page.policy.include_flagged)
+        is_best_stored(
+          segment, reply.records, state, stream, page.policy.include_flagged, page.corrected,
+        )
       }
   }
 
   if page.is_drawn_from(state, stream) {
     records_are_stored(reply, page, state, stream)
     prove every i, segment in reply.segments {
-      is_best_stored(segment, reply.records, state, stream, page.policy.include_flagged)
+      is_best_stored(
+        segment, reply.records, state, stream, page.policy.include_flagged, page.corrected,
+      )
     } by {
       if page.segments[i].cover != :gap(:no_samples) {
         segment_is_best(segment, reply.records, page.segments[i], page, state, stream)
@@ -84,13 +89,14 @@ proof fn hole_is_as_told(
 
 proof fn records_are_stored(reply: WindowJson, page: WindowPage, state: State, stream: Stream) {
   require page.is_drawn_from(state, stream) and page.reports_holes()
+  require retrieval.are_in_force(page.corrections, state, stream, page.corrected)
   require reply.tells(page, state.archive, stream)
   require every segment in page.selection.segments {
     selection.is_justified(segment, page.selection.records, page.policy)
   }
 
   claim every shown in reply.records {
-    shown.may_be_sent(state, stream, page.policy.include_flagged)
+    shown.may_be_sent(state, stream, page.policy.include_flagged, page.corrected)
   }
 }
 
@@ -107,11 +113,12 @@ proof fn segment_is_best(
   require selection.is_justified(segment, page.selection.records, page.policy)
   require selection.is_best(segment, page.selection.records, page.policy)
 
-  claim is_best_stored(told, records, state, stream, page.policy.include_flagged)
+  claim is_best_stored(told, records, state, stream, page.policy.include_flagged, page.corrected)
 
   timeline.stay_inside(page.selection.segments, page.span.start, page.span.end)
   prove every placed: Placed {
-    if retrieval.is_placed(state, stream, placed) and placed.span().overlaps(segment.span) {
+    if retrieval.is_placed(state, stream, page.corrected, placed)
+        and placed.span().overlaps(segment.span) {
       any found in page.selection.records {
         (found.stands_in_for(placed) or found.outranks_through(placed, page.span))
           and page.policy.is_flagged(found) == retrieval.has_flag(state, stream, placed)
