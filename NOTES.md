@@ -1,6 +1,7 @@
 # Notes
 
 ## Open questions about the spec
+- **Is 0.999999666 a slip in the second case of the ticket on corrections?** It's taken as one. A third of the way from 0 to -0.001 is -0.000333333…, so the ticket's rule moves a record at 1 to 0.999666666, and so does the server. An `end_offset` of -0.000001 gives the case's figure.
 - **What is a file's format?** The spec names only a record's fields. A file is JSON, with payloads in base64.
 - **Who says what a source's quality is?** The station does, once for each file: `live`, `card` or `reviewed`. The spec has only the first two. The third lets a corrected copy replace a bad card.
 - **Which of two sources of equal quality is better?** The one with the longer continuous run, so that a window has few seams.

@@ -584,6 +584,84 @@ test "a file that was stored before there were marks gets them, whatever fails o
   })
 }
 
+test "a correction closes a gap at once, outlasts a crash, and can be left out or withdrawn"
+    with scenarios {
+  with_server(() => {
+    expect upload(new_station("WEL"), fast_card([("00", "a"), ("12", "b"), ("22", "c")])).status()
+      == 201
+    path = window_path("00", "32")
+    (stamped, channels) = (technician().get(path), technician().get("/stations/WEL/channels"))
+    expect segments_of(stamped)[1] == "10-12 no_data"
+      and stamped.json_at("clock_corrections") == "[]"
+
+    added = correct("12", "32", -2)
+    if each(false, true) {
+      kill()
+      start([])
+    }
+
+    whole = technician().get(path)
+    expect whole.int_at("runs.size") == 1 and whole.int_at("runs.0.sample_count") == 3_000
+    expect whole.text_at("runs.0.start") == at("00")
+      and segments_of(whole)[3..] == ["30-32 no_data"]
+    expect whole.json_at("records.0.correction") == "null"
+
+    short = technician().get(window_path("10.5", "11"))
+    expect segments_of(short) == ["10.5-11 b skip 50 keep 50"]
+      and short.int_at("records.0.position") == 1
+    expect ["start", "stamped_start", "correction"].map(field => short.text_at("records.0.{field}"))
+      == [at("10"), at("12"), added.text_at("id")]
+    expect short.json_at("clock_corrections") == "[{added.body}]"
+
+    expect technician().get("/stations/WEL/channels").body == channels.body
+    expect technician().get("{path}&corrected=false").body == stamped.body
+    for status in [204, 404] {
+      expect technician().delete("{corrections_path}/{added.text_at("id")}").status() == status
+    }
+
+    expect technician().get(path).body == stamped.body
+  })
+}
+
+// What the last release without corrections saved, once WEL had uploaded records at 0, 10 and 15.
+const uncorrected_data = embed "../testdata/before-corrections/"
+
+test "a file that was stored before there were corrections can be moved, and keeps its marks"
+    with scenarios {
+  paths = uncorrected_data.map(((name, _)) => "old/{name}")
+  files = List.filled_by(paths.size, i => (paths[i][..], uncorrected_data[i].1[..]))
+  scenarios.run(main, settings: ["TECHNICIANS=tess:{technician_token}"], files: files, () => {
+    kill()
+    start(["DATA=old"])
+    expect correct("15", "16", 5).status() == 201
+
+    reply = technician().get(window_path("00", "30"))
+    expect segments_of(reply)
+      == ["00-10 a skip 0 keep 1000", "10-20 b skip 0 keep 1000", "20-30 c skip 0 keep 1000"]
+    expect [0, 1, 2].map(i => reply.json_at("records.{i}.overlaps_own_file"))
+      == ["false", "true", "true"]
+    expect reply.int_at("runs.size") == 3
+  })
+}
+
+test "a window that's read during an upload and a correction shows each whole or not at all"
+    with scenarios {
+  with_server(() => {
+    wel = new_station("WEL")
+    replies = simulate(only: [], () => tasks.map_index(3, i => match i {
+      0 => upload(wel, two_records(0))
+      1 => correct("00", "02", -1)
+      else => technician().get(window_path("00", "01"))
+    }))
+
+    served = if replies[2].int_at("clock_corrections.size") == 1 { "second-0" } else { "first-0" }
+    seen = segments_of(replies[2])
+    expect seen == ["00-01 no_data"] or seen == ["00-01 {served} skip 0 keep 10"]
+    expect segments_of(technician().get(window_path("00", "01")))
+      == ["00-01 second-0 skip 0 keep 10"]
+  })
+}
+
 test "a station's channels are listed with the time that they reach over" with scenarios {
   with_server(() => {
     expect technician().get("/stations/WEL/channels").status() == 404

@@ -1,5 +1,7 @@
 import codec
 import random
+import ./clock_corrections { Correction }
+import ./offsets { Offset }
 import ./sources { Quality, Source, SourceRecord }
 import ./spans { second }
 import ./timeline { Segment }
@@ -213,4 +215,90 @@ test "what's served depends on neither the files' order nor where the window is 
   expect whole
     == served(all_pages(reversed, Span { start, end: middle }, false, limits))
       + served(all_pages(reversed, Span { start: middle, end }, false, limits))
+}
+
+// A clock that's stamped its records in four eras, each of which a correction brings back to 1970
+// with some drift. Also returns every record at the start that README.md gives it.
+fn draw_eras(edit rng: random.Rng) -> (State, List<Placed>) {
+  var state = State {}, lines = List<OffsetLine>()
+  for era in 0..4 {
+    base = era * 300_000_000 * second
+    timings = List.filled_by(rng.between(1, 20), _ => Timing {
+      start: base + rng.below(60) * second + rng.below(2),
+      sample_count: rng.between(1, 40),
+      rate: if rng.chance(0.3) { 3 } else { 1 },
+    })
+
+    for file in timings.chunks(5) { add_file(edit state, Quality.all[rng.below(3)], file) }
+
+    flagged = base + rng.below(100) * second
+    flag = Flag {
+      period: Span { start: flagged, end: flagged + 1 },
+      reason: "-",
+      flagged_by: "",
+      flagged_at: Moment.epoch(),
+    }
+
+    state.flags.put(("WEL", "{era}"), flag)
+
+    period = Span { start: base + rng.below(10) * second, end: base + rng.between(30, 70) * second }
+    (offset, drift) =
+      (rng.below(3) * second - base, period.length() / 1_000 * rng.between(-3, 3) / 3)
+    line = OffsetLine {
+      period,
+      offset: Offset.units(offset),
+      end_offset: Offset.units(offset + drift),
+    }
+
+    correction = Correction { line, reason: "-", corrected_by: "", corrected_at: Moment.epoch() }
+    state.corrections.put(("WEL", "{rng.below(9)}{era}"), correction)
+    lines.push(line)
+  }
+
+  all_time = Span { start: spans.earliest, end: spans.latest }
+  records = first_page(state, stream, all_time, true, corrected: false).selection.records
+    .map(record => {
+      if record.stored.header.quality == :reviewed { return record }
+      line = lines.first_where(it => it.period.has(record.start)) else return record
+      weighted = i128(line.offset.units) * (line.period.end - record.start)
+        + i128(line.end_offset.units) * (record.start - line.period.start)
+      Placed { ..record, start: record.start + Int(weighted.floor_div(line.period.length())) }
+    })
+
+  (state, records)
+}
+
+// Each segment's span, and its record's name or its gap's reason.
+fn named_segments(chosen: Selection) -> List<(Span, Text)> {
+  chosen.segments.map(
+    segment => (
+      segment.span,
+      match segment.cover {
+        :record(i) =>
+          "{codec.hex(chosen.records[i].stored.file)} {chosen.records[i].stored.position}"
+        :gap(reason) => "{reason}"
+      },
+    )
+  )
+}
+
+test "under drift and large offsets, a page misses no record and no flag" (
+  seed: u64,
+  limit: Limit,
+) {
+  set_time_limit(120s)
+  var rng = random.new(seed)
+  (state, records) = draw_eras(edit rng)
+  flagged = state.flags.all().values().map(flag => flag.period)
+  policy = ClockPolicy { periods: flagged, include_flagged: rng.chance(0.3) }
+
+  edge = records[rng.below(records.size)].span()
+  start = (if rng.chance(0.5) { edge.start } else { edge.end }) + rng.between(-1, 1)
+  window = Span { start, end: start + if rng.chance(0.5) { 1 } else { 50 * second } }
+  for page in all_pages(state, window, policy.include_flagged, PageLimits { records: limit }) {
+    among_all = selection.select(page.span, records, policy)
+    expect named_segments(page.selection) == named_segments(among_all)
+    expect page.flags.map(((_, flag)) => flag.period)
+      == flagged.filter(it => among_all.extent.overlaps(it))
+  }
 }

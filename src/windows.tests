@@ -362,3 +362,120 @@ test "each record measures an overlap in its own samples" {
   records[0].timing = Timing { start: new_year, sample_count: 10, rate: 1 }
   expect marks_of(ask(state_with(:card, records))) == [(0, false), (1, true)]
 }
+
+fn period_of(start: Seconds, end: Seconds) -> Span {
+  Span { start: new_year + start.units, end: new_year + end.units }
+}
+
+fn correct(
+  edit state: State,
+  id: Str,
+  start: Seconds,
+  end: Seconds,
+  offset: Offset,
+  end_offset: Offset? = none,
+) {
+  line = OffsetLine { period: period_of(start, end), offset, end_offset: end_offset else offset }
+  add_line(edit state, "WEL", id, line)
+}
+
+// Replaces any flag that this made before.
+fn set_flag(edit state: State, start: Seconds, end: Seconds) {
+  add_flag(edit state, "WEL", Fault { start: ticks_of(moment(start)), end: ticks_of(moment(end)) })
+}
+
+fn seconds_of(time: Timestamp) -> Text {
+  nanos = (spans.instant_of(time) else panic("it's in range")) - new_year
+  Seconds.units(nanos).text().without_trailing_zeros()
+}
+
+// What covers each segment, and where that ends.
+fn covers_of(reply: WindowJson) -> List<Text> {
+  reply.segments.map(segment => match segment {
+    :gap(gap) => "{gap.reason} to {seconds_of(gap.end)}"
+    :samples(it) => "{reply.records[it.record].quality} to {seconds_of(it.end)}"
+  })
+}
+
+// Each record's start, and the correction that put it there.
+fn starts_of(reply: WindowJson) -> List<Text> {
+  reply.records.map(record => "{seconds_of(record.start)} by {record.correction else "none"}")
+}
+
+test "a correction for drift joins a drifting clock's records into one run" {
+  set_time_limit(120s)
+  spacing: Seconds = 4.00004
+  var state = state_with(:card, records_at(List.filled_by(9_000, i => spacing * i), 400))
+  correct(edit state, "a", 0, 36_000.36, 0, -0.36)
+  reply = ask(state)
+  expect starts_of(reply) == List.filled_by(9_000, i => "{4 * i} by a")
+  expect runs_of(reply) == [(moment(0), 3_600_000)]
+}
+
+test "a corrected start is rounded to the earlier nanosecond" {
+  var state = state_with(:card, records_at([1], 1_000))
+  (end_offset, start): (Offset, Str) = each((-0.001, "0.999666666"), (-0.000_001, "0.999999666"))
+  correct(edit state, "a", 0, 3, 0, end_offset)
+  expect starts_of(ask(state)) == ["{start} by a"]
+}
+
+test "a record moves only once, and a window lists the corrections that bear on it" {
+  var state = state_with(:card, records_at([0, 10, 20], 1_000))
+  correct(edit state, "b", 5, 20, 100)
+  correct(edit state, "a", 100, 200, 7)
+  expect starts_of(ask(state)) == ["0 by none", "20 by none", "110 by b"]
+  expect covers_of(ask(state, 0, 120))
+    == ["card to 10", "no_data to 20", "card to 30", "no_data to 110", "card to 120"]
+  expect ask(state, 11, 12).records.is_empty()
+  expect ask(state, 11, 12).clock_corrections.map(it => it.id) == ["b"]
+  expect ask(state, 111, 112).clock_corrections.map(it => it.id) == ["b", "a"]
+}
+
+test "a correction moves the files that arrive after it, unless they're reviewed" {
+  var state = State {}
+  state.stations.put("WEL", Station { registered_at: Moment.epoch() })
+  correct(edit state, "a", 100, 110, -95)
+  add_file(edit state, :live, records_at([0], 3_000))
+  add_file(edit state, :card, records_at([100], 1_000))
+  add_file(edit state, :reviewed, records_at([104], 200))
+
+  reply = ask(state, 0, 106)
+  expect covers_of(reply)
+    == ["live to 5", "card to 15", "live to 30", "no_data to 104", "reviewed to 106"]
+  expect reply.segments[2] is :samples(SamplesJson { skip: 1_500, .. })
+  expect starts_of(reply) == ["0 by none", "5 by a", "104 by none"]
+}
+
+test "a flag goes by a record's stamp, and its gap by the corrected time" {
+  var state = state_with(:card, records_at([100], 1_000))
+  correct(edit state, "a", 100, 110, -50)
+  set_flag(edit state, 105, 106)
+  expect covers_of(ask(state, 50, 60)) == ["clock_fault to 60"]
+    and ask(state, 50, 60).clock_flags.size == 1
+  expect covers_of(ask(state, 100, 110)) == ["no_data to 110"]
+  asked =
+    answer(state, stream, Wanted { start: moment(50), end: moment(60), include_flagged: true })
+  expect asked.records.map(it => it.is_flagged) == [true]
+
+  set_flag(edit state, 55, 56)
+  expect ask(state, 50, 60).records.map(it => it.is_flagged) == [false]
+}
+
+test "a withheld record doesn't hide another that's corrected to the same times" {
+  var state = state_with(:card, records_at([0, 100], 1_000))
+  correct(edit state, "a", 100, 110, -100)
+  (flagged, served): (Seconds, Str) = each((0, "0 by a"), (100, "0 by none"))
+  set_flag(edit state, flagged, flagged + 1)
+  expect starts_of(ask(state, 5, 6)) == [served] and ask(state, 5, 6).clock_flags.size == 1
+}
+
+test "1,024 lost weeks can be put back, unless that would pass the year 2199" {
+  (in_2006, in_2199): (Seconds, Seconds) = (-619_315_200, 5_488_214_400)
+  expect "{moment(in_2006)} {moment(in_2199)}" == "2006-05-18T00:00:00Z 2199-12-01T00:00:00Z"
+
+  var state = state_with(:card, records_at([in_2006, in_2199], 1_000))
+  correct(edit state, "a", in_2006, in_2006 + 86_400, 619_315_200)
+  correct(edit state, "b", in_2199, in_2199 + 86_400, 619_315_200)
+  expect covers_of(ask(state, 0, 10)) == ["card to 10"] and starts_of(ask(state)) == ["0 by a"]
+  expect starts_of(ask(state, in_2199, in_2199 + 10)) == ["5488214400 by none"]
+}

@@ -1,0 +1,2 @@
+
+1099439732 6615 15 2 5252
