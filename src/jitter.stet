@@ -43,8 +43,11 @@ pub fn stretches(contenders: [Contender]) -> List<Stretch> {
     every i in 0..j { result[i].span.start <= result[j].span.start }
   }
 
+  // Spare room here would lower the size of pile that fits in a request's memory.
+  successors = best_successors(contenders)
   var found = List<Stretch>()
-  for record, successor in best_successors(contenders) {
+  found.reserve(successors.size + successors.count(it => it is not none))
+  for record, successor in successors {
     span = contenders[record].timing.span()
     found.push(Stretch { span, record, next: none })
 
