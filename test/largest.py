@@ -1,5 +1,5 @@
 #!/usr/bin/env python3
-"""Runs the largest file, a window of several pages and a stuck clock through the built server."""
+"""Runs the largest file, long windows, a stuck clock and corrections through the built server."""
 import base64
 import datetime
 import hashlib
@@ -140,6 +140,32 @@ def check_full_files_that_overlap(key):
     assert [each["overlaps_own_file"] for each in page["records"]] == [True, True]
 
 
+def correct(start, end, offset, end_offset):
+    body = {"start": at(start), "end": at(end), "offset": offset, "end_offset": end_offset, "reason": "-"}
+    return call(TECHNICIAN, "/stations/WEL/clock-corrections", body, 201)["id"]
+
+
+def check_corrections(expected):
+    """The largest offsets take the stuck clock's records one way, and most of the rest the other."""
+    far, split = 1_000_000_000, RECORD_SECONDS
+    back, forward = correct(0, split, -far, -far), correct(split, far, far, far - (far - split) / 1_000)
+
+    [page] = pages("STUCK", at(2 - far), at(3 - far))
+    assert [(each["quality"], each["correction"]) for each in page["records"]] == [("card", back)]
+    [page] = pages("STUCK", at(0), at(60))
+    assert [(each["quality"], each["correction"]) for each in page["records"]] == [("reviewed", None)]
+
+    served = []
+    for page in pages("HHZ", "1950-01-01T00:00:00Z", "2200-01-01T00:00:00Z"):
+        assert len(page["records"]) <= RECORDS
+        served += page["records"]
+
+    assert [each["correction"] for each in served] == [back] + [forward] * (len(expected) - 1)
+    for i, (each, sent) in enumerate(zip(served[1:], expected[1:])):
+        assert (each["stamped_start"], each["payload"]) == (sent["start"], sent["payload"])
+        assert each["start"] == at(far + split + i * RECORD_SECONDS * 0.999)
+
+
 server = start_server()
 try:
     call(TECHNICIAN, "/stations", {"code": "WEL"}, 201)
@@ -154,6 +180,7 @@ try:
 
     check_stuck_clock(station_key)
     check_full_files_that_overlap(station_key)
+    check_corrections(expected_by_channel["HHZ"])
 
     server.terminate()
     assert server.wait(30) == 0, "the server didn't stop cleanly"
