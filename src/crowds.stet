@@ -40,6 +40,8 @@ fn BestCopies.thin(edit self, window: Span, flagged: [Span], max_records: Int) -
           and not dropped.rank().is_above(it.rank())
       ) else never
       prove leader.lasts_through(span) and records.has(leader)
+      prove any key, kept in old @best { kept == leader and key == leader.copy_key() }
+      prove (old @best).get(leader.copy_key()) == leader and needed.has(leader)
       prove @best.get(leader.copy_key()) == leader
       prove leader.replaces(dropped, span, flagged)
     }

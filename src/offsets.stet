@@ -40,8 +40,32 @@ pub fn OffsetLine.first_stamp_from(self, time: Int) -> Int {
     (result <= stamp) == (time <= @true_time(stamp))
   }
 
+  prove every stamp in @period.start..@period.end {
+    (time <= @true_time(stamp)) == @reaches(stamp, time)
+  } by {
+    rounding_is_harmless(self, stamp, time)
+  }
+
   (start, end) = (@period.start + @offset.units, @period.end + @end_offset.units)
   if time <= start { return @period.start }
   if time >= end { return @period.end }
   @period.end - Int(i128(end - time) * @period.length() / (end - start))
+}
+
+// Whether a stamp is corrected to `time` or later, before any rounding.
+spec fn OffsetLine.reaches(self, stamp: Int, time: Int) -> Bool {
+  (start, end) = (@period.start + @offset.units, @period.end + @end_offset.units)
+  (@period.end - stamp) * (end - start) <= (end - time) * (@period.end - @period.start)
+}
+
+proof fn rounding_is_harmless(line: OffsetLine, stamp: Int, time: Int) {
+  claim (time <= line.true_time(stamp)) == line.reaches(stamp, time)
+}
+
+// A correction never puts a later stamp before an earlier one.
+pub proof fn order_is_kept(line: OffsetLine, stamp: Int, later: Int) {
+  claim if stamp <= later { line.true_time(stamp) <= line.true_time(later) }
+
+  rounding_is_harmless(line, stamp, line.true_time(stamp))
+  rounding_is_harmless(line, later, line.true_time(stamp))
 }

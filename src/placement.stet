@@ -79,6 +79,9 @@ fn Corrections.find(self, header: Header) -> (Size, Instant)? {
 
 pub fn Corrections.place(self, stored: Record) -> Placed {
   claim result.stored == stored and @explain(result)
+  claim every other: Placed {
+    if other.stored == stored and @explain(other) { other == result }
+  }
 
   Placed { stored, start: @find(stored.header)?.1 else stored.header.timing.start }
 }

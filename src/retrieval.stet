@@ -218,6 +218,21 @@ fn corrections_of(state: State, stream: Stream, corrected: Bool) -> Corrections 
   Corrections(if corrected { clock_corrections.all_of(state, stream.station) } else { [] })
 }
 
+pub proof fn name_is_right(
+  corrections: Corrections,
+  state: State,
+  stream: Stream,
+  corrected: Bool,
+) {
+  require are_in_force(corrections, state, stream, corrected)
+
+  claim every told: Text? {
+    every stored: Record {
+      if corrections.name(told, stored) { names_correction(state, stream, corrected, told, stored) }
+    }
+  }
+}
+
 // All of the station's flags, with their ids.
 fn flags_of(state: State, station: Str) -> List<(Text, Flag)> {
   claim every id: Text {
@@ -350,4 +365,44 @@ proof fn pages_match(
   claim selection.match_at(
     page.selection.records, page.policy, other_page.selection.records, other_page.policy, at,
   )
+}
+
+// Every stored record has a place, so the claims about placed records leave none of them out.
+pub proof fn each_record_is_placed(state: State, stream: Stream, page: WindowPage, stored: Record) {
+  require are_in_force(page.corrections, state, stream, page.corrected)
+  require state.archive.holds(stream, stored)
+
+  claim any placed: Placed {
+    placed.stored == stored and is_placed(state, stream, page.corrected, placed)
+  }
+
+  stamp = stored.header.timing.start
+  applied = page.corrections.all.first_where(((_, it)) => placement.applies(it.line, stored.header))
+  start = if applied is some((_, correction)) { correction.line.true_time(stamp) } else { stamp }
+  prove page.corrections.explain(Placed { stored, start })
+  prove is_placed(state, stream, page.corrected, Placed { stored, start })
+}
+
+// Only the lines that stand now decide where a record is, and not their ids or their history.
+pub proof fn places_agree(
+  state: State,
+  other: State,
+  stream: Stream,
+  corrected: Bool,
+  record: Placed,
+) {
+  require state.archive.holds(stream, record.stored) == other.archive.holds(stream, record.stored)
+  require has_lines_of(state, other, stream.station) and has_lines_of(other, state, stream.station)
+
+  claim is_placed(state, stream, corrected, record) == is_placed(other, stream, corrected, record)
+}
+
+spec fn has_lines_of(state: State, other: State, station: Text) -> Bool {
+  every other_id: Text {
+    if other.corrections.row((station, other_id)) is some(correction) {
+      any id: Text {
+        state.corrections.row((station, id))?.line == correction.line
+      }
+    }
+  }
 }

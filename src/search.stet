@@ -253,22 +253,47 @@ fn Archive.walk(
 
     prove @headers.row(key) == record.stored.header
     prove if @is_valid() { @offers(stream, corrections, record) }
-    if is_in_lane and record.timing().span_with_slack().overlaps(span) { copies.add(record) }
-
-    // A better copy replaces whatever the one that it pushed out did.
-    prove every earlier: Placed {
-      if (old copies).accounts_for(earlier, window, flagged) {
-        copies.accounts_for(earlier, span, flagged)
+    prove every placed: Placed {
+      if @offers(stream, corrections, placed)
+          and lane.has(placed)
+          and key_of(stream, placed.stored) == key {
+        placed == record and is_in_lane
       }
     }
 
-    // Thinning may free nothing, so it waits until there are twice as many.
-    if copies.best.size > room {
-      span = copies.thin(span, flagged, max_records)
-      room = 2 * max(max_records, copies.best.size)
+    if is_in_lane { span = copies.admit(record, span, query, edit room) }
+  }
+
+  span
+}
+
+// Adds the record if it's near the window, and returns the start of the window that there's room
+// for.
+fn BestCopies.admit(edit self, record: Placed, window: Span, query: Query, edit room: Int) -> Span {
+  claim result.start == window.start and result.end <= window.end
+  claim every key, kept in @best { kept == record or (old @best).get(key) == kept }
+  claim @accounts_for(record, result, query.flagged)
+  claim every other: Placed {
+    if (old self).accounts_for(other, window, query.flagged) {
+      @accounts_for(other, result, query.flagged)
     }
   }
 
+  if record.timing().span_with_slack().overlaps(window) { @add(record) }
+
+  // A better copy replaces whatever the one that it pushed out did.
+  prove every earlier: Placed {
+    if (old self).accounts_for(earlier, window, query.flagged) {
+      @accounts_for(earlier, window, query.flagged)
+    }
+  }
+
+  prove @accounts_for(record, window, query.flagged)
+  if @best.size <= room { return window }
+
+  // Thinning may free nothing, so it waits until there are twice as many.
+  span = @thin(window, query.flagged, query.max_records)
+  room = 2 * max(query.max_records, @best.size)
   span
 }
 

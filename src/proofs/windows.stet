@@ -98,6 +98,8 @@ proof fn records_are_stored(reply: WindowJson, page: WindowPage, state: State, s
   claim every shown in reply.records {
     shown.may_be_sent(state, stream, page.policy.include_flagged, page.corrected)
   }
+
+  retrieval.name_is_right(page.corrections, state, stream, page.corrected)
 }
 
 proof fn segment_is_best(

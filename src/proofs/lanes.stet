@@ -1,0 +1,65 @@
+// Shows that the lanes which a search walks have every record that it wants.
+part of archive
+
+// A record is as long wherever it's placed.
+proof fn fits_its_class(record: Placed) {
+  spec class = class_of(record.stored.header.timing)
+  claim record.span().end <= record.start + class
+  claim record.timing().slack() <= min(class / 2 + 1, timing.max_slack)
+
+  prove record.span().length() == record.stored.span().length()
+  prove 2 * record.timing().slack() <= record.span().length()
+}
+
+spec fn Archive.is_key_from(self, stream: Stream, class: Int, from: Int, key: RecordKey) -> Bool {
+  @headers.row(key) is not none
+    and key.0 == stream.station
+    and key.1 == stream.channel
+    and key.2 == class
+    and from <= key.3
+}
+
+// No record of the class is stamped from `from` until `until`.
+spec fn Archive.is_vacant(self, stream: Stream, class: Int, from: Int, until: Int) -> Bool {
+  every key: RecordKey {
+    if @is_key_from(stream, class, from, key) { until <= key.3 }
+  }
+}
+
+// None of the lane's records comes near the span.
+spec fn Archive.is_idle(self, stream: Stream, lane: Lane, span: Span) -> Bool {
+  opaque
+
+  every record: Placed {
+    if @holds(stream, record.stored) and lane.has(record) {
+      not record.timing().span_with_slack().overlaps(span)
+    }
+  }
+}
+
+proof fn each_has_a_lane(
+  archive: Archive,
+  stream: Stream,
+  corrections: Corrections,
+  class: Int,
+  span: Span,
+  lanes: [Lane],
+) {
+  require Int.min_value() <= class <= Int.max_value()
+  require lanes.has(Lane { class, line: none })
+  require every (_, correction) in corrections.all {
+    lane = Lane { class, line: correction.line }
+    archive.is_idle(stream, lane, span) or lanes.has(lane)
+  }
+
+  claim every record: Placed {
+    if archive.is_wanted(stream, corrections, span, record)
+        and class_of(record.stored.header.timing) == class {
+      any lane in lanes { lane.has(record) }
+    }
+  } by {
+    applied =
+      corrections.all.first_where(((_, it)) => placement.applies(it.line, record.stored.header))
+    prove Lane { class, line: applied?.1.line }.has(record)
+  }
+}
