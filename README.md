@@ -2,7 +2,7 @@
 
 An HTTP service that indexes overlapping uploads from seismic stations, and serves the original
 records for any window of time. It picks the best source for each moment, says how to trim each
-record, and reports gaps and clock faults.
+record, and reports gaps and clock faults. Technicians can correct a clock whose error is known.
 
 ## Running it
 
@@ -42,11 +42,17 @@ After this flag, the card's record is withheld, and the live one serves until it
 
     curl $api/stations/WEL/clock-flags -H "$tess" --json '{"start": "2026-01-01T00:00:11Z", "end": "2026-01-01T01:00:00Z", "reason": "no GPS lock"}'
 
-### Starting on data from before `overlaps_own_file`
-The first start works out that field for the stored files before it listens. That takes about 6 s for
+If that record was simply stamped two seconds early, this moves it. Check it with
+`include_flagged=true`, and then withdraw the flag:
+
+    curl $api/stations/WEL/clock-corrections -H "$tess" --json '{"start": "2026-01-01T00:00:08Z", "end": "2026-01-01T01:00:00Z", "offset": 2, "reason": "two seconds slow"}'
+
+### Starting on an earlier release's data
+Data from before corrections opens as it is. For data from before `overlaps_own_file`, the
+first start works out that field for the stored files before it listens. That takes about 6 s for
 each million records, and longer for a channel with tens of millions. If it's interrupted, it begins
-again at the next start. If the disk is full or a table is damaged, the server doesn't start. Take a
-backup first, since the earlier release refuses the data afterward.
+again at the next start. If the disk is full or a table is damaged, the server doesn't start. Either
+way, take a backup first, since the earlier release refuses the data afterward.
 
 ## Routes
 Send a key or a technician's token as a bearer token. Technicians may also do what researchers may.
@@ -59,8 +65,10 @@ Send a key or a technician's token as a bearer token. Technicians may also do wh
 | `POST /stations/:station/files` | that station | Stores `{"quality", "records"}` with 201, or answers 200 if it already has that file |
 | `POST /stations/:station/clock-flags` | technician | Flags `{"start", "end", "reason"}` |
 | `DELETE /stations/:station/clock-flags/:id` | technician | Withdraws a flag |
-| `GET /stations`, `GET /stations/:station/channels`, `GET /stations/:station/clock-flags` | researcher | Lists them |
-| `GET /stations/:station/channels/:channel/window` | researcher | Serves `?start=&end=`, and with `&include_flagged=true` flagged records too |
+| `POST /stations/:station/clock-corrections` | technician | Corrects `{"start", "end", "offset", "reason"}`, with `"end_offset"` for drift |
+| `DELETE /stations/:station/clock-corrections/:id` | technician | Withdraws a correction |
+| `GET /stations`, `GET /stations/:station/channels`, `GET /stations/:station/clock-flags`, `GET /stations/:station/clock-corrections` | researcher | Lists them |
+| `GET /stations/:station/channels/:channel/window` | researcher | Serves `?start=&end=`, and with `&include_flagged=true` flagged records too. `&corrected=false` ignores corrections |
 | `GET /healthz` | anyone | Says whether the server is ready |
 
 Times are RFC 3339, and a period includes its start but not its end. A rate is in samples a second,
@@ -77,6 +85,7 @@ which shows each key's `issued_by`, and revoke those that should end.
   `reason` `no_data`, `clock_fault` if only withheld records are there, or `no_samples` if records
   overlap there in such a way that trimming leaves no sample of them.
 - `records` has each chosen record once, whole, with its `file`, `position`, `quality` and `is_flagged`.
+  Its `start` is corrected, its `stamped_start` is as uploaded, and its `correction` is an id or null.
 - A record's `overlaps_own_file` warns of a clock that stepped back. The record is *marked* in this way
   if another of its file and channel, at any rate, overlaps it by at least half of one of its own
   samples. That one counts even if it's outranked, withheld or outside the window, but not if it's an
@@ -87,7 +96,9 @@ which shows each key's `issued_by`, and revoke those that should end.
   So you can time a run's samples from its `start`, and a clock that drifts gives several runs.
   A marked record shares a run with no other record.
 - `clock_flags` has the flags that touch the window, or a record that reaches into it. The records
-  on both sides of jitter reach across it.
+  on both sides of jitter reach across it. A flag touches a moved record only where that's stamped.
+- `clock_corrections` has, in order of `start`, the corrections whose periods touch the page, or that
+  apply to one of its `records`.
 - **If `next` isn't null, the reply has only the first part of the window.** Ask again with that as
   `start`. A reply has about 10,000 records or 16 MiB of payloads at most.
 
@@ -105,12 +116,33 @@ segment covers it. The hole counts as the worse of the two, so a third record th
 served there, and if either is withheld, so is the hole.
 
 A page has to hold every record that starts or ends within half a sample of its edges, apart from
-exact copies of their times. Uploads don't limit such a pile, and **at about 700,000 records, a window
-that reaches or borders that moment gets 507,** for good. About 420,000 are enough if they end there and
+exact copies of their stamps and times. Uploads don't limit such a pile, and **at about 700,000 records,
+a window that reaches or borders that moment gets 507,** for good. About 420,000 are enough if they end there and
 another record continues them after jitter. Only that station's channel is affected.
 
+### A correction
+A record's *stamp* is its start as uploaded. A correction applies to the station's `live` and `card`
+records whose stamps are in its period, on every channel, including files that arrive later. It leaves
+`reviewed` records alone, and any that it would take outside the years 1950 to 2199. Nothing that's
+stored changes, so making or withdrawing one takes effect at once.
+
+A record's offset lies on the straight line from `offset` at `start` to `end_offset` at `end`, read at
+its stamp. It moves by that, whole and only once, and its start is rounded to the earlier nanosecond.
+Windows go by the corrected times. **These still go by stamps:**
+- Whether a record is flagged. A correction lifts no flag. A withheld record's `clock_fault` gap is at
+  its corrected time, and a window there lists its flag.
+- `overlaps_own_file`. A correction neither makes nor clears a mark.
+- The length of a file's runs for ranking, a file's id, and the list of channels.
+
+Offsets are numbers of seconds, with up to nine decimal places, and at most 1,000,000,000 either way.
+`end_offset` defaults to `offset`, and may differ from it by at most a thousandth of the period's
+length. A station has up to 10,000 corrections. Their periods may meet, but an overlap gets 409.
+
+A window still has to pass over the records that are stamped in it and have moved away, since
+`reviewed` ones may be among them. That takes about 0.3 s for a million, and a page ends after that many.
+
 ## What's proved, and what isn't
-Proved of the reply to a window, against everything that's stored:
+Proved of the reply to a window, against everything that's stored, at its corrected time:
 - A proper window on a registered station is never refused.
 - The segments go from the window's start with no hole or overlap. `next` is null only if they reach
   its end, and is otherwise where they stop, which is later than the start.
@@ -125,17 +157,20 @@ Proved of the reply to a window, against everything that's stored:
 - A segment's `record`, `skip` and `keep` are those of the record that was chosen. That record lasts
   through the segment, apart from less than half a sample at its end.
 - Each record is a stored one of that channel, with its own payload. `is_flagged` says whether one of
-  its station's flags touches it, and no such record is there unless it was asked for.
+  its station's flags touches it as stamped, and no such record is there unless it was asked for.
+- Each record's `stamped_start` is its stamp, and its `start` is that moved by just the correction that
+  applies to it, whose id is its `correction`. With `corrected=false`, none applies.
 - A record is marked just when a different stored record of its file and channel overlaps it by half
-  of one of its samples or more, and then it shares a run with no other.
+  of one of its samples or more, as stamped, and then it shares a run with no other.
 
 Proved of the pages that replies are made from:
 - Trimming keeps exactly the samples whose middles are in the segment. So two cuts that meet in a
   record neither lose nor repeat a sample, and nor does a cut for jitter.
 - Where two segments of a page meet, their samples leave a hole or an overlap of at most half of the
   longer sample, plus a nanosecond.
-- Two archives with the same records and flags choose the same record or the same kind of gap for a
-  moment, in any window or page. That includes ties, jitter and the records that a search drops.
+- Two archives with the same records, flags and corrections, under any ids, choose the same record or
+  the same kind of gap for a moment, in any window or page. That includes ties, jitter and the records
+  that a search drops.
 - A `no_samples` gap then replaces only segments that keep no sample.
 - A run has one rate, and no hole or overlap of half a sample or more at any one seam.
 - The period of each flag that touches a page is listed.
@@ -145,6 +180,8 @@ Proved of uploads:
   its records, with the times and payloads that were sent. Any other file changes nothing.
 - Storing two files in either order leaves the same records, with the same ranks.
 - No route changes or removes an archived record, payload or mark.
+
+Proved of corrections: no route leaves a station with two whose periods overlap.
 
 Where the proofs stop:
 - They take the store's word for its tables, and say nothing of a request that panics or runs out of
@@ -156,21 +193,23 @@ Where the proofs stop:
   them of the files that a server starts from.
 
 Checked on every change to the data, and tested: only a station adds to its own data, only
-technicians change stations, keys and flags, and a station's flags are limited. The one exception is
-that the first start may add marks for any station.
+technicians change stations, keys, flags and corrections, and a station's flags and corrections are
+limited. The one exception is that the first start may add marks for any station.
 
 Only tested, by comparing whole replies with the plain model in src/model.tests. Its archives have
-jitter and ties, and are uploaded in any order and read in any pages:
+jitter, ties and corrections without drift, and are uploaded in any order and read in any pages:
 - Which record wins at equal quality, including how runs are measured, and which gets jitter.
 - That a `no_samples` gap is reported only where over half a sample is missing.
 - That a reply's `runs` and `clock_flags` are its page's. That the runs are in order, have no segment
   twice, end at the right times and are split only by the rules above, and that `clock_flags` has just
   the right flags.
+- That `clock_corrections` has just the right corrections, in order.
 - That a payload comes back byte for byte over HTTP.
 
 Only tested, in other ways:
 - That a file is kept whole or not at all through simulated crashes, power failures and full disks.
 - That files stored before there were marks get the same ones as new files, even if that start crashes.
+- That a correction is stored as it was sent, which ones are refused, and that earlier data opens.
 - Who may read, and that no reply tells a stranger or another station what's stored.
 - That different files get different ids, the size of a page, and what counts toward a quota.
 - That a page fits in memory however many records overlap it, apart from the piles above.
