@@ -20,6 +20,8 @@ pub fn report(segments: [Segment], records: [Placed]) -> List<Segment> {
   // Each round takes one row, which may be empty, and the segment that ends it.
   while from < segments.size {
     invariant 0 <= from <= segments.size + 1
+
+    // What's shown so far has every sample of the segments that are done.
     invariant has_same_samples(shown, segments[..min(from, segments.size)], records)
     invariant hides_none(shown, records)
     invariant (from == 0) == shown.is_empty()

@@ -43,8 +43,6 @@ fn Lane.stamps_near(self, span: Span) -> Span? {
     if @has(record) and record.timing().span_with_slack().overlaps(span) {
       result is some(stamps) and stamps.has(record.stamp())
     }
-  } by {
-    fits_its_class(record)
   }
 
   starts = Span { start: span.start - @class - @slack(), end: span.end + @slack() }
@@ -87,11 +85,7 @@ fn Archive.lanes_near(
       continue
     }
 
-    stamps = lane.stamps_near(window) else {
-      prove @is_idle(stream, lane, window)
-      continue
-    }
-
+    stamps = lane.stamps_near(window) else continue
     (vacant_from, vacant_until) = (stamps.start, @next_stamp(stream, class, stamps.start))
     prove vacant_until < stamps.end or @is_idle(stream, lane, window)
     if vacant_until < stamps.end { found.push((lane.start_of(vacant_until), lane)) }

@@ -1,12 +1,12 @@
 // Shows that the lanes which a search walks have every record that it wants.
 part of archive
 
-// A record is as long wherever it's placed.
 proof fn fits_its_class(record: Placed) {
   spec class = class_of(record.stored.header.timing)
   claim record.span().end <= record.start + class
   claim record.timing().slack() <= min(class / 2 + 1, timing.max_slack)
 
+  // A record is as long wherever it's placed.
   prove record.span().length() == record.stored.span().length()
   prove 2 * record.timing().slack() <= record.span().length()
 }
