@@ -99,6 +99,13 @@ test "a page has one share of records, however many corrections bring them" {
   expect found.span.end == 5 * second
 }
 
+test "a crowd that's split among many corrections doesn't pile up in a page" {
+  crowd = List.filled_by(300, i => Timing { start: i * second, sample_count: 1_000, rate: 1 })
+  corrections = corrections_of(List.filled_by(100, i => step(3 * i, 3 * i + 3, 1)))
+  window = Span { start: 0, end: 500 * second }
+  expect archive_of(crowd).search(stream, corrections, window, [], 5).records.size <= 11
+}
+
 test "a page ends early only after a great many records that have moved out of it" {
   (archive, corrections) = (archive_of_seconds(250), corrections_of([step(0, 250, 5_000)]))
   (max_records, end) = each((2, 200), (3, 1_000))

@@ -23,7 +23,8 @@ fn BestCopies.thin(edit self, window: Span, flagged: [Span], max_records: Int) -
 
   records = @best.values()
   ends = records.map(it => it.span().end).filter(end => window.start < end < window.end).sorted()
-  span = Span { start: window.start, end: ends.get(max_records) else window.end }
+  shorter = Span { start: window.start, end: ends.get(max_records) else window.end }
+  span = limit_starts(shorter, records, max_records)
 
   lasting = records.filter(it => it.lasts_through(span))
   (needed, witnesses) = (leaders(lasting, flagged), flag_witnesses(lasting))
@@ -48,6 +49,16 @@ fn BestCopies.thin(edit self, window: Span, flagged: [Span], max_records: Int) -
   }
 
   span
+}
+
+// Shortens the span until fewer than `max_records` start inside it. A walk sees to that for its own
+// lane, but corrections can bring records from thousands of lanes.
+fn limit_starts(span: Span, records: [Placed], max_records: Int) -> Span {
+  claim result.start == span.start and result.end <= span.end
+
+  if not records.any(it => it.has_moved()) { return span }
+  starts = records.map(it => Int(it.start)).filter(start => span.start < start < span.end).sorted()
+  Span { start: span.start, end: starts.get(max_records - 1) else span.end }
 }
 
 // The best record with a flag and the best without. The first to start and the last to end stay

@@ -73,15 +73,8 @@ pub fn Archive.search(
     span = @search_class(query, class, span, edit copies)
   }
 
-  // Each lane has counted only its own records.
   records = copies.best.values()
-  if records.any(it => it.has_moved()) {
-    starts =
-      records.map(it => Int(it.start)).filter(start => span.start < start < span.end).sorted()
-    span = Span { start: span.start, end: starts.get(max_records - 1) else span.end }
-  }
-
-  Found { span, records }
+  Found { span: limit_starts(span, records, max_records), records }
 }
 
 // What stays the same throughout a search.
