@@ -48,11 +48,13 @@ If that record was simply stamped two seconds early, this moves it. Check it wit
     curl $api/stations/WEL/clock-corrections -H "$tess" --json '{"start": "2026-01-01T00:00:08Z", "end": "2026-01-01T01:00:00Z", "offset": 2, "reason": "two seconds slow"}'
 
 ### Starting on an earlier release's data
-Data from before corrections opens as it is. For data from before `overlaps_own_file`, the
-first start works out that field for the stored files before it listens. That takes about 6 s for
-each million records, and longer for a channel with tens of millions. If it's interrupted, it begins
-again at the next start. If the disk is full or a table is damaged, the server doesn't start. Either
-way, take a backup first, since the earlier release refuses the data afterward.
+Take a backup first, since the earlier release refuses the data afterward. Data from before corrections
+opens as it is.
+
+If it's from before `overlaps_own_file`, the first start works out that field for the stored files
+before it listens. That takes about 6 s for each million records, and longer for a channel with tens of
+millions. If it's interrupted, it begins again at the next start. If the disk is full or a table is
+damaged, the server doesn't start.
 
 ## Routes
 Send a key or a technician's token as a bearer token. Technicians may also do what researchers may.
@@ -117,7 +119,7 @@ served there, and if either is withheld, so is the hole.
 
 A page has to hold every record that starts or ends within half a sample of its edges, apart from
 exact copies of their stamps and times. Uploads don't limit such a pile, and **at about 700,000 records,
-a window that reaches or borders that moment gets 507,** for good. About 420,000 are enough if they end there and
+a window that reaches or borders that moment gets 507,** for good. About 460,000 are enough if they end there and
 another record continues them after jitter. Only that station's channel is affected.
 
 ### A correction
@@ -139,7 +141,7 @@ Offsets are numbers of seconds, with up to nine decimal places, and at most 1,00
 length. A station has up to 10,000 corrections. Their periods may meet, but an overlap gets 409.
 
 A window still has to pass over the records that are stamped in it and have moved away, since
-`reviewed` ones may be among them. That takes about 0.3 s for a million, and a page ends after that many.
+`reviewed` ones may be among them. That takes about 0.4 s for a million, and a page ends after that many.
 
 ## What's proved, and what isn't
 Proved of the reply to a window, against everything that's stored, at its corrected time:
