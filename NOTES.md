@@ -1,16 +1,14 @@
 # Notes
 
 ## Open questions about the spec
-- **Is 0.999999666 a slip in the second case of the ticket on corrections?** It's taken as one. A third of the way from 0 to -0.001 is -0.000333333…, so the ticket's rule moves a record at 1 to 0.999666666, and so does the server. An `end_offset` of -0.000001 gives the case's figure.
+- **Should a higher revision beat a better quality?** It doesn't. The ticket on revisions says that the higher one is served wherever files overlap, but the spec and rule 2 say that a better source always wins, and the ticket doesn't lift that. So revisions decide only at equal quality, as in all of its cases: a `live` file with revision 5 still loses to a `card` with revision 0. Otherwise live data that was sent again would hide a card or a reviewed copy that came months later.
 - **What is a file's format?** The spec names only a record's fields. A file is JSON, with payloads in base64.
 - **Who says what a source's quality is?** The station does, once for each file: `live`, `card` or `reviewed`. The spec has only the first two. The third lets a corrected copy replace a bad card.
-- **Which of two sources of equal quality is better?** The one with the longer continuous run, so that a window has few seams.
+- **Which of two sources of equal quality and revision is better?** The one with the longer continuous run, so that a window has few seams.
 - **Is a record flagged if only part of it is in a flagged period?** Yes, all of it, since it has only one time stamp.
 - **Who may read?** The spec doesn't say that the data is public, so researchers need a key.
 - **Can a file be taken back?** No. The spec has no deletion, so a wrong file can only be outranked, flagged or moved by a correction.
 - **How exactly is a moment "covered once" after trimming?** To the nanosecond by the segments, and to within half a sample by the samples that each keeps.
-- **Which flags does a window list for a record that moved?** Those that touch it where it's stamped, beside those that touch the page. One that touches it only at its corrected time, outside the page, has no bearing on it and isn't listed.
-- **May `end_offset` be null?** No. The ticket gives 400 for anything but a number, so it has to be left out to get its default.
 
 ## Rules that must always hold
 1. Every moment of the window that I get is covered once or reported as a gap.
@@ -26,6 +24,8 @@
 11. Every record that I get is at its stamp, moved by just the correction that applies to it, and I'm told which.
 12. All that a window promises holds at the corrected times. I never miss a record because its stamp is outside my window or page.
 13. No two corrections of a station have periods that overlap.
+14. At equal quality, I never get a lower revision where a higher one could be served, whichever arrived first.
+15. A file that's sent without a revision keeps the id that it had before there were revisions.
 
 ## Other rules that a user would notice
 - A station's or a channel's code has 1 to 32 of A-Z, 0-9, `.`, `-` and `_`, and starts with a letter or a digit.
@@ -34,16 +34,20 @@
 - A rate is from 0.000001 to 1,000,000, with up to nine decimal places. One with more is refused, and isn't rounded.
 - A record has 1 to 1,000,000,000 samples, and a payload of up to 1 MiB, which may be empty.
 - One bad record refuses its whole file, with 400.
-- The same records in another order, or with another quality, are another file.
+- A file's `revision` is a whole number from 0 to 1,000,000, and 0 if it's left out or the file was stored before there were any. Anything else, including null, gets 400.
+- The same records in another order, or with another quality or revision, are another file, and count toward the quota again.
+- A lower revision still serves where a higher one has no records, or where they're withheld for a flag.
 - A file that would take its station past its quota gets 409. Each record counts as its payload and 256 bytes.
 - A flag covers all of its station's channels and sources, including files that arrive later. Its period is in the records' own time stamps, and has to have an end.
 - With `include_flagged=true`, a flagged record competes by its quality like any other.
 - A station has up to 10,000 flags, and a flag's reason has 1 to 500 bytes.
 - A station has up to 10,000 corrections, and a correction's reason has 1 to 500 bytes. They're listed in the order that they were made.
 - An offset has up to nine decimal places, and is at most 1,000,000,000 s either way. A correction's two differ by at most a thousandth of its period. Anything else gets 400, which comes before the 409 for an overlap.
+- `end_offset` has to be left out to get its default. A null gets 400.
 - A correction applies to the `live` and `card` records that are stamped in its period, unless it would take any part of one outside the years 1950 to 2199. It applies, and is named, even where its offset is 0.
 - A record moves once and whole, by the offset at its stamp, rounded to the earlier nanosecond.
 - Flags, `overlaps_own_file`, the length of a file's runs, a file's id and the list of channels go by stamps.
+- For a record that moved, a window lists the flags that touch it where it's stamped. One that touches it only at its corrected time, outside the page, isn't listed.
 - With `corrected=false`, every `correction` is null and `clock_corrections` is empty.
 - A window on a station that isn't registered gets 404. One on a channel that has no data is a single gap.
 - Each page of a window shows the data as it is when that page is asked for, and a run ends with its page.
