@@ -7,7 +7,7 @@ import ./overlaps
 import ./placement { Corrections }
 import ./ranks { Rank }
 import ./runs
-import ./sources { FileId, Payload, Quality, Source, SourceRecord }
+import ./sources { FileId, Payload, Quality, Revision, Source, SourceRecord }
 import ./spans { Instant, Span }
 import ./timing { Timing }
 
@@ -16,7 +16,13 @@ pub data Stream { station: Text, channel: Text }
 
 // All that choosing among records needs. It's kept apart from the payload, so that the payloads of
 // those that lose are never read.
-pub data Header { timing: Timing, quality: Quality, run_length: Int, payload_size: Size }
+pub data Header {
+  timing: Timing,
+  quality: Quality,
+  revision: Revision = 0,
+  run_length: Int,
+  payload_size: Size,
+}
 
 pub data Record { file: FileId, position: Int, header: Header }
 
@@ -185,6 +191,7 @@ pub spec fn is_from(
     and record.file == file
     and record.header.timing == sent.timing
     and record.header.quality == source.quality
+    and record.header.revision == source.revision
     and record.header.payload_size == sent.payload.size
     and run_lengths.get(record.position) == record.header.run_length
 }
@@ -223,7 +230,14 @@ pub fn Archive.add(edit self, source: Source, file: FileId, now: Moment) {
     }
 
     run_length = run_lengths[position]
-    header = Header { timing, quality: source.quality, run_length, payload_size: payload.size }
+    header = Header {
+      timing,
+      quality: source.quality,
+      revision: source.revision,
+      run_length,
+      payload_size: payload.size,
+    }
+
     key = key_of(Stream { station: source.station, channel }, Record { file, position, header })
     @headers.insert(key, header)
     @payloads.insert(key, payload)

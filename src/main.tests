@@ -52,6 +52,11 @@ fn file(quality: Str, records: [Text]) -> Text {
   "\{\"quality\":\"{quality}\",\"records\":[{records.join(",")}]}"
 }
 
+// `revision` is written into the JSON as it is.
+fn revised(body: Str, revision: Str) -> Text {
+  body.replace(`"records":`, "\"revision\":{revision},\"records\":")
+}
+
 fn upload(station: TestClient, body: Str) -> Reply {
   station.post("/stations/{station.name}/files", body)
 }
@@ -273,10 +278,8 @@ test "a record comes back as it was sent, and only for its own channel" with sce
     expect upload(new_station("WEL2"), file("reviewed", [record("00", 50, "c")])).status() == 201
 
     expect technician().get(window_path("00", "05")).json_at("records")
-      == `[{"file":"ID","position":1,"quality":"card","start":"2026-01-01T00:00:00.000000001Z",`.replace(
-        "ID",
-        id,
-      )
+      == `[{"file":"ID","position":1,"quality":"card","revision":0,`.replace("ID", id)
+        + `"start":"2026-01-01T00:00:00.000000001Z",`
         + `"stamped_start":"2026-01-01T00:00:00.000000001Z","correction":null,`
         + `"sample_count":10,"rate":10.000000000,"is_flagged":false,"overlaps_own_file":false,`
         + `"payload":"BYTES"}]`.replace("BYTES", every_byte)
@@ -642,6 +645,53 @@ test "a file that was stored before there were corrections can be moved, and kee
       == ["false", "true", "true"]
     expect reply.int_at("runs.size") == 3
   })
+}
+
+// A file with one record of 100 samples a second.
+fn fast_file(quality: Str, start: Str, sample_count: Int, payload: Str) -> Text {
+  file(quality, [record(start, sample_count, payload).replace(`"rate":10`, `"rate":100`)])
+}
+
+fn file_a() -> Text { fast_file("reviewed", "00", 1_000, "A") }
+
+test "a revision is a whole number from 0 to 1,000,000" with scenarios {
+  with_server(() => {
+    wel = new_station("WEL")
+    for wrong in ["-1", "1.5", `"1"`, "null", "1000001", "4294967297", "1e30", "true", "[1]"] {
+      refused = upload(wel, revised(file_a(), wrong))
+      expect refused.status() == 400 and refused.text_at("field") == "revision"
+    }
+
+    expect technician().get("/stations/WEL/channels").int_at("items.size") == 0
+    expect upload(wel, revised(file_a(), "1000000")).status() == 201
+    expect technician().get(window_path("00", "10")).int_at("records.0.revision") == 1_000_000
+  })
+}
+
+test "the same records with another revision are another file, and 0 is the same as none"
+    with scenarios {
+  with_server(() => {
+    wel = new_station("WEL")
+    (first, zero) = (upload(wel, file_a()), upload(wel, revised(file_a(), "0")))
+    expect first.status() == 201 and zero.status() == 200 and zero.body == first.body
+
+    (later, again) = (upload(wel, revised(file_a(), "1")), upload(wel, revised(file_a(), "1")))
+    expect later.status() == 201 and later.text_at("id") != first.text_at("id")
+    expect again.status() == 200 and again.body == later.body
+    expect technician().get("/stations/WEL/channels").int_at("items.0.record_count") == 2
+  })
+}
+
+test "each revision counts toward the quota" with scenarios {
+  scenarios.run(
+    main,
+    settings: ["TECHNICIANS=tess:{technician_token}", "STATION_QUOTA=514"],
+    () => {
+      wel = new_station("WEL")
+      expect ["0", "1", "2", "1"].map(revision => upload(wel, revised(file_a(), revision)).status())
+        == [201, 201, 409, 200]
+    },
+  )
 }
 
 test "a window that's read during an upload and a correction shows each whole or not at all"

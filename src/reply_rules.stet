@@ -105,6 +105,7 @@ spec fn RecordJson.shows(self, record: Placed, archive: Archive, stream: Stream)
     and file == record.stored.file[..]
     and @position == record.stored.position
     and @quality == record.stored.header.quality
+    and @revision == record.stored.header.revision
     and nanos_of(@start) == record.start
     and nanos_of(@stamped_start) == record.stored.header.timing.start
     and @sample_count == record.timing().sample_count

@@ -10,7 +10,7 @@ import ./access { Uploader }
 import ./archive { Archive }
 import ./codes { Code }
 import ./runs
-import ./sources { FileId, Payload, Quality, Source, SourceRecord }
+import ./sources { FileId, Payload, Quality, Revision, Source, SourceRecord }
 import ./spans
 import ./state { database }
 import ./timing { Rate, SampleCount, Timing }
@@ -43,7 +43,7 @@ data RecordJson {
 type RecordsJson = List<RecordJson>
   where 1 <= it.size <= max_records_per_file, "must have 1 to 10,000 records"
 
-data FileJson is Json { quality: Quality, records: RecordsJson }
+data FileJson is Json { quality: Quality, revision: Revision = 0, records: RecordsJson }
 
 data Receipt is Json { id: Text, record_count: Int }
 
@@ -72,6 +72,7 @@ fn source_of(station: Code, take file: FileJson) -> Source {
   claim if succeeds {
     result.station == station
       and result.quality == old file.quality
+      and result.revision == old file.revision
       and result.records.size == old file.records.size
       and every i, sent in old file.records { is_as_sent(result.records[i], sent) }
   }
@@ -89,7 +90,7 @@ fn source_of(station: Code, take file: FileJson) -> Source {
     records.push(SourceRecord { channel: record.channel, timing: timed, payload: record.payload })
   }
 
-  Source { station, quality: file.quality, records }
+  Source { station, quality: file.quality, revision: file.revision, records }
 }
 
 // A file that's sent again changes nothing, and gets 200 in place of 201.

@@ -15,7 +15,7 @@ import ./holes
 import ./retrieval { PageLimits, WindowPage }
 import ./runs { Run }
 import ./selection
-import ./sources { Payload, Quality }
+import ./sources { Payload, Quality, Revision }
 import ./spans { Span, nanos_of, timestamp_of }
 import ./state { database, State }
 import ./timeline { GapReason, Segment }
@@ -70,6 +70,7 @@ data RecordJson {
   file: Text,
   position: Int,
   quality: Quality,
+  revision: Revision,
   start: Timestamp,
   stamped_start: Timestamp,
   correction: Text?,
@@ -247,6 +248,7 @@ fn record_json(archive: Archive, stream: Stream, record: Placed, page: WindowPag
     file: codec.hex(record.stored.file),
     position: record.stored.position,
     quality: record.stored.header.quality,
+    revision: record.stored.header.revision,
     start: timestamp_of(timing.start),
     stamped_start: timestamp_of(record.stamp()),
     correction: page.corrections.id_for(record.stored),
