@@ -31,6 +31,7 @@ pub fn Record.span(self) -> Span { @header.timing.span() }
 pub fn Record.rank(self) -> Rank {
   Rank {
     quality: @header.quality,
+    revision: @header.revision,
     run_length: @header.run_length,
     file: @file,
     position: @position,

@@ -654,6 +654,87 @@ fn fast_file(quality: Str, start: Str, sample_count: Int, payload: Str) -> Text 
 
 fn file_a() -> Text { fast_file("reviewed", "00", 1_000, "A") }
 
+fn file_b(revision: Str = "1") -> Text { revised(fast_file("reviewed", "01", 500, "B"), revision) }
+
+fn expect_b_inside_a(reply: Reply) {
+  expect segments_of(reply)
+    == ["00-01 A skip 0 keep 100", "01-06 B skip 0 keep 500", "06-10 A skip 600 keep 400"]
+  expect reply.int_at("runs.size") == 1 and reply.int_at("runs.0.sample_count") == 1_000
+  expect [0, 1].map(i => reply.int_at("records.{i}.revision")) == [0, 1]
+}
+
+test "a higher revision wins however short its run, whichever arrives first" with scenarios {
+  with_server(() => {
+    wel = new_station("WEL")
+    var files = [file_a(), file_b()]
+    if each(false, true) { files.reverse() }
+    for body in files { expect upload(wel, body).status() == 201 }
+    expect_b_inside_a(technician().get(window_path("00", "10")))
+
+    kill()
+    start([])
+    expect_b_inside_a(technician().get(window_path("00", "10")))
+  })
+}
+
+test "revisions may skip numbers, and arrive out of order or at once" with scenarios {
+  with_server(() => {
+    wel = new_station("WEL")
+    files = [
+      file_a(),
+      file_b(),
+      revised(fast_file("reviewed", "02", 100, "C"), "10"),
+      revised(fast_file("reviewed", "02.5", 300, "D"), "2"),
+    ]
+
+    statuses = if each(false, true) {
+      simulate(only: [], () => tasks.map_index(4, i => upload(wel, files[i]).status()))
+    } else {
+      files.map(body => upload(wel, body).status())
+    }
+
+    expect statuses == [201, 201, 201, 201]
+    expect segments_of(technician().get(window_path("00", "10"))) == [
+      "00-01 A skip 0 keep 100",
+      "01-02 B skip 0 keep 100",
+      "02-03 C skip 0 keep 100",
+      "03-05.5 D skip 50 keep 250",
+      "05.5-06 B skip 450 keep 50",
+      "06-10 A skip 600 keep 400",
+    ]
+  })
+}
+
+test "at equal revisions the longer run wins" with scenarios {
+  with_server(() => {
+    wel = new_station("WEL")
+    for body in [revised(file_a(), "3"), file_b("3")] { expect upload(wel, body).status() == 201 }
+    expect segments_of(technician().get(window_path("00", "10"))) == ["00-10 A skip 0 keep 1000"]
+  })
+}
+
+test "a higher revision wins where a correction puts it" with scenarios {
+  with_server(() => {
+    wel = new_station("WEL")
+    (stamp, after) = ("2026-01-01T00:01:40Z", "2026-01-01T00:01:41Z")
+    late = revised(fast_file("card", "00", 200, "second"), "1").replace(at("00"), stamp)
+    for body in [fast_file("card", "00", 1_000, "first"), late] {
+      expect upload(wel, body).status() == 201
+    }
+
+    expect technician().post(corrections_path, correction(stamp, after, `"offset":-96`)).status()
+      == 201
+    path = window_path("00", "10")
+    expect segments_of(technician().get(path)) == [
+      "00-04 first skip 0 keep 400",
+      "04-06 second skip 0 keep 200",
+      "06-10 first skip 600 keep 400",
+    ]
+    expect segments_of(technician().get("{path}&corrected=false"))
+      == ["00-10 first skip 0 keep 1000"]
+  })
+}
+
 test "a revision is a whole number from 0 to 1,000,000" with scenarios {
   with_server(() => {
     wel = new_station("WEL")
@@ -679,6 +760,10 @@ test "the same records with another revision are another file, and 0 is the same
     expect later.status() == 201 and later.text_at("id") != first.text_at("id")
     expect again.status() == 200 and again.body == later.body
     expect technician().get("/stations/WEL/channels").int_at("items.0.record_count") == 2
+
+    reply = technician().get(window_path("00", "10"))
+    expect reply.int_at("records.size") == 1 and reply.int_at("records.0.revision") == 1
+    expect reply.text_at("records.0.file") == later.text_at("id")
   })
 }
 
@@ -819,7 +904,8 @@ fn upload_drawn(station: TestClient, drawn: File) -> Reply {
       .finish()
   })
 
-  upload(station, file(drawn.quality(), records))
+  body = file(drawn.quality(), records)
+  upload(station, if drawn.revision == 0 { body } else { revised(body, "{drawn.revision}") })
 }
 
 fn flag_drawn(fault: Fault) -> Reply {

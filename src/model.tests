@@ -14,7 +14,7 @@ const qualities: List<Text> = ["live", "card", "reviewed"]
 
 // `step` is the ticks from one sample to the next, and is even.
 pub data Sent { channel: Text, start: Int, count: Int, step: Int, payload: List<u8> }
-pub data File { id: Text = "", grade: Int, records: List<Sent> }
+pub data File { id: Text = "", grade: Int, revision: Int = 0, records: List<Sent> }
 pub data Fault { id: Text = "", start: Int, end: Int }
 pub data Question { start: Int, end: Int, include_flagged: Bool, corrected: Bool }
 
@@ -75,6 +75,7 @@ pub data Served {
   file: Text,
   position: Int,
   quality: Text,
+  revision: Int,
   start: Timestamp,
   stamped_start: Timestamp,
   correction: Text?,
@@ -85,8 +86,8 @@ pub data Served {
   payload: List<u8>,
 }
 
-// Whether it may be served, its quality, its run's length, its file and its position.
-type Merit = (Bool, Int, Int, Text, Int)
+// Whether it may be served, its quality, its revision, its run's length, its file and its position.
+type Merit = (Bool, Int, Int, Int, Text, Int)
 
 // `sent` is at its corrected time, and `stamped` is as it was uploaded.
 data Known { sent: Sent, stamped: Sent, merit: Merit, served: Served }
@@ -130,6 +131,7 @@ fn Model.known(self, include_flagged: Bool) -> List<Known> {
       merit: Merit = (
         include_flagged or not is_flagged,
         file.grade,
+        file.revision,
         run_length(file, stamped),
         file.id,
         position,
@@ -138,6 +140,7 @@ fn Model.known(self, include_flagged: Bool) -> List<Known> {
         file: file.id,
         position,
         quality: file.quality(),
+        revision: file.revision,
         start: time_at(sent.start),
         stamped_start: time_at(stamped.start),
         correction: shift?.id,
@@ -348,6 +351,11 @@ pub fn Model.check(self, window: Question, ask: fn(Question) -> Text) {
   }
 }
 
+// Most are 0, so that there are still many ties for the length of a run to decide.
+fn draw_revision(edit rng: Rng) -> Int {
+  if rng.chance(0.7) { 0 } else { [1, 1, 2, 10, 1_000_000][rng.below(5)] }
+}
+
 // Most records start within a sample of where another ends, or have another's times, so that there
 // are many seams and ties. They lie on both sides of 1970, and in three of the archive's classes.
 pub fn Model.draw_file(self, edit rng: Rng) -> File {
@@ -378,7 +386,7 @@ pub fn Model.draw_file(self, edit rng: Rng) -> File {
   }
 
   rng.shuffle(edit records)
-  File { grade: [0, 0, 1, 1, 2][rng.below(5)], records }
+  File { grade: [0, 0, 1, 1, 2][rng.below(5)], revision: draw_revision(edit rng), records }
 }
 
 // A bad clock's records, each of which starts just after the last and overlaps most of it.
@@ -392,7 +400,7 @@ pub fn draw_creeping_file(edit rng: Rng) -> File {
 
   // At equal rank the last one listed wins, so this decides which end of each record is left.
   if rng.chance(0.5) { records.reverse() }
-  File { grade: rng.below(3), records }
+  File { grade: rng.below(3), revision: draw_revision(edit rng), records }
 }
 
 // A bad clock's records, each of which continues the last, with jitter that may lean one way.
@@ -405,7 +413,7 @@ pub fn draw_drifting_file(edit rng: Rng) -> File {
     records.push(sent)
   }
 
-  File { grade: rng.below(3), records }
+  File { grade: rng.below(3), revision: draw_revision(edit rng), records }
 }
 
 pub fn draw_fault(edit rng: Rng) -> Fault {

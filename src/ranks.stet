@@ -1,13 +1,15 @@
 // Decides which of two records gets a moment that both could cover.
-import ./sources { FileId, Quality }
+import ./sources { FileId, Quality, Revision }
 
 // What decides an overlap. All of it comes from what's in a record's own file, and none from when
 // that arrived or from the window. The file and the position only break ties.
-pub data Rank { quality: Quality, run_length: Int, file: FileId, position: Int }
+pub data Rank { quality: Quality, revision: Revision, run_length: Int, file: FileId, position: Int }
 
+// Quality comes first, since a better source always wins, even over a later revision of a worse
+// one.
 pub fn Rank.is_above(self, other: Rank) -> Bool {
-  (@quality.grade, @run_length, @file, @position)
-    > (other.quality.grade, other.run_length, other.file, other.position)
+  (@quality.grade, @revision, @run_length, @file, @position)
+    > (other.quality.grade, other.revision, other.run_length, other.file, other.position)
 }
 
 // A withheld record is never chosen. It only says why a gap is there.

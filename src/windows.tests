@@ -19,7 +19,7 @@ fn source_of(station: Code, file: File) -> Source {
   })
 
   quality = Quality.from_name(file.quality()) else panic("the model has the same qualities")
-  Source { station, quality, records }
+  Source { station, quality, revision: u32(file.revision), records }
 }
 
 fn add_flag(edit state: State, station: Str, fault: Fault) {
@@ -209,6 +209,17 @@ test "another file never opens a gap in the data" (seed: u64) {
   }
 }
 
+test "a file's records that are sent again with a higher revision hide the first copies" (
+  seed: u64,
+) {
+  var rng = random.new(seed)
+  files = draw_files(seed).map(file => File { ..file, revision: rng.below(3) })
+  wrong = files[rng.below(files.size)]
+  mended = File { ..wrong, revision: wrong.revision + rng.between(1, 3) }
+  id = codec.hex(source_of("WEL", wrong).id())
+  expect reply_for(files + [mended]).records.all(record => record.file != id)
+}
+
 // A file with one record of one sample a second.
 fn slow_file(grade: Int, start: Int, count: Int) -> File {
   File { grade, records: [Sent { channel: "HHZ", start, count, step: 10, payload: [] }] }
@@ -262,8 +273,8 @@ fn records_at(starts: [Seconds], sample_count: Int) -> List<SourceRecord> {
   })
 }
 
-fn add_file(edit state: State, quality: Quality, records: [SourceRecord]) {
-  source = Source { station: "WEL", quality, records }
+fn add_file(edit state: State, quality: Quality, records: [SourceRecord], revision: Revision = 0) {
+  source = Source { station: "WEL", quality, revision, records }
   state.archive.add(source, source.id(), Moment.epoch())
 }
 
@@ -478,4 +489,28 @@ test "1,024 lost weeks can be put back, unless that would pass the year 2199" {
   correct(edit state, "b", in_2199, in_2199 + 86_400, 619_315_200)
   expect covers_of(ask(state, 0, 10)) == ["card to 10"] and starts_of(ask(state)) == ["0 by a"]
   expect starts_of(ask(state, in_2199, in_2199 + 10)) == ["5488214400 by none"]
+}
+
+test "a higher revision never beats a better quality" {
+  (worse, better): (Quality, Quality) = each((:live, :card), (:live, :reviewed), (:card, :reviewed))
+  var state = state_with(better, records_at([1], 500))
+  add_file(edit state, worse, records_at([0], 1_000), revision: 1_000_000)
+  expect covers_of(ask(state, 0, 10)) == ["{worse} to 1", "{better} to 6", "{worse} to 10"]
+}
+
+test "a lower revision stands in for a higher one that's withheld" {
+  var state = state_with(:card, records_at([0], 500))
+  add_file(edit state, :card, records_at([0], 1_000), revision: 1)
+  set_flag(edit state, 8, 9)
+  expect covers_of(ask(state, 0, 10)) == ["card to 5", "clock_fault to 10"]
+  expect ask(state, 0, 10).records.map(it => it.revision) == [0]
+
+  asked = answer(state, stream, Wanted { start: moment(0), end: moment(10), include_flagged: true })
+  expect asked.records.map(it => it.revision) == [1]
+}
+
+test "jitter within a higher revision doesn't let a lower one back in" {
+  var state = state_with(:card, records_at([0], 1_000))
+  add_file(edit state, :card, records_at([1, 2.004], 100), revision: 1)
+  expect ask(state, 1, 3).records.map(it => it.revision) == [1, 1]
 }
