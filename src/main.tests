@@ -779,6 +779,30 @@ test "each revision counts toward the quota" with scenarios {
   )
 }
 
+// What the last release without revisions saved, once WEL had uploaded file A, and the id it gave.
+const unrevised_data = embed "../testdata/before-revisions/"
+const unrevised_id = "3fff343f908d0cfb2113358e956eed01fc99d5196f556842766ed389e74569c3"
+
+test "a file that was stored before there were revisions keeps its id, and can be mended"
+    with scenarios {
+  paths = unrevised_data.map(((name, _)) => "old/{name}")
+  files = List.filled_by(paths.size, i => (paths[i][..], unrevised_data[i].1[..]))
+  scenarios.run(main, settings: ["TECHNICIANS=tess:{technician_token}"], files: files, () => {
+    kill()
+    start(["DATA=old"])
+    wel = with_key("WEL", issue_key("station", "WEL").text_at("key"))
+    again = upload(wel, file_a())
+    expect again.status() == 200 and again.text_at("id") == unrevised_id
+
+    expect upload(wel, file_b()).status() == 201
+    expect_b_inside_a(technician().get(window_path("00", "10")))
+
+    kill()
+    start([])
+    expect_b_inside_a(technician().get(window_path("00", "10")))
+  })
+}
+
 test "a window that's read during an upload and a correction shows each whole or not at all"
     with scenarios {
   with_server(() => {

@@ -1,0 +1,2 @@
+
+131781864 6477 15 2 5644
