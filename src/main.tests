@@ -743,6 +743,7 @@ test "a revision is a whole number from 0 to 1,000,000" with scenarios {
       expect refused.status() == 400 and refused.text_at("field") == "revision"
     }
 
+    expect upload(wel, revised(file_a(), "-1")).contains("must be 0 to 1000000")
     expect technician().get("/stations/WEL/channels").int_at("items.size") == 0
     expect upload(wel, revised(file_a(), "1000000")).status() == 201
     expect technician().get(window_path("00", "10")).int_at("records.0.revision") == 1_000_000

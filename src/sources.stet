@@ -12,8 +12,9 @@ pub table Quality | grade: Int {
 // The claims about the best source compare grades.
 claim Quality.live.grade < Quality.card.grade < Quality.reviewed.grade
 
-// A later version of a file has a higher one.
-pub type Revision = u32 where it <= 1_000_000
+// A later version of a file has a higher one. It's narrow because a page may hold a great many.
+pub const max_revision = 1_000_000
+pub type Revision = u32 where it <= max_revision
 
 pub const max_payload_bytes = 1 << 20
 pub type Payload = List<u8> where it.size <= max_payload_bytes

@@ -10,7 +10,7 @@ import ./access { Uploader }
 import ./archive { Archive }
 import ./codes { Code }
 import ./runs
-import ./sources { FileId, Payload, Quality, Revision, Source, SourceRecord }
+import ./sources { FileId, Payload, Quality, Source, SourceRecord }
 import ./spans
 import ./state { database }
 import ./timing { Rate, SampleCount, Timing }
@@ -43,7 +43,10 @@ data RecordJson {
 type RecordsJson = List<RecordJson>
   where 1 <= it.size <= max_records_per_file, "must have 1 to 10,000 records"
 
-data FileJson is Json { quality: Quality, revision: Revision = 0, records: RecordsJson }
+// Read as a u32, a negative one would be refused with that type's range.
+type RevisionJson = Int where 0 <= it <= sources.max_revision
+
+data FileJson is Json { quality: Quality, revision: RevisionJson = 0, records: RecordsJson }
 
 data Receipt is Json { id: Text, record_count: Int }
 
@@ -90,7 +93,7 @@ fn source_of(station: Code, take file: FileJson) -> Source {
     records.push(SourceRecord { channel: record.channel, timing: timed, payload: record.payload })
   }
 
-  Source { station, quality: file.quality, revision: file.revision, records }
+  Source { station, quality: file.quality, revision: u32(file.revision), records }
 }
 
 // A file that's sent again changes nothing, and gets 200 in place of 201.
