@@ -175,6 +175,9 @@ spec fn is_best_stored(
       match segment {
         :samples(samples) => records.get(samples.record) is some(shown)
           and (is_withheld or shown.quality.grade >= placed.stored.header.quality.grade)
+          and (is_withheld
+            or shown.quality != placed.stored.header.quality
+            or shown.revision >= placed.stored.header.revision)
         :gap(gap) => gap.reason == :no_samples or (is_withheld and gap.reason == :clock_fault)
       }
     }

@@ -62,13 +62,16 @@ pub spec fn is_justified(segment: Segment, records: [Placed], policy: ClockPolic
   }
 }
 
-// No record that may be served is passed over for a gap, or for a worse source.
+// No record that may be served is passed over for a gap, for a worse source, or for a lower
+// revision of its own quality.
 pub spec fn is_best(segment: Segment, records: [Placed], policy: ClockPolicy) -> Bool {
   every record in records {
     if record.span().overlaps(segment.span) and may_serve(policy, record) {
       segment.cover is :record(chosen)
         and chosen < records.size
         and records[chosen].stored.header.quality.grade >= record.stored.header.quality.grade
+        and (records[chosen].stored.header.quality != record.stored.header.quality
+          or records[chosen].stored.header.revision >= record.stored.header.revision)
     }
   }
 }

@@ -110,8 +110,9 @@ fn answer(
     }
   }
 
-  // No stored record that may be served is passed over at its corrected time, and a gap has the
-  // right reason. What a `no_samples` gap stands for is said of its page.
+  // No stored record that may be served is passed over at its corrected time for a lower quality,
+  // or for a lower revision of its own, and a gap has the right reason. What a `no_samples` gap
+  // stands for is said of its page.
   claim if succeeds and state.archive.is_valid() {
     every segment in result.segments {
       is_best_stored(
