@@ -1,5 +1,5 @@
 #!/usr/bin/env python3
-"""Runs the largest file, long windows, a stuck clock and corrections through the built server."""
+"""Runs the largest file, long windows, a stuck clock, revisions and corrections through the server."""
 import base64
 import datetime
 import hashlib
@@ -59,8 +59,8 @@ def record(quality, seconds, size, channel="HHZ"):
     }
 
 
-def upload(key, quality, records, status=201):
-    call(key, "/stations/WEL/files", {"quality": quality, "records": records}, status)
+def upload(key, quality, records, status=201, **fields):
+    call(key, "/stations/WEL/files", {"quality": quality, "records": records, **fields}, status)
 
 
 def pages(channel, start, end):
@@ -140,6 +140,16 @@ def check_full_files_that_overlap(key):
     assert [each["overlaps_own_file"] for each in page["records"]] == [True, True]
 
 
+def check_revisions(key):
+    """The largest file, at the highest revision, replaces every second record of two long runs."""
+    wrong = [record("wrong", i * RECORD_SECONDS, 16, "MENDED") for i in range(2 * RECORDS)]
+    mended = [record("card", 2 * i * RECORD_SECONDS, CARD_PAYLOAD, "MENDED") for i in range(RECORDS)]
+    upload(key, "card", wrong[:RECORDS])
+    upload(key, "card", mended, revision=1_000_000)
+    upload(key, "card", wrong[RECORDS:], revision=999_999)
+    check_all_of_time("MENDED", [each for pair in zip(mended, wrong[1::2]) for each in pair])
+
+
 def correct(start, end, offset, end_offset):
     body = {"start": at(start), "end": at(end), "offset": offset, "end_offset": end_offset, "reason": "-"}
     return call(TECHNICIAN, "/stations/WEL/clock-corrections", body, 201)["id"]
@@ -180,6 +190,7 @@ try:
 
     check_stuck_clock(station_key)
     check_full_files_that_overlap(station_key)
+    check_revisions(station_key)
     check_corrections(expected_by_channel["HHZ"])
 
     server.terminate()
