@@ -34,9 +34,8 @@
 - A rate is from 0.000001 to 1,000,000, with up to nine decimal places. One with more is refused, and isn't rounded.
 - A record has 1 to 1,000,000,000 samples, and a payload of up to 1 MiB, which may be empty.
 - One bad record refuses its whole file, with 400.
-- A file's `revision` is a whole number from 0 to 1,000,000, and 0 if it's left out or the file was stored before there were any. Anything else, including null, gets 400.
+- A file's `revision` is a whole number from 0 to 1,000,000, and 0 if it's left out or the file was stored before there were any. Anything else, including null, gets 400. As with `sample_count`, 1.0 is read as 1, and an exponent is refused.
 - The same records in another order, or with another quality or revision, are another file, and count toward the quota again.
-- A lower revision still serves where a higher one has no records, or where they're withheld for a flag.
 - A file that would take its station past its quota gets 409. Each record counts as its payload and 256 bytes.
 - A flag covers all of its station's channels and sources, including files that arrive later. Its period is in the records' own time stamps, and has to have an end.
 - With `include_flagged=true`, a flagged record competes by its quality like any other.

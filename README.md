@@ -47,9 +47,32 @@ If that record was simply stamped two seconds early, this moves it. Check it wit
 
     curl $api/stations/WEL/clock-corrections -H "$tess" --json '{"start": "2026-01-01T00:00:08Z", "end": "2026-01-01T01:00:00Z", "offset": 2, "reason": "two seconds slow"}'
 
+### Mending a wrong file
+A file can't be taken back, but a later version can be served in its place. Send the right records
+with **the same `quality` and a higher `revision`**. Here five of ten reviewed seconds were wrong:
+
+    curl $api/stations/WEL/files -H "authorization: Bearer $key" --json '{"quality": "reviewed", "records": [
+      {"channel": "HHZ", "start": "2026-01-02T00:00:00Z", "sample_count": 1000, "rate": 100, "payload": "d3Jvbmc="}]}'
+    curl $api/stations/WEL/files -H "authorization: Bearer $key" --json '{"quality": "reviewed", "revision": 1, "records": [
+      {"channel": "HHZ", "start": "2026-01-02T00:00:01Z", "sample_count": 500, "rate": 100, "payload": "cmlnaHQ="}]}'
+
+    curl "$api/stations/WEL/channels/HHZ/window?start=2026-01-02T00:00:00Z&end=2026-01-02T00:00:10Z" -H "$tess"
+
+Record 1 has `revision` 1. The first version is record 0, and still serves on both sides of it:
+
+    {"type":"samples","start":"2026-01-02T00:00:00Z","end":"2026-01-02T00:00:01Z","record":0,"skip":0,"keep":100}
+    {"type":"samples","start":"2026-01-02T00:00:01Z","end":"2026-01-02T00:00:06Z","record":1,"skip":0,"keep":500}
+    {"type":"samples","start":"2026-01-02T00:00:06Z","end":"2026-01-02T00:00:10Z","record":0,"skip":600,"keep":400}
+
+- A revision is a whole number from 0 to 1,000,000, and defaults to 0. Numbers may be skipped, and may
+  arrive in any order. Count up from 1, to leave room for the next mend.
+- It's compared with that of every file that overlaps it at the same quality, including later uploads.
+  It never beats a better quality, so a `card` can't mend a `reviewed` file.
+- If a flag withholds a record of the later version, an earlier one that isn't flagged serves there.
+
 ### Starting on an earlier release's data
 Take a backup first, since the earlier release refuses the data afterward. Data from before corrections
-opens as it is.
+or revisions opens as it is. Its files keep their ids, and have revision 0.
 
 If it's from before `overlaps_own_file`, the first start works out that field for the stored files
 before it listens. That takes about 6 s for each million records, and longer for a channel with tens of
@@ -64,7 +87,7 @@ Send a key or a technician's token as a bearer token. Technicians may also do wh
 | `POST /stations` | technician | Registers `{"code"}` |
 | `POST /keys` | technician | Issues a key to `{"holder": {"station": CODE}}` or `{"holder": {"researcher": NAME}}`, and shows it once |
 | `GET /keys`, `DELETE /keys/:id` | technician | Lists keys, or revokes one |
-| `POST /stations/:station/files` | that station | Stores `{"quality", "records"}` with 201, or answers 200 if it already has that file |
+| `POST /stations/:station/files` | that station | Stores `{"quality", "records"}` and any `"revision"` with 201, or answers 200 if it already has that file |
 | `POST /stations/:station/clock-flags` | technician | Flags `{"start", "end", "reason"}` |
 | `DELETE /stations/:station/clock-flags/:id` | technician | Withdraws a flag |
 | `POST /stations/:station/clock-corrections` | technician | Corrects `{"start", "end", "offset", "reason"}`, with `"end_offset"` for drift |
@@ -86,8 +109,9 @@ which shows each key's `issued_by`, and revoke those that should end.
   in `records`: drop that record's first `skip` samples, and use the next `keep`. A `gap` has the
   `reason` `no_data`, `clock_fault` if only withheld records are there, or `no_samples` if records
   overlap there in such a way that trimming leaves no sample of them.
-- `records` has each chosen record once, whole, with its `file`, `position`, `quality` and `is_flagged`.
-  Its `start` is corrected, its `stamped_start` is as uploaded, and its `correction` is an id or null.
+- `records` has each chosen record once, whole, with its `file`, `position`, `quality`, `revision` and
+  `is_flagged`. Its `start` is corrected, its `stamped_start` is as uploaded, and its `correction` is an
+  id or null.
 - A record's `overlaps_own_file` warns of a clock that stepped back. The record is *marked* in this way
   if another of its file and channel, at any rate, overlaps it by at least half of one of its own
   samples. That one counts even if it's outranked, withheld or outside the window, but not if it's an
@@ -104,8 +128,9 @@ which shows each key's `issued_by`, and revoke those that should end.
 - **If `next` isn't null, the reply has only the first part of the window.** Ask again with that as
   `start`. A reply has about 10,000 records or 16 MiB of payloads at most.
 
-`reviewed` beats `card`, which beats `live`. At equal quality, the record in the longer continuous
-run of its own file wins, and then the file's hash and the position in it decide.
+`reviewed` beats `card`, which beats `live`. At equal quality, the higher revision wins. If those are
+equal too, the record in the longer continuous run of its own file wins, and then the file's hash and
+the position in it decide.
 
 Segments' times are exact, but samples can't be split. So a cut falls on the nearest edge between
 two samples, and a segment that's shorter than a sample may have a `keep` of 0. Where two segments
@@ -148,9 +173,9 @@ Proved of the reply to a window, against everything that's stored, at its correc
 - A proper window on a registered station is never refused.
 - The segments go from the window's start with no hole or overlap. `next` is null only if they reach
   its end, and is otherwise where they stop, which is later than the start.
-- A stored record that may be served is never passed over for a lower quality, or for a `no_data` or
-  `clock_fault` gap. A `no_data` gap has no stored record in it, and each moment of a `clock_fault`
-  gap is within half a sample of a withheld one.
+- A stored record that may be served is never passed over for a lower quality, for a lower revision of
+  its own quality, or for a `no_data` or `clock_fault` gap. A `no_data` gap has no stored record in it,
+  and each moment of a `clock_fault` gap is within half a sample of a withheld one.
 - Unless a gap is between them, one kept sample and the next leave a hole of at most half of the longer
   one, plus a nanosecond. The same limit holds for segments that keep nothing beside a gap or an end of
   the reply, measured from where their samples would have been.
@@ -158,8 +183,9 @@ Proved of the reply to a window, against everything that's stored, at its correc
   that its own record gives it. A run's `sample_count` is the total that its segments keep.
 - A segment's `record`, `skip` and `keep` are those of the record that was chosen. That record lasts
   through the segment, apart from less than half a sample at its end.
-- Each record is a stored one of that channel, with its own payload. `is_flagged` says whether one of
-  its station's flags touches it as stamped, and no such record is there unless it was asked for.
+- Each record is a stored one of that channel, with its own payload and revision. `is_flagged` says
+  whether one of its station's flags touches it as stamped, and no such record is there unless it was
+  asked for.
 - Each record's `stamped_start` is its stamp, and its `start` is that moved by just the correction that
   applies to it, whose id is its `correction`. With `corrected=false`, none applies.
 - A record is marked just when a different stored record of its file and channel overlaps it by half
@@ -179,7 +205,7 @@ Proved of the pages that replies are made from:
 
 Proved of uploads:
 - A new file whose records are in range is accepted if it fits in the quota. The archive gains just
-  its records, with the times and payloads that were sent. Any other file changes nothing.
+  its records, with the times, payloads and revision that were sent. Any other file changes nothing.
 - Storing two files in either order leaves the same records, with the same ranks.
 - No route changes or removes an archived record, payload or mark.
 
@@ -199,8 +225,9 @@ technicians change stations, keys, flags and corrections, and a station's flags 
 limited. The one exception is that the first start may add marks for any station.
 
 Only tested, by comparing whole replies with the plain model in src/model.tests. Its archives have
-jitter, ties and corrections without drift, and are uploaded in any order and read in any pages:
-- Which record wins at equal quality, including how runs are measured, and which gets jitter.
+jitter, ties, revisions and corrections without drift, and are uploaded in any order and read in any
+pages:
+- Which record wins at equal quality and revision, including how runs are measured, and which gets jitter.
 - That a `no_samples` gap is reported only where over half a sample is missing.
 - That a reply's `runs` and `clock_flags` are its page's. That the runs are in order, have no segment
   twice, end at the right times and are split only by the rules above, and that `clock_flags` has just
@@ -213,5 +240,6 @@ Only tested, in other ways:
 - That files stored before there were marks get the same ones as new files, even if that start crashes.
 - That a correction is stored as it was sent, which ones are refused, and that earlier data opens.
 - Who may read, and that no reply tells a stranger or another station what's stored.
+- Which revisions are refused, and that a file without one keeps its id.
 - That different files get different ids, the size of a page, and what counts toward a quota.
 - That a page fits in memory however many records overlap it, apart from the piles above.
