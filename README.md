@@ -170,43 +170,45 @@ A window still has to pass over the records that are stamped in it and have move
 
 ## What's proved, and what isn't
 Proved of the reply to a window, against everything that's stored, at its corrected time:
-- A proper window on a registered station is never refused.
+- A window on a registered station is answered if it starts before it ends, within the years 1950 to
+  2199. The exception is a pile of records that's too large for memory, which gets 507 as above.
 - The segments go from the window's start with no hole or overlap. `next` is null only if they reach
   its end, and is otherwise where they stop, which is later than the start.
-- A stored record that may be served is never passed over for a lower quality, for a lower revision of
-  its own quality, or for a `no_data` or `clock_fault` gap. A `no_data` gap has no stored record in it,
-  and each moment of a `clock_fault` gap is within half a sample of a withheld one.
-- Unless a gap is between them, one kept sample and the next leave a hole of at most half of the longer
-  one, plus a nanosecond. The same limit holds for segments that keep nothing beside a gap or an end of
-  the reply, measured from where their samples would have been.
+- Unless a flag withholds it, a stored record is never passed over for a lower quality, for a lower
+  revision of its own quality, or for a `no_data` or `clock_fault` gap.
+- A `no_data` gap has no stored record in it. Each moment of a `clock_fault` gap is within half a sample
+  of a withheld record. A `no_samples` gap replaces only segments that would keep no sample, though a
+  worse source may have samples there.
+- A segment's record lasts through it, apart from less than half a sample at its end. `skip` and `keep`
+  pick just the samples whose middles are in the segment. So two cuts that meet in a record neither lose
+  nor repeat a sample, and nor does a cut for jitter.
+- Where two segments meet, their samples leave a hole or an overlap of at most half of the longer sample,
+  plus a nanosecond. A row of segments that keep nothing hides no wider hole than that.
 - Each kept sample is in a run, whose `start` and `rate` put it less than half a sample from the time
-  that its own record gives it. A run's `sample_count` is the total that its segments keep.
-- A segment's `record`, `skip` and `keep` are those of the record that was chosen. That record lasts
-  through the segment, apart from less than half a sample at its end.
+  that its own record gives it. A run has one rate, and its `sample_count` is the total that its
+  segments keep.
 - Each record is a stored one of that channel, with its own payload and revision. `is_flagged` says
   whether one of its station's flags touches it as stamped, and no such record is there unless it was
   asked for.
 - Each record's `stamped_start` is its stamp, and its `start` is that moved by just the correction that
   applies to it, whose id is its `correction`. With `corrected=false`, none applies.
-- A record is marked just when a different stored record of its file and channel overlaps it by half
-  of one of its samples or more, as stamped, and then it shares a run with no other.
+- A record has `overlaps_own_file` just when a different stored record of its file and channel overlaps
+  it by half of one of its samples or more, as stamped. It then shares a run with no other.
+- The same records, flags and corrections give a moment the same record or the same kind of gap, in any
+  window or page, even where there are ties or jitter. Only whether a segment that keeps no sample is
+  shown as a `no_samples` gap can differ.
 
-Proved of the pages that replies are made from:
-- Trimming keeps exactly the samples whose middles are in the segment. So two cuts that meet in a
-  record neither lose nor repeat a sample, and nor does a cut for jitter.
-- Where two segments of a page meet, their samples leave a hole or an overlap of at most half of the
-  longer sample, plus a nanosecond.
-- Two archives with the same records, flags and corrections, under any ids, choose the same record or
-  the same kind of gap for a moment, in any window or page. That includes ties, jitter and the records
-  that a search drops.
-- A `no_samples` gap then replaces only segments that keep no sample.
-- A run has one rate, and no hole or overlap of half a sample or more at any one seam.
-- The period of each flag that touches a page is listed.
+Proved of the steps that work out `runs` and `clock_flags`, though copying their answers into the reply
+is only tested:
+- A run has no hole or overlap of half a sample or more where two of its segments meet.
+- The period of each flag that touches the page is listed.
 
 Proved of uploads:
-- A new file whose records are in range is accepted if it fits in the quota. The archive gains just
-  its records, with the times, payloads and revision that were sent. Any other file changes nothing.
-- Storing two files in either order leaves the same records, with the same ranks.
+- A new file is accepted if its records lie within the years 1950 to 2199 and it fits in the quota. The
+  archive gains just its records, with the times, payloads and revision that were sent. Any other file
+  changes nothing.
+- If two files are both stored, either order leaves the same records, ranked in the same way. If the
+  quota has room for only one, the first to arrive gets it.
 - No route changes or removes an archived record, payload or mark.
 
 Proved of corrections: no route leaves a station with two whose periods overlap.
@@ -214,11 +216,12 @@ Proved of corrections: no route leaves a station with two whose periods overlap.
 Where the proofs stop:
 - They take the store's word for its tables, and say nothing of a request that panics or runs out of
   memory or time.
-- They start from a request that has been parsed, and end before the reply is written as JSON. The two
-  handlers that pass these along are only tested.
-- Most rely on each record being stored once, under its own key, and the one about marks relies on the
-  stored marks being right. Both are proved of a new archive and of every route, but nothing checks
-  them of the files that a server starts from.
+- Reading a request, handing it to the proved code, and writing the reply as JSON are only tested.
+- They go by the flags and corrections that are stored. That one is stored as it was sent, and is gone
+  once it's withdrawn, is only tested.
+- Most assume that each record is stored once, in the right place, and the one about
+  `overlaps_own_file` assumes that the stored marks are right. A new archive is proved to start that way,
+  and every route to keep it so, but nothing checks this of a data folder when the server starts.
 
 Checked on every change to the data, and tested: only a station adds to its own data, only
 technicians change stations, keys, flags and corrections, and a station's flags and corrections are
@@ -229,16 +232,15 @@ jitter, ties, revisions and corrections without drift, and are uploaded in any o
 pages:
 - Which record wins at equal quality and revision, including how runs are measured, and which gets jitter.
 - That a `no_samples` gap is reported only where over half a sample is missing.
-- That a reply's `runs` and `clock_flags` are its page's. That the runs are in order, have no segment
-  twice, end at the right times and are split only by the rules above, and that `clock_flags` has just
-  the right flags.
-- That `clock_corrections` has just the right corrections, in order.
+- That the runs are in order, have no segment twice, end at the right times and are split only by the
+  rules above.
+- That `clock_flags` has just the right flags, and `clock_corrections` just the right corrections, in order.
 - That a payload comes back byte for byte over HTTP.
 
 Only tested, in other ways:
 - That a file is kept whole or not at all through simulated crashes, power failures and full disks.
 - That files stored before there were marks get the same ones as new files, even if that start crashes.
-- That a correction is stored as it was sent, which ones are refused, and that earlier data opens.
+- Which corrections are refused, and that earlier data opens.
 - Who may read, and that no reply tells a stranger or another station what's stored.
 - Which revisions are refused, and that a file without one keeps its id.
 - That different files get different ids, the size of a page, and what counts toward a quota.
