@@ -514,3 +514,34 @@ test "jitter within a higher revision doesn't let a lower one back in" {
   add_file(edit state, :card, records_at([1, 2.004], 100), revision: 1)
   expect ask(state, 1, 3).records.map(it => it.revision) == [1, 1]
 }
+
+test "a run ends where a correction pushes a record onto another of its file" {
+  var state = state_with(:card, records_at([0, 10], 1_000))
+  correct(edit state, "a", 10, 20, -5)
+  reply = ask(state, 0, 15)
+  expect reply.segments == [
+    :samples(SamplesJson { start: moment(0), end: moment(5), record: 0, skip: 0, keep: 500 }),
+    :samples(SamplesJson { start: moment(5), end: moment(15), record: 1, skip: 0, keep: 1_000 }),
+  ]
+  expect marks_of(reply) == [(0, false), (1, false)]
+  expect runs_of(reply) == [(moment(0), 500), (moment(5), 1_000)]
+
+  stamped = answer(state, stream, Wanted { start: moment(0), end: moment(20), corrected: false })
+  expect runs_of(stamped) == [(moment(0), 2_000)]
+}
+
+test "a correction ends no run by less than half a sample, or between two files" {
+  (offset, end, per_file, counts): (Offset, Seconds, Int, List<Int>) =
+    each((-0.004, 19.996, 2, [2_000]), (-0.01, 19.99, 2, [999, 1_000]), (-5, 15, 1, [1_500]))
+  files = records_at([0, 10], 1_000).chunks(per_file).map(file => copy file)
+  var state = state_with(:card, files[0])
+  for file in files[1..] { add_file(edit state, :card, file) }
+  correct(edit state, "a", 10, 20, offset)
+  expect ask(state, 0, end).runs.map(run => run.sample_count) == counts
+}
+
+test "a run ends where a correction for drift cuts samples from a long record" {
+  var state = state_with(:card, records_at([0, 3_600], 360_000))
+  correct(edit state, "a", 0, 7_200, 0, -0.72)
+  expect runs_of(ask(state, 0, 7_199.64)) == [(moment(0), 359_964), (moment(3_599.64), 360_000)]
+}
