@@ -26,6 +26,7 @@
 13. No two corrections of a station have periods that overlap.
 14. At equal quality, I never get a lower revision where a higher one could be served, whichever arrived first.
 15. A file that's sent without a revision keeps the id that it had before there were revisions.
+16. A run never passes between two records of one file that overlap by half a sample or more, at the times that I'm given.
 
 ## Other rules that a user would notice
 - A station's or a channel's code has 1 to 32 of A-Z, 0-9, `.`, `-` and `_`, and starts with a letter or a digit.

@@ -222,6 +222,12 @@ fn joined(held: [Held]) -> List<Held> {
 // A sample that's kept, and how many gaps come before it.
 data Sample { at: Int, sent: Sent, served: Served, part: Int, gaps_before: Int }
 
+// Whether they're from two records of one file, which overlap by half a sample once corrected.
+fn is_splice(last: Sample, next: Sample) -> Bool {
+  overlap = min(last.sent.end(), next.sent.end()) - max(last.sent.start, next.sent.start)
+  last.served != next.served and last.served.file == next.served.file and 2 * overlap >= next.sent.step
+}
+
 fn runs_of(samples: [Sample]) -> List<Joined> {
   var runs = List<Joined>(), due = 0  // where the last run puts its next sample
   for i, Sample { at, sent, served, part, gaps_before } in samples {
@@ -231,6 +237,7 @@ fn runs_of(samples: [Sample]) -> List<Joined> {
       and 2 * (at - last.at - sent.step).abs() < sent.step
       and 2 * (at - due).abs() < sent.step
       and (last.served == served or not (last.served.overlaps_own_file or served.overlaps_own_file))
+      and not is_splice(last, samples[i])
     (start, end) = (time_at(at), time_at(at + sent.step))
     if not is_next {
       runs.push(Joined { start, end, rate: sent.rate(), sample_count: 0, segments: [] })

@@ -154,6 +154,25 @@ spec fn WindowJson.keeps_marked_apart(self, run: RunJson) -> Bool {
   }
 }
 
+spec fn WindowJson.hides_no_splice(self, run: RunJson) -> Bool {
+  every i in 1..run.segments.size {
+    not @is_splice(run.segments[i - 1], run.segments[i], run.rate)
+  }
+}
+
+// Whether the segments have two records of one file, which overlap by half a sample or more.
+spec fn WindowJson.is_splice(self, first: Int, next: Int, rate: Rate) -> Bool {
+  (some(left), some(right)) = (@record_at(first), @record_at(next)) else return false
+  (some(one), some(other)) = (@records.get(left), @records.get(right)) else return false
+  start = max(scaled_time(one.start, rate, 0), scaled_time(other.start, rate, 0))
+  end = min(
+    scaled_time(one.start, rate, one.sample_count),
+    scaled_time(other.start, rate, other.sample_count),
+  )
+
+  left != right and one.file == other.file and 2 * (end - start) >= one_sample
+}
+
 spec fn WindowJson.record_at(self, position: Int) -> Int? {
   :samples(samples) = try @segments.get(position) else return none
   samples.record

@@ -137,6 +137,11 @@ fn answer(
     every run in result.runs { result.keeps_marked_apart(run) }
   }
 
+  // No run passes between two records of one file that overlap at the times that they're given.
+  claim if succeeds {
+    every run in result.runs { result.hides_no_splice(run) }
+  }
+
   // It says just what a page says, so what's proved of pages holds of it.
   claim if succeeds and state.archive.is_valid() {
     result.tells_a_page(state, stream, wanted.include_flagged, wanted.corrected)
