@@ -121,6 +121,9 @@ which shows each key's `issued_by`, and revoke those that should end.
   end, and from where the run's `start` and `rate` put it. Otherwise it starts a new run, with no gap.
   So you can time a run's samples from its `start`, and a clock that drifts gives several runs.
   A marked record shares a run with no other record.
+- A run also ends, with no gap, where it would pass from one record to another of the same file, if the
+  two overlap by half a sample or more at their corrected times. That shows where a correction has cut
+  samples out. **It shows nothing where a record is wholly hidden, or where the two are in different files.**
 - `clock_flags` has the flags that touch the window, or a record that reaches into it. The records
   on both sides of jitter reach across it. A flag touches a moved record only where that's stamped.
 - `clock_corrections` has, in order of `start`, the corrections whose periods touch the page, or that
@@ -194,6 +197,8 @@ Proved of the reply to a window, against everything that's stored, at its correc
   applies to it, whose id is its `correction`. With `corrected=false`, none applies.
 - A record has `overlaps_own_file` just when a different stored record of its file and channel overlaps
   it by half of one of its samples or more, as stamped. It then shares a run with no other.
+- No run passes straight from one record to another of its file that it overlaps by half a sample or
+  more, at the starts that the reply gives them.
 - The same records, flags and corrections give a moment the same record or the same kind of gap, in any
   window or page, even where there are ties or jitter. Only whether a segment that keeps no sample is
   shown as a `no_samples` gap can differ.

@@ -2,6 +2,7 @@
 //
 // Time stamps are never exact, so one record continues another of the same rate if it starts less
 // than half a sample from where the other ends.
+import ./archive { Placed }
 import ./sources { SourceRecord }
 import ./spans { Span }
 import ./timeline { Segment }
@@ -38,42 +39,42 @@ pub fn lengths_in_file(records: [SourceRecord]) -> List<Int> {
 pub data Run { span: Span, rate: Rate, sample_count: Int, segments: List<Int> }
 
 // The span and the record's timing of the segment at this position, unless it's a gap.
-pub spec fn part_at(segments: [Segment], timings: [Timing], position: Int) -> (Span, Timing)? {
+pub spec fn part_at(segments: [Segment], records: [Placed], position: Int) -> (Span, Timing)? {
   segment = try segments.get(position)
   :record(index) = segment.cover else return none
-  (segment.span, try timings.get(index))
+  (segment.span, try records.get(index)?.timing())
 }
 
-spec fn continues(segments: [Segment], timings: [Timing], first: Int, next: Int) -> Bool {
-  (span, timing) = part_at(segments, timings, first) else return false
-  (next_span, next_timing) = part_at(segments, timings, next) else return false
+spec fn continues(segments: [Segment], records: [Placed], first: Int, next: Int) -> Bool {
+  (span, timing) = part_at(segments, records, first) else return false
+  (next_span, next_timing) = part_at(segments, records, next) else return false
   timing.rate == next_timing.rate
     and (next_timing.kept_from(next_span) - timing.kept_until(span)).abs() < timing.slack()
 }
 
 // Each segment's samples start less than half a sample from where those before them end.
-spec fn Run.is_unbroken(self, segments: [Segment], timings: [Timing]) -> Bool {
+spec fn Run.is_unbroken(self, segments: [Segment], records: [Placed]) -> Bool {
   last = @segments.last() else return false
-  (span, timing) = part_at(segments, timings, last) else return false
+  (span, timing) = part_at(segments, records, last) else return false
   @rate == timing.rate and @span.end == timing.kept_until(span) and every i in 1..@segments.size {
-    continues(segments, timings, @segments[i - 1], @segments[i])
+    continues(segments, records, @segments[i - 1], @segments[i])
   }
 }
 
-pub spec fn keep_at(segments: [Segment], timings: [Timing], position: Int) -> Int {
-  (span, timing) = part_at(segments, timings, position) else return 0
+pub spec fn keep_at(segments: [Segment], records: [Placed], position: Int) -> Int {
+  (span, timing) = part_at(segments, records, position) else return 0
   timing.trim_to(span).keep
 }
 
-pub spec fn samples_in(segments: [Segment], timings: [Timing], positions: [Int]) -> Int {
-  positions.sum(position => keep_at(segments, timings, position))
+pub spec fn samples_in(segments: [Segment], records: [Placed], positions: [Int]) -> Int {
+  positions.sum(position => keep_at(segments, records, position))
 }
 
 // Each segment's samples start less than half a sample from where the run puts them.
-pub spec fn Run.keeps_time(self, segments: [Segment], timings: [Timing]) -> Bool {
-  @sample_count == samples_in(segments, timings, @segments) and every i, position in @segments {
-    before = samples_in(segments, timings, @segments[..i])
-    part_at(segments, timings, position) is some((span, timing))
+pub spec fn Run.keeps_time(self, segments: [Segment], records: [Placed]) -> Bool {
+  @sample_count == samples_in(segments, records, @segments) and every i, position in @segments {
+    before = samples_in(segments, records, @segments[..i])
+    part_at(segments, records, position) is some((span, timing))
       and timing.rate == @rate
       and 0 <= before <= @sample_count
       and timing.is_on_time(timing.trim_to(span).skip, @span.start, before)
@@ -92,25 +93,41 @@ pub spec fn Run.keeps_apart(self, segments: [Segment], marked: Set<Size>) -> Boo
   }
 }
 
+// Whether two records of one file overlap by half a sample or more, at their corrected times.
+pub fn is_splice(before: Placed, next: Placed) -> Bool {
+  before.stored.file == next.stored.file and before.timing().is_overlapped_by(next.timing())
+}
+
+pub spec fn Run.hides_no_splice(self, segments: [Segment], records: [Placed]) -> Bool {
+  every i in 1..@segments.size {
+    record_at(segments, @segments[i - 1]) is some(before)
+      and record_at(segments, @segments[i]) is some(next)
+      and max(before, next) < records.size
+      and (before == next or not is_splice(records[before], records[next]))
+  }
+}
+
 // Joins what's left of the chosen records after trimming. A segment that keeps no sample is in no
-// run, and doesn't end one. A run ends once its jitter adds up to half a sample, and a record
-// that's `marked` shares one with no other.
-pub fn join(segments: [Segment], timings: [Timing], marked: Set<Size>) -> List<Run> {
-  claim every run in result { run.is_unbroken(segments, timings) }
-  claim every run in result { run.keeps_time(segments, timings) }
+// run, and doesn't end one. A run ends at a splice, and once its jitter adds up to half a sample. A
+// record that's `marked` shares one with no other.
+pub fn join(segments: [Segment], records: [Placed], marked: Set<Size>) -> List<Run> {
+  claim every run in result { run.is_unbroken(segments, records) }
+  claim every run in result { run.keeps_time(segments, records) }
   claim every run in result { run.keeps_apart(segments, marked) }
+  claim every run in result { run.hides_no_splice(segments, records) }
   claim every position in 0..segments.size {
-    keep_at(segments, timings, position) == 0 or any run in result { run.segments.has(position) }
+    keep_at(segments, records, position) == 0 or any run in result { run.segments.has(position) }
   }
 
   var joined = List<Run>()
   var previous: Size? = none  // The record of the last kept sample, unless a gap has followed it.
   for position, segment in segments {
     invariant every done in 0..position {
-      keep_at(segments, timings, done) == 0 or any run in joined { run.segments.has(done) }
+      keep_at(segments, records, done) == 0 or any run in joined { run.segments.has(done) }
     }
 
     invariant every run in joined { run.keeps_apart(segments, marked) }
+    invariant every run in joined { run.hides_no_splice(segments, records) }
     invariant if previous is not none {
       joined.last() is some(last)
         and last.segments.last() is some(end)
@@ -122,7 +139,7 @@ pub fn join(segments: [Segment], timings: [Timing], marked: Set<Size>) -> List<R
       continue
     }
 
-    timing = timings[index]
+    timing = records[index].timing()
     Trim { skip, keep } = timing.trim_to(segment.span)
     if keep == 0 { continue }
     kept = Span { start: timing.time_of(skip), end: timing.time_of(skip + keep) }
@@ -130,6 +147,7 @@ pub fn join(segments: [Segment], timings: [Timing], marked: Set<Size>) -> List<R
     prove kept.end - kept.start >= timing.slack()
     is_continuation = previous is some(before)
       and (before == index or not (marked.has(before) or marked.has(index)))
+      and (before == index or not is_splice(records[before], records[index]))
       and joined.last() is some(last)
       and last.rate == timing.rate
       and (kept.start - last.span.end).abs() < timing.slack()

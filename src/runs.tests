@@ -1,3 +1,4 @@
+import ./archive { Header, Record }
 import ./codes { Code }
 import ./timeline { Cover }
 
@@ -38,8 +39,14 @@ fn segment(start_ms: Int, end_ms: Int, cover: Cover) -> Segment {
   Segment { span: Span { start: start_ms * ms, end: end_ms * ms }, cover }
 }
 
+// Each record is in a file of its own.
 fn joined(segments: [Segment], timings: [Timing], marked: [Size] = []) -> Text {
-  join(segments, timings, Set.of(marked))
+  records = List.filled_by(timings.size, i => {
+    header = Header { timing: timings[i], quality: :card, run_length: 0, payload_size: 0 }
+    Placed { stored: Record { file: [u8(i); 32], position: 0, header }, start: timings[i].start }
+  })
+
+  join(segments, records, Set.of(marked))
     .map(
       run => "{run.span.start / ms}-{run.span.end / ms} has {run.sample_count} in {run.segments}"
     )

@@ -96,6 +96,15 @@ pub proof fn spans_overlap(timing: Timing, other: Timing) {
   prove timing.is_overlapped_by(other) == timing.shares_half_a_sample(other)
 }
 
+// At one rate, times only have to be multiplied by its units once.
+pub proof fn overlap_at_one_rate(one: Timing, other: Timing) {
+  require one.rate == other.rate
+
+  spec starts = (one.start * one.rate.units, other.start * one.rate.units)
+  spec end = min(starts.0 + one.sample_count * scale, starts.1 + other.sample_count * scale)
+  claim if 2 * (end - max(starts.0, starts.1)) >= scale { one.is_overlapped_by(other) }
+}
+
 // Drop the first `skip` samples, and use the next `keep`.
 pub data Trim { skip: Int, keep: Int }
 

@@ -19,7 +19,7 @@ import ./sources { Payload, Quality, Revision }
 import ./spans { Span, nanos_of, timestamp_of }
 import ./state { database, State }
 import ./timeline { GapReason, Segment }
-import ./timing { Rate, Timing }
+import ./timing { Rate }
 
 pub fn add_routes(edit router: http.Router<Text>) {
   // A page can't end inside one instant, and a stuck clock may have stamped a million records with
@@ -159,14 +159,14 @@ fn answer(
 fn window_json(archive: Archive, stream: Stream, window: Span, page: WindowPage) -> WindowJson {
   claim result.tells(page, archive, stream)
   claim result.has_true_runs() and every run in result.runs { result.keeps_marked_apart(run) }
+  claim every run in result.runs { result.hides_no_splice(run) }
   claim result.next == if page.span.end < window.end { some(result.end) } else { none }
 
   chosen = page.selection
   (segments, used) = segments_json(page)
   records = used.map(index => record_json(archive, stream, chosen.records[index], page))
   marked = marked_among(used, records)
-  timings = chosen.records.map(record => record.timing())
-  joined = runs.join(page.segments, timings, marked)
+  joined = runs.join(page.segments, chosen.records, marked)
   reply = WindowJson {
     start: timestamp_of(page.span.start),
     end: timestamp_of(page.span.end),
@@ -178,8 +178,9 @@ fn window_json(archive: Archive, stream: Stream, window: Span, page: WindowPage)
     records,
   }
 
-  proof runs_carry_over(reply, page.segments, timings, joined)
+  proof runs_carry_over(reply, page.segments, chosen.records, joined)
   proof marked_stay_apart(reply, page, used, marked, joined)
+  proof splices_stay_shown(reply, page, archive, stream, used, joined)
   reply
 }
 

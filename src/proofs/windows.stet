@@ -129,12 +129,12 @@ proof fn segment_is_best(
   }
 }
 
-// The reply has these segments, trimmed by these timings.
-spec fn WindowJson.has_trims(self, segments: [Segment], timings: [Timing]) -> Bool {
+// The reply has these segments, trimmed from these records.
+spec fn WindowJson.has_trims(self, segments: [Segment], records: [Placed]) -> Bool {
   @segments.size == segments.size and every position, segment in @segments {
     match segment {
       :gap(_) => segments[position].cover is :gap(_)
-      :samples(samples) => runs.part_at(segments, timings, position) is some((span, timing))
+      :samples(samples) => runs.part_at(segments, records, position) is some((span, timing))
         and samples.skip == timing.trim_to(span).skip
         and samples.keep == timing.trim_to(span).keep
         and @records.get(samples.record) is some(shown)
@@ -144,21 +144,21 @@ spec fn WindowJson.has_trims(self, segments: [Segment], timings: [Timing]) -> Bo
   }
 }
 
-proof fn runs_carry_over(reply: WindowJson, segments: [Segment], timings: [Timing], joined: [Run]) {
-  require reply.has_trims(segments, timings) and reply.runs.size == joined.size
+proof fn runs_carry_over(reply: WindowJson, segments: [Segment], records: [Placed], joined: [Run]) {
+  require reply.has_trims(segments, records) and reply.runs.size == joined.size
   require every i, run in joined {
-    reply.runs[i].shows(run) and run.keeps_time(segments, timings)
+    reply.runs[i].shows(run) and run.keeps_time(segments, records)
   }
 
   require every position in 0..segments.size {
-    runs.keep_at(segments, timings, position) == 0
+    runs.keep_at(segments, records, position) == 0
       or any run in joined { run.segments.has(position) }
   }
 
   claim reply.has_true_runs()
 
   prove every i, shown in reply.runs { reply.is_true_run(shown) } by {
-    run_is_true(reply, segments, timings, joined[i], shown)
+    run_is_true(reply, segments, records, joined[i], shown)
   }
 }
 
@@ -172,23 +172,23 @@ spec fn RunJson.shows(self, run: Run) -> Bool {
 proof fn run_is_true(
   reply: WindowJson,
   segments: [Segment],
-  timings: [Timing],
+  records: [Placed],
   run: Run,
   shown: RunJson,
 ) {
-  require reply.has_trims(segments, timings)
+  require reply.has_trims(segments, records)
     and shown.shows(run)
-    and run.keeps_time(segments, timings)
+    and run.keeps_time(segments, records)
 
   claim reply.is_true_run(shown)
 
-  counts_agree(reply, segments, timings, run.segments)
+  counts_agree(reply, segments, records, run.segments)
 }
 
-proof fn counts_agree(reply: WindowJson, segments: [Segment], timings: [Timing], positions: [Int]) {
-  require reply.has_trims(segments, timings)
+proof fn counts_agree(reply: WindowJson, segments: [Segment], records: [Placed], positions: [Int]) {
+  require reply.has_trims(segments, records)
 
-  claim reply.samples_in(positions) == runs.samples_in(segments, timings, positions)
+  claim reply.samples_in(positions) == runs.samples_in(segments, records, positions)
 }
 
 spec fn has_no_repeats(used: [Size]) -> Bool {
@@ -217,4 +217,34 @@ proof fn marked_stay_apart(
   }
 
   claim every run in reply.runs { reply.keeps_marked_apart(run) }
+}
+
+proof fn splices_stay_shown(
+  reply: WindowJson,
+  page: WindowPage,
+  archive: Archive,
+  stream: Stream,
+  used: [Size],
+  joined: [Run],
+) {
+  require reply.tells(page, archive, stream) and are_numbered(reply.segments, used, page)
+  require has_no_repeats(used) and reply.runs.size == joined.size
+  require every i, run in joined {
+    reply.runs[i].shows(run)
+      and run.keeps_time(page.segments, page.selection.records)
+      and run.hides_no_splice(page.segments, page.selection.records)
+  }
+
+  claim every run in reply.runs { reply.hides_no_splice(run) }
+
+  prove every k, run in reply.runs {
+    every i in 1..run.segments.size {
+      not reply.is_splice(run.segments[i - 1], run.segments[i], run.rate)
+    }
+  } by {
+    prove joined[k].segments == run.segments
+    before = page.selection.records[runs.record_at(page.segments, run.segments[i - 1]) else never]
+    next = page.selection.records[runs.record_at(page.segments, run.segments[i]) else never]
+    timing.overlap_at_one_rate(before.timing(), next.timing())
+  }
 }
