@@ -626,6 +626,53 @@ test "a correction closes a gap at once, outlasts a crash, and can be left out o
   })
 }
 
+test "a clock that reset to 1970 can be corrected" with scenarios {
+  with_server(() => {
+    epoch = "1970-01-01T00:00:00Z"
+    body = fast_card([("00", "a")]).replace(at("00"), epoch)
+    expect upload(new_station("WEL"), body).status() == 201
+    that_day = correction(epoch, "1970-01-02T00:00:00Z", `"offset":1767225600`)
+    expect technician().post(corrections_path, that_day).status() == 201
+    if each(false, true) {
+      kill()
+      start([])
+    }
+
+    reply = technician().get(window_path("00", "10"))
+    expect segments_of(reply) == ["00-10 a skip 0 keep 1000"]
+    expect reply.text_at("records.0.start") == at("00")
+      and reply.text_at("records.0.stamped_start") == epoch
+    expect segments_of(technician().get(window_path("00", "10").replace("2026", "1970")))
+      == ["1970-01-01T00:00:00-1970-01-01T00:00:10 no_data"]
+  })
+}
+
+test "the largest offsets are accepted, and take no record out of the years allowed"
+    with scenarios {
+  with_server(() => {
+    expect upload(new_station("WEL"), fast_card([("00", "a")])).status() == 201
+    refusals = [
+      (`"offset":8000000000.000000001`, "offset"),
+      (`"offset":-8000000000.000000001`, "offset"),
+      (`"offset":-8000000000,"end_offset":8000000000`, "end_offset"),
+    ]
+
+    for (offsets, field) in refusals {
+      refused = technician().post(corrections_path, correction(at("00"), at("10"), offsets))
+      expect refused.status() == 400 and refused.text_at("field") == field
+    }
+
+    for offset in [8_000_000_000, -8_000_000_000] {
+      added = correct("00", "10", offset)
+      expect added.status() == 201
+      reply = technician().get(window_path("00", "10"))
+      expect segments_of(reply) == ["00-10 a skip 0 keep 1000"]
+      expect reply.json_at("records.0.correction") == "null"
+      expect technician().delete("{corrections_path}/{added.text_at("id")}").status() == 204
+    }
+  })
+}
+
 // What the last release without corrections saved, once WEL had uploaded records at 0, 10 and 15.
 const uncorrected_data = embed "../testdata/before-corrections/"
 
