@@ -79,6 +79,40 @@ test "a moved record is found within half a sample of its new ends, and no furth
   expect positions_in(archive, end, spans.latest, [line]).is_empty()
 }
 
+// Two in three are within a minute of an end of the years that are allowed.
+fn draw_instant(edit rng: random.Rng) -> Int {
+  (first, last) = (spans.earliest, spans.latest - second)
+  match rng.below(3) {
+    0 => first + rng.below(60 * second)
+    1 => last - rng.below(60 * second)
+    else => first + rng.below(last - first)
+  }
+}
+
+test "a record from any year can be moved to any other, and is found only there" (seed: u64) {
+  var rng = random.new(seed)
+  (stamp, time) = (draw_instant(edit rng), draw_instant(edit rng))
+  period = Span {
+    start: min(stamp, draw_instant(edit rng)),
+    end: max(stamp, draw_instant(edit rng)) + 1,
+  }
+
+  drift = period.length() / 1_000 * rng.between(-1, 1)
+  offset = time - stamp - Int((i128(drift) * (stamp - period.start)).floor_div(period.length()))
+  line = OffsetLine {
+    period,
+    offset: Offset.units(offset),
+    end_offset: Offset.units(offset + drift),
+  }
+
+  archive = archive_of([Timing { start: stamp, sample_count: 1, rate: 1 }])
+  for (start, end) in [(time, time + 1), (spans.earliest, spans.latest), (stamp, stamp + 1)] {
+    found = archive.search(stream, corrections_of([line]), Span { start, end }, [], 100)
+    is_near = time - second / 2 < end and start < time + second * 3 / 2
+    expect found.records.map(it => Int(it.start)) == List.filled(if is_near { 1 } else { 0 }, time)
+  }
+}
+
 // One record a second from 1970 on, each of which lasts that long.
 fn archive_of_seconds(count: Int) -> Archive {
   archive_of(List.filled_by(count, i => Timing { start: i * second, sample_count: 1, rate: 1 }))

@@ -1,8 +1,13 @@
 // How far a clock was out over a period, and so what its time stamps should have been.
-import ./spans { Span }
+import ./spans { Instant, Span }
 
 // Seconds to add to a stamp. Its units are nanoseconds.
 pub type Offset = Decimal(9) where -1_000_000_000 <= it <= 1_000_000_000
+
+// However wrong a stamp is, some offset takes it to its true time.
+pub proof fn some_offset_is_enough(stamp: Instant, time: Instant) {
+  claim stamp + Offset.units(time - stamp).units == time
+}
 
 // The offset goes in a straight line, from `offset` at the period's start to `end_offset` at its
 // end.
