@@ -43,7 +43,7 @@
 - With `include_flagged=true`, a flagged record competes by its quality like any other.
 - A station has up to 10,000 flags, and a flag's reason has 1 to 500 bytes.
 - A station has up to 10,000 corrections, and a correction's reason has 1 to 500 bytes. They're listed in the order that they were made.
-- An offset has up to nine decimal places, and is at most 1,000,000,000 s either way. A correction's two differ by at most a thousandth of its period. Anything else gets 400, which comes before the 409 for an overlap.
+- An offset has up to nine decimal places, and is at most 8,000,000,000 s either way. A correction's two differ by at most a thousandth of its period. Anything else gets 400, which comes before the 409 for an overlap.
 - `end_offset` has to be left out to get its default. A null gets 400.
 - A correction applies to the `live` and `card` records that are stamped in its period, unless it would take any part of one outside the years 1950 to 2199. It applies, and is named, even where its offset is 0.
 - A record moves once and whole, by the offset at its stamp, rounded to the earlier nanosecond.

@@ -164,7 +164,7 @@ Windows go by the corrected times. **These still go by stamps:**
 - `overlaps_own_file`. A correction neither makes nor clears a mark.
 - The length of a file's runs for ranking, a file's id, and the list of channels.
 
-Offsets are numbers of seconds, with up to nine decimal places, and at most 1,000,000,000 either way.
+Offsets are numbers of seconds, with up to nine decimal places, and at most 8,000,000,000 either way.
 `end_offset` defaults to `offset`, and may differ from it by at most a thousandth of the period's
 length. A station has up to 10,000 corrections. Their periods may meet, but an overlap gets 409.
 
@@ -216,7 +216,8 @@ Proved of uploads:
   quota has room for only one, the first to arrive gets it.
 - No route changes or removes an archived record, payload or mark.
 
-Proved of corrections: no route leaves a station with two whose periods overlap.
+Proved of corrections: no route leaves a station with two whose periods overlap. The limit on an
+offset is wide enough to take any stamp to any time in the years allowed.
 
 Where the proofs stop:
 - They take the store's word for its tables, and say nothing of a request that panics or runs out of

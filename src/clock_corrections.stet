@@ -88,7 +88,7 @@ fn line_of(new: NewCorrection) -> OffsetLine {
 
 fn offset_of(number: json.Number, field: Str) -> Offset {
   json.try_decode<Offset>(number.source) else fail error.with_field(
-    error.bad_request("must be at most 1,000,000,000 either way, with up to nine decimal places"),
+    error.bad_request("must be at most 8,000,000,000 either way, with up to nine decimal places"),
     field,
   )
 }

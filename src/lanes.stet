@@ -14,6 +14,7 @@ spec fn Lane.has(self, record: Placed) -> Bool {
   }
 }
 
+// Where the lane puts a stamp that `stamps_near` gave. Any other may land too far away for an Int.
 fn Lane.start_of(self, stamp: Int) -> Int {
   claim every record: Placed {
     if @has(record) and stamp <= record.stamp() {
@@ -23,7 +24,7 @@ fn Lane.start_of(self, stamp: Int) -> Int {
     if @line is some(line) { offsets.order_is_kept(line, stamp, record.stamp()) }
   }
 
-  if @line is some(line) { line.correct(stamp) } else { stamp }
+  if @line is some(line) { Int(line.correct(stamp)) } else { stamp }
 }
 
 // At least half a sample of any of its records.

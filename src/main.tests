@@ -358,10 +358,10 @@ test "a correction needs offsets within the limits, and a period of its own" wit
       ("01:39", "03:20", `"offset":0`, 409, none),
       ("01:40", "03:20", `"offset":0`, 201, none),
       ("00:10", "00:20", `"offset":0`, 409, none),
-      ("05:00", "06:40", `"offset":1000000001`, 400, "offset"),
+      ("05:00", "06:40", `"offset":8000000001`, 400, "offset"),
       ("05:00", "06:40", `"offset":0.0000000001`, 400, "offset"),
       ("05:00", "06:40", `"offset":1e-10`, 400, "offset"),
-      ("05:00", "06:40", `"offset":-1e9,"end_offset":-1000000000.000000001`, 400, "end_offset"),
+      ("05:00", "06:40", `"offset":-8e9,"end_offset":-8000000000.000000001`, 400, "end_offset"),
       ("05:00", "06:40", `"offset":-1e9,"end_offset":1e9`, 400, "end_offset"),
       ("05:00", "06:40", `"offset":1,"end_offset":null`, 400, "end_offset"),
       ("05:00", "06:40", `"end_offset":0`, 400, "offset"),
@@ -380,7 +380,7 @@ test "a correction needs offsets within the limits, and a period of its own" wit
     largest = correction(
       "2027-01-01T00:00:00Z",
       "2200-01-01T00:00:00Z",
-      each(`"offset":1e9`, `"offset":-1e9`),
+      each(`"offset":8e9`, `"offset":-8e9`),
     )
     expect technician().post(corrections_path, largest.replace("2200", "2201")).status() == 400
     expect technician().post(corrections_path, largest.replace("no GPS lock", "")).status() == 400

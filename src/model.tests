@@ -225,7 +225,9 @@ data Sample { at: Int, sent: Sent, served: Served, part: Int, gaps_before: Int }
 // Whether they're from two records of one file, which overlap by half a sample once corrected.
 fn is_splice(last: Sample, next: Sample) -> Bool {
   overlap = min(last.sent.end(), next.sent.end()) - max(last.sent.start, next.sent.start)
-  last.served != next.served and last.served.file == next.served.file and 2 * overlap >= next.sent.step
+  last.served != next.served
+    and last.served.file == next.served.file
+    and 2 * overlap >= next.sent.step
 }
 
 fn runs_of(samples: [Sample]) -> List<Joined> {

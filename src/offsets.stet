@@ -2,7 +2,7 @@
 import ./spans { Instant, Span }
 
 // Seconds to add to a stamp. Its units are nanoseconds.
-pub type Offset = Decimal(9) where -1_000_000_000 <= it <= 1_000_000_000
+pub type Offset = Decimal(9) where -8_000_000_000 <= it <= 8_000_000_000
 
 // However wrong a stamp is, some offset takes it to its true time.
 pub proof fn some_offset_is_enough(stamp: Instant, time: Instant) {
@@ -29,17 +29,20 @@ pub spec fn OffsetLine.true_time(self, stamp: Int) -> Int {
   stamp + weighted.floor_div(@period.end - @period.start)
 }
 
-pub fn OffsetLine.correct(self, stamp: Int) -> Int {
+// The result may be centuries outside the years that are allowed, and too large for an Int.
+pub fn OffsetLine.correct(self, stamp: Int) -> i128 {
   require @period.start <= stamp <= @period.end
+  claim never panics
   claim result == @true_time(stamp)
 
   drift = i128(@end_offset.units - @offset.units) * (stamp - @period.start)
-  stamp + @offset.units + Int(drift.floor_div(@period.length()))
+  i128(stamp) + @offset.units + drift.floor_div(@period.length())
 }
 
 // The first of the period's stamps that's corrected to `time` or later, or else the period's end.
 // A gentle line never puts a later stamp before an earlier one, so this splits the period in two.
 pub fn OffsetLine.first_stamp_from(self, time: Int) -> Int {
+  claim never panics
   claim @period.start <= result <= @period.end
   claim every stamp in @period.start..@period.end {
     (result <= stamp) == (time <= @true_time(stamp))
@@ -51,10 +54,17 @@ pub fn OffsetLine.first_stamp_from(self, time: Int) -> Int {
     rounding_is_harmless(self, stamp, time)
   }
 
-  (start, end) = (@period.start + @offset.units, @period.end + @end_offset.units)
+  (start, end) = (i128(@period.start) + @offset.units, i128(@period.end) + @end_offset.units)
   if time <= start { return @period.start }
   if time >= end { return @period.end }
-  @period.end - Int(i128(end - time) * @period.length() / (end - start))
+  proof product_fits(end - time, @period.length())
+  @period.end - Int((end - time) * @period.length() / (end - start))
+}
+
+proof fn product_fits(one: Int, other: Int) {
+  require 0 <= one <= Int.max_value() and 0 <= other <= Int.max_value()
+
+  claim 0 <= one * other <= Int.max_value() * Int.max_value()
 }
 
 // Whether a stamp is corrected to `time` or later, before any rounding.

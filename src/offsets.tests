@@ -8,11 +8,15 @@ test "a drifting offset is rounded to the earlier nanosecond, whichever way it g
 
 test "the largest offsets work over the longest period" {
   period = Span { start: spans.earliest, end: spans.latest }
-  line = OffsetLine { period, offset: 992_110_729.6, end_offset: 1_000_000_000 }
-  expect line.correct(spans.latest - 1) == spans.latest + 1_000_000_000 * second - 2
-  expect line.first_stamp_from(line.correct(0)) == 0
+  line = OffsetLine { period, offset: 7_992_110_729.6, end_offset: 8_000_000_000 }
+  expect line.correct(spans.latest - 1) == i128(spans.latest) + 8_000_000_000 * second - 2
+  expect line.first_stamp_from(Int(line.correct(0))) == 0
   expect line.first_stamp_from(Int.min_value()) == spans.earliest
-  expect line.first_stamp_from(Int.max_value()) == spans.latest
+
+  back = OffsetLine { period, offset: -8_000_000_000, end_offset: -7_992_110_729.6 }
+  expect back.correct(spans.earliest) == spans.earliest - 8_000_000_000 * second
+  expect back.first_stamp_from(Int(back.correct(0))) == 0
+  expect back.first_stamp_from(Int.max_value()) == spans.latest
 }
 
 test "where two stamps are corrected to one time, the first of them is found" {

@@ -29,7 +29,7 @@ fn start_under(line: OffsetLine, header: Header) -> Instant? {
 
   Timing { start: stamp, sample_count, rate } = header.timing
   if header.quality == :reviewed or not line.period.has(stamp) { return none }
-  start = try Instant.of(line.correct(stamp))
+  start = try Instant.of(try Int.of(line.correct(stamp)))
   if timing.ends_in_range(start, sample_count, rate) { start } else { none }
 }
 

@@ -156,7 +156,7 @@ def correct(start, end, offset, end_offset):
 
 
 def check_corrections(expected):
-    """The largest offsets take the stuck clock's records one way, and most of the rest the other."""
+    """Offsets of 32 years take the stuck clock's records one way, and most of the rest the other."""
     far, split = 1_000_000_000, RECORD_SECONDS
     back, forward = correct(0, split, -far, -far), correct(split, far, far, far - (far - split) / 1_000)
 
@@ -176,6 +176,18 @@ def check_corrections(expected):
         assert each["start"] == at(far + split + i * RECORD_SECONDS * 0.999)
 
 
+def check_largest_offsets(key):
+    """A full file goes from one end of the years allowed to the other, and a second comes back."""
+    first, last = -2_398_377_600, 5_490_892_800  # 1950 and 2200
+    length = RECORDS * RECORD_SECONDS
+    for start, target in [(first, last - length), (last - length, first)]:
+        sent = [record("card", start + i * RECORD_SECONDS, 16, "FAR") for i in range(RECORDS)]
+        upload(key, "card", sent)
+        moved_by = correct(start, start + length, target - start, target - start)
+        served = [each for page in pages("FAR", at(target), at(target + length)) for each in page["records"]]
+        assert [each["payload"] for each in served if each["correction"] == moved_by] == [each["payload"] for each in sent]
+
+
 server = start_server()
 try:
     call(TECHNICIAN, "/stations", {"code": "WEL"}, 201)
@@ -192,6 +204,7 @@ try:
     check_full_files_that_overlap(station_key)
     check_revisions(station_key)
     check_corrections(expected_by_channel["HHZ"])
+    check_largest_offsets(station_key)
 
     server.terminate()
     assert server.wait(30) == 0, "the server didn't stop cleanly"
