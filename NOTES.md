@@ -2,7 +2,6 @@
 
 ## Open questions about the spec
 - **Does a run end if another file's record lies between two of one file that overlap?** No. It ends only where it passes straight from one of them to the other. A better record that covers their overlap supplies the samples there, and its seams are between different files.
-- **Should a higher revision beat a better quality?** It doesn't. The ticket on revisions says that the higher one is served wherever files overlap, but the spec and rule 2 say that a better source always wins, and the ticket doesn't lift that. So revisions decide only at equal quality, as in all of its cases: a `live` file with revision 5 still loses to a `card` with revision 0. Otherwise live data that was sent again would hide a card or a reviewed copy that came months later.
 - **What is a file's format?** The spec names only a record's fields. A file is JSON, with payloads in base64.
 - **Who says what a source's quality is?** The station does, once for each file: `live`, `card` or `reviewed`. The spec has only the first two. The third lets a corrected copy replace a bad card.
 - **Which of two sources of equal quality and revision is better?** The one with the longer continuous run, so that a window has few seams.
