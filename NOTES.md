@@ -27,6 +27,7 @@
 14. At equal quality, I never get a lower revision where a higher one could be served, whichever arrived first.
 15. A file that's sent without a revision keeps the id that it had before there were revisions.
 16. A run never passes between two records of one file that overlap by half a sample or more, at the times that I'm given.
+17. Following `next` through a window takes time in line with the records that are stamped in it or moved into it, whatever the corrections. A stuck clock's piles may be slower.
 
 ## Other rules that a user would notice
 - A station's or a channel's code has 1 to 32 of A-Z, 0-9, `.`, `-` and `_`, and starts with a letter or a digit.

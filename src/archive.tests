@@ -148,6 +148,54 @@ test "a page ends early only after a great many records that have moved out of i
   expect found.span.end == end * second and found.records.is_empty()
 }
 
+// Records that follow each other from `start`, in seconds.
+fn add_stretch(edit archive: Archive, quality: Quality, start: Int, count: Int, length: Int) {
+  records = List.filled_by(count, i => {
+    timing = Timing { start: (start + i * length) * second, sample_count: length, rate: 1 }
+    SourceRecord { channel: "HHZ", timing, payload: [] }
+  })
+
+  source = Source { station: "WEL", quality, records }
+  archive.add(source, source.id(), Moment.epoch())
+}
+
+// Stretches of any quality and length class, under corrections that leave them about where they
+// are, take them out of the window, or land them on any part of it. All are stamped in the window.
+fn draw_long_window(edit rng: random.Rng) -> (Archive, List<OffsetLine>, Span, Int) {
+  var archive = Archive(), lines = List<OffsetLine>(), end = 0, stored = 0
+  stretches = [2, 3, 10, 40][rng.below(4)]
+  for _ in 0..stretches {
+    (start, count, length) = (end, rng.between(3_000, 6_000) / stretches, [1, 4, 12][rng.below(3)])
+    add_stretch(edit archive, Quality.all[rng.below(3)], start, count, length)
+    (end, stored) = (start + count * length, stored + count)
+    if rng.chance(0.3) { continue }
+
+    offset = [1, 1_000_000, -rng.below(start + 1), rng.below(10_000)][rng.below(4)]
+    period = count * length / [1, 1, 3, 20][rng.below(4)]
+    for from in start..end by period {
+      lines.push(step(from, min(from + period, end), Offset.units(offset * second)))
+    }
+  }
+
+  (archive, lines, Span { start: 0, end: end * second }, stored)
+}
+
+test "the pages of a window read each row only a few times, whatever the corrections" (seed: u64) {
+  set_time_limit(120s)
+  var rng = random.new(seed)
+  (archive, lines, window, stored) = draw_long_window(edit rng)
+  (corrections, max_records) = (corrections_of(lines), 100)
+  var start = window.start, pages = 0, rows_read = 0
+  while start < window.end {
+    found = archive.search(stream, corrections, Span { start, end: window.end }, [], max_records)
+    (start, pages, rows_read) = (found.span.end, pages + 1, rows_read + found.rows_read)
+  }
+
+  // A row is in two lanes at most, and a page may read ahead of its end.
+  expect rows_read <= 6 * stored
+  expect pages <= 2 * stored / max_records
+}
+
 test "a crowd's witnesses are stamped wherever it is, and none of them could be spared" (
   seed: u64,
 ) {

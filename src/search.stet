@@ -2,7 +2,8 @@
 part of archive
 
 // `records` has all that can affect `span`, in no particular order, and may have later ones too.
-pub data Found { span: Span, records: List<Placed> }
+// `rows_read` is what finding them cost, which tests hold to a budget.
+pub data Found { span: Span, records: List<Placed>, rows_read: Int }
 
 // Of the records that have the same stamp, times and quality, only the best can ever be served.
 pub spec fn Placed.stands_in_for(self, other: Placed) -> Bool {
@@ -66,15 +67,15 @@ pub fn Archive.search(
   }
 
   query = Query { stream, corrections, flagged, max_records }
-  var copies = BestCopies {}, span = window
+  var copies = BestCopies {}, span = window, rows_read = 0
   for done, class in length_classes {
     invariant every i in 0..done { @has_searched(query, length_classes[i], span, copies) }
 
-    span = @search_class(query, class, span, edit copies)
+    span = @search_class(query, class, span, edit copies, edit rows_read)
   }
 
   records = copies.best.values()
-  Found { span: limit_starts(span, records, max_records), records }
+  Found { span: limit_starts(span, records, max_records), records, rows_read }
 }
 
 // What stays the same throughout a search.
@@ -145,6 +146,7 @@ fn Archive.search_class(
   class: Int,
   window: Span,
   edit copies: BestCopies,
+  edit rows_read: Int,
 ) -> Span {
   claim result.start == window.start and result.end <= window.end
   claim @has_searched(query, class, result, copies)
@@ -161,7 +163,7 @@ fn Archive.search_class(
   for done, lane in lanes {
     invariant every i in 0..done { @has_walked(query, lanes[i], span, copies) }
 
-    span = @walk(query, lane, span, edit copies, edit room)
+    span = @walk(query, lane, span, edit copies, edit room, edit rows_read)
   }
 
   span
@@ -180,6 +182,7 @@ fn Archive.walk(
   window: Span,
   edit copies: BestCopies,
   edit room: Int,
+  edit rows_read: Int,
 ) -> Span {
   claim result.start == window.start and result.end <= window.end
   claim @has_walked(query, lane, result, copies)
@@ -224,6 +227,7 @@ fn Archive.walk(
       }
     }
 
+    rows_read += 1
     key = row.key()
     (_, _, _, stamp, file, position) = key
     prove key.0 == stream.station and key.1 == stream.channel and key.2 == lane.class
