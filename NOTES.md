@@ -1,6 +1,7 @@
 # Notes
 
 ## Open questions about the spec
+- **May a window spend time on `reviewed` records that a correction leaves behind?** It does, which rule 17 doesn't strictly allow. If a correction brings a period from elsewhere into the window, the `reviewed` records stamped in that period are passed over, at about 0.7 s a million for the whole window. Records aren't stored by quality, so avoiding that takes an index, which would slow every upload and need another upgrade of the data.
 - **Does a run end if another file's record lies between two of one file that overlap?** No. It ends only where it passes straight from one of them to the other. A better record that covers their overlap supplies the samples there, and its seams are between different files.
 - **What is a file's format?** The spec names only a record's fields. A file is JSON, with payloads in base64.
 - **Who says what a source's quality is?** The station does, once for each file: `live`, `card` or `reviewed`. The spec has only the first two. The third lets a corrected copy replace a bad card.

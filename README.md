@@ -168,8 +168,10 @@ Offsets are numbers of seconds, with up to nine decimal places, and at most 8,00
 `end_offset` defaults to `offset`, and may differ from it by at most a thousandth of the period's
 length. A station has up to 10,000 corrections. Their periods may meet, but an overlap gets 409.
 
-A window still has to pass over the records that are stamped in it and have moved away, since
-`reviewed` ones may be among them. That takes about 0.4 s for a million, and a page ends after that many.
+A window's time goes with the records that are stamped in it or moved into it. It has to pass over those
+that have moved away, since `reviewed` ones may be among them, and over any `reviewed` ones that lie among
+the stamps that a correction brings into it. That takes about 0.7 s for a million, and a page ends after
+about 40,000. So **a page may be a single gap and still have a `next`.**
 
 ## What's proved, and what isn't
 Proved of the reply to a window, against everything that's stored, at its corrected time:
@@ -250,4 +252,5 @@ Only tested, in other ways:
 - Who may read, and that no reply tells a stranger or another station what's stored.
 - Which revisions are refused, and that a file without one keeps its id.
 - That different files get different ids, the size of a page, and what counts toward a quota.
+- That the pages of a long window read each record only a few times, whatever the corrections.
 - That a page fits in memory however many records overlap it, apart from the piles above.

@@ -140,12 +140,18 @@ test "a crowd that's split among many corrections doesn't pile up in a page" {
   expect archive_of(crowd).search(stream, corrections, window, [], 5).records.size <= 11
 }
 
-test "a page ends early only after a great many records that have moved out of it" {
+test "a page ends early only after several times its share of records have moved out of it" {
   (archive, corrections) = (archive_of_seconds(250), corrections_of([step(0, 250, 5_000)]))
-  (max_records, end) = each((2, 200), (3, 1_000))
+  (max_records, end) = each((50, 200), (70, 1_000))
   found =
     archive.search(stream, corrections, Span { start: 0, end: 1_000 * second }, [], max_records)
   expect found.span.end == end * second and found.records.is_empty()
+}
+
+test "a pile that has moved away doesn't end a page, since the next would read it all again" {
+  pile = List.filled_by(250, i => Timing { start: i, sample_count: 1, rate: 1 })
+  (corrections, window) = (corrections_of([step(0, 1, 5_000)]), Span { start: 0, end: 60 * second })
+  expect archive_of(pile).search(stream, corrections, window, [], 2).span == window
 }
 
 // Records that follow each other from `start`, in seconds.

@@ -52,50 +52,99 @@ fn Lane.stamps_near(self, span: Span) -> Span? {
   if start < end { Span { start, end } } else { none }
 }
 
-// The class's lanes that may have a record near the window. Those that land first come first, so
-// that a page is full before much that's beyond it has been read. The unmoved lane comes last,
-// since it has to pass over the records that have moved.
-fn Archive.lanes_near(
+// How far a search has got along a lane. The rows from `stamp` on are still to be read, and the
+// lane puts none of them before `start`. The counts are of rows that it has put inside the window.
+data Cursor { lane: Lane, stamp: Int, start: Int, read_inside: Int = 0, started_inside: Int = 0 }
+
+fn Lane.cursor_at(self, stamp: Int) -> Cursor {
+  Cursor { lane: self, stamp, start: @start_of(stamp) }
+}
+
+fn Cursor.is_behind(self, other: Cursor) -> Bool { @start < other.start }
+
+spec fn Cursor.awaits(self, record: Placed) -> Bool {
+  @lane.has(record) and @stamp <= record.stamp()
+}
+
+// A cursor for each lane that may have a record near the window.
+fn Archive.cursors_near(
+  self,
+  stream: Stream,
+  corrections: Corrections,
+  window: Span,
+) -> List<Cursor> {
+  claim every record: Placed {
+    if @is_wanted(stream, corrections, window, record) {
+      any cursor in result { cursor.awaits(record) }
+    }
+  }
+
+  var cursors = List<Cursor>()
+  for done, class in length_classes {
+    invariant every record: Placed {
+      if @is_wanted(stream, corrections, window, record)
+          and length_classes[..done].has(class_of(record.stored.header.timing)) {
+        any cursor in cursors { cursor.awaits(record) }
+      }
+    }
+
+    cursors.append(@cursors_in_class(stream, corrections, class, window))
+  }
+
+  cursors
+}
+
+// Looking for a lane's first row often shows that thousands of others are empty. But once this many
+// have had rows, the rest are left until their turn, since the page may well end before them.
+const lanes_looked_into = 50
+
+fn Archive.cursors_in_class(
   self,
   stream: Stream,
   corrections: Corrections,
   class: Int,
   window: Span,
-) -> List<Lane> {
+) -> List<Cursor> {
   claim every record: Placed {
     if @is_wanted(stream, corrections, window, record)
         and class_of(record.stored.header.timing) == class {
-      any lane in result { lane.has(record) }
+      any cursor in result { cursor.awaits(record) }
     }
   }
 
-  var found = List<(Int, Lane)>()
+  var cursors = List<Cursor>()
+  unmoved = Lane { class, line: none }
+  if unmoved.stamps_near(window) is some(stamps) { cursors.push(unmoved.cursor_at(stamps.start)) }
+
   var vacant_from = 0, vacant_until = 0  // No record is stamped between these.
   for done, (_, correction) in corrections.all {
     invariant @is_vacant(stream, class, vacant_from, vacant_until)
+    invariant @is_awaited(stream, unmoved, window, cursors)
     invariant every i in 0..done {
-      @is_idle(stream, Lane { class, line: corrections.all[i].1.line }, window)
-        or any (_, lane) in found { lane == Lane { class, line: corrections.all[i].1.line } }
+      @is_awaited(stream, Lane { class, line: corrections.all[i].1.line }, window, cursors)
     }
 
     // Every correction is within reach of the longest classes, so this saves a read for each one.
     period = correction.line.period
     lane = Lane { class, line: correction.line }
     if vacant_from <= period.start and period.end <= vacant_until {
-      prove @is_idle(stream, lane, window)
+      prove @is_awaited(stream, lane, window, cursors)
       continue
     }
 
     stamps = lane.stamps_near(window) else continue
-    (vacant_from, vacant_until) = (stamps.start, @next_stamp(stream, class, stamps.start))
-    prove vacant_until < stamps.end or @is_idle(stream, lane, window)
-    if vacant_until < stamps.end { found.push((lane.start_of(vacant_until), lane)) }
+    var first = stamps.start
+    if cursors.size <= lanes_looked_into {
+      first = @next_stamp(stream, class, stamps.start)
+      (vacant_from, vacant_until) = (stamps.start, first)
+    }
+
+    if first < stamps.end { cursors.push(lane.cursor_at(first)) }
+    prove @is_awaited(stream, lane, window, cursors)
   }
 
-  found.sort_by_int(((first_start, _)) => first_start)
-  lanes = found.map(((_, lane)) => lane) + [Lane { class, line: none }]
-  proof each_has_a_lane(self, stream, corrections, class, window, lanes)
-  lanes
+  proof each_has_a_lane(self, stream, corrections, class, window, cursors)
+  cursors
 }
 
 // The class's first stamp from `from` on, or else the end of time.

@@ -67,19 +67,37 @@ pub fn Archive.search(
   }
 
   query = Query { stream, corrections, flagged, max_records }
-  var copies = BestCopies {}, span = window, rows_read = 0
-  for done, class in length_classes {
-    invariant every i in 0..done { @has_searched(query, length_classes[i], span, copies) }
+  var copies = BestCopies {}, effort = Effort { room: 2 * max_records }, span = window
 
-    span = @search_class(query, class, span, edit copies, edit rows_read)
+  // The lane that's furthest behind always goes next. So none is read far past where the page turns
+  // out to end, only to be read again for the next page.
+  var cursors = Heap.of(@cursors_near(stream, corrections, window), (a, b) => a.is_behind(b))
+  while cursors.pop((a, b) => a.is_behind(b)) is some(cursor) {
+    invariant span.start == window.start and span.end <= window.end
+    invariant if @is_valid() { @offers_all(query, copies) }
+    invariant every placed: Placed {
+      if @is_wanted(stream, corrections, span, placed) {
+        copies.accounts_for(placed, span, flagged)
+          or any it in cursors.items() { it.awaits(placed) }
+      }
+    }
+
+    others_from = cursors.peek()?.start else span.end
+    (shorter, rest) = @walk(query, cursor, others_from, span, edit copies, edit effort)
+    span = shorter
+    if rest is some(next) { cursors.push(next, (a, b) => a.is_behind(b)) }
   }
 
   records = copies.best.values()
-  Found { span: limit_starts(span, records, max_records), records, rows_read }
+  Found { span: limit_starts(span, records, max_records), records, rows_read: effort.rows_read }
 }
 
 // What stays the same throughout a search.
 data Query { stream: read Stream, corrections: read Corrections, flagged: [Span], max_records: Int }
+
+// What a search has spent, in all of its lanes. `room` is how many copies there may be before
+// they're thinned.
+data Effort { room: Int, rows_read: Int = 0, passed_over: Int = 0 }
 
 // Records that are corrected to one time from different stamps may have different flags.
 type CopyKey = (Timing, Quality, Int)
@@ -112,25 +130,18 @@ fn BestCopies.add(edit self, record: Placed) {
   if record.rank().is_above(rival.rank()) { rival = record }
 }
 
-spec fn Archive.has_searched(
+spec fn Archive.has_walked(
   self,
   query: Query,
-  class: Int,
+  cursor: Cursor,
+  rest: Cursor?,
   span: Span,
   copies: BestCopies,
 ) -> Bool {
   every placed: Placed {
-    if @offers(query.stream, query.corrections, placed)
-        and class_of(placed.stored.header.timing) == class {
+    if @offers(query.stream, query.corrections, placed) and cursor.awaits(placed) {
       copies.accounts_for(placed, span, query.flagged)
-    }
-  }
-}
-
-spec fn Archive.has_walked(self, query: Query, lane: Lane, span: Span, copies: BestCopies) -> Bool {
-  every placed: Placed {
-    if @offers(query.stream, query.corrections, placed) and lane.has(placed) {
-      copies.accounts_for(placed, span, query.flagged)
+        or (rest is some(next) and next.awaits(placed))
     }
   }
 }
@@ -139,78 +150,54 @@ spec fn Archive.offers_all(self, query: Query, copies: BestCopies) -> Bool {
   every _, record in copies.best { @offers(query.stream, query.corrections, record) }
 }
 
-// Searches one length class, and returns the start of the window that it got through.
-fn Archive.search_class(
-  self,
-  query: Query,
-  class: Int,
-  window: Span,
-  edit copies: BestCopies,
-  edit rows_read: Int,
-) -> Span {
-  claim result.start == window.start and result.end <= window.end
-  claim @has_searched(query, class, result, copies)
-  claim every record: Placed {
-    if (old copies).accounts_for(record, window, query.flagged) {
-      copies.accounts_for(record, result, query.flagged)
-    }
-  }
+// For each record that a page may hold, how many it may pass over because they aren't in their
+// lane. Large payloads can end a page sooner, so this has to take less time than sending those.
+const passes_per_record = 4
 
-  claim if @is_valid() and @offers_all(query, old copies) { @offers_all(query, copies) }
+// About how many rows can be read in the time that it takes to find a lane's place again.
+const min_lead = 16
 
-  lanes = @lanes_near(query.stream, query.corrections, class, window)
-  var span = window, room = 2 * query.max_records
-  for done, lane in lanes {
-    invariant every i in 0..done { @has_walked(query, lanes[i], span, copies) }
-
-    span = @walk(query, lane, span, edit copies, edit room, edit rows_read)
-  }
-
-  span
-}
-
-// For each record that a page may hold, how many it may pass over because they aren't in the lane.
-// Otherwise one request might have to read years of records that have moved out of its window.
-const passes_per_record = 100
-
-// Searches one lane, and returns the start of the window that it got through. `room` is how many
-// copies there may be before they're thinned.
+// Gives a lane one turn, which ends once it's well ahead of `others_from`. Returns the start of the
+// window that there's room for, and where the lane's next turn begins, if it needs one.
 fn Archive.walk(
   self,
   query: Query,
-  lane: Lane,
+  cursor: Cursor,
+  others_from: Int,
   window: Span,
   edit copies: BestCopies,
-  edit room: Int,
-  edit rows_read: Int,
-) -> Span {
-  claim result.start == window.start and result.end <= window.end
-  claim @has_walked(query, lane, result, copies)
+  edit effort: Effort,
+) -> (Span, Cursor?) {
+  claim result.0.start == window.start and result.0.end <= window.end
+  claim @has_walked(query, cursor, result.1, result.0, copies)
   claim every record: Placed {
     if (old copies).accounts_for(record, window, query.flagged) {
-      copies.accounts_for(record, result, query.flagged)
+      copies.accounts_for(record, result.0, query.flagged)
     }
   }
 
   claim if @is_valid() and @offers_all(query, old copies) { @offers_all(query, copies) }
 
   Query { stream, corrections, flagged, max_records } = query
-  stamps = lane.stamps_near(window) else return window
+  lane = cursor.lane
+  stamps = lane.stamps_near(window) else return (window, none)
+  if stamps.end <= cursor.stamp { return (window, none) }
   rows = @headers.all()
     .under((stream.station, stream.channel, lane.class))
-    .from(keys_at(stream, lane.class, stamps.start))
+    .from(keys_at(stream, lane.class, cursor.stamp))
 
   prove every placed: Placed {
-    if @is_wanted(stream, corrections, window, placed) and lane.has(placed) {
+    if @is_wanted(stream, corrections, window, placed) and cursor.awaits(placed) {
       placed.timing().slack() <= lane.slack()
         and rows.rows_left().has(key_of(stream, placed.stored))
     }
   } by {
     prove placed.timing().slack() <= lane.slack()
-    later_key_follows(stream, lane.class, stamps.start, key_of(stream, placed.stored))
+    later_key_follows(stream, lane.class, cursor.stamp, key_of(stream, placed.stored))
   }
 
-  var span = window, started_inside = 0, passed_over = 0
+  var span = window, lead = 0
+  var read_inside = cursor.read_inside, started_inside = cursor.started_inside
   for row in rows {
     invariant span.start == window.start and span.end <= window.end
     invariant every record: Placed {
@@ -221,30 +208,43 @@ fn Archive.walk(
 
     invariant if @is_valid() and @offers_all(query, old copies) { @offers_all(query, copies) }
     invariant every placed: Placed {
-      if @is_wanted(stream, corrections, span, placed) and lane.has(placed) {
+      if @is_wanted(stream, corrections, span, placed) and cursor.awaits(placed) {
         copies.accounts_for(placed, span, flagged)
           or _rest.rows_left().has(key_of(stream, placed.stored))
       }
     }
 
-    rows_read += 1
+    effort.rows_read += 1
     key = row.key()
     (_, _, _, stamp, file, position) = key
     prove key.0 == stream.station and key.1 == stream.channel and key.2 == lane.class
     if stamp >= stamps.end { break }
 
+    // The lead may grow with what the lane has read, so turns are few and little is read in vain.
+    // The next turn reads all of this stamp's rows, even if this one has had some of them.
     start = lane.start_of(stamp)
+    if lead >= min_lead + read_inside / 4 and stamp > cursor.stamp {
+      return (span, Cursor { lane, stamp, start, read_inside, started_inside })
+    }
+
     record = corrections.place(Record { file, position, header: row.value() })
     is_in_lane = record.start == start
     if span.start < start < span.end {
-      if is_in_lane { started_inside += 1 } else { passed_over += 1 }
-      if started_inside >= max_records or passed_over >= passes_per_record * max_records {
+      read_inside += 1
+      if start > others_from { lead += 1 }
+      if is_in_lane { started_inside += 1 } else { effort.passed_over += 1 }
+
+      // The next page looks back by the lane's class, so ending sooner than that would save
+      // nothing.
+      has_passed_enough =
+        effort.passed_over >= passes_per_record * max_records and start - span.start > lane.class
+      if started_inside >= max_records or has_passed_enough {
         span = Span { start: span.start, end: start }
       }
     }
 
     if start >= span.end + lane.slack() {
-      prove @has_walked(query, lane, span, copies)
+      prove @has_walked(query, cursor, none, span, copies)
       break
     }
 
@@ -258,10 +258,10 @@ fn Archive.walk(
       }
     }
 
-    if is_in_lane { span = copies.admit(record, span, query, edit room) }
+    if is_in_lane { span = copies.admit(record, span, query, edit effort.room) }
   }
 
-  span
+  (span, none)
 }
 
 // Adds the record if it's near the window, and returns the start of the window that there's room

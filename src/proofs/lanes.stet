@@ -26,13 +26,19 @@ spec fn Archive.is_vacant(self, stream: Stream, class: Int, from: Int, until: In
   }
 }
 
-// None of the lane's records comes near the span.
-spec fn Archive.is_idle(self, stream: Stream, lane: Lane, span: Span) -> Bool {
-  opaque
-
+// Each of the lane's records that comes near the span is ahead of one of the cursors.
+spec fn Archive.is_awaited(
+  self,
+  stream: Stream,
+  lane: Lane,
+  span: Span,
+  cursors: [Cursor],
+) -> Bool {
   every record: Placed {
-    if @holds(stream, record.stored) and lane.has(record) {
-      not record.timing().span_with_slack().overlaps(span)
+    if @holds(stream, record.stored)
+        and lane.has(record)
+        and record.timing().span_with_slack().overlaps(span) {
+      any cursor in cursors { cursor.awaits(record) }
     }
   }
 }
@@ -43,19 +49,18 @@ proof fn each_has_a_lane(
   corrections: Corrections,
   class: Int,
   span: Span,
-  lanes: [Lane],
+  cursors: [Cursor],
 ) {
   require Int.min_value() <= class <= Int.max_value()
-  require lanes.has(Lane { class, line: none })
+  require archive.is_awaited(stream, Lane { class, line: none }, span, cursors)
   require every (_, correction) in corrections.all {
-    lane = Lane { class, line: correction.line }
-    archive.is_idle(stream, lane, span) or lanes.has(lane)
+    archive.is_awaited(stream, Lane { class, line: correction.line }, span, cursors)
   }
 
   claim every record: Placed {
     if archive.is_wanted(stream, corrections, span, record)
         and class_of(record.stored.header.timing) == class {
-      any lane in lanes { lane.has(record) }
+      any cursor in cursors { cursor.awaits(record) }
     }
   } by {
     applied =
