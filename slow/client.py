@@ -48,8 +48,8 @@ def add_station(api, code):
     return f"{api}/stations/{code}", json.loads(fetch(f"{api}/keys", {"holder": {"station": code}}))["key"]
 
 
-def upload(station, key, quality, stamps, sample_count):
-    for first in range(0, len(stamps), RECORDS):
+def upload(station, key, quality, stamps, sample_count, per_file=RECORDS):
+    for first in range(0, len(stamps), per_file):
         records = [
             {
                 "channel": "HHZ",
@@ -58,7 +58,7 @@ def upload(station, key, quality, stamps, sample_count):
                 "rate": 100,
                 "payload": base64.b64encode((first + i).to_bytes(16, "big")).decode(),
             }
-            for i, stamp in enumerate(stamps[first : first + RECORDS])
+            for i, stamp in enumerate(stamps[first : first + per_file])
         ]
         fetch(f"{station}/files", {"quality": quality, "records": records}, key)
 
