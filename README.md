@@ -75,9 +75,10 @@ Take a backup first, since the earlier release refuses the data afterward. Data 
 or revisions opens as it is. Its files keep their ids, and have revision 0.
 
 If it's from before `overlaps_own_file`, the first start works out that field for the stored files
-before it listens. That takes about 6 s for each million records, and longer for a channel with tens of
-millions. If it's interrupted, it begins again at the next start. If the disk is full or a table is
-damaged, the server doesn't start.
+before it listens. That takes about 1 s for each million records, or 5 s if they overlap. A stuck clock's
+pile takes longer: 30 s for a million, and four times that for twice as many. It holds only 50,000 records
+at once, so `STET_MEMORY=128M` is enough for millions. If it's interrupted, it begins again at the next
+start. If the disk is full or a table is damaged, the server doesn't start.
 
 ## Routes
 Send a key or a technician's token as a bearer token. Technicians may also do what researchers may.
@@ -254,3 +255,7 @@ Only tested, in other ways:
 - That different files get different ids, the size of a page, and what counts toward a quota.
 - That the pages of a long window read each record only a few times, whatever the corrections.
 - That a page fits in memory however many records overlap it, apart from the piles above.
+
+The gate doesn't run the two scripts in slow/, which take minutes. Run them after `stet build`.
+slow/long_windows.py times windows of millions of records with and without corrections, and
+slow/upgrade.py starts on an earlier release's data under the memory limit that it was stored with.

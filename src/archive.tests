@@ -270,7 +270,7 @@ fn draw_record(edit rng: random.Rng) -> SourceRecord {
   SourceRecord {
     channel: if rng.chance(0.8) { "HHZ" } else { "HHZ2" },
     timing: Timing {
-      start: rng.below(4) * spans.second,
+      start: (if rng.chance(0.7) { rng.below(4) } else { rng.below(30) }) * spans.second,
       sample_count: if rng.chance(0.8) { 1 } else { 12 },
       rate: if rng.chance(0.8) { 1 } else { 10 },
     },
@@ -278,7 +278,7 @@ fn draw_record(edit rng: random.Rng) -> SourceRecord {
   }
 }
 
-test "old files get the marks that new ones do, in any number of shares" (seed: u64) {
+test "old files get the marks that new ones do, from passes that hold few records" (seed: u64) {
   var rng = random.new(seed), fresh = Archive()
   for _ in 0..8 {
     records = List.filled_by(rng.between(1, 6), _ => draw_record(edit rng))
@@ -292,11 +292,14 @@ test "old files get the marks that new ones do, in any number of shares" (seed: 
     if rng.chance(0.8) { upgraded.marks.remove(key) }
   }
 
-  count = rng.between(1, 4)
+  max_records = rng.between(1, 20)
   for (station, channel) in fresh.channels.all().keys() {
-    for index in 0..count {
-      found = upgraded.find_overlaps(Stream { station, channel }, Share { index, count })
+    var pass = Pass {}
+    loop {
+      (found, next) = upgraded.find_overlaps(Stream { station, channel }, pass, max_records)
+      expect found.size <= max_records or found.all(record => record.file == found[0].file)
       upgraded.mark(Stream { station, channel }, found)
+      pass = next else break
     }
   }
 

@@ -1,32 +1,84 @@
 // Works out the marks of the files that were stored before there were any.
 part of archive
 
-// The tables are in order of time, so a file's records can be anywhere among their channel's. To
-// keep within memory, each pass over the channel gathers only one share of its files.
-pub data Share { index: Int, count: Int } where 0 <= index < count
+// To keep within memory, a channel is taken a stretch of time at once. Two records that overlap
+// share a moment, so some stretch has both. A stuck clock can put any number of records in one, so
+// that may take several passes, which go through its files in order of id.
+pub data Pass { start: Int = spans.earliest, first_file: FileId = [0; 32] }
 
-fn Share.has(self, file: FileId) -> Bool {
-  (file.be32(0) else panic("an id has 32 bytes")) % @count == @index
-}
-
-// The channel's records that overlap their own file, of those in one share of its files.
-pub fn Archive.find_overlaps(self, stream: Stream, share: Share) -> List<Record> {
-  var files = Map<FileId, List<Record>>()
-  for row in @headers.all().under((stream.station, stream.channel)) {
-    (_, _, _, _, file, position) = row.key()
-    if share.has(file) {
-      files.get_or_insert(file, []).push(Record { file, position, header: row.value() })
+// Returns the records that one pass finds to overlap their own file, and the channel's next pass.
+// It holds at most `max_records` at once, unless they're all of one file.
+pub fn Archive.find_overlaps(
+  self,
+  stream: Stream,
+  pass: Pass,
+  max_records: Int,
+) -> (List<Record>, Pass?) {
+  stretch = @stretch_from(stream, pass.start, max_records / 2)
+  var batch = Batch { first_file: pass.first_file }
+  for class in length_classes {
+    rows = @headers.all().under((stream.station, stream.channel, class))
+    for row in rows.from(keys_at(stream, class, stretch.start - class)) {
+      (_, _, _, stamp, file, position) = row.key()
+      if stamp >= stretch.end { break }
+      if batch.takes(file) {
+        batch.add(Record { file, position, header: row.value() }, max_records)
+      }
     }
   }
 
   var found = List<Record>()
-  for _, records in files {
+  for _, records in batch.files {
     for i, is_overlapped in overlaps.in_file(@for_comparing(stream, records)) {
       if is_overlapped { found.push(records[i]) }
     }
   }
 
-  found
+  if batch.left_from is some(first_file) { return (found, Pass { ..pass, first_file }) }
+  (found, if stretch.end < spans.latest { Pass { start: stretch.end } } else { none })
+}
+
+// The time until about `count` records of one class have started. It goes on for as long as they
+// can last, so that a pile isn't split among many stretches, each of which would read all of it.
+fn Archive.stretch_from(self, stream: Stream, start: Int, count: Int) -> Span {
+  var end = spans.latest
+  for class in length_classes {
+    var started = 0
+    rows = @headers.all().under((stream.station, stream.channel, class))
+    for row in rows.from(keys_at(stream, class, start)) {
+      stamp = row.key().3
+      if end - stamp <= class { break }
+      started += 1
+      if started >= count { end = stamp + class }
+    }
+  }
+
+  Span { start, end }
+}
+
+// The records of the files from `first_file` on. Those from `left_from` on didn't fit.
+type Batch {
+  first_file: FileId,
+  left_from: FileId? = none,
+  files: Map<FileId, List<Record>> = Map(),
+  record_count: Int = 0,
+}
+
+fn Batch.takes(self, file: FileId) -> Bool {
+  @first_file <= file and not (@left_from is some(first_left) and first_left <= file)
+}
+
+// Once there are too many records, this leaves the later half of the files for another pass.
+fn Batch.add(edit self, record: Record, max_records: Int) {
+  @files.get_or_insert(record.file, []).push(record)
+  @record_count += 1
+  while @record_count > max_records and @files.size > 1 {
+    ids = @files.keys().sorted()
+    @left_from = ids[ids.size / 2]
+    for id in ids[ids.size / 2..] {
+      @record_count -= (@files.swap_remove(id) else panic("it's one of the keys")).size
+    }
+  }
 }
 
 // A payload only tells apart records with the same times, so the others' are left unread.

@@ -1,10 +1,11 @@
 // Brings the data that an earlier release stored up to date, before any request is served.
 import server/rules
 import server/store
-import ./archive { Share, Stream }
+import ./archive { Pass, Stream }
 import ./state { database }
 
-const records_per_pass = 500_000
+// A pass then takes about as much memory as a page of a window.
+const records_per_pass = 50_000
 const marks_per_change = 10_000
 
 // Marks the records that overlap their own file. It's safe to run again after a crash, and does
@@ -16,24 +17,28 @@ pub fn mark_old_files() {
   var cursor = ""
   loop {
     page = store.read_state(database.state(), state => {
-      state.archive.channels.all().page(cursor, 1, ((station, channel), summary) => {
-        (Stream { station, channel }, summary.record_count.ceil_div(records_per_pass))
-      })
+      state.archive.channels.all()
+        .page(cursor, 1, ((station, channel), _) => Stream { station, channel })
     })
 
-    for (stream, count) in page.items {
-      for index in 0..count { mark_share(stream, Share { index, count }) }
-    }
-
+    for stream in page.items { mark_channel(stream) }
     cursor = page.next else break
   }
 
   database.change(rules.no_caller(), (state, _) => state.archive.finish_upgrade())
 }
 
-fn mark_share(stream: Stream, share: Share) {
-  found = store.read_state(database.state(), state => state.archive.find_overlaps(stream, share))
-  for records in found.chunks(marks_per_change) {
-    database.change(rules.no_caller(), (state, _) => state.archive.mark(stream, records))
+fn mark_channel(stream: Stream) {
+  var pass = Pass {}
+  loop {
+    (found, next) = store.read_state(database.state(), state => {
+      state.archive.find_overlaps(stream, pass, records_per_pass)
+    })
+
+    for records in found.chunks(marks_per_change) {
+      database.change(rules.no_caller(), (state, _) => state.archive.mark(stream, records))
+    }
+
+    pass = next else break
   }
 }
