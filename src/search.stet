@@ -220,10 +220,10 @@ fn Archive.walk(
     prove key.0 == stream.station and key.1 == stream.channel and key.2 == lane.class
     if stamp >= stamps.end { break }
 
-    // The lead may grow with what the lane has read, so turns are few and little is read in vain.
+    // A lead may double what the lane has read, so turns are few and at most half is read in vain.
     // The next turn reads all of this stamp's rows, even if this one has had some of them.
     start = lane.start_of(stamp)
-    if lead >= min_lead + read_inside / 4 and stamp > cursor.stamp {
+    if lead >= min_lead + read_inside / 2 and stamp > cursor.stamp {
       return (span, Cursor { lane, stamp, start, read_inside, started_inside })
     }
 
