@@ -1,15 +1,7 @@
 # Notes
 
 ## Open questions about the spec
-- **May a window spend time on `reviewed` records that a correction leaves behind?** It does, which rule 17 doesn't strictly allow. If a correction brings a period from elsewhere into the window, the `reviewed` records stamped in that period are passed over, at about 0.7 s a million for the whole window. Records aren't stored by quality, so avoiding that takes an index, which would slow every upload and need another upgrade of the data.
-- **Does a run end if another file's record lies between two of one file that overlap?** No. It ends only where it passes straight from one of them to the other. A better record that covers their overlap supplies the samples there, and its seams are between different files.
-- **What is a file's format?** The spec names only a record's fields. A file is JSON, with payloads in base64.
-- **Who says what a source's quality is?** The station does, once for each file: `live`, `card` or `reviewed`. The spec has only the first two. The third lets a corrected copy replace a bad card.
-- **Which of two sources of equal quality and revision is better?** The one with the longer continuous run, so that a window has few seams.
-- **Is a record flagged if only part of it is in a flagged period?** Yes, all of it, since it has only one time stamp.
-- **Who may read?** The spec doesn't say that the data is public, so researchers need a key.
-- **Can a file be taken back?** No. The spec has no deletion, so a wrong file can only be outranked, flagged or moved by a correction.
-- **How exactly is a moment "covered once" after trimming?** To the nanosecond by the segments, and to within half a sample by the samples that each keeps.
+None.
 
 ## Rules that must always hold
 1. Every moment of the window that I get is covered once or reported as a gap.
@@ -27,10 +19,12 @@
 13. No two corrections of a station have periods that overlap.
 14. At equal quality, I never get a lower revision where a higher one could be served, whichever arrived first.
 15. A file that's sent without a revision keeps the id that it had before there were revisions.
-16. A run never passes between two records of one file that overlap by half a sample or more, at the times that I'm given.
-17. Following `next` through a window takes time in line with the records that are stamped in it or moved into it, whatever the corrections. A stuck clock's piles may be slower.
+16. A run never passes straight from one record to another of its file, if the two overlap by half a sample or more at the times that I'm given. It may go on where another file's samples lie between them.
+17. Following `next` through a window takes time in line with the records that are stamped in it or moved into it, and the `reviewed` ones that are stamped in a period that a correction brings into it. A stuck clock's piles may be slower.
 
 ## Other rules that a user would notice
+- A file is JSON, and its station says what its quality is. It can't be taken back, but only outranked, flagged or moved by a correction.
+- A flag on any part of a record flags all of it, since a record has only one time stamp.
 - A station's or a channel's code has 1 to 32 of A-Z, 0-9, `.`, `-` and `_`, and starts with a letter or a digit.
 - Records, windows and the periods of flags and corrections lie within the years 1950 to 2199. Times are kept to the nanosecond, and finer digits are dropped.
 - There are no leap seconds: 23:59:60 is read as the next day's first second.
