@@ -1060,3 +1060,75 @@ test "no sequence of requests breaks a rule or panics" (seed: request_search.See
   set_time_limit(5m)
   request_search.run(with_server, seed, set_up_station)
 }
+
+test "a window ignores a parameter that it doesn't know, and refuses one that's given twice"
+    with scenarios {
+  with_server(() => {
+    expect upload(new_station("WEL"), fast_card([("00", "a")])).status() == 201
+    expect correct("00", "10", 2).status() == 201
+
+    misspelt = technician().get("{window_path("00", "12")}&corected=false")
+    expect misspelt.status() == 200
+    expect segments_of(misspelt) == ["00-02 no_data", "02-12 a skip 0 keep 1000"]
+
+    repeated = technician().get("{window_path("00", "12")}&corrected=false&corrected=true")
+    expect repeated.status() == 400 and repeated.text_at("field") == "corrected"
+  })
+}
+
+test "a file is the same however its times are spelled" with scenarios {
+  with_server(() => {
+    wel = new_station("WEL")
+    body = fast_card([("00", "a")])
+    first = upload(wel, body)
+    expect first.status() == 201
+
+    spellings: List<Text> = [
+      "2025-12-31T23:59:60Z", "2026-01-01T13:00:00+13:00", "2026-01-01T00:00:00.0000000009Z",
+    ]
+    for spelling in spellings {
+      again = upload(wel, body.replace(at("00"), spelling))
+      expect again.status() == 200 and again.text_at("id") == first.text_at("id")
+    }
+  })
+}
+
+test "a flag's reason has 1 to 500 bytes" with scenarios {
+  with_server(() => {
+    _ = new_station("WEL")
+    (path, longest) = ("/stations/WEL/clock-flags", "é".repeat(250))
+    expect technician().post(path, flag("00", "01").replace("no GPS lock", longest)).status() == 201
+    for reason in ["{longest}a", ""] {
+      refused = technician().post(path, flag("00", "01").replace("no GPS lock", reason))
+      expect refused.status() == 400 and refused.text_at("field") == "reason"
+    }
+  })
+}
+
+test "a page of the list of flags has a limit of 1 to 1,000" with scenarios {
+  with_server(() => {
+    _ = new_station("WEL")
+    expect technician().get("/stations/WEL/clock-flags?limit=1000").status() == 200
+    for limit in [0, 1_001] {
+      refused = technician().get("/stations/WEL/clock-flags?limit={limit}")
+      expect refused.status() == 400 and refused.text_at("field") == "limit"
+    }
+  })
+}
+
+test "a key outlasts the technician who issued it, until another revokes it" with scenarios {
+  with_server(() => {
+    expect technician().post("/stations", `{"code":"WEL"}`).status() == 201
+    issued = issue_key("station", "WEL")
+    start(["TECHNICIANS=uma:another-technicians-token"])
+    (wel, uma) =
+      (with_key("WEL", issued.text_at("key")), with_key("uma", "another-technicians-token"))
+
+    expect technician().get("/keys").status() == 401
+    expect upload(wel, fast_card([("00", "a")])).status() == 201
+    expect uma.get("/keys").text_at("items.0.issued_by") == "tess"
+
+    expect uma.delete("/keys/{issued.text_at("id")}").status() == 204
+    expect upload(wel, fast_card([("10", "b")])).status() == 401
+  })
+}

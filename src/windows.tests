@@ -545,3 +545,58 @@ test "a run ends where a correction for drift cuts samples from a long record" {
   correct(edit state, "a", 0, 7_200, 0, -0.72)
   expect runs_of(ask(state, 0, 7_199.64)) == [(moment(0), 359_964), (moment(3_599.64), 360_000)]
 }
+
+// Each segment's `skip` and `keep`, unless it's a gap.
+fn trims_of(reply: WindowJson) -> List<(Int, Int)> {
+  reply.segments.filter_map(segment => {
+    :samples(samples) = segment else return none
+    (samples.skip, samples.keep)
+  })
+}
+
+test "a step back between two files gets no mark, and a flag there withholds both copies" {
+  records = records_at([0, 10, 15], 1_000)
+  var state = state_with(:card, records[..2])
+  add_file(edit state, :card, records[2..])
+  reply = ask(state, 0, 25)
+  expect covers_of(reply) == ["card to 10", "card to 20", "card to 25"]
+  expect trims_of(reply) == [(0, 1_000), (0, 1_000), (500, 500)]
+  expect runs_of(reply) == [(moment(0), 2_500)]
+  expect marks_of(reply) == [(0, false), (1, false), (0, false)]
+
+  set_flag(edit state, 16, 17)
+  expect covers_of(ask(state, 0, 25)) == ["card to 10", "clock_fault to 25"]
+  expect trims_of(ask(state, 0, 25)) == [(0, 1_000)]
+}
+
+test "a revision can't mend a wrong time" {
+  records = records_at([100, 0], 1_000)
+  var state = state_with(:card, records[..1])
+  add_file(edit state, :card, records[1..], revision: 1)
+  reply = ask(state, 0, 110)
+  expect covers_of(reply) == ["card to 10", "no_data to 100", "card to 110"]
+  expect trims_of(reply) == [(0, 1_000), (0, 1_000)]
+  expect reply.records.map(it => it.revision) == [1, 0]
+}
+
+test "a run goes on across a splice if another file's sample lies between its two sides" {
+  var state = state_with(:card, records_at([0, 10], 1_000))
+  correct(edit state, "a", 10, 20, -5)
+  add_file(edit state, :reviewed, records_at([5], 1))
+  reply = ask(state, 0, 15)
+  expect covers_of(reply) == ["card to 5", "reviewed to 5.01", "card to 15"]
+  expect starts_of(reply) == ["0 by none", "5 by none", "5 by a"]
+  expect trims_of(reply) == [(0, 500), (0, 1), (1, 999)]
+  expect runs_of(reply) == [(moment(0), 1_500)]
+}
+
+test "a better source wins even where it keeps no sample" {
+  var state = state_with(:live, records_at([0], 1_000))
+  timing = Timing { start: new_year, sample_count: 1, rate: 0.1 }
+  add_file(edit state, :card, [SourceRecord { channel: "HHZ", timing, payload: [1] }])
+
+  (short, whole) = (ask(state, 0, 4), ask(state, 0, 10))
+  expect covers_of(short) == ["card to 4"] and trims_of(short) == [(0, 0)] and short.runs.is_empty()
+  expect covers_of(whole) == ["card to 10"] and trims_of(whole) == [(0, 1)]
+  expect runs_of(whole) == [(moment(0), 1)]
+}
