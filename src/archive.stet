@@ -4,6 +4,7 @@ part search, lanes, crowds, old_files, proofs/archive, proofs/lanes
 import server/store
 import ./offsets { OffsetLine }
 import ./overlaps
+import ./page_ends { DraftPage, LaneShare, is_start_of }
 import ./placement { Corrections }
 import ./ranks { Rank }
 import ./runs

@@ -12,20 +12,22 @@ pub spec fn Placed.outranks_through(self, other: Placed, span: Span) -> Bool {
   @lasts_through(span) and other.lasts_through(span) and not other.rank().is_above(@rank())
 }
 
-// Shortens the window until at most `max_records` end inside it, and drops the records that make no
-// difference to what's left. Returns that span.
-fn BestCopies.thin(edit self, window: Span, flagged: [Span], max_records: Int) -> Span {
-  claim result.start == window.start and result.end <= window.end
+// Cuts the page short if the crowd calls for that, and drops the records that make no difference to
+// what's left.
+fn BestCopies.thin(edit self, edit page: DraftPage, flagged: [Span]) {
+  claim is_start_of(page.span, old page.span)
   claim every key, kept in @best { (old @best).get(key) == kept }
   claim every record: Placed {
-    if (old self).accounts_for(record, window, flagged) { @accounts_for(record, result, flagged) }
+    if (old self).accounts_for(record, old page.span, flagged) {
+      @accounts_for(record, page.span, flagged)
+    }
   }
 
   records = @best.values()
-  ends = records.map(it => it.span().end).filter(end => window.start < end < window.end).sorted()
-  shorter = Span { start: window.start, end: ends.get(max_records) else window.end }
-  span = limit_starts(shorter, records, max_records)
+  page.limit_ends(records)
+  page.limit_starts(records)
 
+  span = page.span
   lasting = records.filter(it => it.lasts_through(span))
   (needed, witnesses) = (leaders(lasting, flagged), flag_witnesses(lasting))
   @best.retain((_, record) => {
@@ -48,17 +50,8 @@ fn BestCopies.thin(edit self, window: Span, flagged: [Span], max_records: Int) -
     }
   }
 
-  span
-}
-
-// Shortens the span until fewer than `max_records` start inside it. A walk sees to that for its own
-// lane, but corrections can bring records from thousands of lanes.
-fn limit_starts(span: Span, records: [Placed], max_records: Int) -> Span {
-  claim result.start == span.start and result.end <= span.end
-
-  if not records.any(it => it.has_moved()) { return span }
-  starts = records.map(it => Int(it.start)).filter(start => span.start < start < span.end).sorted()
-  Span { start: span.start, end: starts.get(max_records - 1) else span.end }
+  // Thinning may free nothing, so it waits until there are twice as many.
+  @room = 2 * max(page.max_records, @best.size)
 }
 
 // The best record with a flag and the best without. The first to start and the last to end stay

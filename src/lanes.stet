@@ -54,7 +54,13 @@ fn Lane.stamps_near(self, span: Span) -> Span? {
 
 // How far a search has got along a lane. The rows from `stamp` on are still to be read, and the
 // lane puts none of them before `start`. The counts are of rows that it has put inside the window.
-data Cursor { lane: Lane, stamp: Int, start: Int, read_inside: Int = 0, started_inside: Int = 0 }
+data Cursor {
+  lane: Lane,
+  stamp: Int,
+  start: Int,
+  read_inside: Int = 0,
+  share: LaneShare = LaneShare(),
+}
 
 fn Lane.cursor_at(self, stamp: Int) -> Cursor {
   Cursor { lane: self, stamp, start: @start_of(stamp) }

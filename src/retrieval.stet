@@ -7,14 +7,12 @@ import ./clock_corrections
 import ./clock_flags { Flag }
 import ./holes
 import ./offsets { OffsetLine }
+import ./page_ends { PageLimits }
 import ./placement { Corrections }
 import ./selection { ClockPolicy, Selection }
 import ./spans { Span }
 import ./state { State }
 import ./timeline { Segment }
-
-// Roughly how many records a page looks at, and how many bytes of payloads it may have.
-pub data PageLimits { records: Int = 10_000, payload_bytes: Int = 16 << 20 }
 
 pub data WindowPage {
   span: Span,  // The start of the window, or all of it.
@@ -187,10 +185,8 @@ pub fn first_page(
   prove every record in found.records { policy.is_flagged(record) == record.is_touched_by(flagged) }
 
   var span = found.span, chosen = selection.select(span, found.records, policy)
-  if first_over_budget(chosen, limits.payload_bytes) is some(end) {
-    // The page only gets shorter, since it ends where one of its segments started.
-    proof timeline.stay_inside(chosen.segments, span.start, span.end)
-    span = Span { start: span.start, end }
+  if page_ends.limit_payloads(span, chosen, limits.payload_bytes) is some(shorter) {
+    span = shorter
     chosen = selection.select(span, chosen.records, policy)
   }
 
@@ -259,24 +255,6 @@ fn reach_of(span: Span, records: [Placed]) -> Span {
   var reach = span
   for record in records { reach = reach.hull(record.stored.span()) }
   reach
-}
-
-// The start of the first segment whose record doesn't fit. The first record always does.
-fn first_over_budget(chosen: Selection, max_bytes: Int) -> Int? {
-  claim if result is some(start) {
-    any segment in chosen.segments { segment.span.start == start }
-  }
-
-  var counted = Set<Int>(), bytes = 0
-  for segment in chosen.segments {
-    :record(index) = segment.cover else continue
-    if counted.has(index) { continue }
-    bytes += chosen.records[index].stored.header.payload_size
-    if bytes > max_bytes and not counted.is_empty() { return segment.span.start }
-    counted.add(index)
-  }
-
-  none
 }
 
 // Where one segment of a page meets the next, their samples are at most half a sample out.

@@ -34,7 +34,7 @@ fn all_pages(
 }
 
 // Where the pages of the first minute end, in seconds, if it has ten records of a second each.
-fn page_ends(limits: PageLimits) -> List<Int> {
+fn ends_of_pages(limits: PageLimits) -> List<Int> {
   var state = State {}
   timings = List.filled_by(10, i => Timing { start: i * second, sample_count: 1, rate: 1 })
   add_file(edit state, :live, timings)
@@ -43,13 +43,14 @@ fn page_ends(limits: PageLimits) -> List<Int> {
 }
 
 test "a page ends where a record starts, once it has its share of records or of bytes" {
-  expect page_ends(PageLimits {}) == [60]
-  expect page_ends(PageLimits { records: 4 }) == [4, 8, 60]
-  expect page_ends(PageLimits { payload_bytes: 9 }) == [3, 6, 9, 60]
+  expect ends_of_pages(PageLimits {}) == [60]
+  expect ends_of_pages(PageLimits { records: 4 }) == [4, 8, 60]
+  expect ends_of_pages(PageLimits { payload_bytes: 9 }) == [3, 6, 9, 60]
 }
 
 test "a page makes progress even if one record is over its limits" {
-  expect page_ends(PageLimits { records: 1, payload_bytes: 1 }) == [1, 2, 3, 4, 5, 6, 7, 8, 9, 60]
+  expect ends_of_pages(PageLimits { records: 1, payload_bytes: 1 })
+    == [1, 2, 3, 4, 5, 6, 7, 8, 9, 60]
 }
 
 test "the records of a stuck clock don't pile up in a page" {

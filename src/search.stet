@@ -50,8 +50,8 @@ pub spec fn Archive.is_searched(
 }
 
 // Finds the records that overlap the window once they're corrected, or come within half a sample of
-// it. If more than about `max_records` start or end inside it, this returns a shorter span with the
-// same start. `flagged` has all of the periods when the station's clock was wrong.
+// it. Returns a shorter span with the same start if page_ends.stet says that the page has to end.
+// `flagged` has all of the periods when the station's clock was wrong.
 pub fn Archive.search(
   self,
   stream: Stream,
@@ -66,38 +66,35 @@ pub fn Archive.search(
     every record in result.records { @offers(stream, corrections, record) }
   }
 
-  query = Query { stream, corrections, flagged, max_records }
-  var copies = BestCopies {}, effort = Effort { room: 2 * max_records }, span = window
+  query = Query { stream, corrections, flagged }
+  var page = DraftPage(window, max_records), copies = BestCopies { room: 2 * max_records }
+  var rows_read = 0
 
   // The lane that's furthest behind always goes next. So none is read far past where the page turns
   // out to end, only to be read again for the next page.
   var cursors = Heap.of(@cursors_near(stream, corrections, window), (a, b) => a.is_behind(b))
   while cursors.pop((a, b) => a.is_behind(b)) is some(cursor) {
-    invariant span.start == window.start and span.end <= window.end
+    invariant is_start_of(page.span, window)
     invariant if @is_valid() { @offers_all(query, copies) }
     invariant every placed: Placed {
-      if @is_wanted(stream, corrections, span, placed) {
-        copies.accounts_for(placed, span, flagged)
+      if @is_wanted(stream, corrections, page.span, placed) {
+        copies.accounts_for(placed, page.span, flagged)
           or any it in cursors.items() { it.awaits(placed) }
       }
     }
 
-    others_from = cursors.peek()?.start else span.end
-    (shorter, rest) = @walk(query, cursor, others_from, span, edit copies, edit effort)
-    span = shorter
+    others_from = cursors.peek()?.start else page.span.end
+    rest = @walk(query, cursor, others_from, edit page, edit copies, edit rows_read)
     if rest is some(next) { cursors.push(next, (a, b) => a.is_behind(b)) }
   }
 
   records = copies.best.values()
-  Found { span: limit_starts(span, records, max_records), records, rows_read: effort.rows_read }
+  page.limit_starts(records)
+  Found { span: page.span, records, rows_read }
 }
 
 // What stays the same throughout a search.
-data Query { stream: read Stream, corrections: read Corrections, flagged: [Span], max_records: Int }
-
-// What a search has spent, in all of its lanes. `room` is how many copies there may be before
-// they're thinned.
-data Effort { room: Int, rows_read: Int = 0, passed_over: Int = 0 }
+data Query { stream: read Stream, corrections: read Corrections, flagged: [Span] }
 
 // Records that are corrected to one time from different stamps may have different flags.
 type CopyKey = (Timing, Quality, Int)
@@ -105,7 +102,8 @@ type CopyKey = (Timing, Quality, Int)
 fn Placed.copy_key(self) -> CopyKey { (@stored.header.timing, @stored.header.quality, @start) }
 
 // Keeping only the best copy saves memory where a stuck clock has stamped days of records alike.
-type BestCopies { best: Map<CopyKey, Placed> = Map() }
+// `room` is how many there may be before they're thinned.
+type BestCopies { best: Map<CopyKey, Placed> = Map(), room: Int }
   claim every key, record in @best { key == record.copy_key() }
 
 spec fn BestCopies.has(self, record: Placed) -> Bool {
@@ -150,38 +148,34 @@ spec fn Archive.offers_all(self, query: Query, copies: BestCopies) -> Bool {
   every _, record in copies.best { @offers(query.stream, query.corrections, record) }
 }
 
-// For each record that a page may hold, how many it may pass over because they aren't in their
-// lane. Large payloads can end a page sooner, so this has to take less time than sending those.
-const passes_per_record = 4
-
 // About how many rows can be read in the time that it takes to find a lane's place again.
 const min_lead = 16
 
-// Gives a lane one turn, which ends once it's well ahead of `others_from`. Returns the start of the
-// window that there's room for, and where the lane's next turn begins, if it needs one.
+// Gives a lane one turn, which ends once it's well ahead of `others_from`. Returns where its next
+// turn begins, if it needs one.
 fn Archive.walk(
   self,
   query: Query,
   cursor: Cursor,
   others_from: Int,
-  window: Span,
+  edit page: DraftPage,
   edit copies: BestCopies,
-  edit effort: Effort,
-) -> (Span, Cursor?) {
-  claim result.0.start == window.start and result.0.end <= window.end
-  claim @has_walked(query, cursor, result.1, result.0, copies)
+  edit rows_read: Int,
+) -> Cursor? {
+  claim is_start_of(page.span, old page.span)
+  claim @has_walked(query, cursor, result, page.span, copies)
   claim every record: Placed {
-    if (old copies).accounts_for(record, window, query.flagged) {
-      copies.accounts_for(record, result.0, query.flagged)
+    if (old copies).accounts_for(record, old page.span, query.flagged) {
+      copies.accounts_for(record, page.span, query.flagged)
     }
   }
 
   claim if @is_valid() and @offers_all(query, old copies) { @offers_all(query, copies) }
 
-  Query { stream, corrections, flagged, max_records } = query
-  lane = cursor.lane
-  stamps = lane.stamps_near(window) else return (window, none)
-  if stamps.end <= cursor.stamp { return (window, none) }
+  Query { stream, corrections, flagged } = query
+  (lane, window) = (cursor.lane, page.span)
+  stamps = lane.stamps_near(window) else return none
+  if stamps.end <= cursor.stamp { return none }
   rows = @headers.all()
     .under((stream.station, stream.channel, lane.class))
     .from(keys_at(stream, lane.class, cursor.stamp))
@@ -196,25 +190,24 @@ fn Archive.walk(
     later_key_follows(stream, lane.class, cursor.stamp, key_of(stream, placed.stored))
   }
 
-  var span = window, lead = 0
-  var read_inside = cursor.read_inside, started_inside = cursor.started_inside
+  var lead = 0, read_inside = cursor.read_inside, share = cursor.share
   for row in rows {
-    invariant span.start == window.start and span.end <= window.end
+    invariant is_start_of(page.span, window)
     invariant every record: Placed {
       if (old copies).accounts_for(record, window, flagged) {
-        copies.accounts_for(record, span, flagged)
+        copies.accounts_for(record, page.span, flagged)
       }
     }
 
     invariant if @is_valid() and @offers_all(query, old copies) { @offers_all(query, copies) }
     invariant every placed: Placed {
-      if @is_wanted(stream, corrections, span, placed) and cursor.awaits(placed) {
-        copies.accounts_for(placed, span, flagged)
+      if @is_wanted(stream, corrections, page.span, placed) and cursor.awaits(placed) {
+        copies.accounts_for(placed, page.span, flagged)
           or _rest.rows_left().has(key_of(stream, placed.stored))
       }
     }
 
-    effort.rows_read += 1
+    rows_read += 1
     key = row.key()
     (_, _, _, stamp, file, position) = key
     prove key.0 == stream.station and key.1 == stream.channel and key.2 == lane.class
@@ -224,27 +217,19 @@ fn Archive.walk(
     // The next turn reads all of this stamp's rows, even if this one has had some of them.
     start = lane.start_of(stamp)
     if lead >= min_lead + read_inside / 2 and stamp > cursor.stamp {
-      return (span, Cursor { lane, stamp, start, read_inside, started_inside })
+      return Cursor { lane, stamp, start, read_inside, share }
     }
 
     record = corrections.place(Record { file, position, header: row.value() })
     is_in_lane = record.start == start
-    if span.start < start < span.end {
+    if page.has_inside(start) {
       read_inside += 1
       if start > others_from { lead += 1 }
-      if is_in_lane { started_inside += 1 } else { effort.passed_over += 1 }
-
-      // The next page looks back by the lane's class, so ending sooner than that would save
-      // nothing.
-      has_passed_enough =
-        effort.passed_over >= passes_per_record * max_records and start - span.start > lane.class
-      if started_inside >= max_records or has_passed_enough {
-        span = Span { start: span.start, end: start }
-      }
     }
 
-    if start >= span.end + lane.slack() {
-      prove @has_walked(query, cursor, none, span, copies)
+    page.count_row(edit share, lane.class, start, is_in_lane)
+    if start >= page.span.end + lane.slack() {
+      prove @has_walked(query, cursor, none, page.span, copies)
       break
     }
 
@@ -258,40 +243,34 @@ fn Archive.walk(
       }
     }
 
-    if is_in_lane { span = copies.admit(record, span, query, edit effort.room) }
+    if is_in_lane { copies.admit(record, edit page, flagged) }
   }
 
-  (span, none)
+  none
 }
 
-// Adds the record if it's near the window, and returns the start of the window that there's room
-// for.
-fn BestCopies.admit(edit self, record: Placed, window: Span, query: Query, edit room: Int) -> Span {
-  claim result.start == window.start and result.end <= window.end
+// Adds the record if it's near the page, and thins the copies if there's then no room for them.
+fn BestCopies.admit(edit self, record: Placed, edit page: DraftPage, flagged: [Span]) {
+  claim is_start_of(page.span, old page.span)
   claim every key, kept in @best { kept == record or (old @best).get(key) == kept }
-  claim @accounts_for(record, result, query.flagged)
+  claim @accounts_for(record, page.span, flagged)
   claim every other: Placed {
-    if (old self).accounts_for(other, window, query.flagged) {
-      @accounts_for(other, result, query.flagged)
+    if (old self).accounts_for(other, old page.span, flagged) {
+      @accounts_for(other, page.span, flagged)
     }
   }
 
-  if record.timing().span_with_slack().overlaps(window) { @add(record) }
+  if record.timing().span_with_slack().overlaps(page.span) { @add(record) }
 
   // A better copy replaces whatever the one that it pushed out did.
   prove every earlier: Placed {
-    if (old self).accounts_for(earlier, window, query.flagged) {
-      @accounts_for(earlier, window, query.flagged)
+    if (old self).accounts_for(earlier, page.span, flagged) {
+      @accounts_for(earlier, page.span, flagged)
     }
   }
 
-  prove @accounts_for(record, window, query.flagged)
-  if @best.size <= room { return window }
-
-  // Thinning may free nothing, so it waits until there are twice as many.
-  span = @thin(window, query.flagged, query.max_records)
-  room = 2 * max(query.max_records, @best.size)
-  span
+  prove @accounts_for(record, page.span, flagged)
+  if @best.size > @room { @thin(edit page, flagged) }
 }
 
 fn keys_at(stream: Stream, class: Int, start: Int) -> store.Prefix<RecordKey> {

@@ -12,7 +12,8 @@ import ./clock_corrections { CorrectionJson }
 import ./clock_flags { Flag, FlagJson }
 import ./codes { Code }
 import ./holes
-import ./retrieval { PageLimits, WindowPage }
+import ./page_ends { PageLimits }
+import ./retrieval { WindowPage }
 import ./runs { Run }
 import ./selection
 import ./sources { Payload, Quality, Revision }
