@@ -1,5 +1,5 @@
 // The stored records. Only this module can edit the tables, and it never removes anything.
-part search, lanes, crowds, old_files, proofs/archive, proofs/lanes
+part search, lanes, turns, crowds, old_files, proofs/archive, proofs/lanes, proofs/search
 
 import server/store
 import ./offsets { OffsetLine }

@@ -1,5 +1,66 @@
-// Thins out the records that a bad clock has piled up, so that a page of them fits in memory.
+// Holds the records that a search finds, and thins out those that a bad clock has piled up, so that
+// a page of them fits in memory.
 part of archive
+
+// Records that are corrected to one time from different stamps may have different flags.
+type CopyKey = (Timing, Quality, Int)
+
+fn Placed.copy_key(self) -> CopyKey { (@stored.header.timing, @stored.header.quality, @start) }
+
+// Keeping only the best copy saves memory where a stuck clock has stamped days of records alike.
+// `room` is how many there may be before they're thinned.
+type BestCopies { best: Map<CopyKey, Placed> = Map(), room: Int }
+  claim every key, record in @best { key == record.copy_key() }
+
+spec fn BestCopies.has(self, record: Placed) -> Bool {
+  @best.get(record.copy_key()) is some(kept) and kept.stands_in_for(record)
+}
+
+// Whether the record is here, or one that replaces it, unless it's too far from the span to matter.
+spec fn BestCopies.accounts_for(self, record: Placed, span: Span, flagged: [Span]) -> Bool {
+  not record.timing().span_with_slack().overlaps(span)
+    or any _, kept in @best { kept.replaces(record, span, flagged) }
+}
+
+// It accounts, in `span`, for each record that `before` did in `window`.
+spec fn BestCopies.still_accounts_for(
+  self,
+  before: BestCopies,
+  window: Span,
+  span: Span,
+  flagged: [Span],
+) -> Bool {
+  every record: Placed {
+    if before.accounts_for(record, window, flagged) { @accounts_for(record, span, flagged) }
+  }
+}
+
+fn BestCopies.add(edit self, record: Placed) {
+  claim @has(record)
+  claim every other: Placed {
+    if (old self).has(other) { @has(other) }
+  }
+
+  claim every key, kept in @best { kept == record or (old @best).get(key) == kept }
+
+  edit rival = @best.get_or_insert(record.copy_key(), record)
+  if record.rank().is_above(rival.rank()) { rival = record }
+}
+
+// Adds the record if it's near the page, and thins the copies if there's then no room for them.
+fn BestCopies.admit(edit self, record: Placed, edit page: DraftPage, flagged: [Span]) {
+  claim is_start_of(page.span, old page.span)
+  claim every key, kept in @best { kept == record or (old @best).get(key) == kept }
+  claim @accounts_for(record, page.span, flagged)
+  claim @still_accounts_for(old self, old page.span, page.span, flagged)
+
+  if record.timing().span_with_slack().overlaps(page.span) { @add(record) }
+
+  // A better copy replaces whatever the one that it pushed out did.
+  prove @still_accounts_for(old self, page.span, page.span, flagged)
+  prove @accounts_for(record, page.span, flagged)
+  if @best.size > @room { @thin(edit page, flagged) }
+}
 
 // Whether it covers the whole span, and starts so early that no jitter before it reaches that far.
 fn Placed.lasts_through(self, span: Span) -> Bool {
@@ -17,11 +78,7 @@ pub spec fn Placed.outranks_through(self, other: Placed, span: Span) -> Bool {
 fn BestCopies.thin(edit self, edit page: DraftPage, flagged: [Span]) {
   claim is_start_of(page.span, old page.span)
   claim every key, kept in @best { (old @best).get(key) == kept }
-  claim every record: Placed {
-    if (old self).accounts_for(record, old page.span, flagged) {
-      @accounts_for(record, page.span, flagged)
-    }
-  }
+  claim @still_accounts_for(old self, old page.span, page.span, flagged)
 
   records = @best.values()
   page.limit_ends(records)

@@ -52,26 +52,6 @@ fn Lane.stamps_near(self, span: Span) -> Span? {
   if start < end { Span { start, end } } else { none }
 }
 
-// How far a search has got along a lane. The rows from `stamp` on are still to be read, and the
-// lane puts none of them before `start`. The counts are of rows that it has put inside the window.
-data Cursor {
-  lane: Lane,
-  stamp: Int,
-  start: Int,
-  read_inside: Int = 0,
-  share: LaneShare = LaneShare(),
-}
-
-fn Lane.cursor_at(self, stamp: Int) -> Cursor {
-  Cursor { lane: self, stamp, start: @start_of(stamp) }
-}
-
-fn Cursor.is_behind(self, other: Cursor) -> Bool { @start < other.start }
-
-spec fn Cursor.awaits(self, record: Placed) -> Bool {
-  @lane.has(record) and @stamp <= record.stamp()
-}
-
 // A cursor for each lane that may have a record near the window.
 fn Archive.cursors_near(
   self,
@@ -157,15 +137,7 @@ fn Archive.cursors_in_class(
 fn Archive.next_stamp(self, stream: Stream, class: Int, from: Int) -> Int {
   claim @is_vacant(stream, class, from, result)
 
-  rows =
-    @headers.all().under((stream.station, stream.channel, class)).from(keys_at(stream, class, from))
-  prove every key: RecordKey {
-    if @is_key_from(stream, class, from, key) { rows.rows_left().has(key) }
-  } by {
-    later_key_follows(stream, class, from, key)
-  }
-
-  for row in rows {
+  for row in @rows_from(stream, class, from) {
     invariant every key: RecordKey {
       if @is_key_from(stream, class, from, key) { _rest.rows_left().has(key) }
     }

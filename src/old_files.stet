@@ -17,8 +17,7 @@ pub fn Archive.find_overlaps(
   stretch = @stretch_from(stream, pass.start, max_records / 2)
   var batch = Batch { first_file: pass.first_file }
   for class in length_classes {
-    rows = @headers.all().under((stream.station, stream.channel, class))
-    for row in rows.from(keys_at(stream, class, stretch.start - class)) {
+    for row in @rows_from(stream, class, stretch.start - class) {
       (_, _, _, stamp, file, position) = row.key()
       if stamp >= stretch.end { break }
       if batch.takes(file) {
@@ -44,8 +43,7 @@ fn Archive.stretch_from(self, stream: Stream, start: Int, count: Int) -> Span {
   var end = spans.latest
   for class in length_classes {
     var started = 0
-    rows = @headers.all().under((stream.station, stream.channel, class))
-    for row in rows.from(keys_at(stream, class, start)) {
+    for row in @rows_from(stream, class, start) {
       stamp = row.key().3
       if end - stamp <= class { break }
       started += 1
