@@ -114,28 +114,16 @@ spec fn RecordJson.shows(self, record: Placed, archive: Archive, stream: Stream)
     and archive.holds_mark(stream, record.stored) == @overlaps_own_file
 }
 
-spec fn RecordJson.is_copy_of(
-  self,
-  placed: Placed,
-  state: State,
-  stream: Stream,
-  corrected: Bool,
-) -> Bool {
-  retrieval.is_placed(state, stream, corrected, placed)
-    and @shows(placed, state.archive, stream)
-    and retrieval.names_correction(state, stream, corrected, @correction, placed.stored)
-    and @is_flagged == retrieval.has_flag(state, stream, placed)
+spec fn RecordJson.is_copy_of(self, placed: Placed, state: State, view: View) -> Bool {
+  retrieval.is_placed(state, view, placed)
+    and @shows(placed, state.archive, view.stream)
+    and retrieval.names_correction(state, view, @correction, placed.stored)
+    and @is_flagged == retrieval.has_flag(state, view, placed)
 }
 
-spec fn RecordJson.may_be_sent(
-  self,
-  state: State,
-  stream: Stream,
-  include_flagged: Bool,
-  corrected: Bool,
-) -> Bool {
-  (include_flagged or not @is_flagged)
-    and any placed: Placed { @is_copy_of(placed, state, stream, corrected) }
+spec fn RecordJson.may_be_sent(self, state: State, view: View) -> Bool {
+  (view.include_flagged or not @is_flagged)
+    and any placed: Placed { @is_copy_of(placed, state, view) }
 }
 
 spec fn RecordJson.has_true_mark(self, archive: Archive, stream: Stream) -> Bool {
@@ -182,15 +170,13 @@ spec fn is_best_stored(
   segment: SegmentJson,
   records: [RecordJson],
   state: State,
-  stream: Stream,
-  include_flagged: Bool,
-  corrected: Bool,
+  view: View,
 ) -> Bool {
   beats_all = every placed: Placed {
-    if retrieval.is_placed(state, stream, corrected, placed)
+    if retrieval.is_placed(state, view, placed)
         and placed.span().start < segment.end()
         and segment.start() < placed.span().end {
-      is_withheld = not include_flagged and retrieval.has_flag(state, stream, placed)
+      is_withheld = not view.include_flagged and retrieval.has_flag(state, view, placed)
       match segment {
         :samples(samples) => records.get(samples.record) is some(shown)
           and (is_withheld or shown.quality.grade >= placed.stored.header.quality.grade)
@@ -205,16 +191,16 @@ spec fn is_best_stored(
   is_fault = segment is :gap(gap) and gap.reason == :clock_fault
   beats_all
     and (not is_fault or every at in segment.start()..segment.end() {
-      not include_flagged and is_near_flagged(state, stream, corrected, at)
+      not view.include_flagged and is_near_flagged(state, view, at)
     })
 }
 
-spec fn is_near_flagged(state: State, stream: Stream, corrected: Bool, at: Int) -> Bool {
+spec fn is_near_flagged(state: State, view: View, at: Int) -> Bool {
   any placed: Placed {
     reach = placed.timing().span_with_slack()
-    retrieval.is_placed(state, stream, corrected, placed)
+    retrieval.is_placed(state, view, placed)
       and reach.start <= at < reach.end
-      and retrieval.has_flag(state, stream, placed)
+      and retrieval.has_flag(state, view, placed)
   }
 }
 
@@ -234,12 +220,11 @@ spec fn RecordJson.is_chosen_for(
   segment: Segment,
   page: WindowPage,
   archive: Archive,
-  stream: Stream,
 ) -> Bool {
   segment.cover is :record(index)
     and page.selection.records.get(index) is some(record)
-    and @shows(record, archive, stream)
-    and @is_flagged == page.policy.is_flagged(record)
+    and @shows(record, archive, page.view.stream)
+    and @is_flagged == page.is_flagged(record)
     and page.corrections.name(@correction, record.stored)
 }
 
@@ -249,56 +234,36 @@ spec fn SegmentJson.tells(
   segment: Segment,
   page: WindowPage,
   archive: Archive,
-  stream: Stream,
 ) -> Bool {
   @matches(segment, page.selection.records)
     and if self is :samples(samples) {
-      records.get(samples.record) is some(shown)
-        and shown.is_chosen_for(segment, page, archive, stream)
+      records.get(samples.record) is some(shown) and shown.is_chosen_for(segment, page, archive)
     } else {
       true
     }
 }
 
 // It has the page's segments, each naming the record that was chosen, and no other records.
-spec fn WindowJson.tells(self, page: WindowPage, archive: Archive, stream: Stream) -> Bool {
+spec fn WindowJson.tells(self, page: WindowPage, archive: Archive) -> Bool {
   chosen = page.segments
   nanos_of(@start) == page.span.start
     and nanos_of(@end) == page.span.end
     and @segments.size == chosen.size
-    and (every i, segment in @segments {
-      segment.tells(@records, chosen[i], page, archive, stream)
-    })
+    and (every i, segment in @segments { segment.tells(@records, chosen[i], page, archive) })
     and every shown in @records {
-      any segment in chosen { shown.is_chosen_for(segment, page, archive, stream) }
+      any segment in chosen { shown.is_chosen_for(segment, page, archive) }
     }
 }
 
-spec fn WindowJson.tells_a_page(
-  self,
-  state: State,
-  stream: Stream,
-  include_flagged: Bool,
-  corrected: Bool,
-) -> Bool {
-  any page: WindowPage {
-    @is_made_from(page, state, stream, include_flagged, corrected)
-  }
+spec fn WindowJson.tells_a_page(self, state: State, view: View) -> Bool {
+  any page: WindowPage { @is_made_from(page, state, view) }
 }
 
-spec fn WindowJson.is_made_from(
-  self,
-  page: WindowPage,
-  state: State,
-  stream: Stream,
-  include_flagged: Bool,
-  corrected: Bool,
-) -> Bool {
+spec fn WindowJson.is_made_from(self, page: WindowPage, state: State, view: View) -> Bool {
   opaque
 
-  page.is_drawn_from(state, stream)
+  page.is_drawn_from(state)
     and page.reports_holes()
-    and page.policy.include_flagged == include_flagged
-    and page.corrected == corrected
-    and @tells(page, state.archive, stream)
+    and page.view == view
+    and @tells(page, state.archive)
 }

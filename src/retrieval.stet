@@ -14,36 +14,40 @@ import ./spans { Span }
 import ./state { State }
 import ./timeline { Segment }
 
+// What a window asks for, apart from its time.
+pub data View { stream: Stream, include_flagged: Bool = false, corrected: Bool = true }
+
 pub data WindowPage {
+  view: View,
   span: Span,  // The start of the window, or all of it.
   selection: Selection,
-  segments: List<Segment>,  // The selection's, with gaps for the holes that trimming leaves.
-  policy: ClockPolicy,
+  segments: List<Segment>,    // The selection's, with gaps for the holes that trimming leaves.
+  flagged: List<Span>,        // The periods of the flags that are near the page or its records.
   flags: List<(Text, Flag)>,  // Those that touch the page or its records, with their ids.
-  corrected: Bool,
-  corrections: Corrections,  // All of the station's, or none unless `corrected` is true.
+  corrections: Corrections,   // All of the station's, or none unless the view is corrected.
+}
+
+pub fn WindowPage.is_flagged(self, record: Placed) -> Bool { record.is_touched_by(@flagged) }
+
+// What its records were chosen by.
+pub spec fn WindowPage.policy(self) -> ClockPolicy {
+  ClockPolicy { periods: @flagged, include_flagged: @view.include_flagged }
 }
 
 // Whether one of the station's stored flags touches the record, where it's stamped.
-pub spec fn has_flag(state: State, stream: Stream, record: Placed) -> Bool {
+pub spec fn has_flag(state: State, view: View, record: Placed) -> Bool {
   any id: Text {
-    state.flags.row((stream.station, id)) is some(flag)
+    state.flags.row((view.stream.station, id)) is some(flag)
       and flag.period.start < record.stored.span().end
       and record.stored.span().start < flag.period.end
   }
 }
 
-// The line of the station's correction with this id, if it applies to the record. Unless
-// `corrected` is true, none does.
-pub spec fn line_for(
-  state: State,
-  stream: Stream,
-  corrected: Bool,
-  id: Text,
-  stored: Record,
-) -> OffsetLine? {
-  correction = try state.corrections.row((stream.station, id))
-  if corrected and placement.applies(correction.line, stored.header) {
+// The line of the station's correction with this id, if it applies to the record. None does
+// unless the view is corrected.
+pub spec fn line_for(state: State, view: View, id: Text, stored: Record) -> OffsetLine? {
+  correction = try state.corrections.row((view.stream.station, id))
+  if view.corrected and placement.applies(correction.line, stored.header) {
     correction.line
   } else {
     none
@@ -51,52 +55,40 @@ pub spec fn line_for(
 }
 
 // The record is stored, and is at its stamp, moved by just the correction that applies to it.
-pub spec fn is_placed(state: State, stream: Stream, corrected: Bool, record: Placed) -> Bool {
-  state.archive.holds(stream, record.stored) and has_right_start(state, stream, corrected, record)
+pub spec fn is_placed(state: State, view: View, record: Placed) -> Bool {
+  state.archive.holds(view.stream, record.stored) and has_right_start(state, view, record)
 }
 
-spec fn has_right_start(state: State, stream: Stream, corrected: Bool, record: Placed) -> Bool {
+spec fn has_right_start(state: State, view: View, record: Placed) -> Bool {
   opaque
 
   (every id: Text {
-    if line_for(state, stream, corrected, id, record.stored) is some(line) {
+    if line_for(state, view, id, record.stored) is some(line) {
       record.start == line.true_time(record.stamp())
     }
   })
-    and (record.start == record.stamp() or any id: Text {
-      line_for(state, stream, corrected, id, record.stored) is not none
-    })
+    and (record.start == record.stamp()
+      or any id: Text { line_for(state, view, id, record.stored) is not none })
 }
 
 // Whether `told` is the id of the correction that applies to the record, or none if none does.
-pub spec fn names_correction(
-  state: State,
-  stream: Stream,
-  corrected: Bool,
-  told: Text?,
-  stored: Record,
-) -> Bool {
+pub spec fn names_correction(state: State, view: View, told: Text?, stored: Record) -> Bool {
   opaque
 
   every id: Text {
-    (told == id) == (line_for(state, stream, corrected, id, stored) is not none)
+    (told == id) == (line_for(state, view, id, stored) is not none)
   }
 }
 
-// These are all of the station's corrections, or none of them unless `corrected` is true.
-pub spec fn are_in_force(
-  corrections: Corrections,
-  state: State,
-  stream: Stream,
-  corrected: Bool,
-) -> Bool {
+// These are all of the station's corrections, or none of them unless the view is corrected.
+pub spec fn are_in_force(corrections: Corrections, state: State, view: View) -> Bool {
   opaque
 
   (every (id, listed) in corrections.all {
-    corrected and state.corrections.row((stream.station, id)) == listed
+    view.corrected and state.corrections.row((view.stream.station, id)) == listed
   })
     and every id: Text {
-      if corrected and state.corrections.row((stream.station, id)) is some(correction) {
+      if view.corrected and state.corrections.row((view.stream.station, id)) is some(correction) {
         any (listed_id, listed) in corrections.all { listed_id == id and listed == correction }
       }
     }
@@ -104,24 +96,22 @@ pub spec fn are_in_force(
 
 // The page was chosen among the stored records, by the stored flags and corrections, and nothing
 // was missed.
-pub spec fn WindowPage.is_drawn_from(self, state: State, stream: Stream) -> Bool {
+pub spec fn WindowPage.is_drawn_from(self, state: State) -> Bool {
   timeline.reach(@selection.segments, @span.start, @span.end)
-    and selection.are_chosen(@selection.segments, @selection.records, @policy)
-    and @misses_nothing(state, stream)
+    and selection.are_chosen(@selection.segments, @selection.records, @policy())
+    and @misses_nothing(state)
     and every record in @selection.records {
-      is_placed(state, stream, @corrected, record)
-        and @policy.is_flagged(record) == has_flag(state, stream, record)
+      is_placed(state, @view, record) and @is_flagged(record) == has_flag(state, @view, record)
     }
 }
 
 // It has each stored record that comes within half a sample of it, or a better one to stand for it.
-spec fn WindowPage.misses_nothing(self, state: State, stream: Stream) -> Bool {
+spec fn WindowPage.misses_nothing(self, state: State) -> Bool {
   every placed: Placed {
-    if is_placed(state, stream, @corrected, placed)
-        and placed.timing().span_with_slack().overlaps(@span) {
+    if is_placed(state, @view, placed) and placed.timing().span_with_slack().overlaps(@span) {
       any record in @selection.records {
         (record.stands_in_for(placed) or record.outranks_through(placed, @span))
-          and has_flag(state, stream, record) == has_flag(state, stream, placed)
+          and has_flag(state, @view, record) == has_flag(state, @view, placed)
       }
     }
   }
@@ -136,27 +126,25 @@ pub spec fn WindowPage.reports_holes(self) -> Bool {
 
 pub fn first_page(
   state: State,
-  stream: Stream,
+  view: View,
   window: Span,
-  include_flagged: Bool,
   limits: PageLimits = PageLimits {},
-  corrected: Bool = true,
 ) -> WindowPage {
   claim result.span.start == window.start and result.span.end <= window.end
   claim timeline.reach(result.selection.segments, result.span.start, result.span.end)
-  claim result.policy.include_flagged == include_flagged and result.reports_holes()
-  claim result.corrected == corrected and are_in_force(result.corrections, state, stream, corrected)
-  claim if state.archive.is_valid() { result.is_drawn_from(state, stream) }
+  claim result.view == view and result.reports_holes()
+  claim are_in_force(result.corrections, state, view)
+  claim if state.archive.is_valid() { result.is_drawn_from(state) }
   claim every segment in result.selection.segments {
-    selection.is_justified(segment, result.selection.records, result.policy)
-      and selection.is_best(segment, result.selection.records, result.policy)
+    selection.is_justified(segment, result.selection.records, result.policy())
+      and selection.is_best(segment, result.selection.records, result.policy())
   }
 
   // Unless it was asked for, no record is served that any of the station's stored flags touches.
   claim every segment in result.selection.segments {
-    if segment.cover is :record(chosen) and not include_flagged {
+    if segment.cover is :record(chosen) and not view.include_flagged {
       every id: Text {
-        if state.flags.row((stream.station, id)) is some(flag) {
+        if state.flags.row((view.stream.station, id)) is some(flag) {
           not flag.period.overlaps(result.selection.records[chosen].stored.span())
         }
       }
@@ -165,21 +153,26 @@ pub fn first_page(
 
   // Every stored flag that touches the page is listed.
   claim every id: Text {
-    if state.flags.row((stream.station, id)) is some(flag) and flag.period.overlaps(result.span) {
+    if state.flags.row((view.stream.station, id)) is some(flag)
+        and flag.period.overlaps(result.span) {
       any (_, listed) in result.flags { listed.period == flag.period }
     }
   }
 
-  flags = flags_of(state, stream.station)
+  flags = flags_of(state, view.stream.station)
   flagged = flags.map(((_, flag)) => flag.period)
-  corrections = corrections_of(state, stream, corrected)
-  found = state.archive.search(stream, corrections, window, flagged, limits.records)
+  corrections = corrections_of(state, view)
+  found = state.archive.search(view.stream, corrections, window, flagged, limits.records)
 
   // Each record is compared with each of the policy's periods, so it gets only those nearby.
   reach = reach_of(found.span, found.records)
-  policy = ClockPolicy { periods: flagged.filter(it => it.overlaps(reach)), include_flagged }
+  policy = ClockPolicy {
+    periods: flagged.filter(it => it.overlaps(reach)),
+    include_flagged: view.include_flagged,
+  }
+
   prove every record: Placed {
-    record.is_touched_by(flagged) == has_flag(state, stream, record)
+    record.is_touched_by(flagged) == has_flag(state, view, record)
   }
 
   prove every record in found.records { policy.is_flagged(record) == record.is_touched_by(flagged) }
@@ -195,36 +188,33 @@ pub fn first_page(
     .sorted_by(((_, flag)) => flag.period.start)
   segments = holes.report(chosen.segments, chosen.records)
   WindowPage {
+    view,
     span,
     selection: chosen,
     segments,
-    policy,
+    flagged: policy.periods,
     flags: shown_flags,
-    corrected,
     corrections,
   }
 }
 
-fn corrections_of(state: State, stream: Stream, corrected: Bool) -> Corrections {
-  claim are_in_force(result, state, stream, corrected)
+fn corrections_of(state: State, view: View) -> Corrections {
+  claim are_in_force(result, state, view)
   claim every record: Placed {
-    result.explain(record) == has_right_start(state, stream, corrected, record)
+    result.explain(record) == has_right_start(state, view, record)
   }
 
-  Corrections(if corrected { clock_corrections.all_of(state, stream.station) } else { [] })
+  Corrections(
+    if view.corrected { clock_corrections.all_of(state, view.stream.station) } else { [] }
+  )
 }
 
-pub proof fn name_is_right(
-  corrections: Corrections,
-  state: State,
-  stream: Stream,
-  corrected: Bool,
-) {
-  require are_in_force(corrections, state, stream, corrected)
+pub proof fn name_is_right(corrections: Corrections, state: State, view: View) {
+  require are_in_force(corrections, state, view)
 
   claim every told: Text? {
     every stored: Record {
-      if corrections.name(told, stored) { names_correction(state, stream, corrected, told, stored) }
+      if corrections.name(told, stored) { names_correction(state, view, told, stored) }
     }
   }
 }
@@ -258,8 +248,8 @@ fn reach_of(span: Span, records: [Placed]) -> Span {
 }
 
 // Where one segment of a page meets the next, their samples are at most half a sample out.
-pub proof fn seams_are_tight(state: State, stream: Stream, page: WindowPage) {
-  require state.archive.is_valid() and page.is_drawn_from(state, stream) and page.reports_holes()
+pub proof fn seams_are_tight(state: State, page: WindowPage) {
+  require state.archive.is_valid() and page.is_drawn_from(state) and page.reports_holes()
 
   claim every i in 1..page.segments.size {
     selection.is_tight(page.segments[i - 1], page.segments[i], page.selection.records)
@@ -272,14 +262,14 @@ pub proof fn seams_are_tight(state: State, stream: Stream, page: WindowPage) {
     every other in records { one == other or one.rank() != other.rank() }
   } by {
     // A rank has the file and the position, which name one stored record.
-    archive.ranks_differ(state.archive, stream, one.stored, other.stored)
+    archive.ranks_differ(state.archive, page.view.stream, one.stored, other.stored)
   }
 
   prove every i in 1..segments.size {
     selection.is_tight(segments[i - 1], segments[i], records)
   } by {
     if segments[i - 1].cover is :record(_) and segments[i].cover is :record(_) {
-      selection.seam_is_tight(segments[i - 1], segments[i], records, page.policy)
+      selection.seam_is_tight(segments[i - 1], segments[i], records, page.policy())
     }
   }
 }
@@ -287,7 +277,6 @@ pub proof fn seams_are_tight(state: State, stream: Stream, page: WindowPage) {
 // Two archives that place the same records alike, and flag the same ones, cover a moment alike. It
 // doesn't matter which window or page the moment is in, or which copies each search dropped.
 pub proof fn pages_agree(
-  stream: Stream,
   state: State,
   page: WindowPage,
   segment: Segment,
@@ -297,24 +286,28 @@ pub proof fn pages_agree(
   at: Int,
 ) {
   require every record: Placed {
-    is_placed(state, stream, page.corrected, record)
-        == is_placed(other_state, stream, other_page.corrected, record)
-      and has_flag(state, stream, record) == has_flag(other_state, stream, record)
+    is_placed(state, page.view, record) == is_placed(other_state, other_page.view, record)
+      and has_flag(state, page.view, record) == has_flag(other_state, other_page.view, record)
   }
 
-  require page.policy.include_flagged == other_page.policy.include_flagged
-  require page.is_drawn_from(state, stream) and page.has_at(segment, at)
-  require other_page.is_drawn_from(other_state, stream) and other_page.has_at(other_segment, at)
+  require page.view.include_flagged == other_page.view.include_flagged
+  require page.is_drawn_from(state) and page.has_at(segment, at)
+  require other_page.is_drawn_from(other_state) and other_page.has_at(other_segment, at)
 
   claim selection.is_same_cover(
     segment.cover, page.selection.records, other_segment.cover, other_page.selection.records,
   )
 
-  pages_match(stream, state, page, other_state, other_page, at)
-  pages_match(stream, other_state, other_page, state, page, at)
+  pages_match(state, page, other_state, other_page, at)
+  pages_match(other_state, other_page, state, page, at)
   selection.choice_is_unique(
-    page.selection.records, page.policy, segment.cover, other_page.selection.records,
-    other_page.policy, other_segment.cover, at,
+    page.selection.records,
+    page.policy(),
+    segment.cover,
+    other_page.selection.records,
+    other_page.policy(),
+    other_segment.cover,
+    at,
   )
 }
 
@@ -323,7 +316,6 @@ spec fn WindowPage.has_at(self, segment: Segment, at: Int) -> Bool {
 }
 
 proof fn pages_match(
-  stream: Stream,
   state: State,
   page: WindowPage,
   other_state: State,
@@ -331,48 +323,47 @@ proof fn pages_match(
   at: Int,
 ) {
   require every record: Placed {
-    is_placed(state, stream, page.corrected, record)
-        == is_placed(other_state, stream, other_page.corrected, record)
-      and has_flag(state, stream, record) == has_flag(other_state, stream, record)
+    is_placed(state, page.view, record) == is_placed(other_state, other_page.view, record)
+      and has_flag(state, page.view, record) == has_flag(other_state, other_page.view, record)
   }
 
   require page.span.start <= at < page.span.end
-    and page.policy.include_flagged == other_page.policy.include_flagged
-  require page.is_drawn_from(state, stream) and other_page.is_drawn_from(other_state, stream)
+    and page.view.include_flagged == other_page.view.include_flagged
+  require page.is_drawn_from(state) and other_page.is_drawn_from(other_state)
 
   claim selection.match_at(
-    page.selection.records, page.policy, other_page.selection.records, other_page.policy, at,
+    page.selection.records,
+    page.policy(),
+    other_page.selection.records,
+    other_page.policy(),
+    at,
   )
 }
 
 // Every stored record has a place, so the claims about placed records leave none of them out.
-pub proof fn each_record_is_placed(state: State, stream: Stream, page: WindowPage, stored: Record) {
-  require are_in_force(page.corrections, state, stream, page.corrected)
-  require state.archive.holds(stream, stored)
+pub proof fn each_record_is_placed(state: State, page: WindowPage, stored: Record) {
+  require are_in_force(page.corrections, state, page.view)
+  require state.archive.holds(page.view.stream, stored)
 
   claim any placed: Placed {
-    placed.stored == stored and is_placed(state, stream, page.corrected, placed)
+    placed.stored == stored and is_placed(state, page.view, placed)
   }
 
   stamp = stored.header.timing.start
   applied = page.corrections.all.first_where(((_, it)) => placement.applies(it.line, stored.header))
   start = if applied is some((_, correction)) { correction.line.true_time(stamp) } else { stamp }
   prove page.corrections.explain(Placed { stored, start })
-  prove is_placed(state, stream, page.corrected, Placed { stored, start })
+  prove is_placed(state, page.view, Placed { stored, start })
 }
 
 // Only the lines that stand now decide where a record is, and not their ids or their history.
-pub proof fn places_agree(
-  state: State,
-  other: State,
-  stream: Stream,
-  corrected: Bool,
-  record: Placed,
-) {
-  require state.archive.holds(stream, record.stored) == other.archive.holds(stream, record.stored)
-  require has_lines_of(state, other, stream.station) and has_lines_of(other, state, stream.station)
+pub proof fn places_agree(state: State, other: State, view: View, record: Placed) {
+  require state.archive.holds(view.stream, record.stored)
+    == other.archive.holds(view.stream, record.stored)
+  require has_lines_of(state, other, view.stream.station)
+    and has_lines_of(other, state, view.stream.station)
 
-  claim is_placed(state, stream, corrected, record) == is_placed(other, stream, corrected, record)
+  claim is_placed(state, view, record) == is_placed(other, view, record)
 }
 
 spec fn has_lines_of(state: State, other: State, station: Text) -> Bool {

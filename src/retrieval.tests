@@ -16,15 +16,10 @@ fn add_file(edit state: State, quality: Quality, timings: [Timing]) {
   if not state.archive.has_file("WEL", id) { state.archive.add(source, id, Moment.epoch()) }
 }
 
-fn all_pages(
-  state: State,
-  window: Span,
-  include_flagged: Bool,
-  limits: PageLimits,
-) -> List<WindowPage> {
+fn all_pages(state: State, view: View, window: Span, limits: PageLimits) -> List<WindowPage> {
   var pages = List<WindowPage>(), start = window.start
   while start < window.end {
-    page = first_page(state, stream, Span { start, end: window.end }, include_flagged, limits)
+    page = first_page(state, view, Span { start, end: window.end }, limits)
     expect page.span.start == start and page.span.end <= window.end
     start = page.span.end
     pages.push(page)
@@ -38,7 +33,7 @@ fn ends_of_pages(limits: PageLimits) -> List<Int> {
   var state = State {}
   timings = List.filled_by(10, i => Timing { start: i * second, sample_count: 1, rate: 1 })
   add_file(edit state, :live, timings)
-  all_pages(state, Span { start: 0, end: 60 * second }, false, limits)
+  all_pages(state, View { stream }, Span { start: 0, end: 60 * second }, limits)
     .map(page => page.span.end / second)
 }
 
@@ -56,7 +51,7 @@ test "a page makes progress even if one record is over its limits" {
 test "the records of a stuck clock don't pile up in a page" {
   var state = State {}
   add_file(edit state, :live, List.filled(500, Timing { start: 0, sample_count: 5, rate: 1 }))
-  page = first_page(state, stream, Span { start: 0, end: second }, false)
+  page = first_page(state, View { stream }, Span { start: 0, end: second })
   expect page.selection.records.map(record => record.stored.position) == [499]
 }
 
@@ -90,7 +85,8 @@ test "a page holds few records, however many overlap it" (seed: u64, limit: Limi
     if rng.chance(0.5) { state.flags.put(("WEL", "{start}"), flag) }
 
     window = Span { start: start * second, end: (start + rng.between(1, 3_000)) * second }
-    page = first_page(state, stream, window, rng.chance(0.5), PageLimits { records: limit })
+    view = View { stream, include_flagged: rng.chance(0.5) }
+    page = first_page(state, view, window, PageLimits { records: limit })
     expect page.selection.records.size <= 4 * limit + 20
   }
 }
@@ -160,7 +156,7 @@ test "each second is covered once, as the spec says" (
   state = state_with(files, flags.first_items(2), has_jitter: false)
   limits = PageLimits { records: limit, payload_bytes: 2 * limit }
   var covers = List<Text>()
-  for page in all_pages(state, window.span(), include_flagged, limits) {
+  for page in all_pages(state, View { stream, include_flagged }, window.span(), limits) {
     for segment in page.selection.segments {
       cover = match segment.cover {
         :record(index) => page.selection.records[index].stored.header.quality.name
@@ -207,15 +203,15 @@ test "what's served depends on neither the files' order nor where the window is 
 ) {
   (start, end) = (-1 * second, 40 * second)
   state = state_with(files, flags.first_items(1), has_jitter: true)
-  whole = served([first_page(state, stream, Span { start, end }, false)])
+  whole = served([first_page(state, View { stream }, Span { start, end })])
   expect Set.of(whole).size == whole.size
 
   reversed = state_with(files.reversed(), flags.first_items(1), has_jitter: true)
   middle = split * second + offset * second / 10
   limits = PageLimits { records: limit, payload_bytes: 3 * limit }
   expect whole
-    == served(all_pages(reversed, Span { start, end: middle }, false, limits))
-      + served(all_pages(reversed, Span { start: middle, end }, false, limits))
+    == served(all_pages(reversed, View { stream }, Span { start, end: middle }, limits))
+      + served(all_pages(reversed, View { stream }, Span { start: middle, end }, limits))
 }
 
 // A clock that's stamped its records in four eras, each of which a correction brings back to 1970
@@ -257,14 +253,14 @@ fn draw_eras(edit rng: random.Rng) -> (State, List<Placed>) {
   }
 
   all_time = Span { start: spans.earliest, end: spans.latest }
-  records = first_page(state, stream, all_time, true, corrected: false).selection.records
-    .map(record => {
-      if record.stored.header.quality == :reviewed { return record }
-      line = lines.first_where(it => it.period.has(record.start)) else return record
-      weighted = i128(line.offset.units) * (line.period.end - record.start)
-        + i128(line.end_offset.units) * (record.start - line.period.start)
-      Placed { ..record, start: record.start + Int(weighted.floor_div(line.period.length())) }
-    })
+  as_stamped = View { stream, include_flagged: true, corrected: false }
+  records = first_page(state, as_stamped, all_time).selection.records.map(record => {
+    if record.stored.header.quality == :reviewed { return record }
+    line = lines.first_where(it => it.period.has(record.start)) else return record
+    weighted = i128(line.offset.units) * (line.period.end - record.start)
+      + i128(line.end_offset.units) * (record.start - line.period.start)
+    Placed { ..record, start: record.start + Int(weighted.floor_div(line.period.length())) }
+  })
 
   (state, records)
 }
@@ -296,7 +292,8 @@ test "under drift and large offsets, a page misses no record and no flag" (
   edge = records[rng.below(records.size)].span()
   start = (if rng.chance(0.5) { edge.start } else { edge.end }) + rng.between(-1, 1)
   window = Span { start, end: start + if rng.chance(0.5) { 1 } else { 50 * second } }
-  for page in all_pages(state, window, policy.include_flagged, PageLimits { records: limit }) {
+  view = View { stream, include_flagged: policy.include_flagged }
+  for page in all_pages(state, view, window, PageLimits { records: limit }) {
     among_all = selection.select(page.span, records, policy)
     expect named_segments(page.selection) == named_segments(among_all)
     expect page.flags.map(((_, flag)) => flag.period)

@@ -13,7 +13,7 @@ import ./clock_flags { Flag, FlagJson }
 import ./codes { Code }
 import ./holes
 import ./page_ends { PageLimits }
-import ./retrieval { WindowPage }
+import ./retrieval { View, WindowPage }
 import ./runs { Run }
 import ./selection
 import ./sources { Payload, Quality, Revision }
@@ -95,6 +95,9 @@ fn answer(
   wanted: Wanted,
   limits: PageLimits = PageLimits {},
 ) -> WindowJson {
+  // The claims go by this, and not by the view that the code makes.
+  spec asked = View { stream, include_flagged: wanted.include_flagged, corrected: wanted.corrected }
+
   // Every proper window on a registered station is answered.
   claim succeeds
     == (state.stations.row(stream.station) is not none
@@ -106,20 +109,14 @@ fn answer(
   // Each record is a stored one with its own payload, and has no flag unless that was asked for.
   // It's at its stamp, moved by just the correction that applies to it, and it names that one.
   claim if succeeds and state.archive.is_valid() {
-    every shown in result.records {
-      shown.may_be_sent(state, stream, wanted.include_flagged, wanted.corrected)
-    }
+    every shown in result.records { shown.may_be_sent(state, asked) }
   }
 
   // No stored record that may be served is passed over at its corrected time for a lower quality,
   // or for a lower revision of its own, and a gap has the right reason. What a `no_samples` gap
   // stands for is said of its page.
   claim if succeeds and state.archive.is_valid() {
-    every segment in result.segments {
-      is_best_stored(
-        segment, result.records, state, stream, wanted.include_flagged, wanted.corrected,
-      )
-    }
+    every segment in result.segments { is_best_stored(segment, result.records, state, asked) }
   }
 
   // After trimming, samples are never missing for more than half of one, unless a gap says so.
@@ -144,28 +141,26 @@ fn answer(
   }
 
   // It says just what a page says, so what's proved of pages holds of it.
-  claim if succeeds and state.archive.is_valid() {
-    result.tells_a_page(state, stream, wanted.include_flagged, wanted.corrected)
-  }
+  claim if succeeds and state.archive.is_valid() { result.tells_a_page(state, asked) }
 
   window = spans.requested(wanted.start, wanted.end)
   state.check_registered(stream.station)
-  page =
-    retrieval.first_page(state, stream, window, wanted.include_flagged, limits, wanted.corrected)
-  reply = window_json(state.archive, stream, window, page)
-  proof carries_over(page, reply, state, stream)
+  view = View { stream, include_flagged: wanted.include_flagged, corrected: wanted.corrected }
+  page = retrieval.first_page(state, view, window, limits)
+  reply = window_json(state.archive, window, page)
+  proof carries_over(page, reply, state)
   reply
 }
 
-fn window_json(archive: Archive, stream: Stream, window: Span, page: WindowPage) -> WindowJson {
-  claim result.tells(page, archive, stream)
+fn window_json(archive: Archive, window: Span, page: WindowPage) -> WindowJson {
+  claim result.tells(page, archive)
   claim result.has_true_runs() and every run in result.runs { result.keeps_marked_apart(run) }
   claim every run in result.runs { result.hides_no_splice(run) }
   claim result.next == if page.span.end < window.end { some(result.end) } else { none }
 
   chosen = page.selection
   (segments, used) = segments_json(page)
-  records = used.map(index => record_json(archive, stream, chosen.records[index], page))
+  records = used.map(index => record_json(archive, chosen.records[index], page))
   marked = marked_among(used, records)
   joined = runs.join(page.segments, chosen.records, marked)
   reply = WindowJson {
@@ -181,7 +176,7 @@ fn window_json(archive: Archive, stream: Stream, window: Span, page: WindowPage)
 
   proof runs_carry_over(reply, page.segments, chosen.records, joined)
   proof marked_stay_apart(reply, page, used, marked, joined)
-  proof splices_stay_shown(reply, page, archive, stream, used, joined)
+  proof splices_stay_shown(reply, page, archive, used, joined)
   reply
 }
 
@@ -246,9 +241,9 @@ fn run_json(run: Run) -> RunJson {
   }
 }
 
-fn record_json(archive: Archive, stream: Stream, record: Placed, page: WindowPage) -> RecordJson {
-  claim result.shows(record, archive, stream)
-    and result.is_flagged == page.policy.is_flagged(record)
+fn record_json(archive: Archive, record: Placed, page: WindowPage) -> RecordJson {
+  claim result.shows(record, archive, page.view.stream)
+    and result.is_flagged == page.is_flagged(record)
   claim page.corrections.name(result.correction, record.stored)
 
   timing = record.timing()
@@ -262,8 +257,8 @@ fn record_json(archive: Archive, stream: Stream, record: Placed, page: WindowPag
     correction: page.corrections.id_for(record.stored),
     sample_count: timing.sample_count,
     rate: timing.rate,
-    is_flagged: page.policy.is_flagged(record),
-    overlaps_own_file: archive.is_marked(stream, record.stored),
-    payload: archive.payload(stream, record.stored),
+    is_flagged: page.is_flagged(record),
+    overlaps_own_file: archive.is_marked(page.view.stream, record.stored),
+    payload: archive.payload(page.view.stream, record.stored),
   }
 }

@@ -117,7 +117,7 @@ fn reply_for(files: [File]) -> WindowJson {
   }
 
   window = span_of(-10_000, 10_000)
-  window_json(state.archive, stream, window, retrieval.first_page(state, stream, window, false))
+  window_json(state.archive, window, retrieval.first_page(state, View { stream }, window))
 }
 
 fn ticks_of(time: Timestamp) -> Int { (spans.instant_of(time) else panic("it's in range")) / tick }

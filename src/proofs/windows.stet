@@ -15,53 +15,47 @@ spec fn are_numbered(segments: [SegmentJson], used: [Size], page: WindowPage) ->
     }
 }
 
-proof fn carries_over(page: WindowPage, reply: WindowJson, state: State, stream: Stream) {
-  require reply.tells(page, state.archive, stream)
+proof fn carries_over(page: WindowPage, reply: WindowJson, state: State) {
+  require reply.tells(page, state.archive)
   require page.reports_holes()
-  require retrieval.are_in_force(page.corrections, state, stream, page.corrected)
+  require retrieval.are_in_force(page.corrections, state, page.view)
   require every segment in page.selection.segments {
-    selection.is_justified(segment, page.selection.records, page.policy)
-      and selection.is_best(segment, page.selection.records, page.policy)
+    selection.is_justified(segment, page.selection.records, page.policy())
+      and selection.is_best(segment, page.selection.records, page.policy())
   }
 
   claim reply.has_no_hole()
-  claim if state.archive.is_valid() and page.is_drawn_from(state, stream) { reply.hides_no_hole() }
-  claim if page.is_drawn_from(state, stream) {
-    reply.tells_a_page(state, stream, page.policy.include_flagged, page.corrected)
-      and (every shown in reply.records {
-        shown.may_be_sent(state, stream, page.policy.include_flagged, page.corrected)
-      })
+  claim if state.archive.is_valid() and page.is_drawn_from(state) { reply.hides_no_hole() }
+  claim if page.is_drawn_from(state) {
+    reply.tells_a_page(state, page.view)
+      and (every shown in reply.records { shown.may_be_sent(state, page.view) })
       and every segment in reply.segments {
-        is_best_stored(
-          segment, reply.records, state, stream, page.policy.include_flagged, page.corrected,
-        )
+        is_best_stored(segment, reply.records, state, page.view)
       }
   }
 
-  if page.is_drawn_from(state, stream) {
-    records_are_stored(reply, page, state, stream)
+  if page.is_drawn_from(state) {
+    records_are_stored(reply, page, state)
     prove every i, segment in reply.segments {
-      is_best_stored(
-        segment, reply.records, state, stream, page.policy.include_flagged, page.corrected,
-      )
+      is_best_stored(segment, reply.records, state, page.view)
     } by {
       if page.segments[i].cover != :gap(:no_samples) {
-        segment_is_best(segment, reply.records, page.segments[i], page, state, stream)
+        segment_is_best(segment, reply.records, page.segments[i], page, state)
       }
     }
 
-    if state.archive.is_valid() { no_hole_is_hidden(reply, page, state, stream) }
+    if state.archive.is_valid() { no_hole_is_hidden(reply, page, state) }
   }
 }
 
-proof fn no_hole_is_hidden(reply: WindowJson, page: WindowPage, state: State, stream: Stream) {
-  require state.archive.is_valid() and page.is_drawn_from(state, stream) and page.reports_holes()
-  require reply.tells(page, state.archive, stream)
+proof fn no_hole_is_hidden(reply: WindowJson, page: WindowPage, state: State) {
+  require state.archive.is_valid() and page.is_drawn_from(state) and page.reports_holes()
+  require reply.tells(page, state.archive)
 
   claim reply.hides_no_hole()
 
   (segments, records) = (page.segments, page.selection.records)
-  retrieval.seams_are_tight(state, stream, page)
+  retrieval.seams_are_tight(state, page)
   prove every i in -1..segments.size + 1 { reply.keep_at(i) == holes.keep_at(segments, records, i) }
   prove every last in 0..segments.size {
     every first in 0..last {
@@ -69,7 +63,7 @@ proof fn no_hole_is_hidden(reply: WindowJson, page: WindowPage, state: State, st
     }
   } by {
     prove holes.are_neighbors(segments, records, first, last)
-    hole_is_as_told(reply, page, state.archive, stream, first, last)
+    hole_is_as_told(reply, page, state.archive, first, last)
   }
 }
 
@@ -77,29 +71,26 @@ proof fn hole_is_as_told(
   reply: WindowJson,
   page: WindowPage,
   archive: Archive,
-  stream: Stream,
   first: Int,
   last: Int,
 ) {
-  require 0 <= first < last < page.segments.size and reply.tells(page, archive, stream)
+  require 0 <= first < last < page.segments.size and reply.tells(page, archive)
   require holes.is_hole_small(page.segments[first], page.segments[last], page.selection.records)
 
   claim reply.is_hole_small(first, last)
 }
 
-proof fn records_are_stored(reply: WindowJson, page: WindowPage, state: State, stream: Stream) {
-  require page.is_drawn_from(state, stream) and page.reports_holes()
-  require retrieval.are_in_force(page.corrections, state, stream, page.corrected)
-  require reply.tells(page, state.archive, stream)
+proof fn records_are_stored(reply: WindowJson, page: WindowPage, state: State) {
+  require page.is_drawn_from(state) and page.reports_holes()
+  require retrieval.are_in_force(page.corrections, state, page.view)
+  require reply.tells(page, state.archive)
   require every segment in page.selection.segments {
-    selection.is_justified(segment, page.selection.records, page.policy)
+    selection.is_justified(segment, page.selection.records, page.policy())
   }
 
-  claim every shown in reply.records {
-    shown.may_be_sent(state, stream, page.policy.include_flagged, page.corrected)
-  }
+  claim every shown in reply.records { shown.may_be_sent(state, page.view) }
 
-  retrieval.name_is_right(page.corrections, state, stream, page.corrected)
+  retrieval.name_is_right(page.corrections, state, page.view)
 }
 
 proof fn segment_is_best(
@@ -108,22 +99,20 @@ proof fn segment_is_best(
   segment: Segment,
   page: WindowPage,
   state: State,
-  stream: Stream,
 ) {
-  require page.is_drawn_from(state, stream) and page.selection.segments.has(segment)
-  require told.tells(records, segment, page, state.archive, stream)
-  require selection.is_justified(segment, page.selection.records, page.policy)
-  require selection.is_best(segment, page.selection.records, page.policy)
+  require page.is_drawn_from(state) and page.selection.segments.has(segment)
+  require told.tells(records, segment, page, state.archive)
+  require selection.is_justified(segment, page.selection.records, page.policy())
+  require selection.is_best(segment, page.selection.records, page.policy())
 
-  claim is_best_stored(told, records, state, stream, page.policy.include_flagged, page.corrected)
+  claim is_best_stored(told, records, state, page.view)
 
   timeline.stay_inside(page.selection.segments, page.span.start, page.span.end)
   prove every placed: Placed {
-    if retrieval.is_placed(state, stream, page.corrected, placed)
-        and placed.span().overlaps(segment.span) {
+    if retrieval.is_placed(state, page.view, placed) and placed.span().overlaps(segment.span) {
       any found in page.selection.records {
         (found.stands_in_for(placed) or found.outranks_through(placed, page.span))
-          and page.policy.is_flagged(found) == retrieval.has_flag(state, stream, placed)
+          and page.is_flagged(found) == retrieval.has_flag(state, page.view, placed)
       }
     }
   }
@@ -223,11 +212,10 @@ proof fn splices_stay_shown(
   reply: WindowJson,
   page: WindowPage,
   archive: Archive,
-  stream: Stream,
   used: [Size],
   joined: [Run],
 ) {
-  require reply.tells(page, archive, stream) and are_numbered(reply.segments, used, page)
+  require reply.tells(page, archive) and are_numbered(reply.segments, used, page)
   require has_no_repeats(used) and reply.runs.size == joined.size
   require every i, run in joined {
     reply.runs[i].shows(run)
