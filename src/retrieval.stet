@@ -2,6 +2,8 @@
 //
 // What covers a moment doesn't depend on the window that it's asked for in. So a page is simply a
 // shorter window, and the next one starts where it ends.
+part page_rules, proofs/retrieval
+
 import ./archive { Placed, Record, Stream }
 import ./clock_corrections
 import ./clock_flags { Flag }
@@ -28,101 +30,6 @@ pub data WindowPage {
 }
 
 pub fn WindowPage.is_flagged(self, record: Placed) -> Bool { record.is_touched_by(@flagged) }
-
-// What its records were chosen by.
-pub spec fn WindowPage.policy(self) -> ClockPolicy {
-  ClockPolicy { periods: @flagged, include_flagged: @view.include_flagged }
-}
-
-// Whether one of the station's stored flags touches the record, where it's stamped.
-pub spec fn has_flag(state: State, view: View, record: Placed) -> Bool {
-  any id: Text {
-    state.flags.row((view.stream.station, id)) is some(flag)
-      and flag.period.start < record.stored.span().end
-      and record.stored.span().start < flag.period.end
-  }
-}
-
-// The line of the station's correction with this id, if it applies to the record. None does
-// unless the view is corrected.
-pub spec fn line_for(state: State, view: View, id: Text, stored: Record) -> OffsetLine? {
-  correction = try state.corrections.row((view.stream.station, id))
-  if view.corrected and placement.applies(correction.line, stored.header) {
-    correction.line
-  } else {
-    none
-  }
-}
-
-// The record is stored, and is at its stamp, moved by just the correction that applies to it.
-pub spec fn is_placed(state: State, view: View, record: Placed) -> Bool {
-  state.archive.holds(view.stream, record.stored) and has_right_start(state, view, record)
-}
-
-spec fn has_right_start(state: State, view: View, record: Placed) -> Bool {
-  opaque
-
-  (every id: Text {
-    if line_for(state, view, id, record.stored) is some(line) {
-      record.start == line.true_time(record.stamp())
-    }
-  })
-    and (record.start == record.stamp()
-      or any id: Text { line_for(state, view, id, record.stored) is not none })
-}
-
-// Whether `told` is the id of the correction that applies to the record, or none if none does.
-pub spec fn names_correction(state: State, view: View, told: Text?, stored: Record) -> Bool {
-  opaque
-
-  every id: Text {
-    (told == id) == (line_for(state, view, id, stored) is not none)
-  }
-}
-
-// These are all of the station's corrections, or none of them unless the view is corrected.
-pub spec fn are_in_force(corrections: Corrections, state: State, view: View) -> Bool {
-  opaque
-
-  (every (id, listed) in corrections.all {
-    view.corrected and state.corrections.row((view.stream.station, id)) == listed
-  })
-    and every id: Text {
-      if view.corrected and state.corrections.row((view.stream.station, id)) is some(correction) {
-        any (listed_id, listed) in corrections.all { listed_id == id and listed == correction }
-      }
-    }
-}
-
-// The page was chosen among the stored records, by the stored flags and corrections, and nothing
-// was missed.
-pub spec fn WindowPage.is_drawn_from(self, state: State) -> Bool {
-  timeline.reach(@selection.segments, @span.start, @span.end)
-    and selection.are_chosen(@selection.segments, @selection.records, @policy())
-    and @misses_nothing(state)
-    and every record in @selection.records {
-      is_placed(state, @view, record) and @is_flagged(record) == has_flag(state, @view, record)
-    }
-}
-
-// It has each stored record that comes within half a sample of it, or a better one to stand for it.
-spec fn WindowPage.misses_nothing(self, state: State) -> Bool {
-  every placed: Placed {
-    if is_placed(state, @view, placed) and placed.timing().span_with_slack().overlaps(@span) {
-      any record in @selection.records {
-        (record.stands_in_for(placed) or record.outranks_through(placed, @span))
-          and has_flag(state, @view, record) == has_flag(state, @view, placed)
-      }
-    }
-  }
-}
-
-// Its segments are the selection's, apart from the holes that are now gaps.
-pub spec fn WindowPage.reports_holes(self) -> Bool {
-  timeline.reach(@segments, @span.start, @span.end)
-    and holes.has_same_samples(@segments, @selection.segments, @selection.records)
-    and holes.hides_none(@segments, @selection.records)
-}
 
 pub fn first_page(
   state: State,
@@ -209,16 +116,6 @@ fn corrections_of(state: State, view: View) -> Corrections {
   )
 }
 
-pub proof fn name_is_right(corrections: Corrections, state: State, view: View) {
-  require are_in_force(corrections, state, view)
-
-  claim every told: Text? {
-    every stored: Record {
-      if corrections.name(told, stored) { names_correction(state, view, told, stored) }
-    }
-  }
-}
-
 // All of the station's flags, with their ids.
 fn flags_of(state: State, station: Str) -> List<(Text, Flag)> {
   claim every id: Text {
@@ -245,133 +142,4 @@ fn reach_of(span: Span, records: [Placed]) -> Span {
   var reach = span
   for record in records { reach = reach.hull(record.stored.span()) }
   reach
-}
-
-// Where one segment of a page meets the next, their samples are at most half a sample out.
-pub proof fn seams_are_tight(state: State, page: WindowPage) {
-  require state.archive.is_valid() and page.is_drawn_from(state) and page.reports_holes()
-
-  claim every i in 1..page.segments.size {
-    selection.is_tight(page.segments[i - 1], page.segments[i], page.selection.records)
-  }
-
-  (segments, records) = (page.segments, page.selection.records)
-
-  // Records that tied could take turns anywhere, and both be cut.
-  prove every one in records {
-    every other in records { one == other or one.rank() != other.rank() }
-  } by {
-    // A rank has the file and the position, which name one stored record.
-    archive.ranks_differ(state.archive, page.view.stream, one.stored, other.stored)
-  }
-
-  prove every i in 1..segments.size {
-    selection.is_tight(segments[i - 1], segments[i], records)
-  } by {
-    if segments[i - 1].cover is :record(_) and segments[i].cover is :record(_) {
-      selection.seam_is_tight(segments[i - 1], segments[i], records, page.policy())
-    }
-  }
-}
-
-// Two archives that place the same records alike, and flag the same ones, cover a moment alike. It
-// doesn't matter which window or page the moment is in, or which copies each search dropped.
-pub proof fn pages_agree(
-  state: State,
-  page: WindowPage,
-  segment: Segment,
-  other_state: State,
-  other_page: WindowPage,
-  other_segment: Segment,
-  at: Int,
-) {
-  require every record: Placed {
-    is_placed(state, page.view, record) == is_placed(other_state, other_page.view, record)
-      and has_flag(state, page.view, record) == has_flag(other_state, other_page.view, record)
-  }
-
-  require page.view.include_flagged == other_page.view.include_flagged
-  require page.is_drawn_from(state) and page.has_at(segment, at)
-  require other_page.is_drawn_from(other_state) and other_page.has_at(other_segment, at)
-
-  claim selection.is_same_cover(
-    segment.cover, page.selection.records, other_segment.cover, other_page.selection.records,
-  )
-
-  pages_match(state, page, other_state, other_page, at)
-  pages_match(other_state, other_page, state, page, at)
-  selection.choice_is_unique(
-    page.selection.records,
-    page.policy(),
-    segment.cover,
-    other_page.selection.records,
-    other_page.policy(),
-    other_segment.cover,
-    at,
-  )
-}
-
-spec fn WindowPage.has_at(self, segment: Segment, at: Int) -> Bool {
-  @span.has(at) and segment.span.has(at) and @selection.segments.has(segment)
-}
-
-proof fn pages_match(
-  state: State,
-  page: WindowPage,
-  other_state: State,
-  other_page: WindowPage,
-  at: Int,
-) {
-  require every record: Placed {
-    is_placed(state, page.view, record) == is_placed(other_state, other_page.view, record)
-      and has_flag(state, page.view, record) == has_flag(other_state, other_page.view, record)
-  }
-
-  require page.span.start <= at < page.span.end
-    and page.view.include_flagged == other_page.view.include_flagged
-  require page.is_drawn_from(state) and other_page.is_drawn_from(other_state)
-
-  claim selection.match_at(
-    page.selection.records,
-    page.policy(),
-    other_page.selection.records,
-    other_page.policy(),
-    at,
-  )
-}
-
-// Every stored record has a place, so the claims about placed records leave none of them out.
-pub proof fn each_record_is_placed(state: State, page: WindowPage, stored: Record) {
-  require are_in_force(page.corrections, state, page.view)
-  require state.archive.holds(page.view.stream, stored)
-
-  claim any placed: Placed {
-    placed.stored == stored and is_placed(state, page.view, placed)
-  }
-
-  stamp = stored.header.timing.start
-  applied = page.corrections.all.first_where(((_, it)) => placement.applies(it.line, stored.header))
-  start = if applied is some((_, correction)) { correction.line.true_time(stamp) } else { stamp }
-  prove page.corrections.explain(Placed { stored, start })
-  prove is_placed(state, page.view, Placed { stored, start })
-}
-
-// Only the lines that stand now decide where a record is, and not their ids or their history.
-pub proof fn places_agree(state: State, other: State, view: View, record: Placed) {
-  require state.archive.holds(view.stream, record.stored)
-    == other.archive.holds(view.stream, record.stored)
-  require has_lines_of(state, other, view.stream.station)
-    and has_lines_of(other, state, view.stream.station)
-
-  claim is_placed(state, view, record) == is_placed(other, view, record)
-}
-
-spec fn has_lines_of(state: State, other: State, station: Text) -> Bool {
-  every other_id: Text {
-    if other.corrections.row((station, other_id)) is some(correction) {
-      any id: Text {
-        state.corrections.row((station, id))?.line == correction.line
-      }
-    }
-  }
 }
