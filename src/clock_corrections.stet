@@ -10,7 +10,7 @@ import ./codes { Code }
 import ./offsets { Offset, OffsetLine }
 import ./paging { Page, PageWanted }
 import ./spans { Span, nanos_of, timestamp_of }
-import ./state { database, State }
+import ./state { database, State, rows_of_station }
 
 pub const max_per_station = 10_000
 
@@ -98,25 +98,8 @@ fn is_taken(state: State, station: Str, period: Span) -> Bool {
     state.corrections.row((station, id)) is some(other) and other.line.period.overlaps(period)
   }
 
-  all_of(state, station).any(((_, other)) => other.line.period.overlaps(period))
-}
-
-// All of the station's corrections, with their ids.
-pub fn all_of(state: State, station: Str) -> List<(Text, Correction)> {
-  claim every id: Text {
-    if state.corrections.row((station, id)) is some(correction) {
-      any (listed_id, listed) in result { listed_id == id and listed == correction }
-    }
-  }
-
-  claim every (id, listed) in result { state.corrections.row((station, id)) == listed }
-
-  rows = state.corrections.all().under(station).to_list()
-  prove every (key, correction) in rows {
-    key.0 == station and state.corrections.row(key) == correction
-  }
-
-  rows.map((((_, id), correction)) => (id, correction))
+  rows_of_station(state.corrections, station)
+    .any(((_, other)) => other.line.period.overlaps(period))
 }
 
 // No two corrections of a station share a moment.

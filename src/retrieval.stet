@@ -5,7 +5,6 @@
 part page_rules, proofs/retrieval
 
 import ./archive { Placed, Record, Stream }
-import ./clock_corrections
 import ./clock_flags { Flag }
 import ./holes
 import ./offsets { OffsetLine }
@@ -13,7 +12,7 @@ import ./page_ends { PageLimits }
 import ./placement { Corrections }
 import ./selection { ClockPolicy, Selection }
 import ./spans { Span }
-import ./state { State }
+import ./state { State, rows_of_station }
 import ./timeline { Segment }
 
 // What a window asks for, apart from its time.
@@ -66,7 +65,7 @@ pub fn first_page(
     }
   }
 
-  flags = flags_of(state, view.stream.station)
+  flags = rows_of_station(state.flags, view.stream.station)
   flagged = flags.map(((_, flag)) => flag.period)
   corrections = corrections_of(state, view)
   found = state.archive.search(view.stream, corrections, window, flagged, limits.records)
@@ -112,24 +111,8 @@ fn corrections_of(state: State, view: View) -> Corrections {
   }
 
   Corrections(
-    if view.corrected { clock_corrections.all_of(state, view.stream.station) } else { [] }
+    if view.corrected { rows_of_station(state.corrections, view.stream.station) } else { [] }
   )
-}
-
-// All of the station's flags, with their ids.
-fn flags_of(state: State, station: Str) -> List<(Text, Flag)> {
-  claim every id: Text {
-    if state.flags.row((station, id)) is some(flag) {
-      any (_, listed) in result { listed.period == flag.period }
-    }
-  }
-
-  claim every (id, listed) in result { state.flags.row((station, id)) == listed }
-
-  rows = state.flags.all().under(station).to_list()
-  prove every (key, flag) in rows { key.0 == station and state.flags.row(key) == flag }
-
-  rows.map((((_, id), flag)) => (id, flag))
 }
 
 // The span, widened to hold the whole of each record where it's stamped.

@@ -32,6 +32,25 @@ pub fn State.check_registered(self, station: Str) {
   if not @stations.has(station) { fail error.not_found("there's no such station") }
 }
 
+// All of a station's flags or corrections, with their ids.
+pub fn rows_of_station<Row: Copy + Owned + Equal>(
+  table: store.Table<(Text, Text), Row>,
+  station: Str,
+) -> List<(Text, Row)> {
+  claim every id: Text {
+    if table.row((station, id)) is some(row) {
+      any (listed_id, listed) in result { listed_id == id and listed == row }
+    }
+  }
+
+  claim every (id, listed) in result { table.row((station, id)) == listed }
+
+  rows = table.all().under(station).to_list()
+  prove every (key, row) in rows { key.0 == station and table.row(key) == row }
+
+  rows.map((((_, id), row)) => (id, row))
+}
+
 pub State is saved_state.Stored {
   // A key may be revoked while a request that used it is still running.
   fn check_caller(self, user: saved_state.AppUser, _now: Moment) {
