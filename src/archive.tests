@@ -1,26 +1,13 @@
 import random
-import ./clock_corrections { Correction }
+import ./fixtures { add_file, corrections_of, line_over, placed, records_of, seconds, stream }
 import ./offsets { Offset }
 import ./spans { second }
 import ./timing { Rate }
 
-const stream = Stream { station: "WEL", channel: "HHZ" }
-
 fn archive_of(timings: [Timing]) -> Archive {
-  records = timings.map(timing => SourceRecord { channel: "HHZ", timing, payload: [] })
-  source = Source { station: "WEL", quality: :live, records }
   var archive = Archive()
-  archive.add(source, source.id(), Moment.epoch())
+  add_file(edit archive, :live, records_of(timings))
   archive
-}
-
-fn corrections_of(lines: [OffsetLine]) -> Corrections {
-  Corrections(lines.map(line => {
-    (
-      "{line.period.start}",
-      Correction { line, reason: "-", corrected_by: "", corrected_at: Moment.epoch() },
-    )
-  }))
 }
 
 fn positions_in(archive: Archive, start: Int, end: Int, lines: [OffsetLine] = []) -> List<Int> {
@@ -64,11 +51,7 @@ test "a moved record is found within half a sample of its new ends, and no furth
   period = Span { start: stamped.start - before, end: stamped.start + after }
   offset = rng.between(-99, 99) * rng.below(10.pow(rng.below(17)))
   drift = period.length() / 1_000 * rng.between(-3, 3) / 3
-  line = OffsetLine {
-    period,
-    offset: Offset.units(offset),
-    end_offset: Offset.units(offset + drift),
-  }
+  line = line_over(period, Offset.units(offset), Offset.units(offset + drift))
 
   moved_by = offset + Int((i128(drift) * before).floor_div(before + after))
   Span { start, end } = Timing { ..stamped, start: stamped.start + moved_by }.span_with_slack()
@@ -99,11 +82,7 @@ test "a record from any year can be moved to any other, and is found only there"
 
   drift = period.length() / 1_000 * rng.between(-1, 1)
   offset = time - stamp - Int((i128(drift) * (stamp - period.start)).floor_div(period.length()))
-  line = OffsetLine {
-    period,
-    offset: Offset.units(offset),
-    end_offset: Offset.units(offset + drift),
-  }
+  line = line_over(period, Offset.units(offset), Offset.units(offset + drift))
 
   archive = archive_of([Timing { start: stamp, sample_count: 1, rate: 1 }])
   for (start, end) in [(time, time + 1), (spans.earliest, spans.latest), (stamp, stamp + 1)] {
@@ -113,56 +92,40 @@ test "a record from any year can be moved to any other, and is found only there"
   }
 }
 
-// One record a second from 1970 on, each of which lasts that long.
-fn archive_of_seconds(count: Int) -> Archive {
-  archive_of(List.filled_by(count, i => Timing { start: i * second, sample_count: 1, rate: 1 }))
-}
-
-fn step(start: Int, end: Int, offset: Offset) -> OffsetLine {
-  OffsetLine {
-    period: Span { start: start * second, end: end * second },
-    offset,
-    end_offset: offset,
-  }
+// Records that follow each other from `start`, each of which lasts `length`. Both are in seconds.
+fn end_to_end(count: Int, start: Int = 0, length: Int = 1) -> List<Timing> {
+  List.filled_by(count, i => Timing {
+    start: (start + i * length) * second,
+    sample_count: length,
+    rate: 1,
+  })
 }
 
 test "a page has one share of records, however many corrections bring them" {
-  corrections = corrections_of([step(0, 3, 6), step(6, 9, -6)])
-  found =
-    archive_of_seconds(9).search(stream, corrections, Span { start: 0, end: 60 * second }, [], 5)
+  corrections = corrections_of([line_over(seconds(0, 3), 6), line_over(seconds(6, 9), -6)])
+  found = archive_of(end_to_end(9)).search(stream, corrections, seconds(0, 60), [], 5)
   expect found.span.end == 5 * second
 }
 
 test "a crowd that's split among many corrections doesn't pile up in a page" {
   crowd = List.filled_by(300, i => Timing { start: i * second, sample_count: 1_000, rate: 1 })
-  corrections = corrections_of(List.filled_by(100, i => step(3 * i, 3 * i + 3, 1)))
-  window = Span { start: 0, end: 500 * second }
+  corrections = corrections_of(List.filled_by(100, i => line_over(seconds(3 * i, 3 * i + 3), 1)))
+  window = seconds(0, 500)
   expect archive_of(crowd).search(stream, corrections, window, [], 5).records.size <= 11
 }
 
 test "a page ends early only after several times its share of records have moved out of it" {
-  (archive, corrections) = (archive_of_seconds(250), corrections_of([step(0, 250, 5_000)]))
+  (archive, corrections) =
+    (archive_of(end_to_end(250)), corrections_of([line_over(seconds(0, 250), 5_000)]))
   (max_records, end) = each((50, 200), (70, 1_000))
-  found =
-    archive.search(stream, corrections, Span { start: 0, end: 1_000 * second }, [], max_records)
+  found = archive.search(stream, corrections, seconds(0, 1_000), [], max_records)
   expect found.span.end == end * second and found.records.is_empty()
 }
 
 test "a pile that has moved away doesn't end a page, since the next would read it all again" {
   pile = List.filled_by(250, i => Timing { start: i, sample_count: 1, rate: 1 })
-  (corrections, window) = (corrections_of([step(0, 1, 5_000)]), Span { start: 0, end: 60 * second })
+  (corrections, window) = (corrections_of([line_over(seconds(0, 1), 5_000)]), seconds(0, 60))
   expect archive_of(pile).search(stream, corrections, window, [], 2).span == window
-}
-
-// Records that follow each other from `start`, in seconds.
-fn add_stretch(edit archive: Archive, quality: Quality, start: Int, count: Int, length: Int) {
-  records = List.filled_by(count, i => {
-    timing = Timing { start: (start + i * length) * second, sample_count: length, rate: 1 }
-    SourceRecord { channel: "HHZ", timing, payload: [] }
-  })
-
-  source = Source { station: "WEL", quality, records }
-  archive.add(source, source.id(), Moment.epoch())
 }
 
 // Stretches of any quality and length class, under corrections that leave them about where they
@@ -172,18 +135,18 @@ fn draw_long_window(edit rng: random.Rng) -> (Archive, List<OffsetLine>, Span, I
   stretches = [2, 3, 10, 40][rng.below(4)]
   for _ in 0..stretches {
     (start, count, length) = (end, rng.between(3_000, 6_000) / stretches, [1, 4, 12][rng.below(3)])
-    add_stretch(edit archive, Quality.all[rng.below(3)], start, count, length)
+    add_file(edit archive, Quality.all[rng.below(3)], records_of(end_to_end(count, start, length)))
     (end, stored) = (start + count * length, stored + count)
     if rng.chance(0.3) { continue }
 
     offset = [1, 1_000_000, -rng.below(start + 1), rng.below(10_000)][rng.below(4)]
     period = count * length / [1, 1, 3, 20][rng.below(4)]
     for from in start..end by period {
-      lines.push(step(from, min(from + period, end), Offset.units(offset * second)))
+      lines.push(line_over(seconds(from, min(from + period, end)), Offset.units(offset * second)))
     }
   }
 
-  (archive, lines, Span { start: 0, end: end * second }, stored)
+  (archive, lines, seconds(0, end), stored)
 }
 
 test "the pages of a window read each row only a few times, whatever the corrections" (seed: u64) {
@@ -213,8 +176,7 @@ test "a crowd's witnesses are stamped wherever it is, and none of them could be 
       rate: 1,
     }
 
-    header = Header { timing: stamped, quality: :card, run_length: 0, payload_size: 0 }
-    Placed { stored: Record { file: [0; 32], position, header }, start: 0 }
+    placed(stamped, start: 0, position: position)
   })
 
   witnesses = flag_witnesses(crowd).keys()
@@ -282,8 +244,7 @@ test "old files get the marks that new ones do, from passes that hold few record
   var rng = random.new(seed), fresh = Archive()
   for _ in 0..8 {
     records = List.filled_by(rng.between(1, 6), _ => draw_record(edit rng))
-    source = Source { station: "WEL", quality: :live, records }
-    if not fresh.has_file("WEL", source.id()) { fresh.add(source, source.id(), Moment.epoch()) }
+    add_file(edit fresh, :live, records)
   }
 
   // An upgrade that was cut short leaves some of the marks.

@@ -1,3 +1,4 @@
+import ./fixtures { record_of }
 import ./spans { second }
 import ./timing { Rate, Timing }
 
@@ -7,7 +8,7 @@ fn record_at(
   rate: Rate,
   take payload: List<u8> = [],
 ) -> SourceRecord {
-  SourceRecord { channel: "HHZ", timing: Timing { start, sample_count, rate }, payload }
+  record_of(Timing { start, sample_count, rate }, payload)
 }
 
 test "a record is marked by a long one that started many records before it" {

@@ -1,20 +1,14 @@
 import codec
 import random
-import ./clock_corrections { Correction }
+import ./fixtures { add_correction, add_file, add_flag, line_over, records_of, seconds, stream }
 import ./offsets { Offset }
-import ./sources { Quality, Source, SourceRecord }
+import ./sources { Payload, Quality }
 import ./spans { second }
 import ./timeline { Segment }
 import ./timing { Timing }
 
-const stream = Stream { station: "WEL", channel: "HHZ" }
-
-fn add_file(edit state: State, quality: Quality, timings: [Timing]) {
-  records = timings.map(timing => SourceRecord { channel: "HHZ", timing, payload: [1, 2, 3] })
-  source = Source { station: "WEL", quality, records }
-  id = source.id()
-  if not state.archive.has_file("WEL", id) { state.archive.add(source, id, Moment.epoch()) }
-}
+// Every record has this, so each counts as three bytes toward a page.
+const payload: Payload = [1, 2, 3]
 
 fn all_pages(state: State, view: View, window: Span, limits: PageLimits) -> List<WindowPage> {
   var pages = List<WindowPage>(), start = window.start
@@ -32,9 +26,8 @@ fn all_pages(state: State, view: View, window: Span, limits: PageLimits) -> List
 fn ends_of_pages(limits: PageLimits) -> List<Int> {
   var state = State {}
   timings = List.filled_by(10, i => Timing { start: i * second, sample_count: 1, rate: 1 })
-  add_file(edit state, :live, timings)
-  all_pages(state, View { stream }, Span { start: 0, end: 60 * second }, limits)
-    .map(page => page.span.end / second)
+  add_file(edit state.archive, :live, records_of(timings, payload))
+  all_pages(state, View { stream }, seconds(0, 60), limits).map(page => page.span.end / second)
 }
 
 test "a page ends where a record starts, once it has its share of records or of bytes" {
@@ -50,8 +43,12 @@ test "a page makes progress even if one record is over its limits" {
 
 test "the records of a stuck clock don't pile up in a page" {
   var state = State {}
-  add_file(edit state, :live, List.filled(500, Timing { start: 0, sample_count: 5, rate: 1 }))
-  page = first_page(state, View { stream }, Span { start: 0, end: second })
+  add_file(
+    edit state.archive,
+    :live,
+    records_of(List.filled(500, Timing { start: 0, sample_count: 5, rate: 1 }), payload),
+  )
+  page = first_page(state, View { stream }, seconds(0, 1))
   expect page.selection.records.map(record => record.stored.position) == [499]
 }
 
@@ -75,16 +72,16 @@ test "a page holds few records, however many overlap it" (seed: u64, limit: Limi
   var rng = random.new(seed), state = State {}
   count = rng.between(1, 300)
   for timings in draw_crowd(edit rng, count).chunks(rng.between(1, 100)) {
-    add_file(edit state, Quality.all[rng.below(3)], timings)
+    add_file(edit state.archive, Quality.all[rng.below(3)], records_of(timings, payload))
   }
 
   // Each window starts among the records' starts or among their ends.
   for start in [rng.below(count), 2_000 + rng.below(count)] {
-    period = Span { start: (start + 5) * second, end: (start + 6) * second }
-    flag = Flag { period, reason: "-", flagged_by: "", flagged_at: Moment.epoch() }
-    if rng.chance(0.5) { state.flags.put(("WEL", "{start}"), flag) }
+    if rng.chance(0.5) {
+      add_flag(edit state, "{start}", seconds(start + 5, start + 6))
+    }
 
-    window = Span { start: start * second, end: (start + rng.between(1, 3_000)) * second }
+    window = seconds(start, start + rng.between(1, 3_000))
     view = View { stream, include_flagged: rng.chance(0.5) }
     page = first_page(state, view, window, PageLimits { records: limit })
     expect page.selection.records.size <= 4 * limit + 20
@@ -104,9 +101,7 @@ data DrawnFile { quality: Quality, records: List<DrawnRecord> }
 
 fn DrawnSpan.has(self, at: Int) -> Bool { @start <= at < @start + @length }
 
-fn DrawnSpan.span(self) -> Span {
-  Span { start: @start * second, end: (@start + @length) * second }
-}
+fn DrawnSpan.span(self) -> Span { seconds(@start, @start + @length) }
 
 fn state_with(files: [DrawnFile], flags: [DrawnSpan], has_jitter: Bool) -> State {
   var state = State {}
@@ -117,14 +112,10 @@ fn state_with(files: [DrawnFile], flags: [DrawnSpan], has_jitter: Bool) -> State
       rate: if record.is_fast { 3 } else { 1 },
     })
 
-    add_file(edit state, file.quality, timings)
+    add_file(edit state.archive, file.quality, records_of(timings, payload))
   }
 
-  for i, drawn in flags {
-    flag = Flag { period: drawn.span(), reason: "-", flagged_by: "", flagged_at: Moment.epoch() }
-    state.flags.put(("WEL", "{i}"), flag)
-  }
-
+  for i, drawn in flags { add_flag(edit state, "{i}", drawn.span()) }
   state
 }
 
@@ -226,29 +217,18 @@ fn draw_eras(edit rng: random.Rng) -> (State, List<Placed>) {
       rate: if rng.chance(0.3) { 3 } else { 1 },
     })
 
-    for file in timings.chunks(5) { add_file(edit state, Quality.all[rng.below(3)], file) }
-
-    flagged = base + rng.below(100) * second
-    flag = Flag {
-      period: Span { start: flagged, end: flagged + 1 },
-      reason: "-",
-      flagged_by: "",
-      flagged_at: Moment.epoch(),
+    for file in timings.chunks(5) {
+      add_file(edit state.archive, Quality.all[rng.below(3)], records_of(file, payload))
     }
 
-    state.flags.put(("WEL", "{era}"), flag)
+    flagged = base + rng.below(100) * second
+    add_flag(edit state, "{era}", Span { start: flagged, end: flagged + 1 })
 
     period = Span { start: base + rng.below(10) * second, end: base + rng.between(30, 70) * second }
     (offset, drift) =
       (rng.below(3) * second - base, period.length() / 1_000 * rng.between(-3, 3) / 3)
-    line = OffsetLine {
-      period,
-      offset: Offset.units(offset),
-      end_offset: Offset.units(offset + drift),
-    }
-
-    correction = Correction { line, reason: "-", corrected_by: "", corrected_at: Moment.epoch() }
-    state.corrections.put(("WEL", "{rng.below(9)}{era}"), correction)
+    line = line_over(period, Offset.units(offset), Offset.units(offset + drift))
+    add_correction(edit state, "{rng.below(9)}{era}", line)
     lines.push(line)
   }
 

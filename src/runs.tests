@@ -1,5 +1,5 @@
-import ./archive { Header, Record }
 import ./codes { Code }
+import ./fixtures { placed, record_of }
 import ./timeline { Cover }
 
 const ms = 1_000_000
@@ -10,7 +10,7 @@ fn timing_at(start_ms: Int, rate: Rate = 100) -> Timing {
 }
 
 fn in_file(start_ms: Int, channel: Code = "HHZ", rate: Rate = 100) -> SourceRecord {
-  SourceRecord { channel, timing: timing_at(start_ms, rate), payload: [] }
+  record_of(timing_at(start_ms, rate), channel: channel)
 }
 
 fn lengths_ms(records: [SourceRecord]) -> List<Int> {
@@ -41,11 +41,7 @@ fn segment(start_ms: Int, end_ms: Int, cover: Cover) -> Segment {
 
 // Each record is in a file of its own.
 fn joined(segments: [Segment], timings: [Timing], marked: [Size] = []) -> Text {
-  records = List.filled_by(timings.size, i => {
-    header = Header { timing: timings[i], quality: :card, run_length: 0, payload_size: 0 }
-    Placed { stored: Record { file: [u8(i); 32], position: 0, header }, start: timings[i].start }
-  })
-
+  records = List.filled_by(timings.size, i => placed(timings[i], file: u8(i)))
   join(segments, records, Set.of(marked))
     .map(
       run => "{run.span.start / ms}-{run.span.end / ms} has {run.sample_count} in {run.segments}"

@@ -1,13 +1,12 @@
 import random
-import ./clock_corrections { Correction }
-import ./offsets { Offset, OffsetLine }
+import ./fixtures {
+  add_correction, add_file, add_flag, add_source, line_over, new_state, record_of, stream,
+}
 import ./model { Fault, File, Model, Sent, Shift, tick, time_at }
+import ./offsets { Offset, OffsetLine }
 import ./sources { Source, SourceRecord }
 import ./spans { second }
-import ./state { Station }
 import ./timing { Timing }
-
-const stream = Stream { station: "WEL", channel: "HHZ" }
 
 fn span_of(start: Int, end: Int) -> Span { Span { start: start * tick, end: end * tick } }
 
@@ -22,26 +21,15 @@ fn source_of(station: Code, file: File) -> Source {
   Source { station, quality, revision: u32(file.revision), records }
 }
 
-fn add_flag(edit state: State, station: Str, fault: Fault) {
-  period = span_of(fault.start, fault.end)
-  flag = Flag { period, reason: "-", flagged_by: "", flagged_at: Moment.epoch() }
-  state.flags.put((station, fault.id), flag)
-}
+fn Fault.period(self) -> Span { span_of(@start, @end) }
 
-fn add_line(edit state: State, station: Str, id: Str, line: OffsetLine) {
-  correction = Correction { line, reason: "-", corrected_by: "", corrected_at: Moment.epoch() }
-  state.corrections.put((station, id), correction)
-}
-
-fn add_shift(edit state: State, station: Str, shift: Shift) {
-  offset = Offset.units(shift.offset * tick)
-  line = OffsetLine { period: span_of(shift.start, shift.end), offset, end_offset: offset }
-  add_line(edit state, station, shift.id, line)
+fn Shift.line(self) -> OffsetLine {
+  line_over(span_of(@start, @end), Offset.units(@offset * tick))
 }
 
 // Returns a model of WEL, and a state that got its files in any order, among another station's.
 fn draw_archive(edit rng: random.Rng) -> (Model, State) {
-  var plain = Model {}, state = State {}
+  var plain = Model {}, state = new_state()
   var sent: List<Source> = [source_of("WEL2", plain.draw_file(edit rng))]
   for _ in 0..rng.between(1, 7) {
     file = if rng.chance(0.15) {
@@ -58,22 +46,21 @@ fn draw_archive(edit rng: random.Rng) -> (Model, State) {
     sent.push(source)
   }
 
-  state.stations.put("WEL", Station { registered_at: Moment.epoch() })
   rng.shuffle(edit sent)
   for source in sent {
-    state.archive.add(source, source.id(), Moment.from_ms(rng.below(1_000)))
+    add_source(edit state.archive, source, Moment.from_ms(rng.below(1_000)))
   }
 
   plain.faults =
     List.filled_by(rng.below(4), i => Fault { ..model.draw_fault(edit rng), id: "{i}" })
-  for fault in plain.faults { add_flag(edit state, "WEL", fault) }
-  add_flag(edit state, "WEL2", model.draw_fault(edit rng))
+  for fault in plain.faults { add_flag(edit state, fault.id, fault.period()) }
+  add_flag(edit state, "", model.draw_fault(edit rng).period(), station: "WEL2")
 
-  add_shift(edit state, "WEL2", plain.draw_shift(edit rng))
+  add_correction(edit state, "", plain.draw_shift(edit rng).line(), station: "WEL2")
   for i in 0..rng.below(6) {
     shift = Shift { ..plain.draw_shift(edit rng), id: "{i}" }
     if plain.shifts.any(other => other.touches(shift.start, shift.end)) { continue }
-    add_shift(edit state, "WEL", shift)
+    add_correction(edit state, shift.id, shift.line())
     plain.shifts.push(shift)
   }
 
@@ -110,12 +97,7 @@ test "a reply is the plain model's, with jitter and ties, in any order and in an
 // The reply for all of the time that these files can reach.
 fn reply_for(files: [File]) -> WindowJson {
   var state = State {}
-  for file in files {
-    source = source_of("WEL", file)
-    if state.archive.has_file("WEL", source.id()) { continue }
-    state.archive.add(source, source.id(), Moment.epoch())
-  }
-
+  for file in files { add_source(edit state.archive, source_of("WEL", file)) }
   window = span_of(-10_000, 10_000)
   window_json(state.archive, window, retrieval.first_page(state, View { stream }, window))
 }
@@ -273,15 +255,9 @@ fn records_at(starts: [Seconds], sample_count: Int) -> List<SourceRecord> {
   })
 }
 
-fn add_file(edit state: State, quality: Quality, records: [SourceRecord], revision: Revision = 0) {
-  source = Source { station: "WEL", quality, revision, records }
-  state.archive.add(source, source.id(), Moment.epoch())
-}
-
 fn state_with(quality: Quality, records: [SourceRecord]) -> State {
-  var state = State {}
-  state.stations.put("WEL", Station { registered_at: Moment.epoch() })
-  add_file(edit state, quality, records)
+  var state = new_state()
+  add_file(edit state.archive, quality, records)
   state
 }
 
@@ -319,8 +295,8 @@ test "jitter that doesn't add up leaves one run" {
 
 test "drift adds up across files, from the first sample in the window" {
   var state = state_with(:live, records_at([0], 100))
-  add_file(edit state, :card, records_at([1.003], 100))
-  add_file(edit state, :reviewed, records_at([2.006], 100))
+  add_file(edit state.archive, :card, records_at([1.003], 100))
+  add_file(edit state.archive, :reviewed, records_at([2.006], 100))
   expect runs_of(ask(state)) == [(moment(0), 200), (moment(2.006), 100)]
   expect runs_of(ask(state, 1.003, 3.006)) == [(moment(1.003), 200)]
 }
@@ -340,7 +316,7 @@ test "a step back is marked, even if the other record is outside the window or w
   expect ask(state).runs.map(run => run.end) == [moment(10), moment(15), moment(25)]
   expect marks_of(ask(state, 11, 12)) == [(1, true)]
 
-  add_flag(edit state, "WEL", Fault { start: ticks_of(moment(24)), end: ticks_of(moment(25)) })
+  add_flag(edit state, "a", period_of(24, 25))
   flagged = ask(state, 0, 25)
   expect marks_of(flagged) == [(0, false), (1, true)]
   expect flagged.segments[1..] == [
@@ -360,7 +336,7 @@ test "an overlap of half a sample is marked, and a shorter one is jitter" {
 test "an overlap with another file or another channel isn't marked" {
   var records = records_at([0, 5], 1_000)
   var two_files = state_with(:card, records[..1])
-  add_file(edit two_files, :card, records[1..])
+  add_file(edit two_files.archive, :card, records[1..])
   expect marks_of(ask(two_files)) == [(0, false), (0, false)]
 
   moved = each(0, 1)
@@ -376,23 +352,6 @@ test "each record measures an overlap in its own samples" {
 
 fn period_of(start: Seconds, end: Seconds) -> Span {
   Span { start: new_year + start.units, end: new_year + end.units }
-}
-
-fn correct(
-  edit state: State,
-  id: Str,
-  start: Seconds,
-  end: Seconds,
-  offset: Offset,
-  end_offset: Offset? = none,
-) {
-  line = OffsetLine { period: period_of(start, end), offset, end_offset: end_offset else offset }
-  add_line(edit state, "WEL", id, line)
-}
-
-// Replaces any flag that this made before.
-fn set_flag(edit state: State, start: Seconds, end: Seconds) {
-  add_flag(edit state, "WEL", Fault { start: ticks_of(moment(start)), end: ticks_of(moment(end)) })
 }
 
 fn seconds_of(time: Timestamp) -> Text {
@@ -417,7 +376,7 @@ test "a correction for drift joins a drifting clock's records into one run" {
   set_time_limit(120s)
   spacing: Seconds = 4.00004
   var state = state_with(:card, records_at(List.filled_by(9_000, i => spacing * i), 400))
-  correct(edit state, "a", 0, 36_000.36, 0, -0.36)
+  add_correction(edit state, "a", line_over(period_of(0, 36_000.36), 0, -0.36))
   reply = ask(state)
   expect starts_of(reply) == List.filled_by(9_000, i => "{4 * i} by a")
   expect runs_of(reply) == [(moment(0), 3_600_000)]
@@ -426,14 +385,14 @@ test "a correction for drift joins a drifting clock's records into one run" {
 test "a corrected start is rounded to the earlier nanosecond" {
   var state = state_with(:card, records_at([1], 1_000))
   (end_offset, start): (Offset, Str) = each((-0.001, "0.999666666"), (-0.000_001, "0.999999666"))
-  correct(edit state, "a", 0, 3, 0, end_offset)
+  add_correction(edit state, "a", line_over(period_of(0, 3), 0, end_offset))
   expect starts_of(ask(state)) == ["{start} by a"]
 }
 
 test "a record moves only once, and a window lists the corrections that bear on it" {
   var state = state_with(:card, records_at([0, 10, 20], 1_000))
-  correct(edit state, "b", 5, 20, 100)
-  correct(edit state, "a", 100, 200, 7)
+  add_correction(edit state, "b", line_over(period_of(5, 20), 100))
+  add_correction(edit state, "a", line_over(period_of(100, 200), 7))
   expect starts_of(ask(state)) == ["0 by none", "20 by none", "110 by b"]
   expect covers_of(ask(state, 0, 120))
     == ["card to 10", "no_data to 20", "card to 30", "no_data to 110", "card to 120"]
@@ -443,12 +402,11 @@ test "a record moves only once, and a window lists the corrections that bear on 
 }
 
 test "a correction moves the files that arrive after it, unless they're reviewed" {
-  var state = State {}
-  state.stations.put("WEL", Station { registered_at: Moment.epoch() })
-  correct(edit state, "a", 100, 110, -95)
-  add_file(edit state, :live, records_at([0], 3_000))
-  add_file(edit state, :card, records_at([100], 1_000))
-  add_file(edit state, :reviewed, records_at([104], 200))
+  var state = new_state()
+  add_correction(edit state, "a", line_over(period_of(100, 110), -95))
+  add_file(edit state.archive, :live, records_at([0], 3_000))
+  add_file(edit state.archive, :card, records_at([100], 1_000))
+  add_file(edit state.archive, :reviewed, records_at([104], 200))
 
   reply = ask(state, 0, 106)
   expect covers_of(reply)
@@ -459,8 +417,8 @@ test "a correction moves the files that arrive after it, unless they're reviewed
 
 test "a flag goes by a record's stamp, and its gap by the corrected time" {
   var state = state_with(:card, records_at([100], 1_000))
-  correct(edit state, "a", 100, 110, -50)
-  set_flag(edit state, 105, 106)
+  add_correction(edit state, "a", line_over(period_of(100, 110), -50))
+  add_flag(edit state, "a", period_of(105, 106))
   expect covers_of(ask(state, 50, 60)) == ["clock_fault to 60"]
     and ask(state, 50, 60).clock_flags.size == 1
   expect covers_of(ask(state, 100, 110)) == ["no_data to 110"]
@@ -468,15 +426,15 @@ test "a flag goes by a record's stamp, and its gap by the corrected time" {
     answer(state, stream, Wanted { start: moment(50), end: moment(60), include_flagged: true })
   expect asked.records.map(it => it.is_flagged) == [true]
 
-  set_flag(edit state, 55, 56)
+  add_flag(edit state, "a", period_of(55, 56))  // This replaces the first.
   expect ask(state, 50, 60).records.map(it => it.is_flagged) == [false]
 }
 
 test "a withheld record doesn't hide another that's corrected to the same times" {
   var state = state_with(:card, records_at([0, 100], 1_000))
-  correct(edit state, "a", 100, 110, -100)
+  add_correction(edit state, "a", line_over(period_of(100, 110), -100))
   (flagged, served): (Seconds, Str) = each((0, "0 by a"), (100, "0 by none"))
-  set_flag(edit state, flagged, flagged + 1)
+  add_flag(edit state, "a", period_of(flagged, flagged + 1))
   expect starts_of(ask(state, 5, 6)) == [served] and ask(state, 5, 6).clock_flags.size == 1
 }
 
@@ -485,8 +443,8 @@ test "1,024 lost weeks can be put back, unless that would pass the year 2199" {
   expect "{moment(in_2006)} {moment(in_2199)}" == "2006-05-18T00:00:00Z 2199-12-01T00:00:00Z"
 
   var state = state_with(:card, records_at([in_2006, in_2199], 1_000))
-  correct(edit state, "a", in_2006, in_2006 + 86_400, 619_315_200)
-  correct(edit state, "b", in_2199, in_2199 + 86_400, 619_315_200)
+  add_correction(edit state, "a", line_over(period_of(in_2006, in_2006 + 86_400), 619_315_200))
+  add_correction(edit state, "b", line_over(period_of(in_2199, in_2199 + 86_400), 619_315_200))
   expect covers_of(ask(state, 0, 10)) == ["card to 10"] and starts_of(ask(state)) == ["0 by a"]
   expect starts_of(ask(state, in_2199, in_2199 + 10)) == ["5488214400 by none"]
 }
@@ -494,14 +452,14 @@ test "1,024 lost weeks can be put back, unless that would pass the year 2199" {
 test "a higher revision never beats a better quality" {
   (worse, better): (Quality, Quality) = each((:live, :card), (:live, :reviewed), (:card, :reviewed))
   var state = state_with(better, records_at([1], 500))
-  add_file(edit state, worse, records_at([0], 1_000), revision: 1_000_000)
+  add_file(edit state.archive, worse, records_at([0], 1_000), revision: 1_000_000)
   expect covers_of(ask(state, 0, 10)) == ["{worse} to 1", "{better} to 6", "{worse} to 10"]
 }
 
 test "a lower revision stands in for a higher one that's withheld" {
   var state = state_with(:card, records_at([0], 500))
-  add_file(edit state, :card, records_at([0], 1_000), revision: 1)
-  set_flag(edit state, 8, 9)
+  add_file(edit state.archive, :card, records_at([0], 1_000), revision: 1)
+  add_flag(edit state, "a", period_of(8, 9))
   expect covers_of(ask(state, 0, 10)) == ["card to 5", "clock_fault to 10"]
   expect ask(state, 0, 10).records.map(it => it.revision) == [0]
 
@@ -511,13 +469,13 @@ test "a lower revision stands in for a higher one that's withheld" {
 
 test "jitter within a higher revision doesn't let a lower one back in" {
   var state = state_with(:card, records_at([0], 1_000))
-  add_file(edit state, :card, records_at([1, 2.004], 100), revision: 1)
+  add_file(edit state.archive, :card, records_at([1, 2.004], 100), revision: 1)
   expect ask(state, 1, 3).records.map(it => it.revision) == [1, 1]
 }
 
 test "a run ends where a correction pushes a record onto another of its file" {
   var state = state_with(:card, records_at([0, 10], 1_000))
-  correct(edit state, "a", 10, 20, -5)
+  add_correction(edit state, "a", line_over(period_of(10, 20), -5))
   reply = ask(state, 0, 15)
   expect reply.segments == [
     :samples(SamplesJson { start: moment(0), end: moment(5), record: 0, skip: 0, keep: 500 }),
@@ -535,14 +493,14 @@ test "a correction ends no run by less than half a sample, or between two files"
     each((-0.004, 19.996, 2, [2_000]), (-0.01, 19.99, 2, [999, 1_000]), (-5, 15, 1, [1_500]))
   files = records_at([0, 10], 1_000).chunks(per_file).map(file => copy file)
   var state = state_with(:card, files[0])
-  for file in files[1..] { add_file(edit state, :card, file) }
-  correct(edit state, "a", 10, 20, offset)
+  for file in files[1..] { add_file(edit state.archive, :card, file) }
+  add_correction(edit state, "a", line_over(period_of(10, 20), offset))
   expect ask(state, 0, end).runs.map(run => run.sample_count) == counts
 }
 
 test "a run ends where a correction for drift cuts samples from a long record" {
   var state = state_with(:card, records_at([0, 3_600], 360_000))
-  correct(edit state, "a", 0, 7_200, 0, -0.72)
+  add_correction(edit state, "a", line_over(period_of(0, 7_200), 0, -0.72))
   expect runs_of(ask(state, 0, 7_199.64)) == [(moment(0), 359_964), (moment(3_599.64), 360_000)]
 }
 
@@ -557,14 +515,14 @@ fn trims_of(reply: WindowJson) -> List<(Int, Int)> {
 test "a step back between two files gets no mark, and a flag there withholds both copies" {
   records = records_at([0, 10, 15], 1_000)
   var state = state_with(:card, records[..2])
-  add_file(edit state, :card, records[2..])
+  add_file(edit state.archive, :card, records[2..])
   reply = ask(state, 0, 25)
   expect covers_of(reply) == ["card to 10", "card to 20", "card to 25"]
   expect trims_of(reply) == [(0, 1_000), (0, 1_000), (500, 500)]
   expect runs_of(reply) == [(moment(0), 2_500)]
   expect marks_of(reply) == [(0, false), (1, false), (0, false)]
 
-  set_flag(edit state, 16, 17)
+  add_flag(edit state, "a", period_of(16, 17))
   expect covers_of(ask(state, 0, 25)) == ["card to 10", "clock_fault to 25"]
   expect trims_of(ask(state, 0, 25)) == [(0, 1_000)]
 }
@@ -572,7 +530,7 @@ test "a step back between two files gets no mark, and a flag there withholds bot
 test "a revision can't mend a wrong time" {
   records = records_at([100, 0], 1_000)
   var state = state_with(:card, records[..1])
-  add_file(edit state, :card, records[1..], revision: 1)
+  add_file(edit state.archive, :card, records[1..], revision: 1)
   reply = ask(state, 0, 110)
   expect covers_of(reply) == ["card to 10", "no_data to 100", "card to 110"]
   expect trims_of(reply) == [(0, 1_000), (0, 1_000)]
@@ -581,8 +539,8 @@ test "a revision can't mend a wrong time" {
 
 test "a run goes on across a splice if another file's sample lies between its two sides" {
   var state = state_with(:card, records_at([0, 10], 1_000))
-  correct(edit state, "a", 10, 20, -5)
-  add_file(edit state, :reviewed, records_at([5], 1))
+  add_correction(edit state, "a", line_over(period_of(10, 20), -5))
+  add_file(edit state.archive, :reviewed, records_at([5], 1))
   reply = ask(state, 0, 15)
   expect covers_of(reply) == ["card to 5", "reviewed to 5.01", "card to 15"]
   expect starts_of(reply) == ["0 by none", "5 by none", "5 by a"]
@@ -593,7 +551,7 @@ test "a run goes on across a splice if another file's sample lies between its tw
 test "a better source wins even where it keeps no sample" {
   var state = state_with(:live, records_at([0], 1_000))
   timing = Timing { start: new_year, sample_count: 1, rate: 0.1 }
-  add_file(edit state, :card, [SourceRecord { channel: "HHZ", timing, payload: [1] }])
+  add_file(edit state.archive, :card, [record_of(timing, [1])])
 
   (short, whole) = (ask(state, 0, 4), ask(state, 0, 10))
   expect covers_of(short) == ["card to 4"] and trims_of(short) == [(0, 0)] and short.runs.is_empty()
