@@ -1,14 +1,13 @@
 #!/usr/bin/env python3
 """Follows windows of millions of records, and expects corrections at most to double their time."""
 import json
+import pathlib
+import sys
 import tempfile
 import time
 
-from client import add_station, at, fetch, serving, upload, window_url
-
-
-def correct(station, start, end, offset):
-    fetch(f"{station}/clock-corrections", {"start": at(start), "end": at(end), "offset": offset, "reason": "-"})
+sys.path.append(str(pathlib.Path(__file__).resolve().parent.parent / "test"))
+from client import add_station, at, fetch, serving
 
 
 def follow(station, start, end, starts, query="", is_corrected=False):
@@ -16,7 +15,7 @@ def follow(station, start, end, starts, query="", is_corrected=False):
     start, waited, served = at(start), 0, 0
     while start is not None:
         began = time.monotonic()
-        reply = fetch(window_url(station, start, at(end), query))
+        reply = fetch(station.window_url("HHZ", start, at(end), query))
         waited += time.monotonic() - began
 
         page = json.loads(reply)
@@ -42,35 +41,35 @@ def compare(name, corrected, plain):
 
 
 def check_reviewed_records(api):
-    station, key = add_station(api, "REVIEWED")
+    station = add_station(api, "REVIEWED")
     month = 30 * 86_400
     stamps = range(0, 6 * month, 4)
-    upload(station, key, "reviewed", stamps, 400)
+    station.upload_stamps("reviewed", stamps, 400)
     for start in range(0, 6 * month, month):
-        correct(station, start, start + month, 0.5)
+        station.correct(start, start + month, 0.5)
 
     plain = follow(station, 0, 6 * month, stamps, "&corrected=false")
     return compare("corrections over reviewed records", follow(station, 0, 6 * month, stamps), plain)
 
 
 def check_correction_at_end(api):
-    station, key = add_station(api, "END")
+    station = add_station(api, "END")
     split, end, year = 48_000_000, 52_000_000, 31_536_000
     stamps = range(0, split, 12)
-    upload(station, key, "card", stamps, 1_200)
-    upload(station, key, "card", range(split, end, 4), 400)
-    correct(station, split, end, year)
+    station.upload_stamps("card", stamps, 1_200)
+    station.upload_stamps("card", range(split, end, 4), 400)
+    station.correct(split, end, year)
 
     follow(station, split + year, end + year, range(split + year, end + year, 4), is_corrected=True)
     return compare("a correction at the end", follow(station, 0, end, stamps), follow(station, 0, split, stamps))
 
 
 def check_most_corrections(api):
-    station, key = add_station(api, "MOST")
+    station = add_station(api, "MOST")
     stamps = range(0, 4_000_000, 4)
-    upload(station, key, "card", stamps, 400)
+    station.upload_stamps("card", stamps, 400)
     for start in range(0, 4_000_000, 400):
-        correct(station, start, start + 400, 1)
+        station.correct(start, start + 400, 1)
 
     plain = follow(station, 0, 4_000_000, stamps, "&corrected=false")
     moved = follow(station, 1, 4_000_001, range(1, 4_000_001, 4), is_corrected=True)

@@ -1,12 +1,14 @@
 #!/usr/bin/env python3
 """Has the last release without marks store data under a memory limit, and upgrades it under the same."""
 import contextlib
-import json
+import pathlib
 import subprocess
+import sys
 import tempfile
 import time
 
-from client import PROJECT, add_station, at, fetch, serving, upload, window_url
+sys.path.append(str(pathlib.Path(__file__).resolve().parent.parent / "test"))
+from client import PROJECT, Station, add_station, at, serving
 
 BEFORE_MARKS = "ed62281"
 
@@ -19,7 +21,7 @@ def build_earlier_release(folder):
 
 
 def marks_between(api, start, end):
-    page = json.loads(fetch(window_url(f"{api}/stations/WEL", at(start), at(end))))
+    page = next(Station(api, "WEL").pages("HHZ", at(start), at(end)))
     return [record["overlaps_own_file"] for record in page["records"]]
 
 
@@ -27,7 +29,7 @@ def marks_between(api, start, end):
 def upgraded(earlier, memory, stamps, sample_count, per_file):
     with tempfile.TemporaryDirectory() as data:
         with serving(data, earlier, STET_MEMORY=memory) as api:
-            upload(*add_station(api, "WEL"), "card", stamps, sample_count, per_file)
+            add_station(api, "WEL").upload_stamps("card", stamps, sample_count, per_file)
 
         began = time.monotonic()
         with serving(data, STET_MEMORY=memory) as api:
