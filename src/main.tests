@@ -8,11 +8,34 @@ import server/request_search
 import server/scenarios { Reply, TestClient, anonymous, as_user, kill, start, wait }
 import server/two_worlds
 import ./model { Fault, File, Model, Question, Shift, time_at }
+import ./timing { Rate }
 
 const technician_token = "a-technicians-long-token"
 
-fn with_server(scene: fn()) {
-  scenarios.run(main, settings: ["TECHNICIANS=tess:{technician_token}"], scene)
+const technicians = "TECHNICIANS=tess:{technician_token}"
+
+fn with_server(scene: fn()) { scenarios.run(main, settings: [technicians], scene) }
+
+fn with_quota(bytes: Int, scene: fn()) {
+  scenarios.run(main, settings: [technicians, "STATION_QUOTA={bytes}"], scene)
+}
+
+// Runs the scene once the server has started on a data folder that an earlier release saved. With
+// `has_faults`, it runs many times, and something different fails during each of those starts.
+fn with_old_data(saved: [(Str, [u8])], has_faults: Bool = false, scene: fn()) {
+  paths = saved.map(((name, _)) => "old/{name}")
+  files = List.filled_by(paths.size, i => (paths[i][..], saved[i].1[..]))
+  scenarios.run(main, settings: [technicians], files: files, () => {
+    // It begins on an empty folder, since `simulate` doesn't wait for a first start.
+    kill()
+    if has_faults { simulate(() => start(["DATA=old"])) } else { start(["DATA=old"]) }
+    scene()
+  })
+}
+
+fn crash_and_restart() {
+  kill()
+  start([])
 }
 
 fn with_key(name: Str, key: Str) -> TestClient {
@@ -37,32 +60,43 @@ fn new_station(code: Str) -> TestClient {
 // A time in the first minute of 2026.
 fn at(seconds: Str) -> Text { "2026-01-01T00:00:{seconds}Z" }
 
-// A record of ten samples a second, on the channel HHZ.
-fn record(start: Str, sample_count: Int, payload: Str) -> Text {
-  json.object()
-    .put("channel", "HHZ")
-    .put("start", at(start))
-    .put("sample_count", sample_count)
-    .put("rate", 10)
-    .put("payload", codec.base64(payload))
-    .finish()
+fn record_stamped(
+  stamp: Str,
+  sample_count: Int,
+  payload: [u8],
+  rate: Rate = 10,
+  channel: Str = "HHZ",
+) -> Text {
+  "\{\"channel\":\"{channel}\",\"start\":\"{stamp}\",\"sample_count\":{sample_count},"
+    + "\"rate\":{rate.text().without_trailing_zeros()},\"payload\":\"{codec.base64(payload)}\"}"
 }
 
-fn file(quality: Str, records: [Text]) -> Text {
-  "\{\"quality\":\"{quality}\",\"records\":[{records.join(",")}]}"
+// `start` is in seconds, as for `at`.
+fn record(
+  start: Str,
+  sample_count: Int,
+  payload: [u8],
+  rate: Rate = 10,
+  channel: Str = "HHZ",
+) -> Text {
+  record_stamped(at(start), sample_count, payload, rate, channel)
 }
 
-// `revision` is written into the JSON as it is.
-fn revised(body: Str, revision: Str) -> Text {
-  body.replace(`"records":`, "\"revision\":{revision},\"records\":")
+// A record of 1,000 samples.
+fn ten_seconds(start: Str, payload: Str) -> Text { record(start, 1_000, payload, rate: 100) }
+
+// Any `revision` is written into the JSON as it is.
+fn file(quality: Str, records: [Text], revision: Str? = none) -> Text {
+  field = if revision is some(number) { "\"revision\":{number}," } else { "" }
+  "\{\"quality\":\"{quality}\",{field}\"records\":[{records.join(",")}]}"
 }
 
 fn upload(station: TestClient, body: Str) -> Reply {
   station.post("/stations/{station.name}/files", body)
 }
 
-fn flag(start: Str, end: Str) -> Text {
-  json.object().put("start", at(start)).put("end", at(end)).put("reason", "no GPS lock").finish()
+fn flag(start: Str, end: Str, reason: Str = "no GPS lock") -> Text {
+  json.object().put("start", at(start)).put("end", at(end)).put("reason", reason).finish()
 }
 
 const corrections_path = "/stations/WEL/clock-corrections"
@@ -102,8 +136,7 @@ test "a technician registers a station once, and it survives a crash" with scena
     expect technician().post("/stations", `{"code":"wel"}`).status() == 400
     expect technician().post("/stations", `{"code":"WEL"}`).status() == 201
 
-    kill()
-    start([])
+    crash_and_restart()
     expect technician().post("/stations", `{"code":"WEL"}`).status() == 409
   })
 }
@@ -198,8 +231,7 @@ test "a file is stored once, however it's laid out" with scenarios {
     first = upload(wel, body)
     expect first.status() == 201 and first.int_at("record_count") == 2
 
-    kill()
-    start([])
+    crash_and_restart()
     again = upload(wel, body.replace(",", ", ").replace(`"rate":10`, `"rate":10.0`))
     expect again.status() == 200 and again.body == first.body
     expect upload(wel, body.replace("live", "card")).status() == 201
@@ -271,9 +303,9 @@ test "a card wins where it overlaps live data, whichever arrives first" with sce
 
 test "a record comes back as it was sent, and only for its own channel" with scenarios {
   with_server(() => {
-    every_byte = codec.base64(List.filled_by(256, i => u8(i)))
-    sent = record("00.000000001", 10, "a").replace("YQ==", every_byte)
-    other_channel = record("00", 50, "b").replace("HHZ", "HHZ2")
+    every_byte = List.filled_by(256, i => u8(i))
+    sent = record("00.000000001", 10, every_byte)
+    other_channel = record("00", 50, "b", channel: "HHZ2")
     id = upload(new_station("WEL"), file("card", [other_channel, sent])).text_at("id")
     expect upload(new_station("WEL2"), file("reviewed", [record("00", 50, "c")])).status() == 201
 
@@ -282,7 +314,7 @@ test "a record comes back as it was sent, and only for its own channel" with sce
         + `"start":"2026-01-01T00:00:00.000000001Z",`
         + `"stamped_start":"2026-01-01T00:00:00.000000001Z","correction":null,`
         + `"sample_count":10,"rate":10.000000000,"is_flagged":false,"overlaps_own_file":false,`
-        + `"payload":"BYTES"}]`.replace("BYTES", every_byte)
+        + `"payload":"BYTES"}]`.replace("BYTES", codec.base64(every_byte))
   })
 }
 
@@ -484,20 +516,17 @@ test "jitter between files makes no gap, lets in no worse source and costs no sa
   })
 }
 
-// A file with one record of one sample a second.
-fn slow_file(quality: Str, start: Str, sample_count: Int, payload: Str) -> Text {
-  file(quality, [record(start, sample_count, payload).replace(`"rate":10`, `"rate":1`)])
-}
-
 test "a record that's outranked or withheld doesn't open a hole where two others meet"
     with scenarios {
   with_server(() => {
     wel = new_station("WEL")
-    expect upload(wel, slow_file("card", "00", 10, "card")).status() == 201
-    expect upload(wel, slow_file("live", "00.8", 30, "live")).status() == 201
+    expect upload(wel, file("card", [record("00", 10, "card", rate: 1)])).status() == 201
+    expect upload(wel, file("live", [record("00.8", 30, "live", rate: 1)])).status() == 201
     expect technician().post("/stations/WEL/clock-flags", flag("45", "46")).status() == 201
-    unserved =
-      each(slow_file("live", "10.4", 10, "short"), slow_file("card", "10.4", 40, "flagged"))
+    unserved = each(
+      file("live", [record("10.4", 10, "short", rate: 1)]),
+      file("card", [record("10.4", 40, "flagged", rate: 1)]),
+    )
     expect upload(wel, unserved).status() == 201
 
     reply = technician().get(window_path("00", "25"))
@@ -533,17 +562,15 @@ test "jitter before a withheld record is withheld too, and its flag is shown" wi
   })
 }
 
-// A card's file with these stamps and payloads, whose records have 1,000 samples in ten seconds.
-fn fast_card(records: [(Str, Str)]) -> Text {
-  file("card", records.map(((stamp, payload)) => {
-    record(stamp, 1_000, payload).replace(`"rate":10`, `"rate":100`)
-  }))
-}
-
 test "a record that a clock stamped like another of its file says so, and has its own run"
     with scenarios {
   with_server(() => {
-    body = fast_card([("00", "a"), ("10", "b"), ("10", "c"), ("20", "d")])
+    body = file("card", [
+      ten_seconds("00", "a"),
+      ten_seconds("10", "b"),
+      ten_seconds("10", "c"),
+      ten_seconds("20", "d"),
+    ])
     expect upload(new_station("WEL"), body).status() == 201
     reply = technician().get(window_path("00", "30"))
     expect reply.int_at("records.size") == 3 and reply.int_at("runs.size") == 3
@@ -556,17 +583,12 @@ test "a record that a clock stamped like another of its file says so, and has it
 }
 
 // What the last release without marks saved, once WEL had uploaded the next test's file.
-const old_data = embed "../testdata/before-marks/"
+const unmarked_data = embed "../testdata/before-marks/"
 
 test "a file that was stored before there were marks gets them, whatever fails on the way"
     with scenarios {
   set_time_limit(5m)
-  paths = old_data.map(((name, _)) => "old/{name}")
-  files = List.filled_by(paths.size, i => (paths[i][..], old_data[i].1[..]))
-  scenarios.run(main, settings: ["TECHNICIANS=tess:{technician_token}"], files: files, () => {
-    // The scene begins on an empty folder, since `simulate` doesn't wait for a first start.
-    kill()
-    simulate(() => start(["DATA=old"]))
+  with_old_data(unmarked_data, has_faults: true, () => {
     wel = with_key("WEL", issue_key("station", "WEL").text_at("key"))
     whole = technician().get(window_path("00", "25"))
     expect [0, 1, 2].map(i => whole.json_at("records.{i}.overlaps_own_file"))
@@ -575,11 +597,14 @@ test "a file that was stored before there were marks gets them, whatever fails o
     expect technician().get(window_path("11", "12")).json_at("records")
       == "[{whole.json_at("records.1")}]"
 
-    again = upload(wel, fast_card([("00", "a"), ("10", "b"), ("15", "c")]))
+    again = upload(wel, file("card", [
+      ten_seconds("00", "a"),
+      ten_seconds("10", "b"),
+      ten_seconds("15", "c"),
+    ]))
     expect again.status() == 200 and again.text_at("id") == whole.text_at("records.0.file")
 
-    kill()
-    start([])
+    crash_and_restart()
     expect technician().post("/stations/WEL/clock-flags", flag("24", "25")).status() == 201
     flagged = technician().get(window_path("10", "25"))
     expect segments_of(flagged) == ["10-20 b skip 0 keep 1000", "20-25 clock_fault"]
@@ -590,18 +615,17 @@ test "a file that was stored before there were marks gets them, whatever fails o
 test "a correction closes a gap at once, outlasts a crash, and can be left out or withdrawn"
     with scenarios {
   with_server(() => {
-    expect upload(new_station("WEL"), fast_card([("00", "a"), ("12", "b"), ("22", "c")])).status()
-      == 201
+    expect upload(
+      new_station("WEL"),
+      file("card", [ten_seconds("00", "a"), ten_seconds("12", "b"), ten_seconds("22", "c")]),
+    ).status() == 201
     path = window_path("00", "32")
     (stamped, channels) = (technician().get(path), technician().get("/stations/WEL/channels"))
     expect segments_of(stamped)[1] == "10-12 no_data"
       and stamped.json_at("clock_corrections") == "[]"
 
     added = correct("12", "32", -2)
-    if each(false, true) {
-      kill()
-      start([])
-    }
+    if each(false, true) { crash_and_restart() }
 
     whole = technician().get(path)
     expect whole.int_at("runs.size") == 1 and whole.int_at("runs.0.sample_count") == 3_000
@@ -629,14 +653,11 @@ test "a correction closes a gap at once, outlasts a crash, and can be left out o
 test "a clock that reset to 1970 can be corrected" with scenarios {
   with_server(() => {
     epoch = "1970-01-01T00:00:00Z"
-    body = fast_card([("00", "a")]).replace(at("00"), epoch)
+    body = file("card", [record_stamped(epoch, 1_000, "a", rate: 100)])
     expect upload(new_station("WEL"), body).status() == 201
     that_day = correction(epoch, "1970-01-02T00:00:00Z", `"offset":1767225600`)
     expect technician().post(corrections_path, that_day).status() == 201
-    if each(false, true) {
-      kill()
-      start([])
-    }
+    if each(false, true) { crash_and_restart() }
 
     reply = technician().get(window_path("00", "10"))
     expect segments_of(reply) == ["00-10 a skip 0 keep 1000"]
@@ -650,7 +671,7 @@ test "a clock that reset to 1970 can be corrected" with scenarios {
 test "the largest offsets are accepted, and take no record out of the years allowed"
     with scenarios {
   with_server(() => {
-    expect upload(new_station("WEL"), fast_card([("00", "a")])).status() == 201
+    expect upload(new_station("WEL"), file("card", [ten_seconds("00", "a")])).status() == 201
     refusals = [
       (`"offset":8000000000.000000001`, "offset"),
       (`"offset":-8000000000.000000001`, "offset"),
@@ -678,11 +699,7 @@ const uncorrected_data = embed "../testdata/before-corrections/"
 
 test "a file that was stored before there were corrections can be moved, and keeps its marks"
     with scenarios {
-  paths = uncorrected_data.map(((name, _)) => "old/{name}")
-  files = List.filled_by(paths.size, i => (paths[i][..], uncorrected_data[i].1[..]))
-  scenarios.run(main, settings: ["TECHNICIANS=tess:{technician_token}"], files: files, () => {
-    kill()
-    start(["DATA=old"])
+  with_old_data(uncorrected_data, () => {
     expect correct("15", "16", 5).status() == 201
 
     reply = technician().get(window_path("00", "30"))
@@ -694,16 +711,16 @@ test "a file that was stored before there were corrections can be moved, and kee
   })
 }
 
-// A file with one record of 100 samples a second.
-fn fast_file(quality: Str, start: Str, sample_count: Int, payload: Str) -> Text {
-  file(quality, [record(start, sample_count, payload).replace(`"rate":10`, `"rate":100`)])
+// testdata/before-revisions has this file, so what it holds mustn't change.
+fn original_0_to_10(revision: Str? = none) -> Text {
+  file("reviewed", [ten_seconds("00", "A")], revision)
 }
 
-fn file_a() -> Text { fast_file("reviewed", "00", 1_000, "A") }
+fn mend_1_to_6(revision: Str = "1") -> Text {
+  file("reviewed", [record("01", 500, "B", rate: 100)], revision)
+}
 
-fn file_b(revision: Str = "1") -> Text { revised(fast_file("reviewed", "01", 500, "B"), revision) }
-
-fn expect_b_inside_a(reply: Reply) {
+fn expect_mend_inside_original(reply: Reply) {
   expect segments_of(reply)
     == ["00-01 A skip 0 keep 100", "01-06 B skip 0 keep 500", "06-10 A skip 600 keep 400"]
   expect reply.int_at("runs.size") == 1 and reply.int_at("runs.0.sample_count") == 1_000
@@ -713,14 +730,13 @@ fn expect_b_inside_a(reply: Reply) {
 test "a higher revision wins however short its run, whichever arrives first" with scenarios {
   with_server(() => {
     wel = new_station("WEL")
-    var files = [file_a(), file_b()]
+    var files = [original_0_to_10(), mend_1_to_6()]
     if each(false, true) { files.reverse() }
     for body in files { expect upload(wel, body).status() == 201 }
-    expect_b_inside_a(technician().get(window_path("00", "10")))
+    expect_mend_inside_original(technician().get(window_path("00", "10")))
 
-    kill()
-    start([])
-    expect_b_inside_a(technician().get(window_path("00", "10")))
+    crash_and_restart()
+    expect_mend_inside_original(technician().get(window_path("00", "10")))
   })
 }
 
@@ -728,10 +744,10 @@ test "revisions may skip numbers, and arrive out of order or at once" with scena
   with_server(() => {
     wel = new_station("WEL")
     files = [
-      file_a(),
-      file_b(),
-      revised(fast_file("reviewed", "02", 100, "C"), "10"),
-      revised(fast_file("reviewed", "02.5", 300, "D"), "2"),
+      original_0_to_10(),
+      mend_1_to_6(),
+      file("reviewed", [record("02", 100, "C", rate: 100)], revision: "10"),
+      file("reviewed", [record("02.5", 300, "D", rate: 100)], revision: "2"),
     ]
 
     statuses = if each(false, true) {
@@ -755,7 +771,10 @@ test "revisions may skip numbers, and arrive out of order or at once" with scena
 test "at equal revisions the longer run wins" with scenarios {
   with_server(() => {
     wel = new_station("WEL")
-    for body in [revised(file_a(), "3"), file_b("3")] { expect upload(wel, body).status() == 201 }
+    for body in [original_0_to_10(revision: "3"), mend_1_to_6(revision: "3")] {
+      expect upload(wel, body).status() == 201
+    }
+
     expect segments_of(technician().get(window_path("00", "10"))) == ["00-10 A skip 0 keep 1000"]
   })
 }
@@ -764,8 +783,8 @@ test "a higher revision wins where a correction puts it" with scenarios {
   with_server(() => {
     wel = new_station("WEL")
     (stamp, after) = ("2026-01-01T00:01:40Z", "2026-01-01T00:01:41Z")
-    late = revised(fast_file("card", "00", 200, "second"), "1").replace(at("00"), stamp)
-    for body in [fast_file("card", "00", 1_000, "first"), late] {
+    late = file("card", [record_stamped(stamp, 200, "second", rate: 100)], revision: "1")
+    for body in [file("card", [ten_seconds("00", "first")]), late] {
       expect upload(wel, body).status() == 201
     }
 
@@ -786,13 +805,13 @@ test "a revision is a whole number from 0 to 1,000,000" with scenarios {
   with_server(() => {
     wel = new_station("WEL")
     for wrong in ["-1", "1.5", `"1"`, "null", "1000001", "4294967297", "1e30", "true", "[1]"] {
-      refused = upload(wel, revised(file_a(), wrong))
+      refused = upload(wel, original_0_to_10(revision: wrong))
       expect refused.status() == 400 and refused.text_at("field") == "revision"
     }
 
-    expect upload(wel, revised(file_a(), "-1")).contains("must be 0 to 1000000")
+    expect upload(wel, original_0_to_10(revision: "-1")).contains("must be 0 to 1000000")
     expect technician().get("/stations/WEL/channels").int_at("items.size") == 0
-    expect upload(wel, revised(file_a(), "1000000")).status() == 201
+    expect upload(wel, original_0_to_10(revision: "1000000")).status() == 201
     expect technician().get(window_path("00", "10")).int_at("records.0.revision") == 1_000_000
   })
 }
@@ -801,10 +820,11 @@ test "the same records with another revision are another file, and 0 is the same
     with scenarios {
   with_server(() => {
     wel = new_station("WEL")
-    (first, zero) = (upload(wel, file_a()), upload(wel, revised(file_a(), "0")))
+    (first, zero) = (upload(wel, original_0_to_10()), upload(wel, original_0_to_10(revision: "0")))
     expect first.status() == 201 and zero.status() == 200 and zero.body == first.body
 
-    (later, again) = (upload(wel, revised(file_a(), "1")), upload(wel, revised(file_a(), "1")))
+    (later, again) =
+      (upload(wel, original_0_to_10(revision: "1")), upload(wel, original_0_to_10(revision: "1")))
     expect later.status() == 201 and later.text_at("id") != first.text_at("id")
     expect again.status() == 200 and again.body == later.body
     expect technician().get("/stations/WEL/channels").int_at("items.0.record_count") == 2
@@ -816,38 +836,31 @@ test "the same records with another revision are another file, and 0 is the same
 }
 
 test "each revision counts toward the quota" with scenarios {
-  scenarios.run(
-    main,
-    settings: ["TECHNICIANS=tess:{technician_token}", "STATION_QUOTA=514"],
-    () => {
-      wel = new_station("WEL")
-      expect ["0", "1", "2", "1"].map(revision => upload(wel, revised(file_a(), revision)).status())
-        == [201, 201, 409, 200]
-    },
-  )
+  with_quota(514, () => {
+    wel = new_station("WEL")
+    expect ["0", "1", "2", "1"].map(
+      revision => upload(wel, original_0_to_10(revision: revision)).status()
+    ) == [201, 201, 409, 200]
+  })
 }
 
-// What the last release without revisions saved, once WEL had uploaded file A, and the id it gave.
+// What the last release without revisions saved, once WEL had uploaded the original, and the id it
+// gave.
 const unrevised_data = embed "../testdata/before-revisions/"
 const unrevised_id = "3fff343f908d0cfb2113358e956eed01fc99d5196f556842766ed389e74569c3"
 
 test "a file that was stored before there were revisions keeps its id, and can be mended"
     with scenarios {
-  paths = unrevised_data.map(((name, _)) => "old/{name}")
-  files = List.filled_by(paths.size, i => (paths[i][..], unrevised_data[i].1[..]))
-  scenarios.run(main, settings: ["TECHNICIANS=tess:{technician_token}"], files: files, () => {
-    kill()
-    start(["DATA=old"])
+  with_old_data(unrevised_data, () => {
     wel = with_key("WEL", issue_key("station", "WEL").text_at("key"))
-    again = upload(wel, file_a())
+    again = upload(wel, original_0_to_10())
     expect again.status() == 200 and again.text_at("id") == unrevised_id
 
-    expect upload(wel, file_b()).status() == 201
-    expect_b_inside_a(technician().get(window_path("00", "10")))
+    expect upload(wel, mend_1_to_6()).status() == 201
+    expect_mend_inside_original(technician().get(window_path("00", "10")))
 
-    kill()
-    start([])
-    expect_b_inside_a(technician().get(window_path("00", "10")))
+    crash_and_restart()
+    expect_mend_inside_original(technician().get(window_path("00", "10")))
   })
 }
 
@@ -873,7 +886,7 @@ test "a station's channels are listed with the time that they reach over" with s
   with_server(() => {
     expect technician().get("/stations/WEL/channels").status() == 404
     wel = new_station("WEL")
-    north = record("30", 10, "n").replace("HHZ", "HHN")
+    north = record("30", 10, "n", channel: "HHN")
     expect upload(wel, file("live", [record("05", 10, "a"), north, record("08", 10, "b")])).status()
       == 201
     expect upload(wel, file("card", [record("02", 10, "c")])).status() == 201
@@ -886,20 +899,16 @@ test "a station's channels are listed with the time that they reach over" with s
 }
 
 test "uploads at the same time can't take a station past its quota" with scenarios {
-  scenarios.run(
-    main,
-    settings: ["TECHNICIANS=tess:{technician_token}", "STATION_QUOTA=514"],
-    () => {
-      (wel, akl) = (new_station("WEL"), new_station("AKL"))
-      bodies = List.filled_by(3, i => file("live", [record("0{i}", 10, "a")]))  // 257 bytes each
-      statuses = simulate(only: [], () => tasks.map_index(3, i => upload(wel, bodies[i]).status()))
-      expect statuses.sorted() == [201, 201, 409]
+  with_quota(514, () => {
+    (wel, akl) = (new_station("WEL"), new_station("AKL"))
+    bodies = List.filled_by(3, i => file("live", [record("0{i}", 10, "a")]))  // 257 bytes each
+    statuses = simulate(only: [], () => tasks.map_index(3, i => upload(wel, bodies[i]).status()))
+    expect statuses.sorted() == [201, 201, 409]
 
-      // A file that's already stored takes no more room, and other stations have their own.
-      expect bodies.map(body => upload(wel, body).status()).sorted() == [200, 200, 409]
-      expect upload(akl, bodies[0]).status() == 201
-    },
-  )
+    // A file that's already stored takes no more room, and other stations have their own.
+    expect bodies.map(body => upload(wel, body).status()).sorted() == [200, 200, 409]
+    expect upload(akl, bodies[0]).status() == 201
+  })
 }
 
 // The second of two records tells whether a file was saved in part.
@@ -967,17 +976,14 @@ test "an upload that's still arriving when its key is revoked isn't stored" with
 
 fn upload_drawn(station: TestClient, drawn: File) -> Reply {
   records = drawn.records.map(sent => {
-    json.object()
-      .put("channel", sent.channel)
-      .put("start", time_at(sent.start))
-      .put("sample_count", sent.count)
-      .put("rate", sent.rate())
-      .put("payload", codec.base64(sent.payload))
-      .finish()
+    record_stamped("{time_at(sent.start)}", sent.count, sent.payload, sent.rate(), sent.channel)
   })
 
-  body = file(drawn.quality(), records)
-  upload(station, if drawn.revision == 0 { body } else { revised(body, "{drawn.revision}") })
+  revision = "{drawn.revision}"
+  upload(
+    station,
+    file(drawn.quality(), records, if drawn.revision == 0 { none } else { revision[..] }),
+  )
 }
 
 fn flag_drawn(fault: Fault) -> Reply {
@@ -1033,10 +1039,7 @@ test "the server agrees with the plain model after each upload, flag, withdrawal
           shift = plain.shifts.remove(rng.below(plain.shifts.size))
           expect technician().delete("{corrections_path}/{shift.id}").status() == 204
         }
-        else => {
-          kill()
-          start([])
-        }
+        else => crash_and_restart()
       }
 
       plain.check(plain.draw_question(edit rng), asked => rae.get(path_of(asked)).body)
@@ -1064,7 +1067,7 @@ test "no sequence of requests breaks a rule or panics" (seed: request_search.See
 test "a window ignores a parameter that it doesn't know, and refuses one that's given twice"
     with scenarios {
   with_server(() => {
-    expect upload(new_station("WEL"), fast_card([("00", "a")])).status() == 201
+    expect upload(new_station("WEL"), file("card", [ten_seconds("00", "a")])).status() == 201
     expect correct("00", "10", 2).status() == 201
 
     misspelt = technician().get("{window_path("00", "12")}&corected=false")
@@ -1079,15 +1082,14 @@ test "a window ignores a parameter that it doesn't know, and refuses one that's 
 test "a file is the same however its times are spelled" with scenarios {
   with_server(() => {
     wel = new_station("WEL")
-    body = fast_card([("00", "a")])
-    first = upload(wel, body)
+    first = upload(wel, file("card", [ten_seconds("00", "a")]))
     expect first.status() == 201
 
     spellings: List<Text> = [
       "2025-12-31T23:59:60Z", "2026-01-01T13:00:00+13:00", "2026-01-01T00:00:00.0000000009Z",
     ]
     for spelling in spellings {
-      again = upload(wel, body.replace(at("00"), spelling))
+      again = upload(wel, file("card", [record_stamped(spelling, 1_000, "a", rate: 100)]))
       expect again.status() == 200 and again.text_at("id") == first.text_at("id")
     }
   })
@@ -1097,9 +1099,9 @@ test "a flag's reason has 1 to 500 bytes" with scenarios {
   with_server(() => {
     _ = new_station("WEL")
     (path, longest) = ("/stations/WEL/clock-flags", "é".repeat(250))
-    expect technician().post(path, flag("00", "01").replace("no GPS lock", longest)).status() == 201
+    expect technician().post(path, flag("00", "01", longest)).status() == 201
     for reason in ["{longest}a", ""] {
-      refused = technician().post(path, flag("00", "01").replace("no GPS lock", reason))
+      refused = technician().post(path, flag("00", "01", reason))
       expect refused.status() == 400 and refused.text_at("field") == "reason"
     }
   })
@@ -1125,10 +1127,10 @@ test "a key outlasts the technician who issued it, until another revokes it" wit
       (with_key("WEL", issued.text_at("key")), with_key("uma", "another-technicians-token"))
 
     expect technician().get("/keys").status() == 401
-    expect upload(wel, fast_card([("00", "a")])).status() == 201
+    expect upload(wel, file("card", [ten_seconds("00", "a")])).status() == 201
     expect uma.get("/keys").text_at("items.0.issued_by") == "tess"
 
     expect uma.delete("/keys/{issued.text_at("id")}").status() == 204
-    expect upload(wel, fast_card([("10", "b")])).status() == 401
+    expect upload(wel, file("card", [ten_seconds("10", "b")])).status() == 401
   })
 }
