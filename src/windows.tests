@@ -1,3 +1,4 @@
+// Tests of a window's reply, without HTTP. They're in three parts, each with its helpers first.
 import random
 import ./fixtures {
   add_correction, add_file, add_flag, add_source, line_over, new_state, record_of, stream,
@@ -7,6 +8,8 @@ import ./offsets { Offset, OffsetLine }
 import ./sources { Source, SourceRecord }
 import ./spans { second }
 import ./timing { Timing }
+
+// Part 1: whole replies, against the plain model. Times are in its ticks, here and in part 2.
 
 fn span_of(start: Int, end: Int) -> Span { Span { start: start * tick, end: end * tick } }
 
@@ -91,8 +94,8 @@ test "a reply is the plain model's, with jitter and ties, in any order and in an
   }
 }
 
-// The rest don't use the model's rule for jitter. They look for the harm that a wrong rule would
-// do.
+// Part 2: the harm that a wrong rule would do. These draw the model's files, but don't use its rule
+// for jitter.
 
 // The reply for all of the time that these files can reach.
 fn reply_for(files: [File]) -> WindowJson {
@@ -132,6 +135,11 @@ fn draw_files(seed: u64) -> List<File> {
   var rng = random.new(seed), plain = Model {}
   for _ in 0..6 { plain.files.push(plain.draw_file(edit rng)) }
   plain.files
+}
+
+// A file with one record of one sample a second.
+fn one_record(grade: Int, start: Int, count: Int) -> File {
+  File { grade, records: [Sent { channel: "HHZ", start, count, step: 10, payload: [] }] }
 }
 
 test "kept samples are at most half a sample out for each seam between them" (seed: u64) {
@@ -202,23 +210,18 @@ test "a file's records that are sent again with a higher revision hide the first
   expect reply_for(files + [mended]).records.all(record => record.file != id)
 }
 
-// A file with one record of one sample a second.
-fn slow_file(grade: Int, start: Int, count: Int) -> File {
-  File { grade, records: [Sent { channel: "HHZ", start, count, step: 10, payload: [] }] }
-}
-
 test "at one rate, a file that's in no segment changes no sample" {
   for phase in 0..10 {
-    two: List<File> = [slow_file(1, 0, 10), slow_file(0, phase, 30)]
+    two: List<File> = [one_record(1, 0, 10), one_record(0, phase, 30)]
     expected = kept_samples(reply_for(two))
     for start in 94..=106 {
-      expect kept_samples(reply_for(two + [slow_file(0, start, 10)])) == expected
+      expect kept_samples(reply_for(two + [one_record(0, start, 10)])) == expected
     }
   }
 }
 
 test "two seams around a segment with no samples add up to a gap" {
-  reply = reply_for([slow_file(2, 0, 10), slow_file(1, 4, 10), slow_file(0, 8, 20)])
+  reply = reply_for([one_record(2, 0, 10), one_record(1, 4, 10), one_record(0, 8, 20)])
   expect reply.runs.map(run => (ticks_of(run.start), ticks_of(run.end))) == [(0, 100), (108, 208)]
   expect gaps(reply, :no_samples) == [(100, 104)] and gaps(reply, :no_data).size == 2
 }
@@ -239,12 +242,22 @@ test "jitter that always goes one way ends a run, and opens no gap" {
   expect reply.segments.count(it => it is :gap(_)) == 2
 }
 
-// The rest are examples of bad clocks. Their times are seconds after the start of 2026.
+// Part 3: examples of bad clocks, by subject. Their times are seconds after the start of 2026.
+
 type Seconds = Decimal(9)
 
 const new_year = 1_767_225_600 * second
 
 fn moment(seconds: Seconds) -> Timestamp { timestamp_of(new_year + seconds.units) }
+
+fn period_of(start: Seconds, end: Seconds) -> Span {
+  Span { start: new_year + start.units, end: new_year + end.units }
+}
+
+fn seconds_of(time: Timestamp) -> Text {
+  nanos = (spans.instant_of(time) else panic("it's in range")) - new_year
+  Seconds.units(nanos).text().without_trailing_zeros()
+}
 
 // Records at 100 samples a second, each with a payload of its own.
 fn records_at(starts: [Seconds], sample_count: Int) -> List<SourceRecord> {
@@ -265,15 +278,38 @@ fn ask(state: State, start: Seconds = 0, end: Seconds = 86_400) -> WindowJson {
   answer(state, stream, Wanted { start: moment(start), end: moment(end) })
 }
 
-// Each run's start and its count of samples.
-fn runs_of(reply: WindowJson) -> List<(Timestamp, Int)> {
-  reply.runs.map(run => (run.start, run.sample_count))
+// What covers each segment, and where that ends.
+fn covers_of(reply: WindowJson) -> List<Text> {
+  reply.segments.map(segment => match segment {
+    :gap(gap) => "{gap.reason} to {seconds_of(gap.end)}"
+    :samples(it) => "{reply.records[it.record].quality} to {seconds_of(it.end)}"
+  })
+}
+
+// Each segment's `skip` and `keep`, unless it's a gap.
+fn trims_of(reply: WindowJson) -> List<(Int, Int)> {
+  reply.segments.filter_map(segment => {
+    :samples(samples) = segment else return none
+    (samples.skip, samples.keep)
+  })
+}
+
+// Each record's start, and the correction that put it there.
+fn starts_of(reply: WindowJson) -> List<Text> {
+  reply.records.map(record => "{seconds_of(record.start)} by {record.correction else "none"}")
 }
 
 // Each record's position in its file, and whether it's marked.
 fn marks_of(reply: WindowJson) -> List<(Int, Bool)> {
   reply.records.map(record => (record.position, record.overlaps_own_file))
 }
+
+// Each run's start and its count of samples.
+fn runs_of(reply: WindowJson) -> List<(Timestamp, Int)> {
+  reply.runs.map(run => (run.start, run.sample_count))
+}
+
+// Drift and jitter.
 
 test "a clock that drifts starts a new run at each half sample" {
   set_time_limit(120s)
@@ -300,6 +336,8 @@ test "drift adds up across files, from the first sample in the window" {
   expect runs_of(ask(state)) == [(moment(0), 200), (moment(2.006), 100)]
   expect runs_of(ask(state, 1.003, 3.006)) == [(moment(1.003), 200)]
 }
+
+// Marks.
 
 test "an exact repeat isn't marked, and doesn't end a run" {
   var records = records_at([0, 10, 10, 20], 1_000)
@@ -344,33 +382,28 @@ test "an overlap with another file or another channel isn't marked" {
   expect marks_of(ask(state_with(:card, records))) == [(1 - moved, false)]
 }
 
+test "a step back between two files gets no mark, and a flag there withholds both copies" {
+  records = records_at([0, 10, 15], 1_000)
+  var state = state_with(:card, records[..2])
+  add_file(edit state.archive, :card, records[2..])
+  reply = ask(state, 0, 25)
+  expect covers_of(reply) == ["card to 10", "card to 20", "card to 25"]
+  expect trims_of(reply) == [(0, 1_000), (0, 1_000), (500, 500)]
+  expect runs_of(reply) == [(moment(0), 2_500)]
+  expect marks_of(reply) == [(0, false), (1, false), (0, false)]
+
+  add_flag(edit state, "a", period_of(16, 17))
+  expect covers_of(ask(state, 0, 25)) == ["card to 10", "clock_fault to 25"]
+  expect trims_of(ask(state, 0, 25)) == [(0, 1_000)]
+}
+
 test "each record measures an overlap in its own samples" {
   var records = records_at([0, 9.9], 1_000)
   records[0].timing = Timing { start: new_year, sample_count: 10, rate: 1 }
   expect marks_of(ask(state_with(:card, records))) == [(0, false), (1, true)]
 }
 
-fn period_of(start: Seconds, end: Seconds) -> Span {
-  Span { start: new_year + start.units, end: new_year + end.units }
-}
-
-fn seconds_of(time: Timestamp) -> Text {
-  nanos = (spans.instant_of(time) else panic("it's in range")) - new_year
-  Seconds.units(nanos).text().without_trailing_zeros()
-}
-
-// What covers each segment, and where that ends.
-fn covers_of(reply: WindowJson) -> List<Text> {
-  reply.segments.map(segment => match segment {
-    :gap(gap) => "{gap.reason} to {seconds_of(gap.end)}"
-    :samples(it) => "{reply.records[it.record].quality} to {seconds_of(it.end)}"
-  })
-}
-
-// Each record's start, and the correction that put it there.
-fn starts_of(reply: WindowJson) -> List<Text> {
-  reply.records.map(record => "{seconds_of(record.start)} by {record.correction else "none"}")
-}
+// Corrections.
 
 test "a correction for drift joins a drifting clock's records into one run" {
   set_time_limit(120s)
@@ -449,29 +482,7 @@ test "1,024 lost weeks can be put back, unless that would pass the year 2199" {
   expect starts_of(ask(state, in_2199, in_2199 + 10)) == ["5488214400 by none"]
 }
 
-test "a higher revision never beats a better quality" {
-  (worse, better): (Quality, Quality) = each((:live, :card), (:live, :reviewed), (:card, :reviewed))
-  var state = state_with(better, records_at([1], 500))
-  add_file(edit state.archive, worse, records_at([0], 1_000), revision: 1_000_000)
-  expect covers_of(ask(state, 0, 10)) == ["{worse} to 1", "{better} to 6", "{worse} to 10"]
-}
-
-test "a lower revision stands in for a higher one that's withheld" {
-  var state = state_with(:card, records_at([0], 500))
-  add_file(edit state.archive, :card, records_at([0], 1_000), revision: 1)
-  add_flag(edit state, "a", period_of(8, 9))
-  expect covers_of(ask(state, 0, 10)) == ["card to 5", "clock_fault to 10"]
-  expect ask(state, 0, 10).records.map(it => it.revision) == [0]
-
-  asked = answer(state, stream, Wanted { start: moment(0), end: moment(10), include_flagged: true })
-  expect asked.records.map(it => it.revision) == [1]
-}
-
-test "jitter within a higher revision doesn't let a lower one back in" {
-  var state = state_with(:card, records_at([0], 1_000))
-  add_file(edit state.archive, :card, records_at([1, 2.004], 100), revision: 1)
-  expect ask(state, 1, 3).records.map(it => it.revision) == [1, 1]
-}
+// Splices.
 
 test "a run ends where a correction pushes a record onto another of its file" {
   var state = state_with(:card, records_at([0, 10], 1_000))
@@ -504,39 +515,6 @@ test "a run ends where a correction for drift cuts samples from a long record" {
   expect runs_of(ask(state, 0, 7_199.64)) == [(moment(0), 359_964), (moment(3_599.64), 360_000)]
 }
 
-// Each segment's `skip` and `keep`, unless it's a gap.
-fn trims_of(reply: WindowJson) -> List<(Int, Int)> {
-  reply.segments.filter_map(segment => {
-    :samples(samples) = segment else return none
-    (samples.skip, samples.keep)
-  })
-}
-
-test "a step back between two files gets no mark, and a flag there withholds both copies" {
-  records = records_at([0, 10, 15], 1_000)
-  var state = state_with(:card, records[..2])
-  add_file(edit state.archive, :card, records[2..])
-  reply = ask(state, 0, 25)
-  expect covers_of(reply) == ["card to 10", "card to 20", "card to 25"]
-  expect trims_of(reply) == [(0, 1_000), (0, 1_000), (500, 500)]
-  expect runs_of(reply) == [(moment(0), 2_500)]
-  expect marks_of(reply) == [(0, false), (1, false), (0, false)]
-
-  add_flag(edit state, "a", period_of(16, 17))
-  expect covers_of(ask(state, 0, 25)) == ["card to 10", "clock_fault to 25"]
-  expect trims_of(ask(state, 0, 25)) == [(0, 1_000)]
-}
-
-test "a revision can't mend a wrong time" {
-  records = records_at([100, 0], 1_000)
-  var state = state_with(:card, records[..1])
-  add_file(edit state.archive, :card, records[1..], revision: 1)
-  reply = ask(state, 0, 110)
-  expect covers_of(reply) == ["card to 10", "no_data to 100", "card to 110"]
-  expect trims_of(reply) == [(0, 1_000), (0, 1_000)]
-  expect reply.records.map(it => it.revision) == [1, 0]
-}
-
 test "a run goes on across a splice if another file's sample lies between its two sides" {
   var state = state_with(:card, records_at([0, 10], 1_000))
   add_correction(edit state, "a", line_over(period_of(10, 20), -5))
@@ -548,6 +526,8 @@ test "a run goes on across a splice if another file's sample lies between its tw
   expect runs_of(reply) == [(moment(0), 1_500)]
 }
 
+// Qualities and revisions.
+
 test "a better source wins even where it keeps no sample" {
   var state = state_with(:live, records_at([0], 1_000))
   timing = Timing { start: new_year, sample_count: 1, rate: 0.1 }
@@ -557,4 +537,38 @@ test "a better source wins even where it keeps no sample" {
   expect covers_of(short) == ["card to 4"] and trims_of(short) == [(0, 0)] and short.runs.is_empty()
   expect covers_of(whole) == ["card to 10"] and trims_of(whole) == [(0, 1)]
   expect runs_of(whole) == [(moment(0), 1)]
+}
+
+test "a higher revision never beats a better quality" {
+  (worse, better): (Quality, Quality) = each((:live, :card), (:live, :reviewed), (:card, :reviewed))
+  var state = state_with(better, records_at([1], 500))
+  add_file(edit state.archive, worse, records_at([0], 1_000), revision: 1_000_000)
+  expect covers_of(ask(state, 0, 10)) == ["{worse} to 1", "{better} to 6", "{worse} to 10"]
+}
+
+test "a lower revision stands in for a higher one that's withheld" {
+  var state = state_with(:card, records_at([0], 500))
+  add_file(edit state.archive, :card, records_at([0], 1_000), revision: 1)
+  add_flag(edit state, "a", period_of(8, 9))
+  expect covers_of(ask(state, 0, 10)) == ["card to 5", "clock_fault to 10"]
+  expect ask(state, 0, 10).records.map(it => it.revision) == [0]
+
+  asked = answer(state, stream, Wanted { start: moment(0), end: moment(10), include_flagged: true })
+  expect asked.records.map(it => it.revision) == [1]
+}
+
+test "jitter within a higher revision doesn't let a lower one back in" {
+  var state = state_with(:card, records_at([0], 1_000))
+  add_file(edit state.archive, :card, records_at([1, 2.004], 100), revision: 1)
+  expect ask(state, 1, 3).records.map(it => it.revision) == [1, 1]
+}
+
+test "a revision can't mend a wrong time" {
+  records = records_at([100, 0], 1_000)
+  var state = state_with(:card, records[..1])
+  add_file(edit state.archive, :card, records[1..], revision: 1)
+  reply = ask(state, 0, 110)
+  expect covers_of(reply) == ["card to 10", "no_data to 100", "card to 110"]
+  expect trims_of(reply) == [(0, 1_000), (0, 1_000)]
+  expect reply.records.map(it => it.revision) == [1, 0]
 }
