@@ -2,12 +2,12 @@
 part search, lanes, turns, crowds, old_files, proofs/archive, proofs/lanes, proofs/search
 
 import server/store
+import ./chains
 import ./offsets { OffsetLine }
 import ./overlaps
 import ./page_ends { DraftPage, LaneShare, is_start_of }
 import ./placement { Corrections }
 import ./ranks { Rank }
-import ./runs
 import ./sources { FileId, Payload, Quality, Revision, Source, SourceRecord }
 import ./spans { Instant, Span }
 import ./timing { Timing }
@@ -21,9 +21,12 @@ pub data Header {
   timing: Timing,
   quality: Quality,
   revision: Revision = 0,
-  run_length: Int,
+  chain_length: Int,
   payload_size: Size,
 }
+
+// The stored name is from when a chain was called a run.
+pub Header is store.Row { chain_length as "run_length" }
 
 pub data Record { file: FileId, position: Int, header: Header }
 
@@ -33,7 +36,7 @@ pub fn Record.rank(self) -> Rank {
   Rank {
     quality: @header.quality,
     revision: @header.revision,
-    run_length: @header.run_length,
+    chain_length: @header.chain_length,
     file: @file,
     position: @position,
   }
@@ -184,7 +187,7 @@ pub fn Archive.bytes_used(self, station: Str) -> Int { @usage.get(station) else 
 pub spec fn is_from(
   source: Source,
   file: FileId,
-  run_lengths: [Int],
+  chain_lengths: [Int],
   stream: Stream,
   record: Record,
 ) -> Bool {
@@ -195,7 +198,7 @@ pub spec fn is_from(
     and record.header.quality == source.quality
     and record.header.revision == source.revision
     and record.header.payload_size == sent.payload.size
-    and run_lengths.get(record.position) == record.header.run_length
+    and chain_lengths.get(record.position) == record.header.chain_length
 }
 
 // `file` is the source's id, which takes too long to work out while other writers wait.
@@ -208,13 +211,13 @@ pub fn Archive.add(edit self, source: Source, file: FileId, now: Moment) {
     old self,
     source,
     file,
-    runs.lengths_in_file(source.records),
+    chains.lengths_in_file(source.records),
     source.records.size,
   )
 
   @files.insert((source.station, file), StoredFile { received_at: now })
   @usage.put(source.station, @bytes_used(source.station) + source.stored_bytes())
-  run_lengths = runs.lengths_in_file(source.records)
+  chain_lengths = chains.lengths_in_file(source.records)
   overlapped = overlaps.in_file(source.records)
   for position, SourceRecord { channel, timing, payload } in source.records {
     invariant every key: RecordKey {
@@ -223,7 +226,7 @@ pub fn Archive.add(edit self, source: Source, file: FileId, now: Moment) {
       }
     }
 
-    invariant @has_gained(old self, source, file, run_lengths, position)
+    invariant @has_gained(old self, source, file, chain_lengths, position)
 
     // Other files are left alone, and this one's records have their marks as they're added.
     invariant @has_same_other_files(old self, source.station, file)
@@ -231,12 +234,12 @@ pub fn Archive.add(edit self, source: Source, file: FileId, now: Moment) {
       @has_marks_of(source.station, file, overlapped)
     }
 
-    run_length = run_lengths[position]
+    chain_length = chain_lengths[position]
     header = Header {
       timing,
       quality: source.quality,
       revision: source.revision,
-      run_length,
+      chain_length,
       payload_size: payload.size,
     }
 
@@ -252,7 +255,7 @@ pub fn Archive.add(edit self, source: Source, file: FileId, now: Moment) {
   }
 
   prove if (old self).is_valid() and (old self).has_right_marks() { @has_right_marks() } by {
-    marks_stay_right(old self, self, source, file, run_lengths, overlapped)
+    marks_stay_right(old self, self, source, file, chain_lengths, overlapped)
   }
 }
 
@@ -262,12 +265,12 @@ pub spec fn Archive.has_gained(
   before: Archive,
   source: Source,
   file: FileId,
-  run_lengths: [Int],
+  chain_lengths: [Int],
   count: Int,
 ) -> Bool {
   every stream: Stream {
     every record: Record {
-      if record.position < count and is_from(source, file, run_lengths, stream, record) {
+      if record.position < count and is_from(source, file, chain_lengths, stream, record) {
         @holds(stream, record)
           and @payload_of(stream, record) == source.records[record.position].payload
       } else {

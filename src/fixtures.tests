@@ -36,7 +36,7 @@ pub fn placed(
   file: u8 = 0,
   position: Int = 0,
 ) -> Placed {
-  header = Header { timing: stamped, quality, run_length: 0, payload_size: 0 }
+  header = Header { timing: stamped, quality, chain_length: 0, payload_size: 0 }
   Placed { stored: Record { file: [file; 32], position, header }, start: start else stamped.start }
 }
 

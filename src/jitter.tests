@@ -6,7 +6,7 @@ const ms = 1_000_000
 
 // Ten samples, which at the usual rate take 100 ms.
 fn at(start_ms: Int, quality: Quality, rate: Rate = 100, is_withheld: Bool = false) -> Contender {
-  rank = Rank { quality, revision: 0, run_length: 1, file: [0; 32], position: start_ms }
+  rank = Rank { quality, revision: 0, chain_length: 1, file: [0; 32], position: start_ms }
   timing = Timing { start: start_ms * ms, sample_count: 10, rate }
   Contender { timing, standing: Standing { rank, is_withheld } }
 }

@@ -86,14 +86,15 @@ pub data Served {
   payload: List<u8>,
 }
 
-// Whether it may be served, its quality, its revision, its run's length, its file and its position.
+// Whether it may be served, its quality, its revision, its chain's length, its file and its
+// position.
 type Merit = (Bool, Int, Int, Int, Text, Int)
 
 // `sent` is at its corrected time, and `stamped` is as it was uploaded.
 data Known { sent: Sent, stamped: Sent, merit: Merit, served: Served }
 
 // Grows a record's time by each one like it that comes within half a sample, until none is left.
-fn run_length(file: File, record: Sent) -> Int {
+fn chain_length(file: File, record: Sent) -> Int {
   alike =
     file.records.filter(other => other.channel == record.channel and other.step == record.step)
   var start = record.start, end = record.end()
@@ -132,7 +133,7 @@ fn Model.known(self, include_flagged: Bool) -> List<Known> {
         include_flagged or not is_flagged,
         file.grade,
         file.revision,
-        run_length(file, stamped),
+        chain_length(file, stamped),
         file.id,
         position,
       )
@@ -360,7 +361,7 @@ pub fn Model.check(self, window: Question, ask: fn(Question) -> Text) {
   }
 }
 
-// Most are 0, so that there are still many ties for the length of a run to decide.
+// Most are 0, so that there are still many ties for the length of a chain to decide.
 fn draw_revision(edit rng: Rng) -> Int {
   if rng.chance(0.7) { 0 } else { [1, 1, 2, 10, 1_000_000][rng.below(5)] }
 }

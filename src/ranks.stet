@@ -3,13 +3,19 @@ import ./sources { FileId, Quality, Revision }
 
 // What decides an overlap. All of it comes from what's in a record's own file, and none from when
 // that arrived or from the window. The file and the position only break ties.
-pub data Rank { quality: Quality, revision: Revision, run_length: Int, file: FileId, position: Int }
+pub data Rank {
+  quality: Quality,
+  revision: Revision,
+  chain_length: Int,
+  file: FileId,
+  position: Int,
+}
 
 // Quality comes first, since a better source always wins, even over a later revision of a worse
 // one.
 pub fn Rank.is_above(self, other: Rank) -> Bool {
-  (@quality.grade, @revision, @run_length, @file, @position)
-    > (other.quality.grade, other.revision, other.run_length, other.file, other.position)
+  (@quality.grade, @revision, @chain_length, @file, @position)
+    > (other.quality.grade, other.revision, other.chain_length, other.file, other.position)
 }
 
 // A withheld record is never chosen. It only says why a gap is there.

@@ -1,38 +1,9 @@
-// Joins records into continuous runs.
-//
-// Time stamps are never exact, so one record continues another of the same rate if it starts less
-// than half a sample from where the other ends.
+// Joins the samples that a reply keeps into runs, across files and sources, so that a client can
+// time each sample from its run's start and rate.
 import ./archive { Placed }
-import ./sources { SourceRecord }
 import ./spans { Span }
 import ./timeline { Segment }
 import ./timing { Rate, Timing, Trim }
-
-// For each record of a file, how long the run that it's part of lasts. The file's records may be in
-// any order, and one that repeats or overlaps others of its channel and rate is in their run.
-pub fn lengths_in_file(records: [SourceRecord]) -> List<Int> {
-  order = List.filled_by(records.size, i => i).sorted_by(i => {
-    (records[i].channel[..], records[i].timing.rate.units, records[i].timing.start)
-  })
-
-  var lengths = List.filled(records.size, 0), from = 0
-  while from < order.size {
-    first = records[order[from]]
-    var end = first.timing.span().end, to = from + 1
-    while to < order.size {
-      next = records[order[to]]
-      is_alike = next.channel == first.channel and next.timing.rate == first.timing.rate
-      if not is_alike or next.timing.start >= end + first.timing.slack() { break }
-      end = max(end, next.timing.span().end)
-      to += 1
-    }
-
-    for i in order[from..to] { lengths[i] = end - first.timing.start }
-    from = to
-  }
-
-  lengths
-}
 
 // Served samples that follow each other at one rate, with none missing. `span` goes from the first
 // sample until the one after the last is due, and `segments` has the positions of those they're in.

@@ -1,5 +1,4 @@
-import ./codes { Code }
-import ./fixtures { placed, record_of }
+import ./fixtures { placed }
 import ./timeline { Cover }
 
 const ms = 1_000_000
@@ -7,32 +6,6 @@ const ms = 1_000_000
 // Ten samples, which at the usual rate take 100 ms.
 fn timing_at(start_ms: Int, rate: Rate = 100) -> Timing {
   Timing { start: start_ms * ms, sample_count: 10, rate }
-}
-
-fn in_file(start_ms: Int, channel: Code = "HHZ", rate: Rate = 100) -> SourceRecord {
-  record_of(timing_at(start_ms, rate), channel: channel)
-}
-
-fn lengths_ms(records: [SourceRecord]) -> List<Int> {
-  lengths_in_file(records).map(length => length / ms)
-}
-
-test "a file's records join in order of time, however they're listed" {
-  expect lengths_ms([in_file(200), in_file(500), in_file(0), in_file(100)]) == [300, 100, 300, 300]
-}
-
-test "a hole of half a sample ends a run, and a shorter one doesn't" {
-  expect lengths_ms([in_file(0), in_file(104)]) == [204, 204]
-  expect lengths_ms([in_file(0), in_file(105)]) == [100, 100]
-}
-
-test "a repeated record neither ends a run nor lengthens it" {
-  expect lengths_ms([in_file(0), in_file(0), in_file(100)]) == [200, 200, 200]
-}
-
-test "a run has one channel and one rate" {
-  expect lengths_ms([in_file(0), in_file(100, "HHN"), in_file(100)]) == [200, 100, 200]
-  expect lengths_ms([in_file(0), in_file(100, rate: 50)]) == [100, 200]
 }
 
 fn segment(start_ms: Int, end_ms: Int, cover: Cover) -> Segment {

@@ -8,7 +8,7 @@ fn candidate(
   file: u8 = 0,
   is_withheld: Bool = false,
 ) -> Candidate {
-  rank = Rank { quality, revision: 0, run_length: 100, file: [file; 32], position: 0 }
+  rank = Rank { quality, revision: 0, chain_length: 100, file: [file; 32], position: 0 }
   Candidate { record: 0, span: Span { start, end }, bid: Standing { rank, is_withheld }.bid() }
 }
 

@@ -8,8 +8,8 @@ import server/http { Request, Response }
 import server/verbs { Verbs }
 import ./access { Uploader }
 import ./archive { Archive }
+import ./chains
 import ./codes { Code }
-import ./runs
 import ./sources { FileId, Payload, Quality, Source, SourceRecord }
 import ./spans
 import ./state { database }
@@ -120,7 +120,7 @@ fn store(edit stored: Archive, source: Source, id: FileId, quota: Int, now: Mome
       old stored,
       source,
       id,
-      runs.lengths_in_file(source.records),
+      chains.lengths_in_file(source.records),
       source.records.size,
     )
   } else {

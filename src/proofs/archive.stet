@@ -26,16 +26,16 @@ proof fn marks_stay_right(
   after: Archive,
   source: Source,
   file: FileId,
-  run_lengths: [Int],
+  chain_lengths: [Int],
   overlapped: [Bool],
 ) {
   require before.is_valid()
     and before.has_right_marks()
     and not before.holds_file(source.station, file)
-  require after.has_gained(before, source, file, run_lengths, source.records.size)
+  require after.has_gained(before, source, file, chain_lengths, source.records.size)
   require after.has_same_other_files(before, source.station, file)
   require after.has_marks_of(source.station, file, overlapped)
-  require run_lengths.size >= source.records.size and overlapped.size == source.records.size
+  require chain_lengths.size >= source.records.size and overlapped.size == source.records.size
   require every i, sent in source.records {
     overlapped[i] == overlaps.is_overlapped(source.records, sent)
   }
@@ -50,7 +50,7 @@ proof fn marks_stay_right(
     }
   } by {
     if stream.station == source.station and record.file == file {
-      overlaps_as_sent(before, after, source, file, run_lengths, stream, record)
+      overlaps_as_sent(before, after, source, file, chain_lengths, stream, record)
     }
   }
 }
@@ -61,14 +61,14 @@ proof fn overlaps_as_sent(
   after: Archive,
   source: Source,
   file: FileId,
-  run_lengths: [Int],
+  chain_lengths: [Int],
   stream: Stream,
   record: Record,
 ) {
   require before.is_valid() and not before.holds_file(source.station, file)
-  require after.has_gained(before, source, file, run_lengths, source.records.size)
-  require run_lengths.size >= source.records.size
-    and is_from(source, file, run_lengths, stream, record)
+  require after.has_gained(before, source, file, chain_lengths, source.records.size)
+  require chain_lengths.size >= source.records.size
+    and is_from(source, file, chain_lengths, stream, record)
 
   claim after.overlaps_own_file(stream, record)
     == overlaps.is_overlapped(source.records, source.records[record.position])
@@ -81,11 +81,11 @@ proof fn overlaps_as_sent(
     header = Header {
       ..record.header,
       timing,
-      run_length: run_lengths[position],
+      chain_length: chain_lengths[position],
       payload_size: payload.size,
     }
 
     other = Record { file, position, header }
-    prove is_from(source, file, run_lengths, stream, other) and after.holds(stream, other)
+    prove is_from(source, file, chain_lengths, stream, other) and after.holds(stream, other)
   }
 }

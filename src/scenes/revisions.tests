@@ -66,7 +66,7 @@ test "each revision counts toward the quota" with scenarios {
   })
 }
 
-test "a higher revision wins however short its run, whichever arrives first" with scenarios {
+test "a higher revision wins however short its chain, whichever arrives first" with scenarios {
   with_server(() => {
     wel = new_station("WEL")
     var files = [original_0_to_10(), mend_1_to_6()]
@@ -107,7 +107,7 @@ test "revisions may skip numbers, and arrive out of order or at once" with scena
   })
 }
 
-test "at equal revisions the longer run wins" with scenarios {
+test "at equal revisions the longer chain wins" with scenarios {
   with_server(() => {
     wel = new_station("WEL")
     for body in [original_0_to_10(revision: "3"), mend_1_to_6(revision: "3")] {

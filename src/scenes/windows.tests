@@ -80,7 +80,7 @@ test "a card wins where it overlaps live data, whichever arrives first" with sce
   })
 }
 
-test "at equal quality the longer run wins, even where the window shows little of it"
+test "at equal quality the longer chain wins, even where the window shows little of it"
     with scenarios {
   with_server(() => {
     wel = new_station("WEL")
