@@ -78,9 +78,24 @@ pub spec fn Run.hides_no_splice(self, segments: [Segment], records: [Placed]) ->
   }
 }
 
-// Joins what's left of the chosen records after trimming. A segment that keeps no sample is in no
-// run, and doesn't end one. A run ends at a splice, and once its jitter adds up to half a sample. A
-// record that's `marked` shares one with no other.
+// Whether a run may pass straight from the record at `before` to the one at `next`. It may always
+// go on within one record, but it doesn't leave or enter a marked one, or cross a splice.
+fn may_pass(records: [Placed], marked: Set<Size>, before: Size, next: Size) -> Bool {
+  if before == next { return true }
+  not (marked.has(before) or marked.has(next) or is_splice(records[before], records[next]))
+}
+
+// Whether a record's samples from `skip` on, which start at `start`, are the run's next. They have
+// to be at its rate, and less than half a sample both from where its samples end and from where its
+// start and rate put them, so that jitter can't add up.
+fn Run.lines_up_with(self, timing: Timing, skip: Int, start: Int) -> Bool {
+  @rate == timing.rate
+    and (start - @span.end).abs() < timing.slack()
+    and timing.is_on_time(skip, @span.start, @sample_count)
+}
+
+// Joins what's left of the chosen records after trimming. A gap ends a run. A segment that keeps no
+// sample is in no run, and doesn't end one.
 pub fn join(segments: [Segment], records: [Placed], marked: Set<Size>) -> List<Run> {
   claim every run in result { run.is_unbroken(segments, records) }
   claim every run in result { run.keeps_time(segments, records) }
@@ -117,12 +132,8 @@ pub fn join(segments: [Segment], records: [Placed], marked: Set<Size>) -> List<R
 
     prove kept.end - kept.start >= timing.slack()
     is_continuation = previous is some(before)
-      and (before == index or not (marked.has(before) or marked.has(index)))
-      and (before == index or not is_splice(records[before], records[index]))
-      and joined.last() is some(last)
-      and last.rate == timing.rate
-      and (kept.start - last.span.end).abs() < timing.slack()
-      and timing.is_on_time(skip, last.span.start, last.sample_count)
+      and may_pass(records, marked, before, index)
+      and joined[joined.size - 1].lines_up_with(timing, skip, kept.start)
     if not is_continuation {
       joined.push(Run { span: kept, rate: timing.rate, sample_count: 0, segments: [] })
     }
