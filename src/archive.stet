@@ -99,12 +99,12 @@ pub type Archive {
   // the records that overlap their own file
   marks: store.Table<RecordKey, (), store.OnDisk> = store.Table(),
   // false until upgrade.stet has marked the files that were stored before there were marks
-  pub readonly is_upgraded: Bool = false,
+  pub readonly has_marked_old_files: Bool = false,
   // by station and code
   pub readonly channels: store.Table<(Text, Text), Channel, store.OnDisk> = store.Table(),
 }
 
-pub Archive is store.Tables
+pub Archive is store.Tables { has_marked_old_files as "is_upgraded" }
 
 pub fn Archive.new() -> Archive { Archive {} }
 
@@ -333,22 +333,25 @@ pub fn Archive.is_marked(self, stream: Stream, record: Record) -> Bool {
 
 // Whether every file and record of `before` is still here, and unchanged.
 pub fn Archive.keeps_all_of(self, before: Archive) -> Bool {
-  Archive { usage: _, files, headers, payloads, marks, is_upgraded, channels: _ } = self
+  Archive { usage: _, files, headers, payloads, marks, has_marked_old_files, channels: _ } = self
   files.all_old_rows(before.files, _ => false)
     and headers.all_old_rows(before.headers, _ => false)
     and payloads.all_old_rows(before.payloads, _ => false)
     and marks.all_old_rows(before.marks, _ => false)
-    and (is_upgraded or not before.is_upgraded)
+    and (has_marked_old_files or not before.has_marked_old_files)
 }
 
 // Whether every row that differs from `before` belongs to a station that `may_edit` accepts.
 // The upgrade adds marks for every station, and ends before any request is served.
 pub fn Archive.differs_only_for(self, before: Archive, may_edit: fn(Str) -> Bool) -> Bool {
-  Archive { usage, files, headers, payloads, marks, is_upgraded: _, channels } = self
+  Archive { usage, files, headers, payloads, marks, has_marked_old_files: _, channels } = self
   usage.all_changes(before.usage, (station, _, _) => may_edit(station))
     and files.all_changes(before.files, (key, _, _) => may_edit(key.0))
     and headers.all_changes(before.headers, (key, _, _) => may_edit(key.0))
     and payloads.all_changes(before.payloads, (key, _, _) => may_edit(key.0))
-    and marks.all_changes(before.marks, (key, _, _) => may_edit(key.0) or not before.is_upgraded)
+    and marks.all_changes(
+      before.marks,
+      (key, _, _) => may_edit(key.0) or not before.has_marked_old_files,
+    )
     and channels.all_changes(before.channels, (key, _, _) => may_edit(key.0))
 }

@@ -207,12 +207,12 @@ test "a change to one header or one payload is noticed" {
 
 test "a mark can't be taken away, and nor can the upgrade" {
   var before = archive_of([1, 2].map(sample_count => Timing { start: 0, sample_count, rate: 1 }))
-  before.finish_upgrade()
+  before.finish_marking_old_files()
   var after = copy before
   if each(false, true) {
     after.marks.remove(before.marks.all().keys()[0])
   } else {
-    after.is_upgraded = false
+    after.has_marked_old_files = false
   }
 
   expect not after.keeps_all_of(before)
@@ -220,11 +220,11 @@ test "a mark can't be taken away, and nor can the upgrade" {
 
 test "only the upgrade adds marks for any station" {
   var before = archive_of([Timing { start: 0, sample_count: 1, rate: 1 }])
-  if each(false, true) { before.finish_upgrade() }
+  if each(false, true) { before.finish_marking_old_files() }
   var after = copy before
   after.marks.put(before.headers.all().keys()[0], ())
   expect after.differs_only_for(before, code => code == "WEL")
-  expect after.differs_only_for(before, code => code == "AKL") != before.is_upgraded
+  expect after.differs_only_for(before, code => code == "AKL") != before.has_marked_old_files
 }
 
 // These are in several length classes, and often have the same times or payloads.

@@ -103,6 +103,7 @@ pub spec fn are_neighbors(segments: [Segment], records: [Placed], first: Int, la
     and (keep_at(segments, records, last) != 0 or keep_at(segments, records, last + 1) is none)
 }
 
+// The `keep` of the segment at this position. A gap has none, as in a reply.
 pub spec fn keep_at(segments: [Segment], records: [Placed], position: Int) -> Int? {
   keep_of(try segments.get(position), records)
 }

@@ -93,9 +93,9 @@ fn Archive.for_comparing(self, stream: Stream, records: [Record]) -> List<Source
 
 // An upgrade that was cut short starts again, so some of these may be marked already.
 pub fn Archive.mark(edit self, stream: Stream, records: [Record]) {
-  require not @is_upgraded
+  require not @has_marked_old_files
 
   for record in records { @marks.put(key_of(stream, record), ()) }
 }
 
-pub fn Archive.finish_upgrade(edit self) { @is_upgraded = true }
+pub fn Archive.finish_marking_old_files(edit self) { @has_marked_old_files = true }

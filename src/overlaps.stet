@@ -79,7 +79,7 @@ fn clashes(record: SourceRecord, other: SourceRecord) -> Bool {
   claim result == clash(record, other)
 
   other.channel == record.channel
-    and record.timing.is_overlapped_by(other.timing)
+    and record.timing.is_overlapped_by_half_a_sample(other.timing)
     and other != record
 }
 

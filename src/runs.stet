@@ -32,13 +32,14 @@ spec fn Run.is_unbroken(self, segments: [Segment], records: [Placed]) -> Bool {
   }
 }
 
-pub spec fn keep_at(segments: [Segment], records: [Placed], position: Int) -> Int {
+// How many samples the segment at this position keeps. A gap keeps 0.
+pub spec fn samples_at(segments: [Segment], records: [Placed], position: Int) -> Int {
   (span, timing) = part_at(segments, records, position) else return 0
   timing.trim_to(span).keep
 }
 
 pub spec fn samples_in(segments: [Segment], records: [Placed], positions: [Int]) -> Int {
-  positions.sum(position => keep_at(segments, records, position))
+  positions.sum(position => samples_at(segments, records, position))
 }
 
 // Each segment's samples start less than half a sample from where the run puts them.
@@ -66,7 +67,8 @@ pub spec fn Run.keeps_apart(self, segments: [Segment], marked: Set<Size>) -> Boo
 
 // Whether two records of one file overlap by half a sample or more, at their corrected times.
 pub fn is_splice(before: Placed, next: Placed) -> Bool {
-  before.stored.file == next.stored.file and before.timing().is_overlapped_by(next.timing())
+  before.stored.file == next.stored.file
+    and before.timing().is_overlapped_by_half_a_sample(next.timing())
 }
 
 pub spec fn Run.hides_no_splice(self, segments: [Segment], records: [Placed]) -> Bool {
@@ -102,14 +104,14 @@ pub fn join(segments: [Segment], records: [Placed], marked: Set<Size>) -> List<R
   claim every run in result { run.keeps_apart(segments, marked) }
   claim every run in result { run.hides_no_splice(segments, records) }
   claim every position in 0..segments.size {
-    keep_at(segments, records, position) == 0 or any run in result { run.segments.has(position) }
+    samples_at(segments, records, position) == 0 or any run in result { run.segments.has(position) }
   }
 
   var joined = List<Run>()
   var previous: Size? = none  // The record of the last kept sample, unless a gap has followed it.
   for position, segment in segments {
     invariant every done in 0..position {
-      keep_at(segments, records, done) == 0 or any run in joined { run.segments.has(done) }
+      samples_at(segments, records, done) == 0 or any run in joined { run.segments.has(done) }
     }
 
     invariant every run in joined { run.keeps_apart(segments, marked) }

@@ -107,7 +107,7 @@ pub State is saved_state.Stored {
     if not tx.skips_proof {
       proved require if before.archive.is_valid() { archive.is_valid() }
       proved require if clock_corrections.are_apart(before) { clock_corrections.are_apart(after) }
-      proved require if before.archive.is_upgraded
+      proved require if before.archive.has_marked_old_files
           and before.archive.is_valid()
           and before.archive.has_right_marks() {
         archive.has_right_marks()

@@ -43,8 +43,6 @@ pub fn Timing.span_with_slack(self) -> Span {
   Span { start: @start - @slack(), end: @span().end + @slack() }
 }
 
-fn Timing.is_continued_at(self, start: Int) -> Bool { (start - @span().end).abs() < @slack() }
-
 // Whether the sample at `index` is less than half a sample from where a run puts it, if the run has
 // `count` others before it. Nothing is rounded.
 pub fn Timing.is_on_time(self, index: Int, run_start: Int, count: Int) -> Bool {
@@ -70,7 +68,8 @@ pub spec fn Timing.shares_half_a_sample(self, other: Timing) -> Bool {
   2 * (end - max(@start, other.start) * nanosecond) >= sample
 }
 
-pub fn Timing.is_overlapped_by(self, other: Timing) -> Bool {
+// The half sample is this record's, so at two rates the answer may differ the other way around.
+pub fn Timing.is_overlapped_by_half_a_sample(self, other: Timing) -> Bool {
   claim result == @shares_half_a_sample(other)
 
   from = max(@start, other.start)
@@ -93,7 +92,7 @@ pub proof fn spans_overlap(timing: Timing, other: Timing) {
   claim if timing.shares_half_a_sample(other) { timing.span().overlaps(other.span()) }
 
   // The code's own test compares each end with the later start.
-  prove timing.is_overlapped_by(other) == timing.shares_half_a_sample(other)
+  prove timing.is_overlapped_by_half_a_sample(other) == timing.shares_half_a_sample(other)
 }
 
 // At one rate, times only have to be multiplied by its units once.
@@ -102,7 +101,9 @@ pub proof fn overlap_at_one_rate(one: Timing, other: Timing) {
 
   spec starts = (one.start * one.rate.units, other.start * one.rate.units)
   spec end = min(starts.0 + one.sample_count * scale, starts.1 + other.sample_count * scale)
-  claim if 2 * (end - max(starts.0, starts.1)) >= scale { one.is_overlapped_by(other) }
+  claim if 2 * (end - max(starts.0, starts.1)) >= scale {
+    one.is_overlapped_by_half_a_sample(other)
+  }
 }
 
 // Drop the first `skip` samples, and use the next `keep`.
@@ -174,6 +175,8 @@ pub proof fn uncut_record_is_whole(timing: Timing, span: Span) {
 
   claim timing.trim_to(span).skip == 0 and timing.trim_to(span).keep == timing.sample_count
 }
+
+spec fn Timing.is_continued_at(self, start: Int) -> Bool { (start - @span().end).abs() < @slack() }
 
 // Where one record continues another, a cut at the end of the first or at the start of the second
 // takes no sample from either.

@@ -11,7 +11,7 @@ const marks_per_change = 10_000
 // Marks the records that overlap their own file. It's safe to run again after a crash, and does
 // nothing once it has finished.
 pub fn mark_old_files() {
-  if database.state().archive.is_upgraded { return }
+  if database.state().archive.has_marked_old_files { return }
 
   Log.line("upgrade: marking the stored records that overlap their own file")
   var cursor = ""
@@ -25,7 +25,7 @@ pub fn mark_old_files() {
     cursor = page.next else break
   }
 
-  database.change(rules.no_caller(), (state, _) => state.archive.finish_upgrade())
+  database.change(rules.no_caller(), (state, _) => state.archive.finish_marking_old_files())
 }
 
 fn mark_channel(stream: Stream) {

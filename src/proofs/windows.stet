@@ -140,7 +140,7 @@ proof fn runs_carry_over(reply: WindowJson, segments: [Segment], records: [Place
   }
 
   require every position in 0..segments.size {
-    runs.keep_at(segments, records, position) == 0
+    runs.samples_at(segments, records, position) == 0
       or any run in joined { run.segments.has(position) }
   }
 
