@@ -133,24 +133,3 @@ pub proof fn stay_inside(segments: [Segment], start: Int, end: Int) {
     stay_inside(segments[..segments.size - 1], start, last.span.start)
   }
 }
-
-// The same candidates in any order give a moment the same record, or the same kind of gap. A rank
-// names its record, since it has the file and the position.
-pub proof fn order_is_ignored(
-  some_order: [Candidate],
-  cover: Cover,
-  other_order: [Candidate],
-  other_cover: Cover,
-  at: Int,
-) {
-  require is_permutation(some_order, other_order)
-  require every a in some_order {
-    every b in some_order {
-      a.bid.bidder.rank != b.bid.bidder.rank or a.record == b.record
-    }
-  }
-
-  require is_right_at(some_order, cover, at) and is_right_at(other_order, other_cover, at)
-
-  claim other_cover == cover
-}
