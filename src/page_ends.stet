@@ -7,6 +7,9 @@
 // 3. A share of the records that it holds end inside the page, as a crowd's do.
 // 4. A share of them start inside it, counting all of the lanes.
 // 5. The payloads of the records that were chosen don't fit.
+//
+// The search tries 1 and 2 at each row, 3 and 4 whenever it thins what it holds, and 4 again when
+// it's done. Then retrieval.stet tries 5.
 import ./archive { Placed }
 import ./selection { Selection }
 import ./spans { Span }
