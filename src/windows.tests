@@ -482,6 +482,17 @@ test "1,024 lost weeks can be put back, unless that would pass the year 2199" {
   expect starts_of(ask(state, in_2199, in_2199 + 10)) == ["5488214400 by none"]
 }
 
+test "a correction that's made between two pages can lose or repeat records" {
+  var state = state_with(:card, records_at([0, 10, 20, 30], 1_000))
+  first =
+    answer(state, stream, Wanted { start: moment(0), end: moment(60) }, PageLimits { records: 2 })
+  expect first.records.map(it => it.position) == [0, 1] and first.next == moment(20)
+
+  (offset, rest): (Offset, List<Int>) = each((-10, [3]), (10, [1, 2, 3]))
+  add_correction(edit state, "a", line_over(period_of(0, 40), offset))
+  expect ask(state, 20, 60).records.map(it => it.position) == rest
+}
+
 // Splices.
 
 test "a run ends where a correction pushes a record onto another of its file" {
