@@ -5,7 +5,7 @@ import ./client {
   window_path, with_key,
 }
 import ./revisions { expect_mend_inside_original, mend_1_to_6, original_0_to_10 }
-import ../main { with_old_data }
+import ../main { start_on_old_data, with_old_data }
 
 // What the last release without marks saved, once WEL had uploaded records at 0, 10 and 15.
 const unmarked_data = embed "../../testdata/before-marks/"
@@ -21,7 +21,8 @@ const unrevised_id = "3fff343f908d0cfb2113358e956eed01fc99d5196f556842766ed389e7
 test "a file that was stored before there were marks gets them, whatever fails on the way"
     with scenarios {
   set_time_limit(5m)
-  with_old_data(unmarked_data, has_faults: true, () => {
+  with_old_data(unmarked_data, () => {
+    simulate(() => start_on_old_data())
     wel = with_key("WEL", issue_key("station", "WEL").text_at("key"))
     whole = technician().get(window_path("00", "25"))
     expect [0, 1, 2].map(i => whole.json_at("records.{i}.overlaps_own_file"))
@@ -48,6 +49,7 @@ test "a file that was stored before there were marks gets them, whatever fails o
 test "a file that was stored before there were corrections can be moved, and keeps its marks"
     with scenarios {
   with_old_data(uncorrected_data, () => {
+    start_on_old_data()
     expect correct("15", "16", 5).status() == 201
 
     reply = technician().get(window_path("00", "30"))
@@ -62,6 +64,7 @@ test "a file that was stored before there were corrections can be moved, and kee
 test "a file that was stored before there were revisions keeps its id, and can be mended"
     with scenarios {
   with_old_data(unrevised_data, () => {
+    start_on_old_data()
     wel = with_key("WEL", issue_key("station", "WEL").text_at("key"))
     again = upload(wel, original_0_to_10())
     expect again.status() == 200 and again.text_at("id") == unrevised_id
